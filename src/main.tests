@@ -1,0 +1,32 @@
+// These tests run the real main on a simulated machine.
+import server/scenarios { CommandResult, run_command, write_file }
+
+const ring = """
+  junction A
+  wire Loop from A to A length 1m
+  car red on Loop
+  """
+
+fn with_tool(scene: fn()) {
+  scenarios.run(main, autostart: false, files: [("ring", ring)], scene)
+}
+
+fn refusal(message: Str) -> CommandResult {
+  CommandResult { exit_code: 2, stderr: "traffic: {message}\n" }
+}
+
+test "a town is read" with scenarios {
+  with_tool(() => {
+    expect run_command("ring") == CommandResult { stdout: "1 car on 1 wire\n" }
+  })
+}
+
+test "a town that can't be read is refused" with scenarios {
+  with_tool(() => {
+    write_file("typo", "junction A\ncar red on Lop")
+    write_file("empty", "")
+    expect run_command("typo") == refusal("typo:2: car red: there's no wire called 'Lop'")
+    expect run_command("empty") == refusal("empty: the town has no cars")
+    expect run_command("missing") == refusal("\"missing\": no such file or folder")
+  })
+}

@@ -1,0 +1,66 @@
+// Splits a town file into statements. Each is one line, with a keyword, a name and then pairs of
+// words, as in `wire Elm from North to South length 90cm`.
+import ./units { Measure }
+
+// Why a town can't be run. A problem with the town as a whole has no line.
+pub data Problem { line: Int? = none, message: Text }
+
+pub type Keyword = junction | wire | car
+
+pub type Statement {
+  pub readonly line: Int,
+  pub readonly keyword: Keyword,
+  pub readonly name: Text,
+  unread: Map<Text, Text>,
+}
+
+pub fn split(text: Str) -> List<Statement> {
+  var statements = List<Statement>()
+  for index, line in text.trim_prefix("\u{feff}").lines() {
+    (code, _) = line.cut('#')
+    if not code.is_blank() { statements.push(read_line(index + 1, code.words().list())) }
+  }
+
+  statements
+}
+
+fn read_line(line: Int, words: [Str]) -> Statement {
+  keyword = Keyword.from_name(words[0]) else {
+    known = Keyword.all.map(each => each.name).join(", ")
+    fail Problem { line, message: "'{words[0]}' isn't one of: {known}" }
+  }
+
+  name = words.get(1) else fail Problem { line, message: "this {keyword.name} has no name" }
+  var statement = Statement { line, keyword, name, unread: Map() }
+  if name.chars.any(c => c == ',' or c.is_unsafe_to_print()) {
+    fail statement.problem("a name can't have a comma or a control character")
+  }
+
+  for pair in words[2..].chunks(2) {
+    [key, value] = pair else fail statement.problem("'{pair[0]}' has no value")
+    if statement.unread.has(key) { fail statement.problem("'{key}' is given twice") }
+    statement.unread.put(key, value)
+  }
+
+  statement
+}
+
+pub fn Statement.problem(self, message: Str) -> Problem {
+  Problem { line: @line, message: "{@keyword.name} {@name}: {message}" }
+}
+
+pub fn Statement.word(edit self, key: Str) -> Text {
+  @unread.swap_remove(key) else fail @problem("'{key}' is missing")
+}
+
+// The value is required unless there's a default.
+pub fn Statement.amount(edit self, key: Str, measure: Measure, default: Int? = none) -> Int {
+  if default is some(amount) and not @unread.has(key) { return amount }
+  text = @word(key)
+  measure.parse(text) else fail @problem("'{key}' needs {measure.hint}, not '{text}'")
+}
+
+// Refuses any pair that nothing has asked for, so that a misspelled one isn't ignored.
+pub fn Statement.finish(self) {
+  if @unread.keys().first() is some(key) { fail @problem("'{key}' doesn't belong here") }
+}

@@ -1,0 +1,33 @@
+// The town as its builder describes it. Nothing here changes during a run.
+import ./units { Length, Speed }
+
+pub type PlaceId = index of Town.places
+pub type WireId = index of Town.wires
+pub type CarId = index of Town.cars
+
+// A car stops this far behind the tail light ahead.
+pub const following_gap: Length = 20 * units.millimetre
+
+// A point where wires meet. Only one car at a time may be in it.
+pub data Place {
+  name: Text,
+  size: Length,  // from the end of any wire that comes in to the start of any that goes out
+  entries: List<WireId> = [],
+  exits: List<WireId> = [],
+}
+
+// A one-way lane. Positions on it count from its start, and there's a stop coil at its end.
+pub data Wire { name: Text, from: PlaceId, to: PlaceId, length: Length }
+
+pub data Car {
+  name: Text,
+  length: Length,
+  top_speed: Speed,
+  start_wire: WireId,
+  start_nose: Length,
+}
+
+// The cars that start on one wire are listed from the front to the back.
+pub data Town { places: List<Place> = [], wires: List<Wire> = [], cars: List<Car> = [] }
+
+pub fn Town.longest_car(self) -> Length { @cars.map(car => car.length).max() else 0 }

@@ -1,0 +1,125 @@
+// Builds a town from its file, and refuses one that couldn't be run.
+import graph
+import ./statements { Problem, Statement }
+import ./town { Car, Place, PlaceId, Town, Wire, WireId, following_gap }
+import ./units { Length, millimetre, millimetre_per_second }
+
+// The defaults suit a model at 1:87.
+const default_junction_size = 80 * millimetre
+const default_car_length = 55 * millimetre
+const default_car_speed = 150 * millimetre_per_second
+
+type Builder {
+  town: Town = Town {},
+  place_ids: Map<Text, PlaceId> = Map(),
+  wire_ids: Map<Text, WireId> = Map(),
+  car_names: Set<Text> = Set(),
+  next_parking: Map<WireId, Length> = Map(),  // where the nose of a wire's next car will be
+}
+
+pub fn parse(text: Str) -> Town {
+  var builder = Builder {}, lines = statements.split(text)
+
+  // Places come before wires, and wires before cars, so a file can have them in any order.
+  lines.sort_by(statement => Int(statement.keyword))
+  for edit statement in lines {
+    match statement.keyword {
+      :junction => builder.add_junction(edit statement)
+      :wire => builder.add_wire(edit statement)
+      :car => builder.add_car(edit statement)
+    }
+
+    statement.finish()
+  }
+
+  if builder.town.cars.is_empty() { fail Problem { message: "the town has no cars" } }
+  check_connected(builder.town)
+  check_room(builder.town)
+  builder.town
+}
+
+fn Builder.add_junction(edit self, edit statement: Statement) {
+  size = statement.amount("size", :length, default_junction_size)
+  if size < following_gap {
+    fail statement.problem("'size' must be at least {following_gap / millimetre}mm")
+  }
+
+  if @place_ids.has(statement.name) { fail statement.problem("another place has that name") }
+  @place_ids.put(statement.name, PlaceId(@town.places.size))
+  @town.places.push(Place { name: statement.name, size })
+}
+
+fn Builder.find_place(self, name: Str, statement: Statement) -> PlaceId {
+  @place_ids.get(name) else fail statement.problem("there's no place called '{name}'")
+}
+
+fn Builder.add_wire(edit self, edit statement: Statement) {
+  from_name = statement.word("from")
+  to_name = statement.word("to")
+  length = statement.amount("length", :length)
+  wire = Wire {
+    name: statement.name,
+    from: @find_place(from_name, statement),
+    to: @find_place(to_name, statement),
+    length,
+  }
+
+  if @wire_ids.has(wire.name) { fail statement.problem("another wire has that name") }
+  id = WireId(@town.wires.size)
+  @wire_ids.put(wire.name, id)
+  @town.places[wire.from].exits.push(id)
+  @town.places[wire.to].entries.push(id)
+  @town.wires.push(wire)
+}
+
+fn Builder.add_car(edit self, edit statement: Statement) {
+  length = statement.amount("length", :length, default_car_length)
+  top_speed = statement.amount("speed", :speed, default_car_speed)
+  wire_name = statement.word("on")
+  start_wire =
+    @wire_ids.get(wire_name) else fail statement.problem("there's no wire called '{wire_name}'")
+
+  if @car_names.has(statement.name) { fail statement.problem("another car has that name") }
+  @car_names.add(statement.name)
+
+  // The first car on a wire starts at its coil, and the others queue behind it.
+  start_nose = @next_parking.get(start_wire) else @town.wires[start_wire].length
+  @next_parking[start_wire] = start_nose - length - following_gap
+  @town.cars.push(Car { name: statement.name, length, top_speed, start_wire, start_nose })
+}
+
+// Cars can't turn round or back up, so there has to be a way from every place to every other.
+fn check_connected(town: Town) {
+  roads = graph.Graph.of(town.places, (edit edges, place) => {
+    for exit in place.exits { edges.add(Int(town.wires[exit].to)) }
+  })
+
+  first = town.places[0].name
+  is_reached = roads.reached([0])
+  can_return = roads.reversed().reached([0])
+  for index, place in town.places {
+    if place.exits.is_empty() { fail Problem { message: "no wire leaves {place.name}" } }
+    if not is_reached[index] { fail no_way(first, place.name) }
+    if not can_return[index] { fail no_way(place.name, first) }
+  }
+}
+
+fn no_way(from: Str, to: Str) -> Problem {
+  Problem { message: "there's no way from {from} to {to}" }
+}
+
+// Any car may take any wire. A car has to start as far along its wire as the longest car would, for
+// that's where a sensor tells the controller that it's out of the junction behind.
+fn check_room(town: Town) {
+  longest = town.longest_car()
+  shortest_wire = longest + following_gap
+  if town.wires.first_where(wire => wire.length < shortest_wire) is some(wire) {
+    fail Problem {
+      message: "wire {wire.name} needs to be {shortest_wire / millimetre}mm to hold the longest car",
+    }
+  }
+
+  if town.cars.first_where(car => car.start_nose < longest) is some(car) {
+    fail Problem { message: "there's no room for {car.name} on {town.wires[car.start_wire].name}" }
+  }
+}

@@ -1,0 +1,57 @@
+import ./town { CarId }
+
+const ring = """
+  junction A
+  junction B size 5cm
+  wire East from A to B length 1m
+  wire West from B to A length 200mm
+  car red on East
+
+  """
+
+// What's wrong with the ring above when these lines are added to it, as line 6 onward.
+fn problem_with(lines: Str) -> Text {
+  _ = parse(ring + lines) catch problem {
+    return if problem.line is some(line) { "{line}: {problem.message}" } else { problem.message }
+  }
+
+  "nothing"
+}
+
+test "a file can have comments and blank lines, and name things before it describes them" {
+  built =
+    parse("\u{feff}car van speed 100mm/s length 7cm on East # ours\r\n\n\t# the ring\n" + ring)
+  expect built.places.map(place => place.size) == [80_000, 50_000]
+  expect built.wires[1] == Wire { name: "West", from: PlaceId(1), to: PlaceId(0), length: 200_000 }
+  expect built.places[0].exits == [WireId(0)] and built.places[0].entries == [WireId(1)]
+  expect built.cars[CarId(0)].top_speed == 5000
+  expect built.cars.map(car => car.start_nose) == [1_000_000, 910_000]
+}
+
+test problem_with {
+  "road X"                                      => "6: 'road' isn't one of: junction, wire, car"
+  "junction"                                    => "6: this junction has no name"
+  "junction A"                                  => "6: junction A: another place has that name"
+  "junction C,D"                                => "6: junction C,D: a name can't have a comma or a control character"
+  "junction C size"                             => "6: junction C: 'size' has no value"
+  "junction C size 1m size 2m"                  => "6: junction C: 'size' is given twice"
+  "junction C size 19mm"                        => "6: junction C: 'size' must be at least 20mm"
+  "junction C width 1m"                         => "6: junction C: 'width' doesn't belong here"
+  "wire X from A to B"                          => "6: wire X: 'length' is missing"
+  "wire X from A to C length 1m"                => "6: wire X: there's no place called 'C'"
+  "wire East from A to B length 1m"             => "6: wire East: another wire has that name"
+  "wire X from A to B length 74mm"              => "wire X needs to be 75mm to hold the longest car"
+  "wire X from A to B length 75mm"              => "nothing"
+  "car red on West"                             => "6: car red: another car has that name"
+  "car blue on X"                               => "6: car blue: there's no wire called 'X'"
+  "car a on West\ncar b on West"                => "nothing"
+  "car a on West\ncar b on West\ncar c on West" => "there's no room for c on West"
+  "junction C\nwire X from A to C length 1m"    => "no wire leaves C"
+  "junction C\nwire X from C to A length 1m"    => "there's no way from A to C"
+  "junction C\nwire X from A to C length 1m\nwire Y from C to C length 1m" => "there's no way from C to A"
+}
+
+expect problem_with("car a on West speed 9")
+  == "6: car a: 'speed' needs a speed from 1mm/s to 1000mm/s, in whole mm/s, not '9'"
+
+expect parse("") fails Problem { message: "the town has no cars", .. }

@@ -1,0 +1,6 @@
+#!/bin/sh
+# Runs the built program, $PROGRAM, in an empty folder.
+set -eu
+
+printf 'junction A\nwire Loop from A to A length 1m\ncar red on Loop\n' > ring.town
+"$PROGRAM" ring.town | grep -q '1 car on 1 wire'
