@@ -1,0 +1,93 @@
+// How cars move in one tick. This is the hot loop, so it knows nothing of wires: each car's
+// position is its odometer, and all that lies ahead of it is given as a reading of that odometer.
+import ./town { CarId }
+import ./units { Length, Speed }
+
+const acceleration: Speed = 400  // gained in each tick, which is 160mm/s in a second
+
+// A car brakes by covering an eighth of the room that it has left in each tick. It adds a creep of
+// 5mm/s, or it would never arrive.
+const braking_ticks = 8
+const creep: Speed = 5 * units.millimetre_per_second
+
+// Further than any car can see.
+const far: Length = 1 << 40
+
+pub data Motor {
+  top_speed: Speed,
+  speed: Speed = 0,
+  odometer: Length = 0,
+  coil: Length,    // the reading at which the next live stop coil holds the car
+  sensor: Length,  // the reading at which the car trips its next sensor
+
+  // The car may drive until its odometer is `lead` past that of the car whose tail light it sees.
+  // One that sees none follows itself, from far away, which saves the loop a branch.
+  leader: Size,
+  lead: Length,
+}
+
+pub type Fleet { pub readonly motors: List<Motor> = [] }
+  // No car is ever past the tail light that it follows, or past a live coil.
+  claim every motor in @motors { is_clear(motor, @motors) }
+
+spec fn is_clear(motor: Motor, motors: [Motor]) -> Bool {
+  motor.leader < motors.size
+    and motor.odometer <= motors[motor.leader].odometer + motor.lead
+    and motor.odometer <= motor.coil
+    and motor.speed >= 0
+    and motor.top_speed >= 0
+}
+
+pub fn Fleet.new() -> Fleet { Fleet {} }
+
+pub fn Fleet.add(edit self, top_speed: Speed, coil: Length, sensor: Length) {
+  require top_speed >= 0, coil >= 0
+
+  @motors.push(Motor { top_speed, coil, sensor, leader: @motors.size, lead: far })
+}
+
+pub fn Fleet.motor(self, car: CarId) -> read Motor { @motors[Int(car)] }
+
+pub fn Fleet.follow(edit self, car: CarId, leader: CarId, lead: Length) {
+  require @motor(car).odometer <= @motor(leader).odometer + lead
+
+  edit motor = @motors[Int(car)]
+  motor.leader = Int(leader)
+  motor.lead = lead
+}
+
+pub fn Fleet.follow_nobody(edit self, car: CarId) { @follow(car, car, far) }
+
+pub fn Fleet.set_coil(edit self, car: CarId, coil: Length) {
+  require @motor(car).odometer <= coil
+
+  @motors[Int(car)].coil = coil
+}
+
+pub fn Fleet.set_sensor(edit self, car: CarId, sensor: Length) { @motors[Int(car)].sensor = sensor }
+
+// How far a car drives in this tick, if the nearest thing that stops it is `room` ahead.
+fn next_speed(motor: Motor, room: Length) -> Speed {
+  require room >= 0, motor.speed >= 0, motor.top_speed >= 0
+  claim 0 <= result <= room and result <= motor.top_speed
+  claim if room > 0 and motor.top_speed > 0 { result > 0 }
+
+  braking = min(room / braking_ticks + creep, room)
+  min(min(motor.speed + acceleration, motor.top_speed), braking)
+}
+
+// Moves every car by one tick, and adds those that have reached their sensors to `tripped`. All the
+// speeds are chosen before any car moves, so the order of the cars makes no difference.
+pub fn Fleet.advance(edit self, edit tripped: List<CarId>) {
+  for index in 0..@motors.size {
+    motor = @motors[index]
+    limit = min(motor.coil, @motors[motor.leader].odometer + motor.lead)
+    @motors[index].speed = next_speed(motor, limit - motor.odometer)
+  }
+
+  for index in 0..@motors.size {
+    edit motor = @motors[index]
+    motor.odometer += motor.speed
+    if motor.odometer >= motor.sensor { tripped.push(CarId(index)) }
+  }
+}
