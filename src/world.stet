@@ -1,0 +1,140 @@
+// The physical town: where the cars really are. It obeys admissions and reports pulses, and the
+// controller sees nothing else of it.
+import ./motion { Fleet }
+import ./signals { Admission, Pulse }
+import ./town { CarId, PlaceId, Town, WireId, following_gap }
+import ./units { Length }
+
+// A car on a wire. `origin` is its odometer's reading at the wire's start.
+data Slot { car: CarId, origin: Length }
+
+// The sensor that a car will trip next, and the wires before and after that sensor's.
+data Progress {
+  wire: WireId,
+  origin: Length,
+  next_sensor: Size = 0,
+  previous: WireId? = none,  // until the car is out of the junction between them
+  next: WireId? = none,      // once the car has been admitted to it
+}
+
+// The reading of a car's next sensor while it has none to reach.
+const no_sensor: Length = Int.max_value()
+
+pub type World {
+  town: read Town,
+  sensors: SideTable<WireId, List<Length>>,
+
+  // Each wire's cars are in a ring, front first. From its admission until it's out of the junction,
+  // a car is in the rings of both wires, so that the cars behind it on either one see its light.
+  rings: SideTable<WireId, Deque<Slot>>,
+  is_occupied: SideTable<PlaceId, Bool>,
+  progress: SideTable<CarId, Progress> = SideTable.new(),
+  fleet: Fleet = Fleet.new(),
+  tripped: List<CarId> = [],  // only kept to reuse its memory
+}
+
+// In the first tick, each car trips all the sensors that it was put down beyond.
+pub fn World.new(town: Town) -> World {
+  var world = World {
+    town,
+    sensors: signals.lay_sensors(town),
+    rings: SideTable.filled_by(town.wires, _ => Deque<Slot>()),
+    is_occupied: SideTable.filled(town.places, false),
+  }
+
+  for id: CarId, car in town.cars {
+    wire = car.start_wire
+    origin = -car.start_nose
+    world.fleet.add(
+      car.top_speed,
+      origin + town.wires[wire].length,
+      origin + world.sensors[wire][0],
+    )
+    world.progress.push(Progress { wire, origin })
+    world.join(wire, Slot { car: id, origin })
+  }
+
+  world
+}
+
+pub fn World.odometer(self, car: CarId) -> Length { @fleet.motor(car).odometer }
+
+// Where a car's tail is on the wire that it has this slot in.
+fn World.tail(self, slot: Slot) -> Length {
+  @odometer(slot.car) - slot.origin - @town.cars[slot.car].length
+}
+
+// Puts a car at the back of a wire's ring, behind the tail light of the last one there.
+fn World.join(edit self, wire: WireId, slot: Slot) {
+  if @rings[wire].last() is some(ahead) {
+    lead = slot.origin - ahead.origin - @town.cars[ahead.car].length - following_gap
+    @fleet.follow(slot.car, ahead.car, lead)
+  }
+
+  @rings[wire].push_back(slot)
+}
+
+// How much of the start of a wire is free.
+fn World.room_on(self, wire: WireId) -> Length {
+  if @rings[wire].last() is some(last) { @tail(last) } else { @town.wires[wire].length }
+}
+
+// The controller only has the sensors to go by, so each of its admissions is checked here against
+// where the cars really are.
+pub fn World.admit(edit self, admission: Admission) {
+  Admission { wire, exit } = admission
+  place = @town.wires[wire].to
+  front = @rings[wire].first() else panic("there's no car to admit")
+  car = front.car
+  if @town.wires[exit].from != place { panic("the switch can't lead to that wire") }
+  if @is_occupied[place] {
+    panic("a car was admitted to a junction that has another in it")
+  }
+
+  if @room_on(exit) < @town.cars[car].length { panic("a car was admitted with no room beyond") }
+
+  origin = front.origin + @town.wires[wire].length + @town.places[place].size
+  @is_occupied[place] = true
+  @join(exit, Slot { car, origin })
+  @fleet.set_coil(car, origin + @town.wires[exit].length)
+  @progress[car].next = exit
+  @aim_at_next_sensor(car)
+}
+
+// Runs one tick of the clock.
+pub fn World.tick(edit self, edit pulses: List<Pulse>) {
+  @tripped.clear()
+  @fleet.advance(edit @tripped)
+  for index in 0..@tripped.size {
+    car = @tripped[index]
+    while @odometer(car) >= @fleet.motor(car).sensor { pulses.push(@trip_sensor(car)) }
+  }
+}
+
+fn World.trip_sensor(edit self, car: CarId) -> Pulse {
+  edit progress = @progress[car]
+  pulse = Pulse { wire: progress.wire, sensor: progress.next_sensor }
+  progress.next_sensor += 1
+  if progress.previous.take() is some(wire) { @leave(wire) }
+  @aim_at_next_sensor(car)
+  pulse
+}
+
+// The wire's front car is through the junction at its end.
+fn World.leave(edit self, wire: WireId) {
+  @rings[wire].pop_front()
+  @is_occupied[@town.wires[wire].to] = false
+  if @rings[wire].first() is some(front) { @fleet.follow_nobody(front.car) }
+}
+
+fn World.aim_at_next_sensor(edit self, car: CarId) {
+  edit progress = @progress[car]
+  if progress.next_sensor == @sensors[progress.wire].size and progress.next is some(exit) {
+    wire = @town.wires[progress.wire]
+    origin = progress.origin + wire.length + @town.places[wire.to].size
+    progress = Progress { wire: exit, origin, previous: progress.wire }
+  }
+
+  position = @sensors[progress.wire].get(progress.next_sensor)
+  @fleet.set_sensor(car, if position is some(ahead) { progress.origin + ahead } else { no_sensor })
+}
