@@ -2,15 +2,23 @@
 import cli
 import io
 import system
+import ./report
+import ./simulation { Simulation }
 import ./statements { Problem }
 import ./town_file
+import ./units { Measure }
 
-// Reads a model town.
-data Options { town: cli.File }
+// Runs the cars of a model town, and reports how they did.
+data Options {
+  town: cli.File,
+  duration: Text = "24h",  // how long to run, such as 90s, 20min or 8h
+  seed: Int = 1,           // each seed sends the cars different ways
+}
 
-Options is cli.Cli { town as "TOWN" }
+Options is cli.Cli { town as "TOWN", duration as "--for TIME" }
 
 const bad_input: u8 = 2
+const lost_output: u8 = 3
 
 fn report_problem(file: cli.File, problem: Problem) -> u8 {
   place = if problem.line is some(line) { "{file.text()}:{line}" } else { "{file.text()}" }
@@ -19,8 +27,18 @@ fn report_problem(file: cli.File, problem: Problem) -> u8 {
 
 fn main() -> u8 {
   options = cli.read<Options>("traffic") catch e { return cli.report(e) }
+  end = Measure.time.parse(options.duration) else return io.report(
+    bad_input,
+    "traffic: --for needs {system.unquoted_line(Measure.time.hint)}",
+  )
+
   text = io.read_text(options.town.path()) catch e { return io.report(bad_input, "traffic: {e}") }
   town = town_file.parse(text) catch problem { return report_problem(options.town, problem) }
-  Console.print("{town.cars.size.with_noun("car")} on {town.wires.size.with_noun("wire")}")
+  var run = Simulation.new(town, options.seed)
+  run.run_until(end)
+  io.write_stdout(report.text(town, run)) catch e {
+    return io.report(lost_output, "traffic: the output is incomplete: {e}")
+  }
+
   0
 }

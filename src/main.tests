@@ -15,9 +15,24 @@ fn refusal(message: Str) -> CommandResult {
   CommandResult { exit_code: 2, stderr: "traffic: {message}\n" }
 }
 
-test "a town is read" with scenarios {
+test "a run is reported" with scenarios {
+  // That's 150mm/s for a minute, less the 67mm that it loses in starting.
+  expected = """
+    Ran for 00:01:00.
+
+    Car  Driven
+    red   8.9 m
+
+    """
   with_tool(() => {
-    expect run_command("ring") == CommandResult { stdout: "1 car on 1 wire\n" }
+    expect run_command("ring --for 1min") == CommandResult { stdout: expected }
+  })
+}
+
+test "a time needs a unit" with scenarios {
+  with_tool(() => {
+    expect run_command("ring --for 5")
+      == refusal("--for needs a time from 1s to 100000h, in whole s, min or h")
   })
 }
 

@@ -47,6 +47,11 @@ pub fn clock_text(time: Ticks) -> Text {
   "{(time / hour).zero_pad(2)}:{(time / minute % 60).zero_pad(2)}:{(time / second % 60).zero_pad(2)}"
 }
 
+// Shows a length that isn't negative, rounded down to a tenth of a metre.
+pub fn metres_text(length: Length) -> Text {
+  "{(length / metre).with_commas()}.{length % metre * 10 / metre} m"
+}
+
 test Measure.parse {
   :length, "90cm"                  => 900_000
   :length, "1000m"                 => 1_000_000_000
@@ -64,3 +69,4 @@ test Measure.parse {
 }
 
 expect clock_text(25 * hour + 2 * minute + 3 * second + 19) == "25:02:03"
+expect metres_text(1_234_599_999) == "1,234.5 m"

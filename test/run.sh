@@ -3,4 +3,4 @@
 set -eu
 
 printf 'junction A\nwire Loop from A to A length 1m\ncar red on Loop\n' > ring.town
-"$PROGRAM" ring.town | grep -q '1 car on 1 wire'
+"$PROGRAM" ring.town | grep -q 'Ran for 24:00:00'

@@ -1,0 +1,49 @@
+import ./town { CarId, WireId }
+import ./town_file
+import ./units { metre, minute }
+
+// The wires that cars were admitted from and to, in order.
+fn admissions(text: Str, seed: Int, end: Ticks) -> List<(Text, Text)> {
+  town = town_file.parse(text)
+  var simulation = Simulation.new(town, seed), seen = List<(Text, Text)>()
+  while simulation.now < end {
+    simulation.tick()
+    for order in simulation.orders {
+      seen.push((town.wires[order.wire].name, town.wires[order.exit].name))
+    }
+  }
+
+  seen
+}
+
+test "a car with the road to itself never slows down" {
+  town = town_file.parse("junction A\nwire Loop from A to A length 1m\ncar red on Loop")
+  var simulation = Simulation.new(town, 0)
+  simulation.run_until(minute)
+  before = simulation.world.odometer(CarId(0))
+  simulation.run_until(2 * minute)
+  expect simulation.world.odometer(CarId(0)) - before == 9 * metre
+}
+
+const merge = """
+  junction A
+  junction B
+  wire Left from A to B length 500mm
+  wire Right from A to B length 500mm
+  wire Back from B to A length 5m
+  car a on Left
+  car b on Right
+  car c on Left
+  car d on Right
+  """
+
+test "cars go through a junction in the order that they came to it" {
+  expect admissions(merge, 0, minute)[..4].map(pair => pair.0) == ["Left", "Right", "Left", "Right"]
+}
+
+test "cars roam over every wire, as the seed says" {
+  seen = admissions(merge, 1, 10 * minute)
+  expect seen.has(("Back", "Left")) and seen.has(("Back", "Right"))
+  expect seen == admissions(merge, 1, 10 * minute)
+  expect seen != admissions(merge, 2, 10 * minute)
+}
