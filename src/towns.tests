@@ -1,0 +1,43 @@
+// Small, crowded towns for tests, with loops, parallel wires, and wires that only just hold a car.
+import random
+import ./town { Town }
+import ./town_file
+
+fn pick(edit rng: random.Rng, choices: [Int]) -> Int { choices[rng.below(choices.size)] }
+
+pub fn generate(seed: u32) -> Town { town_file.parse(describe(seed)) }
+
+pub fn describe(seed: u32) -> Text {
+  var rng = random.new(seed), text = ""
+  place_count = 1 + rng.below(5)
+  wire_count = place_count + rng.below(6)
+  longest = pick(edit rng, [10, 55, 140])
+
+  for place in 0..place_count {
+    text.add("junction p{place} size {pick(edit rng, [20, 80])}mm\n")
+  }
+
+  // The first wires make a ring through every place.
+  for wire in 0..wire_count {
+    from = if wire < place_count { wire } else { rng.below(place_count) }
+    to = if wire < place_count { (wire + 1) % place_count } else { rng.below(place_count) }
+    length = longest + pick(edit rng, [20, 21, longest + 20, 150, 400, 900])
+    text.add("wire w{wire} from p{from} to p{to} length {length}mm\n")
+  }
+
+  for car in 0..1 + rng.below(9) {
+    length = if car == 0 { longest } else { pick(edit rng, [1, longest / 2, longest]) }
+    speed = pick(edit rng, [15, 90, 150, 151, 1000])
+    line = "car c{car} on w{rng.below(wire_count)} length {length}mm speed {speed}mm/s\n"
+
+    // The first car always fits, and any other that doesn't is left out.
+    if car == 0 or is_accepted(text + line) { text.add(line) }
+  }
+
+  text
+}
+
+fn is_accepted(text: Str) -> Bool {
+  _ = town_file.parse(text) catch _ { return false }
+  true
+}
