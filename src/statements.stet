@@ -5,7 +5,13 @@ import ./units { Measure }
 // Why a town can't be run. A problem with the town as a whole has no line.
 pub data Problem { line: Int? = none, message: Text }
 
-pub type Keyword = junction | wire | car
+// A statement can only name things from earlier stages.
+pub table Keyword | stage: Int {
+  junction        | 0
+  stop            | 0
+  wire            | 1
+  car             | 2
+}
 
 pub type Statement {
   pub readonly line: Int,

@@ -1,5 +1,5 @@
 // The town as its builder describes it. Nothing here changes during a run.
-import ./units { Length, Speed }
+import ./units { Length, Speed, Ticks }
 
 pub type PlaceId = index of Town.places
 pub type WireId = index of Town.wires
@@ -8,9 +8,14 @@ pub type CarId = index of Town.cars
 // A car stops this far behind the tail light ahead.
 pub const following_gap: Length = 20 * units.millimetre
 
+pub type PlaceKind =
+  | junction
+  | stop(wait: Ticks)  // A bus that calls here waits at the coil of the wire that it came in on.
+
 // A point where wires meet. Only one car at a time may be in it.
 pub data Place {
   name: Text,
+  kind: PlaceKind,
   size: Length,  // from the end of any wire that comes in to the start of any that goes out
   entries: List<WireId> = [],
   exits: List<WireId> = [],
@@ -31,3 +36,8 @@ pub data Car {
 pub data Town { places: List<Place> = [], wires: List<Wire> = [], cars: List<Car> = [] }
 
 pub fn Town.longest_car(self) -> Length { @cars.map(car => car.length).max() else 0 }
+
+// How far it is from the coil before a wire to the coil at its end.
+pub fn Town.leg(self, wire: WireId) -> Length {
+  @places[@wires[wire].from].size + @wires[wire].length
+}

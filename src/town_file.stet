@@ -1,11 +1,12 @@
 // Builds a town from its file, and refuses one that couldn't be run.
 import graph
 import ./statements { Problem, Statement }
-import ./town { Car, Place, PlaceId, Town, Wire, WireId, following_gap }
-import ./units { Length, millimetre, millimetre_per_second }
+import ./town { Car, Place, PlaceId, PlaceKind, Town, Wire, WireId, following_gap }
+import ./units { Length, millimetre, millimetre_per_second, second }
 
 // The defaults suit a model at 1:87.
 const default_junction_size = 80 * millimetre
+const default_wait = 15 * second
 const default_car_length = 55 * millimetre
 const default_car_speed = 150 * millimetre_per_second
 
@@ -21,10 +22,11 @@ pub fn parse(text: Str) -> Town {
   var builder = Builder {}, lines = statements.split(text)
 
   // Places come before wires, and wires before cars, so a file can have them in any order.
-  lines.sort_by(statement => Int(statement.keyword))
+  lines.sort_by(statement => statement.keyword.stage)
   for edit statement in lines {
     match statement.keyword {
       :junction => builder.add_junction(edit statement)
+      :stop => builder.add_stop(edit statement)
       :wire => builder.add_wire(edit statement)
       :car => builder.add_car(edit statement)
     }
@@ -44,9 +46,18 @@ fn Builder.add_junction(edit self, edit statement: Statement) {
     fail statement.problem("'size' must be at least {following_gap / millimetre}mm")
   }
 
+  @add_place(statement, :junction, size)
+}
+
+fn Builder.add_stop(edit self, edit statement: Statement) {
+  wait = statement.amount("wait", :time, default_wait)
+  @add_place(statement, :stop(wait), following_gap)
+}
+
+fn Builder.add_place(edit self, statement: Statement, kind: PlaceKind, size: Length) {
   if @place_ids.has(statement.name) { fail statement.problem("another place has that name") }
   @place_ids.put(statement.name, PlaceId(@town.places.size))
-  @town.places.push(Place { name: statement.name, size })
+  @town.places.push(Place { name: statement.name, kind, size })
 }
 
 fn Builder.find_place(self, name: Str, statement: Statement) -> PlaceId {

@@ -29,7 +29,7 @@ test "a file can have comments and blank lines, and name things before it descri
 }
 
 test problem_with {
-  "road X"                                      => "6: 'road' isn't one of: junction, wire, car"
+  "road X"                                      => "6: 'road' isn't one of: junction, stop, wire, car"
   "junction"                                    => "6: this junction has no name"
   "junction A"                                  => "6: junction A: another place has that name"
   "junction C,D"                                => "6: junction C,D: a name can't have a comma or a control character"

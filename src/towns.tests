@@ -14,7 +14,10 @@ pub fn describe(seed: u32) -> Text {
   longest = pick(edit rng, [10, 55, 140])
 
   for place in 0..place_count {
-    text.add("junction p{place} size {pick(edit rng, [20, 80])}mm\n")
+    text.add(match rng.below(3) {
+      0 => "stop p{place} wait {pick(edit rng, [1, 5])}s\n"
+      else => "junction p{place} size {pick(edit rng, [20, 80])}mm\n"
+    })
   }
 
   // The first wires make a ring through every place.
