@@ -1,27 +1,42 @@
 // Operates the junctions. All that it learns during a run comes from the sensors and the clock.
 import random
+import ./events { Event }
 import ./signals { Admission, Pulse }
 import ./town { PlaceId, Town, WireId }
 import ./tracker { Request, Tracker }
 
-pub type Controller { town: read Town, tracker: Tracker, rng: random.Rng }
+pub type Controller {
+  town: read Town,
+  tracker: Tracker,
+  rng: random.Rng,
+
+  // What it did in the last tick.
+  pub readonly orders: List<Admission> = [],
+  pub readonly events: List<Event> = [],
+}
 
 pub fn Controller.new(town: Town, seed: Int) -> Controller {
   Controller { town, tracker: Tracker.new(town), rng: random.new(seed) }
 }
 
-pub fn Controller.hear(edit self, pulse: Pulse, edit orders: List<Admission>) {
+pub fn Controller.tick(edit self, pulses: [Pulse]) {
+  @orders.clear()
+  @events.clear()
+  for pulse in pulses { @hear(pulse) }
+}
+
+fn Controller.hear(edit self, pulse: Pulse) {
   sighting = @tracker.hear(pulse)
 
   // The car may have come near the place ahead, or made room beyond the place behind. If it has
   // just left a wire, there may be room on that one too.
-  @operate(@town.wires[pulse.wire].to, edit orders)
-  @operate(@town.wires[pulse.wire].from, edit orders)
-  if sighting.left is some(wire) { @operate(@town.wires[wire].from, edit orders) }
+  @operate(@town.wires[pulse.wire].to)
+  @operate(@town.wires[pulse.wire].from)
+  if sighting.left is some(wire) { @operate(@town.wires[wire].from) }
 }
 
 // If the place is free, admits the car that has waited longest of those that can go.
-fn Controller.operate(edit self, place: PlaceId, edit orders: List<Admission>) {
+fn Controller.operate(edit self, place: PlaceId) {
   if @tracker.occupant(place) is not none { return }
 
   var chosen: Request? = none
@@ -34,7 +49,8 @@ fn Controller.operate(edit self, place: PlaceId, edit orders: List<Admission>) {
   request = chosen else return
   admission = Admission { wire: request.wire, exit: @choose_exit(place) }
   @tracker.admit(request.car, admission)
-  orders.push(admission)
+  @orders.push(admission)
+  @events.push(:admitted(request.car, request.wire, admission.exit))
 }
 
 // Picks one of the exits that have room, each with the same chance.

@@ -5,14 +5,16 @@ import system
 import ./report
 import ./simulation { Simulation }
 import ./statements { Problem }
+import ./town { Town }
 import ./town_file
-import ./units { Measure }
+import ./units { Measure, Ticks, clock_text }
 
 // Runs the cars of a model town, and reports how they did.
 data Options {
   town: cli.File,
   duration: Text = "24h",  // how long to run, such as 90s, 20min or 8h
   seed: Int = 1,           // each seed sends the cars different ways
+  trace: Bool,             // print each event as it happens
 }
 
 Options is cli.Cli { town as "TOWN", duration as "--for TIME" }
@@ -25,6 +27,18 @@ fn report_problem(file: cli.File, problem: Problem) -> u8 {
   io.report(bad_input, "traffic: {system.unquoted_line("{place}: {problem.message}")}")
 }
 
+fn simulate_and_print(town: Town, options: Options, end: Ticks) {
+  var run = Simulation.new(town, options.seed)
+  io.with_stdout(add => {
+    run.run_until(end, (now, event) => {
+      if options.trace { add("{clock_text(now)}  {event.describe(town)}\n") }
+    })
+
+    if options.trace { add("\n") }
+    add(report.text(town, run))
+  })
+}
+
 fn main() -> u8 {
   options = cli.read<Options>("traffic") catch e { return cli.report(e) }
   end = Measure.time.parse(options.duration) else return io.report(
@@ -34,9 +48,7 @@ fn main() -> u8 {
 
   text = io.read_text(options.town.path()) catch e { return io.report(bad_input, "traffic: {e}") }
   town = town_file.parse(text) catch problem { return report_problem(options.town, problem) }
-  var run = Simulation.new(town, options.seed)
-  run.run_until(end)
-  io.write_stdout(report.text(town, run)) catch e {
+  simulate_and_print(town, options, end) catch e {
     return io.report(lost_output, "traffic: the output is incomplete: {e}")
   }
 

@@ -1,5 +1,5 @@
 // These tests run the real main on a simulated machine.
-import server/scenarios { CommandResult, run_command, write_file }
+import server/scenarios { CommandResult, run_command, start_command, write_file }
 
 const ring = """
   junction A
@@ -26,6 +26,26 @@ test "a run is reported" with scenarios {
     """
   with_tool(() => {
     expect run_command("ring --for 1min") == CommandResult { stdout: expected }
+  })
+}
+
+test "a trace comes before the report" with scenarios {
+  expected = """
+    00:00:00  red goes through A onto Loop
+    00:00:06  red goes through A onto Loop
+
+    Ran for 00:00:10.
+    """
+  with_tool(() => {
+    expect run_command("ring --for 10s --trace").stdout.starts_with(expected)
+  })
+}
+
+test "a reader that goes away ends the tool with 141" with scenarios {
+  with_tool(() => {
+    process = start_command("ring --for 10s --trace")
+    process.close_output()
+    expect process.wait_for_exit(1m) == 141
   })
 }
 

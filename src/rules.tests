@@ -23,7 +23,7 @@ test "cars move as the model does, never crash, and are tracked and admitted rig
       run.pulses.map(pulse => (Int(pulse.wire), pulse.sensor, Int(tracking.hear(pulse).car)))
     if run.now > 1 { expect heard.sorted() == tripped.sorted() }
 
-    for order in run.orders {
+    for order in run.controller.orders {
       car = plain.front_car(order.wire)
       expect tracking.request(order.wire)?.car == car
       expect plain.free_length(order.exit) >= town.cars[car].length

@@ -1,6 +1,7 @@
 // Runs the town and its controller on one clock.
 import ./controller { Controller }
-import ./signals { Admission, Pulse }
+import ./events { Event }
+import ./signals { Pulse }
 import ./town { Town }
 import ./units { Ticks }
 import ./world { World }
@@ -10,9 +11,9 @@ pub type Simulation {
   pub readonly world: World,
   pub readonly controller: Controller,
 
-  // What passed between them in the last tick.
+  // What happened in the last tick.
   pub readonly pulses: List<Pulse> = [],
-  pub readonly orders: List<Admission> = [],
+  pub readonly events: List<Event> = [],
 }
 
 pub fn Simulation.new(town: Town, seed: Int) -> Simulation {
@@ -23,14 +24,18 @@ pub fn Simulation.new(town: Town, seed: Int) -> Simulation {
 // time for the next tick.
 pub fn Simulation.tick(edit self) {
   @pulses.clear()
-  @orders.clear()
+  @events.clear()
   @world.tick(edit @pulses)
   @now += 1
 
-  for pulse in @pulses { @controller.hear(pulse, edit @orders) }
-  for order in @orders { @world.admit(order) }
+  @controller.tick(@pulses)
+  for order in @controller.orders { @world.admit(order) }
+  @events.extend(@controller.events)
 }
 
-pub fn Simulation.run_until(edit self, end: Ticks) {
-  while @now < end { @tick() }
+pub fn Simulation.run_until<E>(edit self, end: Ticks, on_event: fn(Ticks, Event) fails E) {
+  while @now < end {
+    @tick()
+    for event in @events { on_event(@now, event) }
+  }
 }

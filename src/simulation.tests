@@ -6,12 +6,11 @@ import ./units { metre, minute }
 fn admissions(text: Str, seed: Int, end: Ticks) -> List<(Text, Text)> {
   town = town_file.parse(text)
   var simulation = Simulation.new(town, seed), seen = List<(Text, Text)>()
-  while simulation.now < end {
-    simulation.tick()
-    for order in simulation.orders {
-      seen.push((town.wires[order.wire].name, town.wires[order.exit].name))
+  simulation.run_until(end, (_, event) => {
+    if event is :admitted(_, wire, exit) {
+      seen.push((town.wires[wire].name, town.wires[exit].name))
     }
-  }
+  })
 
   seen
 }
@@ -19,9 +18,9 @@ fn admissions(text: Str, seed: Int, end: Ticks) -> List<(Text, Text)> {
 test "a car with the road to itself never slows down" {
   town = town_file.parse("junction A\nwire Loop from A to A length 1m\ncar red on Loop")
   var simulation = Simulation.new(town, 0)
-  simulation.run_until(minute)
+  simulation.run_until(minute, (_, _) => {})
   before = simulation.world.odometer(CarId(0))
-  simulation.run_until(2 * minute)
+  simulation.run_until(2 * minute, (_, _) => {})
   expect simulation.world.odometer(CarId(0)) - before == 9 * metre
 }
 

@@ -1,0 +1,13 @@
+// What happens during a run. The trace prints these, and the report adds them up.
+import ./town { CarId, Town, WireId }
+
+pub type Event = admitted(car: CarId, wire: WireId, exit: WireId)
+
+pub fn Event.describe(self, town: Town) -> Text {
+  match self {
+    :admitted(car, wire, exit) => {
+      place = town.places[town.wires[wire].to]
+      "{town.cars[car].name} goes through {place.name} onto {town.wires[exit].name}"
+    }
+  }
+}
