@@ -1,13 +1,26 @@
 // Operates the junctions. All that it learns during a run comes from the sensors and the clock.
 import random
 import ./events { Event }
+import ./routes { Routes }
 import ./signals { Admission, Pulse }
-import ./town { PlaceId, Town, WireId }
+import ./town { CarId, PlaceId, Town, WireId }
 import ./tracker { Request, Tracker }
+import ./units { Ticks }
+
+// What the controller wants of one car.
+data Duty {
+  wire: WireId,               // the last one that it was admitted to
+  next_stop: Size = 0,        // among the car's stops
+  has_called: Bool = false,   // at the end of this wire, so it needn't again
+  held_until: Ticks? = none,  // while it's being served at the end of this wire
+}
 
 pub type Controller {
   town: read Town,
+  routes: Routes,
   tracker: Tracker,
+  duties: SideTable<CarId, Duty>,
+  now: Ticks = 0,
   rng: random.Rng,
 
   // What it did in the last tick.
@@ -16,13 +29,21 @@ pub type Controller {
 }
 
 pub fn Controller.new(town: Town, seed: Int) -> Controller {
-  Controller { town, tracker: Tracker.new(town), rng: random.new(seed) }
+  Controller {
+    town,
+    routes: Routes.new(town),
+    tracker: Tracker.new(town),
+    duties: SideTable.filled_by(town.cars, car => Duty { wire: car.start_wire }),
+    rng: random.new(seed),
+  }
 }
 
-pub fn Controller.tick(edit self, pulses: [Pulse]) {
+pub fn Controller.tick(edit self, now: Ticks, pulses: [Pulse]) {
+  @now = now
   @orders.clear()
   @events.clear()
   for pulse in pulses { @hear(pulse) }
+  if now % units.second == 0 { @review() }
 }
 
 fn Controller.hear(edit self, pulse: Pulse) {
@@ -35,30 +56,91 @@ fn Controller.hear(edit self, pulse: Pulse) {
   if sighting.left is some(wire) { @operate(@town.wires[wire].from) }
 }
 
-// If the place is free, admits the car that has waited longest of those that can go.
+// Does what depends on the clock rather than on a sensor.
+fn Controller.review(edit self) {
+  for index in 0..@town.cars.size {
+    car = CarId(index)
+    if @duties[car].held_until is some(time) and time <= @now { @finish_service(car) }
+  }
+}
+
+fn Controller.place_ahead(self, car: CarId) -> PlaceId { @town.wires[@duties[car].wire].to }
+
+// Where a car is heading. One that roams has no goal.
+fn Controller.goal(self, car: CarId) -> PlaceId? {
+  @town.cars[car].stops.get(@duties[car].next_stop)
+}
+
+// Whether a car has to be served at the place ahead before it goes on.
+fn Controller.must_stop(self, car: CarId) -> Bool {
+  duty = @duties[car]
+  duty.held_until is not none or (@goal(car) == @place_ahead(car) and not duty.has_called)
+}
+
+fn Controller.start_service(edit self, car: CarId) {
+  place = @place_ahead(car)
+  :stop(wait) = @town.places[place].kind else panic("a junction is never a goal")
+  @duties[car].held_until = @now + wait
+  @events.push(:called(car, place))
+}
+
+fn Controller.finish_service(edit self, car: CarId) {
+  edit duty = @duties[car]
+  duty.held_until = none
+  duty.has_called = true
+  duty.next_stop = (duty.next_stop + 1) % @town.cars[car].stops.size
+  @operate(@place_ahead(car))
+}
+
+// If the place is free, starts to serve the cars that have come to it for that, and admits the one
+// that has waited longest of those that can go.
 fn Controller.operate(edit self, place: PlaceId) {
   if @tracker.occupant(place) is not none { return }
 
   var chosen: Request? = none
   for wire in @town.places[place].entries {
     request = @tracker.request(wire) else continue
+    car = request.car
+    if @must_stop(car) {
+      if request.is_at_coil and @duties[car].held_until is none { @start_service(car) }
+      continue
+    }
+
     if chosen is some(earlier) and earlier.turn < request.turn { continue }
-    if @town.places[place].exits.any(exit => @tracker.has_room(exit)) { chosen = request }
+    if @town.places[place].exits.any(exit => @can_take(car, exit)) { chosen = request }
   }
 
-  request = chosen else return
-  admission = Admission { wire: request.wire, exit: @choose_exit(place) }
-  @tracker.admit(request.car, admission)
-  @orders.push(admission)
-  @events.push(:admitted(request.car, request.wire, admission.exit))
+  if chosen is some(request) { @admit(request.car, request.wire) }
 }
 
-// Picks one of the exits that have room, each with the same chance.
-fn Controller.choose_exit(edit self, place: PlaceId) -> WireId {
-  exits = @town.places[place].exits
-  var to_skip = @rng.below(exits.count(exit => @tracker.has_room(exit)))
+fn Controller.admit(edit self, car: CarId, wire: WireId) {
+  exit = @choose_exit(car)
+  admission = Admission { wire, exit }
+  @tracker.admit(car, admission)
+  @orders.push(admission)
+  @events.push(:admitted(car, wire, exit))
+
+  edit duty = @duties[car]
+  duty.wire = exit
+  duty.has_called = false
+}
+
+// Whether this exit from the place ahead suits a car.
+fn Controller.wants(self, car: CarId, exit: WireId) -> Bool {
+  goal = @goal(car) else return true
+  @routes.signpost(@place_ahead(car), goal)?.exit == exit
+}
+
+fn Controller.can_take(self, car: CarId, exit: WireId) -> Bool {
+  @wants(car, exit) and @tracker.has_room(exit)
+}
+
+// Picks one of the exits that a car can take, each with the same chance.
+fn Controller.choose_exit(edit self, car: CarId) -> WireId {
+  exits = @town.places[@place_ahead(car)].exits
+  var to_skip = @rng.below(exits.count(exit => @can_take(car, exit)))
   for exit in exits {
-    if not @tracker.has_room(exit) { continue }
+    if not @can_take(car, exit) { continue }
     if to_skip == 0 { return exit }
     to_skip -= 1
   }

@@ -1,7 +1,9 @@
 // What happens during a run. The trace prints these, and the report adds them up.
-import ./town { CarId, Town, WireId }
+import ./town { CarId, PlaceId, Town, WireId }
 
-pub type Event = admitted(car: CarId, wire: WireId, exit: WireId)
+pub type Event =
+  | admitted(car: CarId, wire: WireId, exit: WireId)
+  | called(car: CarId, stop: PlaceId)
 
 pub fn Event.describe(self, town: Town) -> Text {
   match self {
@@ -9,5 +11,6 @@ pub fn Event.describe(self, town: Town) -> Text {
       place = town.places[town.wires[wire].to]
       "{town.cars[car].name} goes through {place.name} onto {town.wires[exit].name}"
     }
+    :called(car, stop) => "{town.cars[car].name} calls at {town.places[stop].name}"
   }
 }

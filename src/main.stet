@@ -2,7 +2,7 @@
 import cli
 import io
 import system
-import ./report
+import ./report { Report }
 import ./simulation { Simulation }
 import ./statements { Problem }
 import ./town { Town }
@@ -28,14 +28,15 @@ fn report_problem(file: cli.File, problem: Problem) -> u8 {
 }
 
 fn simulate_and_print(town: Town, options: Options, end: Ticks) {
-  var run = Simulation.new(town, options.seed)
+  var run = Simulation.new(town, options.seed), summary = Report.new(town)
   io.with_stdout(add => {
     run.run_until(end, (now, event) => {
+      summary.note(event)
       if options.trace { add("{clock_text(now)}  {event.describe(town)}\n") }
     })
 
     if options.trace { add("\n") }
-    add(report.text(town, run))
+    add(summary.text(run))
   })
 }
 

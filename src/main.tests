@@ -20,8 +20,8 @@ test "a run is reported" with scenarios {
   expected = """
     Ran for 00:01:00.
 
-    Car  Driven
-    red   8.9 m
+    Car  Driven  Stops
+    red   8.9 m      -
 
     """
   with_tool(() => {

@@ -5,7 +5,7 @@ import ./simulation { Simulation }
 import ./town { CarId, PlaceId }
 import ./towns
 import ./tracker { Tracker }
-import ./units { minute }
+import ./units { Ticks, minute }
 
 test "cars move as the model does, never crash, and are tracked and admitted rightly" (seed: u32) {
   set_time_limit(120s)
@@ -31,11 +31,35 @@ test "cars move as the model does, never crash, and are tracked and admitted rig
       tracking.admit(car, order)
     }
 
-    // No chance to let a car go is missed.
+    // No chance to let a roaming car go is missed. A bus may be calling, or want another exit.
     for id, place in town.places {
-      is_wanted = place.entries.any(wire => tracking.request(wire) is not none)
+      is_wanted = place.entries.any(wire => {
+        tracking.request(wire) is some(request) and town.cars[request.car].stops.is_empty()
+      })
+
       has_room = place.exits.any(wire => tracking.has_room(wire))
       if is_wanted and has_room { expect tracking.occupant(PlaceId(id)) is not none }
+    }
+  }
+}
+
+test "a bus calls at its stops in order, and stands at each for its whole wait" (seed: u32) {
+  town = towns.generate(seed)
+  var run = Simulation.new(town, Int(seed)), calls = List.filled(town.cars.size, 0)
+  var standing = Map<CarId, (Ticks, Int)>()  // until when, and at what odometer reading
+  while run.now < 5 * minute {
+    run.tick()
+    for car, (until, reading) in standing {
+      if run.now <= until { expect run.world.odometer(car) == reading }
+    }
+
+    for event in run.events {
+      :called(car, stop) = event else continue
+      stops = town.cars[car].stops
+      expect stop == stops[calls[Int(car)] % stops.size]
+      calls[Int(car)] += 1
+      :stop(wait) = town.places[stop].kind else panic("a bus called where there's no stop")
+      standing[car] = (run.now + wait, run.world.odometer(car))
     }
   }
 }

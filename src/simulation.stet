@@ -28,7 +28,7 @@ pub fn Simulation.tick(edit self) {
   @world.tick(edit @pulses)
   @now += 1
 
-  @controller.tick(@pulses)
+  @controller.tick(@now, @pulses)
   for order in @controller.orders { @world.admit(order) }
   @events.extend(@controller.events)
 }

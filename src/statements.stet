@@ -11,6 +11,7 @@ pub table Keyword | stage: Int {
   stop            | 0
   wire            | 1
   car             | 2
+  bus             | 2
 }
 
 pub type Statement {

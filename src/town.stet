@@ -28,6 +28,7 @@ pub data Car {
   name: Text,
   length: Length,
   top_speed: Speed,
+  stops: List<PlaceId>,  // A bus calls at these in turn. Any other car has none, and roams.
   start_wire: WireId,
   start_nose: Length,
 }

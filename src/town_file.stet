@@ -9,6 +9,8 @@ const default_junction_size = 80 * millimetre
 const default_wait = 15 * second
 const default_car_length = 55 * millimetre
 const default_car_speed = 150 * millimetre_per_second
+const default_bus_length = 140 * millimetre
+const default_bus_speed = 120 * millimetre_per_second
 
 type Builder {
   town: Town = Town {},
@@ -28,7 +30,7 @@ pub fn parse(text: Str) -> Town {
       :junction => builder.add_junction(edit statement)
       :stop => builder.add_stop(edit statement)
       :wire => builder.add_wire(edit statement)
-      :car => builder.add_car(edit statement)
+      :car | :bus => builder.add_car(edit statement)
     }
 
     statement.finish()
@@ -83,9 +85,22 @@ fn Builder.add_wire(edit self, edit statement: Statement) {
   @town.wires.push(wire)
 }
 
+fn Builder.find_stops(self, edit statement: Statement) -> List<PlaceId> {
+  names = statement.word("stops")
+  names.split(',').map(name => {
+    id = @find_place(name, statement)
+    if @town.places[id].kind is not :stop(_) { fail statement.problem("{name} isn't a stop") }
+    id
+  })
+}
+
 fn Builder.add_car(edit self, edit statement: Statement) {
-  length = statement.amount("length", :length, default_car_length)
-  top_speed = statement.amount("speed", :speed, default_car_speed)
+  is_bus = statement.keyword is :bus
+  usual_length = if is_bus { default_bus_length } else { default_car_length }
+  usual_speed = if is_bus { default_bus_speed } else { default_car_speed }
+  length = statement.amount("length", :length, usual_length)
+  top_speed = statement.amount("speed", :speed, usual_speed)
+  stops: List<PlaceId> = if is_bus { @find_stops(edit statement) } else { [] }
   wire_name = statement.word("on")
   start_wire =
     @wire_ids.get(wire_name) else fail statement.problem("there's no wire called '{wire_name}'")
@@ -96,7 +111,7 @@ fn Builder.add_car(edit self, edit statement: Statement) {
   // The first car on a wire starts at its coil, and the others queue behind it.
   start_nose = @next_parking.get(start_wire) else @town.wires[start_wire].length
   @next_parking[start_wire] = start_nose - length - following_gap
-  @town.cars.push(Car { name: statement.name, length, top_speed, start_wire, start_nose })
+  @town.cars.push(Car { name: statement.name, length, top_speed, stops, start_wire, start_nose })
 }
 
 // Cars can't turn round or back up, so there has to be a way from every place to every other.

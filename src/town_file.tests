@@ -29,7 +29,7 @@ test "a file can have comments and blank lines, and name things before it descri
 }
 
 test problem_with {
-  "road X"                                      => "6: 'road' isn't one of: junction, stop, wire, car"
+  "road X"                                      => "6: 'road' isn't one of: junction, stop, wire, car, bus"
   "junction"                                    => "6: this junction has no name"
   "junction A"                                  => "6: junction A: another place has that name"
   "junction C,D"                                => "6: junction C,D: a name can't have a comma or a control character"
@@ -43,6 +43,9 @@ test problem_with {
   "wire X from A to B length 74mm"              => "wire X needs to be 75mm to hold the longest car"
   "wire X from A to B length 75mm"              => "nothing"
   "car red on West"                             => "6: car red: another car has that name"
+  "bus one on East"                             => "6: bus one: 'stops' is missing"
+  "bus one on East stops A"                     => "6: bus one: A isn't a stop"
+  "stop S\nbus one on East stops S,"            => "7: bus one: there's no place called ''"
   "car blue on X"                               => "6: car blue: there's no wire called 'X'"
   "car a on West\ncar b on West"                => "nothing"
   "car a on West\ncar b on West\ncar c on West" => "there's no room for c on West"

@@ -13,11 +13,14 @@ pub fn describe(seed: u32) -> Text {
   wire_count = place_count + rng.below(6)
   longest = pick(edit rng, [10, 55, 140])
 
+  var stops = List<Int>()
   for place in 0..place_count {
-    text.add(match rng.below(3) {
-      0 => "stop p{place} wait {pick(edit rng, [1, 5])}s\n"
-      else => "junction p{place} size {pick(edit rng, [20, 80])}mm\n"
-    })
+    if rng.below(3) == 0 {
+      stops.push(place)
+      text.add("stop p{place} wait {pick(edit rng, [1, 5])}s\n")
+    } else {
+      text.add("junction p{place} size {pick(edit rng, [20, 80])}mm\n")
+    }
   }
 
   // The first wires make a ring through every place.
@@ -31,7 +34,14 @@ pub fn describe(seed: u32) -> Text {
   for car in 0..1 + rng.below(9) {
     length = if car == 0 { longest } else { pick(edit rng, [1, longest / 2, longest]) }
     speed = pick(edit rng, [15, 90, 150, 151, 1000])
-    line = "car c{car} on w{rng.below(wire_count)} length {length}mm speed {speed}mm/s\n"
+    details = "on w{rng.below(wire_count)} length {length}mm speed {speed}mm/s"
+    call_count = if stops.is_empty() { 0 } else { max(rng.below(6) - 2, 0) }
+    calls = List.filled_by(call_count, _ => "p{pick(edit rng, stops)}").join(",")
+    line = if call_count == 0 {
+      "car c{car} {details}\n"
+    } else {
+      "bus c{car} {details} stops {calls}\n"
+    }
 
     // The first car always fits, and any other that doesn't is left out.
     if car == 0 or is_accepted(text + line) { text.add(line) }

@@ -8,12 +8,13 @@ import ./units { Length }
 data Track {
   car: CarId,
   sensors_passed: Size = 0,
+  is_leaving: Bool = false,   // It has been admitted to the place at the wire's end.
   came_from: WireId? = none,  // until the car is out of the junction
   turn: Int? = none,          // given as it nears the coil. Lower turns go first
 }
 
-// A car that's first on its wire, and at or near the coil.
-pub data Request { car: CarId, wire: WireId, turn: Int }
+// A car that's first on its wire, is at or near the coil, and hasn't been admitted.
+pub data Request { car: CarId, wire: WireId, turn: Int, is_at_coil: Bool }
 
 // What a pulse meant. `left` is the wire that the car came from, if it's just out of the junction.
 pub data Sighting { car: CarId, left: WireId? }
@@ -66,6 +67,7 @@ pub fn Tracker.hear(edit self, pulse: Pulse) -> Sighting {
 
 pub fn Tracker.admit(edit self, car: CarId, admission: Admission) {
   @occupants[@town.wires[admission.wire].to] = car
+  @rings[admission.wire][0].is_leaving = true
   @rings[admission.exit].push_back(Track { car, came_from: admission.wire })
 }
 
@@ -74,7 +76,9 @@ pub fn Tracker.occupant(self, place: PlaceId) -> CarId? { @occupants[place] }
 
 pub fn Tracker.request(self, wire: WireId) -> Request? {
   front = try @rings[wire].first()
-  Request { car: front.car, wire, turn: try front.turn }
+  if front.is_leaving { return none }
+  is_at_coil = front.sensors_passed == @sensors[wire].size
+  Request { car: front.car, wire, turn: try front.turn, is_at_coil }
 }
 
 // Whether a car that's sent to this wire is sure to get right out of the junction, even if nothing

@@ -25,7 +25,7 @@ test "a pulse belongs to the foremost car that hadn't reached its sensor" {
   expect tracker.hear_all(east, [0, 1, 0]) == [red, red, blue]
   expect tracker.request(east) is none
   expect tracker.hear_all(east, [2, 1, 2, 3]) == [red, blue, blue, red]
-  expect tracker.request(east) == Request { car: red, wire: east, turn: 0 }
+  expect tracker.request(east) == Request { car: red, wire: east, turn: 0, is_at_coil: true }
 }
 
 test "a junction and the room beyond it are taken until the sensors say otherwise" {
@@ -36,6 +36,7 @@ test "a junction and the room beyond it are taken until the sensors say otherwis
 
   tracker.admit(red, Admission { wire: east, exit: west })
   expect tracker.occupant(PlaceId(1)) == red and not tracker.has_room(west)
+  expect tracker.request(east) is none
 
   expect tracker.hear(Pulse { wire: west, sensor: 0 }) == Sighting { car: red, left: east }
   expect tracker.occupant(PlaceId(1)) is none and not tracker.has_room(west)
