@@ -4,6 +4,7 @@ import ./town { CarId, PlaceId, Town, WireId }
 pub type Event =
   | admitted(car: CarId, wire: WireId, exit: WireId)
   | called(car: CarId, stop: PlaceId)
+  | went_flat(car: CarId, wire: WireId)
 
 pub fn Event.describe(self, town: Town) -> Text {
   match self {
@@ -12,5 +13,6 @@ pub fn Event.describe(self, town: Town) -> Text {
       "{town.cars[car].name} goes through {place.name} onto {town.wires[exit].name}"
     }
     :called(car, stop) => "{town.cars[car].name} calls at {town.places[stop].name}"
+    :went_flat(car, wire) => "{town.cars[car].name} goes flat on {town.wires[wire].name}"
   }
 }

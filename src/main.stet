@@ -19,6 +19,7 @@ data Options {
 
 Options is cli.Cli { town as "TOWN", duration as "--for TIME" }
 
+const had_trouble: u8 = 1
 const bad_input: u8 = 2
 const lost_output: u8 = 3
 
@@ -27,17 +28,20 @@ fn report_problem(file: cli.File, problem: Problem) -> u8 {
   io.report(bad_input, "traffic: {system.unquoted_line("{place}: {problem.message}")}")
 }
 
-fn simulate_and_print(town: Town, options: Options, end: Ticks) {
+// Returns the exit code.
+fn simulate_and_print(town: Town, options: Options, end: Ticks) -> u8 {
   var run = Simulation.new(town, options.seed), summary = Report.new(town)
   io.with_stdout(add => {
     run.run_until(end, (now, event) => {
-      summary.note(event)
+      summary.note(now, event)
       if options.trace { add("{clock_text(now)}  {event.describe(town)}\n") }
     })
 
     if options.trace { add("\n") }
     add(summary.text(run))
   })
+
+  if summary.has_trouble() { had_trouble } else { 0 }
 }
 
 fn main() -> u8 {
@@ -50,8 +54,6 @@ fn main() -> u8 {
   text = io.read_text(options.town.path()) catch e { return io.report(bad_input, "traffic: {e}") }
   town = town_file.parse(text) catch problem { return report_problem(options.town, problem) }
   simulate_and_print(town, options, end) catch e {
-    return io.report(lost_output, "traffic: the output is incomplete: {e}")
+    io.report(lost_output, "traffic: the output is incomplete: {e}")
   }
-
-  0
 }

@@ -18,14 +18,26 @@ fn refusal(message: Str) -> CommandResult {
 test "a run is reported" with scenarios {
   // That's 150mm/s for a minute, less the 67mm that it loses in starting.
   expected = """
-    Ran for 00:01:00.
+    The town ran for 00:01:00.
 
     Car  Driven  Stops
     red   8.9 m      -
 
+    No flat batteries.
+
     """
   with_tool(() => {
     expect run_command("ring --for 1min") == CommandResult { stdout: expected }
+  })
+}
+
+test "a flat battery is reported, and makes the exit code 1" with scenarios {
+  with_tool(() => {
+    write_file("weak", "town Elmwood\n{ring} range 10m wear 70%")
+    result = run_command("weak --for 1min")
+    expect result.exit_code == 1 and result.stdout.starts_with("Elmwood ran for 00:01:00.")
+    expect result.stdout.contains("red   2.9 m")  // Standing for the first tick took a little.
+    expect result.stdout.ends_with("1 flat battery:\n00:00:20  red goes flat on Loop\n")
   })
 }
 
@@ -34,7 +46,7 @@ test "a trace comes before the report" with scenarios {
     00:00:00  red goes through A onto Loop
     00:00:06  red goes through A onto Loop
 
-    Ran for 00:00:10.
+    The town ran for 00:00:10.
     """
   with_tool(() => {
     expect run_command("ring --for 10s --trace").stdout.starts_with(expected)

@@ -8,6 +8,7 @@ pub data ModelCar {
   // the wire that its tail is on or has just left, and any that it's admitted to
   path: List<WireId>,
   nose: Int,  // from the start of the path
+  charge: Int,
   speed: Int = 0,
   driven: Int = 0,
 }
@@ -23,6 +24,7 @@ pub fn Model.new(town: Town) -> Model {
     top_speed: car.top_speed,
     path: [car.start_wire],
     nose: car.start_nose,
+    charge: car.capacity,
   })
 
   Model { town, cars }
@@ -61,6 +63,9 @@ pub fn Model.tick(edit self, sensors: SideTable<WireId, List<Int>>) -> List<(Int
 
     edit car = @cars[index]
     car.speed = min(min(car.speed + 400, car.top_speed), min(room / 8 + 250, room))
+    car.speed = min(car.speed, car.charge)
+    car.charge =
+      max(car.charge - (if car.speed > 0 { car.speed } else { @town.settings.standby }), 0)
     car.nose += car.speed
     car.driven += car.speed
     for mine in own {
@@ -78,6 +83,11 @@ pub fn Model.tick(edit self, sensors: SideTable<WireId, List<Int>>) -> List<(Int
   }
 
   tripped
+}
+
+pub fn Model.wire_under(self, id: CarId) -> WireId {
+  car = @cars[Int(id)]
+  if car.nose <= @town.wires[car.path[0]].length { car.path[0] } else { car.path[1] }
 }
 
 // The car that a wire's coil holds, or will.

@@ -17,6 +17,8 @@ pub data Motor {
   top_speed: Speed,
   speed: Speed = 0,
   odometer: Length = 0,
+  charge: Length,  // how much further the battery can drive the car
+  standby: Speed,  // the charge that it loses in a tick in which the car stands still
   coil: Length,    // the reading at which the next live stop coil holds the car
   sensor: Length,  // the reading at which the car trips its next sensor
 
@@ -36,14 +38,22 @@ spec fn is_clear(motor: Motor, motors: [Motor]) -> Bool {
     and motor.odometer <= motor.coil
     and motor.speed >= 0
     and motor.top_speed >= 0
+    and motor.charge >= 0
 }
 
 pub fn Fleet.new() -> Fleet { Fleet {} }
 
-pub fn Fleet.add(edit self, top_speed: Speed, coil: Length, sensor: Length) {
-  require top_speed >= 0, coil >= 0
+pub fn Fleet.add(
+  edit self,
+  top_speed: Speed,
+  coil: Length,
+  sensor: Length,
+  charge: Length,
+  standby: Speed,
+) {
+  require top_speed >= 0, coil >= 0, charge >= 0
 
-  @motors.push(Motor { top_speed, coil, sensor, leader: @motors.size, lead: far })
+  @motors.push(Motor { top_speed, charge, standby, coil, sensor, leader: @motors.size, lead: far })
 }
 
 pub fn Fleet.motor(self, car: CarId) -> read Motor { @motors[Int(car)] }
@@ -68,17 +78,18 @@ pub fn Fleet.set_sensor(edit self, car: CarId, sensor: Length) { @motors[Int(car
 
 // How far a car drives in this tick, if the nearest thing that stops it is `room` ahead.
 fn next_speed(motor: Motor, room: Length) -> Speed {
-  require room >= 0, motor.speed >= 0, motor.top_speed >= 0
-  claim 0 <= result <= room and result <= motor.top_speed
-  claim if room > 0 and motor.top_speed > 0 { result > 0 }
+  require room >= 0, motor.speed >= 0, motor.top_speed >= 0, motor.charge >= 0
+  claim 0 <= result <= room and result <= motor.top_speed and result <= motor.charge
+  claim if room > 0 and motor.top_speed > 0 and motor.charge > 0 { result > 0 }
 
   braking = min(room / braking_ticks + creep, room)
-  min(min(motor.speed + acceleration, motor.top_speed), braking)
+  min(min(motor.speed + acceleration, motor.top_speed), min(braking, motor.charge))
 }
 
-// Moves every car by one tick, and adds those that have reached their sensors to `tripped`. All the
-// speeds are chosen before any car moves, so the order of the cars makes no difference.
-pub fn Fleet.advance(edit self, edit tripped: List<CarId>) {
+// Moves every car by one tick, and lists those that have reached their sensors or have just gone
+// flat. All the speeds are chosen before any car moves, so the order of the cars makes no
+// difference.
+pub fn Fleet.advance(edit self, edit tripped: List<CarId>, edit gone_flat: List<CarId>) {
   for index in 0..@motors.size {
     motor = @motors[index]
     limit = min(motor.coil, @motors[motor.leader].odometer + motor.lead)
@@ -89,5 +100,13 @@ pub fn Fleet.advance(edit self, edit tripped: List<CarId>) {
     edit motor = @motors[index]
     motor.odometer += motor.speed
     if motor.odometer >= motor.sensor { tripped.push(CarId(index)) }
+
+    used = if motor.speed == 0 { motor.standby } else { motor.speed }
+    if used < motor.charge {
+      motor.charge -= used
+    } else if motor.charge > 0 {
+      motor.charge = 0
+      gone_flat.push(CarId(index))
+    }
   }
 }

@@ -3,25 +3,43 @@ import unicode
 import ./events { Event }
 import ./simulation { Simulation }
 import ./town { CarId, Town }
-import ./units { clock_text, metres_text }
+import ./units { Ticks, clock_text, metres_text }
 
 data CarTotals { calls: Int = 0 }
 
-pub type Report { town: read Town, totals: SideTable<CarId, CarTotals> }
+pub type Report {
+  town: read Town,
+  totals: SideTable<CarId, CarTotals>,
+  flat_lines: List<Text> = [],
+}
 
 pub fn Report.new(town: Town) -> Report {
   Report { town, totals: SideTable.filled(town.cars, CarTotals {}) }
 }
 
-pub fn Report.note(edit self, event: Event) {
+pub fn Report.note(edit self, now: Ticks, event: Event) {
   match event {
     :admitted(_, _, _) => {}
     :called(car, _) => @totals[car].calls += 1
+    :went_flat(_, _) => @flat_lines.push("{clock_text(now)}  {event.describe(@town)}")
   }
 }
 
+pub fn Report.has_trouble(self) -> Bool { not @flat_lines.is_empty() }
+
 pub fn Report.text(self, run: Simulation) -> Text {
-  "Ran for {clock_text(run.now)}.\n\n{@car_table(run)}"
+  [
+    "{@town.settings.name} ran for {clock_text(run.now)}.\n",
+    @car_table(run),
+    section(@flat_lines, "flat battery", "flat batteries"),
+  ].join("\n")
+}
+
+fn section(lines: [Text], singular: Str, plural: Str) -> Text {
+  if lines.is_empty() { return "No {plural}.\n" }
+  var text = "{lines.size.with_noun(singular, plural)}:\n"
+  for line in lines { text.add("{line}\n") }
+  text
 }
 
 fn Report.car_table(self, run: Simulation) -> Text {

@@ -14,9 +14,16 @@ test "cars move as the model does, never crash, and are tracked and admitted rig
   var run = Simulation.new(town, Int(seed)), plain = Model.new(town), tracking = Tracker.new(town)
   while run.now < 2 * minute {
     run.tick()
+    had_charge = plain.cars.map(car => car.charge > 0)
     tripped = plain.tick(sensors)
-    for id: CarId, _ in town.cars { expect run.world.odometer(id) == plain.cars[Int(id)].driven }
     expect not plain.has_crash()
+    for index, car in plain.cars {
+      id = CarId(index)
+      expect run.world.odometer(id) == car.driven and run.world.charge(id) == car.charge
+      expect run.world.wire_under(id) == plain.wire_under(id)
+      reports = run.events.count(event => event == :went_flat(id, plain.wire_under(id)))
+      expect reports == Int(had_charge[index] and car.charge == 0)
+    }
 
     // The first tick also has pulses for the sensors that the cars start beyond.
     heard: List<(Int, Int, Int)> =

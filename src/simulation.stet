@@ -25,7 +25,7 @@ pub fn Simulation.new(town: Town, seed: Int) -> Simulation {
 pub fn Simulation.tick(edit self) {
   @pulses.clear()
   @events.clear()
-  @world.tick(edit @pulses)
+  @world.tick(edit @pulses, edit @events)
   @now += 1
 
   @controller.tick(@now, @pulses)

@@ -7,6 +7,7 @@ pub data Problem { line: Int? = none, message: Text }
 
 // A statement can only name things from earlier stages.
 pub table Keyword | stage: Int {
+  town            | 0
   junction        | 0
   stop            | 0
   wire            | 1

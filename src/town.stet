@@ -28,13 +28,26 @@ pub data Car {
   name: Text,
   length: Length,
   top_speed: Speed,
+  range: Length,  // what the maker says of a full battery, which is all that the controller knows
+  capacity: Length,  // how far a full battery really goes, after wear
   stops: List<PlaceId>,  // A bus calls at these in turn. Any other car has none, and roams.
   start_wire: WireId,
   start_nose: Length,
 }
 
+pub data Settings {
+  name: Text = "The town",
+  // the range that a standing car's lights use up
+  standby: Speed = 5 * units.millimetre_per_second,
+}
+
 // The cars that start on one wire are listed from the front to the back.
-pub data Town { places: List<Place> = [], wires: List<Wire> = [], cars: List<Car> = [] }
+pub data Town {
+  settings: Settings = Settings {},
+  places: List<Place> = [],
+  wires: List<Wire> = [],
+  cars: List<Car> = [],
+}
 
 pub fn Town.longest_car(self) -> Length { @cars.map(car => car.length).max() else 0 }
 

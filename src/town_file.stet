@@ -2,7 +2,7 @@
 import graph
 import ./statements { Problem, Statement }
 import ./town { Car, Place, PlaceId, PlaceKind, Town, Wire, WireId, following_gap }
-import ./units { Length, millimetre, millimetre_per_second, second }
+import ./units { Length, metre, millimetre, millimetre_per_second, second }
 
 // The defaults suit a model at 1:87.
 const default_junction_size = 80 * millimetre
@@ -11,8 +11,10 @@ const default_car_length = 55 * millimetre
 const default_car_speed = 150 * millimetre_per_second
 const default_bus_length = 140 * millimetre
 const default_bus_speed = 120 * millimetre_per_second
+const default_range = 2000 * metre
 
 type Builder {
+  has_settings: Bool = false,
   town: Town = Town {},
   place_ids: Map<Text, PlaceId> = Map(),
   wire_ids: Map<Text, WireId> = Map(),
@@ -27,6 +29,7 @@ pub fn parse(text: Str) -> Town {
   lines.sort_by(statement => statement.keyword.stage)
   for edit statement in lines {
     match statement.keyword {
+      :town => builder.read_settings(edit statement)
       :junction => builder.add_junction(edit statement)
       :stop => builder.add_stop(edit statement)
       :wire => builder.add_wire(edit statement)
@@ -40,6 +43,15 @@ pub fn parse(text: Str) -> Town {
   check_connected(builder.town)
   check_room(builder.town)
   builder.town
+}
+
+fn Builder.read_settings(edit self, edit statement: Statement) {
+  if @has_settings { fail statement.problem("a file can only have one town") }
+  @has_settings = true
+
+  edit settings = @town.settings
+  settings.name = statement.name
+  settings.standby = statement.amount("standby", :drain, settings.standby)
 }
 
 fn Builder.add_junction(edit self, edit statement: Statement) {
@@ -100,6 +112,8 @@ fn Builder.add_car(edit self, edit statement: Statement) {
   usual_speed = if is_bus { default_bus_speed } else { default_car_speed }
   length = statement.amount("length", :length, usual_length)
   top_speed = statement.amount("speed", :speed, usual_speed)
+  range = statement.amount("range", :range, default_range)
+  capacity = range - range * statement.amount("wear", :share, 0) / 100
   stops: List<PlaceId> = if is_bus { @find_stops(edit statement) } else { [] }
   wire_name = statement.word("on")
   start_wire =
@@ -111,7 +125,16 @@ fn Builder.add_car(edit self, edit statement: Statement) {
   // The first car on a wire starts at its coil, and the others queue behind it.
   start_nose = @next_parking.get(start_wire) else @town.wires[start_wire].length
   @next_parking[start_wire] = start_nose - length - following_gap
-  @town.cars.push(Car { name: statement.name, length, top_speed, stops, start_wire, start_nose })
+  @town.cars.push(Car {
+    name: statement.name,
+    length,
+    top_speed,
+    range,
+    capacity,
+    stops,
+    start_wire,
+    start_nose,
+  })
 }
 
 // Cars can't turn round or back up, so there has to be a way from every place to every other.

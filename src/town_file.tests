@@ -29,8 +29,9 @@ test "a file can have comments and blank lines, and name things before it descri
 }
 
 test problem_with {
-  "road X"                                      => "6: 'road' isn't one of: junction, stop, wire, car, bus"
+  "road X"                                      => "6: 'road' isn't one of: town, junction, stop, wire, car, bus"
   "junction"                                    => "6: this junction has no name"
+  "town X\ntown Y"                              => "7: town Y: a file can only have one town"
   "junction A"                                  => "6: junction A: another place has that name"
   "junction C,D"                                => "6: junction C,D: a name can't have a comma or a control character"
   "junction C size"                             => "6: junction C: 'size' has no value"

@@ -13,6 +13,8 @@ pub fn describe(seed: u32) -> Text {
   wire_count = place_count + rng.below(6)
   longest = pick(edit rng, [10, 55, 140])
 
+  text.add("town t standby {pick(edit rng, [0, 5, 100])}mm/s\n")
+
   var stops = List<Int>()
   for place in 0..place_count {
     if rng.below(3) == 0 {
@@ -34,7 +36,8 @@ pub fn describe(seed: u32) -> Text {
   for car in 0..1 + rng.below(9) {
     length = if car == 0 { longest } else { pick(edit rng, [1, longest / 2, longest]) }
     speed = pick(edit rng, [15, 90, 150, 151, 1000])
-    details = "on w{rng.below(wire_count)} length {length}mm speed {speed}mm/s"
+    battery = "range {pick(edit rng, [9, 20, 2000])}m wear {pick(edit rng, [0, 0, 0, 0, 60])}%"
+    details = "on w{rng.below(wire_count)} length {length}mm speed {speed}mm/s {battery}"
     call_count = if stops.is_empty() { 0 } else { max(rng.below(6) - 2, 0) }
     calls = List.filled_by(call_count, _ => "p{pick(edit rng, stops)}").join(",")
     line = if call_count == 0 {

@@ -13,21 +13,27 @@ pub const millimetre_per_second: Speed = millimetre / second
 
 // The kinds of quantity that a user writes. The upper limits are far beyond any model, and keep the
 // odometers from overflowing in the longest run.
-pub table Measure | low: Int              | high: Int      | hint: Str {
-  length          | millimetre            | 1000 * metre   | "a length from 1mm to 1000m, in whole mm, cm or m"
-  speed           | millimetre_per_second | metre / second | "a speed from 1mm/s to 1000mm/s, in whole mm/s"
-  time            | second                | 100_000 * hour | "a time from 1s to 100000h, in whole s, min or h"
+pub table Measure | low: Int              | high: Int         | hint: Str {
+  length          | millimetre            | 1000 * metre      | "a length from 1mm to 1000m, in whole mm, cm or m"
+  speed           | millimetre_per_second | metre / second    | "a speed from 1mm/s to 1000mm/s, in whole mm/s"
+  time            | second                | 100_000 * hour    | "a time from 1s to 100000h, in whole s, min or h"
+  range           | metre                 | 1_000_000 * metre | "a range from 1m to 1000km, in whole m or km"
+  drain           | 0                     | metre / second    | "a loss of range from 0mm/s to 1000mm/s, in whole mm/s"
+  share           | 0                     | 99                | "a share from 0% to 99%"
 }
 
 table scale(measure: Measure, unit: Str) -> Int? {
-  :length | "mm"   => millimetre
-  :length | "cm"   => 10 * millimetre
-  :length | "m"    => metre
-  :speed  | "mm/s" => millimetre_per_second
-  :time   | "s"    => second
-  :time   | "min"  => minute
-  :time   | "h"    => hour
-  _       | _      => none
+  :length          | "mm"   => millimetre
+  :length          | "cm"   => 10 * millimetre
+  :length          | "m"    => metre
+  :range           | "m"    => metre
+  :range           | "km"   => 1000 * metre
+  :share           | "%"    => 1
+  :speed or :drain | "mm/s" => millimetre_per_second
+  :time            | "s"    => second
+  :time            | "min"  => minute
+  :time            | "h"    => hour
+  _                | _      => none
 }
 
 const digits = ascii_set("0123456789")
@@ -64,6 +70,10 @@ test Measure.parse {
   :length, "9223372036854775807m"  => none
   :length, "99999999999999999999m" => none
   :speed, "150mm/s"                => 7500
+  :speed, "0mm/s"                  => none
+  :drain, "0mm/s"                  => 0
+  :range, "2km"                    => 2_000_000_000
+  :share, "100%"                   => none
   :time, "2min"                    => 2400
   :time, "2m"                      => none
 }

@@ -1,5 +1,6 @@
 // The physical town: where the cars really are. It obeys admissions and reports pulses, and the
 // controller sees nothing else of it.
+import ./events { Event }
 import ./motion { Fleet }
 import ./signals { Admission, Pulse }
 import ./town { CarId, PlaceId, Town, WireId, following_gap }
@@ -30,7 +31,10 @@ pub type World {
   is_occupied: SideTable<PlaceId, Bool>,
   progress: SideTable<CarId, Progress> = SideTable.new(),
   fleet: Fleet = Fleet.new(),
-  tripped: List<CarId> = [],  // only kept to reuse its memory
+
+  // These are only kept to reuse their memory.
+  tripped: List<CarId> = [],
+  gone_flat: List<CarId> = [],
 }
 
 // In the first tick, each car trips all the sensors that it was put down beyond.
@@ -49,6 +53,8 @@ pub fn World.new(town: Town) -> World {
       car.top_speed,
       origin + town.wires[wire].length,
       origin + world.sensors[wire][0],
+      car.capacity,
+      town.settings.standby,
     )
     world.progress.push(Progress { wire, origin })
     world.join(wire, Slot { car: id, origin })
@@ -58,6 +64,16 @@ pub fn World.new(town: Town) -> World {
 }
 
 pub fn World.odometer(self, car: CarId) -> Length { @fleet.motor(car).odometer }
+
+pub fn World.charge(self, car: CarId) -> Length { @fleet.motor(car).charge }
+
+// The wire that a car's nose is on, or the one that it's heading for if it's in a junction.
+pub fn World.wire_under(self, car: CarId) -> WireId {
+  progress = @progress[car]
+  previous = progress.previous else return progress.wire
+  coil = progress.origin - @town.places[@town.wires[previous].to].size
+  if @odometer(car) <= coil { previous } else { progress.wire }
+}
 
 // Where a car's tail is on the wire that it has this slot in.
 fn World.tail(self, slot: Slot) -> Length {
@@ -102,13 +118,16 @@ pub fn World.admit(edit self, admission: Admission) {
 }
 
 // Runs one tick of the clock.
-pub fn World.tick(edit self, edit pulses: List<Pulse>) {
+pub fn World.tick(edit self, edit pulses: List<Pulse>, edit events: List<Event>) {
   @tripped.clear()
-  @fleet.advance(edit @tripped)
+  @gone_flat.clear()
+  @fleet.advance(edit @tripped, edit @gone_flat)
   for index in 0..@tripped.size {
     car = @tripped[index]
     while @odometer(car) >= @fleet.motor(car).sensor { pulses.push(@trip_sensor(car)) }
   }
+
+  for car in @gone_flat { events.push(:went_flat(car, @wire_under(car))) }
 }
 
 fn World.trip_sensor(edit self, car: CarId) -> Pulse {

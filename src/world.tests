@@ -21,8 +21,8 @@ const blue = CarId(1)
 
 // Returns the pulses of the next ten seconds, as wire and sensor numbers.
 fn World.settle(edit self) -> List<(Int, Int)> {
-  var pulses = List<Pulse>()
-  for _ in 0..10 * second { @tick(edit pulses) }
+  var pulses = List<Pulse>(), happened = List<Event>()
+  for _ in 0..10 * second { @tick(edit pulses, edit happened) }
   pulses.map(pulse => (Int(pulse.wire), Int(pulse.sensor)))
 }
 

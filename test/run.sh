@@ -3,4 +3,4 @@
 set -eu
 
 printf 'junction A\nwire Loop from A to A length 1m\ncar red on Loop\n' > ring.town
-"$PROGRAM" ring.town | grep -q 'Ran for 24:00:00'
+"$PROGRAM" ring.town --for 1h | grep -q 'ran for 01:00:00'
