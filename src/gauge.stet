@@ -1,0 +1,103 @@
+// The controller's estimate of a car's range, and the rules for when and where it goes to charge.
+import ./town { PlaceId }
+import ./units { Length }
+
+// How far a car is from charging, measured from the coil ahead of it.
+pub data Outlook {
+  trip: Length,   // to the nearest charger
+  worst: Length,  // to the nearest charger, if it first takes the worst exit
+} where 0 <= trip <= worst
+
+// The estimate pays in advance: for a whole wire when the car is admitted to it, and for each
+// second as if the car would stand still throughout. So it's never more than a sound battery has.
+pub type Gauge {
+  pub readonly full: Length,
+  pub readonly range: Length,  // what will be left at the coil ahead
+  pub readonly outlook: Outlook,
+  pub readonly is_sent: Bool = false,
+  standby: Length,  // for one second
+  margin: Length,
+}
+  claim 0 <= @standby <= @margin
+
+  // A car that hasn't been sent to charge can take any exit, and still reach a charger.
+  claim @is_sent or @range > @outlook.worst + @margin
+
+// The least range with which a car can be left to itself, through the next second.
+pub fn range_needed(outlook: Outlook, reserve: Length, standby: Length) -> Length {
+  outlook.worst + reserve + 2 * standby + 1
+}
+
+pub fn Gauge.new(full: Length, reserve: Length, standby: Length, outlook: Outlook) -> Gauge {
+  require reserve >= 0, standby >= 0, full >= range_needed(outlook, reserve, standby)
+  claim result.range == full and not result.is_sent
+
+  Gauge { full, range: full, outlook, standby, margin: reserve + standby }
+}
+
+// Pays for a second. Returns true if the car has to be sent to charge now.
+pub fn Gauge.stand(edit self) -> Bool {
+  claim @range == old @range - @standby
+  claim result == (@is_sent and not old @is_sent)
+  claim if result { @outlook.trip < @range <= @outlook.worst + @margin }
+
+  @range -= @standby
+  was_sent = @is_sent
+  if @range <= @outlook.worst + @margin { @is_sent = true }
+  @is_sent and not was_sent
+}
+
+// Pays for the way to the next coil. Returns true if the car has to be sent to charge now.
+pub fn Gauge.drive(edit self, distance: Length, outlook: Outlook) -> Bool {
+  require @is_sent or distance + outlook.trip <= @outlook.worst
+  claim @range == old @range - distance and @outlook == outlook
+  claim result == (@is_sent and not old @is_sent)
+  claim if result { outlook.trip + @margin < @range <= outlook.worst + @margin }
+
+  @range -= distance
+  @outlook = outlook
+  was_sent = @is_sent
+  if @range <= @outlook.worst + @margin { @is_sent = true }
+  @is_sent and not was_sent
+}
+
+// Sends a car to charge before it has to go.
+pub fn Gauge.send_early(edit self) {
+  require not @is_sent
+  claim @is_sent and @outlook.trip < @range
+
+  @is_sent = true
+}
+
+pub fn Gauge.refill(edit self) {
+  require @full > @outlook.worst + @margin
+  claim @range == @full and not @is_sent
+
+  @range = @full
+  @is_sent = false
+}
+
+// A charger that a car could be sent to.
+pub data Offer { charger: PlaceId, trip: Length, cars_booked: Int }
+
+// Chooses the charger with the fewest cars booked, and then the nearest. A detour to a further one
+// has to use less than half of what the car would have to spare at the nearest.
+pub fn choose_charger(offers: [Offer], range: Length) -> Offer? {
+  claim if result is some(offer) { offers.has(offer) and offer.trip < range }
+  claim (result is not none) == offers.any(offer => offer.trip < range)
+
+  nearest = try offers.min_by(offer => offer.trip)
+  if nearest.trip >= range { return none }
+
+  var best = nearest
+  for offer in offers {
+    invariant offers.has(best) and best.trip < range
+
+    is_in_reach = 2 * offer.trip < range + nearest.trip
+    if is_in_reach and (offer.cars_booked, offer.trip) < (best.cars_booked, best.trip) {
+      best = offer
+    }
+  }
+
+  best
+}
