@@ -79,7 +79,7 @@ fn Controller.must_stop(self, car: CarId) -> Bool {
 
 fn Controller.start_service(edit self, car: CarId) {
   place = @place_ahead(car)
-  :stop(wait) = @town.places[place].kind else panic("a junction is never a goal")
+  :stop(wait) = @town.places[place].kind else panic("only a stop is a goal")
   @duties[car].held_until = @now + wait
   @events.push(:called(car, place))
 }

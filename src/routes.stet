@@ -1,5 +1,6 @@
 // The shortest ways to the places that cars are sent to, worked out once before a run.
 import graph
+import ./gauge { Outlook }
 import ./town { PlaceId, Town, WireId }
 import ./units { Length, millimetre }
 
@@ -10,18 +11,33 @@ pub data Signpost { exit: WireId, distance: Length }
 pub type Routes {
   // By goal, and then by place. A junction is never a goal, so its table is empty.
   signposts: SideTable<PlaceId, SideTable<PlaceId, Signpost?>>,
+  pub readonly outlooks: SideTable<PlaceId, Outlook>,
+  pub readonly is_siding: SideTable<WireId, Bool>,
 }
 
+// Added to the cost of driving over a charger. It's about 2,000 km.
+const charger_toll: u32 = 1 << 31
+
+fn leg_cost(town: Town, wire: WireId) -> u32 { u32(town.leg(wire) / millimetre) }
+
+// A car that passes a charger has to wait for any that's charging there. So a bus only does it if
+// there's no other way, and a car that's going to charge never does.
 pub fn Routes.new(town: Town) -> Routes {
   var signposts = SideTable<PlaceId, SideTable<PlaceId, Signpost?>>.new()
   for goal: PlaceId, place in town.places {
     signposts.push(match place.kind {
       :junction => SideTable.new()
-      :stop(_) => signposts_to(town, goal, wire => u32(town.leg(wire) / millimetre))
+      :stop(_) => signposts_to(town, goal, wire => {
+        leg_cost(town, wire) + (if town.is_charger(town.wires[wire].to) { charger_toll } else { 0 })
+      })
+      :charger(_) => signposts_to(town, goal, wire => {
+        end = town.wires[wire].to
+        if end != goal and town.is_charger(end) { none } else { leg_cost(town, wire) }
+      })
     })
   }
 
-  Routes { signposts }
+  Routes { signposts, outlooks: outlooks(town), is_siding: find_sidings(town) }
 }
 
 pub fn Routes.signpost(self, from: PlaceId, goal: PlaceId) -> Signpost? { @signposts[goal][from] }
@@ -61,4 +77,46 @@ fn signposts_to(
   }
 
   signposts
+}
+
+// How far each place is from charging. In a town with no charger, there's no trip to allow for.
+pub fn outlooks(town: Town) -> SideTable<PlaceId, Outlook> {
+  chargers = town.chargers().map(place => Int(place))
+  if chargers.is_empty() {
+    return SideTable.filled(town.places, Outlook { trip: 0, worst: 0 })
+  }
+
+  backward = town.wires.map(wire => (Int(wire.to), Int(wire.from)))
+  network = graph.Network.from_edges(town.places.size, backward) else panic("wires join places")
+  costs = List.filled_by(town.wires.size, index => leg_cost(town, WireId(index)))
+  paths = network.shortest_paths(chargers, costs)
+  trips = List.filled_by(town.places.size, index => {
+    (paths.cost(index) else panic("the town is connected")) * millimetre
+  })
+
+  var result = SideTable<PlaceId, Outlook>.new()
+  for index, place in town.places {
+    by_exit = place.exits.map(exit => town.leg(exit) + trips[Int(town.wires[exit].to)])
+    result.push(Outlook { trip: trips[index], worst: by_exit.max() else panic("it has an exit") })
+  }
+
+  result
+}
+
+// A siding is a wire from which a car can't avoid coming to a charger. If that's true of every
+// wire, the chargers are on the main road, and there are no sidings.
+fn find_sidings(town: Town) -> SideTable<WireId, Bool> {
+  var is_siding = SideTable<WireId, Bool>.filled(town.wires, false)
+  var other_exits = SideTable<PlaceId, Int>.filled_by(town.places, place => place.exits.size)
+  var ends = town.chargers()
+  while ends.pop() is some(end) {
+    for wire in town.places[end].entries {
+      is_siding[wire] = true
+      start = town.wires[wire].from
+      other_exits[start] -= 1
+      if other_exits[start] == 0 and not town.is_charger(start) { ends.push(start) }
+    }
+  }
+
+  if is_siding.items.has(false) { is_siding } else { SideTable.filled(town.wires, false) }
 }

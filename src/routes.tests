@@ -19,16 +19,18 @@ test "signposts point along the shortest way, counting the junctions" {
   expect routes.signpost(library, library) == Signpost { exit: WireId(1), distance: 0 }
 }
 
-test "following the signposts reaches a stop, in the distance that they say" (seed: u32) {
+test "following the signposts reaches the goal, in the distance that they say" (seed: u32) {
   town = towns.generate(seed)
   routes = Routes.new(town)
   for goal: PlaceId, place in town.places {
     if place.kind is :junction { continue }
     for start: PlaceId, _ in town.places {
+      if place.kind is :charger(_) and routes.signpost(start, goal) is none { continue }
       var at = start, driven = 0
       while at != goal {
         wire = town.wires[(try routes.signpost(at, goal)).exit]
         expect wire.from == at
+        if place.kind is :charger(_) { expect wire.to == goal or not town.is_charger(wire.to) }
         driven += town.places[at].size + wire.length
         at = wire.to
       }
@@ -36,4 +38,44 @@ test "following the signposts reaches a stop, in the distance that they say" (se
       expect routes.signpost(start, goal)?.distance == driven
     }
   }
+}
+
+test "from every place, signposts lead to the nearest charger" (seed: u32) {
+  town = towns.generate(seed)
+  routes = Routes.new(town)
+  for start: PlaceId, _ in town.places {
+    trips = town.chargers().filter_map(charger => {
+      if charger == start { 0 } else { routes.signpost(start, charger)?.distance }
+    })
+
+    expect routes.outlooks[start].trip == (trips.min() else 0)
+    expect trips.is_empty() == town.chargers().is_empty()
+  }
+}
+
+test "a depot's wires are sidings, and a bus goes the long way round it" {
+  town = town_file.parse("""
+    stop Library
+    junction A
+    junction Gate
+    charger One
+    charger Two
+    wire Main from Library to A length 1m
+    wire Round from A to Library length 9m
+    wire Drive from A to Gate length 1m
+    wire Bay1 from Gate to One length 1m
+    wire Bay2 from Gate to Two length 1m
+    wire Out1 from One to Library length 1m
+    wire Out2 from Two to Library length 1m
+    car red on Main
+    """)
+  routes = Routes.new(town)
+  expect routes.is_siding.items == [false, false, true, true, true, false, false]
+  expect routes.signpost(PlaceId(1), PlaceId(0))?.exit == WireId(1)
+  expect routes.outlooks[PlaceId(1)] == Outlook { trip: 2_160_000, worst: 12_260_000 }
+}
+
+test "a charger on the only road makes no siding" {
+  town = town_file.parse("charger C\nwire Loop from C to C length 1m\ncar red on Loop")
+  expect Routes.new(town).is_siding.items == [false]
 }

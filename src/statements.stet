@@ -10,6 +10,7 @@ pub table Keyword | stage: Int {
   town            | 0
   junction        | 0
   stop            | 0
+  charger         | 0
   wire            | 1
   car             | 2
   bus             | 2

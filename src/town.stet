@@ -10,7 +10,8 @@ pub const following_gap: Length = 20 * units.millimetre
 
 pub type PlaceKind =
   | junction
-  | stop(wait: Ticks)  // A bus that calls here waits at the coil of the wire that it came in on.
+  | stop(wait: Ticks)     // A bus that calls here waits at the coil of the wire that it came in on.
+  | charger(time: Ticks)  // It fills an empty battery in this time, at the coil of its one wire in.
 
 // A point where wires meet. Only one car at a time may be in it.
 pub data Place {
@@ -38,6 +39,8 @@ pub data Car {
 pub data Settings {
   name: Text = "The town",
   // the range that a standing car's lights use up
+  // of its range, which a car should still have when it reaches a charger
+  reserve_percent: Int = 10,
   standby: Speed = 5 * units.millimetre_per_second,
 }
 
@@ -55,3 +58,13 @@ pub fn Town.longest_car(self) -> Length { @cars.map(car => car.length).max() els
 pub fn Town.leg(self, wire: WireId) -> Length {
   @places[@wires[wire].from].size + @wires[wire].length
 }
+
+pub fn Town.is_charger(self, place: PlaceId) -> Bool { @places[place].kind is :charger(_) }
+
+pub fn Town.chargers(self) -> List<PlaceId> {
+  List.filled_by(@places.size, index => PlaceId(index)).filter(place => @is_charger(place))
+}
+
+pub fn Settings.reserve(self, car: Car) -> Length { car.range * @reserve_percent / 100 }
+
+pub fn Settings.standby_per_second(self) -> Length { @standby * units.second }

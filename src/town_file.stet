@@ -1,12 +1,15 @@
 // Builds a town from its file, and refuses one that couldn't be run.
 import graph
+import ./gauge
+import ./routes
 import ./statements { Problem, Statement }
 import ./town { Car, Place, PlaceId, PlaceKind, Town, Wire, WireId, following_gap }
-import ./units { Length, metre, millimetre, millimetre_per_second, second }
+import ./units { Length, metre, millimetre, millimetre_per_second, minute, second }
 
 // The defaults suit a model at 1:87.
 const default_junction_size = 80 * millimetre
 const default_wait = 15 * second
+const default_charging_time = 30 * minute
 const default_car_length = 55 * millimetre
 const default_car_speed = 150 * millimetre_per_second
 const default_bus_length = 140 * millimetre
@@ -32,6 +35,7 @@ pub fn parse(text: Str) -> Town {
       :town => builder.read_settings(edit statement)
       :junction => builder.add_junction(edit statement)
       :stop => builder.add_stop(edit statement)
+      :charger => builder.add_charger(edit statement)
       :wire => builder.add_wire(edit statement)
       :car | :bus => builder.add_car(edit statement)
     }
@@ -42,6 +46,7 @@ pub fn parse(text: Str) -> Town {
   if builder.town.cars.is_empty() { fail Problem { message: "the town has no cars" } }
   check_connected(builder.town)
   check_room(builder.town)
+  check_ranges(builder.town)
   builder.town
 }
 
@@ -52,6 +57,7 @@ fn Builder.read_settings(edit self, edit statement: Statement) {
   edit settings = @town.settings
   settings.name = statement.name
   settings.standby = statement.amount("standby", :drain, settings.standby)
+  settings.reserve_percent = statement.amount("reserve", :share, settings.reserve_percent)
 }
 
 fn Builder.add_junction(edit self, edit statement: Statement) {
@@ -66,6 +72,11 @@ fn Builder.add_junction(edit self, edit statement: Statement) {
 fn Builder.add_stop(edit self, edit statement: Statement) {
   wait = statement.amount("wait", :time, default_wait)
   @add_place(statement, :stop(wait), following_gap)
+}
+
+fn Builder.add_charger(edit self, edit statement: Statement) {
+  time = statement.amount("time", :time, default_charging_time)
+  @add_place(statement, :charger(time), following_gap)
 }
 
 fn Builder.add_place(edit self, statement: Statement, kind: PlaceKind, size: Length) {
@@ -90,6 +101,10 @@ fn Builder.add_wire(edit self, edit statement: Statement) {
   }
 
   if @wire_ids.has(wire.name) { fail statement.problem("another wire has that name") }
+  if @town.is_charger(wire.to) and not @town.places[wire.to].entries.is_empty() {
+    fail statement.problem("a charger can only have one wire in")
+  }
+
   id = WireId(@town.wires.size)
   @wire_ids.put(wire.name, id)
   @town.places[wire.from].exits.push(id)
@@ -170,5 +185,21 @@ fn check_room(town: Town) {
 
   if town.cars.first_where(car => car.start_nose < longest) is some(car) {
     fail Problem { message: "there's no room for {car.name} on {town.wires[car.start_wire].name}" }
+  }
+}
+
+// A full battery has to get a car from the start of any wire to a charger, with its reserve left.
+fn check_ranges(town: Town) {
+  outlooks = routes.outlooks(town)
+  hardest = outlooks.items.max_by(outlook => outlook.worst) else panic("a car is on some wire")
+  settings = town.settings
+  for car in town.cars {
+    if car.range
+        < gauge.range_needed(hardest, settings.reserve(car), settings.standby_per_second()) {
+      trip = units.metres_text(hardest.worst)
+      fail Problem {
+        message: "{car.name} needs the range for a trip of {trip}, besides its reserve",
+      }
+    }
   }
 }

@@ -29,7 +29,7 @@ test "a file can have comments and blank lines, and name things before it descri
 }
 
 test problem_with {
-  "road X"                                      => "6: 'road' isn't one of: town, junction, stop, wire, car, bus"
+  "road X"                                      => "6: 'road' isn't one of: town, junction, stop, charger, wire, car, bus"
   "junction"                                    => "6: this junction has no name"
   "town X\ntown Y"                              => "7: town Y: a file can only have one town"
   "junction A"                                  => "6: junction A: another place has that name"
@@ -57,5 +57,17 @@ test problem_with {
 
 expect problem_with("car a on West speed 9")
   == "6: car a: 'speed' needs a speed from 1mm/s to 1000mm/s, in whole mm/s, not '9'"
+
+const depot = "charger D\nwire In from A to D length 1m\nwire Out from D to B length 1m\n"
+
+expect problem_with(depot + "wire X from B to D length 1m")
+  == "9: wire X: a charger can only have one wire in"
+
+// The longest trip starts by leaving A for East, and goes on by West and In.
+expect problem_with(depot + "car a on West range 2m")
+  == "a needs the range for a trip of 2.4 m, besides its reserve"
+
+expect problem_with(depot + "car a on West range 3m") == "nothing"
+expect problem_with(depot + "car a on West range 3m\ntown T reserve 20%") != "nothing"
 
 expect parse("") fails Problem { message: "the town has no cars", .. }

@@ -13,11 +13,15 @@ pub fn describe(seed: u32) -> Text {
   wire_count = place_count + rng.below(6)
   longest = pick(edit rng, [10, 55, 140])
 
-  text.add("town t standby {pick(edit rng, [0, 5, 100])}mm/s\n")
+  text.add("town t standby {pick(edit rng, [0, 5, 100])}mm/s reserve {pick(edit rng, [0, 10])}%\n")
 
-  var stops = List<Int>()
+  var stops = List<Int>(), chargers = List<Int>()
   for place in 0..place_count {
-    if rng.below(3) == 0 {
+    kind = rng.below(4)
+    if kind == 0 {
+      chargers.push(place)
+      text.add("charger p{place} time {pick(edit rng, [1, 7, 30])}s\n")
+    } else if kind == 1 {
       stops.push(place)
       text.add("stop p{place} wait {pick(edit rng, [1, 5])}s\n")
     } else {
@@ -26,9 +30,12 @@ pub fn describe(seed: u32) -> Text {
   }
 
   // The first wires make a ring through every place.
+  var wires = List<Int>()
   for wire in 0..wire_count {
     from = if wire < place_count { wire } else { rng.below(place_count) }
     to = if wire < place_count { (wire + 1) % place_count } else { rng.below(place_count) }
+    if wire >= place_count and chargers.has(to) { continue }
+    wires.push(wire)
     length = longest + pick(edit rng, [20, 21, longest + 20, 150, 400, 900])
     text.add("wire w{wire} from p{from} to p{to} length {length}mm\n")
   }
@@ -37,7 +44,7 @@ pub fn describe(seed: u32) -> Text {
     length = if car == 0 { longest } else { pick(edit rng, [1, longest / 2, longest]) }
     speed = pick(edit rng, [15, 90, 150, 151, 1000])
     battery = "range {pick(edit rng, [9, 20, 2000])}m wear {pick(edit rng, [0, 0, 0, 0, 60])}%"
-    details = "on w{rng.below(wire_count)} length {length}mm speed {speed}mm/s {battery}"
+    details = "on w{pick(edit rng, wires)} length {length}mm speed {speed}mm/s {battery}"
     call_count = if stops.is_empty() { 0 } else { max(rng.below(6) - 2, 0) }
     calls = List.filled_by(call_count, _ => "p{pick(edit rng, stops)}").join(",")
     line = if call_count == 0 {
