@@ -1,11 +1,13 @@
-// Operates the junctions. All that it learns during a run comes from the sensors and the clock.
+// Operates the junctions, stops and chargers. All that it learns during a run comes from the
+// sensors and the clock.
 import random
+import ./charging { Charging }
 import ./events { Event }
 import ./routes { Routes }
-import ./signals { Admission, Pulse }
+import ./signals { Admission, Order, Pulse }
 import ./town { CarId, PlaceId, Town, WireId }
 import ./tracker { Request, Tracker }
-import ./units { Ticks }
+import ./units { Length, Ticks }
 
 // What the controller wants of one car.
 data Duty {
@@ -19,19 +21,23 @@ pub type Controller {
   town: read Town,
   routes: Routes,
   tracker: Tracker,
+  pub readonly charging: Charging,
   duties: SideTable<CarId, Duty>,
   now: Ticks = 0,
   rng: random.Rng,
 
   // What it did in the last tick.
-  pub readonly orders: List<Admission> = [],
+  pub readonly orders: List<Order> = [],
   pub readonly events: List<Event> = [],
 }
 
 pub fn Controller.new(town: Town, seed: Int) -> Controller {
+  routes = Routes.new(town)
+  charging = Charging.new(town, routes)
   Controller {
     town,
-    routes: Routes.new(town),
+    routes,
+    charging,
     tracker: Tracker.new(town),
     duties: SideTable.filled_by(town.cars, car => Duty { wire: car.start_wire }),
     rng: random.new(seed),
@@ -42,8 +48,18 @@ pub fn Controller.tick(edit self, now: Ticks, pulses: [Pulse]) {
   @now = now
   @orders.clear()
   @events.clear()
+  if now == 1 { @start() }
   for pulse in pulses { @hear(pulse) }
   if now % units.second == 0 { @review() }
+}
+
+// Charges each gauge for the way to its car's first coil, and for the first second.
+fn Controller.start(edit self) {
+  for index in 0..@town.cars.size {
+    car = CarId(index)
+    @drive(car, @town.wires[@duties[car].wire].length - @town.cars[car].start_nose)
+    @stand(car)
+  }
 }
 
 fn Controller.hear(edit self, pulse: Pulse) {
@@ -61,14 +77,36 @@ fn Controller.review(edit self) {
   for index in 0..@town.cars.size {
     car = CarId(index)
     if @duties[car].held_until is some(time) and time <= @now { @finish_service(car) }
+    if not @is_charging(car) { @stand(car) }
   }
+
+  car = @charging.next_to_top_up() else return
+  if @charging.try_top_up(car, @place_ahead(car), @routes) {
+    @send_to_charge(car)
+    @operate(@place_ahead(car))
+  }
+}
+
+fn Controller.stand(edit self, car: CarId) {
+  if not @charging.stand(car) { return }
+  @send_to_charge(car)
+  @operate(@place_ahead(car))  // The exit that it wants now may have room.
+}
+
+fn Controller.drive(edit self, car: CarId, distance: Length) {
+  if @charging.drive(car, distance, @place_ahead(car), @routes) { @send_to_charge(car) }
+}
+
+fn Controller.send_to_charge(edit self, car: CarId) {
+  event = @charging.send(car, @place_ahead(car), @routes)
+  @events.push(event)
 }
 
 fn Controller.place_ahead(self, car: CarId) -> PlaceId { @town.wires[@duties[car].wire].to }
 
 // Where a car is heading. One that roams has no goal.
 fn Controller.goal(self, car: CarId) -> PlaceId? {
-  @town.cars[car].stops.get(@duties[car].next_stop)
+  @charging.booking(car) else @town.cars[car].stops.get(@duties[car].next_stop)
 }
 
 // Whether a car has to be served at the place ahead before it goes on.
@@ -77,19 +115,40 @@ fn Controller.must_stop(self, car: CarId) -> Bool {
   duty.held_until is not none or (@goal(car) == @place_ahead(car) and not duty.has_called)
 }
 
+fn Controller.is_charging(self, car: CarId) -> Bool {
+  @duties[car].held_until is not none and @town.is_charger(@place_ahead(car))
+}
+
 fn Controller.start_service(edit self, car: CarId) {
   place = @place_ahead(car)
-  :stop(wait) = @town.places[place].kind else panic("only a stop is a goal")
-  @duties[car].held_until = @now + wait
-  @events.push(:called(car, place))
+  match @town.places[place].kind {
+    :junction => panic("a junction is never a goal")
+    :stop(wait) => {
+      @duties[car].held_until = @now + wait
+      @events.push(:called(car, place))
+    }
+    :charger(time) => {
+      @duties[car].held_until = @now + @charging.time_to_fill(car, time)
+      @orders.push(:power_on(place))
+      @events.push(:started_charging(car, place))
+    }
+  }
 }
 
 fn Controller.finish_service(edit self, car: CarId) {
+  place = @place_ahead(car)
   edit duty = @duties[car]
   duty.held_until = none
-  duty.has_called = true
-  duty.next_stop = (duty.next_stop + 1) % @town.cars[car].stops.size
-  @operate(@place_ahead(car))
+  if @town.is_charger(place) {
+    @charging.finish(car)
+    @orders.push(:power_off(place))
+    @events.push(:finished_charging(car, place))
+  } else {
+    duty.has_called = true
+    duty.next_stop = (duty.next_stop + 1) % @town.cars[car].stops.size
+  }
+
+  @operate(place)
 }
 
 // If the place is free, starts to serve the cars that have come to it for that, and admits the one
@@ -117,18 +176,20 @@ fn Controller.admit(edit self, car: CarId, wire: WireId) {
   exit = @choose_exit(car)
   admission = Admission { wire, exit }
   @tracker.admit(car, admission)
-  @orders.push(admission)
+  @orders.push(:admit(admission))
   @events.push(:admitted(car, wire, exit))
 
   edit duty = @duties[car]
   duty.wire = exit
   duty.has_called = false
+  @drive(car, @town.leg(exit))
 }
 
 // Whether this exit from the place ahead suits a car.
 fn Controller.wants(self, car: CarId, exit: WireId) -> Bool {
-  goal = @goal(car) else return true
-  @routes.signpost(@place_ahead(car), goal)?.exit == exit
+  place = @place_ahead(car)
+  if @goal(car) is some(goal) { return @routes.signpost(place, goal)?.exit == exit }
+  not @routes.is_siding[exit] or @town.places[place].exits.all(other => @routes.is_siding[other])
 }
 
 fn Controller.can_take(self, car: CarId, exit: WireId) -> Bool {

@@ -1,9 +1,13 @@
 // What happens during a run. The trace prints these, and the report adds them up.
 import ./town { CarId, PlaceId, Town, WireId }
+import ./units { Length, metres_text }
 
 pub type Event =
   | admitted(car: CarId, wire: WireId, exit: WireId)
   | called(car: CarId, stop: PlaceId)
+  | sent(car: CarId, charger: PlaceId, trip: Length, estimated_range: Length)
+  | started_charging(car: CarId, charger: PlaceId)
+  | finished_charging(car: CarId, charger: PlaceId)
   | went_flat(car: CarId, wire: WireId)
 
 pub fn Event.describe(self, town: Town) -> Text {
@@ -13,6 +17,14 @@ pub fn Event.describe(self, town: Town) -> Text {
       "{town.cars[car].name} goes through {place.name} onto {town.wires[exit].name}"
     }
     :called(car, stop) => "{town.cars[car].name} calls at {town.places[stop].name}"
+    :sent(car, charger, trip, range) => {
+      distances = "{metres_text(trip)} away, with {metres_text(range)} of range"
+      "{town.cars[car].name} is sent to {town.places[charger].name}, {distances}"
+    }
+    :started_charging(car, charger) =>
+      "{town.cars[car].name} starts charging at {town.places[charger].name}"
+    :finished_charging(car, charger) =>
+      "{town.cars[car].name} finishes charging at {town.places[charger].name}"
     :went_flat(car, wire) => "{town.cars[car].name} goes flat on {town.wires[wire].name}"
   }
 }

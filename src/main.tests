@@ -20,8 +20,8 @@ test "a run is reported" with scenarios {
   expected = """
     The town ran for 00:01:00.
 
-    Car  Driven  Stops
-    red   8.9 m      -
+    Car  Driven  Stops  Charges  Lowest battery
+    red   8.9 m      -        0            100%
 
     No flat batteries.
 

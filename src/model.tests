@@ -1,5 +1,6 @@
 // A slow, plain version of the physical town. It has no rings and no leaders: in each tick, every
 // car looks at every other. It shares no code with src/world.stet or src/motion.stet.
+import ./signals { Order }
 import ./town { CarId, PlaceId, Town, WireId }
 
 pub data ModelCar {
@@ -9,6 +10,7 @@ pub data ModelCar {
   path: List<WireId>,
   nose: Int,  // from the start of the path
   charge: Int,
+  charging_ticks: Int? = none,
   speed: Int = 0,
   driven: Int = 0,
 }
@@ -64,8 +66,13 @@ pub fn Model.tick(edit self, sensors: SideTable<WireId, List<Int>>) -> List<(Int
     edit car = @cars[index]
     car.speed = min(min(car.speed + 400, car.top_speed), min(room / 8 + 250, room))
     car.speed = min(car.speed, car.charge)
-    car.charge =
-      max(car.charge - (if car.speed > 0 { car.speed } else { @town.settings.standby }), 0)
+    if car.charging_ticks is some(ticks) {
+      car.charging_ticks = ticks + 1
+    } else {
+      used = if car.speed > 0 { car.speed } else { @town.settings.standby }
+      car.charge = max(car.charge - used, 0)
+    }
+
     car.nose += car.speed
     car.driven += car.speed
     for mine in own {
@@ -90,6 +97,20 @@ pub fn Model.wire_under(self, id: CarId) -> WireId {
   if car.nose <= @town.wires[car.path[0]].length { car.path[0] } else { car.path[1] }
 }
 
+// How far a car has to drive to the coil of the last wire that it was admitted to.
+pub fn Model.to_coil(self, id: CarId) -> Int {
+  last = @spans().filter(span => span.car == Int(id)).last() else panic("a car is on some wire")
+  @town.wires[last.wire].length - last.nose
+}
+
+pub fn Model.obey(edit self, order: Order) {
+  match order {
+    :admit(admission) => @admit(admission.wire, admission.exit)
+    :power_on(charger) => @set_power(charger, true)
+    :power_off(charger) => @set_power(charger, false)
+  }
+}
+
 // The car that a wire's coil holds, or will.
 pub fn Model.front_car(self, wire: WireId) -> CarId {
   on_wire = @spans().filter(span => span.wire == wire)
@@ -97,9 +118,21 @@ pub fn Model.front_car(self, wire: WireId) -> CarId {
   CarId(front.car)
 }
 
-pub fn Model.admit(edit self, wire: WireId, exit: WireId) {
+fn Model.admit(edit self, wire: WireId, exit: WireId) {
   car = Int(@front_car(wire))
   @cars[car].path.push(exit)
+}
+
+fn Model.set_power(edit self, charger: PlaceId, is_on: Bool) {
+  id = @front_car(@town.places[charger].entries[0])
+  :charger(time) = @town.places[charger].kind else panic("it isn't a charger")
+  edit car = @cars[Int(id)]
+  if car.charging_ticks is some(ticks) {
+    gained = ticks * ((@town.cars[id].range + time - 1) / time)
+    car.charge = min(car.charge + gained, @town.cars[id].capacity)
+  }
+
+  car.charging_ticks = if is_on { 0 } else { none }
 }
 
 // How much of the start of a wire has no car on it, or on the way to it.

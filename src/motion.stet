@@ -76,6 +76,14 @@ pub fn Fleet.set_coil(edit self, car: CarId, coil: Length) {
 
 pub fn Fleet.set_sensor(edit self, car: CarId, sensor: Length) { @motors[Int(car)].sensor = sensor }
 
+pub fn Fleet.set_battery(edit self, car: CarId, charge: Length, standby: Speed) {
+  require charge >= 0
+
+  edit motor = @motors[Int(car)]
+  motor.charge = charge
+  motor.standby = standby
+}
+
 // How far a car drives in this tick, if the nearest thing that stops it is `room` ahead.
 fn next_speed(motor: Motor, room: Length) -> Speed {
   require room >= 0, motor.speed >= 0, motor.top_speed >= 0, motor.charge >= 0

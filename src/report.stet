@@ -5,7 +5,7 @@ import ./simulation { Simulation }
 import ./town { CarId, Town }
 import ./units { Ticks, clock_text, metres_text }
 
-data CarTotals { calls: Int = 0 }
+data CarTotals { calls: Int = 0, charges: Int = 0 }
 
 pub type Report {
   town: read Town,
@@ -19,7 +19,8 @@ pub fn Report.new(town: Town) -> Report {
 
 pub fn Report.note(edit self, now: Ticks, event: Event) {
   match event {
-    :admitted(_, _, _) => {}
+    :admitted(_, _, _) | :sent(_, _, _, _) | :started_charging(_, _) => {}
+    :finished_charging(car, _) => @totals[car].charges += 1
     :called(car, _) => @totals[car].calls += 1
     :went_flat(_, _) => @flat_lines.push("{clock_text(now)}  {event.describe(@town)}")
   }
@@ -43,15 +44,17 @@ fn section(lines: [Text], singular: Str, plural: Str) -> Text {
 }
 
 fn Report.car_table(self, run: Simulation) -> Text {
-  var rows: List<List<Text>> = [["Car", "Driven", "Stops"]]
+  var rows: List<List<Text>> = [["Car", "Driven", "Stops", "Charges", "Lowest battery"]]
   for id: CarId, car in @town.cars {
     totals = @totals[id]
     rows.push([
       car.name,
       metres_text(run.world.odometer(id)),
       if car.stops.is_empty() { "-" } else { totals.calls.with_commas() },
+      totals.charges.with_commas(),
+      "{(100 * run.world.lowest_charge(id)).ceil_div(car.capacity)}%",  // Only a flat one shows 0%.
     ])
   }
 
-  unicode.format_table(rows, [:left, :right, :right])
+  unicode.format_table(rows, [:left, :right, :right, :right, :right])
 }

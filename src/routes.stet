@@ -37,7 +37,7 @@ pub fn Routes.new(town: Town) -> Routes {
     })
   }
 
-  Routes { signposts, outlooks: outlooks(town), is_siding: find_sidings(town) }
+  Routes { signposts, outlooks: find_outlooks(town), is_siding: find_sidings(town) }
 }
 
 pub fn Routes.signpost(self, from: PlaceId, goal: PlaceId) -> Signpost? { @signposts[goal][from] }
@@ -80,7 +80,7 @@ fn signposts_to(
 }
 
 // How far each place is from charging. In a town with no charger, there's no trip to allow for.
-pub fn outlooks(town: Town) -> SideTable<PlaceId, Outlook> {
+pub fn find_outlooks(town: Town) -> SideTable<PlaceId, Outlook> {
   chargers = town.chargers().map(place => Int(place))
   if chargers.is_empty() {
     return SideTable.filled(town.places, Outlook { trip: 0, worst: 0 })

@@ -1,8 +1,9 @@
 // Checks the rules of NOTES.md in every tick of generated towns, against the plain model.
 import ./model { Model }
+import ./routes { Routes }
 import ./signals
 import ./simulation { Simulation }
-import ./town { CarId, PlaceId }
+import ./town { Car, CarId, PlaceId }
 import ./towns
 import ./tracker { Tracker }
 import ./units { Ticks, minute }
@@ -11,6 +12,7 @@ test "cars move as the model does, never crash, and are tracked and admitted rig
   set_time_limit(120s)
   town = towns.generate(seed)
   sensors = signals.lay_sensors(town)
+  is_siding = Routes.new(town).is_siding
   var run = Simulation.new(town, Int(seed)), plain = Model.new(town), tracking = Tracker.new(town)
   while run.now < 2 * minute {
     run.tick()
@@ -19,7 +21,7 @@ test "cars move as the model does, never crash, and are tracked and admitted rig
     expect not plain.has_crash()
     for index, car in plain.cars {
       id = CarId(index)
-      expect run.world.odometer(id) == car.driven and run.world.charge(id) == car.charge
+      expect run.world.odometer(id) == car.driven
       expect run.world.wire_under(id) == plain.wire_under(id)
       reports = run.events.count(event => event == :went_flat(id, plain.wire_under(id)))
       expect reports == Int(had_charge[index] and car.charge == 0)
@@ -31,24 +33,81 @@ test "cars move as the model does, never crash, and are tracked and admitted rig
     if run.now > 1 { expect heard.sorted() == tripped.sorted() }
 
     for order in run.controller.orders {
-      car = plain.front_car(order.wire)
-      expect tracking.request(order.wire)?.car == car
-      expect plain.free_length(order.exit) >= town.cars[car].length
-      plain.admit(order.wire, order.exit)
-      tracking.admit(car, order)
+      if order is :admit(admission) {
+        car = plain.front_car(admission.wire)
+        expect run.events.has(:admitted(car, admission.wire, admission.exit))
+        expect plain.free_length(admission.exit) >= town.cars[car].length
+        tracking.admit(car, admission)
+      }
+
+      plain.obey(order)
     }
 
-    // No chance to let a roaming car go is missed. A bus may be calling, or want another exit.
+    for index, car in plain.cars { expect run.world.charge(CarId(index)) == car.charge }
+
+    // No chance to let a roaming car go is missed. Any other may be stopping, or want another exit.
     for id, place in town.places {
       is_wanted = place.entries.any(wire => {
-        tracking.request(wire) is some(request) and town.cars[request.car].stops.is_empty()
+        request = tracking.request(wire) else return false
+        town.cars[request.car].stops.is_empty()
+          and run.controller.charging.booking(request.car) is none
       })
 
-      has_room = place.exits.any(wire => tracking.has_room(wire))
+      has_room = place.exits.any(wire => tracking.has_room(wire) and not is_siding[wire])
       if is_wanted and has_room { expect tracking.occupant(PlaceId(id)) is not none }
     }
   }
 }
+
+test "cars are sent to charge in time, and drive just the trip that was allowed for" (seed: u32) {
+  set_time_limit(120s)
+  town = towns.generate(seed)
+  if town.chargers().is_empty() { return }
+
+  sensors = signals.lay_sensors(town)
+  var run = Simulation.new(town, Int(seed)), plain = Model.new(town)
+  var expected = Map<CarId, (PlaceId, Int)>()  // the charger, and the odometer's reading there
+  while run.now < 3 * minute {
+    run.tick()
+    _ = plain.tick(sensors)
+
+    // A car may be sent, and then admitted to its first wire on the way, in one tick.
+    var at_coil =
+      List.filled_by(town.cars.size, i => plain.cars[i].driven + plain.to_coil(CarId(i)))
+    for order in run.controller.orders { plain.obey(order) }
+    for event in run.events {
+      match event {
+        :admitted(car, wire, exit) => {
+          at_coil[Int(car)] += town.places[town.wires[wire].to].size + town.wires[exit].length
+        }
+        :sent(car, charger, trip, range) => {
+          expect trip < range and not expected.has(car)
+          expected[car] = (charger, at_coil[Int(car)] + trip)
+        }
+        :started_charging(car, charger) =>
+          expect expected.get(car) == (charger, plain.cars[Int(car)].driven)
+        :finished_charging(car, _) => {
+          expect plain.cars[Int(car)].charge == town.cars[car].capacity or is_worn(town.cars[car])
+          _ = expected.swap_remove(car)
+        }
+        :went_flat(car, _) => {
+          // A sound battery only goes flat from standing, and after its car was sent.
+          expect is_worn(town.cars[car]) or (expected.has(car) and town.settings.standby > 0)
+        }
+        else => {}
+      }
+    }
+
+    for id: CarId, car in town.cars {
+      estimate = run.controller.charging.estimate(id)
+      if not is_worn(car) {
+        expect estimate <= plain.cars[Int(id)].charge - plain.to_coil(id)
+      }
+    }
+  }
+}
+
+fn is_worn(car: Car) -> Bool { car.capacity < car.range }
 
 test "a bus calls at its stops in order, and stands at each for its whole wait" (seed: u32) {
   town = towns.generate(seed)

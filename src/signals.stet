@@ -1,5 +1,5 @@
 // All that passes between the town and its controller, and where the sensors are buried.
-import ./town { Town, WireId, following_gap }
+import ./town { PlaceId, Town, WireId, following_gap }
 import ./units { Length }
 
 // The magnet in a car's nose has reached one of a wire's sensors, which are numbered from the
@@ -8,6 +8,8 @@ pub data Pulse { wire: WireId, sensor: Size }
 
 // Sets the switch at the end of `wire` to `exit`, and turns the wire's coil off for one car.
 pub data Admission { wire: WireId, exit: WireId }
+
+pub type Order = admit(Admission) | power_on(charger: PlaceId) | power_off(charger: PlaceId)
 
 // A car that's admitted this far before the coil needn't slow down.
 pub const approach: Length = 120 * units.millimetre

@@ -29,7 +29,7 @@ pub fn Simulation.tick(edit self) {
   @now += 1
 
   @controller.tick(@now, @pulses)
-  for order in @controller.orders { @world.admit(order) }
+  for order in @controller.orders { @world.obey(@now, order) }
   @events.extend(@controller.events)
 }
 

@@ -73,3 +73,43 @@ test "a bus takes the shortest way to its next stop, and passes the others" {
     "38 seven calls at Library",
   ]
 }
+
+// Main and Back make a loop, and In and Out a siding beside Back.
+const with_siding = """
+  junction A
+  junction B
+  charger Depot time 1min
+  wire Main from A to B length 920mm
+  wire Back from B to A length 920mm
+  wire In from B to Depot length 420mm
+  wire Out from Depot to A length 480mm
+
+  """
+
+test "a car keeps out of the siding until it has to charge, and then goes back to the road" {
+  text = "town T standby 0mm/s top-up 0%\n{with_siding}car red on Main range 6m"
+
+  // From B, a wrong turn would make the trip 2.5m, and the reserve is 0.6m. The charger has three
+  // quarters of the battery to fill.
+  expect trace(text, 85 * second) == [
+    "0 red goes through B onto Back",
+    "6 red goes through A onto Main",
+    "13 red goes through B onto Back",
+    "19 red goes through A onto Main",
+    "19 red is sent to Depot, 0.5 m away, with 2.0 m of range",
+    "26 red goes through B onto In",
+    "31 red starts charging at Depot",
+    "77 red finishes charging at Depot",
+    "77 red goes through Depot onto Out",
+    "80 red goes through A onto Main",
+  ]
+}
+
+test "an idle charger takes the car with the lowest gauge, and the next one waits till it's idle" {
+  cars = "car big on Main range 40m\ncar small on Back range 30m"
+  lines = trace("town T standby 0mm/s\n{with_siding}{cars}", 120 * second)
+  about_charging = lines.filter(line => not line.contains("goes through"))
+  expect about_charging.map(line => line.words().list()[1..3].join(" "))
+    == ["small is", "small starts", "small finishes", "big is", "big starts"]
+  expect about_charging[0].ends_with("with 20.0 m of range")  // the first coil below 70%
+}

@@ -40,6 +40,7 @@ pub data Settings {
   name: Text = "The town",
   // the range that a standing car's lights use up
   // of its range, which a car should still have when it reaches a charger
+  top_up_percent: Int = 70,  // of its range, below which a car is sent early to an idle charger
   reserve_percent: Int = 10,
   standby: Speed = 5 * units.millimetre_per_second,
 }
@@ -68,3 +69,7 @@ pub fn Town.chargers(self) -> List<PlaceId> {
 pub fn Settings.reserve(self, car: Car) -> Length { car.range * @reserve_percent / 100 }
 
 pub fn Settings.standby_per_second(self) -> Length { @standby * units.second }
+
+pub fn Car.charge_per_tick(self, time_from_empty: Ticks) -> Length {
+  @range.ceil_div(time_from_empty)
+}

@@ -58,6 +58,7 @@ fn Builder.read_settings(edit self, edit statement: Statement) {
   settings.name = statement.name
   settings.standby = statement.amount("standby", :drain, settings.standby)
   settings.reserve_percent = statement.amount("reserve", :share, settings.reserve_percent)
+  settings.top_up_percent = statement.amount("top-up", :share, settings.top_up_percent)
 }
 
 fn Builder.add_junction(edit self, edit statement: Statement) {
@@ -190,7 +191,7 @@ fn check_room(town: Town) {
 
 // A full battery has to get a car from the start of any wire to a charger, with its reserve left.
 fn check_ranges(town: Town) {
-  outlooks = routes.outlooks(town)
+  outlooks = routes.find_outlooks(town)
   hardest = outlooks.items.max_by(outlook => outlook.worst) else panic("a car is on some wire")
   settings = town.settings
   for car in town.cars {

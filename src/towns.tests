@@ -13,7 +13,8 @@ pub fn describe(seed: u32) -> Text {
   wire_count = place_count + rng.below(6)
   longest = pick(edit rng, [10, 55, 140])
 
-  text.add("town t standby {pick(edit rng, [0, 5, 100])}mm/s reserve {pick(edit rng, [0, 10])}%\n")
+  text.add("town t standby {pick(edit rng, [0, 5, 100])}mm/s reserve {pick(edit rng, [0, 10])}%")
+  text.add(" top-up {pick(edit rng, [0, 70, 99])}%\n")
 
   var stops = List<Int>(), chargers = List<Int>()
   for place in 0..place_count {

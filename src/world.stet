@@ -2,9 +2,9 @@
 // controller sees nothing else of it.
 import ./events { Event }
 import ./motion { Fleet }
-import ./signals { Admission, Pulse }
+import ./signals { Admission, Order, Pulse }
 import ./town { CarId, PlaceId, Town, WireId, following_gap }
-import ./units { Length }
+import ./units { Length, Ticks }
 
 // A car on a wire. `origin` is its odometer's reading at the wire's start.
 data Slot { car: CarId, origin: Length }
@@ -29,6 +29,8 @@ pub type World {
   // a car is in the rings of both wires, so that the cars behind it on either one see its light.
   rings: SideTable<WireId, Deque<Slot>>,
   is_occupied: SideTable<PlaceId, Bool>,
+  powered_since: SideTable<PlaceId, Ticks>,
+  lowest_when_charged: SideTable<CarId, Length>,
   progress: SideTable<CarId, Progress> = SideTable.new(),
   fleet: Fleet = Fleet.new(),
 
@@ -44,6 +46,8 @@ pub fn World.new(town: Town) -> World {
     sensors: signals.lay_sensors(town),
     rings: SideTable.filled_by(town.wires, _ => Deque<Slot>()),
     is_occupied: SideTable.filled(town.places, false),
+    powered_since: SideTable.filled(town.places, 0),
+    lowest_when_charged: SideTable.filled_by(town.cars, car => car.capacity),
   }
 
   for id: CarId, car in town.cars {
@@ -66,6 +70,10 @@ pub fn World.new(town: Town) -> World {
 pub fn World.odometer(self, car: CarId) -> Length { @fleet.motor(car).odometer }
 
 pub fn World.charge(self, car: CarId) -> Length { @fleet.motor(car).charge }
+
+pub fn World.lowest_charge(self, car: CarId) -> Length {
+  min(@lowest_when_charged[car], @charge(car))
+}
 
 // The wire that a car's nose is on, or the one that it's heading for if it's in a junction.
 pub fn World.wire_under(self, car: CarId) -> WireId {
@@ -95,9 +103,17 @@ fn World.room_on(self, wire: WireId) -> Length {
   if @rings[wire].last() is some(last) { @tail(last) } else { @town.wires[wire].length }
 }
 
+pub fn World.obey(edit self, now: Ticks, order: Order) {
+  match order {
+    :admit(admission) => @admit(admission)
+    :power_on(charger) => @power_on(now, charger)
+    :power_off(charger) => @power_off(now, charger)
+  }
+}
+
 // The controller only has the sensors to go by, so each of its admissions is checked here against
 // where the cars really are.
-pub fn World.admit(edit self, admission: Admission) {
+fn World.admit(edit self, admission: Admission) {
   Admission { wire, exit } = admission
   place = @town.wires[wire].to
   front = @rings[wire].first() else panic("there's no car to admit")
@@ -115,6 +131,33 @@ pub fn World.admit(edit self, admission: Admission) {
   @fleet.set_coil(car, origin + @town.wires[exit].length)
   @progress[car].next = exit
   @aim_at_next_sensor(car)
+}
+
+fn World.car_on_charger(self, charger: PlaceId) -> CarId {
+  wire = @town.places[charger].entries[0]
+  front = @rings[wire].first() else panic("there's no car at the charger")
+  if @odometer(front.car) - front.origin != @town.wires[wire].length {
+    panic("the car isn't on the charger")
+  }
+
+  front.car
+}
+
+// The charger runs the car's lights. What it puts into the battery is added when it's turned off,
+// which keeps charging out of the hot loop.
+fn World.power_on(edit self, now: Ticks, charger: PlaceId) {
+  car = @car_on_charger(charger)
+  @powered_since[charger] = now
+  @lowest_when_charged[car] = @lowest_charge(car)
+  @fleet.set_battery(car, @charge(car), standby: 0)
+}
+
+fn World.power_off(edit self, now: Ticks, charger: PlaceId) {
+  car = @car_on_charger(charger)
+  :charger(time) = @town.places[charger].kind else panic("only a charger has power")
+  gained = (now - @powered_since[charger]) * @town.cars[car].charge_per_tick(time)
+  charge = min(@charge(car) + gained, @town.cars[car].capacity)
+  @fleet.set_battery(car, charge, @town.settings.standby)
 }
 
 // Runs one tick of the clock.
