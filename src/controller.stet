@@ -115,8 +115,21 @@ fn Controller.must_stop(self, car: CarId) -> Bool {
   duty.held_until is not none or (@goal(car) == @place_ahead(car) and not duty.has_called)
 }
 
+// The stop or the charger that's holding a car.
+pub fn Controller.serving(self, car: CarId) -> PlaceId? {
+  if @duties[car].held_until is none { none } else { @place_ahead(car) }
+}
+
+// The car that has to move before one that's standing at a coil can be admitted. If it would take
+// any of several exits, this is the car on the first of them.
+pub fn Controller.waiting_for(self, car: CarId) -> CarId? {
+  place = @place_ahead(car)
+  @tracker.occupant(place)
+    else @tracker.last_car(try @town.places[place].exits.first_where(exit => @wants(car, exit)))
+}
+
 fn Controller.is_charging(self, car: CarId) -> Bool {
-  @duties[car].held_until is not none and @town.is_charger(@place_ahead(car))
+  @serving(car) is some(place) and @town.is_charger(place)
 }
 
 fn Controller.start_service(edit self, car: CarId) {

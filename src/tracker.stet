@@ -74,6 +74,8 @@ pub fn Tracker.admit(edit self, car: CarId, admission: Admission) {
 // The car that has been admitted to a place and isn't yet known to be out of it.
 pub fn Tracker.occupant(self, place: PlaceId) -> CarId? { @occupants[place] }
 
+pub fn Tracker.last_car(self, wire: WireId) -> CarId? { @rings[wire].last()?.car }
+
 pub fn Tracker.request(self, wire: WireId) -> Request? {
   front = try @rings[wire].first()
   if front.is_leaving { return none }

@@ -75,6 +75,15 @@ pub fn World.lowest_charge(self, car: CarId) -> Length {
   min(@lowest_when_charged[car], @charge(car))
 }
 
+pub fn World.is_at_coil(self, car: CarId) -> Bool { @odometer(car) == @fleet.motor(car).coil }
+
+// The car whose tail light this one has closed right up to.
+pub fn World.blocker(self, car: CarId) -> CarId? {
+  motor = @fleet.motor(car)
+  leader = CarId(motor.leader)
+  if motor.odometer == @odometer(leader) + motor.lead { leader } else { none }
+}
+
 // The wire that a car's nose is on, or the one that it's heading for if it's in a junction.
 pub fn World.wire_under(self, car: CarId) -> WireId {
   progress = @progress[car]
