@@ -15,11 +15,12 @@ data Duty {
   next_stop: Size = 0,        // among the car's stops
   has_called: Bool = false,   // at the end of this wire, so it needn't again
   held_until: Ticks? = none,  // while it's being served at the end of this wire
+  released_at: Ticks = 0,     // from its last service
 }
 
 pub type Controller {
   town: read Town,
-  routes: Routes,
+  pub readonly routes: Routes,
   tracker: Tracker,
   pub readonly charging: Charging,
   duties: SideTable<CarId, Duty>,
@@ -120,6 +121,10 @@ pub fn Controller.serving(self, car: CarId) -> PlaceId? {
   if @duties[car].held_until is none { none } else { @place_ahead(car) }
 }
 
+pub fn Controller.has_served_since(self, car: CarId, time: Ticks) -> Bool {
+  @duties[car].held_until is not none or @duties[car].released_at > time
+}
+
 // The car that has to move before one that's standing at a coil can be admitted. If it would take
 // any of several exits, this is the car on the first of them.
 pub fn Controller.waiting_for(self, car: CarId) -> CarId? {
@@ -152,6 +157,7 @@ fn Controller.finish_service(edit self, car: CarId) {
   place = @place_ahead(car)
   edit duty = @duties[car]
   duty.held_until = none
+  duty.released_at = @now
   if @town.is_charger(place) {
     @charging.finish(car)
     @orders.push(:power_off(place))

@@ -1,6 +1,8 @@
 // What happens during a run. The trace prints these, and the report adds them up.
+import ./causes { Cause }
+import ./jams { Jam }
 import ./town { CarId, PlaceId, Town, WireId }
-import ./units { Length, metres_text }
+import ./units { Length, clock_text, metres_text }
 
 pub type Event =
   | admitted(car: CarId, wire: WireId, exit: WireId)
@@ -9,6 +11,8 @@ pub type Event =
   | started_charging(car: CarId, charger: PlaceId)
   | finished_charging(car: CarId, charger: PlaceId)
   | went_flat(car: CarId, wire: WireId)
+  | jam_found(cause: Cause, wire: WireId)
+  | jam_cleared(Jam)
 
 pub fn Event.describe(self, town: Town) -> Text {
   match self {
@@ -26,5 +30,10 @@ pub fn Event.describe(self, town: Town) -> Text {
     :finished_charging(car, charger) =>
       "{town.cars[car].name} finishes charging at {town.places[charger].name}"
     :went_flat(car, wire) => "{town.cars[car].name} goes flat on {town.wires[wire].name}"
+    :jam_found(cause, wire) => "a jam on {town.wires[wire].name}: {cause.describe(town)}"
+    :jam_cleared(jam) => {
+      held = "{jam.most_cars.with_noun("car")} since {clock_text(jam.start)}"
+      "the jam on {town.wires[jam.wire].name} clears, having held {held}"
+    }
   }
 }

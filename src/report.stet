@@ -20,6 +20,7 @@ pub fn Report.new(town: Town) -> Report {
 pub fn Report.note(edit self, now: Ticks, event: Event) {
   match event {
     :admitted(_, _, _) | :sent(_, _, _, _) | :started_charging(_, _) => {}
+    :jam_found(_, _) | :jam_cleared(_) => {}
     :finished_charging(car, _) => @totals[car].charges += 1
     :called(car, _) => @totals[car].calls += 1
     :went_flat(_, _) => @flat_lines.push("{clock_text(now)}  {event.describe(@town)}")

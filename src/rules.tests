@@ -6,7 +6,7 @@ import ./simulation { Simulation }
 import ./town { Car, CarId, PlaceId }
 import ./towns
 import ./tracker { Tracker }
-import ./units { Ticks, minute }
+import ./units { Ticks, minute, second }
 
 test "cars move as the model does, never crash, and are tracked and admitted rightly" (seed: u32) {
   set_time_limit(120s)
@@ -127,5 +127,45 @@ test "a bus calls at its stops in order, and stands at each for its whole wait" 
       :stop(wait) = town.places[stop].kind else panic("a bus called where there's no stop")
       standing[car] = (run.now + wait, run.world.odometer(car))
     }
+  }
+}
+
+test "a car is in a jam just when it has stood for too long with no good reason" (seed: u32) {
+  set_time_limit(120s)
+  town = towns.generate(seed)
+  is_siding = Routes.new(town).is_siding
+  limit = town.settings.jam_time
+  var run = Simulation.new(town, Int(seed)), open_jams = 0
+  var odometers = List.filled(town.cars.size, 0)
+
+  // When each car last moved, or was flat or being served, and when a car last charged.
+  var last_fine = List.filled(town.cars.size, 0), last_charging = 0
+  while run.now < 3 * minute {
+    run.tick()
+    open_jams += run.events.count(event => event is :jam_found(_, _))
+    open_jams -= run.events.count(event => event is :jam_cleared(_))
+    for id: CarId, _ in town.cars {
+      server = run.controller.serving(id)
+      has_moved = run.world.odometer(id) != odometers[Int(id)]
+      if has_moved or run.world.charge(id) == 0 or server is not none {
+        last_fine[Int(id)] = run.now
+      }
+
+      if server is some(place) and town.is_charger(place) { last_charging = run.now }
+      odometers[Int(id)] = run.world.odometer(id)
+    }
+
+    if run.now % second != 0 { continue }
+    var has_jammed_car = false
+    for id: CarId, _ in town.cars {
+      stood = run.now - last_fine[Int(id)]
+      may_be_queueing =
+        is_siding[run.world.wire_under(id)] and run.now - last_charging < limit + second
+      if stood < limit { expect not run.watch.is_jammed(id) }
+      if stood >= limit + second and not may_be_queueing { expect run.watch.is_jammed(id) }
+      if run.watch.is_jammed(id) { has_jammed_car = true }
+    }
+
+    expect open_jams == run.watch.open_jams().size and (open_jams > 0) == has_jammed_car
   }
 }

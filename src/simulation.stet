@@ -1,6 +1,7 @@
 // Runs the town and its controller on one clock.
 import ./controller { Controller }
 import ./events { Event }
+import ./jams { JamWatch }
 import ./signals { Pulse }
 import ./town { Town }
 import ./units { Ticks }
@@ -10,6 +11,7 @@ pub type Simulation {
   pub readonly now: Ticks = 0,
   pub readonly world: World,
   pub readonly controller: Controller,
+  pub readonly watch: JamWatch,
 
   // What happened in the last tick.
   pub readonly pulses: List<Pulse> = [],
@@ -17,7 +19,11 @@ pub type Simulation {
 }
 
 pub fn Simulation.new(town: Town, seed: Int) -> Simulation {
-  Simulation { world: World.new(town), controller: Controller.new(town, seed) }
+  Simulation {
+    world: World.new(town),
+    controller: Controller.new(town, seed),
+    watch: JamWatch.new(town),
+  }
 }
 
 // The cars move, the controller hears the sensors that they tripped, and its orders take effect in
@@ -31,6 +37,7 @@ pub fn Simulation.tick(edit self) {
   @controller.tick(@now, @pulses)
   for order in @controller.orders { @world.obey(@now, order) }
   @events.extend(@controller.events)
+  if @now % units.second == 0 { @watch.look(@now, @world, @controller, edit @events) }
 }
 
 pub fn Simulation.run_until<E>(edit self, end: Ticks, on_event: fn(Ticks, Event) fails E) {

@@ -41,6 +41,7 @@ pub data Settings {
   // the range that a standing car's lights use up
   // of its range, which a car should still have when it reaches a charger
   top_up_percent: Int = 70,  // of its range, below which a car is sent early to an idle charger
+  jam_time: Ticks = units.minute,  // how long a car can stand before it counts as jammed
   reserve_percent: Int = 10,
   standby: Speed = 5 * units.millimetre_per_second,
 }

@@ -59,6 +59,7 @@ fn Builder.read_settings(edit self, edit statement: Statement) {
   settings.standby = statement.amount("standby", :drain, settings.standby)
   settings.reserve_percent = statement.amount("reserve", :share, settings.reserve_percent)
   settings.top_up_percent = statement.amount("top-up", :share, settings.top_up_percent)
+  settings.jam_time = statement.amount("jam", :time, settings.jam_time)
 }
 
 fn Builder.add_junction(edit self, edit statement: Statement) {

@@ -14,7 +14,7 @@ pub fn describe(seed: u32) -> Text {
   longest = pick(edit rng, [10, 55, 140])
 
   text.add("town t standby {pick(edit rng, [0, 5, 100])}mm/s reserve {pick(edit rng, [0, 10])}%")
-  text.add(" top-up {pick(edit rng, [0, 70, 99])}%\n")
+  text.add(" top-up {pick(edit rng, [0, 70, 99])}% jam {pick(edit rng, [1, 4, 20])}s\n")
 
   var stops = List<Int>(), chargers = List<Int>()
   for place in 0..place_count {

@@ -1,0 +1,88 @@
+import ./simulation { Simulation }
+import ./town_file
+import ./units { minute }
+
+// The seconds at which jams were found and cleared.
+fn jam_trace(text: Str, end: Ticks) -> List<Text> {
+  town = town_file.parse(text)
+  var run = Simulation.new(town, 0), lines = List<Text>()
+  run.run_until(end, (now, event) => {
+    if event is :jam_found(_, _) | :jam_cleared(_) {
+      lines.push("{now / second} {event.describe(town)}")
+    }
+  })
+
+  lines
+}
+
+fn behind_bus(wait: Str) -> Text {
+  """
+    stop S wait {wait}
+    wire Loop from S to S length 30m
+    bus one on Loop stops S
+    car red on Loop
+    car blue on Loop
+    """
+}
+
+test "a wait of a minute is a jam, and a shorter one isn't" {
+  expect jam_trace(behind_bus("58s"), 2 * minute).is_empty()
+  expect jam_trace(behind_bus("90s"), 2 * minute) == [
+    "60 a jam on Loop: behind a bus calling at S",
+    "92 the jam on Loop clears, having held 2 cars since 00:00:00",
+  ]
+}
+
+test "a town can say how long a jam is" {
+  expect jam_trace("town T jam 10s\n{behind_bus("15s")}", minute)[0].starts_with("10 a jam on Loop")
+}
+
+test "a jam gets a new cause when a car in it goes flat" {
+  text = "town T standby 100mm/s jam 5s\n{behind_bus("1min")}".replace(
+    "red on Loop",
+    "red on Loop range 2m",
+  )
+  expect jam_trace(text, 2 * minute) == [
+    "5 a jam on Loop: behind a bus calling at S",
+    "20 a jam on Loop: behind red, which is flat",
+    "20 the jam on Loop clears, having held 2 cars since 00:00:00",
+  ]
+}
+
+test "a long wait for a slow car at a junction is slow traffic" {
+  text = """
+    junction A size 1m
+    wire Left from A to A length 1m
+    wire Right from A to A length 1m
+    car snail on Left speed 10mm/s
+    car red on Right
+    """
+  expect jam_trace(text, 61 * second) == ["60 a jam on Right: slow traffic at A"]
+}
+
+// The reserve is so large that every car has to charge at once.
+fn queue_for_charger(siding_length: Str) -> List<Text> {
+  text = """
+    town T reserve 97% standby 0mm/s
+    junction A
+    charger Depot time 3h
+    wire Main from A to A length 1m
+    wire In from A to Depot length {siding_length}
+    wire Out from Depot to A length 20cm
+    car a on Main range 100m
+    car b on Main range 100m
+    car c on Main range 100m
+    """
+  jam_trace(text, 3 * minute)
+}
+
+test "a queue for a charger is only a jam if it spills off the siding" {
+  expect queue_for_charger("50cm").is_empty()
+  lines = queue_for_charger("10cm")
+  expect lines.size == 1 and lines[0].ends_with("a jam on Main: behind a car charging at Depot")
+}
+
+test "the last second of a call doesn't count toward a jam" {
+  text = "town T jam 1s\nstop S wait 5s\nwire Loop from S to S length 1m\nbus one on Loop stops S"
+  expect jam_trace(text, minute).is_empty()
+}
