@@ -9,7 +9,7 @@ import ./town { Town }
 import ./town_file
 import ./units { Measure, Ticks, clock_text }
 
-// Runs the cars of a model town, and reports how they did.
+// Runs the cars of a model town, and reports jams and flat batteries.
 data Options {
   town: cli.File,
   duration: Text = "24h",  // how long to run, such as 90s, 20min or 8h
@@ -37,6 +37,7 @@ fn simulate_and_print(town: Town, options: Options, end: Ticks) -> u8 {
       if options.trace { add("{clock_text(now)}  {event.describe(town)}\n") }
     })
 
+    summary.finish(run)
     if options.trace { add("\n") }
     add(summary.text(run))
   })

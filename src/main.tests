@@ -23,6 +23,8 @@ test "a run is reported" with scenarios {
     Car  Driven  Stops  Charges  Lowest battery
     red   8.9 m      -        0            100%
 
+    No jams.
+
     No flat batteries.
 
     """
@@ -38,6 +40,29 @@ test "a flat battery is reported, and makes the exit code 1" with scenarios {
     expect result.exit_code == 1 and result.stdout.starts_with("Elmwood ran for 00:01:00.")
     expect result.stdout.contains("red   2.9 m")  // Standing for the first tick took a little.
     expect result.stdout.ends_with("1 flat battery:\n00:00:20  red goes flat on Loop\n")
+  })
+}
+
+test "jams with one cause share a row, and one that never clears is reported too" with scenarios {
+  // Each call holds red for 90s, and the bus takes 12s to come round again.
+  busy = """
+    stop Library wait 90s
+    wire Loop from Library to Library length 1300mm
+    bus seven on Loop stops Library
+    car red on Loop
+    """
+  expected = """
+    3 jams:
+    First at  On    Jams   Longest  Most cars  Cause
+    00:00:00  Loop     3  00:01:32          1  behind a bus calling at Library (still there at the end)
+
+    No flat batteries.
+
+    """
+  with_tool(() => {
+    write_file("busy", busy)
+    result = run_command("busy --for 280s")
+    expect result.exit_code == 1 and result.stdout.ends_with(expected)
   })
 }
 

@@ -1,15 +1,27 @@
 // What the user is told at the end of a run.
 import unicode
+import ./causes { Cause }
 import ./events { Event }
+import ./jams { Jam }
 import ./simulation { Simulation }
 import ./town { CarId, Town }
 import ./units { Ticks, clock_text, metres_text }
 
 data CarTotals { calls: Int = 0, charges: Int = 0 }
 
+// A bad layout can jam for the same reason all day, so those jams share a row.
+data JamTotals {
+  first: Jam,
+  count: Int = 0,
+  longest: Ticks = 0,
+  most_cars: Int = 0,
+  is_open: Bool = false,
+}
+
 pub type Report {
   town: read Town,
   totals: SideTable<CarId, CarTotals>,
+  jams_by_cause: Map<Cause, JamTotals> = Map(),
   flat_lines: List<Text> = [],
 }
 
@@ -20,28 +32,64 @@ pub fn Report.new(town: Town) -> Report {
 pub fn Report.note(edit self, now: Ticks, event: Event) {
   match event {
     :admitted(_, _, _) | :sent(_, _, _, _) | :started_charging(_, _) => {}
-    :jam_found(_, _) | :jam_cleared(_) => {}
+    :jam_found(_, _) => {}  // It's counted when it clears, or when the run ends.
+    :jam_cleared(jam) => @add_jam(jam, now, is_open: false)
     :finished_charging(car, _) => @totals[car].charges += 1
     :called(car, _) => @totals[car].calls += 1
     :went_flat(_, _) => @flat_lines.push("{clock_text(now)}  {event.describe(@town)}")
   }
 }
 
-pub fn Report.has_trouble(self) -> Bool { not @flat_lines.is_empty() }
+// Call this once, when the run has ended.
+pub fn Report.finish(edit self, run: Simulation) {
+  for jam in run.watch.open_jams() { @add_jam(jam, run.now, is_open: true) }
+}
+
+fn Report.add_jam(edit self, jam: Jam, end: Ticks, is_open: Bool) {
+  edit totals = @jams_by_cause.get_or_insert(jam.cause, JamTotals { first: jam })
+  totals.count += 1
+  totals.longest = max(totals.longest, end - jam.start)
+  totals.most_cars = max(totals.most_cars, jam.most_cars)
+  totals.is_open = is_open
+}
+
+pub fn Report.has_trouble(self) -> Bool {
+  not (@jams_by_cause.is_empty() and @flat_lines.is_empty())
+}
 
 pub fn Report.text(self, run: Simulation) -> Text {
   [
     "{@town.settings.name} ran for {clock_text(run.now)}.\n",
     @car_table(run),
-    section(@flat_lines, "flat battery", "flat batteries"),
+    @jam_table(),
+    @flat_list(),
   ].join("\n")
 }
 
-fn section(lines: [Text], singular: Str, plural: Str) -> Text {
-  if lines.is_empty() { return "No {plural}.\n" }
-  var text = "{lines.size.with_noun(singular, plural)}:\n"
-  for line in lines { text.add("{line}\n") }
-  text
+fn Report.jam_table(self) -> Text {
+  if @jams_by_cause.is_empty() { return "No jams.\n" }
+
+  by_start = @jams_by_cause.values().sorted_by(totals => totals.first.start)
+  var rows: List<List<Text>> = [["First at", "On", "Jams", "Longest", "Most cars", "Cause"]]
+  for totals in by_start {
+    cause = totals.first.cause.describe(@town)
+    rows.push([
+      clock_text(totals.first.start),
+      @town.wires[totals.first.wire].name,
+      totals.count.with_commas(),
+      clock_text(totals.longest),
+      totals.most_cars.with_commas(),
+      if totals.is_open { "{cause} (still there at the end)" } else { cause },
+    ])
+  }
+
+  count = by_start.sum(totals => totals.count)
+  "{count.with_noun("jam")}:\n{unicode.format_table(rows, [:left, :left, :right, :right, :right])}"
+}
+
+fn Report.flat_list(self) -> Text {
+  if @flat_lines.is_empty() { return "No flat batteries.\n" }
+  "{@flat_lines.size.with_noun("flat battery", "flat batteries")}:\n{@flat_lines.join("\n")}\n"
 }
 
 fn Report.car_table(self, run: Simulation) -> Text {
