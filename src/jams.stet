@@ -21,6 +21,8 @@ data Watched {
   cause: Cause? = none,  // while it's jammed
 }
 
+fn Watched.is_stuck_for_good(self) -> Bool { @cause is some(:flat_car(_)) | some(:gridlock(_)) }
+
 pub type JamWatch {
   town: read Town,
   cars: SideTable<CarId, Watched>,
@@ -68,7 +70,7 @@ pub fn JamWatch.look(
 }
 
 // A car isn't jammed while it's being served, or is queueing on a siding for a car that's charging.
-// A flat one is reported as that instead.
+// One that goes flat is only reported as that, unless it was already stuck for good.
 fn JamWatch.is_excused(
   edit self,
   car: CarId,
@@ -76,7 +78,8 @@ fn JamWatch.is_excused(
   world: World,
   control: Controller,
 ) -> Bool {
-  if world.charge(car) == 0 or control.has_served_since(car, now - second) { return true }
+  if control.has_served_since(car, now - second) { return true }
+  if world.charge(car) == 0 { return not @cars[car].is_stuck_for_good() }
   control.routes.is_siding[world.wire_under(car)]
     and @tracer.cause(car, world, control) is some(:service(place))
     and @town.is_charger(place)
@@ -91,8 +94,11 @@ fn JamWatch.count(
   edit events: List<Event>,
 ) {
   wire = world.wire_under(car)
-  found = @tracer.cause(car, world, control)
+  var found = @tracer.cause(car, world, control)
   edit watched = @cars[car]
+
+  // The cars in a standstill go flat one by one, and that doesn't make it a new jam each time.
+  if found is some(:flat_car(_)) and watched.is_stuck_for_good() { found = none }
 
   // While the cars ahead of it are pulling away, a car is still in the jam that it was in.
   cause = found else watched.cause else :traffic(@town.wires[wire].to)

@@ -86,3 +86,22 @@ test "the last second of a call doesn't count toward a jam" {
   text = "town T jam 1s\nstop S wait 5s\nwire Loop from S to S length 1m\nbus one on Loop stops S"
   expect jam_trace(text, minute).is_empty()
 }
+
+test "a standstill stays one jam while its cars go flat" {
+  streets = """
+    town T standby 100mm/s jam 2s
+    junction A
+    junction B
+    wire East from A to B length 200mm
+    wire West from B to A length 200mm
+    car b on East range 2m
+    car c on West range 3m
+
+    """
+  gridlock = jam_trace(streets + "car a on East range 1m\ncar d on West range 4m", minute)
+  expect gridlock == ["2 a jam on East: gridlock on a loop through East"]
+
+  breakdown =
+    jam_trace(streets.replace("200mm", "60cm") + "car a on East range 1m wear 90%", minute)
+  expect breakdown.size == 1 and breakdown[0].ends_with("behind a, which is flat")
+}

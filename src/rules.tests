@@ -147,9 +147,8 @@ test "a car is in a jam just when it has stood for too long with no good reason"
     for id: CarId, _ in town.cars {
       server = run.controller.serving(id)
       has_moved = run.world.odometer(id) != odometers[Int(id)]
-      if has_moved or run.world.charge(id) == 0 or server is not none {
-        last_fine[Int(id)] = run.now
-      }
+      is_only_flat = run.world.charge(id) == 0 and not run.watch.is_jammed(id)
+      if has_moved or is_only_flat or server is not none { last_fine[Int(id)] = run.now }
 
       if server is some(place) and town.is_charger(place) { last_charging = run.now }
       odometers[Int(id)] = run.world.odometer(id)
