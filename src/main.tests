@@ -102,3 +102,13 @@ test "a town that can't be read is refused" with scenarios {
     expect run_command("missing") == refusal("\"missing\": no such file or folder")
   })
 }
+
+const example: [u8] = embed "../examples/maple-grove.town"
+
+test "the example town has a quiet morning" with scenarios {
+  with_tool(() => {
+    write_file("grove", example)
+    result = run_command("grove --for 10min")
+    expect result.exit_code == 0 and result.stdout.ends_with("No jams.\n\nNo flat batteries.\n")
+  })
+}

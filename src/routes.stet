@@ -51,6 +51,8 @@ fn signposts_to(
   var signposts = SideTable<PlaceId, Signpost?>.filled(town.places, none)
   var distances = SideTable<PlaceId, Length>.filled(town.places, 0)
   var search = graph.Search.new(town.places.size)
+
+  // allow(slow-guard): it checks a list of one.
   search.start([graph.Step { to: Int(goal), cost: 0 }])
   while search.next() is some((index, _)) {
     place = PlaceId(index)
@@ -89,6 +91,8 @@ pub fn find_outlooks(town: Town) -> SideTable<PlaceId, Outlook> {
   backward = town.wires.map(wire => (Int(wire.to), Int(wire.from)))
   network = graph.Network.from_edges(town.places.size, backward) else panic("wires join places")
   costs = List.filled_by(town.wires.size, index => leg_cost(town, WireId(index)))
+
+  // allow(slow-guard): it checks each charger once.
   paths = network.shortest_paths(chargers, costs)
   trips = List.filled_by(town.places.size, index => {
     (paths.cost(index) else panic("the town is connected")) * millimetre
