@@ -6,8 +6,7 @@ import ./world { World }
 pub type Cause =
   | flat_car(CarId)
   | service(PlaceId)  // A car is calling at that stop, or charging there.
-  // Cars wait for each other round a loop, whose first wire in the file is this.
-  | gridlock(WireId)
+  | gridlock(WireId)  // Cars wait for each other round a loop. This is its first wire in the file.
   | traffic(PlaceId)  // The cars ahead are moving, and it's waiting for its turn at that place.
 
 pub fn Cause.describe(self, town: Town) -> Text {

@@ -38,12 +38,18 @@ pub data Car {
 
 pub data Settings {
   name: Text = "The town",
-  // the range that a standing car's lights use up
-  // of its range, which a car should still have when it reaches a charger
-  top_up_percent: Int = 70,  // of its range, below which a car is sent early to an idle charger
-  jam_time: Ticks = units.minute,  // how long a car can stand before it counts as jammed
-  reserve_percent: Int = 10,
+
+  // The range that a standing car's lights use up.
   standby: Speed = 5 * units.millimetre_per_second,
+
+  // The share of its range that a car should still have when it reaches a charger.
+  reserve_percent: Int = 10,
+
+  // The share of its range below which a car is sent early to an idle charger.
+  top_up_percent: Int = 70,
+
+  // How long a car can stand before it counts as jammed.
+  jam_time: Ticks = units.minute,
 }
 
 // The cars that start on one wire are listed from the front to the back.
