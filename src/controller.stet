@@ -82,16 +82,18 @@ fn Controller.review(edit self) {
   }
 
   car = @charging.next_to_top_up() else return
-  if @charging.try_top_up(car, @place_ahead(car), @routes) {
-    @send_to_charge(car)
-    @operate(@place_ahead(car))
-  }
+  if @charging.try_top_up(car, @place_ahead(car), @routes) { @recall(car) }
 }
 
 fn Controller.stand(edit self, car: CarId) {
-  if not @charging.stand(car) { return }
+  if @charging.stand(car) { @recall(car) }
+}
+
+// Sends a car to charge between its admissions, when the exit that it now wants may have room. A
+// bus cuts its call short, or its lights could use up the range that it needs for the trip.
+fn Controller.recall(edit self, car: CarId) {
   @send_to_charge(car)
-  @operate(@place_ahead(car))  // The exit that it wants now may have room.
+  if @serving(car) is none { @operate(@place_ahead(car)) } else { @finish_service(car) }
 }
 
 fn Controller.drive(edit self, car: CarId, distance: Length) {

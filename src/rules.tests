@@ -109,7 +109,7 @@ test "cars are sent to charge in time, and drive just the trip that was allowed 
 
 fn is_worn(car: Car) -> Bool { car.capacity < car.range }
 
-test "a bus calls at its stops in order, and stands at each for its whole wait" (seed: u32) {
+test "a bus calls at its stops in order, and waits at each unless it's sent to charge" (seed: u32) {
   town = towns.generate(seed)
   var run = Simulation.new(town, Int(seed)), calls = List.filled(town.cars.size, 0)
   var standing = Map<CarId, (Ticks, Int)>()  // until when, and at what odometer reading
@@ -120,6 +120,7 @@ test "a bus calls at its stops in order, and stands at each for its whole wait" 
     }
 
     for event in run.events {
+      if event is :sent(bus, _, _, _) { _ = standing.swap_remove(bus) }
       :called(car, stop) = event else continue
       stops = town.cars[car].stops
       expect stop == stops[calls[Int(car)] % stops.size]

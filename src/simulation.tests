@@ -113,3 +113,22 @@ test "an idle charger takes the car with the lowest gauge, and the next one wait
     == ["small is", "small starts", "small finishes", "big is", "big starts"]
   expect about_charging[0].ends_with("with 20.0 m of range")  // the first coil below 70%
 }
+
+test "a bus whose lights run it low at a stop cuts its call short, and reaches the charger" {
+  text = """
+    town T standby 100mm/s reserve 0% top-up 0%
+    stop Library wait 1min
+    charger Depot
+    wire There from Library to Depot length 980mm
+    wire Back from Depot to Library length 980mm
+    bus seven on Back stops Library range 7m
+    """
+
+  // The trip is 1m, and the estimate loses 0.1m a second, paid in advance.
+  expect trace(text, 2 * minute) == [
+    "0 seven calls at Library",
+    "58 seven is sent to Depot, 1.0 m away, with 1.1 m of range",
+    "58 seven goes through Library onto There",
+    "67 seven starts charging at Depot",
+  ]
+}
