@@ -2,12 +2,32 @@
 
 ## Open questions about the spec
 - **What happens to a car whose battery is flat?** SPEC.md only says to report it. Here it stays where it stopped for the rest of the run, and nobody rescues it. Its tail light stays lit, or the car behind would run into it.
-- **What is a jam?** Here it's a car that has stood still for a minute, or for the time that the town sets, unless it's being served at a stop or a charger, is queueing on a charger's siding, or is flat itself.
+- **What is a jam?** Here it's a car that has stood still for a minute, or for the time that the town sets, unless it's being served at a stop or a charger, or is queueing on a siding for a car that's charging. A flat car isn't jammed itself, unless it was already stuck in gridlock or behind another flat car.
+- **Should the controller prevent gridlock?** SPEC.md says to report jams, so it only keeps the junctions clear. A loop that fills with cars stays locked, and is reported.
 
 ## Rules that must always hold
 1. Cars never pass through one another, on a wire or in a junction.
 2. A car is let into a junction only when there's room for its full length beyond it.
 3. Each car is sent to charge while its estimated range still covers the trip.
-4. The controller, which hears only the sensors, never mistakes one car for another, and never thinks that a car is further on, or has more charge than a sound battery would have.
+4. The controller, which hears only the sensors, never mistakes one car for another, never thinks that a car is further on than it is, and never thinks that it has more charge than a sound battery would have.
 5. Every jam and every flat battery is in the report, and nothing else is reported as one.
 6. The same town and seed always give the same day, and a whole day runs in seconds.
+
+## Other rules
+- The clock ticks 20 times a second. Calls and charges end, and jams are looked for, on whole seconds.
+- A car stops 20mm behind the one ahead. A junction is at least 20mm across, and a stop or a charger is just that.
+- The first car listed on a wire starts at its coil, and the others queue behind it. All start fully charged.
+- The program lays the sensors itself, up to four on a wire.
+- A junction, stop or charger holds one car at a time. Of the cars that have room to go, the first to have come goes first.
+- A car is admitted only if there's room beyond for the town's longest car, since that's where the sensor that frees the junction is.
+- A siding is a wire from which a car can't avoid a charger. If that's true of every wire, the town has no sidings.
+- A roaming car takes any exit that has room, and keeps out of sidings unless there's no other way.
+- A bus takes the shortest way to its next stop that passes the fewest chargers. It waits for room on that way, and makes no detour.
+- A bus calls in its lane, so the cars behind it wait. So do those behind a car that's charging.
+- A bus that's sent to charge cuts short any call, and makes no other until it has charged. With too short a range it may never reach a far stop.
+- A car is sent to the charger with the fewest cars booked, if the detour takes less than half of the range that it has to spare.
+- An idle charger goes to the car with the lowest estimate, as a share of its range, if that's below `top-up`.
+- The estimate takes off `standby` for every second, moving or not. A sound battery can still go flat if its car is held up for long after it was sent.
+- A town is refused if a car's range can't cover the longest trip to a charger, besides its reserve. A town with no charger is allowed, and its cars run until they're flat.
+- Jammed cars that share a cause make one jam, and the report has one row for each cause: a flat car, a bus calling or a car charging, gridlock, or slow traffic.
+- Lengths go up to 1000m, speeds to 1000mm/s, ranges to 1000km and times to 100000h, so that no odometer can overflow. A name has no spaces, commas, `#` or control characters.
