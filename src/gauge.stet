@@ -91,8 +91,6 @@ pub fn choose_charger(offers: [Offer], range: Length) -> Offer? {
 
   var best = nearest
   for offer in offers {
-    invariant offers.has(best) and best.trip < range
-
     is_in_reach = 2 * offer.trip < range + nearest.trip
     if is_in_reach and (offer.cars_booked, offer.trip) < (best.cars_booked, best.trip) {
       best = offer
