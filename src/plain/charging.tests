@@ -1,0 +1,105 @@
+// The part of the controller that keeps a gauge for each car, and books cars in at chargers.
+import ../events { Event }
+import ../gauge { Gauge, Offer }
+import ../routes { Routes }
+import ../town { CarId, PlaceId, Town }
+import ../units { Length, Ticks }
+
+pub type Charging {
+  town: read Town,
+  chargers: List<PlaceId>,
+  gauges: SideTable<CarId, Gauge>,
+  bookings: SideTable<CarId, PlaceId?>,  // from when a car is sent until it has charged
+  cars_booked: SideTable<PlaceId, Int>,
+}
+
+// Each gauge starts full, as if its car were about to enter the wire that it starts on.
+pub fn Charging.new(town: Town, routes: Routes) -> Charging {
+  from town
+
+  settings = town.settings
+  gauges = SideTable<CarId, Gauge>.filled_by(town.cars, car => {
+    outlook = routes.outlooks[town.wires[car.start_wire].from]
+    Gauge.new(car.range, settings.reserve(car), settings.standby_per_second(), outlook)
+  })
+
+  Charging {
+    town,
+    chargers: town.chargers(),
+    gauges,
+    bookings: SideTable<CarId, PlaceId?>.filled(town.cars, none),
+    cars_booked: SideTable.filled(town.places, 0),
+  }
+}
+
+pub fn Charging.booking(self, car: CarId) -> PlaceId? { @bookings[car] }
+
+pub fn Charging.estimate(self, car: CarId) -> Length { @gauges[car].range }
+
+// These two return true if the car has to be sent now. A town with no charger has nowhere to send
+// it.
+pub fn Charging.stand(edit self, car: CarId) -> Bool {
+  @gauges[car].stand() and not @chargers.is_empty()
+}
+
+pub fn Charging.drive(
+  edit self,
+  car: CarId,
+  distance: Length,
+  to: PlaceId,
+  routes: Routes,
+) -> Bool {
+  not @chargers.is_empty() and @gauges[car].drive(distance, routes.outlooks[to])
+}
+
+// Books a charger for a car whose next coil is at `ahead`.
+pub fn Charging.send(edit self, car: CarId, ahead: PlaceId, routes: Routes) -> Event {
+  offer = @best_offer(car, ahead, routes)
+  @bookings[car] = offer.charger
+  @cars_booked[offer.charger] += 1
+  :sent(car, offer.charger, offer.trip, @estimate(car))
+}
+
+// Cars that start the day together would all run low together, and their queue would block the
+// street. So an idle charger is given to the car with the lowest gauge, if that's low enough.
+pub fn Charging.next_to_top_up(self) -> CarId? {
+  if not @chargers.any(charger => @cars_booked[charger] == 0) { return none }
+
+  var lowest: CarId? = none, lowest_percent = @town.settings.top_up_percent
+  for index, reading in @gauges.items {
+    if not reading.is_sent and 100 * reading.range < lowest_percent * reading.full {
+      lowest = CarId(index)
+      lowest_percent = 100 * reading.range / reading.full
+    }
+  }
+
+  lowest
+}
+
+// Marks a car as sent and returns true, if there's an idle charger in its reach.
+pub fn Charging.try_top_up(edit self, car: CarId, ahead: PlaceId, routes: Routes) -> Bool {
+  if @best_offer(car, ahead, routes).cars_booked > 0 { return false }
+  @gauges[car].send_early()
+  true
+}
+
+fn Charging.best_offer(self, car: CarId, ahead: PlaceId, routes: Routes) -> Offer {
+  offers = @chargers.filter_map(charger => {
+    trip = if charger == ahead { 0 } else { (try routes.signpost(ahead, charger)).distance }
+    Offer { charger, trip, cars_booked: @cars_booked[charger] }
+  })
+
+  gauge.choose_charger(offers, @estimate(car)) else panic("a car was sent to charge too late")
+}
+
+// How long a charger needs to fill a car's battery, if the estimate is right.
+pub fn Charging.time_to_fill(self, car: CarId, time_from_empty: Ticks) -> Ticks {
+  missing = @gauges[car].full - max(@estimate(car), 0)
+  missing.ceil_div(@town.cars[car].charge_per_tick(time_from_empty))
+}
+
+pub fn Charging.finish(edit self, car: CarId) {
+  charger = @bookings[car].take() else panic("only a car that's booked is charged")
+  @cars_booked[charger] -= 1
+  @gauges[car].refill()
+}
