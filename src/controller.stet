@@ -7,7 +7,7 @@ import ./routes { Routes }
 import ./signals { Admission, Order, Pulse }
 import ./town { CarId, PlaceId, Town, WireId }
 import ./tracker { Request, Tracker }
-import ./units { Length, Ticks }
+import ./units { Length, Seconds, Ticks }
 
 // What the controller wants of one car.
 data Duty {
@@ -18,6 +18,10 @@ data Duty {
   released_at: Ticks = 0,     // from its last service
 }
 
+data Review { second: Seconds, car: CarId }
+
+fn is_sooner(a: Review, b: Review) -> Bool { (a.second, a.car) < (b.second, b.car) }
+
 pub type Controller {
   town: read Town,
   pub readonly routes: Routes,
@@ -26,6 +30,11 @@ pub type Controller {
   duties: SideTable<CarId, Duty>,
   now: Ticks = 0,
   rng: random.Rng,
+
+  // When each car's service ends, or its gauge's alarm goes off. A review of any other car would do
+  // nothing, so a needless one does no harm.
+  reviews: Heap<Review> = Heap(),
+  cars_reviewed: Size = 0,  // During a review, this many cars have had their turn in it.
 
   // What it did in the last tick.
   pub readonly orders: List<Order> = [],
@@ -59,7 +68,7 @@ fn Controller.start(edit self) {
   for index in 0..@town.cars.size {
     car = CarId(index)
     @drive(car, @town.wires[@duties[car].wire].length - @town.cars[car].start_nose)
-    @stand(car)
+    @stand(car, 0)
   }
 }
 
@@ -75,18 +84,40 @@ fn Controller.hear(edit self, pulse: Pulse) {
 
 // Does what depends on the clock rather than on a sensor.
 fn Controller.review(edit self) {
-  for index in 0..@town.cars.size {
-    car = CarId(index)
+  second = @now / units.second
+  while @reviews.peek() is some(Review { second: due, car }) and due == second {
+    @reviews.pop(is_sooner)
+    if Int(car) < @cars_reviewed { continue }
+
+    @cars_reviewed = Int(car)
     if @duties[car].held_until is some(time) and time <= @now { @finish_service(car) }
-    if not @is_charging(car) { @stand(car) }
+    @cars_reviewed += 1
+    if not @is_charging(car) { @stand(car, second) }
   }
 
-  car = @charging.next_to_top_up() else return
-  if @charging.try_top_up(car, @place_ahead(car), @routes) { @recall(car) }
+  @cars_reviewed = @town.cars.size
+  if @charging.next_to_top_up(second) is some(car)
+      and @charging.try_top_up(car, second, @place_ahead(car), @routes) {
+    @recall(car)
+  }
+
+  @cars_reviewed = 0
 }
 
-fn Controller.stand(edit self, car: CarId) {
-  if @charging.stand(car) { @recall(car) }
+// The last second that a car's gauge has to have paid for. Each pays in its turn in the review.
+fn Controller.last_paid(self, car: CarId) -> Seconds {
+  (@now - 1) / units.second + Int(Int(car) < @cars_reviewed)
+}
+
+fn Controller.stand(edit self, car: CarId, second: Seconds) {
+  if @charging.stand(car, second) { @recall(car) }
+  @keep_alarm(car)
+}
+
+fn Controller.keep_alarm(edit self, car: CarId) {
+  if @charging.needs_alarm(car) {
+    @reviews.push(Review { second: @charging.set_alarm(car), car }, is_sooner)
+  }
 }
 
 // Sends a car to charge between its admissions, when the exit that it now wants may have room. A
@@ -97,11 +128,13 @@ fn Controller.recall(edit self, car: CarId) {
 }
 
 fn Controller.drive(edit self, car: CarId, distance: Length) {
-  if @charging.drive(car, distance, @place_ahead(car), @routes) { @send_to_charge(car) }
+  outlook = @routes.outlooks[@place_ahead(car)]
+  if @charging.drive(car, @last_paid(car), distance, outlook) { @send_to_charge(car) }
+  @keep_alarm(car)
 }
 
 fn Controller.send_to_charge(edit self, car: CarId) {
-  event = @charging.send(car, @place_ahead(car), @routes)
+  event = @charging.send(car, @last_paid(car), @place_ahead(car), @routes)
   @events.push(event)
 }
 
@@ -144,15 +177,20 @@ fn Controller.start_service(edit self, car: CarId) {
   match @town.places[place].kind {
     :junction => panic("a junction is never a goal")
     :stop(wait) => {
-      @duties[car].held_until = @now + wait
+      @hold(car, wait)
       @events.push(:called(car, place))
     }
     :charger(time) => {
-      @duties[car].held_until = @now + @charging.time_to_fill(car, time)
+      @hold(car, @charging.time_to_fill(car, @last_paid(car), time))
       @orders.push(:power_on(place))
       @events.push(:started_charging(car, place))
     }
   }
+}
+
+fn Controller.hold(edit self, car: CarId, time: Ticks) {
+  @duties[car].held_until = @now + time
+  @reviews.push(Review { second: (@now + time).ceil_div(units.second), car }, is_sooner)
 }
 
 fn Controller.finish_service(edit self, car: CarId) {
@@ -161,7 +199,7 @@ fn Controller.finish_service(edit self, car: CarId) {
   duty.held_until = none
   duty.released_at = @now
   if @town.is_charger(place) {
-    @charging.finish(car)
+    @charging.finish(car, @last_paid(car))
     @orders.push(:power_off(place))
     @events.push(:finished_charging(car, place))
   } else {

@@ -35,6 +35,17 @@ pub fn Gauge.new(full: Length, reserve: Length, standby: Length, outlook: Outloo
   Gauge { full, range: full, outlook, standby, margin: reserve + standby }
 }
 
+// The range at which the car has to be sent.
+pub fn Gauge.sending_level(self) -> Length { @outlook.worst + @margin }
+
+// Pays for seconds that have gone by, in none of which the car had to be sent.
+pub fn Gauge.pay(edit self, amount: Length) {
+  require @is_sent or @range - amount > @sending_level()
+  claim @range == old @range - amount and @is_sent == old @is_sent
+
+  @range -= amount
+}
+
 // Pays for a second. Returns true if the car has to be sent to charge now.
 pub fn Gauge.stand(edit self) -> Bool {
   claim @range == old @range - @standby

@@ -99,7 +99,7 @@ test "cars are sent to charge in time, and drive just the trip that was allowed 
     }
 
     for id: CarId, car in town.cars {
-      estimate = run.controller.charging.estimate(id)
+      estimate = run.controller.charging.estimate(id, run.now / second)
       if not is_worn(car) {
         expect estimate <= plain.cars[Int(id)].charge - plain.to_coil(id)
       }

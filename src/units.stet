@@ -1,8 +1,9 @@
 // The fixed-point units that the whole program counts in, and how people write them.
 
-pub type Length = Int  // in micrometres
-pub type Speed = Int   // in micrometres per tick
-pub type Ticks = Int   // of the one clock that the cars and the controller share
+pub type Length = Int   // in micrometres
+pub type Speed = Int    // in micrometres per tick
+pub type Ticks = Int    // of the one clock that the cars and the controller share
+pub type Seconds = Int  // whole ones, since the run began
 
 pub const millimetre: Length = 1000
 pub const metre: Length = 1000 * millimetre
