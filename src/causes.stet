@@ -21,23 +21,59 @@ pub fn Cause.describe(self, town: Town) -> Text {
   }
 }
 
+// Whether the cars that are waiting for this go on doing so until there's an event for one of them.
+// There's no event for the end of a bus's call.
+pub fn Cause.lasts_until_disturbed(self, town: Town) -> Bool {
+  match self {
+    :flat_car(_) | :gridlock(_) => true
+    :service(place) => town.is_charger(place)
+    :traffic(_) => false
+  }
+}
+
 type Finding = unknown | in_chain | found(Cause?)
 
 // Remembers what it has found, so that a whole town at a standstill costs one step for each car.
-pub type Tracer { findings: SideTable<CarId, Finding>, chain: List<CarId> = [] }
+pub type Tracer {
+  findings: SideTable<CarId, Finding>,
+  traced: List<CarId> = [],  // each car that has a finding, a chain at a time
+
+  // The cars in the chains that have led to a cause, since it last started again.
+  is_relied_on: SideTable<CarId, Bool>,
+  relied_on: List<CarId> = [],
+}
 
 pub fn Tracer.new(town: Town) -> Tracer {
-  Tracer { findings: SideTable.filled(town.cars, Finding.unknown) }
+  Tracer {
+    findings: SideTable.filled(town.cars, Finding.unknown),
+    is_relied_on: SideTable.filled(town.cars, false),
+  }
 }
 
 // Call this whenever the clock has moved on.
-pub fn Tracer.forget(edit self) { @findings.items.fill(:unknown) }
+pub fn Tracer.forget(edit self) {
+  for car in @traced { @findings[car] = :unknown }
+  @traced.clear()
+}
+
+pub fn Tracer.has_relied_on(self, car: CarId) -> Bool { @is_relied_on[car] }
+
+pub fn Tracer.start_again(edit self) {
+  for car in @relied_on { @is_relied_on[car] = false }
+  @relied_on.clear()
+}
 
 // Returns none if the chain ends at a car that's free to move.
 pub fn Tracer.cause(edit self, car: CarId, world: World, control: Controller) -> Cause? {
-  @chain.clear()
+  start = @traced.size
   cause = @follow_chain(car, world, control)
-  for waiting in @chain { @findings[waiting] = :found(cause) }
+  for waiting in @traced[start..] {
+    @findings[waiting] = :found(cause)
+    if cause is not none and not replace(edit @is_relied_on[waiting], true) {
+      @relied_on.push(waiting)
+    }
+  }
+
   cause
 }
 
@@ -50,17 +86,17 @@ fn Tracer.follow_chain(edit self, first: CarId, world: World, control: Controlle
       :unknown => {}
     }
 
+    @findings[car] = :in_chain
+    @traced.push(car)
     if control.serving(car) is some(place) { return :service(place) }
     if world.charge(car) == 0 { return :flat_car(car) }
 
-    @findings[car] = :in_chain
-    @chain.push(car)
     car = try (if world.is_at_coil(car) { control.waiting_for(car) } else { world.blocker(car) })
   }
 }
 
 fn Tracer.gridlock_from(self, car: CarId, world: World) -> Cause {
-  start = @chain.find(car) else panic("the car is in the chain")
-  wire = @chain[start..].map(each => world.wire_under(each)).min() else panic("so it isn't empty")
+  start = @traced.find(car) else panic("the car is in the chain")
+  wire = @traced[start..].map(each => world.wire_under(each)).min() else panic("so it isn't empty")
   :gridlock(wire)
 }

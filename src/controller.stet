@@ -156,8 +156,9 @@ pub fn Controller.serving(self, car: CarId) -> PlaceId? {
   if @duties[car].held_until is none { none } else { @place_ahead(car) }
 }
 
-pub fn Controller.has_served_since(self, car: CarId, time: Ticks) -> Bool {
-  @duties[car].held_until is not none or @duties[car].released_at > time
+// The last time, up to `now`, at which a stop or a charger was holding a car.
+pub fn Controller.last_served(self, car: CarId, now: Ticks) -> Ticks {
+  if @duties[car].held_until is none { @duties[car].released_at } else { now }
 }
 
 // The car that has to move before one that's standing at a coil can be admitted. If it would take
@@ -168,7 +169,7 @@ pub fn Controller.waiting_for(self, car: CarId) -> CarId? {
     else @tracker.last_car(try @town.places[place].exits.first_where(exit => @wants(car, exit)))
 }
 
-fn Controller.is_charging(self, car: CarId) -> Bool {
+pub fn Controller.is_charging(self, car: CarId) -> Bool {
   @serving(car) is some(place) and @town.is_charger(place)
 }
 

@@ -1,9 +1,14 @@
-// Watches the real cars once a second. The jammed cars that share a cause make one jam.
+// Looks for jams among the real cars, on whole seconds. The jammed cars that share a cause make one
+// jam.
+//
+// Looking at every car in every second would take too long. So a sweep now and then finds the cars
+// that could be jammed before the next one, and only those are watched, along with the cars on
+// sidings. A car that's held up by a lasting cause is left until something happens to disturb it.
 import ./causes { Cause, Tracer }
 import ./controller { Controller }
 import ./events { Event }
 import ./town { CarId, Town, WireId }
-import ./units { Length, Ticks, second }
+import ./units { Ticks, never_again, second }
 import ./world { World }
 
 pub data Jam {
@@ -16,9 +21,11 @@ pub data Jam {
 data OpenJam { jam: Jam, cars_now: Int = 0 }
 
 data Watched {
-  odometer: Length = 0,
-  standing: Ticks = 0,   // for how long, without a good reason
-  cause: Cause? = none,  // while it's jammed
+  since: Ticks = 0,           // the last look at which it had moved, or had a good reason to stand
+  cause: Cause? = none,       // while it's jammed
+  next_look: Ticks? = none,   // while it's watched
+  is_queueing: Bool = false,  // It has had a good reason in every second that it was left alone.
+  has_gone_flat: Bool = false,
 }
 
 fn Watched.is_stuck_for_good(self) -> Bool { @cause is some(:flat_car(_)) | some(:gridlock(_)) }
@@ -26,89 +33,202 @@ fn Watched.is_stuck_for_good(self) -> Bool { @cause is some(:flat_car(_)) | some
 pub type JamWatch {
   town: read Town,
   cars: SideTable<CarId, Watched>,
+  watched: List<CarId> = [],  // in order
   tracer: Tracer,
   open: Map<Cause, OpenJam> = Map(),
+  next_sweep: Ticks = second,
+  pub readonly next_look: Ticks = second,
 }
 
 pub fn JamWatch.new(town: Town) -> JamWatch {
-  JamWatch { town, cars: SideTable.filled(town.cars, Watched {}), tracer: Tracer.new(town) }
+  var jams = JamWatch {
+    town,
+    cars: SideTable.filled(town.cars, Watched {}),
+    tracer: Tracer.new(town),
+  }
+
+  // Any car may start on a siding.
+  for id: CarId, _ in town.cars { jams.watch(id, second) }
+  jams
 }
 
 pub fn JamWatch.open_jams(self) -> List<Jam> { @open.values().map(entry => entry.jam) }
 
 pub fn JamWatch.is_jammed(self, car: CarId) -> Bool { @cars[car].cause is not none }
 
-pub fn JamWatch.look(
-  edit self,
-  now: Ticks,
-  world: World,
-  control: Controller,
-  edit events: List<Event>,
-) {
-  @tracer.forget()
-  for index in 0..@town.cars.size {
-    car = CarId(index)
-    odometer = world.odometer(car)
-    if odometer != @cars[car].odometer or @is_excused(car, now, world, control) {
-      @cars[car] = Watched { odometer }
-      continue
+// Call this with every event of the world and the controller.
+pub fn JamWatch.note(edit self, now: Ticks, event: Event, control: Controller) {
+  match event {
+    :admitted(car, _, exit) => {
+      @disturb(car, now)
+      if control.routes.is_siding[exit] { @watch(car, now) }
     }
-
-    @cars[car].standing += second
-    if @cars[car].standing >= @town.settings.jam_time {
-      @count(car, now, world, control, edit events)
+    :called(car, _) | :sent(car, _, _, _) | :started_charging(car, _) => @disturb(car, now)
+    :finished_charging(car, _) => {
+      @disturb(car, now)
+      @watch(car, now)
     }
+    :went_flat(car, _) => {
+      @cars[car].has_gone_flat = true
+      @disturb(car, now)
+    }
+    :jam_found(_, _) | :jam_cleared(_) => {}
   }
-
-  for _, edit entry in @open {
-    if entry.cars_now == 0 { events.push(:jam_cleared(entry.jam)) }
-    entry.jam.most_cars = max(entry.jam.most_cars, entry.cars_now)
-  }
-
-  @open.retain((_, entry) => entry.cars_now > 0)
-  for _, edit entry in @open { entry.cars_now = 0 }
 }
 
+// Something has happened to a car, which may change why others are standing. A flat one can hold
+// them up by taking a junction, even if none of them was waiting for it before.
+fn JamWatch.disturb(edit self, car: CarId, now: Ticks) {
+  if @tracer.has_relied_on(car) or @cars[car].has_gone_flat {
+    @tracer.start_again()
+    for index in 0..@watched.size { @watch(@watched[index], now) }
+  }
+}
+
+// Has a car looked at on the first whole second that isn't before `time`.
+fn JamWatch.watch(edit self, car: CarId, time: Ticks) {
+  if @cars[car].next_look is none {
+    @watched.insert(@watched.partition_point(other => other < car), car)
+  }
+
+  @cars[car].next_look = time.round_up(second)
+  @next_look = min(@next_look, time.round_up(second))
+}
+
+// Call this at the end of the tick `next_look`.
+pub fn JamWatch.look(edit self, world: World, control: Controller, edit events: List<Event>) {
+  now = @next_look
+  if now == @next_sweep { @sweep(now, world, control) }
+
+  @tracer.forget()
+  @next_look = @next_sweep
+  var kept = 0
+  for index in 0..@watched.size {
+    car = @watched[index]
+    if @cars[car].next_look == now {
+      next_look = @look_at(car, now, world, control, edit events)
+      @cars[car].next_look = next_look
+    }
+
+    time = @cars[car].next_look else continue
+    @next_look = min(@next_look, time)
+    @watched[kept] = car
+    kept += 1
+  }
+
+  @watched.truncate(kept)
+  var has_cleared = false
+  for _, edit entry in @open {
+    entry.jam.most_cars = max(entry.jam.most_cars, entry.cars_now)
+    if entry.cars_now == 0 {
+      events.push(:jam_cleared(entry.jam))
+      has_cleared = true
+    }
+  }
+
+  if has_cleared { @open.retain((_, entry) => entry.cars_now > 0) }
+}
+
+// The last look at which a car had moved or was being served, whether or not it was looked at.
+fn last_busy(car: CarId, now: Ticks, world: World, control: Controller) -> Ticks {
+  max(world.last_moved(car).round_up(second), control.last_served(car, now))
+}
+
+// With a sweep in every half of the time for a jam, a car that has only paused is never watched.
+fn JamWatch.sweep(edit self, now: Ticks, world: World, control: Controller) {
+  jam_time = @town.settings.jam_time
+  @next_sweep = now + (jam_time / 2).round_up(second)
+  for index in 0..@town.cars.size {
+    car = CarId(index)
+    if last_busy(car, now, world, control) + jam_time < @next_sweep
+        and @cars[car].next_look is none {
+      @watch(car, now)
+    }
+  }
+}
+
+// Returns when to look at the car again, or none if it can be left to the sweeps.
+//
 // A car isn't jammed while it's being served, or is queueing on a siding for a car that's charging.
 // One that goes flat is only reported as that, unless it was already stuck for good.
-fn JamWatch.is_excused(
+fn JamWatch.look_at(
   edit self,
   car: CarId,
   now: Ticks,
   world: World,
   control: Controller,
-) -> Bool {
-  if control.has_served_since(car, now - second) { return true }
-  if world.charge(car) == 0 { return not @cars[car].is_stuck_for_good() }
-  control.routes.is_siding[world.wire_under(car)]
-    and @tracer.cause(car, world, control) is some(:service(place))
-    and @town.is_charger(place)
+  edit events: List<Event>,
+) -> Ticks? {
+  edit watched = @cars[car]
+  if replace(edit watched.is_queueing, false) { watched.since = now - second }
+  watched.since = max(watched.since, last_busy(car, now, world, control))
+  if control.is_charging(car) or (world.charge(car) == 0 and not watched.is_stuck_for_good()) {
+    @excuse(car, now)
+    return none
+  }
+
+  wire = world.wire_under(car)
+  is_on_siding = control.routes.is_siding[wire]
+  if watched.since == now {
+    @excuse(car, now)
+    is_near_siding = is_on_siding or control.routes.is_siding[world.last_wire(car)]
+    return if is_near_siding { now + second } else { none }
+  }
+
+  due = watched.since + @town.settings.jam_time
+  if now < due and not is_on_siding { return due }
+
+  found = @tracer.cause(car, world, control)
+  if is_on_siding
+      and world.charge(car) > 0
+      and found is some(:service(place))
+      and @town.is_charger(place) {
+    @excuse(car, now)
+
+    // If there's a junction on the way, any car that crosses it hides the cause for a while.
+    if place != @town.wires[wire].to { return now + second }
+    @cars[car].is_queueing = true
+    return never_again
+  }
+
+  if now < due { return now + second }
+  @count(car, now, wire, found, edit events)
+  if found is some(cause) and cause.lasts_until_disturbed(@town) {
+    never_again
+  } else {
+    now + second
+  }
+}
+
+fn JamWatch.excuse(edit self, car: CarId, now: Ticks) {
+  @cars[car].since = now
+  if @cars[car].cause.take() is some(cause) { @open[cause].cars_now -= 1 }
 }
 
 fn JamWatch.count(
   edit self,
   car: CarId,
   now: Ticks,
-  world: World,
-  control: Controller,
+  wire: WireId,
+  found: Cause?,
   edit events: List<Event>,
 ) {
-  wire = world.wire_under(car)
-  var found = @tracer.cause(car, world, control)
   edit watched = @cars[car]
 
   // The cars in a standstill go flat one by one, and that doesn't make it a new jam each time.
-  if found is some(:flat_car(_)) and watched.is_stuck_for_good() { found = none }
+  if found is some(:flat_car(_)) and watched.is_stuck_for_good() { return }
 
   // While the cars ahead of it are pulling away, a car is still in the jam that it was in.
   cause = found else watched.cause else :traffic(@town.wires[wire].to)
+  if watched.cause == cause { return }
   if not @open.has(cause) {
     // A car that comes from another jam has had its wait so far counted in that one.
-    start = if watched.cause is none { now - watched.standing } else { now }
+    start = if watched.cause is none { watched.since } else { now }
     @open[cause] = OpenJam { jam: Jam { cause, wire, start } }
     events.push(:jam_found(cause, wire))
   }
 
+  if watched.cause is some(earlier) { @open[earlier].cars_now -= 1 }
   @open[cause].cars_now += 1
   watched.cause = cause
 }

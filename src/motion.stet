@@ -1,7 +1,7 @@
 // How cars move in one tick. This is the hot loop, so it knows nothing of wires: each car's
 // position is its odometer, and all that lies ahead of it is given as a reading of that odometer.
 import ./town { CarId }
-import ./units { Length, Speed }
+import ./units { Length, Speed, Ticks }
 
 const acceleration: Speed = 400  // gained in each tick, which is 160mm/s in a second
 
@@ -17,6 +17,7 @@ pub data Motor {
   top_speed: Speed,
   speed: Speed = 0,
   odometer: Length = 0,
+  last_moved: Ticks = 0,
   charge: Length,  // how much further the battery can drive the car
   standby: Speed,  // the charge that it loses in a tick in which the car stands still
   coil: Length,    // the reading at which the next live stop coil holds the car
@@ -28,7 +29,7 @@ pub data Motor {
   lead: Length,
 }
 
-pub type Fleet { pub readonly motors: List<Motor> = [] }
+pub type Fleet { pub readonly motors: List<Motor> = [], now: Ticks = 0 }
   // No car is ever past the tail light that it follows, or past a live coil.
   claim every motor in @motors { is_clear(motor, @motors) }
 
@@ -98,6 +99,7 @@ fn next_speed(motor: Motor, room: Length) -> Speed {
 // flat. All the speeds are chosen before any car moves, so the order of the cars makes no
 // difference.
 pub fn Fleet.advance(edit self, edit tripped: List<CarId>, edit gone_flat: List<CarId>) {
+  @now += 1
   for index in 0..@motors.size {
     motor = @motors[index]
     limit = min(motor.coil, @motors[motor.leader].odometer + motor.lead)
@@ -107,6 +109,7 @@ pub fn Fleet.advance(edit self, edit tripped: List<CarId>, edit gone_flat: List<
   for index in 0..@motors.size {
     edit motor = @motors[index]
     motor.odometer += motor.speed
+    if motor.speed > 0 { motor.last_moved = @now }
     if motor.odometer >= motor.sensor { tripped.push(CarId(index)) }
 
     used = if motor.speed == 0 { motor.standby } else { motor.speed }

@@ -37,7 +37,8 @@ pub fn Simulation.tick(edit self) {
   @controller.tick(@now, @pulses)
   for order in @controller.orders { @world.obey(@now, order) }
   @events.extend(@controller.events)
-  if @now % units.second == 0 { @watch.look(@now, @world, @controller, edit @events) }
+  for event in @events { @watch.note(@now, event, @controller) }
+  if @now == @watch.next_look { @watch.look(@world, @controller, edit @events) }
 }
 
 pub fn Simulation.run_until<E>(edit self, end: Ticks, on_event: fn(Ticks, Event) fails E) {

@@ -10,6 +10,7 @@ pub const metre: Length = 1000 * millimetre
 pub const second: Ticks = 20
 pub const minute: Ticks = 60 * second
 pub const hour: Ticks = 60 * minute
+pub const never_again: Ticks = Int.max_value()
 pub const millimetre_per_second: Speed = millimetre / second
 
 // The kinds of quantity that a user writes. The upper limits are far beyond any model, and keep the

@@ -69,6 +69,11 @@ pub fn World.new(town: Town) -> World {
 
 pub fn World.odometer(self, car: CarId) -> Length { @fleet.motor(car).odometer }
 
+pub fn World.last_moved(self, car: CarId) -> Ticks { @fleet.motor(car).last_moved }
+
+// The last wire that a car was admitted to.
+pub fn World.last_wire(self, car: CarId) -> WireId { @progress[car].next else @progress[car].wire }
+
 pub fn World.charge(self, car: CarId) -> Length { @fleet.motor(car).charge }
 
 pub fn World.lowest_charge(self, car: CarId) -> Length {
