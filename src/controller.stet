@@ -1,6 +1,7 @@
 // Operates the junctions, stops and chargers. All that it learns during a run comes from the
 // sensors and the clock.
 import random
+import ./agenda { Dial }
 import ./charging { Charging }
 import ./events { Event }
 import ./routes { Routes }
@@ -24,6 +25,7 @@ fn is_sooner(a: Review, b: Review) -> Bool { (a.second, a.car) < (b.second, b.ca
 
 pub type Controller {
   town: read Town,
+  dial: Dial,
   pub readonly routes: Routes,
   tracker: Tracker,
   pub readonly charging: Charging,
@@ -46,6 +48,7 @@ pub fn Controller.new(town: Town, seed: Int) -> Controller {
   charging = Charging.new(town, routes)
   Controller {
     town,
+    dial: Dial.new(town.cars.size),
     routes,
     charging,
     tracker: Tracker.new(town),
@@ -59,7 +62,15 @@ pub fn Controller.tick(edit self, now: Ticks, pulses: [Pulse]) {
   @orders.clear()
   @events.clear()
   if now == 1 { @start() }
-  for pulse in pulses { @hear(pulse) }
+  for pulse in pulses { @tracker.hear(pulse) }
+  while @dial.tick(@tracker.next_due()) == now {
+    match @tracker.take_next() {
+      :lone_car(car) => @operate(@place_ahead(car))
+      :change_at(place) => @operate(place)
+    }
+  }
+
+  @tracker.move_on_to(@dial.last_instant(now))
   if now % units.second == 0 { @review() }
 }
 
@@ -70,16 +81,6 @@ fn Controller.start(edit self) {
     @drive(car, @town.wires[@duties[car].wire].length - @town.cars[car].start_nose)
     @stand(car, 0)
   }
-}
-
-fn Controller.hear(edit self, pulse: Pulse) {
-  sighting = @tracker.hear(pulse)
-
-  // The car may have come near the place ahead, or made room beyond the place behind. If it has
-  // just left a wire, there may be room on that one too.
-  @operate(@town.wires[pulse.wire].to)
-  @operate(@town.wires[pulse.wire].from)
-  if sighting.left is some(wire) { @operate(@town.wires[wire].from) }
 }
 
 // Does what depends on the clock rather than on a sensor.
@@ -138,7 +139,7 @@ fn Controller.send_to_charge(edit self, car: CarId) {
   @events.push(event)
 }
 
-fn Controller.place_ahead(self, car: CarId) -> PlaceId { @town.wires[@duties[car].wire].to }
+fn Controller.place_ahead(self, car: CarId) -> PlaceId { @tracker.place_ahead(car) }
 
 // Where a car is heading. One that roams has no goal.
 fn Controller.goal(self, car: CarId) -> PlaceId? {
@@ -214,7 +215,7 @@ fn Controller.finish_service(edit self, car: CarId) {
 // If the place is free, starts to serve the cars that have come to it for that, and admits the one
 // that has waited longest of those that can go.
 fn Controller.operate(edit self, place: PlaceId) {
-  if @tracker.occupant(place) is not none { return }
+  if not @tracker.is_free(place) { return @tracker.call_at_next_change(place) }
 
   var chosen: Request? = none
   for wire in @town.places[place].entries {
@@ -229,13 +230,14 @@ fn Controller.operate(edit self, place: PlaceId) {
     if @town.places[place].exits.any(exit => @can_take(car, exit)) { chosen = request }
   }
 
-  if chosen is some(request) { @admit(request.car, request.wire) }
+  if chosen is some(request) { @admit(request.car) } else { @tracker.call_at_next_change(place) }
 }
 
-fn Controller.admit(edit self, car: CarId, wire: WireId) {
+fn Controller.admit(edit self, car: CarId) {
+  wire = @duties[car].wire
   exit = @choose_exit(car)
   admission = Admission { wire, exit }
-  @tracker.admit(car, admission)
+  @tracker.admit(admission)
   @orders.push(:admit(admission))
   @events.push(:admitted(car, wire, exit))
 

@@ -1,9 +1,10 @@
 // Checks the rules of NOTES.md in every tick of generated towns, against the plain model.
+import ./agenda { Dial }
 import ./model { Model }
 import ./routes { Routes }
-import ./signals
+import ./plain/signals
 import ./simulation { Simulation }
-import ./town { Car, CarId, PlaceId }
+import ./town { Car, CarId, PlaceId, WireId }
 import ./towns
 import ./tracker { Tracker }
 import ./units { Ticks, minute, second }
@@ -13,7 +14,9 @@ test "cars move as the model does, never crash, and are tracked and admitted rig
   town = towns.generate(seed)
   sensors = signals.lay_sensors(town)
   is_siding = Routes.new(town).is_siding
+  dial = Dial.new(town.cars.size)
   var run = Simulation.new(town, Int(seed)), plain = Model.new(town), tracking = Tracker.new(town)
+  var departed = Map<WireId, CarId>()
   while run.now < 2 * minute {
     run.tick()
     had_charge = plain.cars.map(car => car.charge > 0)
@@ -28,16 +31,23 @@ test "cars move as the model does, never crash, and are tracked and admitted rig
     }
 
     // The first tick also has pulses for the sensors that the cars start beyond.
-    heard: List<(Int, Int, Int)> =
-      run.pulses.map(pulse => (Int(pulse.wire), pulse.sensor, Int(tracking.hear(pulse).car)))
+    heard: List<(Int, Int, Int)> = run.pulses.map(pulse => {
+      car = tracking.next_to_trip(pulse.wire, pulse.sensor) else departed[pulse.wire]
+      tracking.hear(pulse)
+      (Int(pulse.wire), pulse.sensor, Int(car))
+    })
+
     if run.now > 1 { expect heard.sorted() == tripped.sorted() }
+    while dial.tick(tracking.next_due()) == run.now { _ = tracking.take_next() }
+    tracking.move_on_to(dial.last_instant(run.now))
 
     for order in run.controller.orders {
       if order is :admit(admission) {
         car = plain.front_car(admission.wire)
         expect run.events.has(:admitted(car, admission.wire, admission.exit))
         expect plain.free_length(admission.exit) >= town.cars[car].length
-        tracking.admit(car, admission)
+        tracking.admit(admission)
+        departed[admission.wire] = car
       }
 
       plain.obey(order)

@@ -1,10 +1,16 @@
 // All that passes between the town and its controller, and where the sensors are buried.
-import ./town { PlaceId, Town, WireId, following_gap }
+import ./agenda { Instant }
+import ./town { PlaceId, WireId, following_gap }
 import ./units { Length }
 
 // The magnet in a car's nose has reached one of a wire's sensors, which are numbered from the
 // wire's start. A sensor can't tell which car it was.
-pub data Pulse { wire: WireId, sensor: Size }
+pub data Pulse { wire: WireId, sensor: SensorNumber, at: Instant }
+
+pub type SensorNumber = Int where 0 <= it < 4
+
+// A car that trips several sensors in one tick does so this many instants apart.
+pub const instants_per_pulse = 4
 
 // Sets the switch at the end of `wire` to `exit`, and turns the wire's coil off for one car.
 pub data Admission { wire: WireId, exit: WireId }
@@ -14,24 +20,37 @@ pub type Order = admit(Admission) | power_on(charger: PlaceId) | power_off(charg
 // A car that's admitted this far before the coil needn't slow down.
 pub const approach: Length = 120 * units.millimetre
 
-// Returns the positions of each wire's sensors. There are at most four, however long the wire is.
-pub fn lay_sensors(town: Town) -> SideTable<WireId, List<Length>> {
-  longest = town.longest_car()
-  SideTable.filled_by(town.wires, wire => sensors_on(wire.length, longest))
+// The positions of a wire's sensors, and then `no_sensor` for each that it lacks. There are at most
+// four, however long the wire is.
+pub type Sensors = [i32; 4]
+
+pub const no_sensor = i32.max_value()
+
+// The first sensor that's no further than `approach` from the coil.
+pub fn approach_sensor(wire_length: Length, longest: Length) -> Length {
+  max(wire_length - approach, longest)
 }
 
-fn sensors_on(wire_length: Length, longest: Length) -> List<Length> {
+pub fn sensors_on(wire_length: Length, longest: Length) -> Sensors {
   out_of_junction = longest
-  room_behind = 2 * longest + following_gap
-  wanted = [out_of_junction, room_behind, wire_length - approach, wire_length]
-  var positions = wanted.filter(position => out_of_junction <= position <= wire_length).sorted()
+  room_behind = min(2 * longest + following_gap, wire_length)
+  var positions: List<Length> = [
+    out_of_junction,
+    room_behind,
+    approach_sensor(wire_length, longest),
+    wire_length,
+  ]
+  positions.sort()
   positions.dedup()
-  positions
+
+  var sensors = [no_sensor; 4]
+  for index, position in positions { sensors[index] = i32(position) }
+  sensors
 }
 
 test sensors_on {
   900_000, 55_000 => [55_000, 130_000, 780_000, 900_000]
-  250_000, 55_000 => [55_000, 130_000, 250_000]
+  250_000, 55_000 => [55_000, 130_000, 250_000, no_sensor]
   200_000, 55_000 => [55_000, 80_000, 130_000, 200_000]
-  75_000, 55_000  => [55_000, 75_000]
+  75_000, 55_000  => [55_000, 75_000, no_sensor, no_sensor]
 }

@@ -1,94 +1,249 @@
 // Where the controller believes the cars are. It knows where they started and where it sent them,
 // and since they can't overtake, it can tell from their order which car each pulse came from.
-import ./signals { Admission, Pulse }
+//
+// A pulse may be heard before its instant, and counts for nothing until then. Most pulses matter to
+// nobody, so the tracker only calls for a place to be operated when a car comes near it, or when a
+// pulse may let a waiting car go.
+import ./agenda { Agenda, Dial, Instant }
+import ./signals { Admission, Pulse, SensorNumber, Sensors }
 import ./town { CarId, PlaceId, Town, WireId, following_gap }
-import ./units { Length }
+import ./units { Length, never_again }
 
-// A car on a wire, or on its way to it.
-data Track {
-  car: CarId,
-  sensors_passed: Size = 0,
-  is_leaving: Bool = false,   // It has been admitted to the place at the wire's end.
-  came_from: WireId? = none,  // until the car is out of the junction
-  turn: Int? = none,          // given as it nears the coil. Lower turns go first
+// One pulse can matter to three places. They're operated in this order, at the pulse's instant plus
+// one of these.
+const place_ahead = 0
+const place_behind = 1
+const place_before_that = 2
+const all_places = 3
+
+data Lane {
+  from: PlaceId,
+  to: PlaceId,
+  sensors: Sensors,
+  approach: i32,  // the position of the sensor at which a car takes its turn
+  length: i32,
+
+  // The cars that have been admitted to the wire and not yet from it, front first, and how many of
+  // them have tripped each sensor. That's -1 if the last car to leave still has to.
+  ring: Deque<CarId> = Deque(),
+  passed: [i32; 4] = [0; 4],
+
+  last_car: CarId? = none,
+  room_needed: Length = 0,         // how far the last car has to get, to make room behind it
+  room_at: Instant = 0,            // when it does
+  coil_at: Instant = never_again,  // when the front car reaches the coil
 }
 
-// A car that's first on its wire, is at or near the coil, and hasn't been admitted.
-pub data Request { car: CarId, wire: WireId, turn: Int, is_at_coil: Bool }
+data Crossing {
+  // The last car that was admitted to the place, its wire there, and when it's out of the place.
+  occupant: CarId = CarId(0),
+  came_from: WireId = WireId(0),
+  free_at: Instant = 0,
 
-// What a pulse meant. `left` is the wire that the car came from, if it's just out of the junction.
-pub data Sighting { car: CarId, left: WireId? }
+  waiting: Int = 0,  // the cars that have taken a turn here, and haven't been admitted
+  next_call: Instant = never_again,
+}
+
+data Call { at: Instant, place: PlaceId }
+
+fn is_sooner(a: Call, b: Call) -> Bool { a.at < b.at }
+
+// A car that's first on its wire, is at or near the coil, and hasn't been admitted. Lower turns go
+// first.
+pub data Request { car: CarId, turn: Instant, is_at_coil: Bool }
+
+// Why a place has to be operated.
+pub type Reason = lone_car(CarId) | change_at(PlaceId)
 
 pub type Tracker {
   town: read Town,
+  dial: Dial,
   longest: Length,
-  sensors: SideTable<WireId, List<Length>>,
-  rings: SideTable<WireId, Deque<Track>>,  // a car in a junction is in both its wires' rings
-  occupants: SideTable<PlaceId, CarId?>,
-  turns_given: Int = 0,
+  lanes: SideTable<WireId, Lane>,
+  crossings: SideTable<PlaceId, Crossing>,
+  now: Instant = 0,
+
+  // When each car nears the coil ahead of it, and that coil's place.
+  turns: SideTable<CarId, Instant>,
+  destinations: SideTable<CarId, PlaceId>,
+  arrivals: Agenda,
+
+  calls: Heap<Call> = Heap(),
+  next_call: Instant = never_again,
 }
 
 pub fn Tracker.new(town: Town) -> Tracker {
-  var rings = SideTable<WireId, Deque<Track>>.filled_by(town.wires, _ => Deque<Track>())
-  for id: CarId, car in town.cars { rings[car.start_wire].push_back(Track { car: id }) }
-
-  Tracker {
+  dial = Dial.new(town.cars.size)
+  longest = town.longest_car()
+  var tracker = Tracker {
     town,
-    longest: town.longest_car(),
-    sensors: signals.lay_sensors(town),
-    rings,
-    occupants: SideTable<PlaceId, CarId?>.filled(town.places, none),
+    dial,
+    longest,
+    lanes: SideTable.filled_by(town.wires, wire => Lane {
+      from: wire.from,
+      to: wire.to,
+      sensors: signals.sensors_on(wire.length, longest),
+      approach: i32(signals.approach_sensor(wire.length, longest)),
+      length: i32(wire.length),
+    }),
+    crossings: SideTable.filled(town.places, Crossing {}),
+    turns: SideTable.filled(town.cars, never_again),
+    destinations: SideTable.filled(town.cars, PlaceId(0)),
+    arrivals: Agenda.new(dial),
+  }
+
+  for id: CarId, car in town.cars { tracker.enter(id, car.start_wire) }
+  tracker
+}
+
+// A car needs room for the longest car, however short it is itself, to reach the sensor that frees
+// the junction.
+inline fn Tracker.enter(edit self, car: CarId, wire: WireId) {
+  edit lane = @lanes[wire]
+  lane.ring.push_back(car)
+  lane.last_car = car
+  lane.room_needed = @longest + following_gap + @town.cars[car].length
+  lane.room_at = never_again
+  @turns[car] = never_again
+  @destinations[car] = lane.to
+}
+
+// The foremost car on the wire that hasn't reached a sensor, unless it has already been admitted
+// from the wire. The sensor's next pulse will be that car's.
+pub fn Tracker.next_to_trip(self, wire: WireId, sensor: SensorNumber) -> CarId? {
+  @lanes[wire].ring.get(@lanes[wire].passed[sensor])
+}
+
+pub inline fn Tracker.hear(edit self, pulse: Pulse) {
+  Pulse { wire, sensor, at } = pulse
+  position = @lanes[wire].sensors[sensor]
+  if position == @lanes[wire].approach {
+    car = @next_to_trip(wire, sensor) else panic("a car takes its turn before it's admitted")
+    @turns[car] = at
+    @arrivals.add(at)
+  }
+
+  edit lane = @lanes[wire]
+  index = Int(lane.passed[sensor])
+  lane.passed[sensor] += 1
+  (from, to) = (lane.from, lane.to)
+  is_last = index == lane.ring.size - 1
+  if is_last & (position >= lane.room_needed) & (lane.room_at == never_again) {
+    lane.room_at = at + place_behind
+    @call_if_waiting(from, at + place_behind)
+  }
+
+  if position == @lanes[wire].length and index == 0 {
+    @lanes[wire].coil_at = at + place_ahead
+    @call_if_waiting(to, at + place_ahead)
+  }
+
+  // The cars that start on a wire trip this sensor too, but then the junction isn't taken.
+  if sensor == 0 and @crossings[from].free_at == never_again { @free(from, to, at) }
+}
+
+// The car in a place is out of it, and heading for `next`.
+inline fn Tracker.free(edit self, place: PlaceId, next: PlaceId, at: Instant) {
+  @crossings[place].free_at = at + place_behind
+  @call_if_waiting(place, at + place_behind)
+
+  // A wire may be so short that there's only room on it when it's empty.
+  edit left = @lanes[@crossings[place].came_from]
+  if (left.room_at == never_again) & left.ring.is_empty() {
+    room_at = at + (if left.from == next { place_ahead } else { place_before_that })
+    left.room_at = room_at
+    @call_if_waiting(left.from, room_at)
   }
 }
 
-// The pulse came from the foremost car on the wire that hadn't reached that sensor.
-pub fn Tracker.hear(edit self, pulse: Pulse) -> Sighting {
-  edit ring = @rings[pulse.wire]
-  var index = 0
-  while ring[index].sensors_passed != pulse.sensor { index += 1 }
-
-  edit track = ring[index]
-  track.sensors_passed += 1
-  to_coil = @town.wires[pulse.wire].length - @sensors[pulse.wire][pulse.sensor]
-  if track.turn is none and to_coil <= signals.approach {
-    track.turn = @turns_given
-    @turns_given += 1
-  }
-
-  left = track.came_from.take()
-  sighting = Sighting { car: track.car, left }
-  if left is some(wire) {
-    @rings[wire].pop_front()
-    @occupants[@town.wires[wire].to] = none
-  }
-
-  sighting
+inline fn Tracker.call_if_waiting(edit self, place: PlaceId, at: Instant) {
+  if @crossings[place].waiting > 0 { @call(place, max(at, @crossings[place].free_at)) }
 }
 
-pub fn Tracker.admit(edit self, car: CarId, admission: Admission) {
-  @occupants[@town.wires[admission.wire].to] = car
-  @rings[admission.wire][0].is_leaving = true
-  @rings[admission.exit].push_back(Track { car, came_from: admission.wire })
+fn Tracker.call(edit self, place: PlaceId, at: Instant) {
+  if at >= @crossings[place].next_call { return }
+  @crossings[place].next_call = at
+  @calls.push(Call { at, place }, is_sooner)
+  @next_call = min(@next_call, at)
 }
+
+// Call this when a place has been operated and has admitted nobody.
+pub fn Tracker.call_at_next_change(edit self, place: PlaceId) {
+  crossing = @crossings[place]
+  if crossing.waiting == 0 { return }
+  if crossing.free_at > @now { return @call(place, crossing.free_at) }
+
+  var next = never_again
+  for exit in @town.places[place].exits {
+    if @lanes[exit].room_at > @now { next = min(next, @lanes[exit].room_at) }
+  }
+
+  for entry in @town.places[place].entries {
+    if @lanes[entry].coil_at > @now { next = min(next, @lanes[entry].coil_at) }
+  }
+
+  @call(place, next)
+}
+
+// An instant in the next tick in which a place has to be operated.
+pub fn Tracker.next_due(self) -> Instant { min(@arrivals.first, @next_call) }
+
+// Moves on to the next place that has to be operated.
+pub inline fn Tracker.take_next(edit self) -> Reason {
+  if @arrivals.first <= @next_call {
+    car = @dial.car(@arrivals.first)
+    if @turns[car] <= @next_call {
+      @arrivals.remove_first()
+      @now = @turns[car] | all_places
+      place = @destinations[car]
+      @crossings[place].waiting += 1
+      return if @crossings[place].waiting == 1 { :lone_car(car) } else { :change_at(place) }
+    }
+  }
+
+  Call { at, place } = @calls.pop(is_sooner) else panic("something is due")
+  @next_call = @calls.peek()?.at else never_again
+  @now = at | all_places
+  if @crossings[place].next_call == at { @crossings[place].next_call = never_again }
+  :change_at(place)
+}
+
+// Call this only when nothing is due until after the instant.
+pub fn Tracker.move_on_to(edit self, now: Instant) { @now = now }
+
+pub inline fn Tracker.admit(edit self, admission: Admission) {
+  edit lane = @lanes[admission.wire]
+  car = lane.ring.pop_front() else panic("the car had made a request")
+  for edit count in lane.passed { count -= 1 }
+  lane.coil_at = never_again
+
+  edit crossing = @crossings[lane.to]
+  crossing.occupant = car
+  crossing.came_from = admission.wire
+  crossing.free_at = never_again
+  crossing.waiting -= 1
+  @enter(car, admission.exit)
+}
+
+pub fn Tracker.place_ahead(self, car: CarId) -> PlaceId { @destinations[car] }
+
+pub fn Tracker.is_free(self, place: PlaceId) -> Bool { @crossings[place].free_at <= @now }
 
 // The car that has been admitted to a place and isn't yet known to be out of it.
-pub fn Tracker.occupant(self, place: PlaceId) -> CarId? { @occupants[place] }
+pub fn Tracker.occupant(self, place: PlaceId) -> CarId? {
+  if @is_free(place) { none } else { @crossings[place].occupant }
+}
 
-pub fn Tracker.last_car(self, wire: WireId) -> CarId? { @rings[wire].last()?.car }
+// The last car that was admitted to a wire, which may have left it since.
+pub fn Tracker.last_car(self, wire: WireId) -> CarId? { @lanes[wire].last_car }
 
+// This only counts while the place at the wire's end is free.
 pub fn Tracker.request(self, wire: WireId) -> Request? {
-  front = try @rings[wire].first()
-  if front.is_leaving { return none }
-  is_at_coil = front.sensors_passed == @sensors[wire].size
-  Request { car: front.car, wire, turn: try front.turn, is_at_coil }
+  car = try @lanes[wire].ring.first()
+  if @turns[car] > @now { return none }
+  Request { car, turn: @turns[car], is_at_coil: @lanes[wire].coil_at <= @now }
 }
 
 // Whether a car that's sent to this wire is sure to get right out of the junction, even if nothing
-// on the wire ever moves again. It needs room for the longest car, however short it is itself, to
-// reach the sensor that frees the junction.
-pub fn Tracker.has_room(self, wire: WireId) -> Bool {
-  last = @rings[wire].last() else return true
-  if last.sensors_passed == 0 { return false }
-  known_tail = @sensors[wire][last.sensors_passed - 1] - @town.cars[last.car].length
-  known_tail >= @longest + following_gap
-}
+// on the wire ever moves again.
+pub fn Tracker.has_room(self, wire: WireId) -> Bool { @lanes[wire].room_at <= @now }

@@ -1,8 +1,9 @@
 // The physical town: where the cars really are. It obeys admissions and reports pulses, and the
 // controller sees nothing else of it.
+import ./agenda { Dial, Instant }
 import ./events { Event }
 import ./motion { Fleet }
-import ./signals { Admission, Order, Pulse }
+import ./signals { Admission, Order, Pulse, Sensors }
 import ./town { CarId, PlaceId, Town, WireId, following_gap }
 import ./units { Length, Ticks }
 
@@ -23,7 +24,9 @@ const no_sensor: Length = Int.max_value()
 
 pub type World {
   town: read Town,
-  sensors: SideTable<WireId, List<Length>>,
+  dial: Dial,
+  now: Ticks = 0,
+  sensors: SideTable<WireId, Sensors>,
 
   // Each wire's cars are in a ring, front first. From its admission until it's out of the junction,
   // a car is in the rings of both wires, so that the cars behind it on either one see its light.
@@ -41,9 +44,11 @@ pub type World {
 
 // In the first tick, each car trips all the sensors that it was put down beyond.
 pub fn World.new(town: Town) -> World {
+  longest = town.longest_car()
   var world = World {
     town,
-    sensors: signals.lay_sensors(town),
+    dial: Dial.new(town.cars.size),
+    sensors: SideTable.filled_by(town.wires, wire => signals.sensors_on(wire.length, longest)),
     rings: SideTable.filled_by(town.wires, _ => Deque<Slot>()),
     is_occupied: SideTable.filled(town.places, false),
     powered_since: SideTable.filled(town.places, 0),
@@ -176,20 +181,25 @@ fn World.power_off(edit self, now: Ticks, charger: PlaceId) {
 
 // Runs one tick of the clock.
 pub fn World.tick(edit self, edit pulses: List<Pulse>, edit events: List<Event>) {
+  @now += 1
   @tripped.clear()
   @gone_flat.clear()
   @fleet.advance(edit @tripped, edit @gone_flat)
   for index in 0..@tripped.size {
     car = @tripped[index]
-    while @odometer(car) >= @fleet.motor(car).sensor { pulses.push(@trip_sensor(car)) }
+    var at = @dial.instant(@now, car)
+    while @odometer(car) >= @fleet.motor(car).sensor {
+      pulses.push(@trip_sensor(car, at))
+      at += signals.instants_per_pulse
+    }
   }
 
   for car in @gone_flat { events.push(:went_flat(car, @wire_under(car))) }
 }
 
-fn World.trip_sensor(edit self, car: CarId) -> Pulse {
+fn World.trip_sensor(edit self, car: CarId, at: Instant) -> Pulse {
   edit progress = @progress[car]
-  pulse = Pulse { wire: progress.wire, sensor: progress.next_sensor }
+  pulse = Pulse { wire: progress.wire, sensor: progress.next_sensor, at }
   progress.next_sensor += 1
   if progress.previous.take() is some(wire) { @leave(wire) }
   @aim_at_next_sensor(car)
@@ -205,12 +215,20 @@ fn World.leave(edit self, wire: WireId) {
 
 fn World.aim_at_next_sensor(edit self, car: CarId) {
   edit progress = @progress[car]
-  if progress.next_sensor == @sensors[progress.wire].size and progress.next is some(exit) {
+  if @sensors[progress.wire].get(progress.next_sensor) is none | some(signals.no_sensor)
+      and progress.next is some(exit) {
     wire = @town.wires[progress.wire]
     origin = progress.origin + wire.length + @town.places[wire.to].size
     progress = Progress { wire: exit, origin, previous: progress.wire }
   }
 
   position = @sensors[progress.wire].get(progress.next_sensor)
-  @fleet.set_sensor(car, if position is some(ahead) { progress.origin + ahead } else { no_sensor })
+  @fleet.set_sensor(
+    car,
+    if position is some(ahead) and ahead != signals.no_sensor {
+      progress.origin + ahead
+    } else {
+      no_sensor
+    },
+  )
 }
