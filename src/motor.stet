@@ -1,0 +1,150 @@
+// How one car moves. It knows nothing of wires or other cars: its position is its odometer, and all
+// that lies ahead of it is given as a reading of that odometer.
+//
+// A car that nothing hinders gains speed up to its top speed, and then keeps it. That's a *glide*,
+// and any part of one can be worked out at once.
+import ./units { Length, Speed, Ticks }
+
+const acceleration: Speed = 400  // gained in each tick, which is 160mm/s in a second
+
+// A car brakes by covering an eighth of the room that it has left in each tick. It adds a creep of
+// 5mm/s, or it would never arrive.
+const braking_ticks = 8
+const creep: Speed = 5 * units.millimetre_per_second
+
+pub type Motor {
+  // The state at the end of this tick, which may be long past.
+  pub readonly tick: Ticks = 0,
+  pub readonly odometer: Length = 0,
+  pub readonly speed: Speed = 0,
+  pub readonly last_moved: Ticks = 0,
+  pub readonly flat_at: Length,  // the reading at which the battery would be flat
+
+  pub readonly top_speed: Speed,
+  pub readonly clearance: Length,  // the least room in which it can drive at its top speed
+  pub readonly standby: Speed,     // the charge that it loses in a tick in which it stands still
+
+  // Left to itself, the car drives up to this reading and stands there.
+  pub readonly limit: Length = 0,
+
+  // From the tick `cruise_tick` on, the present glide is at `intercept + top_speed * tick`. Before
+  // that it's further on than this line.
+  intercept: Length = 0,
+  cruise_tick: Ticks = 1,
+}
+  claim @odometer <= @limit
+
+pub fn Motor.new(top_speed: Speed, charge: Length, standby: Speed) -> Motor {
+  clearance = max(braking_ticks * (top_speed - creep), top_speed)
+  Motor { top_speed, clearance, standby, flat_at: charge }
+}
+
+pub fn Motor.charge(self) -> Length { @flat_at - @odometer }
+
+pub fn Motor.set_battery(edit self, charge: Length, standby: Speed) {
+  @flat_at = @odometer + charge
+  @standby = standby
+}
+
+// How far the car drives in this tick, if the nearest thing that stops it is `room` ahead.
+inline fn next_speed(speed: Speed, top_speed: Speed, charge: Length, room: Length) -> Speed {
+  require room >= 0, speed >= 0, top_speed >= 0, charge >= 0
+  claim 0 <= result <= room and result <= top_speed and result <= charge
+  claim if room > 0 and top_speed > 0 and charge > 0 { result > 0 }
+
+  braking = min(room / braking_ticks + creep, room)
+  min(min(min(speed + acceleration, top_speed), charge), braking)
+}
+
+// Drives for one tick, with a tail light at the reading `light`.
+pub inline fn Motor.step(edit self, light: Length) {
+  require @odometer <= light
+  claim @odometer <= light
+
+  @speed = next_speed(@speed, @top_speed, @charge(), min(light, @limit) - @odometer)
+  @tick += 1
+  if @speed > 0 {
+    @odometer += @speed
+    @last_moved = @tick
+  } else {
+    @flat_at = max(@flat_at - @standby, @odometer)
+  }
+}
+
+// The ticks in which a glide from here gains a whole step of speed.
+fn Motor.gaining_ticks(self) -> Ticks { (@top_speed - @speed) / acceleration }
+
+// How far a glide from here goes in up to that many ticks.
+fn Motor.gaining_distance(self, ticks: Ticks) -> Length {
+  ticks * (@speed + acceleration / 2 * (ticks + 1))
+}
+
+// Starts a glide toward a new limit.
+pub inline fn Motor.aim_at(edit self, limit: Length) {
+  require @odometer <= limit
+
+  gaining = @gaining_ticks()
+  @limit = limit
+  @intercept = @odometer + @gaining_distance(gaining) - @top_speed * (@tick + gaining)
+  @cruise_tick = @tick + gaining + 1
+}
+
+// Where the glide would be in a tick, or a little short of that while it's gaining speed.
+pub fn Motor.line(self, tick: Ticks) -> Length { @intercept + @top_speed * tick }
+
+// The tick in which the glide gets to a reading, or the present one if it's already there.
+pub inline fn Motor.tick_at(self, reading: Length) -> Ticks {
+  tick = (reading - @intercept + @top_speed - 1) / @top_speed
+  if (tick >= @cruise_tick) & (reading > @odometer) { tick } else { @early_tick_at(reading) }
+}
+
+fn Motor.early_tick_at(self, reading: Length) -> Ticks {
+  var tick = @tick, odometer = @odometer, speed = @speed
+  while odometer < reading {
+    speed = min(speed + acceleration, @top_speed)
+    odometer += speed
+    tick += 1
+  }
+
+  tick
+}
+
+// Brings the state up to a tick, if it's behind. No tail light can have hindered the car since it
+// was last aimed, and its battery can't have gone flat.
+pub inline fn Motor.catch_up(edit self, tick: Ticks) {
+  if tick <= @tick { return }
+  if (tick >= @cruise_tick) & (@line(tick - 1) + @clearance <= @limit) {
+    @cruise_to(tick)
+  } else {
+    @catch_up_in_stages(tick)
+  }
+}
+
+inline fn Motor.cruise_to(edit self, tick: Ticks) {
+  require @line(tick) <= @limit
+
+  @odometer = @line(tick)
+  @speed = @top_speed
+  @tick = tick
+  @last_moved = tick
+}
+
+fn Motor.catch_up_in_stages(edit self, tick: Ticks) {
+  braking_point = @limit - @clearance
+  if @odometer <= braking_point and tick > @cruise_tick and @line(@cruise_tick) <= braking_point {
+    @cruise_to((braking_point - @intercept) / @top_speed + 1)
+  }
+
+  var room = @limit - @odometer, speed = @speed, now = @tick
+  while now < tick and room > 0 {
+    speed = next_speed(speed, @top_speed, room, room)
+    room -= speed
+    now += 1
+  }
+
+  if now > @tick { @last_moved = now }
+  @odometer = @limit - room
+  @speed = if now < tick { 0 } else { speed }
+  @flat_at = max(@flat_at - @standby * (tick - now), @odometer)
+  @tick = tick
+}

@@ -1,0 +1,40 @@
+import ./units { millimetre_per_second }
+
+type TopSpeed = Int where 1 <= it <= 1000
+type Room = Int where 0 <= it <= 2_000_000
+type Wait = Int where 0 <= it <= 300
+
+const far: Length = 1 << 40
+
+fn Motor.state(self) -> [Int; 5] { [@tick, @odometer, @speed, @last_moved, @flat_at] }
+
+test "catching up is the same as taking each step" (top: TopSpeed, legs: List<(Room, Wait, Wait)>) {
+  var lazy = Motor.new(top * millimetre_per_second, charge: far, standby: 7)
+  var plain = copy lazy
+  for (room, first_wait, second_wait) in legs {
+    limit = lazy.odometer + room
+    lazy.aim_at(limit)
+    plain.aim_at(limit)
+    for wait in [first_wait, second_wait] {
+      for _ in 0..wait { plain.step(far) }
+      lazy.catch_up(plain.tick)
+      expect lazy.state() == plain.state()
+    }
+  }
+}
+
+test "a glide gets to a reading in the tick that it says" (top: TopSpeed, wait: Wait, way: Room) {
+  var motor = Motor.new(top * millimetre_per_second, charge: far, standby: 0)
+  motor.aim_at(far)
+  motor.catch_up(wait / 4)
+  motor.aim_at(far)
+
+  reading = motor.odometer + way / 10
+  expected = motor.tick_at(reading)
+  while motor.odometer < reading {
+    motor.step(far)
+    expect motor.line(motor.tick) <= motor.odometer
+  }
+
+  expect motor.tick == expected
+}
