@@ -8,7 +8,7 @@ import ./routes { Routes }
 import ./signals { Admission, Order, Pulse }
 import ./town { CarId, PlaceId, Town, WireId }
 import ./tracker { Request, Tracker }
-import ./units { Length, Seconds, Ticks }
+import ./units { Length, Seconds, Ticks, never_again }
 
 // What the controller wants of one car.
 data Duty {
@@ -36,11 +36,12 @@ pub type Controller {
   // When each car's service ends, or its gauge's alarm goes off. A review of any other car would do
   // nothing, so a needless one does no harm.
   reviews: Heap<Review> = Heap(),
+  pub readonly next_review: Ticks = never_again,
   cars_reviewed: Size = 0,  // During a review, this many cars have had their turn in it.
 
-  // What it did in the last tick.
+  // What it has done since it last handed over.
   pub readonly orders: List<Order> = [],
-  pub readonly events: List<Event> = [],
+  events: List<Event> = [],
 }
 
 pub fn Controller.new(town: Town, seed: Int) -> Controller {
@@ -57,25 +58,36 @@ pub fn Controller.new(town: Town, seed: Int) -> Controller {
   }
 }
 
-pub fn Controller.tick(edit self, now: Ticks, pulses: [Pulse]) {
-  @now = now
-  @orders.clear()
-  @events.clear()
-  if now == 1 { @start() }
-  for pulse in pulses { @tracker.hear(pulse) }
-  while @dial.tick(@tracker.next_due()) == now {
-    match @tracker.take_next() {
-      :lone_car(car) => @operate(@place_ahead(car))
-      :change_at(place) => @operate(place)
-    }
-  }
+pub inline fn Controller.hear(edit self, pulse: Pulse) { @tracker.hear(pulse) }
 
+// The next tick in which it has to `act`, by the pulses that it has heard so far.
+pub fn Controller.next_due(self) -> Ticks { @dial.tick(@tracker.next_due()) }
+
+// Operates the next place that's due.
+pub fn Controller.act(edit self) {
+  @now = @next_due()
+  match @tracker.take_next() {
+    :lone_car(car) => @operate(@place_ahead(car))
+    :change_at(place) => @operate(place)
+  }
+}
+
+// Call this once it has nothing more to `act` on in the tick, which can't be after `next_review`.
+pub fn Controller.end_tick(edit self, now: Ticks) {
+  @now = now
   @tracker.move_on_to(@dial.last_instant(now))
-  if now % units.second == 0 { @review() }
+  if now == @next_review { @review() }
+}
+
+// Call this when the orders have been obeyed. The list has to be empty.
+pub fn Controller.hand_over(edit self, edit events: List<Event>) {
+  @orders.clear()
+  swap(edit events, edit @events)
 }
 
 // Charges each gauge for the way to its car's first coil, and for the first second.
-fn Controller.start(edit self) {
+pub fn Controller.start(edit self) {
+  @now = 1
   for index in 0..@town.cars.size {
     car = CarId(index)
     @drive(car, @town.wires[@duties[car].wire].length - @town.cars[car].start_nose)
@@ -103,6 +115,16 @@ fn Controller.review(edit self) {
   }
 
   @cars_reviewed = 0
+  @next_review = if @charging.has_top_up_to_offer() {
+    @now + units.second
+  } else {
+    @reviews.peek().map(review => review.second * units.second) else never_again
+  }
+}
+
+fn Controller.book_review(edit self, car: CarId, second: Seconds) {
+  @reviews.push(Review { second, car }, is_sooner)
+  @next_review = min(@next_review, second * units.second)
 }
 
 // The last second that a car's gauge has to have paid for. Each pays in its turn in the review.
@@ -116,8 +138,11 @@ fn Controller.stand(edit self, car: CarId, second: Seconds) {
 }
 
 fn Controller.keep_alarm(edit self, car: CarId) {
-  if @charging.needs_alarm(car) {
-    @reviews.push(Review { second: @charging.set_alarm(car), car }, is_sooner)
+  if not @charging.needs_alarm(car) { return }
+  second = @charging.set_alarm(car)
+  @book_review(car, second)
+  if @charging.has_top_up_to_offer() {
+    @next_review = min(@next_review, @now.round_up(units.second))
   }
 }
 
@@ -192,7 +217,7 @@ fn Controller.start_service(edit self, car: CarId) {
 
 fn Controller.hold(edit self, car: CarId, time: Ticks) {
   @duties[car].held_until = @now + time
-  @reviews.push(Review { second: (@now + time).ceil_div(units.second), car }, is_sooner)
+  @book_review(car, (@now + time).ceil_div(units.second))
 }
 
 fn Controller.finish_service(edit self, car: CarId) {

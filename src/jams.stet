@@ -138,12 +138,13 @@ fn last_busy(car: CarId, now: Ticks, world: World, control: Controller) -> Ticks
 fn JamWatch.sweep(edit self, now: Ticks, world: World, control: Controller) {
   jam_time = @town.settings.jam_time
   @next_sweep = now + (jam_time / 2).round_up(second)
+
+  // A car that has been busy since then can't be jammed before the next sweep.
+  time = @next_sweep - jam_time - second
   for index in 0..@town.cars.size {
     car = CarId(index)
-    if last_busy(car, now, world, control) + jam_time < @next_sweep
-        and @cars[car].next_look is none {
-      @watch(car, now)
-    }
+    if control.last_served(car, now) > time or @cars[car].next_look is not none { continue }
+    if not world.has_moved_since(car, time) { @watch(car, now) }
   }
 }
 

@@ -1,123 +1,242 @@
-// How cars move in one tick. This is the hot loop, so it knows nothing of wires: each car's
-// position is its odometer, and all that lies ahead of it is given as a reading of that odometer.
+// Moves all the cars, doing as little as it can. Like a motor, it knows nothing of wires.
+//
+// A car is left to glide for as far as nothing can hinder it, and is woken there to be planned
+// again. If only its coil lies ahead, it's left to brake and stand too. It's moved a tick at a time
+// only while it's close behind a moving car, is braking toward a sensor, or is about to go flat.
+import ./agenda { Agenda, Dial }
+import ./motor { Motor }
 import ./town { CarId }
-import ./units { Length, Speed, Ticks }
-
-const acceleration: Speed = 400  // gained in each tick, which is 160mm/s in a second
-
-// A car brakes by covering an eighth of the room that it has left in each tick. It adds a creep of
-// 5mm/s, or it would never arrive.
-const braking_ticks = 8
-const creep: Speed = 5 * units.millimetre_per_second
+import ./units { Length, Ticks, never_again }
 
 // Further than any car can see.
-const far: Length = 1 << 40
+pub const far: Length = 1 << 40
 
-pub data Motor {
-  top_speed: Speed,
-  speed: Speed = 0,
-  odometer: Length = 0,
-  last_moved: Ticks = 0,
-  charge: Length,  // how much further the battery can drive the car
-  standby: Speed,  // the charge that it loses in a tick in which the car stands still
-  coil: Length,    // the reading at which the next live stop coil holds the car
-  sensor: Length,  // the reading at which the car trips its next sensor
+// The reading of a car's next sensor while it has none to reach.
+pub const no_sensor: Length = Int.max_value()
 
-  // The car may drive until its odometer is `lead` past that of the car whose tail light it sees.
-  // One that sees none follows itself, from far away, which saves the loop a branch.
-  leader: Size,
+// A glide covers no more than this many ticks' worth of top speed. Gaining that speed can cost 63
+// more, and the glide has to end within the agenda's horizon.
+const longest_glide: Ticks = agenda.horizon - 66
+
+// Every car is planned again this often, so a battery that will last that long needs no wake.
+const sweep_interval: Ticks = 1 << 14
+
+pub data Driver {
+  motor: Motor,
+  coil: Length,                // the reading at which the next live stop coil holds the car
+  sensor: Length = no_sensor,  // the reading at which it trips the next sensor that isn't reported
+
+  // The car may drive until its odometer is `lead` past that of the car whose tail light it last
+  // saw. If that one has gone on, the coil is nearer, so there's no need to forget it.
+  leader: CarId,
   lead: Length,
+
+  // The end of its latest glide. It gets there whatever the controller does.
+  reach: Length = 0,
+  wake: Ticks = never_again,
+  is_stepping: Bool = true,
 }
 
-pub type Fleet { pub readonly motors: List<Motor> = [], now: Ticks = 0 }
-  // No car is ever past the tail light that it follows, or past a live coil.
-  claim every motor in @motors { is_clear(motor, @motors) }
-
-spec fn is_clear(motor: Motor, motors: [Motor]) -> Bool {
-  motor.leader < motors.size
-    and motor.odometer <= motors[motor.leader].odometer + motor.lead
-    and motor.odometer <= motor.coil
-    and motor.speed >= 0
-    and motor.top_speed >= 0
-    and motor.charge >= 0
+pub type Fleet {
+  dial: Dial,
+  pub readonly drivers: SideTable<CarId, Driver> = SideTable.new(),
+  stepping: List<CarId> = [],
+  wakes: Agenda,
+  next_sweep: Ticks = sweep_interval,
 }
 
-pub fn Fleet.new() -> Fleet { Fleet {} }
-
-pub fn Fleet.add(
-  edit self,
-  top_speed: Speed,
-  coil: Length,
-  sensor: Length,
-  charge: Length,
-  standby: Speed,
-) {
-  require top_speed >= 0, coil >= 0, charge >= 0
-
-  @motors.push(Motor { top_speed, charge, standby, coil, sensor, leader: @motors.size, lead: far })
+pub fn Fleet.new(cars: Size) -> Fleet {
+  dial = Dial.new(cars)
+  Fleet { dial, wakes: Agenda.new(dial) }
 }
 
-pub fn Fleet.motor(self, car: CarId) -> read Motor { @motors[Int(car)] }
-
-pub fn Fleet.follow(edit self, car: CarId, leader: CarId, lead: Length) {
-  require @motor(car).odometer <= @motor(leader).odometer + lead
-
-  edit motor = @motors[Int(car)]
-  motor.leader = Int(leader)
-  motor.lead = lead
+// The car is handed back to be planned in the first tick.
+pub fn Fleet.add(edit self, take motor: Motor, coil: Length, leader: CarId, lead: Length) {
+  motor.aim_at(coil)
+  @stepping.push(CarId(@drivers.items.size))
+  @drivers.push(Driver { motor, coil, sensor: 0, leader, lead })
 }
 
-pub fn Fleet.follow_nobody(edit self, car: CarId) { @follow(car, car, far) }
-
-pub fn Fleet.set_coil(edit self, car: CarId, coil: Length) {
-  require @motor(car).odometer <= coil
-
-  @motors[Int(car)].coil = coil
+// A car's motor as it is at the end of the present tick.
+pub fn Fleet.motor(self, car: CarId, now: Ticks) -> Motor {
+  var motor = copy @drivers[car].motor
+  motor.catch_up(now)
+  motor
 }
 
-pub fn Fleet.set_sensor(edit self, car: CarId, sensor: Length) { @motors[Int(car)].sensor = sensor }
-
-pub fn Fleet.set_battery(edit self, car: CarId, charge: Length, standby: Speed) {
-  require charge >= 0
-
-  edit motor = @motors[Int(car)]
-  motor.charge = charge
-  motor.standby = standby
+pub inline fn Fleet.catch_up(edit self, car: CarId, now: Ticks) {
+  @drivers[car].motor.catch_up(now)
 }
 
-// How far a car drives in this tick, if the nearest thing that stops it is `room` ahead.
-fn next_speed(motor: Motor, room: Length) -> Speed {
-  require room >= 0, motor.speed >= 0, motor.top_speed >= 0, motor.charge >= 0
-  claim 0 <= result <= room and result <= motor.top_speed and result <= motor.charge
-  claim if room > 0 and motor.top_speed > 0 and motor.charge > 0 { result > 0 }
-
-  braking = min(room / braking_ticks + creep, room)
-  min(min(motor.speed + acceleration, motor.top_speed), min(braking, motor.charge))
+// The car has to be caught up before these two, and planned after them.
+pub inline fn Fleet.release(edit self, car: CarId, coil: Length, leader: CarId, lead: Length) {
+  edit driver = @drivers[car]
+  driver.coil = coil
+  driver.leader = leader
+  driver.lead = lead
 }
 
-// Moves every car by one tick, and lists those that have reached their sensors or have just gone
-// flat. All the speeds are chosen before any car moves, so the order of the cars makes no
-// difference.
-pub fn Fleet.advance(edit self, edit tripped: List<CarId>, edit gone_flat: List<CarId>) {
-  @now += 1
-  for index in 0..@motors.size {
-    motor = @motors[index]
-    limit = min(motor.coil, @motors[motor.leader].odometer + motor.lead)
-    @motors[index].speed = next_speed(motor, limit - motor.odometer)
+pub fn Fleet.set_battery(edit self, car: CarId, charge: Length, standby: Length) {
+  @drivers[car].motor.set_battery(charge, standby)
+}
+
+// Whether a car's odometer has got to a reading. Its glide nearly always shows that it has.
+pub inline fn Fleet.has_reached(self, car: CarId, reading: Length, now: Ticks) -> Bool {
+  driver = @drivers[car]
+  max(driver.motor.odometer, min(driver.motor.line(now), driver.reach)) >= reading
+    or @motor(car, now).odometer >= reading
+}
+
+// The furthest reading from which a car is sure to have its clearance behind its leader. The leader
+// is never behind where it last was, and keeps to its line until the end of its glide.
+inline fn clear_of_leader(driver: Driver, leader: Driver) -> Length {
+  motor = driver.motor
+  lead = driver.lead - motor.clearance
+  slack = min(leader.motor.line(motor.tick) + lead, driver.coil) - motor.odometer
+  closing_speed = max(motor.top_speed - leader.motor.top_speed, 1)
+  caught_up = motor.odometer + slack * motor.top_speed / closing_speed
+  max(leader.motor.odometer + lead, min(leader.reach + lead, caught_up))
+}
+
+// Planning takes two calls. This one finds the reach of a car that has been caught up, and returns
+// whether its leader is sure to stay out of its way.
+pub inline fn Fleet.look_ahead(edit self, car: CarId) -> Bool {
+  leader = @drivers[@drivers[car].leader]
+  clear_until = clear_of_leader(@drivers[car], leader)
+  light = leader.motor.odometer + @drivers[car].lead
+
+  edit driver = @drivers[car]
+  driver.motor.aim_at(driver.coil)
+  motor = driver.motor
+  last_start = min(
+    min(clear_until, driver.coil - motor.clearance),
+    min(motor.flat_at - motor.top_speed - 1, motor.odometer + motor.top_speed * longest_glide),
+  )
+  driver.reach = max(last_start + 1, motor.odometer)
+  max(clear_until, light) >= driver.coil
+}
+
+// This one is given the first sensor beyond the car's reach, and decides when to see to it again.
+// It returns true if the car is held behind another, and won't move until it's `restart`ed.
+pub inline fn Fleet.schedule(edit self, car: CarId, is_clear: Bool, sensor: Length) -> Bool {
+  edit driver = @drivers[car]
+  motor = driver.motor
+  driver.sensor = sensor
+  driver.wake = never_again
+  will_last = motor.flat_at - driver.coil > motor.standby * sweep_interval
+  if is_clear & (sensor == no_sensor) & will_last { return false }
+
+  if driver.reach - motor.odometer > 2 * motor.top_speed {
+    @wake_at(car, motor.tick_at(driver.reach))
+    return false
   }
 
-  for index in 0..@motors.size {
-    edit motor = @motors[index]
-    motor.odometer += motor.speed
-    if motor.speed > 0 { motor.last_moved = @now }
-    if motor.odometer >= motor.sensor { tripped.push(CarId(index)) }
+  @park_or_step(car)
+}
 
-    used = if motor.speed == 0 { motor.standby } else { motor.speed }
-    if used < motor.charge {
-      motor.charge -= used
-    } else if motor.charge > 0 {
-      motor.charge = 0
-      gone_flat.push(CarId(index))
+inline fn Fleet.wake_at(edit self, car: CarId, tick: Ticks) {
+  @drivers[car].wake = tick
+  @wakes.add(@dial.instant(tick, car))
+}
+
+// Whether a car has closed right up to one that won't move until it's admitted or restarted.
+fn is_held(driver: Driver, leader: Motor) -> Bool {
+  leader.odometer == leader.limit and driver.motor.odometer == leader.odometer + driver.lead
+}
+
+fn Fleet.park_or_step(edit self, car: CarId) -> Bool {
+  driver = @drivers[car]
+  motor = copy driver.motor
+  charge = motor.charge()
+  is_behind_another = is_held(driver, @drivers[driver.leader].motor)
+  is_still = is_behind_another or motor.odometer == driver.coil or charge == 0
+  if not is_still or 0 < charge <= motor.standby {
+    @start_stepping(car)
+    return false
+  }
+
+  @drivers[car].motor.aim_at(motor.odometer)
+  if 0 < charge <= motor.standby * sweep_interval {
+    @wake_at(car, motor.tick + min(charge.ceil_div(motor.standby), agenda.horizon))
+  }
+
+  is_behind_another
+}
+
+fn Fleet.start_stepping(edit self, car: CarId) {
+  if not replace(edit @drivers[car].is_stepping, true) { @stepping.push(car) }
+}
+
+// Lets a car that may be held follow the one ahead again.
+pub fn Fleet.restart(edit self, car: CarId, now: Ticks) {
+  edit driver = @drivers[car]
+  if driver.motor.limit == driver.coil { return }
+  driver.motor.catch_up(now)
+  driver.motor.aim_at(driver.coil)
+  @start_stepping(car)
+}
+
+// The next tick after `now` in which there's anything to do.
+pub fn Fleet.next_due(self, now: Ticks) -> Ticks {
+  if @stepping.is_empty() { min(@dial.tick(@wakes.first), @next_sweep) } else { now + 1 }
+}
+
+// Returns a car that has to be planned before the tick `now` is run, caught up to the one before.
+pub inline fn Fleet.next_to_wake(edit self, now: Ticks) -> CarId? {
+  if now == @next_sweep { @wake_all(now) }
+  while @dial.tick(@wakes.first) == now {
+    car = @dial.car(@wakes.first)
+    @wakes.remove_first()
+
+    // It may have been planned again since.
+    if @drivers[car].wake == now {
+      @catch_up(car, now - 1)
+      return car
     }
   }
+
+  none
+}
+
+fn Fleet.wake_all(edit self, now: Ticks) {
+  @next_sweep += sweep_interval
+  for index in 0..@drivers.items.size { @wake_at(CarId(index), now) }
+}
+
+pub fn Fleet.has_cars_to_step(self) -> Bool { not @stepping.is_empty() }
+
+// Runs a tick for the cars that need it. It lists those that now have to be planned, which includes
+// any that has reached its sensor, and those that have just gone flat. Each car goes by where its
+// leader was before the tick, so their order makes no difference.
+pub fn Fleet.step(edit self, now: Ticks, edit to_plan: List<CarId>, edit gone_flat: List<CarId>) {
+  var kept = 0
+  for index in 0..@stepping.size {
+    car = @stepping[index]
+    edit leader = @drivers[@drivers[car].leader].motor
+    leader.catch_up(now - 1)
+    is_leader_still = leader.odometer == leader.limit
+    leader_was_at = leader.odometer - (if leader.tick == now { leader.speed } else { 0 })
+    has_leader_stood = is_leader_still & (leader_was_at == leader.odometer)
+
+    edit driver = @drivers[car]
+    edit motor = driver.motor
+    light = leader_was_at + driver.lead
+    had_charge = motor.charge() > 0
+    motor.step(light)
+
+    is_flat = motor.charge() == 0
+    can_glide = min(light, driver.coil) - motor.odometer > motor.clearance + 4 * motor.top_speed
+    can_be_left = (light >= driver.coil) & (driver.sensor == no_sensor)
+    has_closed_up = has_leader_stood & (motor.odometer == light)
+    if (motor.odometer >= driver.sensor) | is_flat | can_glide | can_be_left | has_closed_up {
+      driver.is_stepping = false
+      to_plan.push(car)
+      if is_flat and had_charge { gone_flat.push(car) }
+    } else {
+      @stepping[kept] = car
+      kept += 1
+    }
+  }
+
+  @stepping.truncate(kept)
 }

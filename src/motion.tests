@@ -1,48 +1,86 @@
-import ./units { metre, millimetre, millimetre_per_second, second }
+import ./units { Speed, metre, millimetre, millimetre_per_second, second }
 
 const fast: Speed = 200 * millimetre_per_second
 const slow: Speed = 50 * millimetre_per_second
+const first = CarId(0)
+const other = CarId(1)
 
-// Returns the cars that were at or past their sensors in the last tick.
-fn Fleet.run(edit self, ticks: Int) -> List<CarId> {
-  var tripped = List<CarId>(), gone_flat = List<CarId>()
-  for _ in 0..ticks {
-    tripped.clear()
-    @advance(edit tripped, edit gone_flat)
-  }
-
-  tripped
+// A fleet on a road that has no sensors.
+data Road {
+  fleet: Fleet = Fleet.new(2),
+  now: Ticks = 0,
+  gone_flat: List<CarId> = [],
+  steps: Int = 0,
 }
 
+fn Road.add(edit self, speed: Speed, coil: Length, lead: Length = far, charge: Length = far) {
+  standby = if charge == far { 0 } else { millimetre_per_second }
+  @fleet.add(Motor.new(speed, charge, standby), coil, first, lead)
+}
+
+fn Road.plan(edit self, car: CarId) {
+  is_clear = @fleet.look_ahead(car)
+  _ = @fleet.schedule(car, is_clear, no_sensor)
+}
+
+fn Road.run(edit self, ticks: Ticks) {
+  for _ in 0..ticks {
+    @now += 1
+    while @fleet.next_to_wake(@now) is some(car) { @plan(car) }
+    @steps += @fleet.stepping.size
+    var to_plan = List<CarId>()
+    @fleet.step(@now, edit to_plan, edit @gone_flat)
+    for car in to_plan { @plan(car) }
+  }
+}
+
+fn Road.motor(self, car: CarId) -> Motor { @fleet.motor(car, @now) }
+
 test "a car speeds up, cruises, brakes and stops exactly on the coil" {
-  var fleet = Fleet.new()
-  fleet.add(fast, coil: metre, sensor: metre, charge: far, standby: 0)
-  expect fleet.run(3).is_empty() and fleet.motors[0].odometer == 400 + 800 + 1200
-  expect fleet.run(2 * second).is_empty() and fleet.motors[0].speed == fast
-  expect fleet.run(10 * second) == [CarId(0)]
-  expect fleet.motors[0].odometer == metre and fleet.motors[0].speed == 0
+  var road = Road {}
+  road.add(fast, coil: metre)
+  road.run(3)
+  expect road.motor(first).odometer == 400 + 800 + 1200
+  road.run(2 * second)
+  expect road.motor(first).speed == fast
+  road.run(10 * second)
+  expect road.motor(first).odometer == metre and road.motor(first).speed == 0
+  expect road.steps == 1
 }
 
 test "a fast car takes the speed of a slow one ahead, and closes up when that stops" {
-  var fleet = Fleet.new()
-  fleet.add(slow, coil: metre, sensor: far, charge: far, standby: 0)
-  fleet.add(fast, coil: 2 * metre, sensor: far, charge: far, standby: 0)
-  fleet.follow(CarId(1), CarId(0), 100 * millimetre)
-  _ = fleet.run(10 * second)
-  expect fleet.motors[1].speed == slow
-  _ = fleet.run(20 * second)
-  expect fleet.motors[1].odometer == 1100 * millimetre
+  var road = Road {}
+  road.add(slow, coil: metre)
+  road.add(fast, coil: 2 * metre, lead: 100 * millimetre)
+  road.run(10 * second)
+  expect road.motor(other).speed == slow
+  road.run(20 * second)
+  expect road.motor(other).odometer == 1100 * millimetre
+  expect road.fleet.next_due(road.now) == sweep_interval
 
-  fleet.follow_nobody(CarId(1))
-  _ = fleet.run(20 * second)
-  expect fleet.motors[1].odometer == 2 * metre
+  road.fleet.catch_up(first, road.now)
+  road.fleet.release(first, coil: 3 * metre, first, far)
+  road.plan(first)
+  road.fleet.restart(other, road.now)
+  road.run(30 * second)
+  expect road.motor(other).odometer == 2 * metre
 }
 
 test "a battery goes flat once, from driving or from standing, and the car stays there" {
-  var fleet = Fleet.new(), tripped = List<CarId>(), gone_flat = List<CarId>()
-  fleet.add(fast, coil: metre, sensor: far, charge: 300 * millimetre, standby: 0)
-  fleet.add(fast, coil: 0, sensor: far, charge: millimetre, standby: millimetre_per_second)
-  for _ in 0..10 * second { fleet.advance(edit tripped, edit gone_flat) }
-  expect gone_flat == [CarId(1), CarId(0)]
-  expect fleet.motors[0].odometer == 300 * millimetre
+  var road = Road {}
+  road.add(fast, coil: metre, charge: 300 * millimetre)
+  road.add(fast, coil: 0, charge: millimetre)
+  road.run(10 * second)
+  expect road.gone_flat == [other, first]
+  expect road.motor(first).odometer == 300 * millimetre
+}
+
+test "a car that stands for many sweeps goes flat in the right tick" {
+  ticks = 3 * sweep_interval + each(-1, 0, 1, 2, 500)
+  var road = Road {}
+  road.add(fast, coil: 0, charge: ticks * millimetre_per_second)
+  road.run(ticks - 1)
+  expect road.gone_flat.is_empty()
+  road.run(1)
+  expect road.gone_flat == [first]
 }

@@ -1,24 +1,65 @@
 // Checks the rules of NOTES.md in every tick of generated towns, against the plain model.
 import ./agenda { Dial }
+import ./events { Event }
 import ./model { Model }
 import ./routes { Routes }
-import ./plain/signals
+import ./plain/signals as plain_signals
+import ./signals { Admission, Order, Pulse }
 import ./simulation { Simulation }
 import ./town { Car, CarId, PlaceId, WireId }
 import ./towns
 import ./tracker { Tracker }
 import ./units { Ticks, minute, second }
+import ./world { World }
+
+fn tick(edit run: Simulation) -> List<Event> {
+  var happened = List<Event>()
+  run.run_until(run.now + 1, (_, event) => happened.push(event))
+  happened
+}
+
+fn orders_in(happened: [Event]) -> List<Order> {
+  happened.filter_map(event => match event {
+    :admitted(_, wire, exit) => Order.admit(Admission { wire, exit })
+    :started_charging(_, charger) => Order.power_on(charger)
+    :finished_charging(_, charger) => Order.power_off(charger)
+    else => none
+  })
+}
+
+// A tracker that notes the (wire, sensor, car) that it takes each pulse for, under the pulse's
+// tick.
+data Listener {
+  dial: Dial,
+  tracker: Tracker,
+  departed: Map<WireId, CarId> = Map(),
+  heard: Map<Ticks, List<(Int, Int, Int)>> = Map(),
+}
+
+fn Listener.hear(edit self, pulse: Pulse) {
+  car = @tracker.next_to_trip(pulse.wire, pulse.sensor) else @departed[pulse.wire]
+  @heard.get_or_insert(@dial.tick(pulse.at), []).push((Int(pulse.wire), pulse.sensor, Int(car)))
+  @tracker.hear(pulse)
+}
+
+fn Listener.end_tick(edit self, now: Ticks) -> List<(Int, Int, Int)> {
+  while @dial.tick(@tracker.next_due()) == now { _ = @tracker.take_next() }
+  @tracker.move_on_to(@dial.last_instant(now))
+  @heard.swap_remove(now) else []
+}
 
 test "cars move as the model does, never crash, and are tracked and admitted rightly" (seed: u32) {
   set_time_limit(120s)
   town = towns.generate(seed)
-  sensors = signals.lay_sensors(town)
+  sensors = plain_signals.lay_sensors(town)
   is_siding = Routes.new(town).is_siding
-  dial = Dial.new(town.cars.size)
-  var run = Simulation.new(town, Int(seed)), plain = Model.new(town), tracking = Tracker.new(town)
-  var departed = Map<WireId, CarId>()
+  var run = Simulation.new(town, Int(seed)), plain = Model.new(town)
+
+  // A second world is given the run's orders, so that its pulses can be overheard.
+  var twin = World.new(town), twin_events = List<Event>()
+  var listener = Listener { dial: Dial.new(town.cars.size), tracker: Tracker.new(town) }
   while run.now < 2 * minute {
-    run.tick()
+    happened = tick(edit run)
     had_charge = plain.cars.map(car => car.charge > 0)
     tripped = plain.tick(sensors)
     expect not plain.has_crash()
@@ -26,36 +67,32 @@ test "cars move as the model does, never crash, and are tracked and admitted rig
       id = CarId(index)
       expect run.world.odometer(id) == car.driven
       expect run.world.wire_under(id) == plain.wire_under(id)
-      reports = run.events.count(event => event == :went_flat(id, plain.wire_under(id)))
+      reports = happened.count(event => event == :went_flat(id, plain.wire_under(id)))
       expect reports == Int(had_charge[index] and car.charge == 0)
     }
 
     // The first tick also has pulses for the sensors that the cars start beyond.
-    heard: List<(Int, Int, Int)> = run.pulses.map(pulse => {
-      car = tracking.next_to_trip(pulse.wire, pulse.sensor) else departed[pulse.wire]
-      tracking.hear(pulse)
-      (Int(pulse.wire), pulse.sensor, Int(car))
-    })
-
+    twin.tick(run.now, pulse => listener.hear(pulse), edit twin_events)
+    heard = listener.end_tick(run.now)
     if run.now > 1 { expect heard.sorted() == tripped.sorted() }
-    while dial.tick(tracking.next_due()) == run.now { _ = tracking.take_next() }
-    tracking.move_on_to(dial.last_instant(run.now))
 
-    for order in run.controller.orders {
+    for order in orders_in(happened) {
       if order is :admit(admission) {
         car = plain.front_car(admission.wire)
-        expect run.events.has(:admitted(car, admission.wire, admission.exit))
+        expect happened.has(:admitted(car, admission.wire, admission.exit))
         expect plain.free_length(admission.exit) >= town.cars[car].length
-        tracking.admit(admission)
-        departed[admission.wire] = car
+        listener.tracker.admit(admission)
+        listener.departed[admission.wire] = car
       }
 
+      twin.obey(order, pulse => listener.hear(pulse))
       plain.obey(order)
     }
 
     for index, car in plain.cars { expect run.world.charge(CarId(index)) == car.charge }
 
     // No chance to let a roaming car go is missed. Any other may be stopping, or want another exit.
+    tracking = listener.tracker
     for id, place in town.places {
       is_wanted = place.entries.any(wire => {
         request = tracking.request(wire) else return false
@@ -74,18 +111,18 @@ test "cars are sent to charge in time, and drive just the trip that was allowed 
   town = towns.generate(seed)
   if town.chargers().is_empty() { return }
 
-  sensors = signals.lay_sensors(town)
+  sensors = plain_signals.lay_sensors(town)
   var run = Simulation.new(town, Int(seed)), plain = Model.new(town)
   var expected = Map<CarId, (PlaceId, Int)>()  // the charger, and the odometer's reading there
   while run.now < 3 * minute {
-    run.tick()
+    happened = tick(edit run)
     _ = plain.tick(sensors)
 
     // A car may be sent, and then admitted to its first wire on the way, in one tick.
     var at_coil =
       List.filled_by(town.cars.size, i => plain.cars[i].driven + plain.to_coil(CarId(i)))
-    for order in run.controller.orders { plain.obey(order) }
-    for event in run.events {
+    for order in orders_in(happened) { plain.obey(order) }
+    for event in happened {
       match event {
         :admitted(car, wire, exit) => {
           at_coil[Int(car)] += town.places[town.wires[wire].to].size + town.wires[exit].length
@@ -124,12 +161,12 @@ test "a bus calls at its stops in order, and waits at each unless it's sent to c
   var run = Simulation.new(town, Int(seed)), calls = List.filled(town.cars.size, 0)
   var standing = Map<CarId, (Ticks, Int)>()  // until when, and at what odometer reading
   while run.now < 5 * minute {
-    run.tick()
+    happened = tick(edit run)
     for car, (until, reading) in standing {
       if run.now <= until { expect run.world.odometer(car) == reading }
     }
 
-    for event in run.events {
+    for event in happened {
       if event is :sent(bus, _, _, _) { _ = standing.swap_remove(bus) }
       :called(car, stop) = event else continue
       stops = town.cars[car].stops
@@ -152,9 +189,9 @@ test "a car is in a jam just when it has stood for too long with no good reason"
   // When each car last moved, or was flat or being served, and when a car last charged.
   var last_fine = List.filled(town.cars.size, 0), last_charging = 0
   while run.now < 3 * minute {
-    run.tick()
-    open_jams += run.events.count(event => event is :jam_found(_, _))
-    open_jams -= run.events.count(event => event is :jam_cleared(_))
+    happened = tick(edit run)
+    open_jams += happened.count(event => event is :jam_found(_, _))
+    open_jams -= happened.count(event => event is :jam_cleared(_))
     for id: CarId, _ in town.cars {
       server = run.controller.serving(id)
       has_moved = run.world.odometer(id) != odometers[Int(id)]

@@ -1,8 +1,8 @@
-// Runs the town and its controller on one clock.
+// Runs the town and its controller on one clock, skipping the ticks in which neither has anything
+// to do.
 import ./controller { Controller }
 import ./events { Event }
 import ./jams { JamWatch }
-import ./signals { Pulse }
 import ./town { Town }
 import ./units { Ticks }
 import ./world { World }
@@ -12,10 +12,7 @@ pub type Simulation {
   pub readonly world: World,
   pub readonly controller: Controller,
   pub readonly watch: JamWatch,
-
-  // What happened in the last tick.
-  pub readonly pulses: List<Pulse> = [],
-  pub readonly events: List<Event> = [],
+  events: List<Event> = [],  // This is only kept to reuse its memory.
 }
 
 pub fn Simulation.new(town: Town, seed: Int) -> Simulation {
@@ -26,24 +23,63 @@ pub fn Simulation.new(town: Town, seed: Int) -> Simulation {
   }
 }
 
-// The cars move, the controller hears the sensors that they tripped, and its orders take effect in
-// time for the next tick.
-pub fn Simulation.tick(edit self) {
-  @pulses.clear()
-  @events.clear()
-  @world.tick(edit @pulses, edit @events)
-  @now += 1
+// In a tick the cars move, the controller acts on the sensors that they tripped and then on the
+// time, and last the watch looks for jams.
+pub fn Simulation.run_until<E>(edit self, end: Ticks, on_event: fn(Ticks, Event) fails E) {
+  if @now >= end { return }
+  if @now == 0 {
+    @move_cars(1, on_event)
+    @controller.start()
+    @pass_on_orders(1, on_event)
+  }
 
-  @controller.tick(@now, @pulses)
-  for order in @controller.orders { @world.obey(@now, order) }
-  @events.extend(@controller.events)
-  for event in @events { @watch.note(@now, event, @controller) }
-  if @now == @watch.next_look { @watch.look(@world, @controller, edit @events) }
+  while @now < end {
+    pause = min(end, min(@controller.next_review, @watch.next_look))
+    action = @controller.next_due()
+    movement = @world.next_due()
+    if movement <= min(action, pause) {
+      @move_cars(movement, on_event)
+    } else if action <= pause {
+      @world.move_on_to(action)
+      @controller.act()
+      @pass_on_orders(action, on_event)
+    } else {
+      @end_tick(pause, on_event)
+    }
+  }
 }
 
-pub fn Simulation.run_until<E>(edit self, end: Ticks, on_event: fn(Ticks, Event) fails E) {
-  while @now < end {
-    @tick()
-    for event in @events { on_event(@now, event) }
+inline fn Simulation.move_cars<E>(edit self, now: Ticks, on_event: fn(Ticks, Event) fails E) {
+  @world.tick(now, pulse => @controller.hear(pulse), edit @events)
+  if not @events.is_empty() { @pass_on_events(now, on_event) }
+}
+
+fn Simulation.end_tick<E>(edit self, now: Ticks, on_event: fn(Ticks, Event) fails E) {
+  @now = now
+  @world.move_on_to(now)
+  @controller.end_tick(now)
+  @pass_on_orders(now, on_event)
+  if now == @watch.next_look {
+    @watch.look(@world, @controller, edit @events)
+    @pass_on_events(now, on_event)
   }
+}
+
+fn Simulation.pass_on_orders<E>(edit self, now: Ticks, on_event: fn(Ticks, Event) fails E) {
+  for index in 0..@controller.orders.size {
+    order = @controller.orders[index]
+    @world.obey(order, pulse => @controller.hear(pulse))
+  }
+
+  @controller.hand_over(edit @events)
+  @pass_on_events(now, on_event)
+}
+
+fn Simulation.pass_on_events<E>(edit self, now: Ticks, on_event: fn(Ticks, Event) fails E) {
+  for event in @events {
+    @watch.note(now, event, @controller)
+    on_event(now, event)
+  }
+
+  @events.clear()
 }

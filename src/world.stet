@@ -1,44 +1,55 @@
-// The physical town: where the cars really are. It obeys admissions and reports pulses, and the
-// controller sees nothing else of it.
+// The physical town: where the cars really are. It obeys orders and reports pulses, and the
+// controller sees nothing else of it. A pulse is reported as soon as nothing can prevent or delay
+// it, which for most is when the car is admitted to the wire.
 import ./agenda { Dial, Instant }
 import ./events { Event }
 import ./motion { Fleet }
+import ./motor { Motor }
 import ./signals { Admission, Order, Pulse, Sensors }
 import ./town { CarId, PlaceId, Town, WireId, following_gap }
-import ./units { Length, Ticks }
+import ./units { Length, Ticks, never_again }
 
-// A car on a wire. `origin` is its odometer's reading at the wire's start.
-data Slot { car: CarId, origin: Length }
+data Lane {
+  from: PlaceId,
+  to: PlaceId,
+  length: i32,
+  leg: i32,  // from the coil before it to its own
+  sensors: Sensors,
 
-// The sensor that a car will trip next, and the wires before and after that sensor's.
-data Progress {
-  wire: WireId,
-  origin: Length,
-  next_sensor: Size = 0,
-  previous: WireId? = none,  // until the car is out of the junction between them
-  next: WireId? = none,      // once the car has been admitted to it
+  // The cars that have been admitted to the wire and not yet from it, front first.
+  ring: Deque<CarId> = Deque(),
+  has_held_car: Bool = false,
+
+  // The last car that was admitted, however long ago. A car behind it can get as far along the wire
+  // as its odometer plus `light_offset`. At first it's any car, far away.
+  last_car: CarId = CarId(0),
+  light_offset: Length = motion.far,
 }
 
-// The reading of a car's next sensor while it has none to reach.
-const no_sensor: Length = Int.max_value()
+// A car's way along one wire. `origin` is its odometer's reading at the wire's start.
+data Stretch { wire: WireId, origin: Length, next_sensor: Int = 0 }
+
+data Progress {
+  length: Length,
+  current: Stretch,  // the last wire that it was admitted to
+  previous: Stretch,
+  has_sensor_on_previous: Bool = false,
+  last_pulse: Instant = 0,
+}
 
 pub type World {
   town: read Town,
   dial: Dial,
   now: Ticks = 0,
-  sensors: SideTable<WireId, Sensors>,
-
-  // Each wire's cars are in a ring, front first. From its admission until it's out of the junction,
-  // a car is in the rings of both wires, so that the cars behind it on either one see its light.
-  rings: SideTable<WireId, Deque<Slot>>,
-  is_occupied: SideTable<PlaceId, Bool>,
+  lanes: SideTable<WireId, Lane>,
+  clear_at: SideTable<PlaceId, Ticks>,  // when the last car that was admitted is out of the place
   powered_since: SideTable<PlaceId, Ticks>,
   lowest_when_charged: SideTable<CarId, Length>,
   progress: SideTable<CarId, Progress> = SideTable.new(),
-  fleet: Fleet = Fleet.new(),
+  fleet: Fleet,
 
   // These are only kept to reuse their memory.
-  tripped: List<CarId> = [],
+  to_plan: List<CarId> = [],
   gone_flat: List<CarId> = [],
 }
 
@@ -48,187 +59,225 @@ pub fn World.new(town: Town) -> World {
   var world = World {
     town,
     dial: Dial.new(town.cars.size),
-    sensors: SideTable.filled_by(town.wires, wire => signals.sensors_on(wire.length, longest)),
-    rings: SideTable.filled_by(town.wires, _ => Deque<Slot>()),
-    is_occupied: SideTable.filled(town.places, false),
+    lanes: SideTable.filled_by(town.wires, wire => Lane {
+      from: wire.from,
+      to: wire.to,
+      length: i32(wire.length),
+      leg: i32(town.places[wire.from].size + wire.length),
+      sensors: signals.sensors_on(wire.length, longest),
+    }),
+    clear_at: SideTable.filled(town.places, 0),
     powered_since: SideTable.filled(town.places, 0),
     lowest_when_charged: SideTable.filled_by(town.cars, car => car.capacity),
+    fleet: Fleet.new(town.cars.size),
   }
 
   for id: CarId, car in town.cars {
-    wire = car.start_wire
-    origin = -car.start_nose
-    world.fleet.add(
-      car.top_speed,
-      origin + town.wires[wire].length,
-      origin + world.sensors[wire][0],
-      car.capacity,
-      town.settings.standby,
-    )
-    world.progress.push(Progress { wire, origin })
-    world.join(wire, Slot { car: id, origin })
+    start = Stretch { wire: car.start_wire, origin: -car.start_nose }
+    lane = world.lanes[start.wire]
+    motor = Motor.new(car.top_speed, car.capacity, town.settings.standby)
+    coil = start.origin + lane.length
+    world.fleet.add(motor, coil, lane.last_car, lead: start.origin + lane.light_offset)
+    world.progress.push(Progress { length: car.length, current: start, previous: start })
+    world.join(id, start)
   }
 
   world
 }
 
-pub fn World.odometer(self, car: CarId) -> Length { @fleet.motor(car).odometer }
+pub fn World.odometer(self, car: CarId) -> Length { @fleet.motor(car, @now).odometer }
 
-pub fn World.last_moved(self, car: CarId) -> Ticks { @fleet.motor(car).last_moved }
+pub fn World.last_moved(self, car: CarId) -> Ticks { @fleet.motor(car, @now).last_moved }
+
+// This is quicker than `last_moved` if the car has been admitted somewhere since that time.
+pub fn World.has_moved_since(self, car: CarId, time: Ticks) -> Bool {
+  @fleet.drivers[car].motor.last_moved > time or @last_moved(car) > time
+}
 
 // The last wire that a car was admitted to.
-pub fn World.last_wire(self, car: CarId) -> WireId { @progress[car].next else @progress[car].wire }
+pub fn World.last_wire(self, car: CarId) -> WireId { @progress[car].current.wire }
 
-pub fn World.charge(self, car: CarId) -> Length { @fleet.motor(car).charge }
+pub fn World.charge(self, car: CarId) -> Length { @fleet.motor(car, @now).charge() }
 
 pub fn World.lowest_charge(self, car: CarId) -> Length {
   min(@lowest_when_charged[car], @charge(car))
 }
 
-pub fn World.is_at_coil(self, car: CarId) -> Bool { @odometer(car) == @fleet.motor(car).coil }
+pub fn World.is_at_coil(self, car: CarId) -> Bool { @odometer(car) == @fleet.drivers[car].coil }
 
-// The car whose tail light this one has closed right up to.
+// The car whose tail light this one has closed right up to, if it isn't at its coil.
 pub fn World.blocker(self, car: CarId) -> CarId? {
-  motor = @fleet.motor(car)
-  leader = CarId(motor.leader)
-  if motor.odometer == @odometer(leader) + motor.lead { leader } else { none }
+  driver = @fleet.drivers[car]
+  if @odometer(car) == @odometer(driver.leader) + driver.lead { driver.leader } else { none }
 }
 
 // The wire that a car's nose is on, or the one that it's heading for if it's in a junction.
 pub fn World.wire_under(self, car: CarId) -> WireId {
-  progress = @progress[car]
-  previous = progress.previous else return progress.wire
-  coil = progress.origin - @town.places[@town.wires[previous].to].size
-  if @odometer(car) <= coil { previous } else { progress.wire }
+  Progress { current, previous, .. } = @progress[car]
+  coil = previous.origin + @lanes[previous.wire].length
+  if @odometer(car) <= coil { previous.wire } else { current.wire }
 }
 
-// Where a car's tail is on the wire that it has this slot in.
-fn World.tail(self, slot: Slot) -> Length {
-  @odometer(slot.car) - slot.origin - @town.cars[slot.car].length
+inline fn World.join(edit self, car: CarId, stretch: Stretch) {
+  edit lane = @lanes[stretch.wire]
+  lane.ring.push_back(car)
+  lane.last_car = car
+  lane.light_offset = -stretch.origin - @progress[car].length - following_gap
 }
 
-// Puts a car at the back of a wire's ring, behind the tail light of the last one there.
-fn World.join(edit self, wire: WireId, slot: Slot) {
-  if @rings[wire].last() is some(ahead) {
-    lead = slot.origin - ahead.origin - @town.cars[ahead.car].length - following_gap
-    @fleet.follow(slot.car, ahead.car, lead)
-  }
+// Call this only when the world has nothing due until after that tick.
+pub fn World.move_on_to(edit self, now: Ticks) { @now = now }
 
-  @rings[wire].push_back(slot)
-}
+// The next tick that has to be run.
+pub fn World.next_due(self) -> Ticks { @fleet.next_due(@now) }
 
-// How much of the start of a wire is free.
-fn World.room_on(self, wire: WireId) -> Length {
-  if @rings[wire].last() is some(last) { @tail(last) } else { @town.wires[wire].length }
-}
-
-pub fn World.obey(edit self, now: Ticks, order: Order) {
+// An order takes effect in time for the next tick.
+pub fn World.obey(edit self, order: Order, report: fn(Pulse)) {
   match order {
-    :admit(admission) => @admit(admission)
-    :power_on(charger) => @power_on(now, charger)
-    :power_off(charger) => @power_off(now, charger)
+    :admit(admission) => @admit(admission, report)
+    :power_on(charger) => @plan(@power_on(charger), report)
+    :power_off(charger) => @plan(@power_off(charger), report)
   }
 }
 
 // The controller only has the sensors to go by, so each of its admissions is checked here against
 // where the cars really are.
-fn World.admit(edit self, admission: Admission) {
+pub inline fn World.admit(edit self, admission: Admission, report: fn(Pulse)) {
   Admission { wire, exit } = admission
-  place = @town.wires[wire].to
-  front = @rings[wire].first() else panic("there's no car to admit")
-  car = front.car
-  if @town.wires[exit].from != place { panic("the switch can't lead to that wire") }
-  if @is_occupied[place] {
+  car = @lanes[wire].ring.pop_front() else panic("there's no car to admit")
+  place = @lanes[wire].to
+  beyond = @lanes[exit]
+  if beyond.from != place { panic("the switch can't lead to that wire") }
+  if @clear_at[place] > @now {
     panic("a car was admitted to a junction that has another in it")
   }
 
-  if @room_on(exit) < @town.cars[car].length { panic("a car was admitted with no room beyond") }
-
-  origin = front.origin + @town.wires[wire].length + @town.places[place].size
-  @is_occupied[place] = true
-  @join(exit, Slot { car, origin })
-  @fleet.set_coil(car, origin + @town.wires[exit].length)
-  @progress[car].next = exit
-  @aim_at_next_sensor(car)
-}
-
-fn World.car_on_charger(self, charger: PlaceId) -> CarId {
-  wire = @town.places[charger].entries[0]
-  front = @rings[wire].first() else panic("there's no car at the charger")
-  if @odometer(front.car) - front.origin != @town.wires[wire].length {
-    panic("the car isn't on the charger")
+  // A junction is no narrower than the gap, so a car with room isn't past the light either.
+  room_at = @progress[car].length - following_gap - beyond.light_offset
+  if not @fleet.has_reached(beyond.last_car, room_at, @now) {
+    panic("a car was admitted with no room beyond")
   }
 
-  front.car
+  @fleet.catch_up(car, @now)
+  coil = @fleet.drivers[car].coil + beyond.leg
+  origin = coil - beyond.length
+  edit progress = @progress[car]
+  progress.has_sensor_on_previous = @fleet.drivers[car].sensor != motion.no_sensor
+  progress.previous = progress.current
+  progress.current = Stretch { wire: exit, origin }
+  @fleet.release(car, coil, beyond.last_car, lead: origin + beyond.light_offset)
+  @clear_at[place] = never_again
+  @join(car, Stretch { wire: exit, origin })
+
+  if @lanes[wire].has_held_car { @restart_cars_on(wire) }
+  @plan(car, report)
 }
 
-// The charger runs the car's lights. What it puts into the battery is added when it's turned off,
-// which keeps charging out of the hot loop.
-fn World.power_on(edit self, now: Ticks, charger: PlaceId) {
+fn World.restart_cars_on(edit self, wire: WireId) {
+  @lanes[wire].has_held_car = false
+  for car in @lanes[wire].ring { @fleet.restart(car, @now) }
+}
+
+fn World.car_on_charger(edit self, charger: PlaceId) -> CarId {
+  wire = @town.places[charger].entries[0]
+  car = @lanes[wire].ring.first() else panic("there's no car at the charger")
+  @fleet.catch_up(car, @now)
+  if not @is_at_coil(car) { panic("the car isn't on the charger") }
+  car
+}
+
+// The charger runs the car's lights. What it puts into the battery is added when it's turned off.
+// These two return the car.
+fn World.power_on(edit self, charger: PlaceId) -> CarId {
   car = @car_on_charger(charger)
-  @powered_since[charger] = now
+  @powered_since[charger] = @now
   @lowest_when_charged[car] = @lowest_charge(car)
   @fleet.set_battery(car, @charge(car), standby: 0)
+  car
 }
 
-fn World.power_off(edit self, now: Ticks, charger: PlaceId) {
+fn World.power_off(edit self, charger: PlaceId) -> CarId {
   car = @car_on_charger(charger)
   :charger(time) = @town.places[charger].kind else panic("only a charger has power")
-  gained = (now - @powered_since[charger]) * @town.cars[car].charge_per_tick(time)
+  gained = (@now - @powered_since[charger]) * @town.cars[car].charge_per_tick(time)
   charge = min(@charge(car) + gained, @town.cars[car].capacity)
   @fleet.set_battery(car, charge, @town.settings.standby)
+  car
 }
 
-// Runs one tick of the clock.
-pub fn World.tick(edit self, edit pulses: List<Pulse>, edit events: List<Event>) {
-  @now += 1
-  @tripped.clear()
-  @gone_flat.clear()
-  @fleet.advance(edit @tripped, edit @gone_flat)
-  for index in 0..@tripped.size {
-    car = @tripped[index]
-    var at = @dial.instant(@now, car)
-    while @odometer(car) >= @fleet.motor(car).sensor {
-      pulses.push(@trip_sensor(car, at))
-      at += signals.instants_per_pulse
-    }
+// Runs a tick, which can't be after the one that's next due.
+pub fn World.tick(edit self, now: Ticks, report: fn(Pulse), edit events: List<Event>) {
+  @now = now
+  while @fleet.next_to_wake(now) is some(car) { @plan(car, report) }
+  if not @fleet.has_cars_to_step() { return }
+
+  @fleet.step(now, edit @to_plan, edit @gone_flat)
+  if not @to_plan.is_empty() { @finish_stepping(report, edit events) }
+}
+
+fn World.finish_stepping(edit self, report: fn(Pulse), edit events: List<Event>) {
+  // A sensor's pulses have to be reported in order, so this tick's go before any that are foreseen.
+  for index in 0..@to_plan.size {
+    car = @to_plan[index]
+    _ = @trip_sensors(car, @fleet.drivers[car].motor.odometer, report)
   }
 
+  for index in 0..@to_plan.size { @plan(@to_plan[index], report) }
+  @to_plan.clear()
+
+  @gone_flat.sort()
   for car in @gone_flat { events.push(:went_flat(car, @wire_under(car))) }
+  @gone_flat.clear()
 }
 
-fn World.trip_sensor(edit self, car: CarId, at: Instant) -> Pulse {
+inline fn World.plan(edit self, car: CarId, report: fn(Pulse)) {
+  is_clear = @fleet.look_ahead(car)
+  sensor = @trip_sensors(car, @fleet.drivers[car].reach, report)
+  if @fleet.schedule(car, is_clear, sensor) { @lanes[@last_wire(car)].has_held_car = true }
+}
+
+// Reports the sensors that a car trips up to a reading, and returns the reading of the next one.
+inline fn World.trip_sensors(edit self, car: CarId, reach: Length, report: fn(Pulse)) -> Length {
   edit progress = @progress[car]
-  pulse = Pulse { wire: progress.wire, sensor: progress.next_sensor, at }
-  progress.next_sensor += 1
-  if progress.previous.take() is some(wire) { @leave(wire) }
-  @aim_at_next_sensor(car)
-  pulse
-}
-
-// The wire's front car is through the junction at its end.
-fn World.leave(edit self, wire: WireId) {
-  @rings[wire].pop_front()
-  @is_occupied[@town.wires[wire].to] = false
-  if @rings[wire].first() is some(front) { @fleet.follow_nobody(front.car) }
-}
-
-fn World.aim_at_next_sensor(edit self, car: CarId) {
-  edit progress = @progress[car]
-  if @sensors[progress.wire].get(progress.next_sensor) is none | some(signals.no_sensor)
-      and progress.next is some(exit) {
-    wire = @town.wires[progress.wire]
-    origin = progress.origin + wire.length + @town.places[wire.to].size
-    progress = Progress { wire: exit, origin, previous: progress.wire }
+  trip = Trip { car, reach, dial: @dial, motor: @fleet.drivers[car].motor }
+  if progress.has_sensor_on_previous {
+    edit previous = progress.previous
+    sensors = @lanes[previous.wire].sensors
+    next = trip.along(edit previous, sensors, edit progress.last_pulse, report)
+    if next != motion.no_sensor { return next }
+    progress.has_sensor_on_previous = false
   }
 
-  position = @sensors[progress.wire].get(progress.next_sensor)
-  @fleet.set_sensor(
-    car,
-    if position is some(ahead) and ahead != signals.no_sensor {
-      progress.origin + ahead
-    } else {
-      no_sensor
-    },
-  )
+  edit current = progress.current
+  lane = @lanes[current.wire]
+  trip.along(edit current, lane.sensors, edit progress.last_pulse, pulse => {
+    // A car that starts on the wire trips this sensor in the first tick, before any is admitted.
+    if pulse.sensor == 0 { @clear_at[lane.from] = @dial.tick(pulse.at) }
+    report(pulse)
+  })
+}
+
+// A car's glide as far as `reach`.
+data Trip { car: CarId, reach: Length, dial: Dial, motor: read Motor }
+
+inline fn Trip.along(
+  self,
+  edit stretch: Stretch,
+  sensors: Sensors,
+  edit last_pulse: Instant,
+  report: fn(Pulse),
+) -> Length {
+  while stretch.next_sensor < sensors.size {
+    sensor = stretch.next_sensor
+    if sensors[sensor] == signals.no_sensor { break }
+    reading = stretch.origin + sensors[sensor]
+    if reading > @reach { return reading }
+
+    tick_start = @dial.instant(@motor.tick_at(reading), @car)
+    last_pulse = max(tick_start, last_pulse + signals.instants_per_pulse)
+    stretch.next_sensor += 1
+    report(Pulse { wire: stretch.wire, sensor, at: last_pulse })
+  }
+
+  motion.no_sensor
 }

@@ -19,10 +19,11 @@ const right = WireId(2)
 const red = CarId(0)
 const blue = CarId(1)
 
-// Returns the pulses of the next ten seconds, as wire and sensor numbers.
-fn World.settle(edit self) -> List<(Int, Int)> {
+// Makes any admission, and returns the pulses of the next ten seconds, as wire and sensor numbers.
+fn World.settle(edit self, admission: Admission? = none) -> List<(Int, Int)> {
   var pulses = List<Pulse>(), happened = List<Event>()
-  for _ in 0..10 * second { @tick(edit pulses, edit happened) }
+  if admission is some(order) { @admit(order, pulse => pulses.push(pulse)) }
+  for _ in 0..10 * second { @tick(@now + 1, pulse => pulses.push(pulse), edit happened) }
   pulses.map(pulse => (Int(pulse.wire), Int(pulse.sensor)))
 }
 
@@ -37,24 +38,22 @@ test "an admission lets one car through, onto the wire that the switch is set to
   town = town_file.parse(fork)
   var world = World.new(town)
   _ = world.settle()
-  world.admit(Admission { wire: main_street, exit: left })
-  expect world.settle().sorted() == [(0, 3), (1, 0), (1, 1), (1, 2), (1, 3)]
+  expect world.settle(Admission { wire: main_street, exit: left }).sorted()
+    == [(0, 3), (1, 0), (1, 1), (1, 2), (1, 3)]
   expect world.odometer(red) == (80 + 400) * millimetre and world.odometer(blue) == 75 * millimetre
 
-  world.admit(Admission { wire: main_street, exit: right })
-  expect world.settle() == [(2, 0), (2, 1)]
+  expect world.settle(Admission { wire: main_street, exit: right }) == [(2, 0), (2, 1)]
   expect world.odometer(blue) == (75 + 80 + 75) * millimetre
 }
 
 test "a car stops behind the tail light of one that entered its wire earlier" {
   town = town_file.parse(fork)
   var world = World.new(town)
+  _ = world.settle()
   for _ in 0..2 {
-    _ = world.settle()
-    world.admit(Admission { wire: main_street, exit: left })
+    _ = world.settle(Admission { wire: main_street, exit: left })
   }
 
-  _ = world.settle()
   expect world.odometer(blue) == (75 + 80 + 400 - 55 - 20) * millimetre
 }
 
@@ -63,9 +62,9 @@ fn admit_after_red(exit: WireId, lets_red_through: Bool) {
   town = town_file.parse(fork)
   var world = World.new(town)
   _ = world.settle()
-  world.admit(Admission { wire: main_street, exit: right })
+  world.admit(Admission { wire: main_street, exit: right }, _ => {})
   if lets_red_through { _ = world.settle() }
-  world.admit(Admission { wire: main_street, exit })
+  world.admit(Admission { wire: main_street, exit }, _ => {})
 }
 
 test "an admission to an occupied junction, or with no room beyond, stops the run" {
