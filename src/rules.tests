@@ -51,7 +51,11 @@ fn Listener.end_tick(edit self, now: Ticks) -> List<(Int, Int, Int)> {
 test "cars move as the model does, never crash, and are tracked and admitted rightly" (seed: u32) {
   set_time_limit(120s)
   town = towns.generate(seed)
-  sensors = plain_signals.lay_sensors(town)
+  sensors = SideTable<WireId, List<Int>>.filled_by(town.wires, wire => {
+    laid = signals.sensors_on(town, wire, town.longest_car())
+    laid.filter(position => position != signals.no_sensor).map(position => Int(position))
+  })
+
   is_siding = Routes.new(town).is_siding
   var run = Simulation.new(town, Int(seed)), plain = Model.new(town)
 

@@ -1,6 +1,6 @@
 // All that passes between the town and its controller, and where the sensors are buried.
 import ./agenda { Instant }
-import ./town { PlaceId, WireId, following_gap }
+import ./town { PlaceId, Town, Wire, WireId, following_gap }
 import ./units { Length }
 
 // The magnet in a car's nose has reached one of a wire's sensors, which are numbered from the
@@ -31,15 +31,20 @@ pub fn approach_sensor(wire_length: Length, longest: Length) -> Length {
   max(wire_length - approach, longest)
 }
 
-pub fn sensors_on(wire_length: Length, longest: Length) -> Sensors {
+// Only a car that's to be served needs a sensor at the coil, and none is served at a junction.
+pub fn sensors_on(town: Town, wire: Wire, longest: Length) -> Sensors {
+  lay_sensors(wire.length, longest, senses_coil: town.places[wire.to].kind is not :junction)
+}
+
+fn lay_sensors(wire_length: Length, longest: Length, senses_coil: Bool) -> Sensors {
   out_of_junction = longest
   room_behind = min(2 * longest + following_gap, wire_length)
   var positions: List<Length> = [
     out_of_junction,
     room_behind,
     approach_sensor(wire_length, longest),
-    wire_length,
   ]
+  if senses_coil { positions.push(wire_length) }
   positions.sort()
   positions.dedup()
 
@@ -48,9 +53,11 @@ pub fn sensors_on(wire_length: Length, longest: Length) -> Sensors {
   sensors
 }
 
-test sensors_on {
-  900_000, 55_000 => [55_000, 130_000, 780_000, 900_000]
-  250_000, 55_000 => [55_000, 130_000, 250_000, no_sensor]
-  200_000, 55_000 => [55_000, 80_000, 130_000, 200_000]
-  75_000, 55_000  => [55_000, 75_000, no_sensor, no_sensor]
+test lay_sensors {
+  900_000, 55_000, true  => [55_000, 130_000, 780_000, 900_000]
+  250_000, 55_000, true  => [55_000, 130_000, 250_000, no_sensor]
+  200_000, 55_000, true  => [55_000, 80_000, 130_000, 200_000]
+  75_000, 55_000, true   => [55_000, 75_000, no_sensor, no_sensor]
+  900_000, 55_000, false => [55_000, 130_000, 780_000, no_sensor]
+  75_000, 55_000, false  => [55_000, 75_000, no_sensor, no_sensor]
 }

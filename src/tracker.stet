@@ -82,7 +82,7 @@ pub fn Tracker.new(town: Town) -> Tracker {
     lanes: SideTable.filled_by(town.wires, wire => Lane {
       from: wire.from,
       to: wire.to,
-      sensors: signals.sensors_on(wire.length, longest),
+      sensors: signals.sensors_on(town, wire, longest),
       approach: i32(signals.approach_sensor(wire.length, longest)),
       length: i32(wire.length),
     }),

@@ -2,8 +2,8 @@ import ./town_file
 
 // Each wire has sensors at 55, 130, 380 and 500mm.
 const ring = """
-  junction A
-  junction B
+  stop A
+  stop B
   wire East from A to B length 500mm
   wire West from B to A length 500mm
   car red on East

@@ -64,7 +64,7 @@ pub fn World.new(town: Town) -> World {
       to: wire.to,
       length: i32(wire.length),
       leg: i32(town.places[wire.from].size + wire.length),
-      sensors: signals.sensors_on(wire.length, longest),
+      sensors: signals.sensors_on(town, wire, longest),
     }),
     clear_at: SideTable.filled(town.places, 0),
     powered_since: SideTable.filled(town.places, 0),

@@ -30,7 +30,7 @@ fn World.settle(edit self, admission: Admission? = none) -> List<(Int, Int)> {
 test "cars wait at a live coil, having tripped the sensors behind them" {
   town = town_file.parse(fork)
   var world = World.new(town)
-  expect world.settle() == [(0, 0), (0, 1), (0, 2), (0, 3), (0, 0), (0, 1), (0, 2)]
+  expect world.settle() == [(0, 0), (0, 1), (0, 2), (0, 0), (0, 1), (0, 2)]
   expect world.odometer(red) == 0 and world.odometer(blue) == 0
 }
 
@@ -38,12 +38,19 @@ test "an admission lets one car through, onto the wire that the switch is set to
   town = town_file.parse(fork)
   var world = World.new(town)
   _ = world.settle()
-  expect world.settle(Admission { wire: main_street, exit: left }).sorted()
-    == [(0, 3), (1, 0), (1, 1), (1, 2), (1, 3)]
+  expect world.settle(Admission { wire: main_street, exit: left }) == [(1, 0), (1, 1), (1, 2)]
   expect world.odometer(red) == (80 + 400) * millimetre and world.odometer(blue) == 75 * millimetre
 
   expect world.settle(Admission { wire: main_street, exit: right }) == [(2, 0), (2, 1)]
   expect world.odometer(blue) == (75 + 80 + 75) * millimetre
+}
+
+test "a wire to a stop has a sensor at its coil too" {
+  town = town_file.parse(fork.replace("junction B", "stop B"))
+  var world = World.new(town)
+  expect world.settle() == [(0, 0), (0, 1), (0, 2), (0, 3), (0, 0), (0, 1), (0, 2)]
+  expect world.settle(Admission { wire: main_street, exit: left }).sorted()
+    == [(0, 3), (1, 0), (1, 1), (1, 2)]
 }
 
 test "a car stops behind the tail light of one that entered its wire earlier" {
