@@ -5,6 +5,7 @@
 // nobody, so the tracker only calls for a place to be operated when a car comes near it, or when a
 // pulse may let a waiting car go.
 import ./agenda { Agenda, Dial, Instant }
+import ./rings { Ring, Rings, Ticket }
 import ./signals { Admission, Pulse, SensorNumber, Sensors }
 import ./town { CarId, PlaceId, Town, WireId, following_gap }
 import ./units { Length, never_again }
@@ -23,10 +24,10 @@ data Lane {
   approach: i32,  // the position of the sensor at which a car takes its turn
   length: i32,
 
-  // The cars that have been admitted to the wire and not yet from it, front first, and how many of
-  // them have tripped each sensor. That's -1 if the last car to leave still has to.
-  ring: Deque<CarId> = Deque(),
-  passed: [i32; 4] = [0; 4],
+  // The cars that have been admitted to the wire and not yet from it, and the next to trip each
+  // sensor. That may be the last one that left.
+  ring: Ring,
+  next_to_trip: [Ticket; 4] = [0; 4],
 
   last_car: CarId? = none,
   room_needed: Length = 0,         // how far the last car has to get, to make room behind it
@@ -60,6 +61,7 @@ pub type Tracker {
   dial: Dial,
   longest: Length,
   lanes: SideTable<WireId, Lane>,
+  rings: Rings,
   crossings: SideTable<PlaceId, Crossing>,
   now: Instant = 0,
 
@@ -75,17 +77,22 @@ pub type Tracker {
 pub fn Tracker.new(town: Town) -> Tracker {
   dial = Dial.new(town.cars.size)
   longest = town.longest_car()
+  var rings = Rings.new()
+  lanes = SideTable<WireId, Lane>.filled_by(town.wires, wire => Lane {
+    from: wire.from,
+    to: wire.to,
+    sensors: signals.sensors_on(town, wire, longest),
+    approach: i32(signals.approach_sensor(wire.length, longest)),
+    length: i32(wire.length),
+    ring: rings.add(),
+  })
+
   var tracker = Tracker {
     town,
     dial,
     longest,
-    lanes: SideTable.filled_by(town.wires, wire => Lane {
-      from: wire.from,
-      to: wire.to,
-      sensors: signals.sensors_on(town, wire, longest),
-      approach: i32(signals.approach_sensor(wire.length, longest)),
-      length: i32(wire.length),
-    }),
+    lanes,
+    rings,
     crossings: SideTable.filled(town.places, Crossing {}),
     turns: SideTable.filled(town.cars, never_again),
     destinations: SideTable.filled(town.cars, PlaceId(0)),
@@ -100,7 +107,7 @@ pub fn Tracker.new(town: Town) -> Tracker {
 // the junction.
 inline fn Tracker.enter(edit self, car: CarId, wire: WireId) {
   edit lane = @lanes[wire]
-  lane.ring.push_back(car)
+  @rings.push(edit lane.ring, car)
   lane.last_car = car
   lane.room_needed = @longest + following_gap + @town.cars[car].length
   lane.room_at = never_again
@@ -111,7 +118,7 @@ inline fn Tracker.enter(edit self, car: CarId, wire: WireId) {
 // The foremost car on the wire that hasn't reached a sensor, unless it has already been admitted
 // from the wire. The sensor's next pulse will be that car's.
 pub fn Tracker.next_to_trip(self, wire: WireId, sensor: SensorNumber) -> CarId? {
-  @lanes[wire].ring.get(@lanes[wire].passed[sensor])
+  @rings.get(@lanes[wire].ring, @lanes[wire].next_to_trip[sensor])
 }
 
 pub inline fn Tracker.hear(edit self, pulse: Pulse) {
@@ -124,16 +131,16 @@ pub inline fn Tracker.hear(edit self, pulse: Pulse) {
   }
 
   edit lane = @lanes[wire]
-  index = Int(lane.passed[sensor])
-  lane.passed[sensor] += 1
+  ticket = lane.next_to_trip[sensor]
+  lane.next_to_trip[sensor] = ticket +% 1
   (from, to) = (lane.from, lane.to)
-  is_last = index == lane.ring.size - 1
+  is_last = ticket +% 1 == lane.ring.back
   if is_last & (position >= lane.room_needed) & (lane.room_at == never_again) {
     lane.room_at = at + place_behind
     @call_if_waiting(from, at + place_behind)
   }
 
-  if position == @lanes[wire].length and index == 0 {
+  if position == @lanes[wire].length and ticket == @lanes[wire].ring.front {
     @lanes[wire].coil_at = at + place_ahead
     @call_if_waiting(to, at + place_ahead)
   }
@@ -213,8 +220,7 @@ pub fn Tracker.move_on_to(edit self, now: Instant) { @now = now }
 
 pub inline fn Tracker.admit(edit self, admission: Admission) {
   edit lane = @lanes[admission.wire]
-  car = lane.ring.pop_front() else panic("the car had made a request")
-  for edit count in lane.passed { count -= 1 }
+  car = @rings.pop(edit lane.ring) else panic("the car had made a request")
   lane.coil_at = never_again
 
   edit crossing = @crossings[lane.to]
@@ -239,7 +245,7 @@ pub fn Tracker.last_car(self, wire: WireId) -> CarId? { @lanes[wire].last_car }
 
 // This only counts while the place at the wire's end is free.
 pub fn Tracker.request(self, wire: WireId) -> Request? {
-  car = try @lanes[wire].ring.first()
+  car = try @rings.first(@lanes[wire].ring)
   if @turns[car] > @now { return none }
   Request { car, turn: @turns[car], is_at_coil: @lanes[wire].coil_at <= @now }
 }

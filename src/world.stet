@@ -5,6 +5,7 @@ import ./agenda { Dial, Instant }
 import ./events { Event }
 import ./motion { Fleet }
 import ./motor { Motor }
+import ./rings { Ring, Rings }
 import ./signals { Admission, Order, Pulse, Sensors }
 import ./town { CarId, PlaceId, Town, WireId, following_gap }
 import ./units { Length, Ticks, never_again }
@@ -16,8 +17,8 @@ data Lane {
   leg: i32,  // from the coil before it to its own
   sensors: Sensors,
 
-  // The cars that have been admitted to the wire and not yet from it, front first.
-  ring: Deque<CarId> = Deque(),
+  // The cars that have been admitted to the wire and not yet from it.
+  ring: Ring,
   has_held_car: Bool = false,
 
   // The last car that was admitted, however long ago. A car behind it can get as far along the wire
@@ -42,6 +43,7 @@ pub type World {
   dial: Dial,
   now: Ticks = 0,
   lanes: SideTable<WireId, Lane>,
+  rings: Rings,
   clear_at: SideTable<PlaceId, Ticks>,  // when the last car that was admitted is out of the place
   powered_since: SideTable<PlaceId, Ticks>,
   lowest_when_charged: SideTable<CarId, Length>,
@@ -56,16 +58,21 @@ pub type World {
 // In the first tick, each car trips all the sensors that it was put down beyond.
 pub fn World.new(town: Town) -> World {
   longest = town.longest_car()
+  var rings = Rings.new()
+  lanes = SideTable<WireId, Lane>.filled_by(town.wires, wire => Lane {
+    from: wire.from,
+    to: wire.to,
+    length: i32(wire.length),
+    leg: i32(town.places[wire.from].size + wire.length),
+    sensors: signals.sensors_on(town, wire, longest),
+    ring: rings.add(),
+  })
+
   var world = World {
     town,
     dial: Dial.new(town.cars.size),
-    lanes: SideTable.filled_by(town.wires, wire => Lane {
-      from: wire.from,
-      to: wire.to,
-      length: i32(wire.length),
-      leg: i32(town.places[wire.from].size + wire.length),
-      sensors: signals.sensors_on(town, wire, longest),
-    }),
+    lanes,
+    rings,
     clear_at: SideTable.filled(town.places, 0),
     powered_since: SideTable.filled(town.places, 0),
     lowest_when_charged: SideTable.filled_by(town.cars, car => car.capacity),
@@ -120,7 +127,7 @@ pub fn World.wire_under(self, car: CarId) -> WireId {
 
 inline fn World.join(edit self, car: CarId, stretch: Stretch) {
   edit lane = @lanes[stretch.wire]
-  lane.ring.push_back(car)
+  @rings.push(edit lane.ring, car)
   lane.last_car = car
   lane.light_offset = -stretch.origin - @progress[car].length - following_gap
 }
@@ -144,7 +151,7 @@ pub fn World.obey(edit self, order: Order, report: fn(Pulse)) {
 // where the cars really are.
 pub inline fn World.admit(edit self, admission: Admission, report: fn(Pulse)) {
   Admission { wire, exit } = admission
-  car = @lanes[wire].ring.pop_front() else panic("there's no car to admit")
+  car = @rings.pop(edit @lanes[wire].ring) else panic("there's no car to admit")
   place = @lanes[wire].to
   beyond = @lanes[exit]
   if beyond.from != place { panic("the switch can't lead to that wire") }
@@ -175,12 +182,12 @@ pub inline fn World.admit(edit self, admission: Admission, report: fn(Pulse)) {
 
 fn World.restart_cars_on(edit self, wire: WireId) {
   @lanes[wire].has_held_car = false
-  for car in @lanes[wire].ring { @fleet.restart(car, @now) }
+  @rings.for_each(@lanes[wire].ring, car => @fleet.restart(car, @now))
 }
 
 fn World.car_on_charger(edit self, charger: PlaceId) -> CarId {
   wire = @town.places[charger].entries[0]
-  car = @lanes[wire].ring.first() else panic("there's no car at the charger")
+  car = @rings.first(@lanes[wire].ring) else panic("there's no car at the charger")
   @fleet.catch_up(car, @now)
   if not @is_at_coil(car) { panic("the car isn't on the charger") }
   car

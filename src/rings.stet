@@ -1,0 +1,69 @@
+// The cars on a wire, front first, in a ring. A town's rings share one list, which keeps them small
+// and close together.
+import hint
+import ./town { CarId }
+
+// Cars take consecutive tickets as they join a ring. The numbers are meant to wrap.
+pub type Ticket = u32
+
+pub type Ring {
+  pub readonly front: Ticket = 0,
+  pub readonly back: Ticket = 0,  // the one that the next car will take
+  start: u32,
+  mask: u32,  // one less than its capacity, which is a power of two
+}
+
+pub fn Ring.size(self) -> Int { @back -% @front }
+
+pub fn Ring.is_empty(self) -> Bool { @back == @front }
+
+fn Ring.slot(self, ticket: Ticket) -> Int { Int(@start) + Int(ticket & @mask) }
+
+pub type Rings { slots: List<CarId> = [] }
+
+pub fn Rings.new() -> Rings { Rings {} }
+
+pub fn Rings.add(edit self, capacity: u32 = 2) -> Ring {
+  require capacity.is_power_of_two()
+
+  start = u32(@slots.size)
+  @slots.grow_by(capacity, CarId(0))
+  Ring { start, mask: capacity - 1 }
+}
+
+// Returns none if the ticket's car has left, or hasn't joined yet.
+pub inline fn Rings.get(self, ring: Ring, ticket: Ticket) -> CarId? {
+  if ticket -% ring.front < ring.size() { @slots[ring.slot(ticket)] } else { none }
+}
+
+pub inline fn Rings.first(self, ring: Ring) -> CarId? {
+  if ring.is_empty() { none } else { @slots[ring.slot(ring.front)] }
+}
+
+pub inline fn Rings.for_each(self, ring: Ring, visit: fn(CarId)) {
+  for index in 0..ring.size() { visit(@slots[ring.slot(ring.front +% u32(index))]) }
+}
+
+pub inline fn Rings.push(edit self, edit ring: Ring, car: CarId) {
+  if ring.size() > ring.mask { @grow(edit ring) }
+  @slots[ring.slot(ring.back)] = car
+  ring.back = ring.back +% 1
+}
+
+pub inline fn Rings.pop(self, edit ring: Ring) -> CarId? {
+  car = try @first(ring)
+  ring.front = ring.front +% 1
+  car
+}
+
+// The old slots aren't used again. They add up to less than the new ones.
+fn Rings.grow(edit self, edit ring: Ring) {
+  hint.no_inline()
+  larger = Ring { ..@add(2 * (ring.mask + 1)), front: ring.front, back: ring.back }
+  for index in 0..ring.size() {
+    ticket = ring.front +% u32(index)
+    @slots[larger.slot(ticket)] = @slots[ring.slot(ticket)]
+  }
+
+  ring = larger
+}
