@@ -63,7 +63,7 @@ pub fn Charging.estimate(self, car: CarId, second: Seconds) -> Length {
   account.gauge.range - (second - account.paid_for) * @standby
 }
 
-fn Charging.catch_up(edit self, car: CarId, second: Seconds) {
+inline fn Charging.catch_up(edit self, car: CarId, second: Seconds) {
   edit account = @accounts[car]
   account.gauge.pay((second - account.paid_for) * @standby)
   account.paid_for = second
@@ -78,7 +78,7 @@ pub fn Charging.stand(edit self, car: CarId, second: Seconds) -> Bool {
   @accounts[car].gauge.stand()
 }
 
-pub fn Charging.drive(
+pub inline fn Charging.drive(
   edit self,
   car: CarId,
   second: Seconds,
@@ -93,7 +93,7 @@ pub fn Charging.drive(
 fn Account.alarm_level(self) -> Length { max(@gauge.sending_level(), @top_up_level) }
 
 // Whether a gauge's alarm has gone off, or would now go off too late.
-pub fn Charging.needs_alarm(self, car: CarId) -> Bool {
+pub inline fn Charging.needs_alarm(self, car: CarId) -> Bool {
   account = @accounts[car]
   unwatched = account.alarm - 1 - account.paid_for
   (unwatched < 0 or account.gauge.range - unwatched * @standby <= account.alarm_level())

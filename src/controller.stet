@@ -4,15 +4,15 @@ import random
 import ./agenda { Dial }
 import ./charging { Charging }
 import ./events { Event }
-import ./routes { Routes }
+import ./routes { Fork, Routes }
 import ./signals { Admission, Order, Pulse }
 import ./town { CarId, PlaceId, Town, WireId }
-import ./tracker { Request, Tracker }
+import ./tracker { Request, Track, Tracker }
 import ./units { Length, Seconds, Ticks, never_again }
 
 // What the controller wants of one car.
 data Duty {
-  wire: WireId,               // the last one that it was admitted to
+  goal: PlaceId?,             // its charger, or else its next stop. One that roams has none
   next_stop: Size = 0,        // among the car's stops
   has_called: Bool = false,   // at the end of this wire, so it needn't again
   held_until: Ticks? = none,  // while it's being served at the end of this wire
@@ -53,7 +53,7 @@ pub fn Controller.new(town: Town, seed: Int) -> Controller {
     routes,
     charging,
     tracker: Tracker.new(town),
-    duties: SideTable.filled_by(town.cars, car => Duty { wire: car.start_wire }),
+    duties: SideTable.filled_by(town.cars, car => Duty { goal: car.stops.first() }),
     rng: random.new(seed),
   }
 }
@@ -63,13 +63,12 @@ pub inline fn Controller.hear(edit self, pulse: Pulse) { @tracker.hear(pulse) }
 // The next tick in which it has to `act`, by the pulses that it has heard so far.
 pub fn Controller.next_due(self) -> Ticks { @dial.tick(@tracker.next_due()) }
 
-// Operates the next place that's due.
-pub fn Controller.act(edit self) {
-  @now = @next_due()
-  match @tracker.take_next() {
-    :lone_car(car) => @operate(@place_ahead(car))
-    :change_at(place) => @operate(place)
-  }
+// Operates the next place that's due, and returns the car whose turn it is. Pass that to `admit`.
+pub inline fn Controller.act(edit self, now: Ticks) -> CarId? {
+  @now = now
+  place = @tracker.take_next()
+  if @tracker.lone_car(place) is some(car) and @duties[car].goal != place { return car }
+  @choose_car(place)
 }
 
 // Call this once it has nothing more to `act` on in the tick, which can't be after `next_review`.
@@ -78,6 +77,9 @@ pub fn Controller.end_tick(edit self, now: Ticks) {
   @tracker.move_on_to(@dial.last_instant(now))
   if now == @next_review { @review() }
 }
+
+// Every order comes with an event.
+pub fn Controller.has_news(self) -> Bool { not @events.is_empty() }
 
 // Call this when the orders have been obeyed. The list has to be empty.
 pub fn Controller.hand_over(edit self, edit events: List<Event>) {
@@ -90,7 +92,7 @@ pub fn Controller.start(edit self) {
   @now = 1
   for index in 0..@town.cars.size {
     car = CarId(index)
-    @drive(car, @town.wires[@duties[car].wire].length - @town.cars[car].start_nose)
+    @drive(car, @town.wires[@tracker.tracks[car].wire].length - @town.cars[car].start_nose)
     @stand(car, 0)
   }
 }
@@ -137,8 +139,11 @@ fn Controller.stand(edit self, car: CarId, second: Seconds) {
   @keep_alarm(car)
 }
 
-fn Controller.keep_alarm(edit self, car: CarId) {
-  if not @charging.needs_alarm(car) { return }
+inline fn Controller.keep_alarm(edit self, car: CarId) {
+  if @charging.needs_alarm(car) { @set_alarm(car) }
+}
+
+fn Controller.set_alarm(edit self, car: CarId) {
   second = @charging.set_alarm(car)
   @book_review(car, second)
   if @charging.has_top_up_to_offer() {
@@ -153,7 +158,7 @@ fn Controller.recall(edit self, car: CarId) {
   if @serving(car) is none { @operate(@place_ahead(car)) } else { @finish_service(car) }
 }
 
-fn Controller.drive(edit self, car: CarId, distance: Length) {
+inline fn Controller.drive(edit self, car: CarId, distance: Length) {
   outlook = @routes.outlooks[@place_ahead(car)]
   if @charging.drive(car, @last_paid(car), distance, outlook) { @send_to_charge(car) }
   @keep_alarm(car)
@@ -162,19 +167,15 @@ fn Controller.drive(edit self, car: CarId, distance: Length) {
 fn Controller.send_to_charge(edit self, car: CarId) {
   event = @charging.send(car, @last_paid(car), @place_ahead(car), @routes)
   @events.push(event)
+  @duties[car].goal = @charging.booking(car)
 }
 
-fn Controller.place_ahead(self, car: CarId) -> PlaceId { @tracker.place_ahead(car) }
-
-// Where a car is heading. One that roams has no goal.
-fn Controller.goal(self, car: CarId) -> PlaceId? {
-  @charging.booking(car) else @town.cars[car].stops.get(@duties[car].next_stop)
-}
+fn Controller.place_ahead(self, car: CarId) -> PlaceId { @tracker.tracks[car].place }
 
 // Whether a car has to be served at the place ahead before it goes on.
 fn Controller.must_stop(self, car: CarId) -> Bool {
   duty = @duties[car]
-  duty.held_until is not none or (@goal(car) == @place_ahead(car) and not duty.has_called)
+  duty.held_until is not none or (duty.goal == @place_ahead(car) and not duty.has_called)
 }
 
 // The stop or the charger that's holding a car.
@@ -191,8 +192,7 @@ pub fn Controller.last_served(self, car: CarId, now: Ticks) -> Ticks {
 // any of several exits, this is the car on the first of them.
 pub fn Controller.waiting_for(self, car: CarId) -> CarId? {
   place = @place_ahead(car)
-  @tracker.occupant(place)
-    else @tracker.last_car(try @town.places[place].exits.first_where(exit => @wants(car, exit)))
+  @tracker.occupant(place) else @tracker.last_car(@routes.fork(place, @duties[car].goal).exits[0])
 }
 
 pub fn Controller.is_charging(self, car: CarId) -> Bool {
@@ -222,73 +222,103 @@ fn Controller.hold(edit self, car: CarId, time: Ticks) {
 
 fn Controller.finish_service(edit self, car: CarId) {
   place = @place_ahead(car)
-  edit duty = @duties[car]
-  duty.held_until = none
-  duty.released_at = @now
+  stops = @town.cars[car].stops
   if @town.is_charger(place) {
     @charging.finish(car, @last_paid(car))
     @orders.push(:power_off(place))
     @events.push(:finished_charging(car, place))
   } else {
-    duty.has_called = true
-    duty.next_stop = (duty.next_stop + 1) % @town.cars[car].stops.size
+    @duties[car].has_called = true
+    @duties[car].next_stop = (@duties[car].next_stop + 1) % stops.size
   }
 
+  edit duty = @duties[car]
+  duty.held_until = none
+  duty.released_at = @now
+  duty.goal = @charging.booking(car) else stops.get(duty.next_stop)
   @operate(place)
 }
 
-// If the place is free, starts to serve the cars that have come to it for that, and admits the one
-// that has waited longest of those that can go.
+// Operates a place outside its turn.
 fn Controller.operate(edit self, place: PlaceId) {
-  if not @tracker.is_free(place) { return @tracker.call_at_next_change(place) }
+  car = @choose_car(place) else return
 
+  // The admission comes before any event that it leads to.
+  position = @events.size
+  admission = @admit(car) else panic("the car was chosen because it can go")
+  @orders.push(:admit(admission))
+  @events.insert(position, :admitted(car, admission.wire, admission.exit))
+}
+
+// If the place is free, starts to serve the cars that have come to it for that, and returns the one
+// that has waited longest of those that can go.
+fn Controller.choose_car(edit self, place: PlaceId) -> CarId? {
   var chosen: Request? = none
-  for wire in @town.places[place].entries {
-    request = @tracker.request(wire) else continue
-    car = request.car
-    if @must_stop(car) {
-      if request.is_at_coil and @duties[car].held_until is none { @start_service(car) }
-      continue
-    }
+  if @tracker.is_free(place) {
+    for wire in @town.places[place].entries {
+      request = @tracker.request(wire) else continue
+      car = request.car
+      if @must_stop(car) {
+        if request.is_at_coil and @duties[car].held_until is none { @start_service(car) }
+        continue
+      }
 
-    if chosen is some(earlier) and earlier.turn < request.turn { continue }
-    if @town.places[place].exits.any(exit => @can_take(car, exit)) { chosen = request }
+      if chosen is some(earlier) and earlier.turn < request.turn { continue }
+      if @has_open_exit(place, @routes.fork(place, @duties[car].goal)) { chosen = request }
+    }
   }
 
-  if chosen is some(request) { @admit(request.car) } else { @tracker.call_at_next_change(place) }
+  if chosen is none { @tracker.call_at_next_change(place) }
+  chosen?.car
 }
 
-fn Controller.admit(edit self, car: CarId) {
-  wire = @duties[car].wire
-  exit = @choose_exit(car)
-  admission = Admission { wire, exit }
-  @tracker.admit(admission)
-  @orders.push(:admit(admission))
-  @events.push(:admitted(car, wire, exit))
+// Lets a car into the free place ahead of it, unless there's no room beyond. The admission is for
+// the caller to pass on.
+pub inline fn Controller.admit(edit self, car: CarId) -> Admission? {
+  Track { wire, place, .. } = @tracker.tracks[car]
+  exit = @choose_exit(place, @routes.fork(place, @duties[car].goal)) else {
+    @tracker.call_at_next_change(place)
+    return none
+  }
 
-  edit duty = @duties[car]
-  duty.wire = exit
-  duty.has_called = false
-  @drive(car, @town.leg(exit))
+  @tracker.admit(car, exit)
+  @duties[car].has_called = false
+  @drive(car, @tracker.leg(exit))
+  Admission { wire, exit }
 }
 
-// Whether this exit from the place ahead suits a car.
-fn Controller.wants(self, car: CarId, exit: WireId) -> Bool {
-  place = @place_ahead(car)
-  if @goal(car) is some(goal) { return @routes.signpost(place, goal)?.exit == exit }
-  not @routes.is_siding[exit] or @town.places[place].exits.all(other => @routes.is_siding[other])
+fn Controller.can_roam_to(self, place: PlaceId, exit: WireId) -> Bool {
+  @tracker.has_room(exit) and routes.suits_roaming(@town.places[place], exit, @routes.is_siding)
 }
 
-fn Controller.can_take(self, car: CarId, exit: WireId) -> Bool {
-  @wants(car, exit) and @tracker.has_room(exit)
+inline fn Controller.has_open_exit(self, place: PlaceId, fork: Fork) -> Bool {
+  if fork.count > 2 {
+    return @town.places[place].exits.any(exit => @can_roam_to(place, exit))
+  }
+
+  @tracker.has_room(fork.exits[0]) | @tracker.has_room(fork.exits[1])
 }
 
-// Picks one of the exits that a car can take, each with the same chance.
-fn Controller.choose_exit(edit self, car: CarId) -> WireId {
-  exits = @town.places[@place_ahead(car)].exits
-  var to_skip = @rng.below(exits.count(exit => @can_take(car, exit)))
+// Picks one of the exits that have room, each with the same chance. This is written so that there's
+// no branch on which ones do.
+inline fn Controller.choose_exit(edit self, place: PlaceId, fork: Fork) -> WireId? {
+  if fork.count > 2 { return @choose_among_many(place) }
+
+  is_first_open = @tracker.has_room(fork.exits[0])
+  is_second_open = @tracker.has_room(fork.exits[1]) & (fork.count == 2)
+  open = Int(is_first_open) + Int(is_second_open)
+  if open == 0 { return none }
+  fork.exits[@rng.below(open) + Int(not is_first_open)]
+}
+
+fn Controller.choose_among_many(edit self, place: PlaceId) -> WireId? {
+  exits = @town.places[place].exits
+  open = exits.count(exit => @can_roam_to(place, exit))
+  if open == 0 { return none }
+
+  var to_skip = @rng.below(open)
   for exit in exits {
-    if not @can_take(car, exit) { continue }
+    if not @can_roam_to(place, exit) { continue }
     if to_skip == 0 { return exit }
     to_skip -= 1
   }

@@ -59,10 +59,7 @@ pub fn JamWatch.is_jammed(self, car: CarId) -> Bool { @cars[car].cause is not no
 // Call this with every event of the world and the controller.
 pub fn JamWatch.note(edit self, now: Ticks, event: Event, control: Controller) {
   match event {
-    :admitted(car, _, exit) => {
-      @disturb(car, now)
-      if control.routes.is_siding[exit] { @watch(car, now) }
-    }
+    :admitted(car, _, exit) => @note_admission(now, car, exit, control)
     :called(car, _) | :sent(car, _, _, _) | :started_charging(car, _) => @disturb(car, now)
     :finished_charging(car, _) => {
       @disturb(car, now)
@@ -76,13 +73,26 @@ pub fn JamWatch.note(edit self, now: Ticks, event: Event, control: Controller) {
   }
 }
 
+pub inline fn JamWatch.note_admission(
+  edit self,
+  now: Ticks,
+  car: CarId,
+  exit: WireId,
+  control: Controller,
+) {
+  @disturb(car, now)
+  if control.routes.is_siding[exit] { @watch(car, now) }
+}
+
 // Something has happened to a car, which may change why others are standing. A flat one can hold
 // them up by taking a junction, even if none of them was waiting for it before.
-fn JamWatch.disturb(edit self, car: CarId, now: Ticks) {
-  if @tracer.has_relied_on(car) or @cars[car].has_gone_flat {
-    @tracer.start_again()
-    for index in 0..@watched.size { @watch(@watched[index], now) }
-  }
+inline fn JamWatch.disturb(edit self, car: CarId, now: Ticks) {
+  if @tracer.has_relied_on(car) or @cars[car].has_gone_flat { @look_again(now) }
+}
+
+fn JamWatch.look_again(edit self, now: Ticks) {
+  @tracer.start_again()
+  for index in 0..@watched.size { @watch(@watched[index], now) }
 }
 
 // Has a car looked at on the first whole second that isn't before `time`.

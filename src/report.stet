@@ -29,7 +29,7 @@ pub fn Report.new(town: Town) -> Report {
   Report { town, totals: SideTable.filled(town.cars, CarTotals {}) }
 }
 
-pub fn Report.note(edit self, now: Ticks, event: Event) {
+pub inline fn Report.note(edit self, now: Ticks, event: Event) {
   match event {
     :admitted(_, _, _) | :sent(_, _, _, _) | :started_charging(_, _) => {}
     :jam_found(_, _) => {}  // It's counted when it clears, or when the run ends.

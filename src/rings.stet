@@ -17,6 +17,12 @@ pub fn Ring.size(self) -> Int { @back -% @front }
 
 pub fn Ring.is_empty(self) -> Bool { @back == @front }
 
+pub fn Ring.remove_first(edit self) {
+  require not @is_empty()
+
+  @front = @front +% 1
+}
+
 fn Ring.slot(self, ticket: Ticket) -> Int { Int(@start) + Int(ticket & @mask) }
 
 pub type Rings { slots: List<CarId> = [] }
@@ -52,7 +58,7 @@ pub inline fn Rings.push(edit self, edit ring: Ring, car: CarId) {
 
 pub inline fn Rings.pop(self, edit ring: Ring) -> CarId? {
   car = try @first(ring)
-  ring.front = ring.front +% 1
+  ring.remove_first()
   car
 }
 

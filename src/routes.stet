@@ -1,18 +1,23 @@
 // The shortest ways to the places that cars are sent to, worked out once before a run.
 import graph
 import ./gauge { Outlook }
-import ./town { PlaceId, Town, WireId }
+import ./town { Place, PlaceId, Town, WireId }
 import ./units { Length, millimetre }
 
 // The exit to take from a place, and how far it is from that place's coil to the goal's. At the
 // goal the distance is 0, and the exit is the shortest way round to it again.
 pub data Signpost { exit: WireId, distance: Length }
 
+// The exits that a car can choose from at a place, or the first two of them. If there's only one,
+// it's there twice.
+pub data Fork { exits: [WireId; 2], count: u32 }
+
 pub type Routes {
   // By goal, and then by place. A junction is never a goal, so its table is empty.
   signposts: SideTable<PlaceId, SideTable<PlaceId, Signpost?>>,
   pub readonly outlooks: SideTable<PlaceId, Outlook>,
   pub readonly is_siding: SideTable<WireId, Bool>,
+  roaming_forks: SideTable<PlaceId, Fork>,
 }
 
 // Added to the cost of driving over a charger. It's about 2,000 km.
@@ -37,7 +42,24 @@ pub fn Routes.new(town: Town) -> Routes {
     })
   }
 
-  Routes { signposts, outlooks: find_outlooks(town), is_siding: find_sidings(town) }
+  is_siding = find_sidings(town)
+  roaming_forks = SideTable<PlaceId, Fork>.filled_by(town.places, place => {
+    exits = place.exits.filter(exit => suits_roaming(place, exit, is_siding))
+    Fork { exits: [exits[0], exits[min(exits.size - 1, 1)]], count: u32(exits.size) }
+  })
+
+  Routes { signposts, outlooks: find_outlooks(town), is_siding, roaming_forks }
+}
+
+pub fn suits_roaming(place: Place, exit: WireId, is_siding: SideTable<WireId, Bool>) -> Bool {
+  not is_siding[exit] or place.exits.all(other => is_siding[other])
+}
+
+// A car that roams has no goal.
+pub inline fn Routes.fork(self, place: PlaceId, goal: PlaceId?) -> Fork {
+  end = goal else return @roaming_forks[place]
+  exit = (@signpost(place, end) else panic("a car only has a goal that it can reach")).exit
+  Fork { exits: [exit, exit], count: 1 }
 }
 
 pub fn Routes.signpost(self, from: PlaceId, goal: PlaceId) -> Signpost? { @signposts[goal][from] }

@@ -85,7 +85,7 @@ test "cars move as the model does, never crash, and are tracked and admitted rig
         car = plain.front_car(admission.wire)
         expect happened.has(:admitted(car, admission.wire, admission.exit))
         expect plain.free_length(admission.exit) >= town.cars[car].length
-        listener.tracker.admit(admission)
+        listener.tracker.admit(car, admission.exit)
         listener.departed[admission.wire] = car
       }
 

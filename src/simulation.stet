@@ -40,9 +40,7 @@ pub fn Simulation.run_until<E>(edit self, end: Ticks, on_event: fn(Ticks, Event)
     if movement <= min(action, pause) {
       @move_cars(movement, on_event)
     } else if action <= pause {
-      @world.move_on_to(action)
-      @controller.act()
-      @pass_on_orders(action, on_event)
+      @operate(action, on_event)
     } else {
       @end_tick(pause, on_event)
     }
@@ -52,6 +50,20 @@ pub fn Simulation.run_until<E>(edit self, end: Ticks, on_event: fn(Ticks, Event)
 inline fn Simulation.move_cars<E>(edit self, now: Ticks, on_event: fn(Ticks, Event) fails E) {
   @world.tick(now, pulse => @controller.hear(pulse), edit @events)
   if not @events.is_empty() { @pass_on_events(now, on_event) }
+}
+
+// Admissions are nearly all that happens, so these don't go through the controller's lists.
+inline fn Simulation.operate<E>(edit self, now: Ticks, on_event: fn(Ticks, Event) fails E) {
+  @world.move_on_to(now)
+  next = @controller.act(now)
+  if @controller.has_news() { @pass_on_orders(now, on_event) }
+
+  car = next else return
+  admission = @controller.admit(car) else return
+  @world.admit(admission, pulse => @controller.hear(pulse))
+  @watch.note_admission(now, car, admission.exit, @controller)
+  on_event(now, :admitted(car, admission.wire, admission.exit))
+  if @controller.has_news() { @pass_on_orders(now, on_event) }
 }
 
 fn Simulation.end_tick<E>(edit self, now: Ticks, on_event: fn(Ticks, Event) fails E) {

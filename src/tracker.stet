@@ -6,7 +6,7 @@
 // pulse may let a waiting car go.
 import ./agenda { Agenda, Dial, Instant }
 import ./rings { Ring, Rings, Ticket }
-import ./signals { Admission, Pulse, SensorNumber, Sensors }
+import ./signals { Pulse, SensorNumber, Sensors }
 import ./town { CarId, PlaceId, Town, WireId, following_gap }
 import ./units { Length, never_again }
 
@@ -23,6 +23,7 @@ data Lane {
   sensors: Sensors,
   approach: i32,  // the position of the sensor at which a car takes its turn
   length: i32,
+  leg: i32,  // from the coil before it to its own
 
   // The cars that have been admitted to the wire and not yet from it, and the next to trip each
   // sensor. That may be the last one that left.
@@ -30,7 +31,7 @@ data Lane {
   next_to_trip: [Ticket; 4] = [0; 4],
 
   last_car: CarId? = none,
-  room_needed: Length = 0,         // how far the last car has to get, to make room behind it
+  room_needed: u32 = 0,            // how far the last car has to get, to make room behind it
   room_at: Instant = 0,            // when it does
   coil_at: Instant = never_again,  // when the front car reaches the coil
 }
@@ -41,35 +42,39 @@ data Crossing {
   came_from: WireId = WireId(0),
   free_at: Instant = 0,
 
-  waiting: Int = 0,  // the cars that have taken a turn here, and haven't been admitted
+  // The cars that have taken a turn here and haven't been admitted, and the exclusive or of their
+  // ids, which names the car if there's only one.
+  waiting: u32 = 0,
+  waiting_ids: u32 = 0,
   next_call: Instant = never_again,
+}
+
+pub data Track {
+  wire: WireId,                 // the last one that the car was admitted to
+  place: PlaceId,               // at the end of that wire
+  turn: Instant = never_again,  // when it nears the coil there. Lower turns go first
+
+  // The room that it leaves behind it has to be enough for the longest car, however short the next
+  // one is, since that's where the sensor that frees the junction is.
+  room_needed: u32,
 }
 
 data Call { at: Instant, place: PlaceId }
 
 fn is_sooner(a: Call, b: Call) -> Bool { a.at < b.at }
 
-// A car that's first on its wire, is at or near the coil, and hasn't been admitted. Lower turns go
-// first.
+// A car that's first on its wire, is at or near the coil, and hasn't been admitted.
 pub data Request { car: CarId, turn: Instant, is_at_coil: Bool }
-
-// Why a place has to be operated.
-pub type Reason = lone_car(CarId) | change_at(PlaceId)
 
 pub type Tracker {
   town: read Town,
   dial: Dial,
-  longest: Length,
   lanes: SideTable<WireId, Lane>,
   rings: Rings,
   crossings: SideTable<PlaceId, Crossing>,
   now: Instant = 0,
-
-  // When each car nears the coil ahead of it, and that coil's place.
-  turns: SideTable<CarId, Instant>,
-  destinations: SideTable<CarId, PlaceId>,
-  arrivals: Agenda,
-
+  pub readonly tracks: SideTable<CarId, Track>,
+  arrivals: Agenda,  // the turns that are still to come
   calls: Heap<Call> = Heap(),
   next_call: Instant = never_again,
 }
@@ -84,18 +89,21 @@ pub fn Tracker.new(town: Town) -> Tracker {
     sensors: signals.sensors_on(town, wire, longest),
     approach: i32(signals.approach_sensor(wire.length, longest)),
     length: i32(wire.length),
+    leg: i32(town.places[wire.from].size + wire.length),
     ring: rings.add(),
   })
 
   var tracker = Tracker {
     town,
     dial,
-    longest,
     lanes,
     rings,
     crossings: SideTable.filled(town.places, Crossing {}),
-    turns: SideTable.filled(town.cars, never_again),
-    destinations: SideTable.filled(town.cars, PlaceId(0)),
+    tracks: SideTable.filled_by(town.cars, car => Track {
+      wire: car.start_wire,
+      place: town.wires[car.start_wire].to,
+      room_needed: u32(longest + following_gap + car.length),
+    }),
     arrivals: Agenda.new(dial),
   }
 
@@ -103,16 +111,16 @@ pub fn Tracker.new(town: Town) -> Tracker {
   tracker
 }
 
-// A car needs room for the longest car, however short it is itself, to reach the sensor that frees
-// the junction.
 inline fn Tracker.enter(edit self, car: CarId, wire: WireId) {
+  edit track = @tracks[car]
   edit lane = @lanes[wire]
-  @rings.push(edit lane.ring, car)
+  track.wire = wire
+  track.place = lane.to
+  track.turn = never_again
   lane.last_car = car
-  lane.room_needed = @longest + following_gap + @town.cars[car].length
+  lane.room_needed = track.room_needed
   lane.room_at = never_again
-  @turns[car] = never_again
-  @destinations[car] = lane.to
+  @rings.push(edit lane.ring, car)
 }
 
 // The foremost car on the wire that hasn't reached a sensor, unless it has already been admitted
@@ -126,7 +134,7 @@ pub inline fn Tracker.hear(edit self, pulse: Pulse) {
   position = @lanes[wire].sensors[sensor]
   if position == @lanes[wire].approach {
     car = @next_to_trip(wire, sensor) else panic("a car takes its turn before it's admitted")
-    @turns[car] = at
+    @tracks[car].turn = at
     @arrivals.add(at)
   }
 
@@ -135,7 +143,7 @@ pub inline fn Tracker.hear(edit self, pulse: Pulse) {
   lane.next_to_trip[sensor] = ticket +% 1
   (from, to) = (lane.from, lane.to)
   is_last = ticket +% 1 == lane.ring.back
-  if is_last & (position >= lane.room_needed) & (lane.room_at == never_again) {
+  if is_last & (Int(position) >= lane.room_needed) & (lane.room_at == never_again) {
     lane.room_at = at + place_behind
     @call_if_waiting(from, at + place_behind)
   }
@@ -196,15 +204,17 @@ pub fn Tracker.call_at_next_change(edit self, place: PlaceId) {
 pub fn Tracker.next_due(self) -> Instant { min(@arrivals.first, @next_call) }
 
 // Moves on to the next place that has to be operated.
-pub inline fn Tracker.take_next(edit self) -> Reason {
+pub inline fn Tracker.take_next(edit self) -> PlaceId {
   if @arrivals.first <= @next_call {
     car = @dial.car(@arrivals.first)
-    if @turns[car] <= @next_call {
+    Track { turn, place, .. } = @tracks[car]
+    if turn <= @next_call {
       @arrivals.remove_first()
-      @now = @turns[car] | all_places
-      place = @destinations[car]
-      @crossings[place].waiting += 1
-      return if @crossings[place].waiting == 1 { :lone_car(car) } else { :change_at(place) }
+      @now = turn | all_places
+      edit crossing = @crossings[place]
+      crossing.waiting += 1
+      crossing.waiting_ids ^= u32(Int(car))
+      return place
     }
   }
 
@@ -212,26 +222,40 @@ pub inline fn Tracker.take_next(edit self) -> Reason {
   @next_call = @calls.peek()?.at else never_again
   @now = at | all_places
   if @crossings[place].next_call == at { @crossings[place].next_call = never_again }
-  :change_at(place)
+  place
+}
+
+// The car that's waiting at a place, if the place is free and it's the only one.
+pub inline fn Tracker.lone_car(self, place: PlaceId) -> CarId? {
+  crossing = @crossings[place]
+  if crossing.waiting == 1 and crossing.free_at <= @now {
+    CarId(crossing.waiting_ids)
+  } else {
+    none
+  }
 }
 
 // Call this only when nothing is due until after the instant.
 pub fn Tracker.move_on_to(edit self, now: Instant) { @now = now }
 
-pub inline fn Tracker.admit(edit self, admission: Admission) {
-  edit lane = @lanes[admission.wire]
-  car = @rings.pop(edit lane.ring) else panic("the car had made a request")
+// The car has to be the first on its wire.
+pub inline fn Tracker.admit(edit self, car: CarId, exit: WireId) {
+  Track { wire, place, .. } = @tracks[car]
+  edit lane = @lanes[wire]
+  lane.ring.remove_first()
   lane.coil_at = never_again
 
-  edit crossing = @crossings[lane.to]
+  edit crossing = @crossings[place]
   crossing.occupant = car
-  crossing.came_from = admission.wire
+  crossing.came_from = wire
   crossing.free_at = never_again
   crossing.waiting -= 1
-  @enter(car, admission.exit)
+  crossing.waiting_ids ^= u32(Int(car))
+  @enter(car, exit)
 }
 
-pub fn Tracker.place_ahead(self, car: CarId) -> PlaceId { @destinations[car] }
+// How far it is from the coil before a wire to the coil at its end.
+pub fn Tracker.leg(self, wire: WireId) -> Length { @lanes[wire].leg }
 
 pub fn Tracker.is_free(self, place: PlaceId) -> Bool { @crossings[place].free_at <= @now }
 
@@ -244,10 +268,11 @@ pub fn Tracker.occupant(self, place: PlaceId) -> CarId? {
 pub fn Tracker.last_car(self, wire: WireId) -> CarId? { @lanes[wire].last_car }
 
 // This only counts while the place at the wire's end is free.
-pub fn Tracker.request(self, wire: WireId) -> Request? {
+pub inline fn Tracker.request(self, wire: WireId) -> Request? {
   car = try @rings.first(@lanes[wire].ring)
-  if @turns[car] > @now { return none }
-  Request { car, turn: @turns[car], is_at_coil: @lanes[wire].coil_at <= @now }
+  turn = @tracks[car].turn
+  if turn > @now { return none }
+  Request { car, turn, is_at_coil: @lanes[wire].coil_at <= @now }
 }
 
 // Whether a car that's sent to this wire is sure to get right out of the junction, even if nothing

@@ -44,7 +44,7 @@ test "a junction and the room beyond it are taken until the sensors say otherwis
   _ = tracker.hear_all(east, [0, 1, 2, 3, 0, 1, 2])
   expect tracker.has_room(west)
 
-  tracker.admit(Admission { wire: east, exit: west })
+  tracker.admit(red, west)
   expect tracker.occupant(PlaceId(1)) == red and not tracker.has_room(west)
 
   expect tracker.hear_all(west, [0]) == [red]
@@ -59,15 +59,15 @@ test "a pulse that's heard early counts from its instant, and calls for a waitin
   town = town_file.parse(ring)
   var tracker = Tracker.new(town)
   _ = tracker.hear_all(east, [0, 1, 2, 3, 0, 1, 2])
-  tracker.admit(Admission { wire: east, exit: west })
+  tracker.admit(red, west)
   tracker.hear(Pulse { wire: west, sensor: 0, at: tracker.dial.instant(30, red) })
   tracker.hear(Pulse { wire: west, sensor: 1, at: tracker.dial.instant(40, red) })
   expect not tracker.is_free(PlaceId(1)) and tracker.dial.tick(tracker.next_due()) == 30
 
-  expect tracker.take_next() == :change_at(PlaceId(1))
+  expect tracker.take_next() == PlaceId(1)
   expect tracker.is_free(PlaceId(1)) and not tracker.has_room(west)
 
   tracker.call_at_next_change(PlaceId(1))
   expect tracker.dial.tick(tracker.next_due()) == 40
-  expect tracker.take_next() == :change_at(PlaceId(1)) and tracker.has_room(west)
+  expect tracker.take_next() == PlaceId(1) and tracker.has_room(west)
 }
