@@ -3,6 +3,7 @@
 // A car is left to glide for as far as nothing can hinder it, and is woken there to be planned
 // again. If only its coil lies ahead, it's left to brake and stand too. It's moved a tick at a time
 // only while it's close behind a moving car, is braking toward a sensor, or is about to go flat.
+import hint
 import ./agenda { Agenda, Dial }
 import ./motor { Motor }
 import ./town { CarId }
@@ -80,11 +81,16 @@ pub fn Fleet.set_battery(edit self, car: CarId, charge: Length, standby: Length)
   @drivers[car].motor.set_battery(charge, standby)
 }
 
-// Whether a car's odometer has got to a reading. Its glide nearly always shows that it has.
-pub inline fn Fleet.has_reached(self, car: CarId, reading: Length, now: Ticks) -> Bool {
-  driver = @drivers[car]
-  max(driver.motor.odometer, min(driver.motor.line(now), driver.reach)) >= reading
-    or @motor(car, now).odometer >= reading
+// How far the light ahead lets a car go in the tick after `now`. That's at least this far.
+pub inline fn Fleet.least_light(self, car: CarId, now: Ticks) -> Length {
+  leader = @drivers[@drivers[car].leader]
+  max(leader.motor.odometer, min(leader.motor.line(now), leader.reach)) + @drivers[car].lead
+}
+
+// It's exactly this far.
+pub fn Fleet.light(self, car: CarId, now: Ticks) -> Length {
+  hint.no_inline()
+  @motor(@drivers[car].leader, now).odometer + @drivers[car].lead
 }
 
 // The furthest reading from which a car is sure to have its clearance behind its leader. The leader
@@ -98,22 +104,25 @@ inline fn clear_of_leader(driver: Driver, leader: Driver) -> Length {
   max(leader.motor.odometer + lead, min(leader.reach + lead, caught_up))
 }
 
-// Planning takes two calls. This one finds the reach of a car that has been caught up, and returns
-// whether its leader is sure to stay out of its way.
-pub inline fn Fleet.look_ahead(edit self, car: CarId) -> Bool {
-  leader = @drivers[@drivers[car].leader]
-  clear_until = clear_of_leader(@drivers[car], leader)
-  light = leader.motor.odometer + @drivers[car].lead
+// Planning takes two calls. This one finds the reach of a car that has been caught up, given its
+// `least_light`, and returns whether its leader is sure to stay out of its way.
+pub inline fn Fleet.look_ahead(edit self, car: CarId, light: Length) -> Bool {
+  coil = @drivers[car].coil
+  clear_until = if light >= coil {
+    coil
+  } else {
+    clear_of_leader(@drivers[car], @drivers[@drivers[car].leader])
+  }
 
   edit driver = @drivers[car]
-  driver.motor.aim_at(driver.coil)
+  driver.motor.aim_at(coil)
   motor = driver.motor
   last_start = min(
-    min(clear_until, driver.coil - motor.clearance),
+    min(clear_until, coil - motor.clearance),
     min(motor.flat_at - motor.top_speed - 1, motor.odometer + motor.top_speed * longest_glide),
   )
   driver.reach = max(last_start + 1, motor.odometer)
-  max(clear_until, light) >= driver.coil
+  clear_until >= coil
 }
 
 // This one is given the first sensor beyond the car's reach, and decides when to see to it again.
@@ -124,7 +133,7 @@ pub inline fn Fleet.schedule(edit self, car: CarId, is_clear: Bool, sensor: Leng
   driver.sensor = sensor
   driver.wake = never_again
   will_last = motor.flat_at - driver.coil > motor.standby * sweep_interval
-  if is_clear & (sensor == no_sensor) & will_last { return false }
+  if sensor == no_sensor and is_clear and will_last { return false }
 
   if driver.reach - motor.odometer > 2 * motor.top_speed {
     @wake_at(car, motor.tick_at(driver.reach))

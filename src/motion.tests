@@ -19,7 +19,7 @@ fn Road.add(edit self, speed: Speed, coil: Length, lead: Length = far, charge: L
 }
 
 fn Road.plan(edit self, car: CarId) {
-  is_clear = @fleet.look_ahead(car)
+  is_clear = @fleet.look_ahead(car, @fleet.least_light(car, @fleet.drivers[car].motor.tick))
   _ = @fleet.schedule(car, is_clear, no_sensor)
 }
 

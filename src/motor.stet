@@ -12,6 +12,9 @@ const acceleration: Speed = 400  // gained in each tick, which is 160mm/s in a s
 const braking_ticks = 8
 const creep: Speed = 5 * units.millimetre_per_second
 
+// Less than a metre in a tick. The range saves some checks of arithmetic.
+pub type TopSpeed = Speed where 1 <= it < 1 << 20
+
 pub type Motor {
   // The state at the end of this tick, which may be long past.
   pub readonly tick: Ticks = 0,
@@ -20,7 +23,7 @@ pub type Motor {
   pub readonly last_moved: Ticks = 0,
   pub readonly flat_at: Length,  // the reading at which the battery would be flat
 
-  pub readonly top_speed: Speed,
+  pub readonly top_speed: TopSpeed,
   pub readonly clearance: Length,  // the least room in which it can drive at its top speed
   pub readonly standby: Speed,     // the charge that it loses in a tick in which it stands still
 
@@ -34,7 +37,7 @@ pub type Motor {
 }
   claim @odometer <= @limit
 
-pub fn Motor.new(top_speed: Speed, charge: Length, standby: Speed) -> Motor {
+pub fn Motor.new(top_speed: TopSpeed, charge: Length, standby: Speed) -> Motor {
   clearance = max(braking_ticks * (top_speed - creep), top_speed)
   Motor { top_speed, clearance, standby, flat_at: charge }
 }
@@ -83,10 +86,15 @@ fn Motor.gaining_distance(self, ticks: Ticks) -> Length {
 pub inline fn Motor.aim_at(edit self, limit: Length) {
   require @odometer <= limit
 
-  gaining = @gaining_ticks()
   @limit = limit
-  @intercept = @odometer + @gaining_distance(gaining) - @top_speed * (@tick + gaining)
-  @cruise_tick = @tick + gaining + 1
+  if @speed == @top_speed {
+    @intercept = @odometer - @top_speed * @tick
+    @cruise_tick = @tick + 1
+  } else {
+    gaining = @gaining_ticks()
+    @intercept = @odometer + @gaining_distance(gaining) - @top_speed * (@tick + gaining)
+    @cruise_tick = @tick + gaining + 1
+  }
 }
 
 // Where the glide would be in a tick, or a little short of that while it's gaining speed.
@@ -94,9 +102,17 @@ pub fn Motor.line(self, tick: Ticks) -> Length { @intercept + @top_speed * tick 
 
 // The tick in which the glide gets to a reading, or the present one if it's already there.
 pub inline fn Motor.tick_at(self, reading: Length) -> Ticks {
-  tick = (reading - @intercept + @top_speed - 1) / @top_speed
-  if (tick >= @cruise_tick) & (reading > @odometer) { tick } else { @early_tick_at(reading) }
+  if reading <= @odometer { return @tick }
+  tick = @line_tick_at(reading)
+  if @is_cruising_by(tick) { tick } else { @early_tick_at(reading) }
 }
+
+// The tick in which the line gets to a reading that's ahead of the car.
+pub inline fn Motor.line_tick_at(self, reading: Length) -> Ticks {
+  Int(u64(reading - @intercept - 1) / u64(@top_speed)) + 1
+}
+
+pub fn Motor.is_cruising_by(self, tick: Ticks) -> Bool { tick >= @cruise_tick }
 
 fn Motor.early_tick_at(self, reading: Length) -> Ticks {
   var tick = @tick, odometer = @odometer, speed = @speed
@@ -113,7 +129,7 @@ fn Motor.early_tick_at(self, reading: Length) -> Ticks {
 // was last aimed, and its battery can't have gone flat.
 pub inline fn Motor.catch_up(edit self, tick: Ticks) {
   if tick <= @tick { return }
-  if (tick >= @cruise_tick) & (@line(tick - 1) + @clearance <= @limit) {
+  if @is_cruising_by(tick) and @line(tick) - @top_speed + @clearance <= @limit {
     @cruise_to(tick)
   } else {
     @catch_up_in_stages(tick)

@@ -65,7 +65,12 @@ test "cars move as the model does, never crash, and are tracked and admitted rig
   while run.now < 2 * minute {
     happened = tick(edit run)
     had_charge = plain.cars.map(car => car.charge > 0)
-    tripped = plain.tick(sensors)
+
+    // A wire's fourth sensor is off for a car that has been admitted from it.
+    tripped = plain.tick(sensors).filter(((_, sensor, car)) => {
+      sensor != signals.coil_sensor or (plain.to_coil(CarId(car)) == 0)
+    })
+
     expect not plain.has_crash()
     for index, car in plain.cars {
       id = CarId(index)

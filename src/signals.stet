@@ -26,8 +26,22 @@ pub type Sensors = [i32; 4]
 
 pub const no_sensor = i32.max_value()
 
+// A wire's fourth sensor is always at its coil, and is turned off with it.
+pub const coil_sensor = 3
+
+// Nearly all wires are long. On those, each of the first three sensors has one meaning.
+pub const out_sensor = 0       // The car is out of the junction.
+pub const room_sensor = 1      // There's room behind it.
+pub const approach_sensor = 2  // It's near the coil.
+
+pub fn is_long(wire_length: Length, longest: Length) -> Bool {
+  room_behind(longest) < wire_length - approach
+}
+
+fn room_behind(longest: Length) -> Length { 2 * longest + following_gap }
+
 // The first sensor that's no further than `approach` from the coil.
-pub fn approach_sensor(wire_length: Length, longest: Length) -> Length {
+pub fn approach_point(wire_length: Length, longest: Length) -> Length {
   max(wire_length - approach, longest)
 }
 
@@ -38,12 +52,8 @@ pub fn sensors_on(town: Town, wire: Wire, longest: Length) -> Sensors {
 
 fn lay_sensors(wire_length: Length, longest: Length, senses_coil: Bool) -> Sensors {
   out_of_junction = longest
-  room_behind = min(2 * longest + following_gap, wire_length)
-  var positions: List<Length> = [
-    out_of_junction,
-    room_behind,
-    approach_sensor(wire_length, longest),
-  ]
+  room = min(room_behind(longest), wire_length)
+  var positions: List<Length> = [out_of_junction, room, approach_point(wire_length, longest)]
   if senses_coil { positions.push(wire_length) }
   positions.sort()
   positions.dedup()

@@ -4,6 +4,7 @@
 // A pulse may be heard before its instant, and counts for nothing until then. Most pulses matter to
 // nobody, so the tracker only calls for a place to be operated when a car comes near it, or when a
 // pulse may let a waiting car go.
+import hint
 import ./agenda { Agenda, Dial, Instant }
 import ./rings { Ring, Rings, Ticket }
 import ./signals { Pulse, SensorNumber, Sensors }
@@ -21,6 +22,7 @@ data Lane {
   from: PlaceId,
   to: PlaceId,
   sensors: Sensors,
+  is_long: Bool,
   approach: i32,  // the position of the sensor at which a car takes its turn
   length: i32,
   leg: i32,  // from the coil before it to its own
@@ -87,7 +89,8 @@ pub fn Tracker.new(town: Town) -> Tracker {
     from: wire.from,
     to: wire.to,
     sensors: signals.sensors_on(town, wire, longest),
-    approach: i32(signals.approach_sensor(wire.length, longest)),
+    approach: i32(signals.approach_point(wire.length, longest)),
+    is_long: signals.is_long(wire.length, longest),
     length: i32(wire.length),
     leg: i32(town.places[wire.from].size + wire.length),
     ring: rings.add(),
@@ -131,44 +134,65 @@ pub fn Tracker.next_to_trip(self, wire: WireId, sensor: SensorNumber) -> CarId? 
 
 pub inline fn Tracker.hear(edit self, pulse: Pulse) {
   Pulse { wire, sensor, at } = pulse
-  position = @lanes[wire].sensors[sensor]
-  if position == @lanes[wire].approach {
-    car = @next_to_trip(wire, sensor) else panic("a car takes its turn before it's admitted")
-    @tracks[car].turn = at
-    @arrivals.add(at)
-  }
-
   edit lane = @lanes[wire]
   ticket = lane.next_to_trip[sensor]
   lane.next_to_trip[sensor] = ticket +% 1
-  (from, to) = (lane.from, lane.to)
-  is_last = ticket +% 1 == lane.ring.back
-  if is_last & (Int(position) >= lane.room_needed) & (lane.room_at == never_again) {
-    lane.room_at = at + place_behind
-    @call_if_waiting(from, at + place_behind)
+  if not lane.is_long or sensor == signals.coil_sensor {
+    @hear_by_position(pulse, ticket)
+  } else if sensor == signals.out_sensor {
+    @hear_out(wire, at)
+  } else if sensor == signals.room_sensor {
+    @hear_room(wire, ticket, at)
+  } else {
+    @hear_approach(wire, ticket, at)
+  }
+}
+
+fn Tracker.hear_by_position(edit self, pulse: Pulse, ticket: Ticket) {
+  hint.no_inline()
+  Pulse { wire, sensor, at } = pulse
+  position = Int(@lanes[wire].sensors[sensor])
+  if sensor == signals.out_sensor { @hear_out(wire, at) }
+  if position == @lanes[wire].approach { @hear_approach(wire, ticket, at) }
+  if position >= @lanes[wire].room_needed and @lanes[wire].room_at == never_again {
+    @hear_room(wire, ticket, at)
   }
 
   if position == @lanes[wire].length and ticket == @lanes[wire].ring.front {
     @lanes[wire].coil_at = at + place_ahead
-    @call_if_waiting(to, at + place_ahead)
+    @call_if_waiting(@lanes[wire].to, at + place_ahead)
   }
-
-  // The cars that start on a wire trip this sensor too, but then the junction isn't taken.
-  if sensor == 0 and @crossings[from].free_at == never_again { @free(from, to, at) }
 }
 
-// The car in a place is out of it, and heading for `next`.
-inline fn Tracker.free(edit self, place: PlaceId, next: PlaceId, at: Instant) {
-  @crossings[place].free_at = at + place_behind
-  @call_if_waiting(place, at + place_behind)
+inline fn Tracker.hear_out(edit self, wire: WireId, at: Instant) {
+  Lane { from, to, .. } = @lanes[wire]
+
+  // The cars that start on a wire trip this sensor too, but then the junction isn't taken.
+  if @crossings[from].free_at != never_again { return }
+  @crossings[from].free_at = at + place_behind
+  @call_if_waiting(from, at + place_behind)
 
   // A wire may be so short that there's only room on it when it's empty.
-  edit left = @lanes[@crossings[place].came_from]
-  if (left.room_at == never_again) & left.ring.is_empty() {
-    room_at = at + (if left.from == next { place_ahead } else { place_before_that })
+  edit left = @lanes[@crossings[from].came_from]
+  if not left.is_long and left.room_at == never_again and left.ring.is_empty() {
+    room_at = at + (if left.from == to { place_ahead } else { place_before_that })
     left.room_at = room_at
     @call_if_waiting(left.from, room_at)
   }
+}
+
+inline fn Tracker.hear_room(edit self, wire: WireId, ticket: Ticket, at: Instant) {
+  edit lane = @lanes[wire]
+  if ticket +% 1 == lane.ring.back {
+    lane.room_at = at + place_behind
+    @call_if_waiting(lane.from, at + place_behind)
+  }
+}
+
+inline fn Tracker.hear_approach(edit self, wire: WireId, ticket: Ticket, at: Instant) {
+  car = @rings.get(@lanes[wire].ring, ticket) else panic("a car takes its turn before it leaves")
+  @tracks[car].turn = at
+  @arrivals.add(at)
 }
 
 inline fn Tracker.call_if_waiting(edit self, place: PlaceId, at: Instant) {
@@ -243,6 +267,7 @@ pub inline fn Tracker.admit(edit self, car: CarId, exit: WireId) {
   Track { wire, place, .. } = @tracks[car]
   edit lane = @lanes[wire]
   lane.ring.remove_first()
+  lane.next_to_trip[signals.coil_sensor] = lane.ring.front
   lane.coil_at = never_again
 
   edit crossing = @crossings[place]

@@ -1,12 +1,15 @@
 // The physical town: where the cars really are. It obeys orders and reports pulses, and the
 // controller sees nothing else of it. A pulse is reported as soon as nothing can prevent or delay
 // it, which for most is when the car is admitted to the wire.
+import hint
 import ./agenda { Dial, Instant }
 import ./events { Event }
-import ./motion { Fleet }
+import ./motion { Driver, Fleet }
 import ./motor { Motor }
 import ./rings { Ring, Rings }
-import ./signals { Admission, Order, Pulse, Sensors }
+import ./signals {
+  Admission, Order, Pulse, Sensors, approach_sensor, coil_sensor, out_sensor, room_sensor,
+}
 import ./town { CarId, PlaceId, Town, WireId, following_gap }
 import ./units { Length, Ticks, never_again }
 
@@ -16,6 +19,7 @@ data Lane {
   length: i32,
   leg: i32,  // from the coil before it to its own
   sensors: Sensors,
+  is_long: Bool,
 
   // The cars that have been admitted to the wire and not yet from it.
   ring: Ring,
@@ -27,8 +31,10 @@ data Lane {
   light_offset: Length = motion.far,
 }
 
+type SensorCount = Int where 0 <= it <= 4
+
 // A car's way along one wire. `origin` is its odometer's reading at the wire's start.
-data Stretch { wire: WireId, origin: Length, next_sensor: Int = 0 }
+data Stretch { wire: WireId, origin: Length, next_sensor: SensorCount = 0 }
 
 data Progress {
   length: Length,
@@ -65,6 +71,7 @@ pub fn World.new(town: Town) -> World {
     length: i32(wire.length),
     leg: i32(town.places[wire.from].size + wire.length),
     sensors: signals.sensors_on(town, wire, longest),
+    is_long: signals.is_long(wire.length, longest),
     ring: rings.add(),
   })
 
@@ -114,8 +121,7 @@ pub fn World.is_at_coil(self, car: CarId) -> Bool { @odometer(car) == @fleet.dri
 
 // The car whose tail light this one has closed right up to, if it isn't at its coil.
 pub fn World.blocker(self, car: CarId) -> CarId? {
-  driver = @fleet.drivers[car]
-  if @odometer(car) == @odometer(driver.leader) + driver.lead { driver.leader } else { none }
+  if @odometer(car) == @fleet.light(car, @now) { @fleet.drivers[car].leader } else { none }
 }
 
 // The wire that a car's nose is on, or the one that it's heading for if it's in a junction.
@@ -159,25 +165,26 @@ pub inline fn World.admit(edit self, admission: Admission, report: fn(Pulse)) {
     panic("a car was admitted to a junction that has another in it")
   }
 
-  // A junction is no narrower than the gap, so a car with room isn't past the light either.
-  room_at = @progress[car].length - following_gap - beyond.light_offset
-  if not @fleet.has_reached(beyond.last_car, room_at, @now) {
-    panic("a car was admitted with no room beyond")
-  }
-
   @fleet.catch_up(car, @now)
   coil = @fleet.drivers[car].coil + beyond.leg
   origin = coil - beyond.length
   edit progress = @progress[car]
-  progress.has_sensor_on_previous = @fleet.drivers[car].sensor != motion.no_sensor
+  progress.has_sensor_on_previous = progress.current.next_sensor < coil_sensor
   progress.previous = progress.current
   progress.current = Stretch { wire: exit, origin }
   @fleet.release(car, coil, beyond.last_car, lead: origin + beyond.light_offset)
   @clear_at[place] = never_again
   @join(car, Stretch { wire: exit, origin })
 
+  // A junction is no narrower than the gap, so a car that has room isn't past the light either.
+  light = @fleet.least_light(car, @now)
+  light_needed = origin + @progress[car].length - following_gap
+  if light < light_needed and @fleet.light(car, @now) < light_needed {
+    panic("a car was admitted with no room beyond")
+  }
+
+  @plan_behind(car, light, report)
   if @lanes[wire].has_held_car { @restart_cars_on(wire) }
-  @plan(car, report)
 }
 
 fn World.restart_cars_on(edit self, wire: WireId) {
@@ -238,18 +245,65 @@ fn World.finish_stepping(edit self, report: fn(Pulse), edit events: List<Event>)
 }
 
 inline fn World.plan(edit self, car: CarId, report: fn(Pulse)) {
-  is_clear = @fleet.look_ahead(car)
-  sensor = @trip_sensors(car, @fleet.drivers[car].reach, report)
+  @plan_behind(car, @fleet.least_light(car, @fleet.drivers[car].motor.tick), report)
+}
+
+inline fn World.plan_behind(edit self, car: CarId, light: Length, report: fn(Pulse)) {
+  is_clear = @fleet.look_ahead(car, light)
+  sensor =
+    @trip_usual_sensors(car, report) else @trip_sensors(car, @fleet.drivers[car].reach, report)
   if @fleet.schedule(car, is_clear, sensor) { @lanes[@last_wire(car)].has_held_car = true }
 }
 
+// A quick version of `trip_sensors` up to the car's reach, for a car on a long wire that will be at
+// top speed by its next sensor. In any other case it does nothing, and returns none.
+inline fn World.trip_usual_sensors(edit self, car: CarId, report: fn(Pulse)) -> Length? {
+  edit progress = @progress[car]
+  Stretch { wire, origin, next_sensor } = progress.current
+  Driver { motor, reach, .. } = @fleet.drivers[car]
+  lane = @lanes[wire]
+  if progress.has_sensor_on_previous or not lane.is_long { return none }
+
+  approach = origin + lane.sensors[approach_sensor]
+  if next_sensor == out_sensor {
+    room = origin + lane.sensors[room_sensor]
+    out_tick = motor.line_tick_at(origin + lane.sensors[out_sensor])
+    if reach < room or not motor.is_cruising_by(out_tick) { return none }
+
+    @clear_at[lane.from] = out_tick
+    out_at = next_pulse(edit progress.last_pulse, @dial.instant(out_tick, car))
+    room_at = next_pulse(edit progress.last_pulse, @dial.instant(motor.line_tick_at(room), car))
+    progress.current.next_sensor = approach_sensor
+    report(Pulse { wire, sensor: out_sensor, at: out_at })
+    report(Pulse { wire, sensor: room_sensor, at: room_at })
+  } else if next_sensor != approach_sensor or motor.speed < motor.top_speed {
+    return none
+  }
+
+  if reach < approach { return approach }
+  at = next_pulse(edit progress.last_pulse, @dial.instant(motor.line_tick_at(approach), car))
+  progress.current.next_sensor = coil_sensor
+  report(Pulse { wire, sensor: approach_sensor, at })
+
+  // No glide goes right up to a coil.
+  coil = lane.sensors[coil_sensor]
+  if coil == signals.no_sensor { motion.no_sensor } else { origin + coil }
+}
+
+// The instant of a car's next pulse, given its first instant in that tick.
+inline fn next_pulse(edit last_pulse: Instant, first_in_tick: Instant) -> Instant {
+  last_pulse = max(first_in_tick, last_pulse + signals.instants_per_pulse)
+  last_pulse
+}
+
 // Reports the sensors that a car trips up to a reading, and returns the reading of the next one.
-inline fn World.trip_sensors(edit self, car: CarId, reach: Length, report: fn(Pulse)) -> Length {
+fn World.trip_sensors(edit self, car: CarId, reach: Length, report: fn(Pulse)) -> Length {
+  hint.no_inline()
   edit progress = @progress[car]
   trip = Trip { car, reach, dial: @dial, motor: @fleet.drivers[car].motor }
   if progress.has_sensor_on_previous {
     edit previous = progress.previous
-    sensors = @lanes[previous.wire].sensors
+    sensors = @lanes[previous.wire].sensors[..coil_sensor]
     next = trip.along(edit previous, sensors, edit progress.last_pulse, report)
     if next != motion.no_sensor { return next }
     progress.has_sensor_on_previous = false
@@ -259,7 +313,7 @@ inline fn World.trip_sensors(edit self, car: CarId, reach: Length, report: fn(Pu
   lane = @lanes[current.wire]
   trip.along(edit current, lane.sensors, edit progress.last_pulse, pulse => {
     // A car that starts on the wire trips this sensor in the first tick, before any is admitted.
-    if pulse.sensor == 0 { @clear_at[lane.from] = @dial.tick(pulse.at) }
+    if pulse.sensor == out_sensor { @clear_at[lane.from] = @dial.tick(pulse.at) }
     report(pulse)
   })
 }
@@ -270,7 +324,7 @@ data Trip { car: CarId, reach: Length, dial: Dial, motor: read Motor }
 inline fn Trip.along(
   self,
   edit stretch: Stretch,
-  sensors: Sensors,
+  sensors: [i32],
   edit last_pulse: Instant,
   report: fn(Pulse),
 ) -> Length {
@@ -280,10 +334,9 @@ inline fn Trip.along(
     reading = stretch.origin + sensors[sensor]
     if reading > @reach { return reading }
 
-    tick_start = @dial.instant(@motor.tick_at(reading), @car)
-    last_pulse = max(tick_start, last_pulse + signals.instants_per_pulse)
+    at = next_pulse(edit last_pulse, @dial.instant(@motor.tick_at(reading), @car))
     stretch.next_sensor += 1
-    report(Pulse { wire: stretch.wire, sensor, at: last_pulse })
+    report(Pulse { wire: stretch.wire, sensor, at })
   }
 
   motion.no_sensor
