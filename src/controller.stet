@@ -1,7 +1,7 @@
 // Operates the junctions, stops and chargers. All that it learns during a run comes from the
 // sensors and the clock.
 import random
-import ./agenda { Dial }
+import ./agenda { Dial, Instant }
 import ./charging { Charging }
 import ./events { Event }
 import ./routes { Fork, Routes }
@@ -60,8 +60,8 @@ pub fn Controller.new(town: Town, seed: Int) -> Controller {
 
 pub inline fn Controller.hear(edit self, pulse: Pulse) { @tracker.hear(pulse) }
 
-// The next tick in which it has to `act`, by the pulses that it has heard so far.
-pub fn Controller.next_due(self) -> Ticks { @dial.tick(@tracker.next_due()) }
+// An instant in the next tick in which it has to `act`, by the pulses that it has heard so far.
+pub fn Controller.next_due(self) -> Instant { @tracker.next_due() }
 
 // Operates the next place that's due, and returns the car whose turn it is. Pass that to `admit`.
 pub inline fn Controller.act(edit self, now: Ticks) -> CarId? {

@@ -4,7 +4,7 @@
 // again. If only its coil lies ahead, it's left to brake and stand too. It's moved a tick at a time
 // only while it's close behind a moving car, is braking toward a sensor, or is about to go flat.
 import hint
-import ./agenda { Agenda, Dial }
+import ./agenda { Agenda, Dial, Instant }
 import ./motor { Motor }
 import ./town { CarId }
 import ./units { Length, Ticks, never_again }
@@ -36,6 +36,7 @@ pub data Driver {
   reach: Length = 0,
   wake: Ticks = never_again,
   is_stepping: Bool = true,
+  is_flat: Bool = false,
 }
 
 pub type Fleet {
@@ -44,6 +45,9 @@ pub type Fleet {
   stepping: List<CarId> = [],
   wakes: Agenda,
   next_sweep: Ticks = sweep_interval,
+
+  // No car has to be stepped until after this tick.
+  pub readonly quiet_until: Ticks = 0,
 }
 
 pub fn Fleet.new(cars: Size) -> Fleet {
@@ -79,6 +83,7 @@ pub inline fn Fleet.release(edit self, car: CarId, coil: Length, leader: CarId, 
 
 pub fn Fleet.set_battery(edit self, car: CarId, charge: Length, standby: Length) {
   @drivers[car].motor.set_battery(charge, standby)
+  @drivers[car].is_flat = charge == 0
 }
 
 // How far the light ahead lets a car go in the tick after `now`. That's at least this far.
@@ -136,7 +141,7 @@ pub inline fn Fleet.schedule(edit self, car: CarId, is_clear: Bool, sensor: Leng
   if sensor == no_sensor and is_clear and will_last { return false }
 
   if driver.reach - motor.odometer > 2 * motor.top_speed {
-    @wake_at(car, motor.tick_at(driver.reach))
+    @wake_at(car, motor.tick_at(driver.reach) - 1)
     return false
   }
 
@@ -166,7 +171,7 @@ fn Fleet.park_or_step(edit self, car: CarId) -> Bool {
 
   @drivers[car].motor.aim_at(motor.odometer)
   if 0 < charge <= motor.standby * sweep_interval {
-    @wake_at(car, motor.tick + min(charge.ceil_div(motor.standby), agenda.horizon))
+    @wake_at(car, motor.tick + min((charge - 1) / motor.standby, agenda.horizon))
   }
 
   is_behind_another
@@ -174,6 +179,7 @@ fn Fleet.park_or_step(edit self, car: CarId) -> Bool {
 
 fn Fleet.start_stepping(edit self, car: CarId) {
   if not replace(edit @drivers[car].is_stepping, true) { @stepping.push(car) }
+  @quiet_until = @drivers[car].motor.tick
 }
 
 // Lets a car that may be held follow the one ahead again.
@@ -185,67 +191,92 @@ pub fn Fleet.restart(edit self, car: CarId, now: Ticks) {
   @start_stepping(car)
 }
 
-// The next tick after `now` in which there's anything to do.
-pub fn Fleet.next_due(self, now: Ticks) -> Ticks {
-  if @stepping.is_empty() { min(@dial.tick(@wakes.first), @next_sweep) } else { now + 1 }
+// An instant in the next tick in which a car has to be woken.
+pub fn Fleet.next_wake(self) -> Instant { @wakes.first }
+
+// Catches that car up and returns it to be planned, unless it has been planned again meanwhile.
+pub inline fn Fleet.wake_next(edit self) -> CarId? {
+  (now, car) = (@dial.tick(@wakes.first), @dial.car(@wakes.first))
+  @wakes.remove_first()
+  if @drivers[car].wake != now { return none }
+  @catch_up(car, now)
+  car
 }
 
-// Returns a car that has to be planned before the tick `now` is run, caught up to the one before.
-pub inline fn Fleet.next_to_wake(edit self, now: Ticks) -> CarId? {
-  if now == @next_sweep { @wake_all(now) }
-  while @dial.tick(@wakes.first) == now {
-    car = @dial.car(@wakes.first)
-    @wakes.remove_first()
-
-    // It may have been planned again since.
-    if @drivers[car].wake == now {
-      @catch_up(car, now - 1)
-      return car
+// Runs the ticks after `quiet_until`, up to `end` or until a car has to be planned, and returns the
+// last of them. It lists the cars to be planned, which include any that has reached its sensor, and
+// those that have just gone flat. No car can be due to wake before `end`.
+pub fn Fleet.step(
+  edit self,
+  end: Ticks,
+  edit to_plan: List<CarId>,
+  edit gone_flat: List<CarId>,
+) -> Ticks {
+  last = min(end, @next_sweep)
+  var now = @quiet_until
+  loop {
+    now += 1
+    var has_car_to_plan = false
+    for car in @stepping {
+      if not step_car(edit @drivers.items, Int(car), now) { has_car_to_plan = true }
     }
+
+    if has_car_to_plan { @sort_out(edit to_plan, edit gone_flat) }
+    if has_car_to_plan or now >= last { break }
   }
 
-  none
+  if now == @next_sweep { @sweep() }
+  @quiet_until = if @stepping.is_empty() { @next_sweep - 1 } else { now }
+  now
 }
 
-fn Fleet.wake_all(edit self, now: Ticks) {
-  @next_sweep += sweep_interval
-  for index in 0..@drivers.items.size { @wake_at(CarId(index), now) }
-}
-
-pub fn Fleet.has_cars_to_step(self) -> Bool { not @stepping.is_empty() }
-
-// Runs a tick for the cars that need it. It lists those that now have to be planned, which includes
-// any that has reached its sensor, and those that have just gone flat. Each car goes by where its
-// leader was before the tick, so their order makes no difference.
-pub fn Fleet.step(edit self, now: Ticks, edit to_plan: List<CarId>, edit gone_flat: List<CarId>) {
-  var kept = 0
-  for index in 0..@stepping.size {
-    car = @stepping[index]
-    edit leader = @drivers[@drivers[car].leader].motor
-    leader.catch_up(now - 1)
-    is_leader_still = leader.odometer == leader.limit
-    leader_was_at = leader.odometer - (if leader.tick == now { leader.speed } else { 0 })
-    has_leader_stood = is_leader_still & (leader_was_at == leader.odometer)
-
-    edit driver = @drivers[car]
-    edit motor = driver.motor
-    light = leader_was_at + driver.lead
-    had_charge = motor.charge() > 0
-    motor.step(light)
-
-    is_flat = motor.charge() == 0
-    can_glide = min(light, driver.coil) - motor.odometer > motor.clearance + 4 * motor.top_speed
-    can_be_left = (light >= driver.coil) & (driver.sensor == no_sensor)
-    has_closed_up = has_leader_stood & (motor.odometer == light)
-    if (motor.odometer >= driver.sensor) | is_flat | can_glide | can_be_left | has_closed_up {
-      driver.is_stepping = false
-      to_plan.push(car)
-      if is_flat and had_charge { gone_flat.push(car) }
+// Returns whether the car has to go on stepping. It goes by where its leader was before the tick,
+// so the order of the cars makes no difference.
+inline fn step_car(edit drivers: [Driver], car: Int, now: Ticks) -> Bool {
+  edit leader = drivers[Int(drivers[car].leader)].motor
+  var leader_was_at = leader.odometer
+  if leader.tick == now {
+    leader_was_at -= leader.speed
+  } else if leader.tick < now - 1 {
+    // After the first time, it's only a tick behind.
+    if leader.tick == now - 2 {
+      leader.step(leader.limit)
     } else {
-      @stepping[kept] = car
-      kept += 1
+      leader.catch_up_in_stages(now - 1)
     }
+
+    leader_was_at = leader.odometer
   }
 
-  @stepping.truncate(kept)
+  leader_limit = leader.limit
+  edit driver = drivers[car]
+  edit motor = driver.motor
+  light = leader_was_at + driver.lead
+  motor.step(light)
+
+  room = min(light, driver.coil) - motor.odometer
+  is_done = motor.odometer >= driver.sensor
+    or motor.charge() == 0
+    or room > motor.clearance + 4 * motor.top_speed
+    or (light >= driver.coil and driver.sensor == no_sensor)
+    or (room == 0 and leader_was_at == leader_limit)
+  if is_done { driver.is_stepping = false }
+  not is_done
+}
+
+fn Fleet.sort_out(edit self, edit to_plan: List<CarId>, edit gone_flat: List<CarId>) {
+  hint.no_inline()
+  @stepping.retain(car => {
+    edit driver = @drivers[car]
+    if driver.is_stepping { return true }
+    to_plan.push(car)
+    if driver.motor.charge() == 0 and not replace(edit driver.is_flat, true) { gone_flat.push(car) }
+    false
+  })
+}
+
+fn Fleet.sweep(edit self) {
+  hint.no_inline()
+  for index in 0..@drivers.items.size { @wake_at(CarId(index), @next_sweep) }
+  @next_sweep += sweep_interval
 }

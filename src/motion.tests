@@ -26,11 +26,16 @@ fn Road.plan(edit self, car: CarId) {
 fn Road.run(edit self, ticks: Ticks) {
   for _ in 0..ticks {
     @now += 1
-    while @fleet.next_to_wake(@now) is some(car) { @plan(car) }
-    @steps += @fleet.stepping.size
-    var to_plan = List<CarId>()
-    @fleet.step(@now, edit to_plan, edit @gone_flat)
-    for car in to_plan { @plan(car) }
+    if @fleet.quiet_until < @now {
+      @steps += @fleet.stepping.size
+      var to_plan = List<CarId>()
+      _ = @fleet.step(@now, edit to_plan, edit @gone_flat)
+      for car in to_plan { @plan(car) }
+    }
+
+    while @fleet.dial.tick(@fleet.next_wake()) == @now {
+      if @fleet.wake_next() is some(car) { @plan(car) }
+    }
   }
 }
 
@@ -56,7 +61,7 @@ test "a fast car takes the speed of a slow one ahead, and closes up when that st
   expect road.motor(other).speed == slow
   road.run(20 * second)
   expect road.motor(other).odometer == 1100 * millimetre
-  expect road.fleet.next_due(road.now) == sweep_interval
+  expect road.fleet.quiet_until == sweep_interval - 1 and road.fleet.next_wake() == never_again
 
   road.fleet.catch_up(first, road.now)
   road.fleet.release(first, coil: 3 * metre, first, far)

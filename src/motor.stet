@@ -3,6 +3,7 @@
 //
 // A car that nothing hinders gains speed up to its top speed, and then keeps it. That's a *glide*,
 // and any part of one can be worked out at once.
+import hint
 import ./units { Length, Speed, Ticks }
 
 const acceleration: Speed = 400  // gained in each tick, which is 160mm/s in a second
@@ -12,20 +13,21 @@ const acceleration: Speed = 400  // gained in each tick, which is 160mm/s in a s
 const braking_ticks = 8
 const creep: Speed = 5 * units.millimetre_per_second
 
-// Less than a metre in a tick. The range saves some checks of arithmetic.
-pub type TopSpeed = Speed where 1 <= it < 1 << 20
+// Less than a metre in a tick. The ranges save some checks of arithmetic.
+pub type Pace = Speed where 0 <= it < 1 << 20
+pub type TopSpeed = Pace where it > 0
 
 pub type Motor {
   // The state at the end of this tick, which may be long past.
   pub readonly tick: Ticks = 0,
   pub readonly odometer: Length = 0,
-  pub readonly speed: Speed = 0,
+  pub readonly speed: Pace = 0,
   pub readonly last_moved: Ticks = 0,
   pub readonly flat_at: Length,  // the reading at which the battery would be flat
 
   pub readonly top_speed: TopSpeed,
-  pub readonly clearance: Length,  // the least room in which it can drive at its top speed
-  pub readonly standby: Speed,     // the charge that it loses in a tick in which it stands still
+  pub readonly clearance: u32,  // the least room in which it can drive at its top speed
+  pub readonly standby: Pace,   // the charge that it loses in a tick in which it stands still
 
   // Left to itself, the car drives up to this reading and stands there.
   pub readonly limit: Length = 0,
@@ -37,21 +39,21 @@ pub type Motor {
 }
   claim @odometer <= @limit
 
-pub fn Motor.new(top_speed: TopSpeed, charge: Length, standby: Speed) -> Motor {
+pub fn Motor.new(top_speed: TopSpeed, charge: Length, standby: Pace) -> Motor {
   clearance = max(braking_ticks * (top_speed - creep), top_speed)
-  Motor { top_speed, clearance, standby, flat_at: charge }
+  Motor { top_speed, clearance: u32(clearance), standby, flat_at: charge }
 }
 
 pub fn Motor.charge(self) -> Length { @flat_at - @odometer }
 
-pub fn Motor.set_battery(edit self, charge: Length, standby: Speed) {
+pub fn Motor.set_battery(edit self, charge: Length, standby: Pace) {
   @flat_at = @odometer + charge
   @standby = standby
 }
 
 // How far the car drives in this tick, if the nearest thing that stops it is `room` ahead.
-inline fn next_speed(speed: Speed, top_speed: Speed, charge: Length, room: Length) -> Speed {
-  require room >= 0, speed >= 0, top_speed >= 0, charge >= 0
+inline fn next_speed(speed: Pace, top_speed: Pace, charge: Length, room: Length) -> Pace {
+  require room >= 0, charge >= 0
   claim 0 <= result <= room and result <= top_speed and result <= charge
   claim if room > 0 and top_speed > 0 and charge > 0 { result > 0 }
 
@@ -145,13 +147,15 @@ inline fn Motor.cruise_to(edit self, tick: Ticks) {
   @last_moved = tick
 }
 
-fn Motor.catch_up_in_stages(edit self, tick: Ticks) {
+// This does the same with no shortcut, for a later tick.
+pub fn Motor.catch_up_in_stages(edit self, tick: Ticks) {
+  hint.no_inline()
   braking_point = @limit - @clearance
   if @odometer <= braking_point and tick > @cruise_tick and @line(@cruise_tick) <= braking_point {
-    @cruise_to((braking_point - @intercept) / @top_speed + 1)
+    @cruise_to(min(@line_tick_at(braking_point + 1), tick))
   }
 
-  var room = @limit - @odometer, speed = @speed, now = @tick
+  var room = @limit - @odometer, speed: Pace = @speed, now = @tick
   while now < tick and room > 0 {
     speed = next_speed(speed, @top_speed, room, room)
     room -= speed

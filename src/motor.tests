@@ -1,6 +1,6 @@
 import ./units { millimetre_per_second }
 
-type Pace = Int where 1 <= it <= 1000
+type PerSecond = Int where 1 <= it <= 1000
 type Room = Int where 0 <= it <= 2_000_000
 type Wait = Int where 0 <= it <= 300
 
@@ -8,7 +8,10 @@ const far: Length = 1 << 40
 
 fn Motor.state(self) -> [Int; 5] { [@tick, @odometer, @speed, @last_moved, @flat_at] }
 
-test "catching up is the same as taking each step" (top: Pace, legs: List<(Room, Wait, Wait)>) {
+test "catching up is the same as taking each step" (
+  top: PerSecond,
+  legs: List<(Room, Wait, Wait)>,
+) {
   var lazy = Motor.new(top * millimetre_per_second, charge: far, standby: 7)
   var plain = copy lazy
   for (room, first_wait, second_wait) in legs {
@@ -23,7 +26,7 @@ test "catching up is the same as taking each step" (top: Pace, legs: List<(Room,
   }
 }
 
-test "a glide gets to a reading in the tick that it says" (top: Pace, wait: Wait, way: Room) {
+test "a glide gets to a reading in the tick that it says" (top: PerSecond, wait: Wait, way: Room) {
   var motor = Motor.new(top * millimetre_per_second, charge: far, standby: 0)
   motor.aim_at(far)
   motor.catch_up(wait / 4)

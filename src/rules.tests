@@ -60,7 +60,7 @@ test "cars move as the model does, never crash, and are tracked and admitted rig
   var run = Simulation.new(town, Int(seed)), plain = Model.new(town)
 
   // A second world is given the run's orders, so that its pulses can be overheard.
-  var twin = World.new(town), twin_events = List<Event>()
+  var twin = World.new(town)
   var listener = Listener { dial: Dial.new(town.cars.size), tracker: Tracker.new(town) }
   while run.now < 2 * minute {
     happened = tick(edit run)
@@ -81,7 +81,7 @@ test "cars move as the model does, never crash, and are tracked and admitted rig
     }
 
     // The first tick also has pulses for the sensors that the cars start beyond.
-    twin.tick(run.now, pulse => listener.hear(pulse), edit twin_events)
+    towns.run_tick(edit twin, Dial.new(town.cars.size), run.now, pulse => listener.hear(pulse))
     heard = listener.end_tick(run.now)
     if run.now > 1 { expect heard.sorted() == tripped.sorted() }
 

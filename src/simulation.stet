@@ -1,5 +1,6 @@
 // Runs the town and its controller on one clock, skipping the ticks in which neither has anything
 // to do.
+import ./agenda { Dial }
 import ./controller { Controller }
 import ./events { Event }
 import ./jams { JamWatch }
@@ -8,6 +9,7 @@ import ./units { Ticks }
 import ./world { World }
 
 pub type Simulation {
+  dial: Dial,
   pub readonly now: Ticks = 0,
   pub readonly world: World,
   pub readonly controller: Controller,
@@ -17,6 +19,7 @@ pub type Simulation {
 
 pub fn Simulation.new(town: Town, seed: Int) -> Simulation {
   Simulation {
+    dial: Dial.new(town.cars.size),
     world: World.new(town),
     controller: Controller.new(town, seed),
     watch: JamWatch.new(town),
@@ -25,7 +28,7 @@ pub fn Simulation.new(town: Town, seed: Int) -> Simulation {
 
 // In a tick the cars move, the controller acts on the sensors that they tripped and then on the
 // time, and last the watch looks for jams.
-pub fn Simulation.run_until<E>(edit self, end: Ticks, on_event: fn(Ticks, Event) fails E) {
+pub simd fn Simulation.run_until<E>(edit self, end: Ticks, on_event: fn(Ticks, Event) fails E) {
   if @now >= end { return }
   if @now == 0 {
     @move_cars(1, on_event)
@@ -33,22 +36,27 @@ pub fn Simulation.run_until<E>(edit self, end: Ticks, on_event: fn(Ticks, Event)
     @pass_on_orders(1, on_event)
   }
 
-  while @now < end {
+  loop {
+    (action, wake) = (@controller.next_due(), @world.next_wake())
+    now = @dial.tick(min(action, wake))
     pause = min(end, min(@controller.next_review, @watch.next_look))
-    action = @controller.next_due()
-    movement = @world.next_due()
-    if movement <= min(action, pause) {
-      @move_cars(movement, on_event)
-    } else if action <= pause {
-      @operate(action, on_event)
+    if now <= min(pause, @world.quiet_until()) {
+      if action <= wake {
+        @operate(now, on_event)
+      } else {
+        @world.wake_next(pulse => @controller.hear(pulse))
+      }
+    } else if @world.quiet_until() < pause {
+      @move_cars(min(now, pause), on_event)
     } else {
       @end_tick(pause, on_event)
+      if pause == end { return }
     }
   }
 }
 
-inline fn Simulation.move_cars<E>(edit self, now: Ticks, on_event: fn(Ticks, Event) fails E) {
-  @world.tick(now, pulse => @controller.hear(pulse), edit @events)
+inline fn Simulation.move_cars<E>(edit self, end: Ticks, on_event: fn(Ticks, Event) fails E) {
+  now = @world.step(end, pulse => @controller.hear(pulse), edit @events)
   if not @events.is_empty() { @pass_on_events(now, on_event) }
 }
 

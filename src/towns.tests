@@ -1,7 +1,11 @@
 // Small, crowded towns for tests, with loops, parallel wires, and wires that only just hold a car.
 import random
+import ./agenda { Dial }
+import ./events { Event }
+import ./signals { Pulse }
 import ./town { Town }
 import ./town_file
+import ./world { World }
 
 fn pick(edit rng: random.Rng, choices: [Int]) -> Int { choices[rng.below(choices.size)] }
 
@@ -64,4 +68,12 @@ pub fn describe(seed: u32) -> Text {
 fn is_accepted(text: Str) -> Bool {
   _ = town_file.parse(text) catch _ { return false }
   true
+}
+
+// Runs the next tick of a world that has no controller.
+pub fn run_tick(edit world: World, dial: Dial, now: Int, report: fn(Pulse)) {
+  var events = List<Event>()
+  if world.quiet_until() < now { _ = world.step(now, report, edit events) }
+  world.move_on_to(now)
+  while dial.tick(world.next_wake()) == now { world.wake_next(report) }
 }

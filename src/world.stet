@@ -138,11 +138,17 @@ inline fn World.join(edit self, car: CarId, stretch: Stretch) {
   lane.light_offset = -stretch.origin - @progress[car].length - following_gap
 }
 
-// Call this only when the world has nothing due until after that tick.
+// Call this only when no car has to be woken before that tick, or stepped until after it.
 pub fn World.move_on_to(edit self, now: Ticks) { @now = now }
 
-// The next tick that has to be run.
-pub fn World.next_due(self) -> Ticks { @fleet.next_due(@now) }
+pub fn World.quiet_until(self) -> Ticks { @fleet.quiet_until }
+
+pub fn World.next_wake(self) -> Instant { @fleet.next_wake() }
+
+// Sees to the car that's next to wake.
+pub inline fn World.wake_next(edit self, report: fn(Pulse)) {
+  if @fleet.wake_next() is some(car) { @plan(car, report) }
+}
 
 // An order takes effect in time for the next tick.
 pub fn World.obey(edit self, order: Order, report: fn(Pulse)) {
@@ -219,17 +225,16 @@ fn World.power_off(edit self, charger: PlaceId) -> CarId {
   car
 }
 
-// Runs a tick, which can't be after the one that's next due.
-pub fn World.tick(edit self, now: Ticks, report: fn(Pulse), edit events: List<Event>) {
-  @now = now
-  while @fleet.next_to_wake(now) is some(car) { @plan(car, report) }
-  if not @fleet.has_cars_to_step() { return }
-
-  @fleet.step(now, edit @to_plan, edit @gone_flat)
+// Runs the ticks after `quiet_until`, up to `end` or until something happens, and returns the last.
+pub fn World.step(edit self, end: Ticks, report: fn(Pulse), edit events: List<Event>) -> Ticks {
+  @now = @fleet.step(end, edit @to_plan, edit @gone_flat)
   if not @to_plan.is_empty() { @finish_stepping(report, edit events) }
+  @now
 }
 
 fn World.finish_stepping(edit self, report: fn(Pulse), edit events: List<Event>) {
+  hint.no_inline()
+
   // A sensor's pulses have to be reported in order, so this tick's go before any that are foreseen.
   for index in 0..@to_plan.size {
     car = @to_plan[index]
@@ -239,6 +244,7 @@ fn World.finish_stepping(edit self, report: fn(Pulse), edit events: List<Event>)
   for index in 0..@to_plan.size { @plan(@to_plan[index], report) }
   @to_plan.clear()
 
+  if @gone_flat.is_empty() { return }
   @gone_flat.sort()
   for car in @gone_flat { events.push(:went_flat(car, @wire_under(car))) }
   @gone_flat.clear()

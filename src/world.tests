@@ -1,6 +1,7 @@
 import sim
 import tasks
 import ./town_file
+import ./towns
 import ./units { millimetre, second }
 
 const fork = """
@@ -21,9 +22,12 @@ const blue = CarId(1)
 
 // Makes any admission, and returns the pulses of the next ten seconds, as wire and sensor numbers.
 fn World.settle(edit self, admission: Admission? = none) -> List<(Int, Int)> {
-  var pulses = List<Pulse>(), happened = List<Event>()
+  var pulses = List<Pulse>()
   if admission is some(order) { @admit(order, pulse => pulses.push(pulse)) }
-  for _ in 0..10 * second { @tick(@now + 1, pulse => pulses.push(pulse), edit happened) }
+  for _ in 0..10 * second {
+    towns.run_tick(edit self, @dial, @now + 1, pulse => pulses.push(pulse))
+  }
+
   pulses.map(pulse => (Int(pulse.wire), Int(pulse.sensor)))
 }
 
