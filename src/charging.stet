@@ -1,8 +1,8 @@
 // The part of the controller that keeps a gauge for each car, and books cars in at chargers.
 //
-// A gauge pays for every second, but is only brought up to date when it's used. So the methods take
-// the last second that the car has to have paid for, and each gauge has an alarm that's set for no
-// later than the second in which it would run low.
+// A gauge pays for every wire and every second, but is only brought up to date when it may be
+// running low. Until then the wires come out of an allowance, and an alarm stands in for the
+// seconds. So call `catch_up` before any method that changes a gauge or books a car.
 import ./events { Event }
 import ./gauge { Gauge, Offer, Outlook }
 import ./routes { Routes }
@@ -12,7 +12,9 @@ import ./units { Length, Seconds, Ticks }
 data Account {
   gauge: Gauge,
   paid_for: Seconds = 0,
-  alarm: Seconds = 0,
+  alarm: Seconds = 0,  // It can't run low before this second, within its allowance.
+  unpaid_distance: Length = 0,
+  allowance: Length = 0,
 
   // The range at which the car is due a top-up. It's 0 while the car is on the list for one.
   top_up_level: Length,
@@ -20,7 +22,8 @@ data Account {
 
 pub type Charging {
   town: read Town,
-  standby: Length,  // for one second
+  standby: Length,     // for one second
+  worst_trip: Length,  // from anywhere
   chargers: List<PlaceId>,
   accounts: SideTable<CarId, Account>,
   bookings: SideTable<CarId, PlaceId?>,  // from when a car is sent until it has charged
@@ -38,16 +41,20 @@ pub fn Charging.new(town: Town, routes: Routes) -> Charging {
   from town
 
   standby = town.settings.standby_per_second()
+  chargers = town.chargers()
   accounts = SideTable<CarId, Account>.filled_by(town.cars, car => {
     outlook = routes.outlooks[town.wires[car.start_wire].from]
-    gauge = Gauge.new(car.range, town.settings.reserve(car), standby, outlook)
+    var gauge = Gauge.new(car.range, town.settings.reserve(car), standby, outlook)
+
+    // A town with no charger has nowhere to send a car, so its gauge mustn't ask.
+    if chargers.is_empty() { gauge.send_early() }
     Account { gauge, top_up_level: top_up_level(town, car.range) }
   })
 
-  chargers = town.chargers()
   Charging {
     town,
     standby,
+    worst_trip: routes.outlooks.items.map(outlook => outlook.worst).max() else 0,
     idle_chargers: chargers.size,
     chargers,
     accounts,
@@ -60,76 +67,76 @@ pub fn Charging.booking(self, car: CarId) -> PlaceId? { @bookings[car] }
 
 pub fn Charging.estimate(self, car: CarId, second: Seconds) -> Length {
   account = @accounts[car]
-  account.gauge.range - (second - account.paid_for) * @standby
+  account.gauge.range - account.unpaid_distance - (second - account.paid_for) * @standby
 }
 
-inline fn Charging.catch_up(edit self, car: CarId, second: Seconds) {
+// Takes a wire out of a car's allowance, and returns false if it has to `drive` it instead.
+pub inline fn Charging.drive_on_allowance(edit self, car: CarId, distance: Length) -> Bool {
   edit account = @accounts[car]
-  account.gauge.pay((second - account.paid_for) * @standby)
-  account.paid_for = second
+  if account.unpaid_distance + distance >= account.allowance { return false }
+  account.unpaid_distance += distance
+  true
 }
 
-// These two return true if the car has to be sent now. A town with no charger has nowhere to send
-// it. The first pays for `second`, which is 0 for the one that's paid for as the run starts.
+// Pays up to and including a second. The outlook is from the coil ahead of the car.
+pub fn Charging.catch_up(edit self, car: CarId, second: Seconds, outlook: Outlook) {
+  edit account = @accounts[car]
+  account.gauge.pay(account.unpaid_distance + (second - account.paid_for) * @standby, outlook)
+  account.paid_for = second
+  account.unpaid_distance = 0
+  account.allowance = 0
+}
+
+// These two return true if the car has to be sent now. The first pays for `second`, which is 0 for
+// the one that's paid for as the run starts.
 pub fn Charging.stand(edit self, car: CarId, second: Seconds) -> Bool {
-  if @chargers.is_empty() { return false }
-  @catch_up(car, max(second - 1, 0))
   @accounts[car].paid_for = second
   @accounts[car].gauge.stand()
 }
 
-pub inline fn Charging.drive(
-  edit self,
-  car: CarId,
-  second: Seconds,
-  distance: Length,
-  outlook: Outlook,
-) -> Bool {
-  if @chargers.is_empty() { return false }
-  @catch_up(car, second)
+pub fn Charging.drive(edit self, car: CarId, distance: Length, outlook: Outlook) -> Bool {
   @accounts[car].gauge.drive(distance, outlook)
 }
 
-fn Account.alarm_level(self) -> Length { max(@gauge.sending_level(), @top_up_level) }
-
-// Whether a gauge's alarm has gone off, or would now go off too late.
-pub inline fn Charging.needs_alarm(self, car: CarId) -> Bool {
-  account = @accounts[car]
-  unwatched = account.alarm - 1 - account.paid_for
-  (unwatched < 0 or account.gauge.range - unwatched * @standby <= account.alarm_level())
-    and not account.gauge.is_sent
-    and not @chargers.is_empty()
-}
-
-// Returns the second in which the car next has to `stand`. It allows for driving at top speed, so
-// that it seldom has to be brought forward.
-pub fn Charging.set_alarm(edit self, car: CarId) -> Seconds {
+// Gives a car a new allowance. If its alarm has gone off, or would now go off too late, this
+// returns the second in which it next has to `stand`.
+pub fn Charging.renew(edit self, car: CarId) -> Seconds? {
   edit account = @accounts[car]
-  if account.gauge.range <= account.top_up_level {
+  gauge = account.gauge
+  if gauge.is_sent {
+    account.allowance = Int.max_value()
+    return none
+  }
+
+  if gauge.range <= account.top_up_level {
     account.top_up_level = 0
     @due_top_up.push(car)
   }
 
-  fastest_drain = @standby + @town.cars[car].top_speed * units.second
-  to_spare = account.gauge.range - account.alarm_level()
-  account.alarm = account.paid_for + to_spare.ceil_div(fastest_drain)
-  account.alarm
+  // A new alarm allows for driving at top speed, so that it seldom has to be brought forward.
+  to_spare = gauge.range - max(gauge.sending_level(gauge.outlook.worst), account.top_up_level)
+  needs_alarm = account.alarm <= account.paid_for or to_spare <= account.unwatched() * @standby
+  if needs_alarm {
+    fastest_drain = @standby + @town.cars[car].top_speed * units.second
+    account.alarm = account.paid_for + to_spare.ceil_div(fastest_drain)
+  }
+
+  level = max(gauge.sending_level(@worst_trip), account.top_up_level)
+  account.allowance = gauge.range - account.unwatched() * @standby - level
+  if needs_alarm { account.alarm } else { none }
 }
 
+// The seconds that will go by unpaid before the alarm's.
+fn Account.unwatched(self) -> Seconds { @alarm - 1 - @paid_for }
+
 // Books a charger for a car whose next coil is at `ahead`.
-pub fn Charging.send(
-  edit self,
-  car: CarId,
-  second: Seconds,
-  ahead: PlaceId,
-  routes: Routes,
-) -> Event {
-  offer = @best_offer(car, second, ahead, routes)
+pub fn Charging.send(edit self, car: CarId, ahead: PlaceId, routes: Routes) -> Event {
+  offer = @best_offer(car, ahead, routes)
   @bookings[car] = offer.charger
   if @cars_booked[offer.charger] == 0 { @idle_chargers -= 1 }
   @cars_booked[offer.charger] += 1
   @due_top_up.retain(other => other != car)
-  :sent(car, offer.charger, offer.trip, @estimate(car, second))
+  :sent(car, offer.charger, offer.trip, @accounts[car].gauge.range)
 }
 
 pub fn Charging.has_top_up_to_offer(self) -> Bool {
@@ -144,26 +151,19 @@ pub fn Charging.next_to_top_up(self, second: Seconds) -> CarId? {
 }
 
 // Marks a car as sent and returns true, if there's an idle charger in its reach.
-pub fn Charging.try_top_up(
-  edit self,
-  car: CarId,
-  second: Seconds,
-  ahead: PlaceId,
-  routes: Routes,
-) -> Bool {
-  if @best_offer(car, second, ahead, routes).cars_booked > 0 { return false }
-  @catch_up(car, second)
+pub fn Charging.try_top_up(edit self, car: CarId, ahead: PlaceId, routes: Routes) -> Bool {
+  if @best_offer(car, ahead, routes).cars_booked > 0 { return false }
   @accounts[car].gauge.send_early()
   true
 }
 
-fn Charging.best_offer(self, car: CarId, second: Seconds, ahead: PlaceId, routes: Routes) -> Offer {
+fn Charging.best_offer(self, car: CarId, ahead: PlaceId, routes: Routes) -> Offer {
   offers = @chargers.filter_map(charger => {
     trip = if charger == ahead { 0 } else { (try routes.signpost(ahead, charger)).distance }
     Offer { charger, trip, cars_booked: @cars_booked[charger] }
   })
 
-  gauge.choose_charger(offers, @estimate(car, second))
+  gauge.choose_charger(offers, @accounts[car].gauge.range)
     else panic("a car was sent to charge too late")
 }
 
@@ -173,14 +173,13 @@ pub fn Charging.time_to_fill(self, car: CarId, second: Seconds, time_from_empty:
   missing.ceil_div(@town.cars[car].charge_per_tick(time_from_empty))
 }
 
-pub fn Charging.finish(edit self, car: CarId, second: Seconds) {
+pub fn Charging.finish(edit self, car: CarId) {
   charger = @bookings[car].take() else panic("only a car that's booked is charged")
   @cars_booked[charger] -= 1
   if @cars_booked[charger] == 0 { @idle_chargers += 1 }
 
   edit account = @accounts[car]
   account.gauge.refill()
-  account.paid_for = second
-  account.alarm = second
+  account.alarm = account.paid_for
   account.top_up_level = top_up_level(@town, account.gauge.full)
 }

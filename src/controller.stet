@@ -106,14 +106,15 @@ fn Controller.review(edit self) {
 
     @cars_reviewed = Int(car)
     if @duties[car].held_until is some(time) and time <= @now { @finish_service(car) }
+    @catch_up(car, @place_ahead(car))
     @cars_reviewed += 1
     if not @is_charging(car) { @stand(car, second) }
   }
 
   @cars_reviewed = @town.cars.size
-  if @charging.next_to_top_up(second) is some(car)
-      and @charging.try_top_up(car, second, @place_ahead(car), @routes) {
-    @recall(car)
+  if @charging.next_to_top_up(second) is some(car) {
+    @catch_up(car, @place_ahead(car))
+    if @charging.try_top_up(car, @place_ahead(car), @routes) { @recall(car) }
   }
 
   @cars_reviewed = 0
@@ -134,18 +135,18 @@ fn Controller.last_paid(self, car: CarId) -> Seconds {
   (@now - 1) / units.second + Int(Int(car) < @cars_reviewed)
 }
 
+// Brings a car's gauge up to date, as far as the coil at a place.
+fn Controller.catch_up(edit self, car: CarId, place: PlaceId) {
+  @charging.catch_up(car, @last_paid(car), @routes.outlooks[place])
+}
+
 fn Controller.stand(edit self, car: CarId, second: Seconds) {
   if @charging.stand(car, second) { @recall(car) }
-  @keep_alarm(car)
+  @renew_allowance(car)
 }
 
-inline fn Controller.keep_alarm(edit self, car: CarId) {
-  if @charging.needs_alarm(car) { @set_alarm(car) }
-}
-
-fn Controller.set_alarm(edit self, car: CarId) {
-  second = @charging.set_alarm(car)
-  @book_review(car, second)
+fn Controller.renew_allowance(edit self, car: CarId) {
+  if @charging.renew(car) is some(second) { @book_review(car, second) }
   if @charging.has_top_up_to_offer() {
     @next_review = min(@next_review, @now.round_up(units.second))
   }
@@ -158,14 +159,13 @@ fn Controller.recall(edit self, car: CarId) {
   if @serving(car) is none { @operate(@place_ahead(car)) } else { @finish_service(car) }
 }
 
-inline fn Controller.drive(edit self, car: CarId, distance: Length) {
-  outlook = @routes.outlooks[@place_ahead(car)]
-  if @charging.drive(car, @last_paid(car), distance, outlook) { @send_to_charge(car) }
-  @keep_alarm(car)
+fn Controller.drive(edit self, car: CarId, distance: Length) {
+  if @charging.drive(car, distance, @routes.outlooks[@place_ahead(car)]) { @send_to_charge(car) }
+  @renew_allowance(car)
 }
 
 fn Controller.send_to_charge(edit self, car: CarId) {
-  event = @charging.send(car, @last_paid(car), @place_ahead(car), @routes)
+  event = @charging.send(car, @place_ahead(car), @routes)
   @events.push(event)
   @duties[car].goal = @charging.booking(car)
 }
@@ -224,7 +224,8 @@ fn Controller.finish_service(edit self, car: CarId) {
   place = @place_ahead(car)
   stops = @town.cars[car].stops
   if @town.is_charger(place) {
-    @charging.finish(car, @last_paid(car))
+    @catch_up(car, place)
+    @charging.finish(car)
     @orders.push(:power_off(place))
     @events.push(:finished_charging(car, place))
   } else {
@@ -283,7 +284,12 @@ pub inline fn Controller.admit(edit self, car: CarId) -> Admission? {
 
   @tracker.admit(car, exit)
   @duties[car].has_called = false
-  @drive(car, @tracker.leg(exit))
+  leg = @tracker.leg(exit)
+  if not @charging.drive_on_allowance(car, leg) {
+    @catch_up(car, place)
+    @drive(car, leg)
+  }
+
   Admission { wire, exit }
 }
 

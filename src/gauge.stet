@@ -35,15 +35,16 @@ pub fn Gauge.new(full: Length, reserve: Length, standby: Length, outlook: Outloo
   Gauge { full, range: full, outlook, standby, margin: reserve + standby }
 }
 
-// The range at which the car has to be sent.
-pub fn Gauge.sending_level(self) -> Length { @outlook.worst + @margin }
+// The range at which the car has to be sent, if the worst exit ahead means this long a trip.
+pub fn Gauge.sending_level(self, worst: Length) -> Length { worst + @margin }
 
-// Pays for seconds that have gone by, in none of which the car had to be sent.
-pub fn Gauge.pay(edit self, amount: Length) {
-  require @is_sent or @range - amount > @sending_level()
-  claim @range == old @range - amount and @is_sent == old @is_sent
+// Pays for wires and seconds that have gone by, in none of which the car had to be sent.
+pub fn Gauge.pay(edit self, amount: Length, outlook: Outlook) {
+  require @is_sent or @range - amount > @sending_level(outlook.worst)
+  claim @range == old @range - amount and @outlook == outlook and @is_sent == old @is_sent
 
   @range -= amount
+  @outlook = outlook
 }
 
 // Pays for a second. Returns true if the car has to be sent to charge now.
