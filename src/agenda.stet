@@ -17,14 +17,16 @@ const least_car_bits = 5
 // How far ahead of the present a car can be due.
 pub const horizon: Ticks = span - (1 << (group_bits - least_car_bits)) - 1
 
-type CarBits = Int where least_car_bits <= it <= 32
+// A car's id has 32 bits at most.
+type TickBits = Int where least_car_bits + instant_bits <= it <= 32 + instant_bits
+type PerTick = Instant where 0 < it <= 1 << (32 + instant_bits)
 
 // Converts between ticks and instants, which depends on the number of cars.
-pub type Dial { car_bits: CarBits, per_tick: Instant }
+pub type Dial { tick_bits: TickBits, per_tick: PerTick }
 
 pub fn Dial.new(cars: Size) -> Dial {
-  car_bits = max(u64(max(cars - 1, 0)).bit_width(), least_car_bits)
-  Dial { car_bits, per_tick: 1 << (car_bits + instant_bits) }
+  tick_bits = max(u64(max(cars - 1, 0)).bit_width(), least_car_bits) + instant_bits
+  Dial { tick_bits, per_tick: 1 << tick_bits }
 }
 
 // A car's first instant in a tick.
@@ -34,7 +36,7 @@ pub fn Dial.instant(self, tick: Ticks, car: CarId) -> Instant {
 
 pub fn Dial.last_instant(self, tick: Ticks) -> Instant { (tick + 1) * @per_tick - 1 }
 
-pub fn Dial.tick(self, instant: Instant) -> Ticks { instant >> (@car_bits + instant_bits) }
+pub fn Dial.tick(self, instant: Instant) -> Ticks { instant >> @tick_bits }
 
 pub fn Dial.car(self, instant: Instant) -> CarId {
   CarId((instant & (@per_tick - 1)) >> instant_bits)
@@ -48,11 +50,11 @@ pub type Agenda {
 
   // The first instant of the car that's due next.
   pub readonly first: Instant = never_again,
-}
+} where groups.size > 0 and words.size == 64 * groups.size
 
 pub fn Agenda.new(dial: Dial) -> Agenda {
-  bits = span << dial.car_bits
-  Agenda { words: List.filled(bits / 64, u64(0)), groups: List.filled(bits >> group_bits, u64(0)) }
+  groups = (span * dial.per_tick) >> (instant_bits + group_bits)
+  Agenda { words: List.filled(64 * groups, u64(0)), groups: List.filled(groups, u64(0)) }
 }
 
 // Makes the instant's car due in its tick, which can't be beyond the horizon.
@@ -85,5 +87,5 @@ pub inline fn Agenda.remove_first(edit self) {
 
   next_word = group * 64 + words_in_use.trailing_zeros()
   next_bit = next_word * 64 + @words[next_word & (@words.size - 1)].trailing_zeros()
-  @first = next_bit << instant_bits
+  @first = next_bit * (1 << instant_bits)
 }

@@ -110,7 +110,8 @@ inline fn clear_of_leader(driver: Driver, leader: Driver) -> Length {
 }
 
 // Planning takes two calls. This one finds the reach of a car that has been caught up, given its
-// `least_light`, and returns whether its leader is sure to stay out of its way.
+// `least_light`, and returns whether neither its leader nor its battery can hinder it before the
+// next sweep.
 pub inline fn Fleet.look_ahead(edit self, car: CarId, light: Length) -> Bool {
   coil = @drivers[car].coil
   clear_until = if light >= coil {
@@ -122,12 +123,15 @@ pub inline fn Fleet.look_ahead(edit self, car: CarId, light: Length) -> Bool {
   edit driver = @drivers[car]
   driver.motor.aim_at(coil)
   motor = driver.motor
-  last_start = min(
-    min(clear_until, coil - motor.clearance),
-    min(motor.flat_at - motor.top_speed - 1, motor.odometer + motor.top_speed * longest_glide),
-  )
+  furthest = motor.odometer + motor.top_speed * longest_glide
+  var last_start = min(min(clear_until, coil - motor.clearance), furthest)
+  will_last = motor.flat_at - coil > motor.standby * sweep_interval
+  if not will_last {
+    last_start = min(last_start, motor.flat_at - motor.top_speed - 1)
+  }
+
   driver.reach = max(last_start + 1, motor.odometer)
-  clear_until >= coil
+  will_last & (clear_until >= coil)
 }
 
 // This one is given the first sensor beyond the car's reach, and decides when to see to it again.
@@ -137,8 +141,7 @@ pub inline fn Fleet.schedule(edit self, car: CarId, is_clear: Bool, sensor: Leng
   motor = driver.motor
   driver.sensor = sensor
   driver.wake = never_again
-  will_last = motor.flat_at - driver.coil > motor.standby * sweep_interval
-  if sensor == no_sensor and is_clear and will_last { return false }
+  if sensor == no_sensor and is_clear { return false }
 
   if driver.reach - motor.odometer > 2 * motor.top_speed {
     @wake_at(car, motor.tick_at(driver.reach) - 1)

@@ -15,7 +15,7 @@ const creep: Speed = 5 * units.millimetre_per_second
 
 // Less than a metre in a tick. The ranges save some checks of arithmetic.
 pub type Pace = Speed where 0 <= it < 1 << 20
-pub type TopSpeed = Pace where it > 0
+pub type TopSpeed = Pace where it >= units.millimetre_per_second
 
 pub type Motor {
   // The state at the end of this tick, which may be long past.
@@ -36,12 +36,28 @@ pub type Motor {
   // that it's further on than this line.
   intercept: Length = 0,
   cruise_tick: Ticks = 1,
+
+  reciprocal: u64,  // of the top speed
 }
   claim @odometer <= @limit
 
+// Multiplying by this and dropping 69 bits is quicker than dividing. It's exact for any distance
+// below 2^49, and the longest run at the greatest speed goes less far than that.
+fn reciprocal_of(speed: TopSpeed) -> u64 { u64(32).div_wide(0, u64(speed)).0 + 1 }
+
+inline fn divide(distance: u64, reciprocal: u64) -> Ticks {
+  Int(distance.mul_high(reciprocal) >> 5)
+}
+
 pub fn Motor.new(top_speed: TopSpeed, charge: Length, standby: Pace) -> Motor {
   clearance = max(braking_ticks * (top_speed - creep), top_speed)
-  Motor { top_speed, clearance: u32(clearance), standby, flat_at: charge }
+  Motor {
+    reciprocal: reciprocal_of(top_speed),
+    top_speed,
+    clearance: u32(clearance),
+    standby,
+    flat_at: charge,
+  }
 }
 
 pub fn Motor.charge(self) -> Length { @flat_at - @odometer }
@@ -111,7 +127,7 @@ pub inline fn Motor.tick_at(self, reading: Length) -> Ticks {
 
 // The tick in which the line gets to a reading that's ahead of the car.
 pub inline fn Motor.line_tick_at(self, reading: Length) -> Ticks {
-  Int(u64(reading - @intercept - 1) / u64(@top_speed)) + 1
+  divide(u64(reading - @intercept - 1), @reciprocal) + 1
 }
 
 pub fn Motor.is_cruising_by(self, tick: Ticks) -> Bool { tick >= @cruise_tick }

@@ -41,3 +41,14 @@ test "a glide gets to a reading in the tick that it says" (top: PerSecond, wait:
 
   expect motor.tick == expected
 }
+
+test "a reciprocal divides exactly, at each speed and to the end of the longest run" {
+  expect units.Measure.speed.high * (units.Measure.time.high + 1000) < 1 << 49
+  for per_second in 1..=1000 {
+    speed = per_second * millimetre_per_second
+    for ticks in [1, 2, 1000, (1 << 49) / speed] {
+      expect divide(u64(ticks * speed), reciprocal_of(speed)) == ticks
+      expect divide(u64(ticks * speed - 1), reciprocal_of(speed)) == ticks - 1
+    }
+  }
+}

@@ -39,7 +39,7 @@ pub fn Rings.add(edit self, capacity: u32 = 2) -> Ring {
 
 // Returns none if the ticket's car has left, or hasn't joined yet.
 pub inline fn Rings.get(self, ring: Ring, ticket: Ticket) -> CarId? {
-  if ticket -% ring.front < ring.size() { @slots[ring.slot(ticket)] } else { none }
+  if ticket -% ring.front < ring.back -% ring.front { @slots[ring.slot(ticket)] } else { none }
 }
 
 pub inline fn Rings.first(self, ring: Ring) -> CarId? {
@@ -51,7 +51,7 @@ pub inline fn Rings.for_each(self, ring: Ring, visit: fn(CarId)) {
 }
 
 pub inline fn Rings.push(edit self, edit ring: Ring, car: CarId) {
-  if ring.size() > ring.mask { @grow(edit ring) }
+  if ring.back -% ring.front > ring.mask { ring = @grown(ring) }
   @slots[ring.slot(ring.back)] = car
   ring.back = ring.back +% 1
 }
@@ -63,7 +63,7 @@ pub inline fn Rings.pop(self, edit ring: Ring) -> CarId? {
 }
 
 // The old slots aren't used again. They add up to less than the new ones.
-fn Rings.grow(edit self, edit ring: Ring) {
+fn Rings.grown(edit self, ring: Ring) -> Ring {
   hint.no_inline()
   larger = Ring { ..@add(2 * (ring.mask + 1)), front: ring.front, back: ring.back }
   for index in 0..ring.size() {
@@ -71,5 +71,5 @@ fn Rings.grow(edit self, edit ring: Ring) {
     @slots[larger.slot(ticket)] = @slots[ring.slot(ticket)]
   }
 
-  ring = larger
+  larger
 }

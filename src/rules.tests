@@ -4,7 +4,7 @@ import ./events { Event }
 import ./model { Model }
 import ./routes { Routes }
 import ./plain/signals as plain_signals
-import ./signals { Admission, Order, Pulse }
+import ./signals { Admission, Order, Pulse, Signal }
 import ./simulation { Simulation }
 import ./town { Car, CarId, PlaceId, WireId }
 import ./towns
@@ -36,10 +36,14 @@ data Listener {
   heard: Map<Ticks, List<(Int, Int, Int)>> = Map(),
 }
 
-fn Listener.hear(edit self, pulse: Pulse) {
+fn Listener.hear(edit self, signal: Signal) {
+  for pulse in towns.pulses_in(signal) { @note(pulse) }
+  @tracker.hear(signal)
+}
+
+fn Listener.note(edit self, pulse: Pulse) {
   car = @tracker.next_to_trip(pulse.wire, pulse.sensor) else @departed[pulse.wire]
   @heard.get_or_insert(@dial.tick(pulse.at), []).push((Int(pulse.wire), pulse.sensor, Int(car)))
-  @tracker.hear(pulse)
 }
 
 fn Listener.end_tick(edit self, now: Ticks) -> List<(Int, Int, Int)> {
@@ -81,7 +85,7 @@ test "cars move as the model does, never crash, and are tracked and admitted rig
     }
 
     // The first tick also has pulses for the sensors that the cars start beyond.
-    towns.run_tick(edit twin, Dial.new(town.cars.size), run.now, pulse => listener.hear(pulse))
+    towns.run_tick(edit twin, Dial.new(town.cars.size), run.now, signal => listener.hear(signal))
     heard = listener.end_tick(run.now)
     if run.now > 1 { expect heard.sorted() == tripped.sorted() }
 
@@ -94,7 +98,7 @@ test "cars move as the model does, never crash, and are tracked and admitted rig
         listener.departed[admission.wire] = car
       }
 
-      twin.obey(order, pulse => listener.hear(pulse))
+      twin.obey(order, signal => listener.hear(signal))
       plain.obey(order)
     }
 

@@ -7,6 +7,11 @@ import ./units { Length }
 // wire's start. A sensor can't tell which car it was.
 pub data Pulse { wire: WireId, sensor: SensorNumber, at: Instant }
 
+// The first two pulses of a long wire, which nearly always become certain together.
+pub data Entry { wire: WireId, out_at: Instant, room_at: Instant }
+
+pub type Signal = pulse(Pulse) | entry(Entry)
+
 pub type SensorNumber = Int where 0 <= it < 4
 
 // A car that trips several sensors in one tick does so this many instants apart.

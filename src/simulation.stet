@@ -44,7 +44,7 @@ pub simd fn Simulation.run_until<E>(edit self, end: Ticks, on_event: fn(Ticks, E
       if action <= wake {
         @operate(now, on_event)
       } else {
-        @world.wake_next(pulse => @controller.hear(pulse))
+        @world.wake_next(signal => @controller.hear(signal))
       }
     } else if @world.quiet_until() < pause {
       @move_cars(min(now, pause), on_event)
@@ -56,7 +56,7 @@ pub simd fn Simulation.run_until<E>(edit self, end: Ticks, on_event: fn(Ticks, E
 }
 
 inline fn Simulation.move_cars<E>(edit self, end: Ticks, on_event: fn(Ticks, Event) fails E) {
-  now = @world.step(end, pulse => @controller.hear(pulse), edit @events)
+  now = @world.step(end, signal => @controller.hear(signal), edit @events)
   if not @events.is_empty() { @pass_on_events(now, on_event) }
 }
 
@@ -68,7 +68,7 @@ inline fn Simulation.operate<E>(edit self, now: Ticks, on_event: fn(Ticks, Event
 
   car = next else return
   admission = @controller.admit(car) else return
-  @world.admit(admission, pulse => @controller.hear(pulse))
+  @world.admit(admission, signal => @controller.hear(signal))
   @watch.note_admission(now, car, admission.exit, @controller)
   on_event(now, :admitted(car, admission.wire, admission.exit))
   if @controller.has_news() { @pass_on_orders(now, on_event) }
@@ -88,7 +88,7 @@ fn Simulation.end_tick<E>(edit self, now: Ticks, on_event: fn(Ticks, Event) fail
 fn Simulation.pass_on_orders<E>(edit self, now: Ticks, on_event: fn(Ticks, Event) fails E) {
   for index in 0..@controller.orders.size {
     order = @controller.orders[index]
-    @world.obey(order, pulse => @controller.hear(pulse))
+    @world.obey(order, signal => @controller.hear(signal))
   }
 
   @controller.hand_over(edit @events)

@@ -2,7 +2,7 @@
 import random
 import ./agenda { Dial }
 import ./events { Event }
-import ./signals { Pulse }
+import ./signals { Pulse, Signal }
 import ./town { Town }
 import ./town_file
 import ./world { World }
@@ -71,9 +71,19 @@ fn is_accepted(text: Str) -> Bool {
 }
 
 // Runs the next tick of a world that has no controller.
-pub fn run_tick(edit world: World, dial: Dial, now: Int, report: fn(Pulse)) {
+pub fn run_tick(edit world: World, dial: Dial, now: Int, report: fn(Signal)) {
   var events = List<Event>()
   if world.quiet_until() < now { _ = world.step(now, report, edit events) }
   world.move_on_to(now)
   while dial.tick(world.next_wake()) == now { world.wake_next(report) }
+}
+
+pub fn pulses_in(signal: Signal) -> List<Pulse> {
+  match signal {
+    :pulse(pulse) => [pulse]
+    :entry(entry) => [
+      Pulse { wire: entry.wire, sensor: 0, at: entry.out_at },
+      Pulse { wire: entry.wire, sensor: 1, at: entry.room_at },
+    ]
+  }
 }

@@ -7,7 +7,7 @@
 import hint
 import ./agenda { Agenda, Dial, Instant }
 import ./rings { Ring, Rings, Ticket }
-import ./signals { Pulse, SensorNumber, Sensors }
+import ./signals { Entry, Pulse, SensorNumber, Sensors, Signal }
 import ./town { CarId, PlaceId, Town, WireId, following_gap }
 import ./units { Length, never_again }
 
@@ -39,9 +39,9 @@ data Lane {
 }
 
 data Crossing {
-  // The last car that was admitted to the place, its wire there, and when it's out of the place.
+  // The last car that was admitted to the place, its wire if that's short, and when it's out.
   occupant: CarId = CarId(0),
-  came_from: WireId = WireId(0),
+  short_wire_left: WireId? = none,
   free_at: Instant = 0,
 
   // The cars that have taken a turn here and haven't been admitted, and the exclusive or of their
@@ -132,61 +132,77 @@ pub fn Tracker.next_to_trip(self, wire: WireId, sensor: SensorNumber) -> CarId? 
   @rings.get(@lanes[wire].ring, @lanes[wire].next_to_trip[sensor])
 }
 
-pub inline fn Tracker.hear(edit self, pulse: Pulse) {
-  Pulse { wire, sensor, at } = pulse
-  edit lane = @lanes[wire]
-  ticket = lane.next_to_trip[sensor]
-  lane.next_to_trip[sensor] = ticket +% 1
-  if not lane.is_long or sensor == signals.coil_sensor {
-    @hear_by_position(pulse, ticket)
-  } else if sensor == signals.out_sensor {
-    @hear_out(wire, at)
-  } else if sensor == signals.room_sensor {
-    @hear_room(wire, ticket, at)
-  } else {
-    @hear_approach(wire, ticket, at)
+pub inline fn Tracker.hear(edit self, signal: Signal) {
+  match signal {
+    :entry(entry) => @hear_entry(entry)
+    :pulse(pulse) => {
+      edit lane = @lanes[pulse.wire]
+      ticket = lane.next_to_trip[pulse.sensor]
+      lane.next_to_trip[pulse.sensor] = ticket +% 1
+      if pulse.sensor == signals.approach_sensor and lane.is_long {
+        @hear_approach(pulse.wire, ticket, pulse.at)
+      } else {
+        @hear_by_position(pulse, ticket)
+      }
+    }
   }
+}
+
+// Only the last car on a wire can still have its first sensor to trip.
+inline fn Tracker.hear_entry(edit self, entry: Entry) {
+  edit lane = @lanes[entry.wire]
+  lane.next_to_trip[signals.out_sensor] = lane.ring.back
+  lane.next_to_trip[signals.room_sensor] = lane.ring.back
+  lane.room_at = entry.room_at + place_behind
+
+  // A car that's waiting for the room is called for once the junction is free.
+  @free(lane.from, lane.to, entry.out_at)
 }
 
 fn Tracker.hear_by_position(edit self, pulse: Pulse, ticket: Ticket) {
   hint.no_inline()
+
   Pulse { wire, sensor, at } = pulse
+  Lane { from, to, .. } = @lanes[wire]
   position = Int(@lanes[wire].sensors[sensor])
-  if sensor == signals.out_sensor { @hear_out(wire, at) }
+
+  // The cars that start on a wire trip this sensor too, but then the junction isn't taken.
+  if sensor == signals.out_sensor and @crossings[from].free_at == never_again {
+    @free(from, to, at)
+  }
+
   if position == @lanes[wire].approach { @hear_approach(wire, ticket, at) }
-  if position >= @lanes[wire].room_needed and @lanes[wire].room_at == never_again {
-    @hear_room(wire, ticket, at)
+
+  edit lane = @lanes[wire]
+  is_last = ticket +% 1 == lane.ring.back
+  if is_last and position >= lane.room_needed and lane.room_at == never_again {
+    lane.room_at = at + place_behind
+    @call_if_waiting(from, at + place_behind)
   }
 
   if position == @lanes[wire].length and ticket == @lanes[wire].ring.front {
     @lanes[wire].coil_at = at + place_ahead
-    @call_if_waiting(@lanes[wire].to, at + place_ahead)
+    @call_if_waiting(to, at + place_ahead)
   }
 }
 
-inline fn Tracker.hear_out(edit self, wire: WireId, at: Instant) {
-  Lane { from, to, .. } = @lanes[wire]
-
-  // The cars that start on a wire trip this sensor too, but then the junction isn't taken.
-  if @crossings[from].free_at != never_again { return }
-  @crossings[from].free_at = at + place_behind
-  @call_if_waiting(from, at + place_behind)
-
-  // A wire may be so short that there's only room on it when it's empty.
-  edit left = @lanes[@crossings[from].came_from]
-  if not left.is_long and left.room_at == never_again and left.ring.is_empty() {
-    room_at = at + (if left.from == to { place_ahead } else { place_before_that })
-    left.room_at = room_at
-    @call_if_waiting(left.from, room_at)
-  }
+// The car in a place is out of it, and heading for `next`.
+inline fn Tracker.free(edit self, place: PlaceId, next: PlaceId, at: Instant) {
+  edit crossing = @crossings[place]
+  crossing.free_at = at + place_behind
+  if crossing.short_wire_left is some(wire) { @make_room_if_empty(wire, next, at) }
+  @call_if_waiting(place, at + place_behind)
 }
 
-inline fn Tracker.hear_room(edit self, wire: WireId, ticket: Ticket, at: Instant) {
+// A wire may be so short that there's only room on it when its last car is through the junction.
+fn Tracker.make_room_if_empty(edit self, wire: WireId, next: PlaceId, at: Instant) {
+  hint.no_inline()
+
   edit lane = @lanes[wire]
-  if ticket +% 1 == lane.ring.back {
-    lane.room_at = at + place_behind
-    @call_if_waiting(lane.from, at + place_behind)
-  }
+  if lane.room_at != never_again or not lane.ring.is_empty() { return }
+  room_at = at + (if lane.from == next { place_ahead } else { place_before_that })
+  lane.room_at = room_at
+  @call_if_waiting(lane.from, room_at)
 }
 
 inline fn Tracker.hear_approach(edit self, wire: WireId, ticket: Ticket, at: Instant) {
@@ -269,10 +285,11 @@ pub inline fn Tracker.admit(edit self, car: CarId, exit: WireId) {
   lane.ring.remove_first()
   lane.next_to_trip[signals.coil_sensor] = lane.ring.front
   lane.coil_at = never_again
+  short_wire_left = if lane.is_long { none } else { wire }
 
   edit crossing = @crossings[place]
   crossing.occupant = car
-  crossing.came_from = wire
+  crossing.short_wire_left = short_wire_left
   crossing.free_at = never_again
   crossing.waiting -= 1
   crossing.waiting_ids ^= u32(Int(car))

@@ -21,7 +21,7 @@ fn Tracker.hear_all(edit self, wire: WireId, sensors: [SensorNumber]) -> List<Ca
   sensors.map(sensor => {
     car = @next_to_trip(wire, sensor) else panic("there's a car for each pulse")
     tick = @dial.tick(@now) + 1
-    @hear(Pulse { wire, sensor, at: @dial.instant(tick, car) })
+    @hear(:pulse(Pulse { wire, sensor, at: @dial.instant(tick, car) }))
     while @dial.tick(@next_due()) == tick { _ = @take_next() }
     @move_on_to(@dial.last_instant(tick))
     car
@@ -60,8 +60,8 @@ test "a pulse that's heard early counts from its instant, and calls for a waitin
   var tracker = Tracker.new(town)
   _ = tracker.hear_all(east, [0, 1, 2, 3, 0, 1, 2])
   tracker.admit(red, west)
-  tracker.hear(Pulse { wire: west, sensor: 0, at: tracker.dial.instant(30, red) })
-  tracker.hear(Pulse { wire: west, sensor: 1, at: tracker.dial.instant(40, red) })
+  tracker.hear(:pulse(Pulse { wire: west, sensor: 0, at: tracker.dial.instant(30, red) }))
+  tracker.hear(:pulse(Pulse { wire: west, sensor: 1, at: tracker.dial.instant(40, red) }))
   expect not tracker.is_free(PlaceId(1)) and tracker.dial.tick(tracker.next_due()) == 30
 
   expect tracker.take_next() == PlaceId(1)

@@ -8,7 +8,8 @@ import ./motion { Driver, Fleet }
 import ./motor { Motor }
 import ./rings { Ring, Rings }
 import ./signals {
-  Admission, Order, Pulse, Sensors, approach_sensor, coil_sensor, out_sensor, room_sensor,
+  Admission, Entry, Order, Pulse, Sensors, Signal, approach_sensor, coil_sensor, out_sensor,
+  room_sensor,
 }
 import ./town { CarId, PlaceId, Town, WireId, following_gap }
 import ./units { Length, Ticks, never_again }
@@ -146,12 +147,12 @@ pub fn World.quiet_until(self) -> Ticks { @fleet.quiet_until }
 pub fn World.next_wake(self) -> Instant { @fleet.next_wake() }
 
 // Sees to the car that's next to wake.
-pub inline fn World.wake_next(edit self, report: fn(Pulse)) {
+pub inline fn World.wake_next(edit self, report: fn(Signal)) {
   if @fleet.wake_next() is some(car) { @plan(car, report) }
 }
 
 // An order takes effect in time for the next tick.
-pub fn World.obey(edit self, order: Order, report: fn(Pulse)) {
+pub fn World.obey(edit self, order: Order, report: fn(Signal)) {
   match order {
     :admit(admission) => @admit(admission, report)
     :power_on(charger) => @plan(@power_on(charger), report)
@@ -161,7 +162,7 @@ pub fn World.obey(edit self, order: Order, report: fn(Pulse)) {
 
 // The controller only has the sensors to go by, so each of its admissions is checked here against
 // where the cars really are.
-pub inline fn World.admit(edit self, admission: Admission, report: fn(Pulse)) {
+pub inline fn World.admit(edit self, admission: Admission, report: fn(Signal)) {
   Admission { wire, exit } = admission
   car = @rings.pop(edit @lanes[wire].ring) else panic("there's no car to admit")
   place = @lanes[wire].to
@@ -226,13 +227,13 @@ fn World.power_off(edit self, charger: PlaceId) -> CarId {
 }
 
 // Runs the ticks after `quiet_until`, up to `end` or until something happens, and returns the last.
-pub fn World.step(edit self, end: Ticks, report: fn(Pulse), edit events: List<Event>) -> Ticks {
+pub fn World.step(edit self, end: Ticks, report: fn(Signal), edit events: List<Event>) -> Ticks {
   @now = @fleet.step(end, edit @to_plan, edit @gone_flat)
   if not @to_plan.is_empty() { @finish_stepping(report, edit events) }
   @now
 }
 
-fn World.finish_stepping(edit self, report: fn(Pulse), edit events: List<Event>) {
+fn World.finish_stepping(edit self, report: fn(Signal), edit events: List<Event>) {
   hint.no_inline()
 
   // A sensor's pulses have to be reported in order, so this tick's go before any that are foreseen.
@@ -250,11 +251,11 @@ fn World.finish_stepping(edit self, report: fn(Pulse), edit events: List<Event>)
   @gone_flat.clear()
 }
 
-inline fn World.plan(edit self, car: CarId, report: fn(Pulse)) {
+inline fn World.plan(edit self, car: CarId, report: fn(Signal)) {
   @plan_behind(car, @fleet.least_light(car, @fleet.drivers[car].motor.tick), report)
 }
 
-inline fn World.plan_behind(edit self, car: CarId, light: Length, report: fn(Pulse)) {
+inline fn World.plan_behind(edit self, car: CarId, light: Length, report: fn(Signal)) {
   is_clear = @fleet.look_ahead(car, light)
   sensor =
     @trip_usual_sensors(car, report) else @trip_sensors(car, @fleet.drivers[car].reach, report)
@@ -263,7 +264,7 @@ inline fn World.plan_behind(edit self, car: CarId, light: Length, report: fn(Pul
 
 // A quick version of `trip_sensors` up to the car's reach, for a car on a long wire that will be at
 // top speed by its next sensor. In any other case it does nothing, and returns none.
-inline fn World.trip_usual_sensors(edit self, car: CarId, report: fn(Pulse)) -> Length? {
+inline fn World.trip_usual_sensors(edit self, car: CarId, report: fn(Signal)) -> Length? {
   edit progress = @progress[car]
   Stretch { wire, origin, next_sensor } = progress.current
   Driver { motor, reach, .. } = @fleet.drivers[car]
@@ -276,12 +277,11 @@ inline fn World.trip_usual_sensors(edit self, car: CarId, report: fn(Pulse)) -> 
     out_tick = motor.line_tick_at(origin + lane.sensors[out_sensor])
     if reach < room or not motor.is_cruising_by(out_tick) { return none }
 
-    @clear_at[lane.from] = out_tick
     out_at = next_pulse(edit progress.last_pulse, @dial.instant(out_tick, car))
     room_at = next_pulse(edit progress.last_pulse, @dial.instant(motor.line_tick_at(room), car))
     progress.current.next_sensor = approach_sensor
-    report(Pulse { wire, sensor: out_sensor, at: out_at })
-    report(Pulse { wire, sensor: room_sensor, at: room_at })
+    @clear_at[lane.from] = out_tick
+    report(:entry(Entry { wire, out_at, room_at }))
   } else if next_sensor != approach_sensor or motor.speed < motor.top_speed {
     return none
   }
@@ -289,7 +289,7 @@ inline fn World.trip_usual_sensors(edit self, car: CarId, report: fn(Pulse)) -> 
   if reach < approach { return approach }
   at = next_pulse(edit progress.last_pulse, @dial.instant(motor.line_tick_at(approach), car))
   progress.current.next_sensor = coil_sensor
-  report(Pulse { wire, sensor: approach_sensor, at })
+  report(:pulse(Pulse { wire, sensor: approach_sensor, at }))
 
   // No glide goes right up to a coil.
   coil = lane.sensors[coil_sensor]
@@ -303,14 +303,15 @@ inline fn next_pulse(edit last_pulse: Instant, first_in_tick: Instant) -> Instan
 }
 
 // Reports the sensors that a car trips up to a reading, and returns the reading of the next one.
-fn World.trip_sensors(edit self, car: CarId, reach: Length, report: fn(Pulse)) -> Length {
+fn World.trip_sensors(edit self, car: CarId, reach: Length, report: fn(Signal)) -> Length {
   hint.no_inline()
   edit progress = @progress[car]
   trip = Trip { car, reach, dial: @dial, motor: @fleet.drivers[car].motor }
   if progress.has_sensor_on_previous {
     edit previous = progress.previous
     sensors = @lanes[previous.wire].sensors[..coil_sensor]
-    next = trip.along(edit previous, sensors, edit progress.last_pulse, report)
+    next =
+      trip.along(edit previous, sensors, edit progress.last_pulse, pulse => report(:pulse(pulse)))
     if next != motion.no_sensor { return next }
     progress.has_sensor_on_previous = false
   }
@@ -320,7 +321,7 @@ fn World.trip_sensors(edit self, car: CarId, reach: Length, report: fn(Pulse)) -
   trip.along(edit current, lane.sensors, edit progress.last_pulse, pulse => {
     // A car that starts on the wire trips this sensor in the first tick, before any is admitted.
     if pulse.sensor == out_sensor { @clear_at[lane.from] = @dial.tick(pulse.at) }
-    report(pulse)
+    report(:pulse(pulse))
   })
 }
 

@@ -23,9 +23,12 @@ const blue = CarId(1)
 // Makes any admission, and returns the pulses of the next ten seconds, as wire and sensor numbers.
 fn World.settle(edit self, admission: Admission? = none) -> List<(Int, Int)> {
   var pulses = List<Pulse>()
-  if admission is some(order) { @admit(order, pulse => pulses.push(pulse)) }
+  if admission is some(order) {
+    @admit(order, signal => pulses.append(towns.pulses_in(signal)))
+  }
+
   for _ in 0..10 * second {
-    towns.run_tick(edit self, @dial, @now + 1, pulse => pulses.push(pulse))
+    towns.run_tick(edit self, @dial, @now + 1, signal => pulses.append(towns.pulses_in(signal)))
   }
 
   pulses.map(pulse => (Int(pulse.wire), Int(pulse.sensor)))
