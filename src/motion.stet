@@ -1,8 +1,10 @@
-// Moves all the cars, doing as little as it can. Like a motor, it knows nothing of wires.
+// Plans each car's movement ahead, and wakes the car when its plan runs out. Like a motor, it knows
+// nothing of wires.
 //
-// A car is left to glide for as far as nothing can hinder it, and is woken there to be planned
-// again. If only its coil lies ahead, it's left to brake and stand too. It's moved a tick at a time
-// only while it's close behind a moving car, is braking toward a sensor, or is about to go flat.
+// A car is left to glide for as far as nothing can hinder it. If only its coil lies ahead, it's
+// left to brake and stand too. One that's close behind another, is braking toward a sensor, or is
+// about to go flat gets a *script* of its speed in each tick. A script assumes that no car ahead
+// will be admitted, and is written again if one is.
 import hint
 import ./agenda { Agenda, Dial, Instant }
 import ./motor { Motor }
@@ -19,6 +21,8 @@ pub const no_sensor: Length = Int.max_value()
 // more, and the glide has to end within the agenda's horizon.
 const longest_glide: Ticks = agenda.horizon - 66
 
+const longest_script: Ticks = 64
+
 // Every car is planned again this often, so a battery that will last that long needs no wake.
 const sweep_interval: Ticks = 1 << 14
 
@@ -32,22 +36,23 @@ pub data Driver {
   leader: CarId,
   lead: Length,
 
+  // The car behind, if that one's plan depends on this one's.
+  follower: CarId? = none,
+
   // The end of its latest glide. It gets there whatever the controller does.
   reach: Length = 0,
-  wake: Ticks = never_again,
-  is_stepping: Bool = true,
-  is_flat: Bool = false,
+
+  // Its plan holds up to and including this tick. Any script starts after the motor's tick.
+  wake: Ticks = 0,
+  has_script: Bool = false,
 }
 
 pub type Fleet {
   dial: Dial,
   pub readonly drivers: SideTable<CarId, Driver> = SideTable.new(),
-  stepping: List<CarId> = [],
+  scripts: SideTable<CarId, [u16; longest_script]> = SideTable.new(),
   wakes: Agenda,
-  next_sweep: Ticks = sweep_interval,
-
-  // No car has to be stepped until after this tick.
-  pub readonly quiet_until: Ticks = 0,
+  pub readonly next_sweep: Ticks = sweep_interval,
 }
 
 pub fn Fleet.new(cars: Size) -> Fleet {
@@ -55,25 +60,40 @@ pub fn Fleet.new(cars: Size) -> Fleet {
   Fleet { dial, wakes: Agenda.new(dial) }
 }
 
-// The car is handed back to be planned in the first tick.
+// The car wakes in the first tick. Its leader has to have been added, unless it's the car itself.
 pub fn Fleet.add(edit self, take motor: Motor, coil: Length, leader: CarId, lead: Length) {
   motor.aim_at(coil)
-  @stepping.push(CarId(@drivers.items.size))
   @drivers.push(Driver { motor, coil, sensor: 0, leader, lead })
+  @scripts.push([0; longest_script])
+  car = CarId(@drivers.items.size - 1)
+  @park_or_write_script(car)
+  @wake_at(car, 1)
 }
 
 // A car's motor as it is at the end of the present tick.
 pub fn Fleet.motor(self, car: CarId, now: Ticks) -> Motor {
   var motor = copy @drivers[car].motor
-  motor.catch_up(now)
+  if @drivers[car].has_script {
+    motor.play(@scripts[car][..now - motor.tick])
+  } else {
+    motor.catch_up(now)
+  }
+
   motor
 }
 
+// The car has to be planned after this, in the same tick.
 pub inline fn Fleet.catch_up(edit self, car: CarId, now: Ticks) {
-  @drivers[car].motor.catch_up(now)
+  edit driver = @drivers[car]
+  if driver.has_script {
+    driver.has_script = false
+    driver.motor.play(@scripts[car][..now - driver.motor.tick])
+  } else {
+    driver.motor.catch_up(now)
+  }
 }
 
-// The car has to be caught up before these two, and planned after them.
+// The car has to be caught up before these two.
 pub inline fn Fleet.release(edit self, car: CarId, coil: Length, leader: CarId, lead: Length) {
   edit driver = @drivers[car]
   driver.coil = coil
@@ -83,7 +103,6 @@ pub inline fn Fleet.release(edit self, car: CarId, coil: Length, leader: CarId, 
 
 pub fn Fleet.set_battery(edit self, car: CarId, charge: Length, standby: Length) {
   @drivers[car].motor.set_battery(charge, standby)
-  @drivers[car].is_flat = charge == 0
 }
 
 // How far the light ahead lets a car go in the tick after `now`. That's at least this far.
@@ -134,21 +153,18 @@ pub inline fn Fleet.look_ahead(edit self, car: CarId, light: Length) -> Bool {
   will_last & (clear_until >= coil)
 }
 
-// This one is given the first sensor beyond the car's reach, and decides when to see to it again.
-// It returns true if the car is held behind another, and won't move until it's `restart`ed.
-pub inline fn Fleet.schedule(edit self, car: CarId, is_clear: Bool, sensor: Length) -> Bool {
+// This one is given the first sensor beyond the car's reach, and decides when to wake the car.
+pub inline fn Fleet.schedule(edit self, car: CarId, is_clear: Bool, sensor: Length) {
   edit driver = @drivers[car]
   motor = driver.motor
   driver.sensor = sensor
-  driver.wake = never_again
-  if sensor == no_sensor and is_clear { return false }
-
-  if driver.reach - motor.odometer > 2 * motor.top_speed {
+  if sensor == no_sensor and is_clear {
+    driver.wake = never_again
+  } else if driver.reach - motor.odometer > 2 * motor.top_speed {
     @wake_at(car, motor.tick_at(driver.reach) - 1)
-    return false
+  } else {
+    @park_or_write_script(car)
   }
-
-  @park_or_step(car)
 }
 
 inline fn Fleet.wake_at(edit self, car: CarId, tick: Ticks) {
@@ -156,130 +172,95 @@ inline fn Fleet.wake_at(edit self, car: CarId, tick: Ticks) {
   @wakes.add(@dial.instant(tick, car))
 }
 
-// Whether a car has closed right up to one that won't move until it's admitted or restarted.
-fn is_held(driver: Driver, leader: Motor) -> Bool {
-  leader.odometer == leader.limit and driver.motor.odometer == leader.odometer + driver.lead
-}
+// A car can only be planned for one tick beyond its leader's plan, since each speed is chosen
+// before any car moves.
+fn Fleet.park_or_write_script(edit self, car: CarId) {
+  hint.no_inline()
 
-fn Fleet.park_or_step(edit self, car: CarId) -> Bool {
-  driver = @drivers[car]
-  motor = copy driver.motor
-  charge = motor.charge()
-  is_behind_another = is_held(driver, @drivers[driver.leader].motor)
-  is_still = is_behind_another or motor.odometer == driver.coil or charge == 0
-  if not is_still or 0 < charge <= motor.standby {
-    @start_stepping(car)
-    return false
+  Driver { leader, lead, coil, .. } = copy @drivers[car]
+  motor = @drivers[car].motor
+  now = motor.tick
+  if motor.odometer == coil or motor.charge() == 0 { return @park(car, never_again) }
+
+  ahead = @motor(leader, now)
+  light = ahead.odometer + lead
+  if light >= coil { return @write_script(car, longest_script, _ => coil) }
+
+  known_until = if leader == car { now } else { @drivers[leader].wake }
+  if light == motor.odometer {
+    is_leader_still = ahead.odometer == ahead.limit
+    @park(car, if is_leader_still { known_until.saturating_add(1) } else { now + 1 })
+  } else {
+    @follow(car, ahead, min(known_until - now, longest_script - 1) + 1)
   }
 
-  @drivers[car].motor.aim_at(motor.odometer)
-  if 0 < charge <= motor.standby * sweep_interval {
-    @wake_at(car, motor.tick + min((charge - 1) / motor.standby, agenda.horizon))
+  @drivers[leader].follower = car
+}
+
+inline fn Fleet.follow(edit self, car: CarId, ahead: Motor, ticks: Ticks) {
+  leader = @drivers[car].leader
+  var light = ahead.odometer + @drivers[car].lead
+  if @drivers[leader].has_script {
+    script = copy @scripts[leader]
+    speeds = script[ahead.tick - @drivers[leader].motor.tick..]
+    @write_script(car, ticks, index => {
+      if index > 0 { light += speeds[index - 1] }
+      light
+    })
+  } else {
+    var coasting = ahead.coasting()
+    @write_script(car, ticks, _ => replace(edit light, light + coasting.next()))
   }
-
-  is_behind_another
 }
 
-fn Fleet.start_stepping(edit self, car: CarId) {
-  if not replace(edit @drivers[car].is_stepping, true) { @stepping.push(car) }
-  @quiet_until = @drivers[car].motor.tick
-}
-
-// Lets a car that may be held follow the one ahead again.
-pub fn Fleet.restart(edit self, car: CarId, now: Ticks) {
+inline fn Fleet.write_script(edit self, car: CarId, ticks: Ticks, next_light: fn(Size) -> Length) {
   edit driver = @drivers[car]
-  if driver.motor.limit == driver.coil { return }
-  driver.motor.catch_up(now)
-  driver.motor.aim_at(driver.coil)
-  @start_stepping(car)
+  length = driver.motor.rehearse(edit @scripts[car][..ticks], driver.sensor, next_light)
+  if length == 0 { panic("a car was past the tail light that it follows") }
+  driver.has_script = true
+  @wake_at(car, driver.motor.tick + length)
+}
+
+// Lets a car stand until a tick, or until it goes flat.
+fn Fleet.park(edit self, car: CarId, until: Ticks) {
+  edit motor = @drivers[car].motor
+  motor.aim_at(motor.odometer)
+  var wake = until
+  if 0 < motor.charge() <= motor.standby * sweep_interval {
+    wake = min(wake, motor.tick + motor.charge().ceil_div(motor.standby))
+  }
+
+  horizon = motor.tick + agenda.horizon
+  if wake == never_again { @drivers[car].wake = wake } else { @wake_at(car, min(wake, horizon)) }
+}
+
+pub fn Fleet.has_follower(self, car: CarId) -> Bool { @drivers[car].follower is not none }
+
+// Drops the plans that depend on a car's, and lists their cars, front first, to be planned again.
+pub fn Fleet.drop_plans_behind(edit self, car: CarId, now: Ticks, edit dropped: List<CarId>) {
+  var ahead = car
+  while @drivers[ahead].follower.take() is some(follower) {
+    @catch_up(follower, now)
+    edit driver = @drivers[follower]
+    driver.motor.aim_at(driver.coil)
+    driver.wake = now
+    dropped.push(follower)
+    ahead = follower
+  }
 }
 
 // An instant in the next tick in which a car has to be woken.
 pub fn Fleet.next_wake(self) -> Instant { @wakes.first }
 
-// Catches that car up and returns it to be planned, unless it has been planned again meanwhile.
-pub inline fn Fleet.wake_next(edit self) -> CarId? {
-  (now, car) = (@dial.tick(@wakes.first), @dial.car(@wakes.first))
+// Returns that car, to be caught up and planned, unless it has been planned again meanwhile.
+pub inline fn Fleet.wake_next(edit self, now: Ticks) -> CarId? {
+  car = @dial.car(@wakes.first)
   @wakes.remove_first()
-  if @drivers[car].wake != now { return none }
-  @catch_up(car, now)
-  car
+  if @drivers[car].wake == now { car } else { none }
 }
 
-// Runs the ticks after `quiet_until`, up to `end` or until a car has to be planned, and returns the
-// last of them. It lists the cars to be planned, which include any that has reached its sensor, and
-// those that have just gone flat. No car can be due to wake before `end`.
-pub fn Fleet.step(
-  edit self,
-  end: Ticks,
-  edit to_plan: List<CarId>,
-  edit gone_flat: List<CarId>,
-) -> Ticks {
-  last = min(end, @next_sweep)
-  var now = @quiet_until
-  loop {
-    now += 1
-    var has_car_to_plan = false
-    for car in @stepping {
-      if not step_car(edit @drivers.items, Int(car), now) { has_car_to_plan = true }
-    }
-
-    if has_car_to_plan { @sort_out(edit to_plan, edit gone_flat) }
-    if has_car_to_plan or now >= last { break }
-  }
-
-  if now == @next_sweep { @sweep() }
-  @quiet_until = if @stepping.is_empty() { @next_sweep - 1 } else { now }
-  now
-}
-
-// Returns whether the car has to go on stepping. It goes by where its leader was before the tick,
-// so the order of the cars makes no difference.
-inline fn step_car(edit drivers: [Driver], car: Int, now: Ticks) -> Bool {
-  edit leader = drivers[Int(drivers[car].leader)].motor
-  var leader_was_at = leader.odometer
-  if leader.tick == now {
-    leader_was_at -= leader.speed
-  } else if leader.tick < now - 1 {
-    // After the first time, it's only a tick behind.
-    if leader.tick == now - 2 {
-      leader.step(leader.limit)
-    } else {
-      leader.catch_up_in_stages(now - 1)
-    }
-
-    leader_was_at = leader.odometer
-  }
-
-  leader_limit = leader.limit
-  edit driver = drivers[car]
-  edit motor = driver.motor
-  light = leader_was_at + driver.lead
-  motor.step(light)
-
-  room = min(light, driver.coil) - motor.odometer
-  is_done = motor.odometer >= driver.sensor
-    or motor.charge() == 0
-    or room > motor.clearance + 4 * motor.top_speed
-    or (light >= driver.coil and driver.sensor == no_sensor)
-    or (room == 0 and leader_was_at == leader_limit)
-  if is_done { driver.is_stepping = false }
-  not is_done
-}
-
-fn Fleet.sort_out(edit self, edit to_plan: List<CarId>, edit gone_flat: List<CarId>) {
-  hint.no_inline()
-  @stepping.retain(car => {
-    edit driver = @drivers[car]
-    if driver.is_stepping { return true }
-    to_plan.push(car)
-    if driver.motor.charge() == 0 and not replace(edit driver.is_flat, true) { gone_flat.push(car) }
-    false
-  })
-}
-
-fn Fleet.sweep(edit self) {
-  hint.no_inline()
-  for index in 0..@drivers.items.size { @wake_at(CarId(index), @next_sweep) }
+// Call this at the very end of the tick `next_sweep`.
+pub fn Fleet.sweep(edit self) {
+  for index in 0..@drivers.items.size { @wake_at(CarId(index), @next_sweep + 1) }
   @next_sweep += sweep_interval
 }

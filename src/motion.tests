@@ -10,7 +10,7 @@ data Road {
   fleet: Fleet = Fleet.new(2),
   now: Ticks = 0,
   gone_flat: List<CarId> = [],
-  steps: Int = 0,
+  plans: Int = 0,
 }
 
 fn Road.add(edit self, speed: Speed, coil: Length, lead: Length = far, charge: Length = far) {
@@ -19,23 +19,22 @@ fn Road.add(edit self, speed: Speed, coil: Length, lead: Length = far, charge: L
 }
 
 fn Road.plan(edit self, car: CarId) {
-  is_clear = @fleet.look_ahead(car, @fleet.least_light(car, @fleet.drivers[car].motor.tick))
-  _ = @fleet.schedule(car, is_clear, no_sensor)
+  had_charge = @fleet.drivers[car].motor.charge() > 0
+  @fleet.catch_up(car, @now)
+  if had_charge and @motor(car).charge() == 0 { @gone_flat.push(car) }
+  is_clear = @fleet.look_ahead(car, @fleet.least_light(car, @now))
+  @fleet.schedule(car, is_clear, no_sensor)
+  @plans += 1
 }
 
 fn Road.run(edit self, ticks: Ticks) {
   for _ in 0..ticks {
     @now += 1
-    if @fleet.quiet_until < @now {
-      @steps += @fleet.stepping.size
-      var to_plan = List<CarId>()
-      _ = @fleet.step(@now, edit to_plan, edit @gone_flat)
-      for car in to_plan { @plan(car) }
+    while @fleet.dial.tick(@fleet.next_wake()) == @now {
+      if @fleet.wake_next(@now) is some(car) { @plan(car) }
     }
 
-    while @fleet.dial.tick(@fleet.next_wake()) == @now {
-      if @fleet.wake_next() is some(car) { @plan(car) }
-    }
+    if @now == @fleet.next_sweep { @fleet.sweep() }
   }
 }
 
@@ -50,7 +49,7 @@ test "a car speeds up, cruises, brakes and stops exactly on the coil" {
   expect road.motor(first).speed == fast
   road.run(10 * second)
   expect road.motor(first).odometer == metre and road.motor(first).speed == 0
-  expect road.steps == 1
+  expect road.plans == 1
 }
 
 test "a fast car takes the speed of a slow one ahead, and closes up when that stops" {
@@ -61,12 +60,15 @@ test "a fast car takes the speed of a slow one ahead, and closes up when that st
   expect road.motor(other).speed == slow
   road.run(20 * second)
   expect road.motor(other).odometer == 1100 * millimetre
-  expect road.fleet.quiet_until == sweep_interval - 1 and road.fleet.next_wake() == never_again
+  expect road.fleet.next_wake() == never_again
 
   road.fleet.catch_up(first, road.now)
   road.fleet.release(first, coil: 3 * metre, first, far)
+  var behind = List<CarId>()
+  road.fleet.drop_plans_behind(first, road.now, edit behind)
+  expect behind == [other]
   road.plan(first)
-  road.fleet.restart(other, road.now)
+  road.plan(other)
   road.run(30 * second)
   expect road.motor(other).odometer == 2 * metre
 }

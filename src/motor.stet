@@ -13,8 +13,8 @@ const acceleration: Speed = 400  // gained in each tick, which is 160mm/s in a s
 const braking_ticks = 8
 const creep: Speed = 5 * units.millimetre_per_second
 
-// Less than a metre in a tick. The ranges save some checks of arithmetic.
-pub type Pace = Speed where 0 <= it < 1 << 20
+// The greatest speed that a town can give is 50,000. The ranges save some checks of arithmetic.
+pub type Pace = Speed where 0 <= it < 1 << 16
 pub type TopSpeed = Pace where it >= units.millimetre_per_second
 
 pub type Motor {
@@ -77,19 +77,54 @@ inline fn next_speed(speed: Pace, top_speed: Pace, charge: Length, room: Length)
   min(min(min(speed + acceleration, top_speed), charge), braking)
 }
 
-// Drives for one tick, with a tail light at the reading `light`.
-pub inline fn Motor.step(edit self, light: Length) {
-  require @odometer <= light
-  claim @odometer <= light
-
-  @speed = next_speed(@speed, @top_speed, @charge(), min(light, @limit) - @odometer)
-  @tick += 1
-  if @speed > 0 {
-    @odometer += @speed
-    @last_moved = @tick
-  } else {
-    @flat_at = max(@flat_at - @standby, @odometer)
+// Notes the speeds at which the car would drive behind a tail light, and returns how many there
+// are. `next_light` gives the light's reading now, and then after each tick. It stops short of a
+// tick in which the car would stand, and after one in which it reaches the sensor or goes flat, or
+// has the room to glide.
+pub inline fn Motor.rehearse(
+  self,
+  edit speeds: [u16],
+  sensor: Length,
+  next_light: fn(Size) -> Length,
+) -> Size {
+  last_reading = min(sensor, @flat_at)
+  room_to_glide = @clearance + 8 * @top_speed
+  var odometer = @odometer, speed = @speed
+  for index in 0..speeds.size {
+    room = min(next_light(index), @limit) - odometer
+    if room == 0 { return index }
+    speed = next_speed(speed, @top_speed, @flat_at - odometer, room)
+    speeds[index] = u16(speed)
+    odometer += speed
+    if odometer >= last_reading or room > room_to_glide { return index + 1 }
   }
+
+  speeds.size
+}
+
+// Drives at speeds that were rehearsed.
+pub fn Motor.play(edit self, speeds: [u16]) {
+  hint.no_inline()
+  @speed = speeds.last() else return
+  odometer = @odometer + speeds.sum(speed => Int(speed))
+  if odometer > @limit { panic("a rehearsal stays within the limit") }
+  @odometer = odometer
+  @tick += speeds.size
+  @last_moved = @tick
+}
+
+// Where a car that's left to itself will be, a tick at a time.
+pub type Coasting { room: Length, speed: Pace, top_speed: TopSpeed } where room >= 0
+
+pub fn Motor.coasting(self) -> Coasting {
+  Coasting { room: @limit - @odometer, speed: @speed, top_speed: @top_speed }
+}
+
+// Returns the distance that it drives in its next tick.
+pub inline fn Coasting.next(edit self) -> Pace {
+  @speed = next_speed(@speed, @top_speed, @room, @room)
+  @room -= @speed
+  @speed
 }
 
 // The ticks in which a glide from here gains a whole step of speed.
@@ -163,8 +198,7 @@ inline fn Motor.cruise_to(edit self, tick: Ticks) {
   @last_moved = tick
 }
 
-// This does the same with no shortcut, for a later tick.
-pub fn Motor.catch_up_in_stages(edit self, tick: Ticks) {
+fn Motor.catch_up_in_stages(edit self, tick: Ticks) {
   hint.no_inline()
   braking_point = @limit - @clearance
   if @odometer <= braking_point and tick > @cruise_tick and @line(@cruise_tick) <= braking_point {

@@ -6,6 +6,15 @@ type Wait = Int where 0 <= it <= 300
 
 const far: Length = 1 << 40
 
+// One tick, in the plainest way.
+fn Motor.step(edit self) {
+  room = @limit - @odometer
+  @speed = min(min(@speed + 400, @top_speed), min(room / 8 + 250, room))
+  @odometer += @speed
+  @tick += 1
+  if @speed > 0 { @last_moved = @tick } else { @flat_at -= @standby }
+}
+
 fn Motor.state(self) -> [Int; 5] { [@tick, @odometer, @speed, @last_moved, @flat_at] }
 
 test "catching up is the same as taking each step" (
@@ -19,11 +28,25 @@ test "catching up is the same as taking each step" (
     lazy.aim_at(limit)
     plain.aim_at(limit)
     for wait in [first_wait, second_wait] {
-      for _ in 0..wait { plain.step(far) }
+      for _ in 0..wait { plain.step() }
       lazy.catch_up(plain.tick)
       expect lazy.state() == plain.state()
     }
   }
+}
+
+test "so is playing a rehearsal, or coasting" (top: PerSecond, room: Room) {
+  var played = Motor.new(top * millimetre_per_second, charge: far, standby: 0)
+  played.aim_at(room / 10)
+  var plain = copy played, coasting = played.coasting(), speeds = [u16(0); 64]
+  length = played.rehearse(edit speeds, sensor: far, _ => far)
+  played.play(speeds[..length])
+  for _ in 0..length {
+    plain.step()
+    expect coasting.next() == plain.speed
+  }
+
+  expect played.state() == plain.state() and (length > 0) == (played.limit > 0)
 }
 
 test "a glide gets to a reading in the tick that it says" (top: PerSecond, wait: Wait, way: Room) {
@@ -35,7 +58,7 @@ test "a glide gets to a reading in the tick that it says" (top: PerSecond, wait:
   reading = motor.odometer + way / 10
   expected = motor.tick_at(reading)
   while motor.odometer < reading {
-    motor.step(far)
+    motor.step()
     expect motor.line(motor.tick) <= motor.odometer
   }
 

@@ -46,10 +46,6 @@ pub inline fn Rings.first(self, ring: Ring) -> CarId? {
   if ring.is_empty() { none } else { @slots[ring.slot(ring.front)] }
 }
 
-pub inline fn Rings.for_each(self, ring: Ring, visit: fn(CarId)) {
-  for index in 0..ring.size() { visit(@slots[ring.slot(ring.front +% u32(index))]) }
-}
-
 pub inline fn Rings.push(edit self, edit ring: Ring, car: CarId) {
   if ring.back -% ring.front > ring.mask { ring = @grown(ring) }
   @slots[ring.slot(ring.back)] = car

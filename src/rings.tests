@@ -18,9 +18,7 @@ test "two rings agree with plain lists, even as their tickets wrap" (steps: List
     }
 
     for which, ring in both {
-      var seen = List<CarId>()
-      rings.for_each(ring, car => seen.push(car))
-      expect seen == lists[which]
+      expect ring.size() == lists[which].size
       for index in -1..=ring.size() {
         expect rings.get(ring, ring.front +% u32.wrap(index)) == lists[which].get(index)
       }

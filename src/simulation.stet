@@ -31,33 +31,31 @@ pub fn Simulation.new(town: Town, seed: Int) -> Simulation {
 pub simd fn Simulation.run_until<E>(edit self, end: Ticks, on_event: fn(Ticks, Event) fails E) {
   if @now >= end { return }
   if @now == 0 {
-    @move_cars(1, on_event)
+    while @dial.tick(@world.next_wake()) == 1 { @wake_car(1, on_event) }
     @controller.start()
     @pass_on_orders(1, on_event)
   }
 
   loop {
-    (action, wake) = (@controller.next_due(), @world.next_wake())
-    now = @dial.tick(min(action, wake))
-    pause = min(end, min(@controller.next_review, @watch.next_look))
-    if now <= min(pause, @world.quiet_until()) {
-      if action <= wake {
-        @operate(now, on_event)
-      } else {
-        @world.wake_next(signal => @controller.hear(signal))
-      }
-    } else if @world.quiet_until() < pause {
-      @move_cars(min(now, pause), on_event)
-    } else {
+    (wake, action) = (@dial.tick(@world.next_wake()), @dial.tick(@controller.next_due()))
+    pause = min(min(end, @world.next_sweep()), min(@controller.next_review, @watch.next_look))
+    if min(wake, action) > pause {
       @end_tick(pause, on_event)
       if pause == end { return }
+    } else if wake <= action {
+      @wake_car(wake, on_event)
+    } else {
+      @operate(action, on_event)
     }
   }
 }
 
-inline fn Simulation.move_cars<E>(edit self, end: Ticks, on_event: fn(Ticks, Event) fails E) {
-  now = @world.step(end, signal => @controller.hear(signal), edit @events)
-  if not @events.is_empty() { @pass_on_events(now, on_event) }
+inline fn Simulation.wake_car<E>(edit self, now: Ticks, on_event: fn(Ticks, Event) fails E) {
+  @world.move_on_to(now)
+  if @world.wake_next(signal => @controller.hear(signal)) is some(event) {
+    @events.push(event)
+    @pass_on_events(now, on_event)
+  }
 }
 
 // Admissions are nearly all that happens, so these don't go through the controller's lists.
@@ -79,6 +77,7 @@ fn Simulation.end_tick<E>(edit self, now: Ticks, on_event: fn(Ticks, Event) fail
   @world.move_on_to(now)
   @controller.end_tick(now)
   @pass_on_orders(now, on_event)
+  @world.end_tick()
   if now == @watch.next_look {
     @watch.look(@world, @controller, edit @events)
     @pass_on_events(now, on_event)

@@ -1,7 +1,6 @@
 // Small, crowded towns for tests, with loops, parallel wires, and wires that only just hold a car.
 import random
 import ./agenda { Dial }
-import ./events { Event }
 import ./signals { Pulse, Signal }
 import ./town { Town }
 import ./town_file
@@ -70,12 +69,10 @@ fn is_accepted(text: Str) -> Bool {
   true
 }
 
-// Runs the next tick of a world that has no controller.
+// Runs the next tick of a world that has no controller, in a run too short to need a sweep.
 pub fn run_tick(edit world: World, dial: Dial, now: Int, report: fn(Signal)) {
-  var events = List<Event>()
-  if world.quiet_until() < now { _ = world.step(now, report, edit events) }
   world.move_on_to(now)
-  while dial.tick(world.next_wake()) == now { world.wake_next(report) }
+  while dial.tick(world.next_wake()) == now { _ = world.wake_next(report) }
 }
 
 pub fn pulses_in(signal: Signal) -> List<Pulse> {

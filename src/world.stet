@@ -24,7 +24,6 @@ data Lane {
 
   // The cars that have been admitted to the wire and not yet from it.
   ring: Ring,
-  has_held_car: Bool = false,
 
   // The last car that was admitted, however long ago. A car behind it can get as far along the wire
   // as its odometer plus `light_offset`. At first it's any car, far away.
@@ -57,9 +56,7 @@ pub type World {
   progress: SideTable<CarId, Progress> = SideTable.new(),
   fleet: Fleet,
 
-  // These are only kept to reuse their memory.
-  to_plan: List<CarId> = [],
-  gone_flat: List<CarId> = [],
+  to_plan: List<CarId> = [],  // This is only kept to reuse its memory.
 }
 
 // In the first tick, each car trips all the sensors that it was put down beyond.
@@ -139,16 +136,27 @@ inline fn World.join(edit self, car: CarId, stretch: Stretch) {
   lane.light_offset = -stretch.origin - @progress[car].length - following_gap
 }
 
-// Call this only when no car has to be woken before that tick, or stepped until after it.
+// Call this only when no car has to be woken before that tick.
 pub fn World.move_on_to(edit self, now: Ticks) { @now = now }
 
-pub fn World.quiet_until(self) -> Ticks { @fleet.quiet_until }
-
+// All of a tick's wakes have to come before its orders.
 pub fn World.next_wake(self) -> Instant { @fleet.next_wake() }
 
-// Sees to the car that's next to wake.
-pub inline fn World.wake_next(edit self, report: fn(Signal)) {
-  if @fleet.wake_next() is some(car) { @plan(car, report) }
+// Sees to the car that's next to wake, and returns an event if it has just gone flat.
+pub inline fn World.wake_next(edit self, report: fn(Signal)) -> Event? {
+  car = try @fleet.wake_next(@now)
+  had_charge = @fleet.drivers[car].motor.charge() > 0
+  @fleet.catch_up(car, @now)
+  has_gone_flat = @fleet.drivers[car].motor.charge() == 0 and had_charge
+  @plan_behind(car, @fleet.least_light(car, @now), report)
+  if has_gone_flat { :went_flat(car, @wire_under(car)) } else { none }
+}
+
+pub fn World.next_sweep(self) -> Ticks { @fleet.next_sweep }
+
+// Call this after the orders of a tick that isn't after `next_sweep`.
+pub fn World.end_tick(edit self) {
+  if @now == @fleet.next_sweep { @fleet.sweep() }
 }
 
 // An order takes effect in time for the next tick.
@@ -190,13 +198,25 @@ pub inline fn World.admit(edit self, admission: Admission, report: fn(Signal)) {
     panic("a car was admitted with no room beyond")
   }
 
-  @plan_behind(car, light, report)
-  if @lanes[wire].has_held_car { @restart_cars_on(wire) }
+  if @fleet.has_follower(car) {
+    @plan_with_followers(car, report)
+  } else {
+    @plan_behind(car, light, report)
+  }
 }
 
-fn World.restart_cars_on(edit self, wire: WireId) {
-  @lanes[wire].has_held_car = false
-  @rings.for_each(@lanes[wire].ring, car => @fleet.restart(car, @now))
+fn World.plan_with_followers(edit self, car: CarId, report: fn(Signal)) {
+  hint.no_inline()
+
+  @to_plan.push(car)
+  @fleet.drop_plans_behind(car, @now, edit @to_plan)
+  for index in 0..@to_plan.size {
+    next = @to_plan[index]
+    @fleet.catch_up(next, @now)
+    @plan(next, report)
+  }
+
+  @to_plan.clear()
 }
 
 fn World.car_on_charger(edit self, charger: PlaceId) -> CarId {
@@ -226,40 +246,17 @@ fn World.power_off(edit self, charger: PlaceId) -> CarId {
   car
 }
 
-// Runs the ticks after `quiet_until`, up to `end` or until something happens, and returns the last.
-pub fn World.step(edit self, end: Ticks, report: fn(Signal), edit events: List<Event>) -> Ticks {
-  @now = @fleet.step(end, edit @to_plan, edit @gone_flat)
-  if not @to_plan.is_empty() { @finish_stepping(report, edit events) }
-  @now
-}
-
-fn World.finish_stepping(edit self, report: fn(Signal), edit events: List<Event>) {
+// The car has to be caught up.
+fn World.plan(edit self, car: CarId, report: fn(Signal)) {
   hint.no_inline()
-
-  // A sensor's pulses have to be reported in order, so this tick's go before any that are foreseen.
-  for index in 0..@to_plan.size {
-    car = @to_plan[index]
-    _ = @trip_sensors(car, @fleet.drivers[car].motor.odometer, report)
-  }
-
-  for index in 0..@to_plan.size { @plan(@to_plan[index], report) }
-  @to_plan.clear()
-
-  if @gone_flat.is_empty() { return }
-  @gone_flat.sort()
-  for car in @gone_flat { events.push(:went_flat(car, @wire_under(car))) }
-  @gone_flat.clear()
-}
-
-inline fn World.plan(edit self, car: CarId, report: fn(Signal)) {
-  @plan_behind(car, @fleet.least_light(car, @fleet.drivers[car].motor.tick), report)
+  @plan_behind(car, @fleet.least_light(car, @now), report)
 }
 
 inline fn World.plan_behind(edit self, car: CarId, light: Length, report: fn(Signal)) {
   is_clear = @fleet.look_ahead(car, light)
   sensor =
     @trip_usual_sensors(car, report) else @trip_sensors(car, @fleet.drivers[car].reach, report)
-  if @fleet.schedule(car, is_clear, sensor) { @lanes[@last_wire(car)].has_held_car = true }
+  @fleet.schedule(car, is_clear, sensor)
 }
 
 // A quick version of `trip_sensors` up to the car's reach, for a car on a long wire that will be at
@@ -267,9 +264,9 @@ inline fn World.plan_behind(edit self, car: CarId, light: Length, report: fn(Sig
 inline fn World.trip_usual_sensors(edit self, car: CarId, report: fn(Signal)) -> Length? {
   edit progress = @progress[car]
   Stretch { wire, origin, next_sensor } = progress.current
-  Driver { motor, reach, .. } = @fleet.drivers[car]
+  Driver { motor, reach, sensor, .. } = @fleet.drivers[car]
   lane = @lanes[wire]
-  if progress.has_sensor_on_previous or not lane.is_long { return none }
+  if progress.has_sensor_on_previous or not lane.is_long or sensor <= motor.odometer { return none }
 
   approach = origin + lane.sensors[approach_sensor]
   if next_sensor == out_sensor {
