@@ -24,12 +24,12 @@ pub type Charging {
   town: read Town,
   standby: Length,     // for one second
   worst_trip: Length,  // from anywhere
-  chargers: List<PlaceId>,
   accounts: SideTable<CarId, Account>,
   bookings: SideTable<CarId, PlaceId?>,  // from when a car is sent until it has charged
   cars_booked: SideTable<PlaceId, Int>,
   idle_chargers: Int,
   due_top_up: List<CarId> = [],
+  offers: List<Offer> = [],  // This is only kept to reuse its memory.
 }
 
 fn top_up_level(town: Town, full: Length) -> Length {
@@ -41,13 +41,12 @@ pub fn Charging.new(town: Town, routes: Routes) -> Charging {
   from town
 
   standby = town.settings.standby_per_second()
-  chargers = town.chargers()
   accounts = SideTable<CarId, Account>.filled_by(town.cars, car => {
     outlook = routes.outlooks[town.wires[car.start_wire].from]
     var gauge = Gauge.new(car.range, town.settings.reserve(car), standby, outlook)
 
     // A town with no charger has nowhere to send a car, so its gauge mustn't ask.
-    if chargers.is_empty() { gauge.send_early() }
+    if routes.chargers.is_empty() { gauge.send_early() }
     Account { gauge, top_up_level: top_up_level(town, car.range) }
   })
 
@@ -55,8 +54,7 @@ pub fn Charging.new(town: Town, routes: Routes) -> Charging {
     town,
     standby,
     worst_trip: routes.outlooks.items.map(outlook => outlook.worst).max() else 0,
-    idle_chargers: chargers.size,
-    chargers,
+    idle_chargers: routes.chargers.size,
     accounts,
     bookings: SideTable<CarId, PlaceId?>.filled(town.cars, none),
     cars_booked: SideTable.filled(town.places, 0),
@@ -157,13 +155,13 @@ pub fn Charging.try_top_up(edit self, car: CarId, ahead: PlaceId, routes: Routes
   true
 }
 
-fn Charging.best_offer(self, car: CarId, ahead: PlaceId, routes: Routes) -> Offer {
-  offers = @chargers.filter_map(charger => {
-    trip = if charger == ahead { 0 } else { (try routes.signpost(ahead, charger)).distance }
-    Offer { charger, trip, cars_booked: @cars_booked[charger] }
+fn Charging.best_offer(edit self, car: CarId, ahead: PlaceId, routes: Routes) -> Offer {
+  @offers.clear()
+  routes.for_each_trip(ahead, (charger, trip) => {
+    @offers.push(Offer { charger, trip, cars_booked: @cars_booked[charger] })
   })
 
-  gauge.choose_charger(offers, @accounts[car].gauge.range)
+  gauge.choose_charger(@offers, @accounts[car].gauge.range)
     else panic("a car was sent to charge too late")
 }
 

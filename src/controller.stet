@@ -45,6 +45,8 @@ pub type Controller {
 }
 
 pub fn Controller.new(town: Town, seed: Int) -> Controller {
+  from town
+
   routes = Routes.new(town)
   charging = Charging.new(town, routes)
   Controller {

@@ -12,12 +12,28 @@ pub data Signpost { exit: WireId, distance: Length }
 // it's there twice.
 pub data Fork { exits: [WireId; 2], count: u32 }
 
+// There's an entry for each place and goal, so they're kept small. One for an exit has its position
+// among the place's exits, or else one of these two.
+const no_way: u8 = 255
+const far_exit: u8 = 254
+
+// An entry for a trip is in millimetres. This stands for one that no car has the range for.
+const out_of_range = u32.max_value()
+
 pub type Routes {
-  // By goal, and then by place. A junction is never a goal, so its table is empty.
-  signposts: SideTable<PlaceId, SideTable<PlaceId, Signpost?>>,
+  town: read Town,
   pub readonly outlooks: SideTable<PlaceId, Outlook>,
   pub readonly is_siding: SideTable<WireId, Bool>,
   roaming_forks: SideTable<PlaceId, Fork>,
+
+  // Each stop and charger has a row of exits, with an entry for each place.
+  row_starts: SideTable<PlaceId, Size> = SideTable.new(),
+  exits: List<u8> = [],
+  far_exits: Map<Size, WireId> = Map(),
+
+  // Each place has a row of trips, with an entry for each charger.
+  pub readonly chargers: List<PlaceId>,
+  trips: List<u32>,
 }
 
 // Added to the cost of driving over a charger. It's about 2,000 km.
@@ -25,30 +41,49 @@ const charger_toll: u32 = 1 << 31
 
 fn leg_cost(town: Town, wire: WireId) -> u32 { u32(town.leg(wire) / millimetre) }
 
-// A car that passes a charger has to wait for any that's charging there. So a bus only does it if
-// there's no other way, and a car that's going to charge never does.
 pub fn Routes.new(town: Town) -> Routes {
-  var signposts = SideTable<PlaceId, SideTable<PlaceId, Signpost?>>.new()
-  for goal: PlaceId, place in town.places {
-    signposts.push(match place.kind {
-      :junction => SideTable.new()
-      :stop(_) => signposts_to(town, goal, wire => {
-        leg_cost(town, wire) + (if town.is_charger(town.wires[wire].to) { charger_toll } else { 0 })
-      })
-      :charger(_) => signposts_to(town, goal, wire => {
-        end = town.wires[wire].to
-        if end != goal and town.is_charger(end) { none } else { leg_cost(town, wire) }
-      })
-    })
-  }
-
   is_siding = find_sidings(town)
   roaming_forks = SideTable<PlaceId, Fork>.filled_by(town.places, place => {
     exits = place.exits.filter(exit => suits_roaming(place, exit, is_siding))
     Fork { exits: [exits[0], exits[min(exits.size - 1, 1)]], count: u32(exits.size) }
   })
 
-  Routes { signposts, outlooks: find_outlooks(town), is_siding, roaming_forks }
+  chargers = town.chargers()
+  trips = List.filled(town.places.size * chargers.size, out_of_range)
+  var routes = Routes {
+    town,
+    outlooks: find_outlooks(town),
+    is_siding,
+    roaming_forks,
+    chargers,
+    trips,
+  }
+
+  routes.exits.reserve(town.places.size * town.places.count(place => place.kind is not :junction))
+  for goal: PlaceId, _ in town.places { routes.add_goal(goal, signposts_to(town, goal)) }
+  routes
+}
+
+fn Routes.add_goal(edit self, goal: PlaceId, signposts: SideTable<PlaceId, Signpost?>) {
+  @row_starts.push(@exits.size)
+  column = @chargers.partition_point(charger => charger < goal)
+  for from, entry in signposts.items {
+    if @town.is_charger(goal) {
+      trip = if from == Int(goal) { 0 } else { entry?.distance }
+      if trip is some(length) and length <= units.Measure.range.high {
+        @trips[from * @chargers.size + column] = u32(length / millimetre)
+      }
+    }
+
+    exit = entry?.exit else {
+      @exits.push(no_way)
+      continue
+    }
+
+    position = @town.places[from].exits.partition_point(other => other < exit)
+    if position >= far_exit { @far_exits[@exits.size] = exit }
+    @exits.push(u8(min(position, far_exit)))
+  }
 }
 
 pub fn suits_roaming(place: Place, exit: WireId, is_siding: SideTable<WireId, Bool>) -> Bool {
@@ -58,14 +93,42 @@ pub fn suits_roaming(place: Place, exit: WireId, is_siding: SideTable<WireId, Bo
 // A car that roams has no goal.
 pub inline fn Routes.fork(self, place: PlaceId, goal: PlaceId?) -> Fork {
   end = goal else return @roaming_forks[place]
-  exit = (@signpost(place, end) else panic("a car only has a goal that it can reach")).exit
+  exit = @exit_toward(end, place) else panic("a car only has a goal that it can reach")
   Fork { exits: [exit, exit], count: 1 }
 }
 
-pub fn Routes.signpost(self, from: PlaceId, goal: PlaceId) -> Signpost? { @signposts[goal][from] }
+inline fn Routes.exit_toward(self, goal: PlaceId, from: PlaceId) -> WireId? {
+  entry = @row_starts[goal] + Int(from)
+  position = @exits[entry]
+  if position < far_exit { @town.places[from].exits[position] } else { @far_exits.get(entry) }
+}
 
-// Searches backward from the goal. A wire that has no cost is never taken.
-fn signposts_to(
+// Visits each charger that a car could have the range to reach from a place, with the trip to it.
+pub inline fn Routes.for_each_trip(self, from: PlaceId, visit: fn(PlaceId, Length)) {
+  for column, trip in @trips[Int(from) * @chargers.size..][..@chargers.size] {
+    if trip != out_of_range { visit(@chargers[column], Int(trip) * millimetre) }
+  }
+}
+
+// A car that passes a charger has to wait for any that's charging there. So a bus only does it if
+// there's no other way, and a car that's going to charge never does. A junction is never a goal, so
+// its table is empty.
+pub fn signposts_to(town: Town, goal: PlaceId) -> SideTable<PlaceId, Signpost?> {
+  if town.places[goal].kind is :junction { return SideTable.new() }
+  search_back_from(town, goal, wire => {
+    end = town.wires[wire].to
+    if not town.is_charger(end) or end == goal {
+      leg_cost(town, wire)
+    } else if town.is_charger(goal) {
+      none
+    } else {
+      leg_cost(town, wire) + charger_toll
+    }
+  })
+}
+
+// A wire that has no cost is never taken.
+fn search_back_from(
   town: Town,
   goal: PlaceId,
   cost: fn(WireId) -> u32?,

@@ -1,6 +1,10 @@
 import ./town_file
 import ./towns
 
+fn Routes.signpost(self, from: PlaceId, goal: PlaceId) -> Signpost? {
+  signposts_to(@town, goal)[from]
+}
+
 test "signposts point along the shortest way, counting the junctions" {
   town = town_file.parse("""
     stop Library
@@ -78,4 +82,36 @@ test "a depot's wires are sidings, and a bus goes the long way round it" {
 test "a charger on the only road makes no siding" {
   town = town_file.parse("charger C\nwire Loop from C to C length 1m\ncar red on Loop")
   expect Routes.new(town).is_siding.items == [false]
+}
+
+fn Routes.trips_from(self, from: PlaceId) -> List<(PlaceId, Length)> {
+  var trips = List<(PlaceId, Length)>()
+  @for_each_trip(from, (charger, trip) => trips.push((charger, trip)))
+  trips
+}
+
+test "the packed routes say what the signposts do" (seed: u32) {
+  town = towns.generate(seed)
+  routes = Routes.new(town)
+  for start: PlaceId, _ in town.places {
+    for goal: PlaceId, place in town.places {
+      if place.kind is :junction { continue }
+      expect routes.exit_toward(goal, start) == routes.signpost(start, goal)?.exit
+    }
+
+    expect routes.trips_from(start) == town.chargers().filter_map(charger => {
+      (charger, if charger == start { 0 } else { (try routes.signpost(start, charger)).distance })
+    })
+  }
+}
+
+test "the way to a goal can be any of a junction's hundreds of exits" {
+  shortest = each(0, 253, 254, 255, 256, 299)
+  var text = "junction A\nstop S\ncar red on Back\n"
+  for wire in 0..300 {
+    text.add("wire w{wire} from A to S length {if wire == shortest { 1 } else { 2 }}m\n")
+  }
+
+  town = town_file.parse(text + "wire Back from S to A length 1m")
+  expect Routes.new(town).exit_toward(PlaceId(1), PlaceId(0)) == WireId(shortest)
 }

@@ -1,7 +1,7 @@
 // The part of the controller that keeps a gauge for each car, and books cars in at chargers.
 import ../events { Event }
 import ../gauge { Gauge, Offer }
-import ../routes { Routes }
+import ./routes { Routes }
 import ../town { CarId, PlaceId, Town }
 import ../units { Length, Ticks }
 

@@ -3,7 +3,7 @@
 import random
 import ./charging { Charging }
 import ../events { Event }
-import ../routes { Routes }
+import ./routes { Routes }
 import ./signals { Admission, Order, Pulse }
 import ../town { CarId, PlaceId, Town, WireId }
 import ./tracker { Request, Tracker }
