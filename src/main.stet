@@ -1,7 +1,9 @@
 // The command. It's the only module that reads or prints.
 import cli
+import hint
 import io
 import system
+import ./events { Event }
 import ./report { Report }
 import ./simulation { Simulation }
 import ./statements { Problem }
@@ -28,13 +30,18 @@ fn report_problem(file: cli.File, problem: Problem) -> u8 {
   io.report(bad_input, "traffic: {system.unquoted_line("{place}: {problem.message}")}")
 }
 
+fn trace_line(town: Town, now: Ticks, event: Event) -> Text {
+  hint.no_inline()
+  "{clock_text(now)}  {event.describe(town)}\n"
+}
+
 // Returns the exit code.
 fn simulate_and_print(town: Town, options: Options, end: Ticks) -> u8 {
   var run = Simulation.new(town, options.seed), summary = Report.new(town)
   io.with_stdout(add => {
     run.run_until(end, (now, event) => {
       summary.note(now, event)
-      if options.trace { add("{clock_text(now)}  {event.describe(town)}\n") }
+      if options.trace { add(trace_line(town, now, event)) }
     })
 
     summary.finish(run)
@@ -52,8 +59,13 @@ fn main() -> u8 {
     "traffic: --for needs {system.unquoted_line(Measure.time.hint)}",
   )
 
-  text = io.read_text(options.town.path()) catch e { return io.report(bad_input, "traffic: {e}") }
-  town = town_file.parse(text) catch problem { return report_problem(options.town, problem) }
+  town = town_file.parse(io.read_text(options.town.path())) catch e {
+    return match e {
+      io.Error(error) => io.report(bad_input, "traffic: {error}")
+      Problem(problem) => report_problem(options.town, problem)
+    }
+  }
+
   simulate_and_print(town, options, end) catch e {
     io.report(lost_output, "traffic: the output is incomplete: {e}")
   }

@@ -19,21 +19,30 @@ pub table Keyword | stage: Int {
 pub type Statement {
   pub readonly line: Int,
   pub readonly keyword: Keyword,
-  pub readonly name: Text,
-  unread: Map<Text, Text>,
+  pub readonly name: Str,
+  unread: Map<Str, Str>,
 }
 
-pub fn split(text: Str) -> List<Statement> {
-  var statements = List<Statement>()
+// A line that's known to be a statement. A whole file's statements would take more memory than the
+// run does, so each is read again when it's needed.
+pub type Line { number: Int, pub readonly keyword: Keyword, code: Str }
+
+pub fn split(text: Str) -> List<Line> {
+  var lines = List<Line>()
   for index, line in text.trim_prefix("\u{feff}").lines() {
     (code, _) = line.cut('#')
-    if not code.is_blank() { statements.push(read_line(index + 1, code.words().list())) }
+    if code.is_blank() { continue }
+    keyword = read_line(index + 1, code).keyword
+    lines.push(Line { number: index + 1, keyword, code })
   }
 
-  statements
+  lines
 }
 
-fn read_line(line: Int, words: [Str]) -> Statement {
+pub fn Line.statement(self) -> Statement { read_line(@number, @code) }
+
+fn read_line(line: Int, code: Str) -> Statement {
+  words = code.words().list()
   keyword = Keyword.from_name(words[0]) else {
     known = Keyword.all.map(each => each.name).join(", ")
     fail Problem { line, message: "'{words[0]}' isn't one of: {known}" }
@@ -58,7 +67,7 @@ pub fn Statement.problem(self, message: Str) -> Problem {
   Problem { line: @line, message: "{@keyword.name} {@name}: {message}" }
 }
 
-pub fn Statement.word(edit self, key: Str) -> Text {
+pub fn Statement.word(edit self, key: Str) -> Str {
   @unread.swap_remove(key) else fail @problem("'{key}' is missing")
 }
 

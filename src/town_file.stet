@@ -29,8 +29,9 @@ pub fn parse(text: Str) -> Town {
   var builder = Builder {}, lines = statements.split(text)
 
   // Places come before wires, and wires before cars, so a file can have them in any order.
-  lines.sort_by(statement => statement.keyword.stage)
-  for edit statement in lines {
+  lines.sort_by(line => line.keyword.stage)
+  for line in lines {
+    var statement = line.statement()
     match statement.keyword {
       :town => builder.read_settings(edit statement)
       :junction => builder.add_junction(edit statement)
