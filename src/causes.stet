@@ -91,7 +91,7 @@ fn Tracer.follow_chain(edit self, first: CarId, world: World, control: Controlle
     if control.serving(car) is some(place) { return :service(place) }
     if world.charge(car) == 0 { return :flat_car(car) }
 
-    car = try (if world.is_at_coil(car) { control.waiting_for(car) } else { world.blocker(car) })
+    car = if world.is_at_coil(car) { control.waiting_for(car) } else { try world.blocker(car) }
   }
 }
 

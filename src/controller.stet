@@ -192,7 +192,7 @@ pub fn Controller.last_served(self, car: CarId, now: Ticks) -> Ticks {
 
 // The car that has to move before one that's standing at a coil can be admitted. If it would take
 // any of several exits, this is the car on the first of them.
-pub fn Controller.waiting_for(self, car: CarId) -> CarId? {
+pub fn Controller.waiting_for(self, car: CarId) -> CarId {
   place = @place_ahead(car)
   @tracker.occupant(place) else @tracker.last_car(@routes.fork(place, @duties[car].goal).exits[0])
 }

@@ -146,6 +146,7 @@ pub inline fn Fleet.look_ahead(edit self, car: CarId, light: Length) -> Bool {
   var last_start = min(min(clear_until, coil - motor.clearance), furthest)
   will_last = motor.flat_at - coil > motor.standby * sweep_interval
   if not will_last {
+    hint.cold_path()
     last_start = min(last_start, motor.flat_at - motor.top_speed - 1)
   }
 

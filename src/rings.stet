@@ -46,6 +46,9 @@ pub inline fn Rings.first(self, ring: Ring) -> CarId? {
   if ring.is_empty() { none } else { @slots[ring.slot(ring.front)] }
 }
 
+// The last car to join, even if it has left. One has to have joined.
+pub fn Rings.newest(self, ring: Ring) -> CarId { @slots[ring.slot(ring.back -% 1)] }
+
 pub inline fn Rings.push(edit self, edit ring: Ring, car: CarId) {
   if ring.back -% ring.front > ring.mask { ring = @grown(ring) }
   @slots[ring.slot(ring.back)] = car

@@ -9,6 +9,7 @@ test "two rings agree with plain lists, even as their tickets wrap" (steps: List
       :push(which) | :push_many(which) => for _ in 0..(if step is :push(_) { 1 } else { 5 }) {
         rings.push(edit both[Int(which)], CarId(cars))
         lists[Int(which)].push(CarId(cars))
+        expect rings.newest(both[Int(which)]) == CarId(cars)
         cars += 1
       }
       :pop(which) => {

@@ -1,5 +1,6 @@
 // Runs the town and its controller on one clock, skipping the ticks in which neither has anything
 // to do.
+import hint
 import ./agenda { Dial }
 import ./controller { Controller }
 import ./events { Event }
@@ -28,14 +29,10 @@ pub fn Simulation.new(town: Town, seed: Int) -> Simulation {
 
 // In a tick the cars move, the controller acts on the sensors that they tripped and then on the
 // time, and last the watch looks for jams.
+// It has no vector loop, but `simd` gets it the newer processors' shifts, which saves 4%.
 pub simd fn Simulation.run_until<E>(edit self, end: Ticks, on_event: fn(Ticks, Event) fails E) {
   if @now >= end { return }
-  if @now == 0 {
-    while @dial.tick(@world.next_wake()) == 1 { @wake_car(1, on_event) }
-    @controller.start()
-    @pass_on_orders(1, on_event)
-  }
-
+  if @now == 0 { @start(on_event) }
   loop {
     (wake, action) = (@dial.tick(@world.next_wake()), @dial.tick(@controller.next_due()))
     pause = min(min(end, @world.next_sweep()), min(@controller.next_review, @watch.next_look))
@@ -48,6 +45,13 @@ pub simd fn Simulation.run_until<E>(edit self, end: Ticks, on_event: fn(Ticks, E
       @operate(action, on_event)
     }
   }
+}
+
+fn Simulation.start<E>(edit self, on_event: fn(Ticks, Event) fails E) {
+  hint.no_inline()
+  while @dial.tick(@world.next_wake()) == 1 { @wake_car(1, on_event) }
+  @controller.start()
+  @pass_on_orders(1, on_event)
 }
 
 inline fn Simulation.wake_car<E>(edit self, now: Ticks, on_event: fn(Ticks, Event) fails E) {
@@ -73,6 +77,7 @@ inline fn Simulation.operate<E>(edit self, now: Ticks, on_event: fn(Ticks, Event
 }
 
 fn Simulation.end_tick<E>(edit self, now: Ticks, on_event: fn(Ticks, Event) fails E) {
+  hint.no_inline()
   @now = now
   @world.move_on_to(now)
   @controller.end_tick(now)
@@ -85,6 +90,7 @@ fn Simulation.end_tick<E>(edit self, now: Ticks, on_event: fn(Ticks, Event) fail
 }
 
 fn Simulation.pass_on_orders<E>(edit self, now: Ticks, on_event: fn(Ticks, Event) fails E) {
+  hint.no_inline()
   for index in 0..@controller.orders.size {
     order = @controller.orders[index]
     @world.obey(order, signal => @controller.hear(signal))

@@ -8,7 +8,7 @@ import hint
 import ./agenda { Agenda, Dial, Instant }
 import ./rings { Ring, Rings, Ticket }
 import ./signals { Entry, Pulse, SensorNumber, Sensors, Signal }
-import ./town { CarId, PlaceId, Town, WireId, following_gap }
+import ./town { CarId, PlaceId, Town, Wire, WireId, following_gap }
 import ./units { Length, never_again }
 
 // One pulse can matter to three places. They're operated in this order, at the pulse's instant plus
@@ -21,10 +21,7 @@ const all_places = 3
 data Lane {
   from: PlaceId,
   to: PlaceId,
-  sensors: Sensors,
   is_long: Bool,
-  approach: i32,  // the position of the sensor at which a car takes its turn
-  length: i32,
   leg: i32,  // from the coil before it to its own
 
   // The cars that have been admitted to the wire and not yet from it, and the next to trip each
@@ -32,9 +29,7 @@ data Lane {
   ring: Ring,
   next_to_trip: [Ticket; 4] = [0; 4],
 
-  last_car: CarId? = none,
-  room_needed: u32 = 0,            // how far the last car has to get, to make room behind it
-  room_at: Instant = 0,            // when it does
+  room_at: Instant = 0,            // when the last car has made room behind it
   coil_at: Instant = never_again,  // when the front car reaches the coil
 }
 
@@ -55,10 +50,6 @@ pub data Track {
   wire: WireId,                 // the last one that the car was admitted to
   place: PlaceId,               // at the end of that wire
   turn: Instant = never_again,  // when it nears the coil there. Lower turns go first
-
-  // The room that it leaves behind it has to be enough for the longest car, however short the next
-  // one is, since that's where the sensor that frees the junction is.
-  room_needed: u32,
 }
 
 data Call { at: Instant, place: PlaceId }
@@ -71,6 +62,8 @@ pub data Request { car: CarId, turn: Instant, is_at_coil: Bool }
 pub type Tracker {
   town: read Town,
   dial: Dial,
+  longest: Length,
+  sensors: SideTable<WireId, Sensors>,
   lanes: SideTable<WireId, Lane>,
   rings: Rings,
   crossings: SideTable<PlaceId, Crossing>,
@@ -88,10 +81,7 @@ pub fn Tracker.new(town: Town) -> Tracker {
   lanes = SideTable<WireId, Lane>.filled_by(town.wires, wire => Lane {
     from: wire.from,
     to: wire.to,
-    sensors: signals.sensors_on(town, wire, longest),
-    approach: i32(signals.approach_point(wire.length, longest)),
     is_long: signals.is_long(wire.length, longest),
-    length: i32(wire.length),
     leg: i32(town.places[wire.from].size + wire.length),
     ring: rings.add(),
   })
@@ -99,13 +89,14 @@ pub fn Tracker.new(town: Town) -> Tracker {
   var tracker = Tracker {
     town,
     dial,
+    longest,
+    sensors: SideTable.filled_by(town.wires, wire => signals.sensors_on(town, wire, longest)),
     lanes,
     rings,
     crossings: SideTable.filled(town.places, Crossing {}),
     tracks: SideTable.filled_by(town.cars, car => Track {
       wire: car.start_wire,
       place: town.wires[car.start_wire].to,
-      room_needed: u32(longest + following_gap + car.length),
     }),
     arrivals: Agenda.new(dial),
   }
@@ -120,8 +111,6 @@ inline fn Tracker.enter(edit self, car: CarId, wire: WireId) {
   track.wire = wire
   track.place = lane.to
   track.turn = never_again
-  lane.last_car = car
-  lane.room_needed = track.room_needed
   lane.room_at = never_again
   @rings.push(edit lane.ring, car)
 }
@@ -163,27 +152,32 @@ fn Tracker.hear_by_position(edit self, pulse: Pulse, ticket: Ticket) {
   hint.no_inline()
 
   Pulse { wire, sensor, at } = pulse
-  Lane { from, to, .. } = @lanes[wire]
-  position = Int(@lanes[wire].sensors[sensor])
+  Wire { from, to, length, .. } = @town.wires[wire]
+  position = Int(@sensors[wire][sensor])
 
   // The cars that start on a wire trip this sensor too, but then the junction isn't taken.
   if sensor == signals.out_sensor and @crossings[from].free_at == never_again {
     @free(from, to, at)
   }
 
-  if position == @lanes[wire].approach { @hear_approach(wire, ticket, at) }
+  if position == signals.approach_point(length, @longest) { @hear_approach(wire, ticket, at) }
 
-  edit lane = @lanes[wire]
-  is_last = ticket +% 1 == lane.ring.back
-  if is_last and position >= lane.room_needed and lane.room_at == never_again {
-    lane.room_at = at + place_behind
+  is_last = ticket +% 1 == @lanes[wire].ring.back
+  if is_last and @lanes[wire].room_at == never_again and @leaves_room(wire, position) {
+    @lanes[wire].room_at = at + place_behind
     @call_if_waiting(from, at + place_behind)
   }
 
-  if position == @lanes[wire].length and ticket == @lanes[wire].ring.front {
+  if position == length and ticket == @lanes[wire].ring.front {
     @lanes[wire].coil_at = at + place_ahead
     @call_if_waiting(to, at + place_ahead)
   }
+}
+
+// Whether a wire's last car leaves room behind it at a position. There has to be enough for the
+// longest car, however short the next one is, to reach the sensor that frees the junction.
+fn Tracker.leaves_room(self, wire: WireId, position: Length) -> Bool {
+  position - @town.cars[@last_car(wire)].length >= @longest + following_gap
 }
 
 // The car in a place is out of it, and heading for `next`.
@@ -306,8 +300,9 @@ pub fn Tracker.occupant(self, place: PlaceId) -> CarId? {
   if @is_free(place) { none } else { @crossings[place].occupant }
 }
 
-// The last car that was admitted to a wire, which may have left it since.
-pub fn Tracker.last_car(self, wire: WireId) -> CarId? { @lanes[wire].last_car }
+// The last car that was admitted to a wire, which may have left it since. There has to have been
+// one.
+pub fn Tracker.last_car(self, wire: WireId) -> CarId { @rings.newest(@lanes[wire].ring) }
 
 // This only counts while the place at the wire's end is free.
 pub inline fn Tracker.request(self, wire: WireId) -> Request? {
