@@ -57,7 +57,10 @@ pub type Fleet {
 
 pub fn Fleet.new(cars: Size) -> Fleet {
   dial = Dial.new(cars)
-  Fleet { dial, wakes: Agenda.new(dial) }
+  var fleet = Fleet { dial, wakes: Agenda.new(dial) }
+  fleet.drivers.items.reserve(cars)
+  fleet.scripts.items.reserve(cars)
+  fleet
 }
 
 // The car wakes in the first tick. Its leader has to have been added, unless it's the car itself.

@@ -19,9 +19,9 @@ const default_range = 2000 * metre
 type Builder {
   has_settings: Bool = false,
   town: Town = Town {},
-  place_ids: Map<Text, PlaceId> = Map(),
-  wire_ids: Map<Text, WireId> = Map(),
-  car_names: Set<Text> = Set(),
+  place_ids: Map<Str, PlaceId> = Map(),
+  wire_ids: Map<Str, WireId> = Map(),
+  car_names: Set<Str> = Set(),
   next_parking: Map<WireId, Length> = Map(),  // where the nose of a wire's next car will be
 }
 
@@ -83,6 +83,8 @@ fn Builder.add_charger(edit self, edit statement: Statement) {
 }
 
 fn Builder.add_place(edit self, statement: Statement, kind: PlaceKind, size: Length) {
+  from statement
+
   if @place_ids.has(statement.name) { fail statement.problem("another place has that name") }
   @place_ids.put(statement.name, PlaceId(@town.places.size))
   @town.places.push(Place { name: statement.name, kind, size })
@@ -103,13 +105,13 @@ fn Builder.add_wire(edit self, edit statement: Statement) {
     length,
   }
 
-  if @wire_ids.has(wire.name) { fail statement.problem("another wire has that name") }
+  if @wire_ids.has(statement.name) { fail statement.problem("another wire has that name") }
   if @town.is_charger(wire.to) and not @town.places[wire.to].entries.is_empty() {
     fail statement.problem("a charger can only have one wire in")
   }
 
   id = WireId(@town.wires.size)
-  @wire_ids.put(wire.name, id)
+  @wire_ids.put(statement.name, id)
   @town.places[wire.from].exits.push(id)
   @town.places[wire.to].entries.push(id)
   @town.wires.push(wire)
