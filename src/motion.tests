@@ -38,6 +38,14 @@ fn Road.run(edit self, ticks: Ticks) {
   }
 }
 
+fn Road.admit_first(edit self, distance: Length) {
+  @fleet.catch_up(first, @now)
+  @fleet.release(first, @fleet.drivers[first].coil + distance, first, far)
+  var to_plan: List<CarId> = [first]
+  @fleet.drop_plans_behind(first, @now, edit to_plan)
+  for car in to_plan { @plan(car) }
+}
+
 fn Road.motor(self, car: CarId) -> Motor { @fleet.motor(car, @now) }
 
 test "a car speeds up, cruises, brakes and stops exactly on the coil" {
@@ -62,13 +70,7 @@ test "a fast car takes the speed of a slow one ahead, and closes up when that st
   expect road.motor(other).odometer == 1100 * millimetre
   expect road.fleet.next_wake() == never_again
 
-  road.fleet.catch_up(first, road.now)
-  road.fleet.release(first, coil: 3 * metre, first, far)
-  var behind = List<CarId>()
-  road.fleet.drop_plans_behind(first, road.now, edit behind)
-  expect behind == [other]
-  road.plan(first)
-  road.plan(other)
+  road.admit_first(2 * metre)
   road.run(30 * second)
   expect road.motor(other).odometer == 2 * metre
 }
@@ -90,4 +92,26 @@ test "a car that stands for many sweeps goes flat in the right tick" {
   expect road.gone_flat.is_empty()
   road.run(1)
   expect road.gone_flat == [first]
+}
+
+type PerSecond = Int where 1 <= it <= 1000
+type Gap = Int where 0 <= it <= 500_000
+type Followers = List<(PerSecond, Gap)> where it.size <= 6
+
+test "no car in a line is ever past the light ahead or its coil" (top: PerSecond, rest: Followers) {
+  var road = Road { fleet: Fleet.new(1 + rest.size) }
+  road.add(top * millimetre_per_second, coil: 300 * millimetre)
+  for index, (speed, gap) in rest {
+    motor = Motor.new(speed * millimetre_per_second, charge: far, standby: 0)
+    road.fleet.add(motor, coil: 2 * metre, CarId(index), lead: gap)
+  }
+
+  for _ in 0..20 * second {
+    road.run(1)
+    if road.now % 150 == 0 { road.admit_first(300 * millimetre) }
+    for index, driver in road.fleet.drivers.items {
+      car = CarId(index)
+      expect road.motor(car).odometer <= min(driver.coil, road.fleet.light(car, road.now))
+    }
+  }
 }

@@ -28,8 +28,8 @@ pub fn Simulation.new(town: Town, seed: Int) -> Simulation {
 }
 
 // In a tick the cars move, the controller acts on the sensors that they tripped and then on the
-// time, and last the watch looks for jams.
-// It has no vector loop, but `simd` gets it the newer processors' shifts, which saves 4%.
+// time, and last the watch looks for jams. There's no vector loop here, but `simd` brings in the
+// newer processors' shifts, which saves 4%.
 pub simd fn Simulation.run_until<E>(edit self, end: Ticks, on_event: fn(Ticks, Event) fails E) {
   if @now >= end { return }
   if @now == 0 { @start(on_event) }

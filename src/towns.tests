@@ -64,6 +64,42 @@ pub fn describe(seed: u32) -> Text {
   text
 }
 
+// A town with longer streets and chargers on sidings, in which cars get up to speed, catch each
+// other up and queue. It may have more cars than one word of an agenda holds.
+pub fn generate_roomy(seed: u32) -> Town {
+  var rng = random.new(seed), text = ""
+  place_count = 2 + rng.below(17)
+  text.add("town t standby {pick(edit rng, [0, 5, 5, 40])}mm/s top-up {pick(edit rng, [0, 70])}%")
+  text.add(" jam {pick(edit rng, [3, 15, 60])}s\n")
+  for place in 0..place_count {
+    text.add(if place < 2 { "stop p{place} wait 20s\n" } else { "junction p{place}\n" })
+  }
+
+  // Every other street is part of a ring through all the places.
+  for wire in 0..2 * place_count {
+    from = wire / 2
+    to = if wire % 2 == 0 { (from + 1) % place_count } else { rng.below(place_count) }
+    length = 700 + rng.below(pick(edit rng, [900, 900, 900, 5000]))
+    text.add("wire w{wire} from p{from} to p{to} length {length}mm\n")
+  }
+
+  for bay in 0..rng.below(4) {
+    text.add("charger bay{bay} time {pick(edit rng, [20, 120])}s\n")
+    text.add("wire in{bay} from p{rng.below(place_count)} to bay{bay} length 80cm\n")
+    text.add("wire out{bay} from bay{bay} to p{rng.below(place_count)} length 60cm\n")
+  }
+
+  fastest = pick(edit rng, [180, 180, 1000])
+  for car in 0..1 + rng.below(4 * place_count) {
+    kind = if car % 10 == 0 { "bus c{car} stops p0,p1" } else { "car c{car}" }
+    battery =
+      "range {pick(edit rng, [130, 160, 2000])}m wear {if rng.below(40) == 0 { 70 } else { 0 }}%"
+    text.add("{kind} on w{car / 2} speed {rng.between(120, fastest)}mm/s {battery}\n")
+  }
+
+  town_file.parse(text)
+}
+
 fn is_accepted(text: Str) -> Bool {
   _ = town_file.parse(text) catch _ { return false }
   true
