@@ -180,14 +180,14 @@ fn JamWatch.look_at(
 
   wire = world.wire_under(car)
   is_on_siding = control.routes.is_siding[wire]
+  is_near_siding = is_on_siding or control.routes.is_siding[world.last_wire(car)]
   if watched.since == now {
     @excuse(car, now)
-    is_near_siding = is_on_siding or control.routes.is_siding[world.last_wire(car)]
     return if is_near_siding { now + second } else { none }
   }
 
   due = watched.since + @town.settings.jam_time
-  if now < due and not is_on_siding { return due }
+  if now < due and not is_near_siding { return due }
 
   found = @tracer.cause(car, world, control)
   if is_on_siding

@@ -105,3 +105,24 @@ test "a standstill stays one jam while its cars go flat" {
     jam_trace(streets.replace("200mm", "60cm") + "car a on East range 1m wear 90%", minute)
   expect breakdown.size == 1 and breakdown[0].ends_with("behind a, which is flat")
 }
+
+test "a car that's let onto a siding on a whole second is excused while it queues there" {
+  // The bus blocks Main, so each car stands at A until it's sent to charge.
+  text = """
+    town T standby 100mm/s reserve 90% top-up 0% jam 2min
+    junction A
+    stop S wait 1h
+    charger Depot time 9h
+    wire Main from A to S length 160mm
+    wire Back from S to A length 1m
+    wire In from A to Depot length 50cm
+    wire Out from Depot to A length 20cm
+    bus one on Main stops S
+    car a on Back range 60m
+    car b on Back range 80m wear 86%
+    car c on Back range 100m
+    """
+
+  // That's two minutes after b goes flat, and not after c stopped behind it.
+  expect jam_trace(text, 5 * minute) == ["232 a jam on In: behind b, which is flat"]
+}
