@@ -67,14 +67,15 @@ pub fn Motor.set_battery(edit self, charge: Length, standby: Pace) {
   @standby = standby
 }
 
+inline fn braking_speed(room: Length) -> Speed { min(room / braking_ticks + creep, room) }
+
 // How far the car drives in this tick, if the nearest thing that stops it is `room` ahead.
 inline fn next_speed(speed: Pace, top_speed: Pace, charge: Length, room: Length) -> Pace {
   require room >= 0, charge >= 0
   claim 0 <= result <= room and result <= top_speed and result <= charge
   claim if room > 0 and top_speed > 0 and charge > 0 { result > 0 }
 
-  braking = min(room / braking_ticks + creep, room)
-  min(min(min(speed + acceleration, top_speed), charge), braking)
+  min(min(min(speed + acceleration, top_speed), charge), braking_speed(room))
 }
 
 // Notes the speeds at which the car would drive behind a tail light, and returns how many there
@@ -206,8 +207,15 @@ fn Motor.catch_up_in_stages(edit self, tick: Ticks) {
   }
 
   var room = @limit - @odometer, speed: Pace = @speed, now = @tick
+  while now < tick and min(speed + acceleration, @top_speed) < braking_speed(room) {
+    speed = min(speed + acceleration, @top_speed)
+    room -= speed
+    now += 1
+  }
+
+  // Once it has to brake, it has to until it stops.
   while now < tick and room > 0 {
-    speed = next_speed(speed, @top_speed, room, room)
+    speed = braking_speed(room)
     room -= speed
     now += 1
   }
