@@ -9,7 +9,7 @@ tmp/main examples/maple-grove.town --for 2min --trace  # each event as it happen
 tmp/main examples/maple-grove.town --seed 7            # the cars take other turnings
 ```
 
-A day takes about 0.1 s with those 8 cars, and about 15 s with 1,024. The exit code is 0 for a day without trouble, 1 for a jam or a flat battery, 2 for bad input, and 3 if the report couldn't be written. To see some trouble, wear out the van's battery:
+A day takes about 0.01 s with those 8 cars, 0.25 s with 256 and 2 s with 1,024. (`examples/grid.sh 16 32 64 256` prints such a town.) The exit code is 0 for a day without trouble, 1 for a jam or a flat battery, 2 for bad input, and 3 if the report couldn't be written. To see some trouble, wear out the van's battery:
 
 ```sh
 sed 's/wear 10%/wear 80%/' examples/maple-grove.town > tmp/worn.town
@@ -43,12 +43,19 @@ A town file has one line for each thing, in any order, and `#` starts a comment.
 
 There has to be a way from every place to every other, and each wire has to be at least 20mm longer than the longest car. NOTES.md has the finer rules.
 
+## How it's fast
+
+Nothing is done for a car while nothing can happen to it. Its motion is worked out ahead (src/motion.stet), the sensors' pulses are reported with their times once they're certain (src/world.stet), and a junction is operated only when one of them can matter (src/tracker.stet). src/plain/ has the version that moves every car in every tick. It's the one to read for the rules, and the tests hold the fast one to it.
+
 ## How sure it is
 
 **Proved:**
-- No car ever moves past the tail light that it's following, or past a live stop coil. That it's following the right car, and so that cars never pass through one another, is only tested.
-- Given the distances to the chargers, a car's gauge calls for a charge while its estimated range still covers the trip, whichever exit the car takes, and the charger that's chosen is within that range. Finding those distances, and steering the car there, are only tested.
+- Given the room ahead of a car that's close behind another, the speed that's chosen for a tick never takes it further than that. Working out the room, moving the car by that speed, and telling when a car is far enough behind to be left alone, are only tested. So is the rule that cars never pass through one another.
+- Given the distances to the chargers, a gauge that's asked at each wire and each second calls for a charge while its estimated range still covers the trip, whichever exit the car takes, and the charger that's chosen is within that range. Finding those distances, skipping the times when it would say no, and steering the car there, are only tested.
 
-**Checked on every admission,** against where the cars really are: the junction is empty, there's room for the car's full length beyond it, and the car isn't already past the tail light that it's to follow. The run stops if not.
+**Checked as it runs,** and the run stops if not:
+- On every admission, against where the cars really are: the junction is empty, and there's room for the car's full length beyond it.
+- Whenever a car's position is brought up to date: it isn't past the stop coil that it was heading for.
+- Whenever a gauge is brought up to date: the car isn't overdue to be sent.
 
-**Only tested:** the rest. Crowded, generated towns are compared in every tick with a plain model, for crashes, admissions, the controller's tracking, batteries and trips to the chargers. They also check the buses' calls, and which cars count as jammed. The causes of jams, the report and the town file are tested by examples, and scripts run a week of the example town and a day of 256 cars.
+**Only tested:** the rest. Generated towns have to give the same events, odometers and batteries as the plain version. Crowded ones are also compared in every tick with a separate model, for crashes, admissions, the controller's tracking, batteries and trips to the chargers. They also check the buses' calls, and which cars count as jammed. The causes of jams, the report and the town file are tested by examples. Scripts run a week of the example town, and compare the whole traces of a day of 256 cars and two weeks of 30 with those of the first version.

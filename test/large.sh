@@ -2,7 +2,7 @@
 # Runs a town far larger than a sales office holds, and one with the largest numbers allowed.
 set -eu
 
-# A day of 256 cars, on a grid of one-way streets whose edges join up, takes a few seconds.
+# A day of 256 cars, on a grid of one-way streets whose edges join up.
 awk -v n=16 'BEGIN {
   for (y = 0; y < n; y++) for (x = 0; x < n; x++) {
     i = y * n + x
