@@ -9,7 +9,7 @@ tmp/main examples/maple-grove.town --for 2min --trace  # each event as it happen
 tmp/main examples/maple-grove.town --seed 7            # the cars take other turnings
 ```
 
-A day takes about 0.01 s with those 8 cars, 0.25 s with 256 and 2 s with 1,024. (`examples/grid.sh 16 32 64 256` prints such a town.) The exit code is 0 for a day without trouble, 1 for a jam or a flat battery, 2 for bad input, and 3 if the report couldn't be written. To see some trouble, wear out the van's battery:
+A day takes about 0.01 s with those 8 cars, 0.3 s with 256 and 2 s with 1,024. (`examples/grid.sh 16 32 64 256` prints such a town.) The exit code is 0 for a day without trouble, 1 for a jam or a flat battery, 2 for bad input, and 3 if the report couldn't be written. To see some trouble, wear out the van's battery:
 
 ```sh
 sed 's/wear 10%/wear 80%/' examples/maple-grove.town > tmp/worn.town

@@ -1,6 +1,5 @@
 // The command. It's the only module that reads or prints.
 import cli
-import hint
 import io
 import system
 import ./events { Event }
@@ -31,7 +30,6 @@ fn report_problem(file: cli.File, problem: Problem) -> u8 {
 }
 
 fn trace_line(town: Town, now: Ticks, event: Event) -> Text {
-  hint.no_inline()
   "{clock_text(now)}  {event.describe(town)}\n"
 }
 

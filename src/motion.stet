@@ -5,7 +5,6 @@
 // left to brake and stand too. One that's close behind another, is braking toward a sensor, or is
 // about to go flat gets a *script* of its speed in each tick. A script assumes that no car ahead
 // will be admitted, and is written again if one is.
-import hint
 import ./agenda { Agenda, Dial, Instant }
 import ./motor { Motor }
 import ./town { CarId }
@@ -116,7 +115,6 @@ pub inline fn Fleet.least_light(self, car: CarId, now: Ticks) -> Length {
 
 // It's exactly this far.
 pub fn Fleet.light(self, car: CarId, now: Ticks) -> Length {
-  hint.no_inline()
   @motor(@drivers[car].leader, now).odometer + @drivers[car].lead
 }
 
@@ -149,7 +147,6 @@ pub inline fn Fleet.look_ahead(edit self, car: CarId, light: Length) -> Bool {
   var last_start = min(min(clear_until, coil - motor.clearance), furthest)
   will_last = motor.flat_at - coil > motor.standby * sweep_interval
   if not will_last {
-    hint.cold_path()
     last_start = min(last_start, motor.flat_at - motor.top_speed - 1)
   }
 
@@ -179,8 +176,6 @@ inline fn Fleet.wake_at(edit self, car: CarId, tick: Ticks) {
 // A car can only be planned for one tick beyond its leader's plan, since each speed is chosen
 // before any car moves.
 fn Fleet.park_or_write_script(edit self, car: CarId) {
-  hint.no_inline()
-
   Driver { leader, lead, coil, .. } = copy @drivers[car]
   motor = @drivers[car].motor
   now = motor.tick

@@ -3,7 +3,6 @@
 //
 // A car that nothing hinders gains speed up to its top speed, and then keeps it. That's a *glide*,
 // and any part of one can be worked out at once.
-import hint
 import ./units { Length, Speed, Ticks }
 
 const acceleration: Speed = 400  // gained in each tick, which is 160mm/s in a second
@@ -105,7 +104,6 @@ pub inline fn Motor.rehearse(
 
 // Drives at speeds that were rehearsed.
 pub fn Motor.play(edit self, speeds: [u16]) {
-  hint.no_inline()
   @speed = speeds.last() else return
   odometer = @odometer + speeds.sum(speed => Int(speed))
   if odometer > @limit { panic("a rehearsal stays within the limit") }
@@ -200,7 +198,6 @@ inline fn Motor.cruise_to(edit self, tick: Ticks) {
 }
 
 fn Motor.catch_up_in_stages(edit self, tick: Ticks) {
-  hint.no_inline()
   braking_point = @limit - @clearance
   if @odometer <= braking_point and tick > @cruise_tick and @line(@cruise_tick) <= braking_point {
     @cruise_to(min(@line_tick_at(braking_point + 1), tick))

@@ -1,6 +1,5 @@
 // The cars on a wire, front first, in a ring. A town's rings share one list, which keeps them small
 // and close together.
-import hint
 import ./town { CarId }
 
 // Cars take consecutive tickets as they join a ring. The numbers are meant to wrap.
@@ -63,7 +62,6 @@ pub inline fn Rings.pop(self, edit ring: Ring) -> CarId? {
 
 // The old slots aren't used again. They add up to less than the new ones.
 fn Rings.grown(edit self, ring: Ring) -> Ring {
-  hint.no_inline()
   larger = Ring { ..@add(2 * (ring.mask + 1)), front: ring.front, back: ring.back }
   for index in 0..ring.size() {
     ticket = ring.front +% u32(index)

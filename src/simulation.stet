@@ -1,6 +1,5 @@
 // Runs the town and its controller on one clock, skipping the ticks in which neither has anything
 // to do.
-import hint
 import ./agenda { Dial }
 import ./controller { Controller }
 import ./events { Event }
@@ -48,7 +47,6 @@ pub simd fn Simulation.run_until<E>(edit self, end: Ticks, on_event: fn(Ticks, E
 }
 
 fn Simulation.start<E>(edit self, on_event: fn(Ticks, Event) fails E) {
-  hint.no_inline()
   while @dial.tick(@world.next_wake()) == 1 { @wake_car(1, on_event) }
   @controller.start()
   @pass_on_orders(1, on_event)
@@ -77,7 +75,6 @@ inline fn Simulation.operate<E>(edit self, now: Ticks, on_event: fn(Ticks, Event
 }
 
 fn Simulation.end_tick<E>(edit self, now: Ticks, on_event: fn(Ticks, Event) fails E) {
-  hint.no_inline()
   @now = now
   @world.move_on_to(now)
   @controller.end_tick(now)
@@ -90,7 +87,6 @@ fn Simulation.end_tick<E>(edit self, now: Ticks, on_event: fn(Ticks, Event) fail
 }
 
 fn Simulation.pass_on_orders<E>(edit self, now: Ticks, on_event: fn(Ticks, Event) fails E) {
-  hint.no_inline()
   for index in 0..@controller.orders.size {
     order = @controller.orders[index]
     @world.obey(order, signal => @controller.hear(signal))

@@ -4,7 +4,6 @@
 // A pulse may be heard before its instant, and counts for nothing until then. Most pulses matter to
 // nobody, so the tracker only calls for a place to be operated when a car comes near it, or when a
 // pulse may let a waiting car go.
-import hint
 import ./agenda { Agenda, Dial, Instant }
 import ./rings { Ring, Rings, Ticket }
 import ./signals { Entry, Pulse, SensorNumber, Sensors, Signal }
@@ -149,8 +148,6 @@ inline fn Tracker.hear_entry(edit self, entry: Entry) {
 }
 
 fn Tracker.hear_by_position(edit self, pulse: Pulse, ticket: Ticket) {
-  hint.no_inline()
-
   Pulse { wire, sensor, at } = pulse
   Wire { from, to, length, .. } = @town.wires[wire]
   position = Int(@sensors[wire][sensor])
@@ -190,8 +187,6 @@ inline fn Tracker.free(edit self, place: PlaceId, next: PlaceId, at: Instant) {
 
 // A wire may be so short that there's only room on it when its last car is through the junction.
 fn Tracker.make_room_if_empty(edit self, wire: WireId, next: PlaceId, at: Instant) {
-  hint.no_inline()
-
   edit lane = @lanes[wire]
   if lane.room_at != never_again or not lane.ring.is_empty() { return }
   room_at = at + (if lane.from == next { place_ahead } else { place_before_that })

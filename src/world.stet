@@ -1,7 +1,6 @@
 // The physical town: where the cars really are. It obeys orders and reports pulses, and the
 // controller sees nothing else of it. A pulse is reported as soon as nothing can prevent or delay
 // it, which for most is when the car is admitted to the wire.
-import hint
 import ./agenda { Dial, Instant }
 import ./events { Event }
 import ./motion { Driver, Fleet }
@@ -206,8 +205,6 @@ pub inline fn World.admit(edit self, admission: Admission, report: fn(Signal)) {
 }
 
 fn World.plan_with_followers(edit self, car: CarId, report: fn(Signal)) {
-  hint.no_inline()
-
   @to_plan.push(car)
   @fleet.drop_plans_behind(car, @now, edit @to_plan)
   for index in 0..@to_plan.size {
@@ -248,7 +245,6 @@ fn World.power_off(edit self, charger: PlaceId) -> CarId {
 
 // The car has to be caught up.
 fn World.plan(edit self, car: CarId, report: fn(Signal)) {
-  hint.no_inline()
   @plan_behind(car, @fleet.least_light(car, @now), report)
 }
 
@@ -301,7 +297,6 @@ inline fn next_pulse(edit last_pulse: Instant, first_in_tick: Instant) -> Instan
 
 // Reports the sensors that a car trips up to a reading, and returns the reading of the next one.
 fn World.trip_sensors(edit self, car: CarId, reach: Length, report: fn(Signal)) -> Length {
-  hint.no_inline()
   edit progress = @progress[car]
   trip = Trip { car, reach, dial: @dial, motor: @fleet.drivers[car].motor }
   if progress.has_sensor_on_previous {
