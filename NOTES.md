@@ -26,7 +26,7 @@
 - A bus calls in its lane, so the cars behind it wait. So do those behind a car that's charging.
 - A bus that's sent to charge cuts short any call, and makes no other until it has charged. With too short a range it may never reach a far stop.
 - A car is sent to the charger with the fewest cars booked, if the detour takes less than half of the range that it has to spare.
-- An idle charger goes to the car with the lowest estimate, as a share of its range, if that's below `top-up`.
+- An idle charger goes to the car with the lowest estimate, as a share of its range, if that's below `top-up`. The shares are compared exactly, and the first car listed wins a tie.
 - The estimate takes off `standby` for every second, moving or not. A sound battery can still go flat if its car is held up for long after it was sent.
 - A town is refused if a car's range can't cover the longest trip to a charger, besides its reserve. A town with no charger is allowed, and its cars run until they're flat.
 - Jammed cars that share a cause make one jam, and the report has one row for each cause: a flat car, a bus calling or a car charging, gridlock, or slow traffic.

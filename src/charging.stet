@@ -4,7 +4,7 @@
 // running low. Until then the wires come out of an allowance, and an alarm stands in for the
 // seconds. So call `catch_up` before any method that changes a gauge or books a car.
 import ./events { Event }
-import ./gauge { Gauge, Offer, Outlook }
+import ./gauge { Gauge, Offer, Outlook, Share }
 import ./routes { Routes }
 import ./town { CarId, PlaceId, Town }
 import ./units { Length, Seconds, Ticks }
@@ -145,7 +145,11 @@ pub fn Charging.has_top_up_to_offer(self) -> Bool {
 // street. So an idle charger is given to the car with the lowest gauge, if that's low enough.
 pub fn Charging.next_to_top_up(self, second: Seconds) -> CarId? {
   if not @has_top_up_to_offer() { return none }
-  @due_top_up.min_by(car => (100 * @estimate(car, second) / @accounts[car].gauge.full, Int(car)))
+  gauge.lowest_share(@due_top_up.map(car => Share {
+    car,
+    range: @estimate(car, second),
+    full: @accounts[car].gauge.full,
+  }))
 }
 
 // Marks a car as sent and returns true, if there's an idle charger in its reach.

@@ -1,5 +1,5 @@
 // The controller's estimate of a car's range, and the rules for when and where it goes to charge.
-import ./town { PlaceId }
+import ./town { CarId, PlaceId }
 import ./units { Length }
 
 // How far a car is from charging, measured from the coil ahead of it.
@@ -110,4 +110,42 @@ pub fn choose_charger(offers: [Offer], range: Length) -> Offer? {
   }
 
   best
+}
+
+// A car's estimate, as a share of its full range.
+pub data Share { car: CarId, range: Length, full: Length } where full > 0
+
+// The car whose share is the lowest, by however little. In a tie, it's the first in the town's
+// file.
+pub fn lowest_share(shares: [Share]) -> CarId? {
+  claim (result is none) == shares.is_empty()
+  claim if result is some(car) {
+    any own in shares {
+      own.car == car and every other in shares { own.range * other.full <= other.range * own.full }
+    }
+  }
+
+  var lowest = try shares.first()
+  for at, share in shares {
+    invariant shares.has(lowest)
+    invariant every other in shares[..at] { lowest.range * other.full <= other.range * lowest.full }
+
+    lead = i128(lowest.range) * share.full - i128(share.range) * lowest.full
+    if lead > 0 or (lead == 0 and share.car < lowest.car) {
+      prove every other in shares[..at] {
+        share.range * other.full <= other.range * share.full
+      } by {
+        shares_are_ordered(share, lowest, other)
+      }
+
+      lowest = share
+    }
+  }
+
+  lowest.car
+}
+
+proof fn shares_are_ordered(a: Share, b: Share, c: Share) {
+  require a.range * b.full <= b.range * a.full, b.range * c.full <= c.range * b.full
+  claim a.range * c.full <= c.range * a.full
 }

@@ -114,6 +114,34 @@ test "an idle charger takes the car with the lowest gauge, and the next one wait
   expect about_charging[0].ends_with("with 20.0 m of range")  // the first coil below 70%
 }
 
+// The first car to be sent, of two that stand at their coils behind a bus. Both are due a top-up at
+// the first review, by when their estimates have lost 2m.
+fn first_topped_up(first_range: Str, second_range: Str) -> Text {
+  text = """
+    town T standby 1000mm/s reserve 0% top-up 99%
+    junction A
+    stop S wait 1h
+    charger Depot
+    wire Main from A to S length 160mm
+    wire Left from S to A length 1m
+    wire Right from S to A length 1m
+    wire In from A to Depot length 50cm
+    wire Out from Depot to A length 20cm
+    bus blocker on Main stops S
+    car first on Left range {first_range}
+    car second on Right range {second_range}
+    """
+  sent = trace(text, second).filter(line => line.contains("is sent"))
+  sent.map(line => line.words().list()[1]).join(" ")
+}
+
+test first_topped_up {
+  "150m", "50m"  => "second"
+  "150m", "149m" => "second"  // 98.67% and 98.66%
+  "149m", "150m" => "first"
+  "150m", "150m" => "first"
+}
+
 test "a bus whose lights run it low at a stop cuts its call short, and reaches the charger" {
   text = """
     town T standby 100mm/s reserve 0% top-up 0%

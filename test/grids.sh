@@ -1,6 +1,7 @@
 #!/bin/sh
 # Runs the two loads that the program is tuned for. The checksums are those of the first version of
-# the program, which moved every car in every tick.
+# the program, which moved every car in every tick, once it too compares shares exactly for a
+# top-up.
 set -eu
 
 grid="$(dirname "$0")/../examples/grid.sh"
@@ -14,9 +15,9 @@ check() {
 }
 
 sh "$grid" 16 32 64 256 > large.town
-check '3043994697 12651' large.town
-check '1435383654 113569823' large.town --trace
+check '1274810074 12651' large.town
+check '3729921867 113603214' large.town --trace
 
 sh "$grid" 4 2 2 30 > office.town
-check '3502518596 2076' office.town --for 336h
-check '3995286566 100074487' office.town --for 336h --trace
+check '248184911 2058' office.town --for 336h
+check '1961586328 100036086' office.town --for 336h --trace

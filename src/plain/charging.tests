@@ -65,11 +65,12 @@ pub fn Charging.send(edit self, car: CarId, ahead: PlaceId, routes: Routes) -> E
 pub fn Charging.next_to_top_up(self) -> CarId? {
   if not @chargers.any(charger => @cars_booked[charger] == 0) { return none }
 
-  var lowest: CarId? = none, lowest_percent = @town.settings.top_up_percent
+  // The share to beat is `part` of `whole`.
+  var lowest: CarId? = none, part = @town.settings.top_up_percent, whole = 100
   for index, reading in @gauges.items {
-    if not reading.is_sent and 100 * reading.range < lowest_percent * reading.full {
+    if not reading.is_sent and i128(reading.range) * whole < i128(part) * reading.full {
       lowest = CarId(index)
-      lowest_percent = 100 * reading.range / reading.full
+      (part, whole) = (reading.range, reading.full)
     }
   }
 
