@@ -6,7 +6,7 @@ import ./routes { Routes }
 import ./plain/signals as plain_signals
 import ./signals { Admission, Order, Pulse, Signal }
 import ./simulation { Simulation }
-import ./town { Car, CarId, PlaceId, WireId }
+import ./town { Car, CarId, PlaceId, Town, WireId }
 import ./towns
 import ./tracker { Tracker }
 import ./units { Ticks, minute, second }
@@ -54,7 +54,15 @@ fn Listener.end_tick(edit self, now: Ticks) -> List<(Int, Int, Int)> {
 
 test "cars move as the model does, never crash, and are tracked and admitted rightly" (seed: u32) {
   set_time_limit(120s)
-  town = towns.generate(seed)
+  check_movement(towns.generate(seed), seed)
+}
+
+test "so they do in a town of any size" (seed: u32) {
+  set_time_limit(120s)
+  check_movement(towns.generate_vast(seed), seed)
+}
+
+fn check_movement(town: Town, seed: u32) {
   sensors = SideTable<WireId, List<Int>>.filled_by(town.wires, wire => {
     laid = signals.sensors_on(town, wire, town.longest_car())
     laid.filter(position => position != signals.no_sensor).map(position => Int(position))
@@ -121,7 +129,15 @@ test "cars move as the model does, never crash, and are tracked and admitted rig
 
 test "cars are sent to charge in time, and drive just the trip that was allowed for" (seed: u32) {
   set_time_limit(120s)
-  town = towns.generate(seed)
+  check_charging(towns.generate(seed), seed)
+}
+
+test "so they are in a town of any size" (seed: u32) {
+  set_time_limit(120s)
+  check_charging(towns.generate_vast(seed), seed)
+}
+
+fn check_charging(town: Town, seed: u32) {
   if town.chargers().is_empty() { return }
 
   sensors = plain_signals.lay_sensors(town)

@@ -6,7 +6,7 @@ import ./simulation { Simulation }
 import ./town { CarId, Town }
 import ./town_file
 import ./towns
-import ./units { Ticks, minute }
+import ./units { Ticks, hour, minute }
 
 // The real run is only stopped every `stride` ticks, so that it has room to skip.
 fn compare(town: Town, seed: Int, end: Ticks, stride: Ticks) {
@@ -38,6 +38,72 @@ test "a generated town has the same events as in the plain version" (seed: u32) 
 test "so has a roomier one, through a sweep of the fleet" (seed: u32) {
   set_time_limit(120s)
   compare(towns.generate_roomy(seed), Int(seed), 15 * minute, stride: 1 + Int(seed % 2999))
+}
+
+test "so has a town of any size that a file allows, for hours" (seed: u32) {
+  set_time_limit(120s)
+  compare(towns.generate_vast(seed), Int(seed), 2 * hour, stride: 1 + Int(seed % 39_989))
+}
+
+test "so has one that runs for more than a day" {
+  set_time_limit(120s)
+  text = """
+    town T standby 1mm/s
+    junction A size 1000m
+    stop S wait 2h
+    charger Depot time 5h
+    wire Main from A to S length 1000m
+    wire Back from S to A length 999m
+    wire In from A to Depot length 700m
+    wire Out from Depot to A length 31m
+    bus long on Main stops S length 30m speed 1000mm/s range 15km
+    car worn on Back speed 333mm/s range 40km wear 60%
+    car snail on Out speed 1mm/s range 1000km
+    """
+  compare(town_file.parse(text), 1, 30 * hour, stride: 7 * hour / 2)
+}
+
+// Every car starts behind a bus, which calls at once, and not again at that stop for a long time.
+fn town_behind_bus(wait: Ticks) -> Town {
+  town_file.parse("""
+    town T standby 0mm/s jam 100000h
+    stop First wait {wait / units.second}s
+    stop Other wait 9s
+    junction A
+    charger Depot time 40s
+    wire Start from A to First length 1m
+    wire Main from First to A length 7m
+    wire Out from A to Other length 3m
+    wire Back from Other to A length 170mm
+    wire In from A to Depot length 80cm
+    wire Away from Depot to A length 60cm
+    bus one on Start stops First{",Other".repeat(200)} speed 170mm/s
+    car fast on Start speed 1000mm/s range 60m
+    car odd on Start speed 999mm/s range 90m
+    car worn on Start speed 151mm/s range 200m wear 60%
+    """)
+}
+
+test "the end of the longest run is like the start of a plain one" {
+  set_time_limit(120s)
+  delay = units.Measure.time.high - hour
+  (late_town, early_town) = (town_behind_bus(minute + delay), town_behind_bus(minute))
+  var run = Simulation.new(late_town, 1), slow = plain.Simulation.new(early_town, 1)
+  var expected = List<(Ticks, Event)>(), seen = List<(Ticks, Event)>()
+  while slow.now < hour {
+    slow.tick()
+    for event in slow.events { expected.push((slow.now, event)) }
+  }
+
+  run.run_until(delay + hour, (now, event) => {
+    seen.push((if now > delay { now - delay } else { now }, event))
+  })
+
+  expect seen == expected and seen.size > 100
+  for id: CarId, _ in late_town.cars {
+    expect run.world.odometer(id) == slow.world.odometer(id)
+    expect run.world.charge(id) == slow.world.charge(id)
+  }
 }
 
 const example: [u8] = embed "../examples/maple-grove.town"

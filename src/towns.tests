@@ -100,6 +100,76 @@ pub fn generate_roomy(seed: u32) -> Town {
   town_file.parse(text)
 }
 
+// An amount from `low` to `high`. Each number of digits is as likely as another, and so is each
+// end.
+fn any_size(edit rng: random.Rng, low: Int, high: Int) -> Int {
+  digits = rng.below("{high}".size + 1)
+  if digits == 0 { low } else { min(low + rng.below(10.pow(digits)), high) }
+}
+
+// A town whose every number can be anything that a file allows.
+pub fn generate_vast(seed: u32) -> Town {
+  var rng = random.new(seed), text = ""
+  (most_mm, most_seconds) = (1_000_000, 100_000 * 3600)
+  place_count = 1 + rng.below(4)
+  longest = any_size(edit rng, 1, most_mm - 20)
+  text.add("town t standby {any_size(edit rng, 0, 1000)}mm/s reserve {any_size(edit rng, 0, 90)}%")
+  text.add(" top-up {pick(edit rng, [0, 70, 99])}% jam {any_size(edit rng, 1, most_seconds)}s\n")
+
+  var stops = List<Int>(), chargers = List<Int>()
+  for place in 0..place_count {
+    time = any_size(edit rng, 1, pick(edit rng, [999, most_seconds]))
+    kind = rng.below(4)
+    if kind == 0 {
+      chargers.push(place)
+      text.add("charger p{place} time {time}s\n")
+    } else if kind == 1 {
+      stops.push(place)
+      text.add("stop p{place} wait {time}s\n")
+    } else {
+      text.add("junction p{place} size {any_size(edit rng, 20, most_mm)}mm\n")
+    }
+  }
+
+  var wires = List<Int>()
+  for wire in 0..place_count + rng.below(5) {
+    from = if wire < place_count { wire } else { rng.below(place_count) }
+    to = if wire < place_count { (wire + 1) % place_count } else { rng.below(place_count) }
+    if wire >= place_count and chargers.has(to) { continue }
+    wires.push(wire)
+    length = any_size(edit rng, longest * pick(edit rng, [1, 3]) + 20, most_mm)
+    text.add("wire w{wire} from p{from} to p{to} length {min(length, most_mm)}mm\n")
+  }
+
+  for car in 0..1 + rng.below(6) {
+    length = if car == 0 { longest } else { any_size(edit rng, 1, longest) }
+    speed = if rng.below(2) == 0 { any_size(edit rng, 1, 1000) } else { rng.between(500, 1000) }
+    kind = if stops.is_empty() or rng.below(3) > 0 {
+      "car c{car}"
+    } else {
+      "bus c{car} stops p{pick(edit rng, stops)},p{pick(edit rng, stops)}"
+    }
+
+    // The range grows until it's enough. The first car always fits, and any other that doesn't is
+    // left out.
+    details = "on w{pick(edit rng, wires)} length {length}mm speed {speed}mm/s"
+    wear = pick(edit rng, [0, 0, 0, 0, 30, 99])
+    var range = any_size(edit rng, 1, 1_000_000)
+    loop {
+      line = "{kind} {details} range {range}m wear {wear}%\n"
+      if is_accepted(text + line) {
+        text.add(line)
+        break
+      }
+
+      if range == 1_000_000 { break }
+      range = min(2 * range, 1_000_000)
+    }
+  }
+
+  town_file.parse(text)
+}
+
 fn is_accepted(text: Str) -> Bool {
   _ = town_file.parse(text) catch _ { return false }
   true
