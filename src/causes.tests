@@ -1,6 +1,10 @@
+import ./events { Event }
+import ./model { Model }
+import ./plain/signals
 import ./simulation { Simulation }
 import ./town_file
-import ./units { second }
+import ./towns
+import ./units { Ticks, minute, second }
 
 const two_streets = """
   junction A
@@ -33,3 +37,92 @@ expect causes_in("town T top-up 99%\ncharger B\ncar red on East range 50m\ncar b
 
 expect causes_in("junction B\ncar a on West\ncar b on West\ncar c on East\ncar d on East")
   == List.filled(4, "gridlock on a loop through East")
+
+// What can be seen of a run from outside: where the cars are, and who the events say is being
+// served.
+data Scene {
+  town: read Town,
+  model: Model,
+  now: Ticks = 0,
+  served: Map<CarId, (PlaceId, Ticks)> = Map(),  // where, and until when
+}
+
+fn Scene.note(edit self, event: Event) {
+  if model.order_for(event) is some(order) { @model.obey(order) }
+  match event {
+    :called(bus, stop) => if @town.places[stop].kind is :stop(wait) {
+      @served[bus] = (stop, (@now + wait).round_up(second))
+    }
+    :started_charging(car, charger) => @served[car] = (charger, units.never_again)
+    :sent(car, _, _, _) | :finished_charging(car, _) => _ = @served.swap_remove(car)
+    else => {}
+  }
+}
+
+fn Scene.server(self, car: CarId) -> PlaceId? {
+  (place, until) = try @served.get(car)
+  if @now < until { place } else { none }
+}
+
+fn Scene.is_flat(self, car: CarId) -> Bool { @model.cars[Int(car)].charge == 0 }
+
+// The cars that one is waiting for, directly or not. One that's flat or being served waits for
+// none.
+fn Scene.cars_ahead(self, first: CarId) -> List<CarId> {
+  var found = List<CarId>(), to_visit: List<CarId> = [first]
+  while to_visit.pop() is some(car) {
+    if @is_flat(car) or @server(car) is not none { continue }
+    for ahead in @model.in_the_way_of(car) {
+      if not found.has(ahead) { to_visit.push(ahead) }
+      found.push_unique(ahead)
+    }
+  }
+
+  found
+}
+
+// Whether a car's standing can be put down to a cause.
+fn Scene.explains(self, car: CarId, cause: Cause) -> Bool {
+  chain = @cars_ahead(car) + [car]
+  match cause {
+    :flat_car(flat) => chain.has(flat) and @is_flat(flat)
+    :service(place) => chain.any(other => @server(other) == place)
+    :gridlock(wire) =>
+      chain.any(other => @model.wire_under(other) == wire and @cars_ahead(other).has(other))
+    :traffic(place) =>
+      place == @town.wires[@model.wire_under(car)].to and chain.any(other => @can_move(other))
+  }
+}
+
+fn Scene.can_move(self, car: CarId) -> Bool {
+  is_held = @is_flat(car) or @server(car) is not none
+  not is_held and @model.to_coil(car) > 0 and @model.in_the_way_of(car).is_empty()
+}
+
+test "a jam's cause is really in the way of a jammed car on its wire" (seed: u32) {
+  set_time_limit(120s)
+  town = towns.generate(seed)
+  sensors = signals.lay_sensors(town)
+  cars = List.filled_by(town.cars.size, index => CarId(index))
+  var run = Simulation.new(town, Int(seed)), scene = Scene { town, model: Model.new(town) }
+  while run.now < 3 * minute {
+    var happened = List<Event>()
+    run.run_until(run.now + 1, (_, event) => happened.push(event))
+    _ = scene.model.tick(sensors)
+    scene.now = run.now
+    for event in happened {
+      scene.note(event)
+      :jam_found(cause, wire) = event else continue
+      jammed = cars.filter(car => run.watch.is_jammed(car) and scene.model.wire_under(car) == wire)
+      expect jammed.any(car => scene.explains(car, cause))
+    }
+
+    // The tracer is right about every other car too, and gives up only at one that can move.
+    if run.now % (5 * second) != 0 { continue }
+    var tracer = Tracer.new(town)
+    for car in cars {
+      found = tracer.cause(car, run.world, run.controller)
+      expect scene.explains(car, found else :traffic(town.wires[scene.model.wire_under(car)].to))
+    }
+  }
+}

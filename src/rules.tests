@@ -18,14 +18,7 @@ fn tick(edit run: Simulation) -> List<Event> {
   happened
 }
 
-fn orders_in(happened: [Event]) -> List<Order> {
-  happened.filter_map(event => match event {
-    :admitted(_, wire, exit) => Order.admit(Admission { wire, exit })
-    :started_charging(_, charger) => Order.power_on(charger)
-    :finished_charging(_, charger) => Order.power_off(charger)
-    else => none
-  })
-}
+fn orders_in(happened: [Event]) -> List<Order> { happened.filter_map(model.order_for) }
 
 // A tracker that notes the (wire, sensor, car) that it takes each pulse for, under the pulse's
 // tick.
