@@ -70,8 +70,8 @@ test "a reciprocal divides exactly, at each speed and to the end of the longest 
   for per_second in 1..=1000 {
     speed = per_second * millimetre_per_second
     for ticks in [1, 2, 1000, (1 << 49) / speed] {
-      expect divide(u64(ticks * speed), reciprocal_of(speed)) == ticks
-      expect divide(u64(ticks * speed - 1), reciprocal_of(speed)) == ticks - 1
+      expect divide(ticks * speed, speed, reciprocal_of(speed)) == ticks
+      expect divide(ticks * speed - 1, speed, reciprocal_of(speed)) == ticks - 1
     }
   }
 }

@@ -1,0 +1,77 @@
+// Why a glide can be worked out at once.
+part of motor
+
+proof fn reciprocal_is_exact(distance: Int, speed: Int, reciprocal: Int, quotient: Int) {
+  require 0 <= distance < 1 << 53, 0 < speed < 1 << 16, is_reciprocal(reciprocal, speed)
+  require quotient * (1 << 69) <= distance * reciprocal < (quotient + 1) * (1 << 69)
+  claim quotient * speed <= distance < (quotient + 1) * speed
+
+  mul_monotonic(quotient * (1 << 69), distance * reciprocal, speed)
+  mul_monotonic(distance * reciprocal + 1, (quotient + 1) * (1 << 69), speed)
+  mul_monotonic(1 << 69, reciprocal * speed, distance)
+  mul_monotonic(reciprocal * speed, (1 << 69) + (1 << 16), distance)
+}
+
+proof fn lag_is_positive(shortfall: Speed) {
+  require shortfall >= 0
+  claim lag(shortfall) >= 0
+  claim if shortfall < acceleration { lag(shortfall) == 0 }
+}
+
+proof fn lag_after_a_tick(shortfall: Speed) {
+  require shortfall >= 0
+  claim lag(shortfall) == lag(max(shortfall - acceleration, 0)) + max(shortfall - acceleration, 0)
+}
+
+pub proof fn glide_starts_here(motor: Motor) { claim motor.glide(motor.tick) == motor.odometer }
+
+proof fn glide_takes_a_step(motor: Motor, tick: Ticks) {
+  require tick > motor.tick
+  claim motor.glide(tick) == motor.glide(tick - 1) + motor.top_speed - motor.shortfall(tick)
+
+  lag_after_a_tick(motor.shortfall(tick - 1))
+}
+
+proof fn glide_joins_line(motor: Motor, tick: Ticks) {
+  require tick > motor.tick, tick >= motor.cruise_tick
+  claim motor.glide(tick) == motor.intercept + motor.top_speed * tick
+  claim motor.glide(tick - 1) == motor.intercept + motor.top_speed * (tick - 1)
+  claim motor.shortfall(tick) == 0
+
+  lag_is_positive(motor.shortfall(tick - 1))
+  lag_is_positive(0)
+}
+
+// A car keeps to its glide for as long as it has its clearance.
+proof fn keeps_to_glide(motor: Motor, tick: Ticks) {
+  require tick >= motor.tick
+  require tick == motor.tick or motor.glide(tick - 1) + motor.clearance <= motor.limit
+  decreases tick - motor.tick
+  claim motor.pose(tick).odometer == motor.glide(tick)
+  claim motor.pose(tick).speed == motor.top_speed - motor.shortfall(tick)
+
+  glide_starts_here(motor)
+  if tick > motor.tick {
+    glide_takes_a_step(motor, tick)
+    if tick - 1 > motor.tick { glide_takes_a_step(motor, tick - 1) }
+    keeps_to_glide(motor, tick - 1)
+  }
+}
+
+proof fn cruises_until(motor: Motor, tick: Ticks) {
+  require tick > motor.tick, tick >= motor.cruise_tick
+  require motor.intercept + motor.top_speed * (tick - 1) + motor.clearance <= motor.limit
+  claim motor.pose(tick).odometer == motor.intercept + motor.top_speed * tick
+  claim motor.pose(tick).speed == motor.top_speed and lag(0) == 0
+
+  glide_joins_line(motor, tick)
+  keeps_to_glide(motor, tick)
+}
+
+proof fn stands_at_limit(motor: Motor, arrival: Ticks, tick: Ticks) {
+  require motor.tick <= arrival < tick, motor.pose(arrival).odometer == motor.limit
+  decreases tick - arrival
+  claim motor.pose(tick) == Pose { odometer: motor.limit, speed: 0 }
+
+  if tick - 1 > arrival { stands_at_limit(motor, arrival, tick - 1) }
+}
