@@ -154,7 +154,7 @@ pub fn Motor.set_battery(edit self, charge: Length, standby: Pace) {
 inline fn braking_speed(room: Length) -> Speed { min(room / braking_ticks + creep, room) }
 
 // How far the car drives in this tick, if the nearest thing that stops it is `room` ahead.
-inline fn next_speed(speed: Pace, top_speed: Pace, charge: Length, room: Length) -> Pace {
+pub inline fn next_speed(speed: Pace, top_speed: Pace, charge: Length, room: Length) -> Pace {
   require room >= 0, charge >= 0
   claim 0 <= result <= room and result <= top_speed and result <= charge
   claim if room > 0 and top_speed > 0 and charge > 0 { result > 0 }
@@ -196,6 +196,15 @@ pub fn Motor.play(edit self, speeds: [u16]) {
   @last_moved = @tick
 }
 
+// Puts the car where it has been driven to, at the speed of its last tick.
+pub fn Motor.drive_to(edit self, tick: Ticks, odometer: Length, speed: Pace) {
+  proved require odometer <= @limit and speed <= @top_speed
+  claim @tick == tick and @odometer == odometer and @is_like(old self)
+
+  @move_to(tick, odometer, speed)
+  @last_moved = tick
+}
+
 inline fn Motor.move_to(edit self, tick: Ticks, odometer: Length, speed: Pace) {
   proved require odometer <= @limit and speed <= @top_speed
 
@@ -210,6 +219,11 @@ pub type Coasting { room: Length, speed: Pace, top_speed: TopSpeed } where room 
 
 pub fn Motor.coasting(self) -> Coasting {
   Coasting { room: @limit - @odometer, speed: @speed, top_speed: @top_speed }
+}
+
+pub spec fn Coasting.is_at(self, motor: Motor, tick: Ticks) -> Bool {
+  motor.pose(tick) == Pose { odometer: motor.limit - @room, speed: @speed }
+    and @top_speed == motor.top_speed
 }
 
 // Returns the distance that it drives in its next tick.

@@ -75,3 +75,70 @@ proof fn stands_at_limit(motor: Motor, arrival: Ticks, tick: Ticks) {
 
   if tick - 1 > arrival { stands_at_limit(motor, arrival, tick - 1) }
 }
+
+pub proof fn never_backs_up(motor: Motor, earlier: Ticks, later: Ticks) {
+  require earlier <= later
+  decreases later - earlier
+  claim motor.pose(earlier).odometer <= motor.pose(later).odometer
+
+  if earlier < later { never_backs_up(motor, earlier, later - 1) }
+}
+
+pub proof fn never_beats_glide(motor: Motor, tick: Ticks) {
+  require tick >= motor.tick
+  decreases tick - motor.tick
+  claim motor.pose(tick).odometer <= motor.glide(tick)
+  claim motor.pose(tick).speed <= motor.top_speed - motor.shortfall(tick)
+
+  glide_starts_here(motor)
+  if tick > motor.tick {
+    glide_takes_a_step(motor, tick)
+    never_beats_glide(motor, tick - 1)
+  }
+}
+
+pub proof fn glide_is_steady(motor: Motor, earlier: Ticks, later: Ticks) {
+  require motor.tick <= earlier <= later
+  decreases later - earlier
+  claim 0 <= motor.glide(later) - motor.glide(earlier) <= motor.top_speed * (later - earlier)
+
+  if earlier < later {
+    glide_takes_a_step(motor, later)
+    glide_is_steady(motor, earlier, later - 1)
+  }
+}
+
+pub proof fn glide_is_above_line(motor: Motor, tick: Ticks) {
+  claim motor.intercept + motor.top_speed * tick <= motor.glide(tick)
+
+  lag_is_positive(motor.shortfall(tick))
+}
+
+// A car that still has its clearance has had it all along.
+pub proof fn glides_while_clear(motor: Motor, tick: Ticks) {
+  require tick >= motor.tick, motor.pose(tick).odometer + motor.clearance <= motor.limit
+  decreases tick - motor.tick
+  claim motor.pose(tick).odometer == motor.glide(tick)
+  claim motor.pose(tick).speed == motor.top_speed - motor.shortfall(tick)
+
+  if tick > motor.tick {
+    never_backs_up(motor, tick - 1, tick)
+    glides_while_clear(motor, tick - 1)
+  }
+
+  keeps_to_glide(motor, tick)
+}
+
+pub proof fn catches_up_on_glide(later: Motor, earlier: Motor) {
+  require later.tick >= earlier.tick, later.is_like(earlier)
+  require earlier.pose(later.tick) == Pose { odometer: later.odometer, speed: later.speed }
+  require later.odometer + later.clearance <= later.limit
+  claim later.is_on_glide_of(earlier)
+
+  glides_while_clear(earlier, later.tick)
+}
+
+pub proof fn shares_glide(later: Motor, earlier: Motor, tick: Ticks) {
+  require later.is_on_glide_of(earlier), tick >= later.tick
+  claim later.glide(tick) == earlier.glide(tick)
+}
