@@ -5,7 +5,7 @@ import ./agenda { Dial, Instant }
 import ./charging { Charging }
 import ./events { Event }
 import ./routes { Fork, Routes }
-import ./signals { Admission, Order, Signal }
+import ./signals { Admission, Listener, Order, Signal }
 import ./town { CarId, PlaceId, Town, WireId }
 import ./tracker { Request, Track, Tracker }
 import ./units { Length, Seconds, Ticks, never_again }
@@ -60,7 +60,9 @@ pub fn Controller.new(town: Town, seed: Int) -> Controller {
   }
 }
 
-pub inline fn Controller.hear(edit self, signal: Signal) { @tracker.hear(signal) }
+pub Controller is Listener {
+  inline fn hear(edit self, signal: Signal) { @tracker.hear(signal) }
+}
 
 // An instant in the next tick in which it has to `act`, by the pulses that it has heard so far.
 pub fn Controller.next_due(self) -> Instant { @tracker.next_due() }

@@ -3,10 +3,13 @@
 //
 // A car is left to glide for as far as nothing can hinder it. If only its coil lies ahead, it's
 // left to brake and stand too. One that's close behind another, is braking toward a sensor, or is
-// about to go flat gets a *script* of its speed in each tick. A script assumes that no car ahead
-// will be admitted, and is written again if one is.
+// about to go flat gets a script. A script assumes that no car ahead will be admitted, and is
+// written again if one is.
+part proofs/motion
+
 import ./agenda { Agenda, Dial, Instant }
-import ./motor { Motor }
+import ./motor { Motor, Pace }
+import ./plan { Light, Plan, ScriptTicks, longest_script }
 import ./town { CarId }
 import ./units { Length, Ticks, never_again }
 
@@ -17,16 +20,13 @@ pub const far: Length = 1 << 40
 pub const no_sensor: Length = Int.max_value()
 
 // A glide covers no more than this many ticks' worth of top speed. Gaining that speed can cost 63
-// more, and the glide has to end within the agenda's horizon.
+// more, and the glide should end within the agenda's horizon.
 const longest_glide: Ticks = agenda.horizon - 66
-
-const longest_script: Ticks = 64
 
 // Every car is planned again this often, so a battery that will last that long needs no wake.
 const sweep_interval: Ticks = 1 << 14
 
 pub data Driver {
-  motor: Motor,
   coil: Length,                // the reading at which the next live stop coil holds the car
   sensor: Length = no_sensor,  // the reading at which it trips the next sensor that isn't reported
 
@@ -38,111 +38,264 @@ pub data Driver {
   // The car behind, if that one's plan depends on this one's.
   follower: CarId? = none,
 
-  // The end of its latest glide. It gets there whatever the controller does.
-  reach: Length = 0,
-
-  // Its plan holds up to and including this tick. Any script starts after the motor's tick.
-  wake: Ticks = 0,
-  has_script: Bool = false,
+  // Its plan holds up to and including this tick.
+  wake: Ticks,
+  plan: Plan,
 }
 
 pub type Fleet {
   dial: Dial,
+  pub readonly now: Ticks = 0,
   pub readonly drivers: SideTable<CarId, Driver> = SideTable.new(),
-  scripts: SideTable<CarId, [u16; longest_script]> = SideTable.new(),
   wakes: Agenda,
   pub readonly next_sweep: Ticks = sweep_interval,
 }
+  claim are_safe(@drivers.items, @now)
+
+pub spec fn Fleet.has(self, car: CarId) -> Bool { Int(car) < @drivers.items.size }
+
+// The reading of a car's odometer at the end of the present tick.
+pub spec fn Fleet.position(self, car: CarId) -> Length {
+  require @has(car)
+
+  @drivers[car].plan.position(@now)
+}
+
+// No car is ever past a live coil, or the tail light that it follows.
+pub proof fn no_car_is_past_its_light(fleet: Fleet, car: CarId) {
+  require fleet.has(car), fleet.now <= fleet.drivers[car].wake
+
+  spec driver = fleet.drivers[car]
+  claim fleet.position(car) <= driver.coil
+  claim fleet.has(driver.leader)
+    and fleet.position(car) <= fleet.position(driver.leader) + driver.lead
+
+  is_behind_at_present(fleet.drivers.items, Int(car), fleet.now)
+}
+
+// Whether every car is where it was in another state of the fleet, and sees the same coil and
+// light.
+pub spec fn Fleet.stands_as(self, other: Fleet) -> Bool {
+  @now == other.now
+    and @drivers.items.size == other.drivers.items.size
+    and every at, driver in @drivers.items { driver.stands_as(other.drivers.items[at], @now) }
+}
+
+pub spec fn Driver.stands_as(self, other: Driver, now: Ticks) -> Bool {
+  @plan.position(now) == other.plan.position(now)
+    and (@coil, @leader, @lead) == (other.coil, other.leader, other.lead)
+}
+
+// Whether a car has been caught up, and is waiting for a new plan.
+pub spec fn Fleet.is_unplanned(self, car: CarId) -> Bool {
+  @has(car) and @drivers[car].wake == @now and @drivers[car].plan.is_caught_up(@now)
+}
 
 pub fn Fleet.new(cars: Size) -> Fleet {
+  claim result.now == 0 and result.drivers.items.size == 0
+
   dial = Dial.new(cars)
   var fleet = Fleet { dial, wakes: Agenda.new(dial) }
   fleet.drivers.items.reserve(cars)
-  fleet.scripts.items.reserve(cars)
   fleet
 }
 
-// The car wakes in the first tick. Its leader has to have been added, unless it's the car itself.
+// The car's leader has to have been added, unless it's the car itself. Call `wake_all` after the
+// last.
 pub fn Fleet.add(edit self, take motor: Motor, coil: Length, leader: CarId, lead: Length) {
-  motor.aim_at(coil)
-  @drivers.push(Driver { motor, coil, sensor: 0, leader, lead })
-  @scripts.push([0; longest_script])
-  car = CarId(@drivers.items.size - 1)
+  spec count = old @drivers.items.size
+  require motor.tick == @now, motor.odometer == 0, motor.limit == 0, coil >= 0
+  require Int(leader) <= @drivers.items.size, lead >= 0
+  claim @now == old @now and @drivers.items.size == count + 1
+  claim every at in 0..count { @drivers.items[at].stands_as((old @drivers.items)[at], @now) }
+  claim @drivers.items[count].plan.position(@now) == 0
+  claim (@drivers.items[count].coil, @drivers.items[count].leader, @drivers.items[count].lead)
+    == (coil, leader, lead)
+
+  car = CarId(@drivers.items.size)
+  spec before = @drivers.items
+  @drivers.push(Driver { plan: Plan.new(motor), coil, sensor: 0, leader, lead, wake: @now })
+  proof adding_is_safe(before, @drivers.items, @now)
+  @glide(car, reach: 0)
   @park_or_write_script(car)
-  @wake_at(car, 1)
 }
 
-// A car's motor as it is at the end of the present tick.
-pub fn Fleet.motor(self, car: CarId, now: Ticks) -> Motor {
-  var motor = copy @drivers[car].motor
-  if @drivers[car].has_script {
-    motor.play(@scripts[car][..now - motor.tick])
-  } else {
-    motor.catch_up(now)
-  }
+// Call this only when no car has to be woken before that tick.
+pub inline fn Fleet.move_on_to(edit self, now: Ticks) {
+  require now >= @now
+  claim @now == now and @drivers == old @drivers
 
-  motor
+  proof time_can_pass(@drivers.items, @now, now)
+  @now = now
 }
 
-// The car has to be planned after this, in the same tick.
-pub inline fn Fleet.catch_up(edit self, car: CarId, now: Ticks) {
+// A car's motor as it is at the end of the present tick. All that's known of a car comes from here.
+pub fn Fleet.motor(self, car: CarId) -> Motor {
+  claim @has(car) and result.odometer == @position(car)
+  claim result.odometer <= @drivers[car].coil
+  claim result.odometer <= @position(@drivers[car].leader) + @drivers[car].lead
+
+  driver = @drivers[car]
+  if driver.wake < @now { panic("a car is planned again before its plan runs out") }
+  proof no_car_is_past_its_light(self, car)
+  driver.plan.motor_at(@now)
+}
+
+// A car is at least this far on. It's quicker than `motor`.
+pub inline fn Fleet.least_odometer(self, car: CarId) -> Length {
+  claim @has(car) and result <= @position(car)
+
+  @drivers[car].plan.least_odometer(@now)
+}
+
+// How far the light ahead lets a car go in the next tick. That's at least this far.
+pub inline fn Fleet.least_light(self, car: CarId) -> Length {
+  claim @has(car) and result <= @position(@drivers[car].leader) + @drivers[car].lead
+
+  @least_odometer(@drivers[car].leader) + @drivers[car].lead
+}
+
+// It's exactly this far.
+pub fn Fleet.light(self, car: CarId) -> Length {
+  @motor(@drivers[car].leader).odometer + @drivers[car].lead
+}
+
+// Catches a car up to be planned, if its plan ends in this tick.
+pub inline fn Fleet.catch_up_if_due(edit self, car: CarId) -> Bool {
+  claim @stands_as(old self) and (not result or @is_unplanned(car))
+
+  if @drivers[car].wake != @now { return false }
+  @catch_up(car)
+  true
+}
+
+// Catches a car up to be planned, though its plan may have time to run. The cars whose plans depend
+// on that one are made due too, and listed front first.
+pub inline fn Fleet.interrupt(edit self, car: CarId, edit dropped: List<CarId>) {
+  claim @stands_as(old self) and @is_unplanned(car)
+
+  if @drivers[car].follower is not none { @drop_plans_behind(car, edit dropped) }
+  if @drivers[car].wake < @now { panic("a car is planned again before its plan runs out") }
+  @catch_up(car)
+}
+
+inline fn Fleet.catch_up(edit self, car: CarId) {
+  proved require @has(car) and @drivers[car].wake >= @now
+  proved require @drivers[car].wake == @now or @drivers[car].follower is none
+  claim @stands_as(old self) and @is_unplanned(car)
+
+  spec before = @drivers.items
   edit driver = @drivers[car]
-  if driver.has_script {
-    driver.has_script = false
-    driver.motor.play(@scripts[car][..now - driver.motor.tick])
-  } else {
-    driver.motor.catch_up(now)
+  driver.plan.catch_up(@now)
+  driver.wake = @now
+  proof catching_up_is_safe(before, @drivers.items, Int(car), @now)
+}
+
+fn Fleet.drop_plans_behind(edit self, car: CarId, edit dropped: List<CarId>) {
+  proved require @has(car)
+  claim @stands_as(old self) and @drivers[car].follower is none
+
+  proof can_drop(@drivers.items, Int(car), @now)
+  var next = car
+  loop {
+    invariant @has(next) and are_sound(@drivers.items, @now) and @stands_as(old self)
+    invariant are_safe_but_for(@drivers.items, Int(next), @now)
+    invariant next == car or @drivers[car].follower is none
+
+    spec before = @drivers.items
+    edit driver = @drivers[next]
+    driver.wake = min(driver.wake, @now)
+    follower = driver.follower.take()
+    proof dropping_is_safe(before, @drivers.items, Int(next), @now)
+    next = follower else return
+    dropped.push(next)
   }
 }
 
-// The car has to be caught up before these two.
+// Gives a car a later coil, and the light that it will see beyond the present one.
 pub inline fn Fleet.release(edit self, car: CarId, coil: Length, leader: CarId, lead: Length) {
+  proved require @is_unplanned(car) and @has(leader)
+  proved require @drivers[car].coil <= min(coil, @position(leader) + lead)
+  claim @now == old @now and @is_unplanned(car)
+  claim @drivers.items == (old @drivers.items).with_item_at(Int(car), Driver {
+    ..(old @drivers)[car],
+    coil,
+    leader,
+    lead,
+  })
+
+  spec before = @drivers.items
   edit driver = @drivers[car]
   driver.coil = coil
   driver.leader = leader
   driver.lead = lead
+  proof releasing_is_safe(before, @drivers.items, Int(car), @now)
 }
 
-pub fn Fleet.set_battery(edit self, car: CarId, charge: Length, standby: Length) {
-  @drivers[car].motor.set_battery(charge, standby)
-}
+pub fn Fleet.set_battery(edit self, car: CarId, charge: Length, standby: Pace) {
+  proved require @is_unplanned(car)
+  claim @stands_as(old self) and @is_unplanned(car)
 
-// How far the light ahead lets a car go in the tick after `now`. That's at least this far.
-pub inline fn Fleet.least_light(self, car: CarId, now: Ticks) -> Length {
-  leader = @drivers[@drivers[car].leader]
-  max(leader.motor.odometer, min(leader.motor.line(now), leader.reach)) + @drivers[car].lead
-}
-
-// It's exactly this far.
-pub fn Fleet.light(self, car: CarId, now: Ticks) -> Length {
-  @motor(@drivers[car].leader, now).odometer + @drivers[car].lead
+  spec before = @drivers.items
+  @drivers[car].plan.set_battery(charge, standby)
+  proof catching_up_is_safe(before, @drivers.items, Int(car), @now)
 }
 
 // The furthest reading from which a car is sure to have its clearance behind its leader. The leader
 // is never behind where it last was, and keeps to its line until the end of its glide.
-inline fn clear_of_leader(driver: Driver, leader: Driver) -> Length {
-  motor = driver.motor
+inline fn clear_of_leader(driver: Driver, ahead: Plan) -> Length {
+  spec now = driver.plan.motor.tick
+  proved require ahead.motor.tick <= now
+  claim result < driver.plan.motor.odometer
+    or can_glide(driver.plan.motor, result + driver.plan.motor.top_speed, ahead, driver.lead, now)
+
+  motor = driver.plan.motor
   lead = driver.lead - motor.clearance
-  slack = min(leader.motor.line(motor.tick) + lead, driver.coil) - motor.odometer
-  closing_speed = max(motor.top_speed - leader.motor.top_speed, 1)
-  caught_up = motor.odometer + slack * motor.top_speed / closing_speed
-  max(leader.motor.odometer + lead, min(leader.reach + lead, caught_up))
+  slack = min(ahead.motor.line(motor.tick) + lead, driver.coil) - motor.odometer
+  closing_speed = max(motor.top_speed - ahead.motor.top_speed, 1)
+  distance = slack * motor.top_speed / closing_speed
+  clear_until = max(ahead.motor.odometer + lead, min(ahead.reach + lead, motor.odometer + distance))
+  proof if clear_until >= motor.odometer {
+    closes_up_no_sooner(motor, ahead, driver.lead, slack, closing_speed, distance, clear_until)
+  }
+
+  clear_until
+}
+
+// Whether a car's leader can't hinder it before its coil.
+pub spec fn Fleet.is_clear(self, car: CarId) -> Bool {
+  require @has(car)
+
+  driver = @drivers[car]
+  can_glide(driver.plan.motor, driver.coil, @drivers[driver.leader].plan, driver.lead, @now)
 }
 
 // Planning takes two calls. This one finds the reach of a car that has been caught up, given its
 // `least_light`, and returns whether neither its leader nor its battery can hinder it before the
 // next sweep.
 pub inline fn Fleet.look_ahead(edit self, car: CarId, light: Length) -> Bool {
-  coil = @drivers[car].coil
+  proved require @is_unplanned(car)
+  proved require light <= @position(@drivers[car].leader) + @drivers[car].lead
+  claim @stands_as(old self) and @is_unplanned(car) and (not result or @is_clear(car))
+
+  driver = @drivers[car]
+  (coil, motor) = (driver.coil, driver.plan.motor)
+  spec ahead = @drivers[driver.leader].plan
   clear_until = if light >= coil {
     coil
   } else {
-    clear_of_leader(@drivers[car], @drivers[@drivers[car].leader])
+    clear_of_leader(driver, @drivers[driver.leader].plan)
   }
 
-  edit driver = @drivers[car]
-  driver.motor.aim_at(coil)
-  motor = driver.motor
+  spec bound = min(coil, clear_until + motor.top_speed)
+  prove if clear_until >= motor.odometer { can_glide(motor, bound, ahead, driver.lead, @now) } by {
+    if light >= coil {
+      can_glide_to_light(motor, bound, ahead, driver.lead, @now)
+    } else {
+      can_glide_less(motor, clear_until + motor.top_speed, bound, ahead, driver.lead, @now)
+    }
+  }
+
   furthest = motor.odometer + motor.top_speed * longest_glide
   var last_start = min(min(clear_until, coil - motor.clearance), furthest)
   will_last = motor.flat_at - coil > motor.standby * sweep_interval
@@ -150,116 +303,193 @@ pub inline fn Fleet.look_ahead(edit self, car: CarId, light: Length) -> Bool {
     last_start = min(last_start, motor.flat_at - motor.top_speed - 1)
   }
 
-  driver.reach = max(last_start + 1, motor.odometer)
+  // A script is quicker than a glide of a tick or two, so none so short is promised.
+  is_worthwhile = last_start - motor.odometer >= 2 * motor.top_speed
+  reach = if is_worthwhile { last_start + 1 } else { motor.odometer }
+  proof if is_worthwhile {
+    can_glide_less(motor, bound, reach - 1 + motor.top_speed, ahead, driver.lead, @now)
+  }
+
+  @glide(car, reach)
   will_last & (clear_until >= coil)
+}
+
+// Aims a car at its coil, and promises that it will glide as far as `reach`.
+inline fn Fleet.glide(edit self, car: CarId, reach: Length) {
+  spec was = (old @drivers)[car]
+  spec motor = was.plan.motor
+  proved require @is_unplanned(car)
+  proved require reach <= motor.odometer
+    or (reach - 1 + motor.clearance <= was.coil
+      and can_glide(motor, reach - 1 + motor.top_speed, @drivers[was.leader].plan, was.lead, @now))
+  claim @stands_as(old self) and @is_unplanned(car)
+  claim if (old self).is_clear(car) { @is_clear(car) }
+
+  spec before = @drivers.items
+  edit driver = @drivers[car]
+  driver.plan.glide(driver.coil, reach)
+  proof gliding_is_safe(before, @drivers.items, Int(car), @now)
 }
 
 // This one is given the first sensor beyond the car's reach, and decides when to wake the car.
 pub inline fn Fleet.schedule(edit self, car: CarId, is_clear: Bool, sensor: Length) {
-  edit driver = @drivers[car]
-  motor = driver.motor
-  driver.sensor = sensor
+  proved require @is_unplanned(car) and (not is_clear or @is_clear(car))
+  claim @stands_as(old self)
+
+  @drivers[car].sensor = sensor
+  Plan { motor, reach, .. } = @drivers[car].plan
+  spec ahead = @drivers[@drivers[car].leader].plan
   if sensor == no_sensor and is_clear {
-    driver.wake = never_again
-  } else if driver.reach - motor.odometer > 2 * motor.top_speed {
-    @wake_at(car, motor.tick_at(driver.reach) - 1)
+    proof glide_stays_behind(@drivers[car], @drivers[car].coil, never_again, ahead, @now)
+    @leave_until(car, never_again)
+  } else if reach > motor.odometer {
+    wake = motor.tick_at(reach)
+    proof glide_stays_behind(@drivers[car], reach - 1 + motor.top_speed, wake, ahead, @now)
+    @leave_until(car, wake)
   } else {
     @park_or_write_script(car)
   }
 }
 
-inline fn Fleet.wake_at(edit self, car: CarId, tick: Ticks) {
+// Leaves a car to its plan until a tick.
+inline fn Fleet.leave_until(edit self, car: CarId, tick: Ticks) {
+  proved require @has(car) and @drivers[car].wake == @now and tick >= @now
+  proved require stays_behind_until(@drivers.items, Int(car), tick, @now)
+  claim @now == old @now
+  claim @drivers.items
+    == (old @drivers.items).with_item_at(Int(car), Driver { ..(old @drivers)[car], wake: tick })
+
+  spec before = @drivers.items
   @drivers[car].wake = tick
-  @wakes.add(@dial.instant(tick, car))
+  if tick != never_again { @wakes.add(@dial.instant(tick, car)) }
+  proof leaving_is_safe(before, @drivers.items, Int(car), @now)
 }
 
 // A car can only be planned for one tick beyond its leader's plan, since each speed is chosen
 // before any car moves.
 fn Fleet.park_or_write_script(edit self, car: CarId) {
-  Driver { leader, lead, coil, .. } = copy @drivers[car]
-  motor = @drivers[car].motor
-  now = motor.tick
-  if motor.odometer == coil or motor.charge() == 0 { return @park(car, never_again) }
+  proved require @is_unplanned(car)
+    and @drivers[car].plan.reach <= @drivers[car].plan.motor.odometer
+  claim @stands_as(old self)
 
-  ahead = @motor(leader, now)
+  (leader, lead, coil) = (@drivers[car].leader, @drivers[car].lead, @drivers[car].coil)
+  odometer = @drivers[car].plan.motor.odometer
+  if odometer == coil or @drivers[car].plan.motor.charge() == 0 { return @park(car, never_again) }
+
+  ahead = @drivers[leader].plan.motor_at(@now)
   light = ahead.odometer + lead
-  if light >= coil { return @write_script(car, longest_script, _ => coil) }
+  if light >= coil { return @write_script(car, ahead, longest_script) }
 
-  known_until = if leader == car { now } else { @drivers[leader].wake }
-  if light == motor.odometer {
+  known = @rely_on_leader(car, ahead.odometer)
+  if light == odometer {
     is_leader_still = ahead.odometer == ahead.limit
-    @park(car, if is_leader_still { known_until.saturating_add(1) } else { now + 1 })
+    @park(car, if is_leader_still { known.saturating_add(1) } else { @now + 1 })
   } else {
-    @follow(car, ahead, min(known_until - now, longest_script - 1) + 1)
+    @write_script(car, ahead, min(known - @now, longest_script - 1) + 1)
   }
-
-  @drivers[leader].follower = car
 }
 
-inline fn Fleet.follow(edit self, car: CarId, ahead: Motor, ticks: Ticks) {
+// Makes a car its leader's follower, and returns the last tick of the leader's plan that it can
+// rely on. In a town, only one car at a time is close behind another. Here, a second one would be
+// planned a tick at a time, as is a car that's behind itself.
+inline fn Fleet.rely_on_leader(edit self, car: CarId, leader_odometer: Length) -> Ticks {
+  spec leader_id = (old @drivers)[car].leader
+  proved require @is_unplanned(car) and leader_odometer == @position(leader_id)
+  claim @stands_as(old self) and @is_unplanned(car)
+  claim every at, driver in @drivers.items { driver.plan == (old @drivers.items)[at].plan }
+  claim @now <= result <= known_until(@drivers[leader_id], Int(car), @now)
+
   leader = @drivers[car].leader
-  var light = ahead.odometer + @drivers[car].lead
-  if @drivers[leader].has_script {
-    script = copy @scripts[leader]
-    speeds = script[ahead.tick - @drivers[leader].motor.tick..]
-    @write_script(car, ticks, index => {
-      if index > 0 { light += speeds[index - 1] }
-      light
-    })
-  } else {
-    var coasting = ahead.coasting()
-    @write_script(car, ticks, _ => replace(edit light, light + coasting.next()))
+  if leader == car { return @now }
+  if @drivers[leader].follower is some(other) and other != car {
+    rival = @drivers[other]
+    if rival.leader == leader and rival.coil > leader_odometer + rival.lead { return @now }
   }
+
+  spec before = @drivers.items
+  @drivers[leader].follower = car
+  proof linking_is_safe(before, @drivers.items, Int(leader), @now)
+  max(@drivers[leader].wake, @now)
 }
 
-inline fn Fleet.write_script(edit self, car: CarId, ticks: Ticks, next_light: fn(Size) -> Length) {
-  edit driver = @drivers[car]
-  length = driver.motor.rehearse(edit @scripts[car][..ticks], driver.sensor, next_light)
-  if length == 0 { panic("a car was past the tail light that it follows") }
-  driver.has_script = true
-  @wake_at(car, driver.motor.tick + length)
+inline fn Fleet.write_script(edit self, car: CarId, ahead: Motor, ticks: ScriptTicks) {
+  spec was = (old @drivers)[car]
+  spec leader = (old @drivers)[was.leader]
+  proved require @is_unplanned(car) and was.plan.reach <= was.plan.motor.odometer
+  proved require leader.plan.has_motor(ahead, @now)
+  proved require ahead.odometer + was.lead >= was.coil
+    or @now + ticks - 1 <= known_until(leader, Int(car), @now)
+  claim @stands_as(old self)
+
+  driver = @drivers[car]
+  light = Light { plan: @drivers[driver.leader].plan, motor: ahead, lead: driver.lead }
+  script = driver.plan.rehearse(light, ticks, driver.sensor)
+  if script.ticks == 0 { panic("a car with room ahead moves") }
+
+  wake = @now + script.ticks
+  spec before = @drivers.items
+  @drivers[car].plan.follow(script)
+  proof script_is_safe(before, @drivers.items, Int(car), @now)
+  @leave_until(car, wake)
 }
 
 // Lets a car stand until a tick, or until it goes flat.
 fn Fleet.park(edit self, car: CarId, until: Ticks) {
-  edit motor = @drivers[car].motor
-  motor.aim_at(motor.odometer)
+  proved require @is_unplanned(car)
+    and @drivers[car].plan.reach <= @drivers[car].plan.motor.odometer
+  proved require until > @now or until == never_again
+  claim @stands_as(old self)
+
+  spec before = @drivers.items
+  @drivers[car].plan.park()
+  proof catching_up_is_safe(before, @drivers.items, Int(car), @now)
+
+  motor = @drivers[car].plan.motor
   var wake = until
   if 0 < motor.charge() <= motor.standby * sweep_interval {
-    wake = min(wake, motor.tick + motor.charge().ceil_div(motor.standby))
+    wake = min(wake, @now + motor.charge().ceil_div(motor.standby))
   }
 
-  horizon = motor.tick + agenda.horizon
-  if wake == never_again { @drivers[car].wake = wake } else { @wake_at(car, min(wake, horizon)) }
-}
-
-pub fn Fleet.has_follower(self, car: CarId) -> Bool { @drivers[car].follower is not none }
-
-// Drops the plans that depend on a car's, and lists their cars, front first, to be planned again.
-pub fn Fleet.drop_plans_behind(edit self, car: CarId, now: Ticks, edit dropped: List<CarId>) {
-  var ahead = car
-  while @drivers[ahead].follower.take() is some(follower) {
-    @catch_up(follower, now)
-    edit driver = @drivers[follower]
-    driver.motor.aim_at(driver.coil)
-    driver.wake = now
-    dropped.push(follower)
-    ahead = follower
-  }
+  if wake != never_again { wake = min(wake, @now + agenda.horizon) }
+  proof standing_is_safe(@drivers.items, Int(car), wake, @now)
+  @leave_until(car, wake)
 }
 
 // An instant in the next tick in which a car has to be woken.
 pub fn Fleet.next_wake(self) -> Instant { @wakes.first }
 
-// Returns that car, to be caught up and planned, unless it has been planned again meanwhile.
-pub inline fn Fleet.wake_next(edit self, now: Ticks) -> CarId? {
+// Returns that car. It isn't due if it has been planned again meanwhile.
+pub inline fn Fleet.wake_next(edit self) -> CarId {
+  claim @now == old @now and @drivers == old @drivers
+
   car = @dial.car(@wakes.first)
   @wakes.remove_first()
-  if @drivers[car].wake == now { car } else { none }
+  car
 }
 
 // Call this at the very end of the tick `next_sweep`.
 pub fn Fleet.sweep(edit self) {
-  for index in 0..@drivers.items.size { @wake_at(CarId(index), @next_sweep + 1) }
+  claim @stands_as(old self)
+
+  @wake_all()
   @next_sweep += sweep_interval
+}
+
+// Has every car woken in the next tick.
+pub fn Fleet.wake_all(edit self) {
+  claim @stands_as(old self)
+
+  spec before = @drivers.items
+  for index in 0..@drivers.items.size {
+    invariant @drivers.items.size == before.size
+    invariant every at, driver in @drivers.items {
+      driver == if at < index { before[at].woken_by(@now + 1) } else { before[at] }
+    }
+
+    edit driver = @drivers.items[index]
+    driver.wake = min(driver.wake, @now + 1)
+    @wakes.add(@dial.instant(@now + 1, CarId(index)))
+  }
+
+  proof waking_is_safe(before, @drivers.items, @now)
 }

@@ -40,7 +40,7 @@ pub type Motor {
 
   reciprocal: u64,  // of the top speed
 }
-  claim @odometer <= @limit and @speed <= @top_speed
+  claim 0 <= @odometer <= @limit and @speed <= @top_speed
   claim @clearance >= @top_speed and @clearance >= braking_ticks * (@top_speed - creep)
   claim @intercept + @top_speed * @tick == @odometer - lag(@top_speed - @speed)
   claim max(@cruise_tick, @tick + 1) == @tick + 1 + (@top_speed - @speed) / acceleration
@@ -67,6 +67,8 @@ pub spec fn Motor.glide(self, tick: Ticks) -> Length {
   opaque
   @intercept + @top_speed * tick + lag(@shortfall(tick))
 }
+
+pub spec fn Motor.line_at(self, tick: Ticks) -> Length { @intercept + @top_speed * tick }
 
 // How far that glide is below its top speed.
 spec fn Motor.shortfall(self, tick: Ticks) -> Speed {
@@ -162,43 +164,9 @@ pub inline fn next_speed(speed: Pace, top_speed: Pace, charge: Length, room: Len
   min(min(min(speed + acceleration, top_speed), charge), braking_speed(room))
 }
 
-// Notes the speeds at which the car would drive behind a tail light, and returns how many there
-// are. `next_light` gives the light's reading now, and then after each tick. It stops short of a
-// tick in which the car would stand, and after one in which it reaches the sensor or goes flat, or
-// has the room to glide.
-pub inline fn Motor.rehearse(
-  self,
-  edit speeds: [u16],
-  sensor: Length,
-  next_light: fn(Size) -> Length,
-) -> Size {
-  last_reading = min(sensor, @flat_at)
-  room_to_glide = @clearance + 8 * @top_speed
-  var odometer = @odometer, speed = @speed
-  for index in 0..speeds.size {
-    room = min(next_light(index), @limit) - odometer
-    if room == 0 { return index }
-    speed = next_speed(speed, @top_speed, @flat_at - odometer, room)
-    speeds[index] = u16(speed)
-    odometer += speed
-    if odometer >= last_reading or room > room_to_glide { return index + 1 }
-  }
-
-  speeds.size
-}
-
-// Drives at speeds that were rehearsed.
-pub fn Motor.play(edit self, speeds: [u16]) {
-  speed = speeds.last() else return
-  odometer = @odometer + speeds.sum(each => Int(each))
-  if odometer > @limit or speed > @top_speed { panic("a rehearsal stays within the limits") }
-  @move_to(@tick + speeds.size, odometer, speed)
-  @last_moved = @tick
-}
-
 // Puts the car where it has been driven to, at the speed of its last tick.
 pub fn Motor.drive_to(edit self, tick: Ticks, odometer: Length, speed: Pace) {
-  proved require odometer <= @limit and speed <= @top_speed
+  proved require 0 <= odometer <= @limit and speed <= @top_speed
   claim @tick == tick and @odometer == odometer and @is_like(old self)
 
   @move_to(tick, odometer, speed)
@@ -206,7 +174,7 @@ pub fn Motor.drive_to(edit self, tick: Ticks, odometer: Length, speed: Pace) {
 }
 
 inline fn Motor.move_to(edit self, tick: Ticks, odometer: Length, speed: Pace) {
-  proved require odometer <= @limit and speed <= @top_speed
+  proved require 0 <= odometer <= @limit and speed <= @top_speed
 
   (@intercept, @cruise_tick) = line_from(tick, odometer, speed, @top_speed)
   @tick = tick

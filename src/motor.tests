@@ -35,18 +35,14 @@ test "catching up is the same as taking each step" (
   }
 }
 
-test "so is playing a rehearsal, or coasting" (top: PerSecond, room: Room) {
-  var played = Motor.new(top * millimetre_per_second, charge: far, standby: 0)
-  played.aim_at(room / 10)
-  var plain = copy played, coasting = played.coasting(), speeds = [u16(0); 64]
-  length = played.rehearse(edit speeds, sensor: far, _ => far)
-  played.play(speeds[..length])
-  for _ in 0..length {
+test "so is coasting" (top: PerSecond, room: Room) {
+  var plain = Motor.new(top * millimetre_per_second, charge: far, standby: 0)
+  plain.aim_at(room / 10)
+  var coasting = plain.coasting()
+  for _ in 0..64 {
     plain.step()
     expect coasting.next() == plain.speed
   }
-
-  expect played.state() == plain.state() and (length > 0) == (played.limit > 0)
 }
 
 test "a glide gets to a reading in the tick that it says" (top: PerSecond, wait: Wait, way: Room) {

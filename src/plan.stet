@@ -11,9 +11,9 @@ pub const longest_script: Ticks = 63
 pub type ScriptTicks = Ticks where 0 <= it <= longest_script
 
 // How far a car has driven after each number of ticks, starting with none.
-pub type Script { pub readonly ticks: ScriptTicks = 0, distances: [u32; 64] = [0; 64] }
+pub type Script { pub readonly ticks: ScriptTicks = 0, pub readonly distances: [u32; 64] = [0; 64] }
 
-spec fn Script.suits(self, motor: Motor) -> Bool {
+pub spec fn Script.suits(self, motor: Motor) -> Bool {
   @distances[0] == 0
     and motor.odometer + @distances[@ticks] <= motor.limit
     and every at in 0..@ticks {
@@ -77,11 +77,17 @@ inline fn Script.play(self, edit motor: Motor, now: Ticks) {
   motor.drive_to(now, motor.odometer + distance, distance - @distances[done - 1])
 }
 
+pub spec fn Plan.has_motor(self, later: Motor, now: Ticks) -> Bool {
+  @motor.tick <= now
+    and later.is_like(@motor)
+    and later.odometer == @position(now)
+    and (@script.ticks > 0 or later.speed == @motor.pose(now).speed)
+}
+
 // The car's motor as it is at the end of a tick.
 pub fn Plan.motor_at(self, now: Ticks) -> Motor {
   proved require now >= @motor.tick
-  claim result.odometer == @position(now) and result.is_like(@motor)
-  claim @script.ticks > 0 or result.speed == @motor.pose(now).speed
+  claim @has_motor(result, now)
 
   var later = copy @motor
   if @script.ticks > 0 { @script.play(edit later, now) } else { later.catch_up(now) }
@@ -153,10 +159,7 @@ pub data Light { plan: read Plan, motor: read Motor, lead: Length }
 // or has the room to glide.
 pub inline fn Plan.rehearse(self, light: Light, ticks: ScriptTicks, sensor: Length) -> Script {
   spec now = @motor.tick
-  proved require light.plan.motor.tick <= now and light.motor.is_like(light.plan.motor)
-  proved require light.motor.odometer == light.plan.position(now)
-  proved require light.plan.script.ticks > 0
-    or light.motor.speed == light.plan.motor.pose(now).speed
+  proved require light.plan.has_motor(light.motor, now)
   claim result.suits(@motor) and result.ticks <= ticks
   claim every at in 0..result.ticks {
     @motor.odometer + result.distances[at + 1] <= light.plan.position(now + at) + light.lead

@@ -4,7 +4,7 @@ import ./events { Event }
 import ./model { Model }
 import ./routes { Routes }
 import ./plain/signals as plain_signals
-import ./signals { Admission, Order, Pulse, Signal }
+import ./signals { Admission, Listener, Order, Pulse, Signal }
 import ./simulation { Simulation }
 import ./town { Car, CarId, PlaceId, Town, WireId }
 import ./towns
@@ -22,24 +22,26 @@ fn orders_in(happened: [Event]) -> List<Order> { happened.filter_map(model.order
 
 // A tracker that notes the (wire, sensor, car) that it takes each pulse for, under the pulse's
 // tick.
-data Listener {
+data Eavesdropper {
   dial: Dial,
   tracker: Tracker,
   departed: Map<WireId, CarId> = Map(),
   heard: Map<Ticks, List<(Int, Int, Int)>> = Map(),
 }
 
-fn Listener.hear(edit self, signal: Signal) {
-  for pulse in towns.pulses_in(signal) { @note(pulse) }
-  @tracker.hear(signal)
+Eavesdropper is Listener {
+  fn hear(edit self, signal: Signal) {
+    for pulse in towns.pulses_in(signal) { @note(pulse) }
+    @tracker.hear(signal)
+  }
 }
 
-fn Listener.note(edit self, pulse: Pulse) {
+fn Eavesdropper.note(edit self, pulse: Pulse) {
   car = @tracker.next_to_trip(pulse.wire, pulse.sensor) else @departed[pulse.wire]
   @heard.get_or_insert(@dial.tick(pulse.at), []).push((Int(pulse.wire), pulse.sensor, Int(car)))
 }
 
-fn Listener.end_tick(edit self, now: Ticks) -> List<(Int, Int, Int)> {
+fn Eavesdropper.end_tick(edit self, now: Ticks) -> List<(Int, Int, Int)> {
   while @dial.tick(@tracker.next_due()) == now { _ = @tracker.take_next() }
   @tracker.move_on_to(@dial.last_instant(now))
   @heard.swap_remove(now) else []
@@ -66,7 +68,7 @@ fn check_movement(town: Town, seed: u32) {
 
   // A second world is given the run's orders, so that its pulses can be overheard.
   var twin = World.new(town)
-  var listener = Listener { dial: Dial.new(town.cars.size), tracker: Tracker.new(town) }
+  var listener = Eavesdropper { dial: Dial.new(town.cars.size), tracker: Tracker.new(town) }
   while run.now < 2 * minute {
     happened = tick(edit run)
     had_charge = plain.cars.map(car => car.charge > 0)
@@ -86,7 +88,7 @@ fn check_movement(town: Town, seed: u32) {
     }
 
     // The first tick also has pulses for the sensors that the cars start beyond.
-    towns.run_tick(edit twin, Dial.new(town.cars.size), run.now, signal => listener.hear(signal))
+    towns.run_tick(edit twin, Dial.new(town.cars.size), run.now, edit listener)
     heard = listener.end_tick(run.now)
     if run.now > 1 { expect heard.sorted() == tripped.sorted() }
 
@@ -99,7 +101,7 @@ fn check_movement(town: Town, seed: u32) {
         listener.departed[admission.wire] = car
       }
 
-      twin.obey(order, signal => listener.hear(signal))
+      twin.obey(order, edit listener)
       plain.obey(order)
     }
 

@@ -12,6 +12,8 @@ pub data Entry { wire: WireId, out_at: Instant, room_at: Instant }
 
 pub type Signal = pulse(Pulse) | entry(Entry)
 
+pub trait Listener { hear(edit self, signal: Signal) }
+
 pub type SensorNumber = Int where 0 <= it < 4
 
 // A car that trips several sensors in one tick does so this many instants apart.

@@ -54,7 +54,7 @@ fn Simulation.start<E>(edit self, on_event: fn(Ticks, Event) fails E) {
 
 inline fn Simulation.wake_car<E>(edit self, now: Ticks, on_event: fn(Ticks, Event) fails E) {
   @world.move_on_to(now)
-  if @world.wake_next(signal => @controller.hear(signal)) is some(event) {
+  if @world.wake_next(edit @controller) is some(event) {
     @events.push(event)
     @pass_on_events(now, on_event)
   }
@@ -68,7 +68,7 @@ inline fn Simulation.operate<E>(edit self, now: Ticks, on_event: fn(Ticks, Event
 
   car = next else return
   admission = @controller.admit(car) else return
-  @world.admit(admission, signal => @controller.hear(signal))
+  @world.admit(admission, edit @controller)
   @watch.note_admission(now, car, admission.exit, @controller)
   on_event(now, :admitted(car, admission.wire, admission.exit))
   if @controller.has_news() { @pass_on_orders(now, on_event) }
@@ -89,7 +89,7 @@ fn Simulation.end_tick<E>(edit self, now: Ticks, on_event: fn(Ticks, Event) fail
 fn Simulation.pass_on_orders<E>(edit self, now: Ticks, on_event: fn(Ticks, Event) fails E) {
   for index in 0..@controller.orders.size {
     order = @controller.orders[index]
-    @world.obey(order, signal => @controller.hear(signal))
+    @world.obey(order, edit @controller)
   }
 
   @controller.hand_over(edit @events)

@@ -1,5 +1,6 @@
 import sim
 import tasks
+import ./signals { Signal }
 import ./town_file
 import ./towns
 import ./units { millimetre, second }
@@ -20,18 +21,20 @@ const right = WireId(2)
 const red = CarId(0)
 const blue = CarId(1)
 
+data Recording { pulses: List<Pulse> = [] }
+
+Recording is Listener {
+  fn hear(edit self, signal: Signal) { @pulses.append(towns.pulses_in(signal)) }
+}
+
 // Makes any admission, and returns the pulses of the next ten seconds, as wire and sensor numbers.
 fn World.settle(edit self, admission: Admission? = none) -> List<(Int, Int)> {
-  var pulses = List<Pulse>()
-  if admission is some(order) {
-    @admit(order, signal => pulses.append(towns.pulses_in(signal)))
-  }
+  var heard = Recording {}
+  if admission is some(order) { @admit(order, edit heard) }
 
-  for _ in 0..10 * second {
-    towns.run_tick(edit self, @dial, @now + 1, signal => pulses.append(towns.pulses_in(signal)))
-  }
+  for _ in 0..10 * second { towns.run_tick(edit self, @dial, @fleet.now + 1, edit heard) }
 
-  pulses.map(pulse => (Int(pulse.wire), Int(pulse.sensor)))
+  heard.pulses.map(pulse => (Int(pulse.wire), Int(pulse.sensor)))
 }
 
 test "cars wait at a live coil, having tripped the sensors behind them" {
@@ -74,11 +77,11 @@ test "a car stops behind the tail light of one that entered its wire earlier" {
 // Sends red onto Right, which holds one car, and then admits the next car on Main.
 fn admit_after_red(exit: WireId, lets_red_through: Bool) {
   town = town_file.parse(fork)
-  var world = World.new(town)
+  var world = World.new(town), heard = Recording {}
   _ = world.settle()
-  world.admit(Admission { wire: main_street, exit: right }, _ => {})
+  world.admit(Admission { wire: main_street, exit: right }, edit heard)
   if lets_red_through { _ = world.settle() }
-  world.admit(Admission { wire: main_street, exit }, _ => {})
+  world.admit(Admission { wire: main_street, exit }, edit heard)
 }
 
 test "an admission to an occupied junction, or with no room beyond, stops the run" {
