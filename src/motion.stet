@@ -73,17 +73,22 @@ pub proof fn no_car_is_past_its_light(fleet: Fleet, car: CarId) {
   is_behind_at_present(fleet.drivers.items, Int(car), fleet.now)
 }
 
-// Whether every car is where it was in another state of the fleet, and sees the same coil and
-// light.
-pub spec fn Fleet.stands_as(self, other: Fleet) -> Bool {
-  @now == other.now
-    and @drivers.items.size == other.drivers.items.size
-    and every at, driver in @drivers.items { driver.stands_as(other.drivers.items[at], @now) }
+// Where a car is, and what it sees.
+pub spec data Stance { position: Length, coil: Length, leader: CarId, lead: Length }
+
+spec fn Driver.stance(self, now: Ticks) -> Stance {
+  Stance { position: @plan.position(now), coil: @coil, leader: @leader, lead: @lead }
 }
 
-pub spec fn Driver.stands_as(self, other: Driver, now: Ticks) -> Bool {
-  @plan.position(now) == other.plan.position(now)
-    and (@coil, @leader, @lead) == (other.coil, other.leader, other.lead)
+pub spec fn Fleet.stances(self) -> [Stance] { @drivers.items.map(driver => driver.stance(@now)) }
+
+pub spec fn Fleet.stands_as(self, other: Fleet) -> Bool {
+  @now == other.now and @stances() == other.stances()
+}
+
+// Whether no car's plan has run out.
+pub spec fn Fleet.is_up_to_date(self) -> Bool {
+  every driver in @drivers.items { driver.wake >= @now }
 }
 
 // Whether a car has been caught up, and is waiting for a new plan.
@@ -103,14 +108,10 @@ pub fn Fleet.new(cars: Size) -> Fleet {
 // The car's leader has to have been added, unless it's the car itself. Call `wake_all` after the
 // last.
 pub fn Fleet.add(edit self, take motor: Motor, coil: Length, leader: CarId, lead: Length) {
-  spec count = old @drivers.items.size
   require motor.tick == @now, motor.odometer == 0, motor.limit == 0, coil >= 0
   require Int(leader) <= @drivers.items.size, lead >= 0
-  claim @now == old @now and @drivers.items.size == count + 1
-  claim every at in 0..count { @drivers.items[at].stands_as((old @drivers.items)[at], @now) }
-  claim @drivers.items[count].plan.position(@now) == 0
-  claim (@drivers.items[count].coil, @drivers.items[count].leader, @drivers.items[count].lead)
-    == (coil, leader, lead)
+  claim @now == old @now
+  claim @stances() == (old self).stances() + [Stance { position: 0, coil, leader, lead }]
 
   car = CarId(@drivers.items.size)
   spec before = @drivers.items
@@ -124,6 +125,11 @@ pub fn Fleet.add(edit self, take motor: Motor, coil: Length, leader: CarId, lead
 pub inline fn Fleet.move_on_to(edit self, now: Ticks) {
   require now >= @now
   claim @now == now and @drivers == old @drivers
+  claim every driver in @drivers.items {
+    driver.plan.position(old @now) <= driver.plan.position(now)
+  } by {
+    plan.never_backs_up(driver.plan, old @now, now)
+  }
 
   proof time_can_pass(@drivers.items, @now, now)
   @now = now
@@ -146,6 +152,12 @@ pub inline fn Fleet.least_odometer(self, car: CarId) -> Length {
   claim @has(car) and result <= @position(car)
 
   @drivers[car].plan.least_odometer(@now)
+}
+
+pub inline fn Fleet.has_reached(self, car: CarId, reading: Length) -> Bool {
+  claim @has(car) and result == (@position(car) >= reading)
+
+  @least_odometer(car) >= reading or @motor(car).odometer >= reading
 }
 
 // How far the light ahead lets a car go in the next tick. That's at least this far.

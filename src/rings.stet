@@ -87,6 +87,8 @@ pub inline fn Rings.get(self, ring: Ring, ticket: Ticket) -> CarId? {
 }
 
 pub inline fn Rings.first(self, ring: Ring) -> CarId? {
+  claim if @holds(ring) { result == @cars(ring).first() }
+
   if ring.is_empty() { none } else { @slots[ring.slot(ring.front)] }
 }
 

@@ -1,9 +1,11 @@
 // The physical town: where the cars really are. It obeys orders and reports pulses, and the
 // controller sees nothing else of it. A pulse is reported as soon as nothing can prevent or delay
 // it, which for most is when the car is admitted to the wire.
+part proofs/world
+
 import ./agenda { Dial, Instant }
 import ./events { Event }
-import ./motion { Driver, Fleet }
+import ./motion { Driver, Fleet, Stance }
 import ./motor { Motor }
 import ./plan { Plan }
 import ./rings { Ring, Rings }
@@ -11,7 +13,7 @@ import ./signals {
   Admission, Entry, Listener, Order, Pulse, Sensors, approach_sensor, coil_sensor, out_sensor,
   room_sensor,
 }
-import ./town { CarId, PlaceId, Town, WireId, following_gap }
+import ./town { CarId, PlaceId, Town, Wire, WireId, following_gap }
 import ./units { Length, Ticks, never_again }
 
 data Lane {
@@ -31,16 +33,21 @@ data Lane {
   light_offset: Length = motion.far,
 }
 
+// A car's way along one wire. `origin` is its odometer's reading at the wire's start.
+data Stretch { wire: WireId, origin: Length }
+
+// The last wire that a car was admitted to, and the one before. At first they're the same.
+data Way { length: Length, current: Stretch, previous: Stretch }
+
+// The last car that was admitted to a place, and its odometer's reading when its tail is out.
+data Crossing { occupant: CarId = CarId(0), out: Length = 0 }
+
 type SensorCount = Int where 0 <= it <= 4
 
-// A car's way along one wire. `origin` is its odometer's reading at the wire's start.
-data Stretch { wire: WireId, origin: Length, next_sensor: SensorCount = 0 }
-
+// How many sensors a car has tripped on each wire of its way. The previous wire's fourth is off.
 data Progress {
-  length: Length,
-  current: Stretch,  // the last wire that it was admitted to
-  previous: Stretch,
-  has_sensor_on_previous: Bool = false,
+  current: SensorCount = 0,
+  previous: SensorCount = coil_sensor,
   last_pulse: Instant = 0,
 }
 
@@ -49,52 +56,143 @@ pub type World {
   dial: Dial,
   lanes: SideTable<WireId, Lane>,
   rings: Rings,
-  clear_at: SideTable<PlaceId, Ticks>,  // when the last car that was admitted is out of the place
+  crossings: SideTable<PlaceId, Crossing>,
   powered_since: SideTable<PlaceId, Ticks>,
   lowest_when_charged: SideTable<CarId, Length>,
-  progress: SideTable<CarId, Progress> = SideTable.new(),
+  ways: SideTable<CarId, Way> = SideTable.new(),
+  progress: SideTable<CarId, Progress>,
   fleet: Fleet,
 
   to_plan: List<CarId> = [],  // This is only kept to reuse its memory.
 }
+  claim lanes_match(@town, @lanes.items, @rings)
+  claim @ways.items.size <= @town.cars.size
+  claim every car, way in @ways.items { way.length == @town.cars[car].length }
+  claim is_orderly(@scene())
+
+// Whether a car's body is over a point on a wire, measured from the wire's start.
+pub spec fn World.is_over(self, car: CarId, wire: WireId, point: Length) -> Bool {
+  require @fleet.has(car), Int(wire) < @town.wires.size
+
+  way = @ways[car]
+  0 <= point <= @town.wires[wire].length and any stretch in [way.current, way.previous] {
+    nose = @fleet.position(car) - stretch.origin
+    stretch.wire == wire and nose - @town.cars[car].length <= point <= nose
+  }
+}
+
+// The junction, stop or charger that a car has been admitted to, until its tail is out.
+pub spec fn World.place_taken_by(self, car: CarId) -> PlaceId? {
+  require @fleet.has(car)
+
+  Stretch { wire, origin } = @ways[car].current
+  if @fleet.position(car) - @town.cars[car].length < origin { @town.wires[wire].from } else { none }
+}
+
+// Cars never pass through one another, on a wire or in a junction.
+pub proof fn cars_never_overlap(world: World, one: CarId, other: CarId) {
+  require world.fleet.is_up_to_date(), world.fleet.has(one), world.fleet.has(other), one != other
+  claim every wire: WireId {
+    every point: Length {
+      Int(wire) >= world.town.wires.size
+        or not (world.is_over(one, wire, point) and world.is_over(other, wire, point))
+    }
+  }
+
+  claim world.place_taken_by(one) is none
+    or world.place_taken_by(one) != world.place_taken_by(other)
+
+  all_keep_behind(world)
+  keep_apart(world.scene(), Int(one), Int(other))
+  keep_apart(world.scene(), Int(other), Int(one))
+}
+
+// That covers all of a car: it's between the start of one wire and the coil of the next, and
+// there's just a junction between the two.
+pub proof fn no_car_is_off_its_way(world: World, car: CarId) {
+  require world.fleet.is_up_to_date(), world.fleet.has(car)
+
+  spec (current, previous) = (world.ways[car].current, world.ways[car].previous)
+  spec (wire, wire_before) = (world.town.wires[current.wire], world.town.wires[previous.wire])
+  claim previous.origin + world.town.cars[car].length <= world.fleet.position(car)
+  claim world.fleet.position(car) <= current.origin + wire.length
+  claim current == previous
+    or (wire_before.to == wire.from
+      and current.origin
+        == previous.origin + wire_before.length + world.town.places[wire.from].size)
+
+  all_keep_behind(world)
+  prove is_placed(world.scene(), Int(car))
+}
 
 // In the first tick, each car trips all the sensors that it was put down beyond.
 pub fn World.new(town: Town) -> World {
+  claim result.fleet.drivers.items.size == town.cars.size
+
   longest = town.longest_car()
-  var rings = Rings.new()
-  lanes = SideTable<WireId, Lane>.filled_by(town.wires, wire => Lane {
-    from: wire.from,
-    to: wire.to,
-    length: i32(wire.length),
-    leg: i32(town.places[wire.from].size + wire.length),
-    sensors: signals.sensors_on(town, wire, longest),
-    is_long: signals.is_long(wire.length, longest),
-    ring: rings.add(),
-  })
+  var rings = Rings.new(), lanes = SideTable<WireId, Lane>.new()
+  lanes.items.reserve(town.wires.size)
+  for at, wire in town.wires {
+    invariant lanes.items.size == at and are_apart(lanes.items, rings)
+    invariant every done, lane in lanes.items {
+      lane.matches(town, town.wires[done]) and lane.ring.is_empty()
+    }
+
+    size = town.places[wire.from].size
+    if size < following_gap or wire.length < 0 { panic("a town file allows no such size") }
+    lanes.push(Lane {
+      from: wire.from,
+      to: wire.to,
+      length: i32(wire.length),
+      leg: i32(size + wire.length),
+      sensors: signals.sensors_on(town, wire, longest),
+      is_long: signals.is_long(wire.length, longest),
+      ring: rings.add(),
+    })
+  }
 
   var world = World {
     town,
     dial: Dial.new(town.cars.size),
     lanes,
     rings,
-    clear_at: SideTable.filled(town.places, 0),
+    crossings: SideTable.filled(town.places, Crossing {}),
     powered_since: SideTable.filled(town.places, 0),
     lowest_when_charged: SideTable.filled_by(town.cars, car => car.capacity),
+    progress: SideTable.filled(town.cars, Progress {}),
     fleet: Fleet.new(town.cars.size),
   }
 
-  for id: CarId, car in town.cars {
-    start = Stretch { wire: car.start_wire, origin: -car.start_nose }
-    lane = world.lanes[start.wire]
-    motor = Motor.new(car.top_speed, car.capacity, town.settings.standby)
-    coil = start.origin + lane.length
-    world.fleet.add(motor, coil, lane.last_car, lead: start.origin + lane.light_offset)
-    world.progress.push(Progress { length: car.length, current: start, previous: start })
-    world.join(id, start)
+  for at in 0..town.cars.size {
+    invariant world.fleet.drivers.items.size == at and world.town == town
+
+    world.put_down_next_car()
   }
 
   world.fleet.wake_all()
   world
+}
+
+fn World.put_down_next_car(edit self) {
+  claim @fleet.drivers.items.size == old @fleet.drivers.items.size + 1 and @town == old @town
+
+  id = CarId(@ways.items.size)
+  car = @town.cars[id]
+  if not 0 <= car.length <= car.start_nose { panic("a car starts with all of it on its wire") }
+
+  spec before = @scene()
+  start = Stretch { wire: car.start_wire, origin: -car.start_nose }
+  lane = @lanes[start.wire]
+  motor = Motor.new(car.top_speed, car.capacity, @town.settings.standby)
+  @fleet.add(
+    motor,
+    start.origin + lane.length,
+    lane.last_car,
+    lead: start.origin + lane.light_offset,
+  )
+  @ways.push(Way { length: car.length, current: start, previous: start })
+  join(edit @lanes, edit @rings, id, @ways[id])
+  proof putting_down_is_orderly(before, @scene())
 }
 
 pub fn World.odometer(self, car: CarId) -> Length { @fleet.motor(car).odometer }
@@ -107,7 +205,7 @@ pub fn World.has_moved_since(self, car: CarId, time: Ticks) -> Bool {
 }
 
 // The last wire that a car was admitted to.
-pub fn World.last_wire(self, car: CarId) -> WireId { @progress[car].current.wire }
+pub fn World.last_wire(self, car: CarId) -> WireId { @ways[car].current.wire }
 
 pub fn World.charge(self, car: CarId) -> Length { @fleet.motor(car).charge() }
 
@@ -124,20 +222,42 @@ pub fn World.blocker(self, car: CarId) -> CarId? {
 
 // The wire that a car's nose is on, or the one that it's heading for if it's in a junction.
 pub fn World.wire_under(self, car: CarId) -> WireId {
-  Progress { current, previous, .. } = @progress[car]
+  Way { current, previous, .. } = @ways[car]
   coil = previous.origin + @lanes[previous.wire].length
   if @odometer(car) <= coil { previous.wire } else { current.wire }
 }
 
-inline fn World.join(edit self, car: CarId, stretch: Stretch) {
-  edit lane = @lanes[stretch.wire]
-  @rings.push(edit lane.ring, car)
+inline fn join(edit lanes: SideTable<WireId, Lane>, edit rings: Rings, car: CarId, way: Way) {
+  spec wire = Int(way.current.wire)
+  proved require are_apart(lanes.items, rings)
+  claim are_apart(lanes.items, rings) and has_joined(old lanes.items, lanes.items, car, way)
+  claim queues(lanes.items, rings) == queues(old lanes.items, old rings)
+    .with_item_at(wire, queues(old lanes.items, old rings)[wire] + [car])
+
+  edit lane = lanes[way.current.wire]
+  rings.push(edit lane.ring, car)
   lane.last_car = car
-  lane.light_offset = -stretch.origin - @progress[car].length - following_gap
+  lane.light_offset = -way.current.origin - way.length - following_gap
+}
+
+inline fn leave(edit lanes: SideTable<WireId, Lane>, rings: Rings, wire: WireId) {
+  spec before = queues(old lanes.items, rings)
+  proved require are_apart(lanes.items, rings)
+  claim are_apart(lanes.items, rings) and has_left(old lanes.items, lanes.items, wire)
+  claim before[Int(wire)].size > 0
+  claim queues(lanes.items, rings) == before.with_item_at(Int(wire), before[Int(wire)][1..])
+
+  _ = rings.pop(edit lanes[wire].ring) else panic("there's no car to admit")
 }
 
 // Call this only when no car has to be woken before that tick.
-pub fn World.move_on_to(edit self, now: Ticks) { @fleet.move_on_to(now) }
+pub fn World.move_on_to(edit self, now: Ticks) {
+  claim @fleet.now == now
+
+  spec before = @scene()
+  @fleet.move_on_to(now)
+  proof driving_is_orderly(before, @scene())
+}
 
 // All of a tick's wakes have to come before its orders.
 pub fn World.next_wake(self) -> Instant { @fleet.next_wake() }
@@ -180,35 +300,64 @@ pub inline fn World.admit(edit self, admission: Admission, edit listener: any Li
   claim @fleet.now == old @fleet.now
 
   Admission { wire, exit } = admission
-  car = @rings.pop(edit @lanes[wire].ring) else panic("there's no car to admit")
+  car = @rings.first(@lanes[wire].ring) else panic("there's no car to admit")
+  @fleet.interrupt(car, edit @to_plan)
+  light = @switch(car, wire, exit)
+
+  edit progress = @progress[car]
+  progress.previous = progress.current
+  progress.current = 0
+  @plan_behind(car, light, edit listener)
+  if not @to_plan.is_empty() { @plan_dropped(edit listener) }
+}
+
+// Moves a wire's first car to the back of an exit, and returns its `least_light` there.
+inline fn World.switch(edit self, car: CarId, wire: WireId, exit: WireId) -> Length {
+  proved require @fleet.is_unplanned(car) and Int(wire) < @lanes.items.size
+  proved require @rings.cars(@lanes[wire].ring).first() == car
+  claim @fleet.now == old @fleet.now and @fleet.is_unplanned(car)
+  claim result <= @fleet.position(@fleet.drivers[car].leader) + @fleet.drivers[car].lead
+
+  // The last car on the exit has its tail at least this one's length along it.
+  claim @ways[car].current.wire == exit
+  claim @fleet.position(@fleet.drivers[car].leader) + @fleet.drivers[car].lead + following_gap
+    >= @ways[car].current.origin + @town.cars[car].length
+
   place = @lanes[wire].to
   beyond = @lanes[exit]
   if beyond.from != place { panic("the switch can't lead to that wire") }
-  if @clear_at[place] > @fleet.now {
+
+  Crossing { occupant, out } = @crossings[place]
+  if not @fleet.has_reached(occupant, out) {
     panic("a car was admitted to a junction that has another in it")
   }
 
-  @fleet.interrupt(car, edit @to_plan)
+  Way { length, current, .. } = copy @ways[car]
+  if @fleet.drivers[car].plan.motor.odometer < current.origin + length {
+    panic("a car was admitted to a junction before it was out of the last")
+  }
+
+  // A junction is no narrower than the gap, so a car that has room isn't past the light either.
   coil = @fleet.drivers[car].coil + beyond.leg
   origin = coil - beyond.length
-  if coil < @fleet.drivers[car].coil { panic("a wire has a length") }
   (leader, lead) = (beyond.last_car, origin + beyond.light_offset)
   light = @fleet.least_odometer(leader) + lead
-  light_needed = max(origin + @progress[car].length - following_gap, @fleet.drivers[car].coil)
+  light_needed = origin + length - following_gap
   if light < light_needed and @odometer(leader) + lead < light_needed {
     panic("a car was admitted with no room beyond")
   }
 
-  prove @fleet.drivers[car].coil <= min(coil, @fleet.position(leader) + lead)
-  edit progress = @progress[car]
-  progress.has_sensor_on_previous = progress.current.next_sensor < coil_sensor
-  progress.previous = progress.current
-  progress.current = Stretch { wire: exit, origin }
+  spec before = @scene()
+  proof plan.never_backs_up(@fleet.drivers[car].plan, @fleet.now, @fleet.now)
+  prove is_placed(before, Int(car))
   @fleet.release(car, coil, leader, lead)
-  @clear_at[place] = never_again
-  @join(car, Stretch { wire: exit, origin })
-  @plan_behind(car, light, edit listener)
-  if not @to_plan.is_empty() { @plan_dropped(edit listener) }
+  @ways[car] = Way { length, current: Stretch { wire: exit, origin }, previous: current }
+  @crossings[place] = Crossing { occupant: car, out: origin + length }
+  leave(edit @lanes, @rings, wire)
+  spec between = @lanes.items
+  join(edit @lanes, edit @rings, car, @ways[car])
+  proof switching_is_orderly(before, between, @scene(), Int(wire), Int(exit))
+  light
 }
 
 fn World.plan_dropped(edit self, edit listener: any Listener) {
@@ -277,13 +426,14 @@ inline fn World.plan_behind(edit self, car: CarId, light: Length, edit listener:
 // A quick version of `trip_sensors` up to the car's reach, for a car on a long wire that will be at
 // top speed by its next sensor. In any other case it does nothing, and returns none.
 inline fn World.trip_usual_sensors(edit self, car: CarId, edit listener: any Listener) -> Length? {
-  claim @fleet == old @fleet
+  claim self == World { ..old self, progress: @progress }
 
   edit progress = @progress[car]
-  Stretch { wire, origin, next_sensor } = progress.current
+  Stretch { wire, origin } = @ways[car].current
+  next_sensor = progress.current
   Driver { plan: Plan { motor, reach, .. }, sensor, .. } = @fleet.drivers[car]
   lane = @lanes[wire]
-  if progress.has_sensor_on_previous or not lane.is_long or sensor <= motor.odometer { return none }
+  if progress.previous < coil_sensor or not lane.is_long or sensor <= motor.odometer { return none }
 
   approach = origin + lane.sensors[approach_sensor]
   if next_sensor == out_sensor {
@@ -293,8 +443,7 @@ inline fn World.trip_usual_sensors(edit self, car: CarId, edit listener: any Lis
 
     out_at = next_pulse(edit progress.last_pulse, @dial.instant(out_tick, car))
     room_at = next_pulse(edit progress.last_pulse, @dial.instant(motor.line_tick_at(room), car))
-    progress.current.next_sensor = approach_sensor
-    @clear_at[lane.from] = out_tick
+    progress.current = approach_sensor
     listener.hear(:entry(Entry { wire, out_at, room_at }))
   } else if next_sensor != approach_sensor or motor.speed < motor.top_speed {
     return none
@@ -302,7 +451,7 @@ inline fn World.trip_usual_sensors(edit self, car: CarId, edit listener: any Lis
 
   if reach < approach { return approach }
   at = next_pulse(edit progress.last_pulse, @dial.instant(motor.line_tick_at(approach), car))
-  progress.current.next_sensor = coil_sensor
+  progress.current = coil_sensor
   listener.hear(:pulse(Pulse { wire, sensor: approach_sensor, at }))
 
   // No glide goes right up to a coil.
@@ -318,28 +467,21 @@ inline fn next_pulse(edit last_pulse: Instant, first_in_tick: Instant) -> Instan
 
 // Reports the sensors that a car trips up to a reading, and returns the reading of the next one.
 fn World.trip_sensors(edit self, car: CarId, reach: Length, edit listener: any Listener) -> Length {
-  claim @fleet == old @fleet
+  claim self == World { ..old self, progress: @progress }
 
   edit progress = @progress[car]
   trip = Trip { car, reach, dial: @dial, motor: @fleet.drivers[car].plan.motor }
-  if progress.has_sensor_on_previous {
-    edit previous = progress.previous
+  Way { current, previous, .. } = @ways[car]
+  if progress.previous < coil_sensor {
     sensors = @lanes[previous.wire].sensors[..coil_sensor]
-    next = trip.along(edit previous, sensors, edit progress.last_pulse, edit listener)
+    next =
+      trip.along(previous, sensors, edit progress.previous, edit progress.last_pulse, edit listener)
     if next != motion.no_sensor { return next }
-    progress.has_sensor_on_previous = false
+    progress.previous = coil_sensor
   }
 
-  edit current = progress.current
-  lane = @lanes[current.wire]
-  out = current.origin + lane.sensors[out_sensor]
-
-  // A car that starts on the wire trips this sensor in the first tick, before any is admitted.
-  if current.next_sensor == out_sensor and out <= reach {
-    @clear_at[lane.from] = trip.motor.tick_at(out)
-  }
-
-  trip.along(edit current, lane.sensors, edit progress.last_pulse, edit listener)
+  sensors = @lanes[current.wire].sensors
+  trip.along(current, sensors, edit progress.current, edit progress.last_pulse, edit listener)
 }
 
 // A car's glide as far as `reach`.
@@ -347,19 +489,20 @@ data Trip { car: CarId, reach: Length, dial: Dial, motor: read Motor }
 
 inline fn Trip.along(
   self,
-  edit stretch: Stretch,
+  stretch: Stretch,
   sensors: [i32],
+  edit tripped: SensorCount,
   edit last_pulse: Instant,
   edit listener: any Listener,
 ) -> Length {
-  while stretch.next_sensor < sensors.size {
-    sensor = stretch.next_sensor
+  while tripped < sensors.size {
+    sensor = tripped
     if sensors[sensor] == signals.no_sensor { break }
     reading = stretch.origin + sensors[sensor]
     if reading > @reach { return reading }
 
     at = next_pulse(edit last_pulse, @dial.instant(@motor.tick_at(reading), @car))
-    stretch.next_sensor += 1
+    tripped += 1
     listener.hear(:pulse(Pulse { wire: stretch.wire, sensor, at }))
   }
 

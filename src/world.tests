@@ -90,3 +90,19 @@ test "an admission to an occupied junction, or with no room beyond, stops the ru
   expect tasks.isolated(() => admit_after_red(left, false)) fails tasks.StopReport { .. }
   expect tasks.isolated(() => admit_after_red(right, true)) fails tasks.StopReport { .. }
 }
+
+// Sends red from Main to Left, and then on through A.
+fn admit_red_twice(lets_red_through: Bool) {
+  town = town_file.parse(fork.replace("car blue on Main", ""))
+  var world = World.new(town), heard = Recording {}
+  _ = world.settle()
+  world.admit(Admission { wire: main_street, exit: left }, edit heard)
+  if lets_red_through { _ = world.settle() }
+  world.admit(Admission { wire: left, exit: main_street }, edit heard)
+}
+
+test "so does one of a car that's still in the junction before" {
+  sim.allow_panics(1)
+  expect tasks.isolated(() => admit_red_twice(true)) succeeds
+  expect tasks.isolated(() => admit_red_twice(false)) fails tasks.StopReport { .. }
+}
