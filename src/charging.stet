@@ -161,9 +161,10 @@ pub fn Charging.try_top_up(edit self, car: CarId, ahead: PlaceId, routes: Routes
 
 fn Charging.best_offer(edit self, car: CarId, ahead: PlaceId, routes: Routes) -> Offer {
   @offers.clear()
-  routes.for_each_trip(ahead, (charger, trip) => {
+  for column, charger in routes.chargers {
+    trip = routes.trip(column, ahead) else continue
     @offers.push(Offer { charger, trip, cars_booked: @cars_booked[charger] })
-  })
+  }
 
   gauge.choose_charger(@offers, @accounts[car].gauge.range)
     else panic("a car was sent to charge too late")

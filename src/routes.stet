@@ -1,7 +1,9 @@
 // The shortest ways to the places that cars are sent to, worked out once before a run.
+part proofs/routes
+
 import graph
 import ./gauge { Outlook }
-import ./town { Place, PlaceId, Town, WireId }
+import ./town { Place, PlaceId, Town, Wire, WireId }
 import ./units { Length, millimetre }
 
 // The exit to take from a place, and how far it is from that place's coil to the goal's. At the
@@ -20,20 +22,67 @@ const far_exit: u8 = 254
 // An entry for a trip is in millimetres. This stands for one that no car has the range for.
 const out_of_range = u32.max_value()
 
-pub type Routes {
-  town: read Town,
-  pub readonly outlooks: SideTable<PlaceId, Outlook>,
-  pub readonly is_siding: SideTable<WireId, Bool>,
+data Tables {
   roaming_forks: SideTable<PlaceId, Fork>,
 
   // Each stop and charger has a row of exits, with an entry for each place.
   row_starts: SideTable<PlaceId, Size> = SideTable.new(),
   exits: List<u8> = [],
-  far_exits: Map<Size, WireId> = Map(),
+  far_positions: Map<Int, Size> = Map(),
 
   // Each place has a row of trips, with an entry for each charger.
-  pub readonly chargers: List<PlaceId>,
+  columns: Size,
   trips: List<u32>,
+}
+
+// The searches aren't proved. What they find is checked, once, for all that's claimed here.
+pub type Routes {
+  pub readonly town: read Town,
+  pub readonly outlooks: SideTable<PlaceId, Outlook>,
+  pub readonly is_siding: SideTable<WireId, Bool>,
+  pub readonly chargers: List<PlaceId>,
+  tables: Tables,
+}
+  claim @outlooks.items.size == @town.places.size
+  claim every place in 0..@town.places.size { has_own_exits(@town, @tables, place) }
+  claim @chargers.is_empty() or are_trips_right(@town, @tables, @chargers, @outlooks.items)
+
+// The distance to one of the chargers, by its position among them, unless no car could get there.
+pub spec fn Routes.trip_to(self, column: Int, from: PlaceId) -> Length? {
+  @tables.trip_at(Int(from), column)
+}
+
+pub spec fn Routes.way_to(self, goal: PlaceId, from: PlaceId) -> WireId? {
+  @tables.exit_at(@town, goal, Int(from))
+}
+
+// A car that takes the way that it's shown is a leg nearer its charger, and is there when the trip
+// is done.
+pub proof fn each_exit_shortens_the_trip(routes: Routes, column: Int, from: PlaceId, trip: Length) {
+  require 0 <= column < routes.chargers.size, Int(from) < routes.town.places.size
+  require routes.trip_to(column, from) == trip
+  claim if from == routes.chargers[column] {
+    trip == 0
+  } else {
+    routes.way_to(routes.chargers[column], from) is some(exit)
+      and routes.town.leaves(exit, from)
+      and routes.trip_to(column, routes.town.wires[exit].to) == trip - routes.town.exact_leg(exit)
+  }
+}
+
+// An outlook allows for every exit, and there's a charger that's no further than it says.
+pub proof fn outlooks_are_right(routes: Routes, from: PlaceId) {
+  require not routes.chargers.is_empty(), Int(from) < routes.town.places.size
+  claim any column in 0..routes.chargers.size {
+    routes.trip_to(column, from) is some(trip) and trip <= routes.outlooks[from].trip
+  }
+
+  claim every exit: WireId {
+    if routes.town.leaves(exit, from) {
+      next = routes.outlooks[routes.town.wires[exit].to]
+      routes.town.exact_leg(exit) + next.trip <= routes.outlooks[from].worst
+    }
+  }
 }
 
 // Added to the cost of driving over a charger. It's about 2,000 km.
@@ -42,6 +91,8 @@ const charger_toll: u32 = 1 << 31
 fn leg_cost(town: Town, wire: WireId) -> u32 { u32(town.leg(wire) / millimetre) }
 
 pub fn Routes.new(town: Town) -> Routes {
+  claim result.town == town
+
   is_siding = find_sidings(town)
   roaming_forks = SideTable<PlaceId, Fork>.filled_by(town.places, place => {
     exits = place.exits.filter(exit => suits_roaming(place, exit, is_siding))
@@ -50,28 +101,27 @@ pub fn Routes.new(town: Town) -> Routes {
 
   chargers = town.chargers()
   trips = List.filled(town.places.size * chargers.size, out_of_range)
-  var routes = Routes {
-    town,
-    outlooks: find_outlooks(town),
-    is_siding,
-    roaming_forks,
-    chargers,
-    trips,
+  var tables = Tables { roaming_forks, columns: chargers.size, trips }
+  tables.exits.reserve(town.places.size * town.places.count(place => place.kind is not :junction))
+  for goal: PlaceId, _ in town.places {
+    tables.add_goal(town, goal, chargers.partition_point(charger => charger < goal))
   }
 
-  routes.exits.reserve(town.places.size * town.places.count(place => place.kind is not :junction))
-  for goal: PlaceId, _ in town.places { routes.add_goal(goal, signposts_to(town, goal)) }
-  routes
+  outlooks = find_outlooks(town)
+  if outlooks.items.size != town.places.size { panic("each place has an outlook") }
+  check_exits(town, tables)
+  if not chargers.is_empty() { check_trips(town, tables, chargers, outlooks.items) }
+  Routes { town, outlooks, is_siding, chargers, tables }
 }
 
-fn Routes.add_goal(edit self, goal: PlaceId, signposts: SideTable<PlaceId, Signpost?>) {
+// `column` is for a goal that's a charger.
+fn Tables.add_goal(edit self, town: Town, goal: PlaceId, column: Size) {
   @row_starts.push(@exits.size)
-  column = @chargers.partition_point(charger => charger < goal)
-  for from, entry in signposts.items {
-    if @town.is_charger(goal) {
+  for from, entry in signposts_to(town, goal).items {
+    if town.is_charger(goal) {
       trip = if from == Int(goal) { 0 } else { entry?.distance }
       if trip is some(length) and length <= units.Measure.range.high {
-        @trips[from * @chargers.size + column] = u32(length / millimetre)
+        @trips[from * @columns + column] = u32(length / millimetre)
       }
     }
 
@@ -80,10 +130,69 @@ fn Routes.add_goal(edit self, goal: PlaceId, signposts: SideTable<PlaceId, Signp
       continue
     }
 
-    position = @town.places[from].exits.partition_point(other => other < exit)
-    if position >= far_exit { @far_exits[@exits.size] = exit }
+    position = town.places[from].exits.partition_point(other => other < exit)
+    if position >= far_exit { @far_positions[@exits.size] = position }
     @exits.push(u8(min(position, far_exit)))
   }
+}
+
+fn check_exits(town: Town, tables: Tables) {
+  claim every place in 0..town.places.size { has_own_exits(town, tables, place) }
+
+  for at, place in town.places {
+    invariant every done in 0..at { has_own_exits(town, tables, done) }
+
+    fork = tables.roaming_forks.items[at]
+    are_own = place.exits.all(exit => town.is_exit_of(exit, at))
+      and town.is_exit_of(fork.exits[0], at)
+      and town.is_exit_of(fork.exits[1], at)
+    if not are_own { panic("a place's exits start there") }
+  }
+}
+
+fn check_trips(town: Town, tables: Tables, chargers: [PlaceId], outlooks: [Outlook]) {
+  proved require outlooks.size == town.places.size
+  claim are_trips_right(town, tables, chargers, outlooks)
+
+  for from in 0..town.places.size {
+    invariant every done in 0..from {
+      is_row_right(town, tables, chargers, done, outlooks[done].trip)
+    }
+
+    check_row(town, tables, chargers, from, outlooks[from].trip)
+  }
+
+  for id: WireId, wire in town.wires {
+    invariant every done in 0..Int(id) { is_allowed_for(town, outlooks, done) }
+
+    if town.leg(id) + outlooks[Int(wire.to)].trip > outlooks[Int(wire.from)].worst {
+      panic("an outlook allows for every exit")
+    }
+  }
+}
+
+fn check_row(town: Town, tables: Tables, chargers: [PlaceId], from: Size, nearest: Length) {
+  claim is_row_right(town, tables, chargers, from, nearest)
+
+  var has_nearest = false
+  for column, charger in chargers {
+    invariant every done in 0..column { is_step_right(town, tables, chargers[done], done, from) }
+    invariant not has_nearest
+      or any done in 0..column { tables.trip_at(from, done) is some(trip) and trip <= nearest }
+
+    trip = tables.trip(from, column) else continue
+    if trip <= nearest { has_nearest = true }
+    is_right = if from == Int(charger) {
+      trip == 0
+    } else {
+      tables.exit_toward(town, charger, from) is some(exit)
+        and tables.trip(Int(town.wires[exit].to), column) == trip - town.leg(exit)
+    }
+
+    if not is_right { panic("the way to a charger is as long as its trip") }
+  }
+
+  if not has_nearest { panic("a charger is as near as the outlook says") }
 }
 
 pub fn suits_roaming(place: Place, exit: WireId, is_siding: SideTable<WireId, Bool>) -> Bool {
@@ -92,22 +201,45 @@ pub fn suits_roaming(place: Place, exit: WireId, is_siding: SideTable<WireId, Bo
 
 // A car that roams has no goal.
 pub inline fn Routes.fork(self, place: PlaceId, goal: PlaceId?) -> Fork {
-  end = goal else return @roaming_forks[place]
-  exit = @exit_toward(end, place) else panic("a car only has a goal that it can reach")
+  claim every exit in result.exits { @town.leaves(exit, place) }
+  claim if goal is some(end) {
+    result.count == 1 and every exit in result.exits { @way_to(end, place) == exit }
+  }
+
+  if Int(place) >= @town.places.size { panic("there's no such place") }
+  end = goal else return @tables.roaming_forks[place]
+  exit = @tables.exit_toward(@town, end, Int(place))
+    else panic("a car only has a goal that it can reach")
   Fork { exits: [exit, exit], count: 1 }
 }
 
-inline fn Routes.exit_toward(self, goal: PlaceId, from: PlaceId) -> WireId? {
-  entry = @row_starts[goal] + Int(from)
-  position = @exits[entry]
-  if position < far_exit { @town.places[from].exits[position] } else { @far_exits.get(entry) }
+// Any exit of a place.
+pub fn Routes.exits(self, place: PlaceId) -> [WireId] {
+  claim every exit in result { @town.leaves(exit, place) }
+
+  @town.places[place].exits
 }
 
-// Visits each charger that a car could have the range to reach from a place, with the trip to it.
-pub inline fn Routes.for_each_trip(self, from: PlaceId, visit: fn(PlaceId, Length)) {
-  for column, trip in @trips[Int(from) * @chargers.size..][..@chargers.size] {
-    if trip != out_of_range { visit(@chargers[column], Int(trip) * millimetre) }
-  }
+pub fn Routes.trip(self, column: Size, from: PlaceId) -> Length? {
+  claim result == @trip_to(column, from)
+
+  @tables.trip(Int(from), column)
+}
+
+inline fn Tables.exit_toward(self, town: Town, goal: PlaceId, from: Size) -> WireId? {
+  claim result == @exit_at(town, goal, from)
+
+  entry = @row_starts[goal] + from
+  packed = @exits[entry]
+  position = if packed < far_exit { Int(packed) } else { try @far_positions.get(entry) }
+  town.places[from].exits[position]
+}
+
+fn Tables.trip(self, from: Size, column: Size) -> Length? {
+  claim result == @trip_at(from, column)
+
+  trip = @trips[from * @columns + column]
+  if trip == out_of_range { none } else { Int(trip) * millimetre }
 }
 
 // A car that passes a charger has to wait for any that's charging there. So a bus only does it if

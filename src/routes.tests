@@ -1,3 +1,5 @@
+import sim
+import tasks
 import ./town_file
 import ./towns
 
@@ -86,8 +88,15 @@ test "a charger on the only road makes no siding" {
 
 fn Routes.trips_from(self, from: PlaceId) -> List<(PlaceId, Length)> {
   var trips = List<(PlaceId, Length)>()
-  @for_each_trip(from, (charger, trip) => trips.push((charger, trip)))
+  for column, charger in @chargers {
+    if @trip(column, from) is some(trip) { trips.push((charger, trip)) }
+  }
+
   trips
+}
+
+fn Routes.exit_toward(self, goal: PlaceId, from: PlaceId) -> WireId? {
+  @tables.exit_toward(@town, goal, Int(from))
 }
 
 test "the packed routes say what the signposts do" (seed: u32) {
@@ -114,4 +123,27 @@ test "the way to a goal can be any of a junction's hundreds of exits" {
 
   town = town_file.parse(text + "wire Back from S to A length 1m")
   expect Routes.new(town).exit_toward(PlaceId(1), PlaceId(0)) == WireId(shortest)
+}
+
+// Checks the routes of a ring with one charger, after adding to one of the figures.
+fn check_damaged(extra_trip: u32, extra_worst: Length) {
+  town = town_file.parse("""
+    junction A
+    charger C
+    wire In from A to C length 1m
+    wire Out from C to A length 1m
+    car red on In
+    """)
+  Routes { tables, chargers, outlooks, .. } = Routes.new(town)
+  var damaged = copy tables, changed = copy outlooks.items
+  damaged.trips[0] += extra_trip
+  changed[1] = Outlook { ..changed[1], worst: changed[1].worst + extra_worst }
+  check_trips(town, damaged, chargers, changed)
+}
+
+test "a wrong distance stops the run before it starts" {
+  sim.allow_panics(2)
+  expect tasks.isolated(() => check_damaged(0, 0)) succeeds
+  expect tasks.isolated(() => check_damaged(1, 0)) fails tasks.StopReport { .. }
+  expect tasks.isolated(() => check_damaged(0, -1)) fails tasks.StopReport { .. }
 }

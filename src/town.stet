@@ -64,7 +64,29 @@ pub fn Town.longest_car(self) -> Length { @cars.map(car => car.length).max() els
 
 // How far it is from the coil before a wire to the coil at its end.
 pub fn Town.leg(self, wire: WireId) -> Length {
+  claim result == @exact_leg(wire)
+
   @places[@wires[wire].from].size + @wires[wire].length
+}
+
+pub spec fn Town.exact_leg(self, wire: WireId) -> Length {
+  found = @wires.get(Int(wire)) else return 0
+  (@places.get(Int(found.from))?.size else 0) + found.length
+}
+
+// Whether a wire goes from the place with this number to some place.
+pub spec fn Town.starts_at(self, wire: WireId, place: Int) -> Bool {
+  Int(wire) < @wires.size
+    and Int(@wires[wire].from) == place
+    and Int(@wires[wire].to) < @places.size
+}
+
+pub spec fn Town.leaves(self, wire: WireId, place: PlaceId) -> Bool { @starts_at(wire, Int(place)) }
+
+pub fn Town.is_exit_of(self, wire: WireId, place: Size) -> Bool {
+  claim result == @starts_at(wire, place)
+
+  @wires.get(Int(wire)) is some(found) and Int(found.from) == place and Int(found.to) < @places.size
 }
 
 pub fn Town.is_charger(self, place: PlaceId) -> Bool { @places[place].kind is :charger(_) }
