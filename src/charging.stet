@@ -2,187 +2,502 @@
 //
 // A gauge pays for every wire and every second, but is only brought up to date when it may be
 // running low. Until then the wires come out of an allowance, and an alarm stands in for the
-// seconds. So call `catch_up` before any method that changes a gauge or books a car.
+// seconds.
 import ./events { Event }
 import ./gauge { Gauge, Offer, Outlook, Share }
+import ./reviews { Reviews }
 import ./routes { Routes }
-import ./town { CarId, PlaceId, Town }
+import ./town { Car, CarId, PlaceId, Town, Wire, WireId }
 import ./units { Length, Seconds, Ticks }
 
 data Account {
-  gauge: Gauge,
-  paid_for: Seconds = 0,
-  alarm: Seconds = 0,  // It can't run low before this second, within its allowance.
+  place: PlaceId,            // at the end of the last wire that the car was admitted to
+  booking: PlaceId? = none,  // its charger, from when it's sent until it has charged
   unpaid_distance: Length = 0,
   allowance: Length = 0,
+  gauge: Gauge,
+  paid_for: Seconds = 0,
+  alarm: Seconds = 1,  // It can't run low before this second, within its allowance.
 
   // The range at which the car is due a top-up. It's 0 while the car is on the list for one.
   top_up_level: Length,
 }
 
-pub type Charging {
-  town: read Town,
-  standby: Length,     // for one second
+// What the gauge would say in a second, had it paid for each wire and second as they came.
+spec fn Account.estimate(self, second: Seconds) -> Length {
+  @gauge.range - @unpaid_distance - (second - @paid_for) * @gauge.standby
+}
+
+// All that a car's account is worked against.
+data Desk {
+  routes: Routes,
+  reviews: Reviews,
   worst_trip: Length,  // from anywhere
-  accounts: SideTable<CarId, Account>,
-  bookings: SideTable<CarId, PlaceId?>,  // from when a car is sent until it has charged
   cars_booked: SideTable<PlaceId, Int>,
   idle_chargers: Int,
   due_top_up: List<CarId> = [],
   offers: List<Offer> = [],  // This is only kept to reuse its memory.
 }
 
+pub type Charging { desk: Desk, accounts: SideTable<CarId, Account> = SideTable.new() }
+  claim @desk.knows_the_worst()
+  claim @accounts.items.size <= min(@desk.routes.town.cars.size, 1 << 32)
+  claim every at, account in @accounts.items {
+    account.is_sound(at, @desk.routes) and account.is_watched(at, @desk)
+  }
+
+spec fn Desk.knows_the_worst(self) -> Bool {
+  every outlook in @routes.outlooks.items { outlook.worst <= @worst_trip }
+}
+
+// A car is booked in just when its gauge has called, and the gauge is the one that the town asks
+// for.
+spec fn Account.is_sound(self, car: Int, routes: Routes) -> Bool {
+  town = routes.town
+  0 <= car < town.cars.size
+    and Int(@place) < town.places.size
+    and @gauge.is_sent == (@booking is not none or routes.chargers.is_empty())
+    and (if @booking is some(charger) { routes.chargers.has(charger) })
+    and @gauge.standby == town.settings.standby * units.second
+    and @gauge.margin == town.cars[car].range * town.settings.reserve_percent / 100 + @gauge.standby
+}
+
+// A car that hasn't been sent can't run low before its alarm, here or after any wires within its
+// allowance, and the alarm is sure to go off.
+spec fn Account.is_watched(self, car: Int, desk: Desk) -> Bool {
+  require 0 <= car < 1 << 32, Int(@place) < desk.routes.outlooks.items.size
+
+  spare = @estimate(@alarm - 1) - @gauge.margin
+  @gauge.is_sent
+    or (spare > desk.routes.outlooks[@place].worst
+      and (@allowance <= @unpaid_distance
+        or spare - (@allowance - @unpaid_distance) >= desk.worst_trip)
+      and desk.reviews.is_pending(CarId(car), @alarm))
+}
+
+pub fn Charging.routes(self) -> read Routes { @desk.routes }
+
+pub fn Charging.reviews(self) -> read Reviews { @desk.reviews }
+
+pub spec fn Charging.has(self, car: CarId) -> Bool { Int(car) < @accounts.items.size }
+
+pub spec fn Charging.is_for(self, town: Town) -> Bool { @desk.routes.town == town }
+
+// Whether it's still the same car's turn, if a review was under way.
+pub spec fn Charging.keeps_turn(self, earlier: Charging) -> Bool {
+  @desk.reviews.is_at_turn_of(earlier.desk.reviews)
+    and if earlier.desk.reviews.is_under_way() { @desk.reviews.is_under_way() }
+}
+
+// The place at the end of each car's wire.
+pub spec fn Charging.places(self) -> [PlaceId] { @accounts.items.map(account => account.place) }
+
+// A car's estimate, as of the last second that it has had to pay for.
+pub spec fn Charging.range_left(self, car: CarId) -> Length {
+  require @has(car)
+
+  @accounts[car].estimate(@desk.reviews.exact_last_turn(car))
+}
+
+// At every moment, a car that isn't booked in at a charger could take any exit ahead, and still get
+// to one with its reserve.
+pub proof fn no_car_is_overdue(charging: Charging, car: CarId) {
+  spec (routes, account) = (charging.desk.routes, charging.accounts[car])
+  spec reserve = routes.town.cars[car].range * routes.town.settings.reserve_percent / 100
+
+  require charging.has(car), not routes.chargers.is_empty(), account.booking is none
+
+  claim charging.range_left(car)
+    > routes.outlooks[account.place].worst + reserve + account.gauge.standby
+
+  is_above_level(account, Int(car), charging.desk, charging.desk.reviews.exact_last_turn(car))
+}
+
+proof fn is_above_level(account: Account, car: Int, desk: Desk, second: Seconds) {
+  require 0 <= car < 1 << 32, Int(account.place) < desk.routes.outlooks.items.size
+  require account.is_watched(car, desk), second <= desk.reviews.exact_last_turn(CarId(car))
+  claim account.gauge.is_sent
+    or account.estimate(second) > desk.routes.outlooks[account.place].worst + account.gauge.margin
+
+  if not account.gauge.is_sent {
+    mul_monotonic(second, account.alarm - 1, account.gauge.standby)
+  }
+}
+
+// Whether an event books a car in at a charger that its estimate covers the trip to.
+pub spec fn Charging.is_sent_in_time(self, car: CarId, event: Event) -> Bool {
+  require @has(car)
+
+  is_booking_of(event, car, @accounts[car], @desk.routes)
+    and event is :sent(_, _, _, range)
+    and range == @range_left(car)
+}
+
+spec fn is_booking_of(event: Event, car: CarId, account: Account, routes: Routes) -> Bool {
+  event is :sent(sent, charger, trip, range)
+    and sent == car
+    and account.booking == charger
+    and trip < range == account.gauge.range
+    and any column, each in routes.chargers {
+      each == charger and routes.trip_to(column, account.place) == trip
+    }
+}
+
+// Whether the clock and the cars' places are as they were.
+pub spec fn Charging.stands_as(self, other: Charging) -> Bool {
+  @desk.stands_as(other.desk) and @places() == other.places()
+}
+
+spec fn Desk.stands_as(self, other: Desk) -> Bool {
+  identical(@routes, other.routes)
+    and @worst_trip == other.worst_trip
+    and @reviews.is_at_turn_of(other.reviews)
+    and (if other.reviews.is_under_way() { @reviews.is_under_way() })
+    and @reviews.keeps(other.reviews)
+}
+
 fn top_up_level(town: Town, full: Length) -> Length {
   (town.settings.top_up_percent * full - 1) / 100
 }
 
-// Each gauge starts full, as if its car were about to enter the wire that it starts on.
-pub fn Charging.new(town: Town, routes: Routes) -> Charging {
+// Each gauge starts full, and pays for the way to its car's first coil and for the first second.
+// Any car that this leaves low is sent at once.
+pub fn Charging.new(town: Town, edit events: List<Event>) -> Charging {
   from town
+  claim result.is_for(town) and result.places().size == town.cars.size
+  claim every at, car in town.cars { result.places()[at] == town.wires[car.start_wire].to }
 
-  standby = town.settings.standby_per_second()
-  accounts = SideTable<CarId, Account>.filled_by(town.cars, car => {
-    outlook = routes.outlooks[town.wires[car.start_wire].from]
-    var gauge = Gauge.new(car.range, town.settings.reserve(car), standby, outlook)
-
-    // A town with no charger has nowhere to send a car, so its gauge mustn't ask.
-    if routes.chargers.is_empty() { gauge.send_early() }
-    Account { gauge, top_up_level: top_up_level(town, car.range) }
-  })
-
-  Charging {
-    town,
-    standby,
+  routes = Routes.new(town)
+  desk = Desk {
+    reviews: Reviews.new(),
     worst_trip: routes.outlooks.items.map(outlook => outlook.worst).max() else 0,
     idle_chargers: routes.chargers.size,
-    accounts,
-    bookings: SideTable<CarId, PlaceId?>.filled(town.cars, none),
     cars_booked: SideTable.filled(town.places, 0),
+    routes,
   }
+
+  var charging = Charging { desk }
+  charging.accounts.items.reserve(town.cars.size)
+  for at in 0..town.cars.size {
+    invariant charging.is_for(town) and charging.places().size == at
+    invariant charging.desk.reviews.now == 1 and charging.desk.reviews.cars_reviewed == 0
+    invariant every done in 0..at {
+      town.wires.get(Int(town.cars[done].start_wire))?.to == charging.places()[done]
+    }
+
+    car = CarId(at)
+    Car { start_wire, start_nose, .. } = town.cars[car]
+    Wire { from, to, length, .. } = town.wires[start_wire]
+    if start_nose < -town.places[from].size or Int(to) >= town.places.size {
+      panic("a car starts on a wire of the town")
+    }
+
+    charging.open_next_account(from)
+    if charging.drive(car, start_wire, length - start_nose) is some(event) { events.push(event) }
+    if charging.stand_at_start(car) is some(event) { events.push(event) }
+  }
+
+  charging
 }
 
-pub fn Charging.booking(self, car: CarId) -> PlaceId? { @bookings[car] }
+fn Charging.open_next_account(edit self, place: PlaceId) {
+  proved require @desk.reviews.now == 1 and @desk.reviews.cars_reviewed == 0
+  claim @desk.stands_as(old @desk) and @places() == (old self).places() + [place]
+
+  id = CarId(@accounts.items.size)
+  @desk.reviews.book(id, 1)
+  Routes { town, outlooks, chargers, .. } = @desk.routes
+  car = town.cars[id]
+  standby = town.settings.standby_per_second()
+  var gauge = Gauge.new(car.range, town.settings.reserve(car), standby, outlooks[place])
+
+  // A town with no charger has nowhere to send a car, so its gauge mustn't ask.
+  if chargers.is_empty() { gauge.send_early() }
+  @accounts.push(Account { place, gauge, top_up_level: top_up_level(town, car.range) })
+}
+
+pub fn Charging.booking(self, car: CarId) -> PlaceId? { @accounts[car].booking }
 
 pub fn Charging.estimate(self, car: CarId, second: Seconds) -> Length {
+  claim result == @accounts[car].estimate(second)
+
   account = @accounts[car]
-  account.gauge.range - account.unpaid_distance - (second - account.paid_for) * @standby
+  account.gauge.range
+    - account.unpaid_distance
+    - (second - account.paid_for) * account.gauge.standby
 }
 
-// Takes a wire out of a car's allowance, and returns false if it has to `drive` it instead.
-pub inline fn Charging.drive_on_allowance(edit self, car: CarId, distance: Length) -> Bool {
+// Call this only when no review is due before that tick.
+pub inline fn Charging.move_on_to(edit self, now: Ticks) {
+  proved require now <= @reviews().next_second * units.second
+  claim @desk.reviews.now == now and @desk.reviews.next_second == old @desk.reviews.next_second
+  claim @places() == (old self).places() and identical(@desk.routes, old @desk.routes)
+
+  @desk.reviews.move_on_to(now)
+}
+
+// Books a review for some other reason than a gauge.
+pub fn Charging.book_review(edit self, car: CarId, second: Seconds) {
+  claim @stands_as(old self)
+
+  @desk.reviews.book(car, second)
+}
+
+// Takes the way to the coil at a place out of a car's allowance, and returns false if it has to
+// `drive` it instead.
+pub inline fn Charging.drive_on_allowance(
+  edit self,
+  car: CarId,
+  distance: Length,
+  to: PlaceId,
+) -> Bool {
+  require distance >= 0
+  proved require Int(to) < @desk.routes.town.places.size
+  claim if result { @has_driven(old self, car, distance, to) } else { identical(self, old self) }
+
   edit account = @accounts[car]
   if account.unpaid_distance + distance >= account.allowance { return false }
   account.unpaid_distance += distance
+  account.place = to
   true
 }
 
-// Pays up to and including a second. The outlook is from the coil ahead of the car.
-pub fn Charging.catch_up(edit self, car: CarId, second: Seconds, outlook: Outlook) {
+pub spec fn Charging.has_driven(
+  self,
+  earlier: Charging,
+  car: CarId,
+  distance: Length,
+  to: PlaceId,
+) -> Bool {
+  earlier.has(car)
+    and @desk.stands_as(earlier.desk)
+    and @places() == earlier.places().with_item_at(Int(car), to)
+    and @range_left(car) == earlier.range_left(car) - distance
+}
+
+// Pays for the way along an exit, from this far before its coil. Like `stand`, it returns an event
+// if the car has to be sent now.
+pub fn Charging.drive(edit self, car: CarId, exit: WireId, distance: Length) -> Event? {
+  spec town = old @desk.routes.town
+  proved require @has(car) and town.leaves(exit, @accounts[car].place)
+  proved require distance <= town.exact_leg(exit)
+  claim @has_driven(old self, car, distance, town.wires[exit].to)
+  claim if result is some(event) { @is_sent_in_time(car, event) }
+
   edit account = @accounts[car]
-  account.gauge.pay(account.unpaid_distance + (second - account.paid_for) * @standby, outlook)
-  account.paid_for = second
-  account.unpaid_distance = 0
-  account.allowance = 0
+  proof if not account.gauge.is_sent { routes.outlooks_are_right(@desk.routes, account.place) }
+  account.catch_up(car, @desk)
+  account.place = @desk.routes.town.wires[exit].to
+  is_called = account.gauge.drive(distance, @desk.routes.outlooks[account.place])
+  account.settle(car, is_called, edit @desk)
 }
 
-// These two return true if the car has to be sent now. The first pays for `second`, which is 0 for
-// the one that's paid for as the run starts.
-pub fn Charging.stand(edit self, car: CarId, second: Seconds) -> Bool {
-  @accounts[car].paid_for = second
-  @accounts[car].gauge.stand()
+// The next car whose turn it is in the review that's due. Pass it to `stand` when its turn is over.
+pub fn Charging.start_turn(edit self) -> CarId? {
+  proved require @desk.reviews.is_under_way()
+  claim @desk.reviews.is_under_way() and @desk.reviews.now == old @desk.reviews.now
+  claim @places() == (old self).places() and identical(@desk.routes, old @desk.routes)
+  claim if result is some(car) { @desk.reviews.cars_reviewed == Int(car) }
+
+  @desk.reviews.start_turn()
 }
 
-pub fn Charging.drive(edit self, car: CarId, distance: Length, outlook: Outlook) -> Bool {
-  @accounts[car].gauge.drive(distance, outlook)
-}
+// Pays for the second of the review, which is the next that the car will stand for.
+pub fn Charging.stand(edit self, car: CarId) -> Event? {
+  proved require @desk.reviews.is_under_way() and @desk.reviews.cars_reviewed == Int(car)
+  claim @desk.reviews.is_under_way() and @desk.reviews.now == old @desk.reviews.now
+  claim @places() == (old self).places() and identical(@desk.routes, old @desk.routes)
+  claim @has(car) and @range_left(car) == (old self).range_left(car) - @accounts[car].gauge.standby
+  claim if result is some(event) { @is_sent_in_time(car, event) }
 
-// Gives a car a new allowance. If its alarm has gone off, or would now go off too late, this
-// returns the second in which it next has to `stand`.
-pub fn Charging.renew(edit self, car: CarId) -> Seconds? {
   edit account = @accounts[car]
-  gauge = account.gauge
-  if gauge.is_sent {
-    account.allowance = Int.max_value()
-    return none
+  account.catch_up(car, @desk)
+  @desk.reviews.end_turn(car)
+  account.paid_for += 1
+  account.settle(car, account.gauge.stand(), edit @desk)
+}
+
+// Pays for the second that begins as the run starts.
+fn Charging.stand_at_start(edit self, car: CarId) -> Event? {
+  claim @stands_as(old self)
+  claim @has(car) and @range_left(car) == (old self).range_left(car) - @accounts[car].gauge.standby
+  claim if result is some(event) { @is_sent_in_time(car, event) }
+
+  edit account = @accounts[car]
+  account.catch_up(car, @desk)
+  account.settle(car, account.gauge.stand(), edit @desk)
+}
+
+pub fn Charging.close_review(edit self) {
+  claim @desk.reviews.now == old @desk.reviews.now
+  claim @places() == (old self).places() and identical(@desk.routes, old @desk.routes)
+
+  @desk.reviews.close(is_wanted_again: @desk.has_top_up_to_offer())
+}
+
+// Whether the gauge has paid for every wire, and every second up to the car's last turn.
+spec fn Account.is_paid_up(self, car: CarId, desk: Desk) -> Bool {
+  @unpaid_distance == 0
+    and @paid_for == desk.reviews.exact_last_turn(car)
+    and desk.routes.outlooks.items.get(Int(@place)) == @gauge.outlook
+    and (@alarm <= @paid_for or @gauge.is_sent or desk.reviews.is_pending(car, @alarm))
+}
+
+// Pays for all that was skipped. The proof that `pay` is allowed is the proof that nothing that was
+// skipped would have sent the car.
+fn Account.catch_up(edit self, car: CarId, desk: Desk) {
+  spec turn = desk.reviews.exact_last_turn(car)
+  proved require @is_sound(Int(car), desk.routes) and @is_watched(Int(car), desk)
+  claim @is_sound(Int(car), desk.routes) and @is_watched(Int(car), desk) and @is_paid_up(car, desk)
+  claim @gauge.range == (old self).estimate(turn)
+    and @place == old @place
+    and @booking == old @booking
+
+  proof is_above_level(self, Int(car), desk, turn)
+  second = desk.reviews.last_turn(car)
+  @gauge.pay(@unpaid_distance + (second - @paid_for) * @gauge.standby, desk.routes.outlooks[@place])
+  @paid_for = second
+  @unpaid_distance = 0
+  @allowance = 0
+}
+
+// Books the car in if its gauge has just called, and gives it a new allowance.
+fn Account.settle(edit self, car: CarId, is_called: Bool, edit desk: Desk) -> Event? {
+  proved require @is_paid_up(car, desk) and desk.knows_the_worst()
+  proved require if is_called {
+    @gauge.is_sent and @gauge.outlook.trip < @gauge.range and not desk.routes.chargers.is_empty()
   }
 
-  if gauge.range <= account.top_up_level {
-    account.top_up_level = 0
-    @due_top_up.push(car)
+  proved require is_called
+    or @gauge.is_sent == (@booking is not none or desk.routes.chargers.is_empty())
+  claim desk.stands_as(old desk) and @is_watched(Int(car), desk)
+  claim @gauge == old @gauge
+    and @place == old @place
+    and @unpaid_distance == 0
+    and @paid_for == old @paid_for
+  claim (result is not none) == is_called
+  claim if result is some(event) {
+    is_booking_of(event, car, self, desk.routes)
+  } else {
+    @booking == old @booking
+  }
+
+  var event: Event? = none
+  if is_called {
+    offer = desk.best_offer(@place, @gauge)
+    @booking = offer.charger
+    if desk.cars_booked[offer.charger] == 0 { desk.idle_chargers -= 1 }
+    desk.cars_booked[offer.charger] += 1
+    desk.due_top_up.retain(other => other != car)
+    event = :sent(car, offer.charger, offer.trip, @gauge.range)
+  }
+
+  if @gauge.is_sent { @allowance = Int.max_value() } else { @renew(car, edit desk) }
+  if desk.has_top_up_to_offer() { desk.reviews.hold_soon() }
+  event
+}
+
+// Gives a car a new allowance, and a new alarm if its last has gone off or would now be too late.
+fn Account.renew(edit self, car: CarId, edit desk: Desk) {
+  proved require @is_paid_up(car, desk) and desk.knows_the_worst() and not @gauge.is_sent
+  claim desk.stands_as(old desk) and @is_watched(Int(car), desk)
+
+  if @gauge.range <= @top_up_level {
+    @top_up_level = 0
+    desk.due_top_up.push(car)
   }
 
   // A new alarm allows for driving at top speed, so that it seldom has to be brought forward.
-  to_spare = gauge.range - max(gauge.sending_level(gauge.outlook.worst), account.top_up_level)
-  needs_alarm = account.alarm <= account.paid_for or to_spare <= account.unwatched() * @standby
-  if needs_alarm {
-    fastest_drain = @standby + @town.cars[car].top_speed * units.second
-    account.alarm = account.paid_for + to_spare.ceil_div(fastest_drain)
+  to_spare = @gauge.range - max(@gauge.sending_level(@gauge.outlook.worst), @top_up_level)
+  if @alarm <= @paid_for or to_spare <= @unwatched() * @gauge.standby {
+    fastest_drain = @gauge.standby + max(desk.routes.town.cars[car].top_speed, 1) * units.second
+    seconds = to_spare.ceil_div(fastest_drain)
+    proof mul_monotonic(@gauge.standby, fastest_drain, seconds - 1)
+    @alarm = @paid_for + seconds
+    desk.reviews.book(car, @alarm)
   }
 
-  level = max(gauge.sending_level(@worst_trip), account.top_up_level)
-  account.allowance = gauge.range - account.unwatched() * @standby - level
-  if needs_alarm { account.alarm } else { none }
+  level = max(@gauge.sending_level(desk.worst_trip), @top_up_level)
+  @allowance = @gauge.range - @unwatched() * @gauge.standby - level
 }
 
 // The seconds that will go by unpaid before the alarm's.
 fn Account.unwatched(self) -> Seconds { @alarm - 1 - @paid_for }
 
-// Books a charger for a car whose next coil is at `ahead`.
-pub fn Charging.send(edit self, car: CarId, ahead: PlaceId, routes: Routes) -> Event {
-  offer = @best_offer(car, ahead, routes)
-  @bookings[car] = offer.charger
-  if @cars_booked[offer.charger] == 0 { @idle_chargers -= 1 }
-  @cars_booked[offer.charger] += 1
-  @due_top_up.retain(other => other != car)
-  :sent(car, offer.charger, offer.trip, @accounts[car].gauge.range)
-}
-
-pub fn Charging.has_top_up_to_offer(self) -> Bool {
-  @idle_chargers > 0 and not @due_top_up.is_empty()
-}
+fn Desk.has_top_up_to_offer(self) -> Bool { @idle_chargers > 0 and not @due_top_up.is_empty() }
 
 // Cars that start the day together would all run low together, and their queue would block the
 // street. So an idle charger is given to the car with the lowest gauge, if that's low enough.
-pub fn Charging.next_to_top_up(self, second: Seconds) -> CarId? {
-  if not @has_top_up_to_offer() { return none }
-  gauge.lowest_share(@due_top_up.map(car => Share {
+pub fn Charging.next_to_top_up(self) -> CarId? {
+  if not @desk.has_top_up_to_offer() { return none }
+  gauge.lowest_share(@desk.due_top_up.map(car => Share {
     car,
-    range: @estimate(car, second),
+    range: @estimate(car, @desk.reviews.last_turn(car)),
     full: @accounts[car].gauge.full,
   }))
 }
 
-// Marks a car as sent and returns true, if there's an idle charger in its reach.
-pub fn Charging.try_top_up(edit self, car: CarId, ahead: PlaceId, routes: Routes) -> Bool {
-  if @best_offer(car, ahead, routes).cars_booked > 0 { return false }
-  @accounts[car].gauge.send_early()
-  true
+// Sends a car early, if there's an idle charger in its reach.
+pub fn Charging.try_top_up(edit self, car: CarId) -> Event? {
+  claim @stands_as(old self) and @has(car) and @range_left(car) == (old self).range_left(car)
+  claim if result is some(event) { @is_sent_in_time(car, event) }
+
+  edit account = @accounts[car]
+  if account.gauge.is_sent { panic("a car that has been sent is off the list") }
+  account.catch_up(car, @desk)
+  if @desk.best_offer(account.place, account.gauge).cars_booked > 0 { return none }
+  account.gauge.send_early()
+  account.settle(car, is_called: true, edit @desk)
 }
 
-fn Charging.best_offer(edit self, car: CarId, ahead: PlaceId, routes: Routes) -> Offer {
+fn Desk.best_offer(edit self, ahead: PlaceId, reading: Gauge) -> Offer {
+  proved require not @routes.chargers.is_empty() and reading.outlook.trip < reading.range
+  proved require @routes.outlooks.items.get(Int(ahead)) == reading.outlook
+  claim identical(self, Desk { ..old self, offers: @offers })
+  claim result.trip < reading.range and is_offer_of(result, @routes, ahead)
+
   @offers.clear()
-  for column, charger in routes.chargers {
-    trip = routes.trip(column, ahead) else continue
+  for column, charger in @routes.chargers {
+    invariant every offer in @offers { is_offer_of(offer, @routes, ahead) }
+    invariant every done in 0..column {
+      if @routes.trip_to(done, ahead) is some(trip) {
+        any offer in @offers { offer.trip == trip }
+      }
+    }
+
+    trip = @routes.trip(column, ahead) else continue
     @offers.push(Offer { charger, trip, cars_booked: @cars_booked[charger] })
   }
 
-  gauge.choose_charger(@offers, @accounts[car].gauge.range)
-    else panic("a car was sent to charge too late")
+  // There always is one.
+  proof routes.outlooks_are_right(@routes, ahead)
+  prove any offer in @offers { offer.trip < reading.range }
+  gauge.choose_charger(@offers, reading.range) else panic("a car was sent to charge too late")
+}
+
+spec fn is_offer_of(offer: Offer, routes: Routes, ahead: PlaceId) -> Bool {
+  any column, charger in routes.chargers {
+    charger == offer.charger and routes.trip_to(column, ahead) == offer.trip
+  }
 }
 
 // How long a charger needs to fill a car's battery, if the estimate is right.
-pub fn Charging.time_to_fill(self, car: CarId, second: Seconds, time_from_empty: Ticks) -> Ticks {
-  missing = @accounts[car].gauge.full - max(@estimate(car, second), 0)
-  missing.ceil_div(@town.cars[car].charge_per_tick(time_from_empty))
+pub fn Charging.time_to_fill(self, car: CarId, time_from_empty: Ticks) -> Ticks {
+  missing = @accounts[car].gauge.full - max(@estimate(car, @desk.reviews.last_turn(car)), 0)
+  missing.ceil_div(@desk.routes.town.cars[car].charge_per_tick(time_from_empty))
 }
 
 pub fn Charging.finish(edit self, car: CarId) {
-  charger = @bookings[car].take() else panic("only a car that's booked is charged")
-  @cars_booked[charger] -= 1
-  if @cars_booked[charger] == 0 { @idle_chargers += 1 }
+  claim @stands_as(old self)
 
   edit account = @accounts[car]
+  account.catch_up(car, @desk)
+  charger = account.booking.take() else panic("only a car that's booked is charged")
+  @desk.cars_booked[charger] -= 1
+  if @desk.cars_booked[charger] == 0 { @desk.idle_chargers += 1 }
+
   account.gauge.refill()
   account.alarm = account.paid_for
-  account.top_up_level = top_up_level(@town, account.gauge.full)
+  account.top_up_level = top_up_level(@desk.routes.town, account.gauge.full)
+  _ = account.settle(car, is_called: false, edit @desk)
 }

@@ -8,55 +8,47 @@ import ./routes { Fork, Routes }
 import ./signals { Admission, Listener, Order, Signal }
 import ./town { CarId, PlaceId, Town, WireId }
 import ./tracker { Request, Track, Tracker }
-import ./units { Length, Seconds, Ticks, never_again }
+import ./units { Ticks }
 
 // What the controller wants of one car.
 data Duty {
-  goal: PlaceId?,             // its charger, or else its next stop. One that roams has none
+  stop: PlaceId?,             // its next one. A car that roams has none
   next_stop: Size = 0,        // among the car's stops
   has_called: Bool = false,   // at the end of this wire, so it needn't again
   held_until: Ticks? = none,  // while it's being served at the end of this wire
   released_at: Ticks = 0,     // from its last service
 }
 
-data Review { second: Seconds, car: CarId }
-
-fn is_sooner(a: Review, b: Review) -> Bool { (a.second, a.car) < (b.second, b.car) }
-
 pub type Controller {
   town: read Town,
   dial: Dial,
-  pub readonly routes: Routes,
   tracker: Tracker,
   pub readonly charging: Charging,
   duties: SideTable<CarId, Duty>,
-  now: Ticks = 0,
   rng: random.Rng,
-
-  // When each car's service ends, or its gauge's alarm goes off. A review of any other car would do
-  // nothing, so a needless one does no harm.
-  reviews: Heap<Review> = Heap(),
-  pub readonly next_review: Ticks = never_again,
-  cars_reviewed: Size = 0,  // During a review, this many cars have had their turn in it.
 
   // What it has done since it last handed over.
   pub readonly orders: List<Order> = [],
   events: List<Event> = [],
 }
+  claim @charging.is_for(@town) and @tracker.town == @town
+
+  // Each gauge has paid for the wire that its car was last admitted to.
+  claim @charging.places() == @tracker.places()
+  claim every method except [act, end_tick, review] { @charging.keeps_turn(old @charging) }
 
 pub fn Controller.new(town: Town, seed: Int) -> Controller {
   from town
 
-  routes = Routes.new(town)
-  charging = Charging.new(town, routes)
+  var events = List<Event>()
   Controller {
     town,
     dial: Dial.new(town.cars.size),
-    routes,
-    charging,
+    charging: Charging.new(town, edit events),
     tracker: Tracker.new(town),
-    duties: SideTable.filled_by(town.cars, car => Duty { goal: car.stops.first() }),
+    duties: SideTable.filled_by(town.cars, car => Duty { stop: car.stops.first() }),
     rng: random.new(seed),
+    events,
   }
 }
 
@@ -64,22 +56,36 @@ pub Controller is Listener {
   inline fn hear(edit self, signal: Signal) { @tracker.hear(signal) }
 }
 
+pub fn Controller.routes(self) -> read Routes { @charging.routes() }
+
+fn Controller.now(self) -> Ticks { @charging.reviews().now }
+
+// When the next service ends, or a gauge's alarm goes off.
+pub fn Controller.next_review(self) -> Ticks { @charging.reviews().next() }
+
+// A car's charger, or else its next stop.
+fn Controller.goal(self, car: CarId) -> PlaceId? { @charging.booking(car) else @duties[car].stop }
+
 // An instant in the next tick in which it has to `act`, by the pulses that it has heard so far.
 pub fn Controller.next_due(self) -> Instant { @tracker.next_due() }
 
 // Operates the next place that's due, and returns the car whose turn it is. Pass that to `admit`.
 pub inline fn Controller.act(edit self, now: Ticks) -> CarId? {
-  @now = now
+  proved require now <= @next_review()
+
+  @charging.move_on_to(now)
   place = @tracker.take_next()
-  if @tracker.lone_car(place) is some(car) and @duties[car].goal != place { return car }
+  if @tracker.lone_car(place) is some(car) and @goal(car) != place { return car }
   @choose_car(place)
 }
 
 // Call this once it has nothing more to `act` on in the tick, which can't be after `next_review`.
 pub fn Controller.end_tick(edit self, now: Ticks) {
-  @now = now
+  proved require now <= @next_review()
+
+  @charging.move_on_to(now)
   @tracker.move_on_to(@dial.last_instant(now))
-  if now == @next_review { @review() }
+  if now == @next_review() { @review() }
 }
 
 // Every order comes with an event.
@@ -91,87 +97,31 @@ pub fn Controller.hand_over(edit self, edit events: List<Event>) {
   swap(edit events, edit @events)
 }
 
-// Charges each gauge for the way to its car's first coil, and for the first second.
-pub fn Controller.start(edit self) {
-  @now = 1
-  for index in 0..@town.cars.size {
-    car = CarId(index)
-    @drive(car, @town.wires[@tracker.tracks[car].wire].length - @town.cars[car].start_nose)
-    @stand(car, 0)
-  }
-}
-
-// Does what depends on the clock rather than on a sensor.
+// Does what depends on the clock rather than on a sensor. A review of any car that isn't booked for
+// it would do nothing, so a needless one does no harm.
 fn Controller.review(edit self) {
-  second = @now / units.second
-  while @reviews.peek() is some(Review { second: due, car }) and due == second {
-    @reviews.pop(is_sooner)
-    if Int(car) < @cars_reviewed { continue }
+  proved require @charging.reviews().is_under_way()
 
-    @cars_reviewed = Int(car)
-    if @duties[car].held_until is some(time) and time <= @now { @finish_service(car) }
-    @catch_up(car, @place_ahead(car))
-    @cars_reviewed += 1
-    if not @is_charging(car) { @stand(car, second) }
+  while @charging.start_turn() is some(car) {
+    invariant @charging.reviews().is_under_way()
+
+    if @duties[car].held_until is some(time) and time <= @now() { @finish_service(car) }
+    if @charging.stand(car) is some(event) { @recall(car, event) }
   }
 
-  @cars_reviewed = @town.cars.size
-  if @charging.next_to_top_up(second) is some(car) {
-    @catch_up(car, @place_ahead(car))
-    if @charging.try_top_up(car, @place_ahead(car), @routes) { @recall(car) }
+  if @charging.next_to_top_up() is some(car) {
+    if @charging.try_top_up(car) is some(event) { @recall(car, event) }
   }
 
-  @cars_reviewed = 0
-  @next_review = if @charging.has_top_up_to_offer() {
-    @now + units.second
-  } else {
-    @reviews.peek().map(review => review.second * units.second) else never_again
-  }
+  @charging.close_review()
 }
 
-fn Controller.book_review(edit self, car: CarId, second: Seconds) {
-  @reviews.push(Review { second, car }, is_sooner)
-  @next_review = min(@next_review, second * units.second)
-}
-
-// The last second that a car's gauge has to have paid for. Each pays in its turn in the review.
-fn Controller.last_paid(self, car: CarId) -> Seconds {
-  (@now - 1) / units.second + Int(Int(car) < @cars_reviewed)
-}
-
-// Brings a car's gauge up to date, as far as the coil at a place.
-fn Controller.catch_up(edit self, car: CarId, place: PlaceId) {
-  @charging.catch_up(car, @last_paid(car), @routes.outlooks[place])
-}
-
-fn Controller.stand(edit self, car: CarId, second: Seconds) {
-  if @charging.stand(car, second) { @recall(car) }
-  @renew_allowance(car)
-}
-
-fn Controller.renew_allowance(edit self, car: CarId) {
-  if @charging.renew(car) is some(second) { @book_review(car, second) }
-  if @charging.has_top_up_to_offer() {
-    @next_review = min(@next_review, @now.round_up(units.second))
-  }
-}
-
-// Sends a car to charge between its admissions, when the exit that it now wants may have room. A
-// bus cuts its call short, or its lights could use up the range that it needs for the trip.
-fn Controller.recall(edit self, car: CarId) {
-  @send_to_charge(car)
-  if @serving(car) is none { @operate(@place_ahead(car)) } else { @finish_service(car) }
-}
-
-fn Controller.drive(edit self, car: CarId, distance: Length) {
-  if @charging.drive(car, distance, @routes.outlooks[@place_ahead(car)]) { @send_to_charge(car) }
-  @renew_allowance(car)
-}
-
-fn Controller.send_to_charge(edit self, car: CarId) {
-  event = @charging.send(car, @place_ahead(car), @routes)
+// Sees to a car that has been sent to charge between its admissions, when the exit that it now
+// wants may have room. A bus cuts its call short, or its lights could use up the range that it
+// needs for the trip.
+fn Controller.recall(edit self, car: CarId, take event: Event) {
   @events.push(event)
-  @duties[car].goal = @charging.booking(car)
+  if @serving(car) is none { @operate(@place_ahead(car)) } else { @finish_service(car) }
 }
 
 fn Controller.place_ahead(self, car: CarId) -> PlaceId { @tracker.tracks[car].place }
@@ -179,7 +129,7 @@ fn Controller.place_ahead(self, car: CarId) -> PlaceId { @tracker.tracks[car].pl
 // Whether a car has to be served at the place ahead before it goes on.
 fn Controller.must_stop(self, car: CarId) -> Bool {
   duty = @duties[car]
-  duty.held_until is not none or (duty.goal == @place_ahead(car) and not duty.has_called)
+  duty.held_until is not none or (@goal(car) == @place_ahead(car) and not duty.has_called)
 }
 
 // The stop or the charger that's holding a car.
@@ -196,7 +146,7 @@ pub fn Controller.last_served(self, car: CarId, now: Ticks) -> Ticks {
 // any of several exits, this is the car on the first of them.
 pub fn Controller.waiting_for(self, car: CarId) -> CarId {
   place = @place_ahead(car)
-  @tracker.occupant(place) else @tracker.last_car(@routes.fork(place, @duties[car].goal).exits[0])
+  @tracker.occupant(place) else @tracker.last_car(@routes().fork(place, @goal(car)).exits[0])
 }
 
 pub fn Controller.is_charging(self, car: CarId) -> Bool {
@@ -212,7 +162,7 @@ fn Controller.start_service(edit self, car: CarId) {
       @events.push(:called(car, place))
     }
     :charger(time) => {
-      @hold(car, @charging.time_to_fill(car, @last_paid(car), time))
+      @hold(car, @charging.time_to_fill(car, time))
       @orders.push(:power_on(place))
       @events.push(:started_charging(car, place))
     }
@@ -220,15 +170,14 @@ fn Controller.start_service(edit self, car: CarId) {
 }
 
 fn Controller.hold(edit self, car: CarId, time: Ticks) {
-  @duties[car].held_until = @now + time
-  @book_review(car, (@now + time).ceil_div(units.second))
+  @duties[car].held_until = @now() + time
+  @charging.book_review(car, (@now() + time).ceil_div(units.second))
 }
 
 fn Controller.finish_service(edit self, car: CarId) {
   place = @place_ahead(car)
   stops = @town.cars[car].stops
   if @town.is_charger(place) {
-    @catch_up(car, place)
     @charging.finish(car)
     @orders.push(:power_off(place))
     @events.push(:finished_charging(car, place))
@@ -237,10 +186,10 @@ fn Controller.finish_service(edit self, car: CarId) {
     @duties[car].next_stop = (@duties[car].next_stop + 1) % stops.size
   }
 
+  @duties[car].released_at = @now()
   edit duty = @duties[car]
   duty.held_until = none
-  duty.released_at = @now
-  duty.goal = @charging.booking(car) else stops.get(duty.next_stop)
+  duty.stop = stops.get(duty.next_stop)
   @operate(place)
 }
 
@@ -269,7 +218,7 @@ fn Controller.choose_car(edit self, place: PlaceId) -> CarId? {
       }
 
       if chosen is some(earlier) and earlier.turn < request.turn { continue }
-      if @has_open_exit(place, @routes.fork(place, @duties[car].goal)) { chosen = request }
+      if @has_open_exit(place, @routes().fork(place, @goal(car))) { chosen = request }
     }
   }
 
@@ -280,8 +229,23 @@ fn Controller.choose_car(edit self, place: PlaceId) -> CarId? {
 // Lets a car into the free place ahead of it, unless there's no room beyond. The admission is for
 // the caller to pass on.
 pub inline fn Controller.admit(edit self, car: CarId) -> Admission? {
+  spec place_was = (old @tracker).tracks[car].place
+
+  // A car that has been sent to charge is shown the way to its charger.
+  claim if result is some(admission) and (old @charging).booking(car) is some(charger) {
+    (old self).routes().way_to(charger, place_was) == admission.exit
+  }
+
+  // Its gauge pays for the whole way to the next coil.
+  claim if result is some(admission) {
+    @charging.has(car)
+      and (old @charging).has(car)
+      and @charging.range_left(car)
+        == (old @charging).range_left(car) - @town.exact_leg(admission.exit)
+  }
+
   Track { wire, place, .. } = @tracker.tracks[car]
-  exit = @choose_exit(place, @routes.fork(place, @duties[car].goal)) else {
+  exit = @choose_exit(place, @routes().fork(place, @goal(car))) else {
     @tracker.call_at_next_change(place)
     return none
   }
@@ -289,16 +253,15 @@ pub inline fn Controller.admit(edit self, car: CarId) -> Admission? {
   @tracker.admit(car, exit)
   @duties[car].has_called = false
   leg = @tracker.leg(exit)
-  if not @charging.drive_on_allowance(car, leg) {
-    @catch_up(car, place)
-    @drive(car, leg)
+  if not @charging.drive_on_allowance(car, leg, @tracker.tracks[car].place) {
+    if @charging.drive(car, exit, leg) is some(event) { @events.push(event) }
   }
 
   Admission { wire, exit }
 }
 
 fn Controller.can_roam_to(self, place: PlaceId, exit: WireId) -> Bool {
-  @tracker.has_room(exit) and routes.suits_roaming(@town.places[place], exit, @routes.is_siding)
+  @tracker.has_room(exit) and routes.suits_roaming(@town.places[place], exit, @routes().is_siding)
 }
 
 inline fn Controller.has_open_exit(self, place: PlaceId, fork: Fork) -> Bool {
@@ -312,6 +275,12 @@ inline fn Controller.has_open_exit(self, place: PlaceId, fork: Fork) -> Bool {
 // Picks one of the exits that have room, each with the same chance. This is written so that there's
 // no branch on which ones do.
 inline fn Controller.choose_exit(edit self, place: PlaceId, fork: Fork) -> WireId? {
+  proved require every exit in fork.exits { @town.leaves(exit, place) }
+  claim identical(self, Controller { ..old self, rng: @rng })
+  claim if result is some(exit) {
+    @town.leaves(exit, place) and (fork.count > 2 or fork.exits.has(exit))
+  }
+
   if fork.count > 2 { return @choose_among_many(place) }
 
   is_first_open = @tracker.has_room(fork.exits[0])
@@ -322,7 +291,10 @@ inline fn Controller.choose_exit(edit self, place: PlaceId, fork: Fork) -> WireI
 }
 
 fn Controller.choose_among_many(edit self, place: PlaceId) -> WireId? {
-  exits = @town.places[place].exits
+  claim identical(self, Controller { ..old self, rng: @rng })
+  claim if result is some(exit) { @town.leaves(exit, place) }
+
+  exits = @charging.routes().exits(place)
   open = exits.count(exit => @can_roam_to(place, exit))
   if open == 0 { return none }
 

@@ -15,8 +15,8 @@ pub type Gauge {
   pub readonly range: Length,  // what will be left at the coil ahead
   pub readonly outlook: Outlook,
   pub readonly is_sent: Bool = false,
-  standby: Length,  // for one second
-  margin: Length,
+  pub readonly standby: Length,  // for one second
+  pub readonly margin: Length,
 }
   claim 0 <= @standby <= @margin
 
@@ -30,7 +30,8 @@ pub fn range_needed(outlook: Outlook, reserve: Length, standby: Length) -> Lengt
 
 pub fn Gauge.new(full: Length, reserve: Length, standby: Length, outlook: Outlook) -> Gauge {
   require reserve >= 0, standby >= 0, full >= range_needed(outlook, reserve, standby)
-  claim result.range == full and not result.is_sent
+  claim result.range == full and not result.is_sent and result.outlook == outlook
+  claim result.standby == standby and result.margin == reserve + standby
 
   Gauge { full, range: full, outlook, standby, margin: reserve + standby }
 }
@@ -41,6 +42,7 @@ pub fn Gauge.sending_level(self, worst: Length) -> Length { worst + @margin }
 // Pays for wires and seconds that have gone by, in none of which the car had to be sent.
 pub fn Gauge.pay(edit self, amount: Length, outlook: Outlook) {
   require @is_sent or @range - amount > @sending_level(outlook.worst)
+  proved require @is_sent or @range - amount > outlook.worst + @margin
   claim @range == old @range - amount and @outlook == outlook and @is_sent == old @is_sent
 
   @range -= amount
@@ -62,6 +64,7 @@ pub fn Gauge.stand(edit self) -> Bool {
 // Pays for the way to the next coil. Returns true if the car has to be sent to charge now.
 pub fn Gauge.drive(edit self, distance: Length, outlook: Outlook) -> Bool {
   require @is_sent or distance + outlook.trip <= @outlook.worst
+  proved require @is_sent or distance + outlook.trip <= @outlook.worst
   claim @range == old @range - distance and @outlook == outlook
   claim result == (@is_sent and not old @is_sent)
   claim if result { outlook.trip + @margin < @range <= outlook.worst + @margin }

@@ -81,7 +81,7 @@ pub inline fn JamWatch.note_admission(
   control: Controller,
 ) {
   @disturb(car, now)
-  if control.routes.is_siding[exit] { @watch(car, now) }
+  if control.routes().is_siding[exit] { @watch(car, now) }
 }
 
 // Something has happened to a car, which may change why others are standing. A flat one can hold
@@ -179,8 +179,8 @@ fn JamWatch.look_at(
   }
 
   wire = world.wire_under(car)
-  is_on_siding = control.routes.is_siding[wire]
-  is_near_siding = is_on_siding or control.routes.is_siding[world.last_wire(car)]
+  is_on_siding = control.routes().is_siding[wire]
+  is_near_siding = is_on_siding or control.routes().is_siding[world.last_wire(car)]
   if watched.since == now {
     @excuse(car, now)
     return if is_near_siding { now + second } else { none }

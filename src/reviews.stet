@@ -65,7 +65,8 @@ pub spec fn Reviews.is_at_turn_of(self, other: Reviews) -> Bool {
 }
 
 pub inline fn Reviews.move_on_to(edit self, now: Ticks) {
-  proved require 1 <= now <= @next_second * units.second
+  require now >= 1
+  proved require now <= @next_second * units.second
   claim @keeps(old self)
     and @now == now
     and @cars_reviewed == 0

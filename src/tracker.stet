@@ -59,7 +59,7 @@ fn is_sooner(a: Call, b: Call) -> Bool { a.at < b.at }
 pub data Request { car: CarId, turn: Instant, is_at_coil: Bool }
 
 pub type Tracker {
-  town: read Town,
+  pub readonly town: read Town,
   dial: Dial,
   longest: Length,
   sensors: SideTable<WireId, Sensors>,
@@ -72,18 +72,42 @@ pub type Tracker {
   calls: Heap<Call> = Heap(),
   next_call: Instant = never_again,
 }
+  claim @lanes.items.size == @town.wires.size
+  claim every at, lane in @lanes.items { lane.matches(@town, at) }
+  claim every method except [admit, enter] {
+    @town == old @town and @places() == (old self).places()
+  }
+
+spec fn Lane.matches(self, town: Town, at: Int) -> Bool {
+  town.wires.get(at) is some(wire)
+    and (@from, @to) == (wire.from, wire.to)
+    and Int(@from) < town.places.size
+    and @leg == town.places[@from].size + wire.length
+}
+
+// The place at the end of each car's wire.
+pub spec fn Tracker.places(self) -> [PlaceId] { @tracks.items.map(track => track.place) }
 
 pub fn Tracker.new(town: Town) -> Tracker {
+  claim result.town == town and result.places().size == town.cars.size
+  claim every at, car in town.cars { result.places()[at] == town.wires[car.start_wire].to }
+
   dial = Dial.new(town.cars.size)
   longest = town.longest_car()
-  var rings = Rings.new()
-  lanes = SideTable<WireId, Lane>.filled_by(town.wires, wire => Lane {
-    from: wire.from,
-    to: wire.to,
-    is_long: signals.is_long(wire.length, longest),
-    leg: i32(town.places[wire.from].size + wire.length),
-    ring: rings.add(),
-  })
+  var rings = Rings.new(), lanes = SideTable<WireId, Lane>.new()
+  lanes.items.reserve(town.wires.size)
+  for at, wire in town.wires {
+    invariant lanes.items.size == at
+      and every done, lane in lanes.items { lane.matches(town, done) }
+
+    lanes.push(Lane {
+      from: wire.from,
+      to: wire.to,
+      is_long: signals.is_long(wire.length, longest),
+      leg: i32(town.places[wire.from].size + wire.length),
+      ring: rings.add(),
+    })
+  }
 
   var tracker = Tracker {
     town,
@@ -100,11 +124,22 @@ pub fn Tracker.new(town: Town) -> Tracker {
     arrivals: Agenda.new(dial),
   }
 
-  for id: CarId, car in town.cars { tracker.enter(id, car.start_wire) }
+  for id: CarId, car in town.cars {
+    invariant tracker.town == town and tracker.places().size == town.cars.size
+    invariant every done in 0..Int(id) {
+      town.wires.get(Int(town.cars[done].start_wire))?.to == tracker.places()[done]
+    }
+
+    tracker.enter(id, car.start_wire)
+  }
+
   tracker
 }
 
 inline fn Tracker.enter(edit self, car: CarId, wire: WireId) {
+  claim @town == old @town and Int(wire) < @town.wires.size
+  claim @places() == (old self).places().with_item_at(Int(car), @town.wires[wire].to)
+
   edit track = @tracks[car]
   edit lane = @lanes[wire]
   track.wire = wire
@@ -269,6 +304,9 @@ pub fn Tracker.move_on_to(edit self, now: Instant) { @now = now }
 
 // The car has to be the first on its wire.
 pub inline fn Tracker.admit(edit self, car: CarId, exit: WireId) {
+  claim @town == old @town and Int(exit) < @town.wires.size
+  claim @places() == (old self).places().with_item_at(Int(car), @town.wires[exit].to)
+
   Track { wire, place, .. } = @tracks[car]
   edit lane = @lanes[wire]
   lane.ring.remove_first()
@@ -286,7 +324,11 @@ pub inline fn Tracker.admit(edit self, car: CarId, exit: WireId) {
 }
 
 // How far it is from the coil before a wire to the coil at its end.
-pub fn Tracker.leg(self, wire: WireId) -> Length { @lanes[wire].leg }
+pub fn Tracker.leg(self, wire: WireId) -> Length {
+  claim result == @town.exact_leg(wire)
+
+  @lanes[wire].leg
+}
 
 pub fn Tracker.is_free(self, place: PlaceId) -> Bool { @crossings[place].free_at <= @now }
 
