@@ -226,10 +226,18 @@ fn Controller.choose_car(edit self, place: PlaceId) -> CarId? {
   chosen?.car
 }
 
-// Lets a car into the free place ahead of it, unless there's no room beyond. The admission is for
-// the caller to pass on.
+// Lets a car into the place ahead of it, if that's free and there's room beyond. The admission is
+// for the caller to pass on.
 pub inline fn Controller.admit(edit self, car: CarId) -> Admission? {
   spec place_was = (old @tracker).tracks[car].place
+
+  // By the pulses so far, the junction is empty and there's room beyond it.
+  claim if result is some(Admission { wire, exit }) {
+    wire == (old @tracker).tracks[car].wire
+      and @town.leaves(exit, place_was)
+      and (old @tracker).is_free(place_was)
+      and (old @tracker).has_room(exit)
+  }
 
   // A car that has been sent to charge is shown the way to its charger.
   claim if result is some(admission) and (old @charging).booking(car) is some(charger) {
@@ -245,7 +253,9 @@ pub inline fn Controller.admit(edit self, car: CarId) -> Admission? {
   }
 
   Track { wire, place, .. } = @tracker.tracks[car]
-  exit = @choose_exit(place, @routes().fork(place, @goal(car))) else {
+  fork = @routes().fork(place, @goal(car))
+  chosen = if @tracker.is_free(place) { @choose_exit(place, fork) } else { none }
+  exit = chosen else {
     @tracker.call_at_next_change(place)
     return none
   }
@@ -278,7 +288,9 @@ inline fn Controller.choose_exit(edit self, place: PlaceId, fork: Fork) -> WireI
   proved require every exit in fork.exits { @town.leaves(exit, place) }
   claim identical(self, Controller { ..old self, rng: @rng })
   claim if result is some(exit) {
-    @town.leaves(exit, place) and (fork.count > 2 or fork.exits.has(exit))
+    @tracker.has_room(exit)
+      and @town.leaves(exit, place)
+      and (fork.count > 2 or fork.exits.has(exit))
   }
 
   if fork.count > 2 { return @choose_among_many(place) }
@@ -292,7 +304,7 @@ inline fn Controller.choose_exit(edit self, place: PlaceId, fork: Fork) -> WireI
 
 fn Controller.choose_among_many(edit self, place: PlaceId) -> WireId? {
   claim identical(self, Controller { ..old self, rng: @rng })
-  claim if result is some(exit) { @town.leaves(exit, place) }
+  claim if result is some(exit) { @tracker.has_room(exit) and @town.leaves(exit, place) }
 
   exits = @charging.routes().exits(place)
   open = exits.count(exit => @can_roam_to(place, exit))

@@ -93,10 +93,19 @@ pub inline fn Rings.first(self, ring: Ring) -> CarId? {
 }
 
 // The last car to join, even if it has left. One has to have joined.
-pub fn Rings.newest(self, ring: Ring) -> CarId { @slots[ring.slot(ring.back -% 1)] }
+pub fn Rings.newest(self, ring: Ring) -> CarId {
+  claim result == @last_to_join(ring)
+
+  @slots[ring.slot(ring.back -% 1)]
+}
+
+pub spec fn Rings.last_to_join(self, ring: Ring) -> CarId {
+  @slots.get(ring.start + ((ring.back -% 1) & ring.mask)) else CarId(0)
+}
 
 pub inline fn Rings.push(edit self, edit ring: Ring, car: CarId) {
   spec was_held = (old self).holds(old ring)
+  claim if was_held { @last_to_join(ring) == car }
   claim if was_held {
     @holds(ring) and @cars(ring) == (old self).cars(old ring) + [car]
   }

@@ -10,6 +10,14 @@ pub data Pulse { wire: WireId, sensor: SensorNumber, at: Instant }
 // The first two pulses of a long wire, which nearly always become certain together.
 pub data Entry { wire: WireId, out_at: Instant, room_at: Instant }
 
+pub spec fn Entry.out_pulse(self) -> Pulse {
+  Pulse { wire: @wire, sensor: out_sensor, at: @out_at }
+}
+
+pub spec fn Entry.room_pulse(self) -> Pulse {
+  Pulse { wire: @wire, sensor: room_sensor, at: @room_at }
+}
+
 pub type Signal = pulse(Pulse) | entry(Entry)
 
 pub trait Listener { hear(edit self, signal: Signal) }
@@ -54,19 +62,38 @@ pub fn approach_point(wire_length: Length, longest: Length) -> Length {
 
 // Only a car that's to be served needs a sensor at the coil, and none is served at a junction.
 pub fn sensors_on(town: Town, wire: Wire, longest: Length) -> Sensors {
+  require 0 <= longest <= wire.length
+  claim are_well_laid(result, wire.length, longest)
+
   lay_sensors(wire.length, longest, senses_coil: town.places[wire.to].kind is not :junction)
 }
 
-fn lay_sensors(wire_length: Length, longest: Length, senses_coil: Bool) -> Sensors {
-  out_of_junction = longest
-  room = min(room_behind(longest), wire_length)
-  var positions: List<Length> = [out_of_junction, room, approach_point(wire_length, longest)]
-  if senses_coil { positions.push(wire_length) }
-  positions.sort()
-  positions.dedup()
+// Any car is out of the junction at the first sensor. On a long wire, it has left room for any
+// other at the second.
+pub spec fn are_well_laid(sensors: Sensors, wire_length: Length, longest: Length) -> Bool {
+  sensors[out_sensor] - longest >= 0
+    and if 2 * longest + following_gap < wire_length - approach {
+      sensors[room_sensor] - longest >= longest + following_gap
+    }
+}
 
-  var sensors = [no_sensor; 4]
-  for index, position in positions { sensors[index] = i32(position) }
+fn lay_sensors(wire_length: Length, longest: Length, senses_coil: Bool) -> Sensors {
+  proved require 0 <= longest <= wire_length
+  claim are_well_laid(result, wire_length, longest)
+
+  room = min(room_behind(longest), wire_length)
+  near = approach_point(wire_length, longest)
+  last = if senses_coil { wire_length } else { longest }
+
+  // Two sensors that would be in the same place are one.
+  var sensors = [i32(longest), no_sensor, no_sensor, no_sensor], count = 1
+  for position in [min(room, near), max(room, near), last] {
+    if position > sensors[count - 1] {
+      sensors[count] = i32(position)
+      count += 1
+    }
+  }
+
   sensors
 }
 

@@ -60,7 +60,11 @@ pub data Town {
   cars: List<Car> = [],
 }
 
-pub fn Town.longest_car(self) -> Length { @cars.map(car => car.length).max() else 0 }
+pub fn Town.longest_car(self) -> Length {
+  claim every car in @cars { car.length <= result }
+
+  @cars.map(car => car.length).max() else 0
+}
 
 // How far it is from the coil before a wire to the coil at its end.
 pub fn Town.leg(self, wire: WireId) -> Length {

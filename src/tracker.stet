@@ -74,9 +74,96 @@ pub type Tracker {
 }
   claim @lanes.items.size == @town.wires.size
   claim every at, lane in @lanes.items { lane.matches(@town, at) }
+  claim every car in @town.cars { car.length <= @longest }
+  claim @sensors.items.size == @town.wires.size
+  claim every at, lane in @lanes.items {
+    signals.are_well_laid(@sensors.items[at], @town.wires[at].length, @longest)
+      and lane.is_long == (2 * @longest + following_gap < @town.wires[at].length - signals.approach)
+  }
+
   claim every method except [admit, enter] {
     @town == old @town and @places() == (old self).places()
   }
+
+  claim every method except [admit, enter] { @has_same_cars(old self) }
+
+  // A place is only freed, and room only found on a wire, by a pulse that shows it.
+  claim every method except [
+    admit,
+    enter,
+    hear,
+    hear_entry,
+    hear_by_position,
+    free,
+    make_room_if_empty,
+  ] {
+    @free_times() == (old self).free_times() and @room_times() == (old self).room_times()
+  }
+
+spec fn Tracker.free_times(self) -> [Instant] { @crossings.items.map(crossing => crossing.free_at) }
+
+spec fn Tracker.room_times(self) -> [Instant] { @lanes.items.map(lane => lane.room_at) }
+
+// Whether a pulse shows that a car's tail is out of a place by an instant.
+spec fn Tracker.shows_free(self, pulse: Pulse, place: Int, by: Instant) -> Bool {
+  Int(pulse.wire) < @town.wires.size
+    and Int(@town.wires[pulse.wire].from) == place
+    and pulse.at <= by
+    and every car in @town.cars { @sensors[pulse.wire][pulse.sensor] >= car.length }
+}
+
+// Whether a pulse shows that by an instant, any car would fit on a wire behind the last one there.
+// Either that car is far enough along it, or it has left by the place that the pulse frees.
+spec fn Tracker.shows_room(self, pulse: Pulse, is_from_last: Bool, wire: Int, by: Instant) -> Bool {
+  require 0 <= wire < @town.wires.size
+
+  if Int(pulse.wire) >= @town.wires.size or pulse.at > by { return false }
+  place = Int(@town.wires[pulse.wire].from)
+  has_left = @shows_free(pulse, place, by)
+    and @crossings.items.get(place)?.short_wire_left is some(left)
+    and Int(left) == wire
+    and @lanes.items[wire].ring.is_empty()
+
+  has_left
+    or (Int(pulse.wire) == wire and is_from_last and every car in @town.cars {
+      @sensors[pulse.wire][pulse.sensor] - @last_length(pulse.wire) >= car.length + following_gap
+    })
+}
+
+spec fn Tracker.last_length(self, wire: WireId) -> Length {
+  require Int(wire) < @town.wires.size
+
+  @town.cars.get(Int(@rings.last_to_join(@lanes[wire].ring)))?.length else @longest
+}
+
+// Whether all that has changed since an earlier state is shown by one of two pulses.
+spec fn Tracker.is_shown_by(
+  self,
+  earlier: Tracker,
+  out: Pulse,
+  room: Pulse,
+  is_from_last: Bool,
+) -> Bool {
+  @free_times().size == earlier.free_times().size
+    and @room_times().size == earlier.room_times().size
+    and (every place, time in @free_times() {
+      time == earlier.free_times()[place] or earlier.shows_free(out, place, time)
+    })
+    and every wire, time in @room_times() {
+      time == earlier.room_times()[wire]
+        or earlier.shows_room(out, is_from_last, wire, time)
+        or earlier.shows_room(room, is_from_last, wire, time)
+    }
+}
+
+// Whether only calls and turns have changed, apart from when places are free and wires have room.
+spec fn Tracker.has_same_cars(self, earlier: Tracker) -> Bool {
+  (@town, @longest, @sensors, @rings)
+      == (earlier.town, earlier.longest, earlier.sensors, earlier.rings)
+    and @lanes.items.map(lane => lane.ring) == earlier.lanes.items.map(lane => lane.ring)
+    and @crossings.items.map(each => each.short_wire_left)
+      == earlier.crossings.items.map(each => each.short_wire_left)
+}
 
 spec fn Lane.matches(self, town: Town, at: Int) -> Bool {
   town.wires.get(at) is some(wire)
@@ -99,6 +186,9 @@ pub fn Tracker.new(town: Town) -> Tracker {
   for at, wire in town.wires {
     invariant lanes.items.size == at
       and every done, lane in lanes.items { lane.matches(town, done) }
+    invariant every done, lane in lanes.items {
+      lane.is_long == (2 * longest + following_gap < town.wires[done].length - signals.approach)
+    }
 
     lanes.push(Lane {
       from: wire.from,
@@ -137,6 +227,8 @@ pub fn Tracker.new(town: Town) -> Tracker {
 }
 
 inline fn Tracker.enter(edit self, car: CarId, wire: WireId) {
+  claim @crossings == old @crossings
+  claim @room_times() == (old self).room_times().with_item_at(Int(wire), never_again)
   claim @town == old @town and Int(wire) < @town.wires.size
   claim @places() == (old self).places().with_item_at(Int(car), @town.wires[wire].to)
 
@@ -156,6 +248,14 @@ pub fn Tracker.next_to_trip(self, wire: WireId, sensor: SensorNumber) -> CarId? 
 }
 
 pub inline fn Tracker.hear(edit self, signal: Signal) {
+  claim match signal {
+    :pulse(pulse) => {
+      lane = (old @lanes)[pulse.wire]
+      @is_shown_by(old self, pulse, pulse, lane.next_to_trip[pulse.sensor] +% 1 == lane.ring.back)
+    }
+    :entry(entry) => @is_shown_by(old self, entry.out_pulse(), entry.room_pulse(), true)
+  }
+
   match signal {
     :entry(entry) => @hear_entry(entry)
     :pulse(pulse) => {
@@ -173,7 +273,10 @@ pub inline fn Tracker.hear(edit self, signal: Signal) {
 
 // Only the last car on a wire can still have its first sensor to trip.
 inline fn Tracker.hear_entry(edit self, entry: Entry) {
+  claim @is_shown_by(old self, entry.out_pulse(), entry.room_pulse(), true)
+
   edit lane = @lanes[entry.wire]
+  if not lane.is_long { panic("only a long wire has an entry") }
   lane.next_to_trip[signals.out_sensor] = lane.ring.back
   lane.next_to_trip[signals.room_sensor] = lane.ring.back
   lane.room_at = entry.room_at + place_behind
@@ -183,6 +286,8 @@ inline fn Tracker.hear_entry(edit self, entry: Entry) {
 }
 
 fn Tracker.hear_by_position(edit self, pulse: Pulse, ticket: Ticket) {
+  claim @is_shown_by(old self, pulse, pulse, ticket +% 1 == (old @lanes)[pulse.wire].ring.back)
+
   Pulse { wire, sensor, at } = pulse
   Wire { from, to, length, .. } = @town.wires[wire]
   position = Int(@sensors[wire][sensor])
@@ -214,6 +319,15 @@ fn Tracker.leaves_room(self, wire: WireId, position: Length) -> Bool {
 
 // The car in a place is out of it, and heading for `next`.
 inline fn Tracker.free(edit self, place: PlaceId, next: PlaceId, at: Instant) {
+  claim @free_times() == (old self).free_times().with_item_at(Int(place), at + place_behind)
+  claim every wire, time in @room_times() {
+    time == (old self).room_times()[wire]
+      or (time >= at
+        and @lanes.items[wire].ring.is_empty()
+        and @crossings[place].short_wire_left is some(left)
+        and Int(left) == wire)
+  }
+
   edit crossing = @crossings[place]
   crossing.free_at = at + place_behind
   if crossing.short_wire_left is some(wire) { @make_room_if_empty(wire, next, at) }
@@ -304,6 +418,14 @@ pub fn Tracker.move_on_to(edit self, now: Instant) { @now = now }
 
 // The car has to be the first on its wire.
 pub inline fn Tracker.admit(edit self, car: CarId, exit: WireId) {
+  // The place is known to be free, and the exit to have room. Then neither is, until it's heard.
+  proved require @is_free(@tracks[car].place) and @has_room(exit)
+  spec place_was = (old @tracks)[car].place
+  spec wire_was = (old @tracks)[car].wire
+  claim @free_times() == (old self).free_times().with_item_at(Int(place_was), never_again)
+  claim @room_times() == (old self).room_times().with_item_at(Int(exit), never_again)
+  claim @crossings[place_was].short_wire_left is none
+    or @crossings[place_was].short_wire_left == wire_was
   claim @town == old @town and Int(exit) < @town.wires.size
   claim @places() == (old self).places().with_item_at(Int(car), @town.wires[exit].to)
 
