@@ -1,5 +1,7 @@
 // The order of things on the one clock, and a queue of the cars that are due in the next few
 // seconds.
+part proofs/agenda
+
 import ./town { CarId }
 import ./units { Ticks, never_again }
 
@@ -23,6 +25,9 @@ type PerTick = Instant where 0 < it <= 1 << (32 + instant_bits)
 
 // Converts between ticks and instants, which depends on the number of cars.
 pub type Dial { tick_bits: TickBits, per_tick: PerTick }
+  claim @per_tick == 1 << @tick_bits
+
+pub spec fn Dial.has_room_for(self, cars: Int) -> Bool { cars * (1 << instant_bits) <= @per_tick }
 
 pub fn Dial.new(cars: Size) -> Dial {
   tick_bits = max(u64(max(cars - 1, 0)).bit_width(), least_car_bits) + instant_bits
@@ -31,7 +36,13 @@ pub fn Dial.new(cars: Size) -> Dial {
 
 // A car's first instant in a tick.
 pub fn Dial.instant(self, tick: Ticks, car: CarId) -> Instant {
+  claim result == @exact_instant(tick, Int(car))
+
   tick * @per_tick + (Int(car) << instant_bits)
+}
+
+pub spec fn Dial.exact_instant(self, tick: Ticks, car: Int) -> Instant {
+  tick * @per_tick + car * (1 << instant_bits)
 }
 
 pub fn Dial.last_instant(self, tick: Ticks) -> Instant { (tick + 1) * @per_tick - 1 }
@@ -51,41 +62,120 @@ pub type Agenda {
   // The first instant of the car that's due next.
   pub readonly first: Instant = never_again,
 } where groups.size > 0 and words.size == 64 * groups.size
+  claim is_mask(@groups.size - 1) and @groups.size <= 1 << 32
+  claim @first == never_again or (@first >= 0 and @first % 32 == 0)
+  claim are_grouped(@words, @groups)
+
+pub spec fn Agenda.suits(self, dial: Dial) -> Bool {
+  @groups.size * (1 << (instant_bits + group_bits)) == span * dial.per_tick
+}
+
+// Whether a car is sure to be given out by a tick.
+pub spec fn Agenda.holds(self, dial: Dial, tick: Ticks, car: Int) -> Bool {
+  opaque
+  @has(dial.exact_instant(tick, car))
+}
+
+spec fn Agenda.has(self, instant: Instant) -> Bool {
+  0 <= @first <= instant and is_marked(@words, instant / 32)
+}
 
 pub fn Agenda.new(dial: Dial) -> Agenda {
+  claim result.suits(dial)
+
   groups = (span * dial.per_tick) >> (instant_bits + group_bits)
+  prove is_mask(groups - 1) and groups * (1 << 17) == span * dial.per_tick by {
+    cases dial.tick_bits
+  }
+
   Agenda { words: List.filled(64 * groups, u64(0)), groups: List.filled(groups, u64(0)) }
 }
 
 // Makes the instant's car due in its tick, which can't be beyond the horizon.
 pub inline fn Agenda.add(edit self, instant: Instant) {
+  require instant >= 0
+  claim @was_added_to(old self, instant)
+
   bit = instant >> instant_bits
   word = (bit >> 6) & (@words.size - 1)
   @words[word] |= u64(1) << (bit & 63)
   @groups[word >> 6] |= u64(1) << (word & 63)
   @first = min(@first, bit << instant_bits)
+  proof {
+    wraps_round(bit / 64, @words.size - 1)
+    sets_a_bit((old @words)[word], bit % 64)
+    sets_a_bit((old @groups)[word / 64], word % 64)
+  }
+}
+
+pub spec fn Agenda.was_added_to(self, earlier: Agenda, instant: Instant) -> Bool {
+  @groups.size == earlier.groups.size and @has(instant) and every other: Instant {
+    if earlier.has(other) { @has(other) }
+  }
 }
 
 pub inline fn Agenda.remove_first(edit self) {
-  var group = @first >> (instant_bits + group_bits)
-  word = (@first >> (instant_bits + 6)) & (@words.size - 1)
-  rest = @words[word] & (@words[word] - 1)
+  require @first != never_again
+  claim @lost_only_first(old self)
+
+  bit = @first >> instant_bits
+  var group = bit >> group_bits
+  word = (bit >> 6) & (@words.size - 1)
+  rest = @words[word] & ~(u64(1) << (bit & 63))
   @words[word] = rest
 
-  var words_in_use = @groups[word >> 6] ^ (u64(Int(rest == 0)) << (word & 63))
+  var words_in_use = @groups[word >> 6] & ~(u64(Int(rest == 0)) << (word & 63))
   @groups[word >> 6] = words_in_use
+  proof {
+    wraps_round(bit / 64, @words.size - 1)
+    splits_word(bit / 64, @groups.size)
+    clears_a_bit((old @words)[word], bit % 64)
+    clears_a_bit((old @groups)[word / 64], word % 64)
+  }
+
+  prove are_grouped(@words, @groups)
+  prove every later in bit + 1..bit + 4096 * @groups.size {
+    if is_marked(old @words, later) { is_marked(@words, later) }
+  } by {
+    is_left_marked(old @words, @words, bit, later)
+  }
+
   last_group = group + @groups.size - 1
   while words_in_use == 0 {
+    invariant bit / 4096 <= group <= last_group and words_in_use == @groups[group % @groups.size]
+    invariant every passed in bit / 4096..group { @groups[passed % @groups.size] == 0 }
+    invariant @first == old @first
+
     if group == last_group {
+      prove every later in bit + 1..bit + 4096 * @groups.size { not is_marked(@words, later) } by {
+        is_in_its_group(@words, @groups, later)
+        if later / 4096 > last_group { comes_round(later / 4096, @groups.size) }
+      }
+
       @first = never_again
       return
     }
 
     group += 1
     words_in_use = @groups[group & (@groups.size - 1)]
+    proof wraps_round(group, @groups.size - 1)
   }
 
   next_word = group * 64 + words_in_use.trailing_zeros()
   next_bit = next_word * 64 + @words[next_word & (@words.size - 1)].trailing_zeros()
+  proof wraps_round(next_word, @words.size - 1)
+  prove every later in bit + 1..next_bit { not is_marked(@words, later) } by {
+    is_in_its_group(@words, @groups, later)
+    is_clear_below_lowest(words_in_use, later / 64 % 64)
+    is_clear_below_lowest(@words[next_word % @words.size], later % 64)
+  }
+
   @first = next_bit * (1 << instant_bits)
+}
+
+pub spec fn Agenda.lost_only_first(self, earlier: Agenda) -> Bool {
+  @groups.size == earlier.groups.size and every other: Instant {
+    is_in_span = earlier.first + 32 <= other < earlier.first + @groups.size * (1 << 17)
+    if is_in_span and earlier.has(other) { @has(other) }
+  }
 }
