@@ -34,6 +34,12 @@ pub fn Dial.new(cars: Size) -> Dial {
   Dial { tick_bits, per_tick: 1 << tick_bits }
 }
 
+pub fn Dial.has_instants_for(self, car: CarId) -> Bool {
+  claim result == @has_room_for(Int(car) + 1)
+
+  (Int(car) + 1) * (1 << instant_bits) <= @per_tick
+}
+
 // A car's first instant in a tick.
 pub fn Dial.instant(self, tick: Ticks, car: CarId) -> Instant {
   claim result == @exact_instant(tick, Int(car))
@@ -73,7 +79,7 @@ pub spec fn Agenda.suits(self, dial: Dial) -> Bool {
 // Whether a car is sure to be given out by a tick.
 pub spec fn Agenda.holds(self, dial: Dial, tick: Ticks, car: Int) -> Bool {
   opaque
-  @has(dial.exact_instant(tick, car))
+  dial.exact_instant(tick, car) <= never_again and @has(dial.exact_instant(tick, car))
 }
 
 spec fn Agenda.has(self, instant: Instant) -> Bool {

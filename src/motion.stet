@@ -7,8 +7,8 @@
 // written again if one is.
 part proofs/motion
 
-import ./agenda { Agenda, Dial, Instant }
-import ./motor { Motor, Pace }
+import ./agenda { Agenda, Dial }
+import ./motor { Motor, Pace, glide_is_steady }
 import ./plan { Light, Plan, ScriptTicks, longest_script }
 import ./town { CarId }
 import ./units { Length, Ticks, never_again }
@@ -51,6 +51,10 @@ pub type Fleet {
   pub readonly next_sweep: Ticks = sweep_interval,
 }
   claim are_safe(@drivers.items, @now)
+  claim @wakes.suits(@dial) and @dial.has_room_for(@drivers.items.size) and @now >= 0
+
+  // No plan has run out. A car is sure to be woken in time, unless it's being seen to now.
+  claim every car, driver in @drivers.items { driver.wake == @now or @is_booked(car) }
 
 pub spec fn Fleet.has(self, car: CarId) -> Bool { Int(car) < @drivers.items.size }
 
@@ -63,7 +67,7 @@ pub spec fn Fleet.position(self, car: CarId) -> Length {
 
 // No car is ever past a live coil, or the tail light that it follows.
 pub proof fn no_car_is_past_its_light(fleet: Fleet, car: CarId) {
-  require fleet.has(car), fleet.now <= fleet.drivers[car].wake
+  require fleet.has(car)
 
   spec driver = fleet.drivers[car]
   claim fleet.position(car) <= driver.coil
@@ -86,9 +90,39 @@ pub spec fn Fleet.stands_as(self, other: Fleet) -> Bool {
   @now == other.now and @stances() == other.stances()
 }
 
-// Whether no car's plan has run out.
-pub spec fn Fleet.is_up_to_date(self) -> Bool {
-  every driver in @drivers.items { driver.wake >= @now }
+// Whether a car is in the agenda for the last tick of its plan, if it has one.
+pub spec fn Fleet.is_booked(self, car: Int) -> Bool {
+  require 0 <= car < @drivers.items.size
+
+  wake = @drivers.items[car].wake
+  wake == never_again or (@now <= wake <= @now + agenda.horizon and @wakes.holds(@dial, wake, car))
+}
+
+pub spec fn Fleet.is_all_booked(self) -> Bool {
+  every car in 0..@drivers.items.size { @is_booked(car) }
+}
+
+// Whether every car but one is still booked, if it was in an earlier state.
+pub spec fn Fleet.books_all_but(self, car: CarId, earlier: Fleet) -> Bool {
+  @drivers.items.size >= earlier.drivers.items.size
+    and every other in 0..earlier.drivers.items.size {
+      other == Int(car) or not earlier.is_booked(other) or @is_booked(other)
+    }
+}
+
+// Whether a car has been given a plan, and no other has lost its booking.
+pub spec fn Fleet.has_booked(self, car: CarId, earlier: Fleet) -> Bool {
+  @has(car) and @is_booked(Int(car)) and @books_all_but(car, earlier)
+}
+
+// Whether the only cars that have lost their bookings are one, and those in a list.
+pub spec fn Fleet.has_dropped(self, car: CarId, dropped: [CarId], earlier: Fleet) -> Bool {
+  @drivers.items.size == earlier.drivers.items.size and every other in 0..@drivers.items.size {
+    other == Int(car)
+      or not earlier.is_booked(other)
+      or @is_booked(other)
+      or any each in dropped { Int(each) == other }
+  }
 }
 
 // Whether a car has been caught up, and is waiting for a new plan.
@@ -110,10 +144,12 @@ pub fn Fleet.new(cars: Size) -> Fleet {
 pub fn Fleet.add(edit self, take motor: Motor, coil: Length, leader: CarId, lead: Length) {
   require motor.tick == @now, motor.odometer == 0, motor.limit == 0, coil >= 0
   require Int(leader) <= @drivers.items.size, lead >= 0
+  claim @has_booked(CarId(old @drivers.items.size), old self)
   claim @now == old @now
   claim @stances() == (old self).stances() + [Stance { position: 0, coil, leader, lead }]
 
   car = CarId(@drivers.items.size)
+  if not @dial.has_instants_for(car) { panic("a fleet is made for its number of cars") }
   spec before = @drivers.items
   @drivers.push(Driver { plan: Plan.new(motor), coil, sensor: 0, leader, lead, wake: @now })
   proof adding_is_safe(before, @drivers.items, @now)
@@ -121,14 +157,20 @@ pub fn Fleet.add(edit self, take motor: Motor, coil: Length, leader: CarId, lead
   @park_or_write_script(car)
 }
 
-// Call this only when no car has to be woken before that tick.
+// The clock can't pass a tick in which a car has to be woken.
 pub inline fn Fleet.move_on_to(edit self, now: Ticks) {
   require now >= @now
+  proved require @is_all_booked() and now <= @next_wake()
+  claim @is_all_booked() and @next_wake() == (old self).next_wake()
   claim @now == now and @drivers == old @drivers
   claim every driver in @drivers.items {
     driver.plan.position(old @now) <= driver.plan.position(now)
   } by {
     plan.never_backs_up(driver.plan, old @now, now)
+  }
+
+  prove every car, driver in @drivers.items { driver.wake >= now } by {
+    if driver.wake != never_again { agenda.first_is_no_later(@wakes, @dial, driver.wake, car) }
   }
 
   proof time_can_pass(@drivers.items, @now, now)
@@ -142,7 +184,6 @@ pub fn Fleet.motor(self, car: CarId) -> Motor {
   claim result.odometer <= @position(@drivers[car].leader) + @drivers[car].lead
 
   driver = @drivers[car]
-  if driver.wake < @now { panic("a car is planned again before its plan runs out") }
   proof no_car_is_past_its_light(self, car)
   driver.plan.motor_at(@now)
 }
@@ -174,6 +215,7 @@ pub fn Fleet.light(self, car: CarId) -> Length {
 
 // Catches a car up to be planned, if its plan ends in this tick.
 pub inline fn Fleet.catch_up_if_due(edit self, car: CarId) -> Bool {
+  claim if result { @books_all_but(car, old self) } else { @has_booked(car, old self) }
   claim @stands_as(old self) and (not result or @is_unplanned(car))
 
   if @drivers[car].wake != @now { return false }
@@ -184,16 +226,17 @@ pub inline fn Fleet.catch_up_if_due(edit self, car: CarId) -> Bool {
 // Catches a car up to be planned, though its plan may have time to run. The cars whose plans depend
 // on that one are made due too, and listed front first.
 pub inline fn Fleet.interrupt(edit self, car: CarId, edit dropped: List<CarId>) {
+  claim @has_dropped(car, dropped, old self)
   claim @stands_as(old self) and @is_unplanned(car)
 
   if @drivers[car].follower is not none { @drop_plans_behind(car, edit dropped) }
-  if @drivers[car].wake < @now { panic("a car is planned again before its plan runs out") }
   @catch_up(car)
 }
 
 inline fn Fleet.catch_up(edit self, car: CarId) {
   proved require @has(car) and @drivers[car].wake >= @now
   proved require @drivers[car].wake == @now or @drivers[car].follower is none
+  claim @books_all_but(car, old self)
   claim @stands_as(old self) and @is_unplanned(car)
 
   spec before = @drivers.items
@@ -205,6 +248,7 @@ inline fn Fleet.catch_up(edit self, car: CarId) {
 
 fn Fleet.drop_plans_behind(edit self, car: CarId, edit dropped: List<CarId>) {
   proved require @has(car)
+  claim @has_dropped(car, dropped, old self)
   claim @stands_as(old self) and @drivers[car].follower is none
 
   proof can_drop(@drivers.items, Int(car), @now)
@@ -212,11 +256,13 @@ fn Fleet.drop_plans_behind(edit self, car: CarId, edit dropped: List<CarId>) {
   loop {
     invariant @has(next) and are_sound(@drivers.items, @now) and @stands_as(old self)
     invariant are_safe_but_for(@drivers.items, Int(next), @now)
-    invariant next == car or @drivers[car].follower is none
+    invariant next == car or (@drivers[car].follower is none and dropped.has(next))
+    invariant @has_dropped(car, dropped, old self)
+    invariant every at, driver in @drivers.items { driver.wake == @now or @is_booked(at) }
 
     spec before = @drivers.items
     edit driver = @drivers[next]
-    driver.wake = min(driver.wake, @now)
+    driver.wake = @now
     follower = driver.follower.take()
     proof dropping_is_safe(before, @drivers.items, Int(next), @now)
     next = follower else return
@@ -228,6 +274,7 @@ fn Fleet.drop_plans_behind(edit self, car: CarId, edit dropped: List<CarId>) {
 pub inline fn Fleet.release(edit self, car: CarId, coil: Length, leader: CarId, lead: Length) {
   proved require @is_unplanned(car) and @has(leader)
   proved require @drivers[car].coil <= min(coil, @position(leader) + lead)
+  claim @books_all_but(car, old self)
   claim @now == old @now and @is_unplanned(car)
   claim @drivers.items == (old @drivers.items).with_item_at(Int(car), Driver {
     ..(old @drivers)[car],
@@ -246,6 +293,7 @@ pub inline fn Fleet.release(edit self, car: CarId, coil: Length, leader: CarId, 
 
 pub fn Fleet.set_battery(edit self, car: CarId, charge: Length, standby: Pace) {
   proved require @is_unplanned(car)
+  claim @books_all_but(car, old self)
   claim @stands_as(old self) and @is_unplanned(car)
 
   spec before = @drivers.items
@@ -288,6 +336,7 @@ pub spec fn Fleet.is_clear(self, car: CarId) -> Bool {
 pub inline fn Fleet.look_ahead(edit self, car: CarId, light: Length) -> Bool {
   proved require @is_unplanned(car)
   proved require light <= @position(@drivers[car].leader) + @drivers[car].lead
+  claim @books_all_but(car, old self)
   claim @stands_as(old self) and @is_unplanned(car) and (not result or @is_clear(car))
 
   driver = @drivers[car]
@@ -334,6 +383,7 @@ inline fn Fleet.glide(edit self, car: CarId, reach: Length) {
   proved require reach <= motor.odometer
     or (reach - 1 + motor.clearance <= was.coil
       and can_glide(motor, reach - 1 + motor.top_speed, @drivers[was.leader].plan, was.lead, @now))
+  claim @books_all_but(car, old self)
   claim @stands_as(old self) and @is_unplanned(car)
   claim if (old self).is_clear(car) { @is_clear(car) }
 
@@ -346,6 +396,7 @@ inline fn Fleet.glide(edit self, car: CarId, reach: Length) {
 // This one is given the first sensor beyond the car's reach, and decides when to wake the car.
 pub inline fn Fleet.schedule(edit self, car: CarId, is_clear: Bool, sensor: Length) {
   proved require @is_unplanned(car) and (not is_clear or @is_clear(car))
+  claim @has_booked(car, old self)
   claim @stands_as(old self)
 
   @drivers[car].sensor = sensor
@@ -355,7 +406,9 @@ pub inline fn Fleet.schedule(edit self, car: CarId, is_clear: Bool, sensor: Leng
     proof glide_stays_behind(@drivers[car], @drivers[car].coil, never_again, ahead, @now)
     @leave_until(car, never_again)
   } else if reach > motor.odometer {
-    wake = motor.tick_at(reach)
+    arrival = motor.tick_at(reach)
+    wake = min(arrival, @now + agenda.horizon)
+    proof glide_is_steady(motor, wake - 1, arrival - 1)
     proof glide_stays_behind(@drivers[car], reach - 1 + motor.top_speed, wake, ahead, @now)
     @leave_until(car, wake)
   } else {
@@ -366,14 +419,16 @@ pub inline fn Fleet.schedule(edit self, car: CarId, is_clear: Bool, sensor: Leng
 // Leaves a car to its plan until a tick.
 inline fn Fleet.leave_until(edit self, car: CarId, tick: Ticks) {
   proved require @has(car) and @drivers[car].wake == @now and tick >= @now
+  proved require tick == never_again or tick <= @now + agenda.horizon
   proved require stays_behind_until(@drivers.items, Int(car), tick, @now)
+  claim @has_booked(car, old self)
   claim @now == old @now
   claim @drivers.items
     == (old @drivers.items).with_item_at(Int(car), Driver { ..(old @drivers)[car], wake: tick })
 
   spec before = @drivers.items
   @drivers[car].wake = tick
-  if tick != never_again { @wakes.add(@dial.instant(tick, car)) }
+  if tick != never_again { add_wake(edit @wakes, @dial, tick, car) }
   proof leaving_is_safe(before, @drivers.items, Int(car), @now)
 }
 
@@ -382,6 +437,7 @@ inline fn Fleet.leave_until(edit self, car: CarId, tick: Ticks) {
 fn Fleet.park_or_write_script(edit self, car: CarId) {
   proved require @is_unplanned(car)
     and @drivers[car].plan.reach <= @drivers[car].plan.motor.odometer
+  claim @has_booked(car, old self)
   claim @stands_as(old self)
 
   (leader, lead, coil) = (@drivers[car].leader, @drivers[car].lead, @drivers[car].coil)
@@ -407,6 +463,7 @@ fn Fleet.park_or_write_script(edit self, car: CarId) {
 inline fn Fleet.rely_on_leader(edit self, car: CarId, leader_odometer: Length) -> Ticks {
   spec leader_id = (old @drivers)[car].leader
   proved require @is_unplanned(car) and leader_odometer == @position(leader_id)
+  claim @books_all_but(car, old self)
   claim @stands_as(old self) and @is_unplanned(car)
   claim every at, driver in @drivers.items { driver.plan == (old @drivers.items)[at].plan }
   claim @now <= result <= known_until(@drivers[leader_id], Int(car), @now)
@@ -431,6 +488,7 @@ inline fn Fleet.write_script(edit self, car: CarId, ahead: Motor, ticks: ScriptT
   proved require leader.plan.has_motor(ahead, @now)
   proved require ahead.odometer + was.lead >= was.coil
     or @now + ticks - 1 <= known_until(leader, Int(car), @now)
+  claim @has_booked(car, old self)
   claim @stands_as(old self)
 
   driver = @drivers[car]
@@ -450,6 +508,7 @@ fn Fleet.park(edit self, car: CarId, until: Ticks) {
   proved require @is_unplanned(car)
     and @drivers[car].plan.reach <= @drivers[car].plan.motor.odometer
   proved require until > @now or until == never_again
+  claim @has_booked(car, old self)
   claim @stands_as(old self)
 
   spec before = @drivers.items
@@ -467,20 +526,43 @@ fn Fleet.park(edit self, car: CarId, until: Ticks) {
   @leave_until(car, wake)
 }
 
-// An instant in the next tick in which a car has to be woken.
-pub fn Fleet.next_wake(self) -> Instant { @wakes.first }
+inline fn add_wake(edit wakes: Agenda, dial: Dial, tick: Ticks, car: CarId) {
+  claim wakes.holds(dial, tick, Int(car)) and wakes.suits(dial) == (old wakes).suits(dial)
+  claim every wake: Ticks {
+    every other: Size {
+      if (old wakes).holds(dial, wake, other) { wakes.holds(dial, wake, other) }
+    }
+  }
+
+  wakes.add(dial.instant(tick, car))
+}
+
+// The next tick in which a car has to be woken.
+pub fn Fleet.next_wake(self) -> Ticks { @dial.tick(@wakes.first) }
 
 // Returns that car. It isn't due if it has been planned again meanwhile.
 pub inline fn Fleet.wake_next(edit self) -> CarId {
-  claim @now == old @now and @drivers == old @drivers
+  proved require @now == @next_wake()
+  claim @now == old @now and @drivers == old @drivers and @books_all_but(result, old self)
 
   car = @dial.car(@wakes.first)
   @wakes.remove_first()
+  prove every at, driver in @drivers.items {
+    if (old self).is_booked(at)
+        and driver.wake != never_again
+        and (at != Int(car) or driver.wake != @now) {
+      @wakes.holds(@dial, driver.wake, at)
+    }
+  } by {
+    agenda.removing_keeps(old @wakes, @wakes, @dial, driver.wake, at)
+  }
+
   car
 }
 
 // Call this at the very end of the tick `next_sweep`.
 pub fn Fleet.sweep(edit self) {
+  claim if (old self).is_all_booked() { @is_all_booked() }
   claim @stands_as(old self)
 
   @wake_all()
@@ -489,18 +571,23 @@ pub fn Fleet.sweep(edit self) {
 
 // Has every car woken in the next tick.
 pub fn Fleet.wake_all(edit self) {
+  claim if (old self).is_all_booked() { @is_all_booked() }
   claim @stands_as(old self)
 
   spec before = @drivers.items
   for index in 0..@drivers.items.size {
-    invariant @drivers.items.size == before.size
+    invariant @drivers.items.size == before.size and @wakes.suits(@dial)
+    invariant every at, driver in @drivers.items {
+      if (at < index and driver.wake > @now) or (old self).is_booked(at) { @is_booked(at) }
+    }
+
     invariant every at, driver in @drivers.items {
       driver == if at < index { before[at].woken_by(@now + 1) } else { before[at] }
     }
 
     edit driver = @drivers.items[index]
     driver.wake = min(driver.wake, @now + 1)
-    @wakes.add(@dial.instant(@now + 1, CarId(index)))
+    add_wake(edit @wakes, @dial, @now + 1, CarId(index))
   }
 
   proof waking_is_safe(before, @drivers.items, @now)

@@ -39,7 +39,7 @@ fn Road.plan_if_due(edit self, car: CarId) {
 fn Road.run(edit self, ticks: Ticks) {
   for _ in 0..ticks {
     @fleet.move_on_to(@fleet.now + 1)
-    while @fleet.dial.tick(@fleet.next_wake()) == @fleet.now { @plan_if_due(@fleet.wake_next()) }
+    while @fleet.next_wake() == @fleet.now { @plan_if_due(@fleet.wake_next()) }
     if @fleet.now == @fleet.next_sweep { @fleet.sweep() }
   }
 }
@@ -74,7 +74,7 @@ test "a fast car takes the speed of a slow one ahead, and closes up when that st
   expect road.motor(other).speed == slow
   road.run(20 * second)
   expect road.motor(other).odometer == 1100 * millimetre
-  expect road.fleet.next_wake() == never_again
+  expect road.fleet.wakes.first == never_again
 
   road.admit_first(2 * metre)
   road.run(30 * second)

@@ -88,7 +88,7 @@ fn check_movement(town: Town, seed: u32) {
     }
 
     // The first tick also has pulses for the sensors that the cars start beyond.
-    towns.run_tick(edit twin, Dial.new(town.cars.size), run.now, edit listener)
+    towns.run_tick(edit twin, run.now, edit listener)
     heard = listener.end_tick(run.now)
     if run.now > 1 { expect heard.sorted() == tripped.sorted() }
 

@@ -16,6 +16,7 @@ pub type Simulation {
   pub readonly watch: JamWatch,
   events: List<Event> = [],  // This is only kept to reuse its memory.
 }
+  claim @world.is_settled()
 
 pub fn Simulation.new(town: Town, seed: Int) -> Simulation {
   Simulation {
@@ -33,7 +34,7 @@ pub simd fn Simulation.run_until<E>(edit self, end: Ticks, on_event: fn(Ticks, E
   if @now >= end { return }
   if @now == 0 { @start(on_event) }
   loop {
-    (wake, action) = (@dial.tick(@world.next_wake()), @dial.tick(@controller.next_due()))
+    (wake, action) = (@world.next_wake(), @dial.tick(@controller.next_due()))
     pause = min(min(end, @world.next_sweep()), min(@controller.next_review(), @watch.next_look))
     if min(wake, action) > pause {
       @end_tick(pause, on_event)
@@ -47,7 +48,7 @@ pub simd fn Simulation.run_until<E>(edit self, end: Ticks, on_event: fn(Ticks, E
 }
 
 fn Simulation.start<E>(edit self, on_event: fn(Ticks, Event) fails E) {
-  while @dial.tick(@world.next_wake()) == 1 { @wake_car(1, on_event) }
+  while @world.next_wake() == 1 { @wake_car(1, on_event) }
   @pass_on_orders(1, on_event)
 }
 

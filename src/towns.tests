@@ -1,6 +1,5 @@
 // Small, crowded towns for tests, with loops, parallel wires, and wires that only just hold a car.
 import random
-import ./agenda { Dial }
 import ./signals { Listener, Pulse, Signal }
 import ./town { Town }
 import ./town_file
@@ -176,9 +175,9 @@ fn is_accepted(text: Str) -> Bool {
 }
 
 // Runs the next tick of a world that has no controller, in a run too short to need a sweep.
-pub fn run_tick(edit world: World, dial: Dial, now: Int, edit listener: any Listener) {
+pub fn run_tick(edit world: World, now: Int, edit listener: any Listener) {
   world.move_on_to(now)
-  while dial.tick(world.next_wake()) == now { _ = world.wake_next(edit listener) }
+  while world.next_wake() == now { _ = world.wake_next(edit listener) }
 }
 
 pub fn pulses_in(signal: Signal) -> List<Pulse> {

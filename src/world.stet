@@ -70,6 +70,9 @@ pub type World {
   claim every car, way in @ways.items { way.length == @town.cars[car].length }
   claim is_orderly(@scene())
 
+// Whether every car has a plan, and is sure to be woken by its end.
+pub spec fn World.is_settled(self) -> Bool { @fleet.is_all_booked() }
+
 // Whether a car's body is over a point on a wire, measured from the wire's start.
 pub spec fn World.is_over(self, car: CarId, wire: WireId, point: Length) -> Bool {
   require @fleet.has(car), Int(wire) < @town.wires.size
@@ -91,7 +94,7 @@ pub spec fn World.place_taken_by(self, car: CarId) -> PlaceId? {
 
 // Cars never pass through one another, on a wire or in a junction.
 pub proof fn cars_never_overlap(world: World, one: CarId, other: CarId) {
-  require world.fleet.is_up_to_date(), world.fleet.has(one), world.fleet.has(other), one != other
+  require world.fleet.has(one), world.fleet.has(other), one != other
   claim every wire: WireId {
     every point: Length {
       Int(wire) >= world.town.wires.size
@@ -110,7 +113,7 @@ pub proof fn cars_never_overlap(world: World, one: CarId, other: CarId) {
 // That covers all of a car: it's between the start of one wire and the coil of the next, and
 // there's just a junction between the two.
 pub proof fn no_car_is_off_its_way(world: World, car: CarId) {
-  require world.fleet.is_up_to_date(), world.fleet.has(car)
+  require world.fleet.has(car)
 
   spec (current, previous) = (world.ways[car].current, world.ways[car].previous)
   spec (wire, wire_before) = (world.town.wires[current.wire], world.town.wires[previous.wire])
@@ -127,6 +130,7 @@ pub proof fn no_car_is_off_its_way(world: World, car: CarId) {
 
 // In the first tick, each car trips all the sensors that it was put down beyond.
 pub fn World.new(town: Town) -> World {
+  claim result.is_settled()
   claim result.fleet.drivers.items.size == town.cars.size
 
   longest = town.longest_car()
@@ -164,7 +168,7 @@ pub fn World.new(town: Town) -> World {
   }
 
   for at in 0..town.cars.size {
-    invariant world.fleet.drivers.items.size == at and world.town == town
+    invariant world.fleet.drivers.items.size == at and world.town == town and world.is_settled()
 
     world.put_down_next_car()
   }
@@ -174,6 +178,7 @@ pub fn World.new(town: Town) -> World {
 }
 
 fn World.put_down_next_car(edit self) {
+  claim if (old self).is_settled() { @is_settled() }
   claim @fleet.drivers.items.size == old @fleet.drivers.items.size + 1 and @town == old @town
 
   id = CarId(@ways.items.size)
@@ -250,8 +255,9 @@ inline fn leave(edit lanes: SideTable<WireId, Lane>, rings: Rings, wire: WireId)
   _ = rings.pop(edit lanes[wire].ring) else panic("there's no car to admit")
 }
 
-// Call this only when no car has to be woken before that tick.
 pub fn World.move_on_to(edit self, now: Ticks) {
+  proved require @is_settled() and now <= @next_wake()
+  claim @is_settled() and @next_wake() == (old self).next_wake()
   claim @fleet.now == now
 
   spec before = @scene()
@@ -260,10 +266,12 @@ pub fn World.move_on_to(edit self, now: Ticks) {
 }
 
 // All of a tick's wakes have to come before its orders.
-pub fn World.next_wake(self) -> Instant { @fleet.next_wake() }
+pub fn World.next_wake(self) -> Ticks { @fleet.next_wake() }
 
 // Sees to the car that's next to wake, and returns an event if it has just gone flat.
 pub inline fn World.wake_next(edit self, edit listener: any Listener) -> Event? {
+  proved require @is_settled() and @fleet.now == @next_wake()
+  claim @is_settled()
   claim @fleet.now == old @fleet.now
 
   car = @fleet.wake_next()
@@ -278,11 +286,16 @@ pub fn World.next_sweep(self) -> Ticks { @fleet.next_sweep }
 
 // Call this after the orders of a tick that isn't after `next_sweep`.
 pub fn World.end_tick(edit self) {
+  proved require @is_settled()
+  claim @is_settled()
+
   if @fleet.now == @fleet.next_sweep { @fleet.sweep() }
 }
 
 // An order takes effect in time for the next tick.
 pub fn World.obey(edit self, order: Order, edit listener: any Listener) {
+  proved require @is_settled()
+  claim @is_settled()
   claim @fleet.now == old @fleet.now
 
   match order {
@@ -297,6 +310,8 @@ pub fn World.obey(edit self, order: Order, edit listener: any Listener) {
 // The controller only has the sensors to go by, so each of its admissions is checked here against
 // where the cars really are.
 pub inline fn World.admit(edit self, admission: Admission, edit listener: any Listener) {
+  proved require @is_settled()
+  claim @is_settled()
   claim @fleet.now == old @fleet.now
 
   Admission { wire, exit } = admission
@@ -315,6 +330,7 @@ pub inline fn World.admit(edit self, admission: Admission, edit listener: any Li
 inline fn World.switch(edit self, car: CarId, wire: WireId, exit: WireId) -> Length {
   proved require @fleet.is_unplanned(car) and Int(wire) < @lanes.items.size
   proved require @rings.cars(@lanes[wire].ring).first() == car
+  claim @fleet.books_all_but(car, old @fleet) and @to_plan == old @to_plan
   claim @fleet.now == old @fleet.now and @fleet.is_unplanned(car)
   claim result <= @fleet.position(@fleet.drivers[car].leader) + @fleet.drivers[car].lead
 
@@ -360,10 +376,21 @@ inline fn World.switch(edit self, car: CarId, wire: WireId, exit: WireId) -> Len
   light
 }
 
+spec fn World.is_settled_but_for(self, cars: [CarId]) -> Bool {
+  every at in 0..@fleet.drivers.items.size {
+    @fleet.is_booked(at) or any car in cars { Int(car) == at }
+  }
+}
+
 fn World.plan_dropped(edit self, edit listener: any Listener) {
+  proved require @is_settled_but_for(@to_plan)
+  claim @is_settled()
   claim @fleet.now == old @fleet.now
 
   for index in 0..@to_plan.size {
+    invariant @to_plan == old @to_plan and @fleet.now == old @fleet.now
+    invariant @is_settled_but_for(@to_plan[index..])
+
     car = @to_plan[index]
     if @fleet.catch_up_if_due(car) { @plan(car, edit listener) }
   }
@@ -372,6 +399,7 @@ fn World.plan_dropped(edit self, edit listener: any Listener) {
 }
 
 fn World.car_on_charger(edit self, charger: PlaceId) -> CarId {
+  claim @fleet.has_dropped(result, @to_plan, old @fleet)
   claim @fleet.now == old @fleet.now and @fleet.is_unplanned(result)
 
   wire = @town.places[charger].entries[0]
@@ -384,6 +412,7 @@ fn World.car_on_charger(edit self, charger: PlaceId) -> CarId {
 // The charger runs the car's lights. What it puts into the battery is added when it's turned off.
 // These two return the car.
 fn World.power_on(edit self, charger: PlaceId) -> CarId {
+  claim @fleet.has_dropped(result, @to_plan, old @fleet)
   claim @fleet.now == old @fleet.now and @fleet.is_unplanned(result)
 
   car = @car_on_charger(charger)
@@ -394,6 +423,7 @@ fn World.power_on(edit self, charger: PlaceId) -> CarId {
 }
 
 fn World.power_off(edit self, charger: PlaceId) -> CarId {
+  claim @fleet.has_dropped(result, @to_plan, old @fleet)
   claim @fleet.now == old @fleet.now and @fleet.is_unplanned(result)
 
   car = @car_on_charger(charger)
@@ -407,6 +437,8 @@ fn World.power_off(edit self, charger: PlaceId) -> CarId {
 // The car has to be caught up.
 fn World.plan(edit self, car: CarId, edit listener: any Listener) {
   proved require @fleet.is_unplanned(car)
+  claim @fleet.has_booked(car, old @fleet) and @to_plan == old @to_plan
+  claim @fleet.drivers.items.size == old @fleet.drivers.items.size
   claim @fleet.now == old @fleet.now
 
   @plan_behind(car, @fleet.least_light(car), edit listener)
@@ -415,6 +447,8 @@ fn World.plan(edit self, car: CarId, edit listener: any Listener) {
 inline fn World.plan_behind(edit self, car: CarId, light: Length, edit listener: any Listener) {
   proved require @fleet.is_unplanned(car)
   proved require light <= @fleet.position(@fleet.drivers[car].leader) + @fleet.drivers[car].lead
+  claim @fleet.has_booked(car, old @fleet) and @to_plan == old @to_plan
+  claim @fleet.drivers.items.size == old @fleet.drivers.items.size
   claim @fleet.now == old @fleet.now
 
   is_clear = @fleet.look_ahead(car, light)

@@ -32,7 +32,7 @@ fn World.settle(edit self, admission: Admission? = none) -> List<(Int, Int)> {
   var heard = Recording {}
   if admission is some(order) { @admit(order, edit heard) }
 
-  for _ in 0..10 * second { towns.run_tick(edit self, @dial, @fleet.now + 1, edit heard) }
+  for _ in 0..10 * second { towns.run_tick(edit self, @fleet.now + 1, edit heard) }
 
   heard.pulses.map(pulse => (Int(pulse.wire), Int(pulse.sensor)))
 }

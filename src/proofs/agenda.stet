@@ -82,19 +82,6 @@ proof fn is_left_marked(before: [u64], after: [u64], bit: Int, later: Int) {
 
 // What a fleet needs, in ticks and cars.
 
-pub proof fn adding_keeps(
-  before: Agenda,
-  after: Agenda,
-  dial: Dial,
-  added: Instant,
-  tick: Ticks,
-  car: Int,
-) {
-  require after.was_added_to(before, added), dial.exact_instant(tick, car) <= never_again
-  require before.holds(dial, tick, car) or added == dial.exact_instant(tick, car)
-  claim after.holds(dial, tick, car)
-}
-
 pub proof fn first_is_no_later(agenda: Agenda, dial: Dial, tick: Ticks, car: Int) {
   require agenda.holds(dial, tick, car), car >= 0, dial.has_room_for(car + 1)
   claim dial.tick(agenda.first) <= tick by { cases dial.tick_bits }
@@ -104,7 +91,7 @@ pub proof fn removing_keeps(before: Agenda, after: Agenda, dial: Dial, tick: Tic
   spec now = dial.tick(before.first)
 
   require after.lost_only_first(before), before.suits(dial), before.first != never_again
-  require before.holds(dial, tick, car), dial.exact_instant(tick, car) <= never_again
+  require before.holds(dial, tick, car)
   require car >= 0, dial.has_room_for(car + 1), tick <= now + horizon
   require tick != now or car != Int(dial.car(before.first))
 

@@ -293,7 +293,6 @@ spec fn keep_behind(stances: [Stance]) -> Bool {
 }
 
 proof fn all_keep_behind(world: World) {
-  require world.fleet.is_up_to_date()
   claim keep_behind(world.fleet.stances())
 
   prove every car: CarId {
