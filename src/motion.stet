@@ -56,6 +56,9 @@ pub type Fleet {
   // No plan has run out. A car is sure to be woken in time, unless it's being seen to now.
   claim every car, driver in @drivers.items { driver.wake == @now or @is_booked(car) }
 
+  // No change holds a car back from where it was sure to get.
+  claim every method { @keeps_promises_of(old self) }
+
 pub spec fn Fleet.has(self, car: CarId) -> Bool { Int(car) < @drivers.items.size }
 
 // The reading of a car's odometer at the end of the present tick.
@@ -75,6 +78,38 @@ pub proof fn no_car_is_past_its_light(fleet: Fleet, car: CarId) {
     and fleet.position(car) <= fleet.position(driver.leader) + driver.lead
 
   is_behind_at_present(fleet.drivers.items, Int(car), fleet.now)
+}
+
+// Whether a car is sure to have got to a reading by the end of a tick, whatever the controller
+// does.
+pub spec fn Fleet.will_reach(self, car: CarId, reading: Length, tick: Ticks) -> Bool {
+  @has(car) and every later in max(tick, @now)..=never_again {
+    @drivers[car].plan.least(@now, later) >= reading
+  }
+}
+
+pub spec fn Fleet.keeps_promises_of(self, earlier: Fleet) -> Bool {
+  @now >= earlier.now
+    and @drivers.items.size >= earlier.drivers.items.size
+    and every car, was in earlier.drivers.items {
+      promises_as_much(@drivers.items[car].plan, @now, was.plan, earlier.now)
+    }
+}
+
+// A car that was sure to get somewhere does, however it has been planned since.
+pub proof fn promises_come_true(
+  earlier: Fleet,
+  fleet: Fleet,
+  car: CarId,
+  reading: Length,
+  tick: Ticks,
+) {
+  require earlier.will_reach(car, reading, tick),
+    fleet.keeps_promises_of(earlier),
+    tick <= fleet.now
+  claim fleet.position(car) >= reading
+
+  plan.keeps_its_promise(fleet.drivers[car].plan, fleet.now)
 }
 
 // Where a car is, and what it sees.
@@ -171,6 +206,12 @@ pub inline fn Fleet.move_on_to(edit self, now: Ticks) {
 
   prove every car, driver in @drivers.items { driver.wake >= now } by {
     if driver.wake != never_again { agenda.first_is_no_later(@wakes, @dial, driver.wake, car) }
+  }
+
+  prove every driver in @drivers.items {
+    promises_as_much(driver.plan, now, driver.plan, @now)
+  } by {
+    promises_last(driver.plan, @now, now)
   }
 
   proof time_can_pass(@drivers.items, @now, now)

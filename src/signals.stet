@@ -71,7 +71,7 @@ pub fn sensors_on(town: Town, wire: Wire, longest: Length) -> Sensors {
 // Any car is out of the junction at the first sensor. On a long wire, it has left room for any
 // other at the second.
 pub spec fn are_well_laid(sensors: Sensors, wire_length: Length, longest: Length) -> Bool {
-  sensors[out_sensor] - longest >= 0
+  sensors[out_sensor] == longest >= 0
     and if 2 * longest + following_gap < wire_length - approach {
       sensors[room_sensor] - longest >= longest + following_gap
     }

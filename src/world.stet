@@ -452,39 +452,39 @@ inline fn World.plan_behind(edit self, car: CarId, light: Length, edit listener:
   claim @fleet.now == old @fleet.now
 
   is_clear = @fleet.look_ahead(car, light)
-  sensor = @trip_usual_sensors(car, edit listener)
-    else @trip_sensors(car, @fleet.drivers[car].plan.reach, edit listener)
+  sensor = @trip_usual_sensors(car, edit listener) else @trip_sensors(car, edit listener)
   @fleet.schedule(car, is_clear, sensor)
 }
 
-// A quick version of `trip_sensors` up to the car's reach, for a car on a long wire that will be at
-// top speed by its next sensor. In any other case it does nothing, and returns none.
+// A quick version of `trip_sensors`, for a car on a long wire that will be at top speed by its next
+// sensor. In any other case it does nothing, and returns none.
 inline fn World.trip_usual_sensors(edit self, car: CarId, edit listener: any Listener) -> Length? {
+  proved require @fleet.is_unplanned(car)
   claim self == World { ..old self, progress: @progress }
 
   edit progress = @progress[car]
   Stretch { wire, origin } = @ways[car].current
-  next_sensor = progress.current
   Driver { plan: Plan { motor, reach, .. }, sensor, .. } = @fleet.drivers[car]
   lane = @lanes[wire]
   if progress.previous < coil_sensor or not lane.is_long or sensor <= motor.odometer { return none }
 
+  trip = Trip { car, dial: @dial, fleet: @fleet }
   approach = origin + lane.sensors[approach_sensor]
-  if next_sensor == out_sensor {
-    room = origin + lane.sensors[room_sensor]
-    out_tick = motor.line_tick_at(origin + lane.sensors[out_sensor])
+  if progress.current == out_sensor {
+    (out, room) = (origin + lane.sensors[out_sensor], origin + lane.sensors[room_sensor])
+    out_tick = motor.line_tick_at(out)
     if reach < room or not motor.is_cruising_by(out_tick) { return none }
 
-    out_at = next_pulse(edit progress.last_pulse, @dial.instant(out_tick, car))
-    room_at = next_pulse(edit progress.last_pulse, @dial.instant(motor.line_tick_at(room), car))
+    out_at = trip.pulse_at(out, out_tick, edit progress.last_pulse)
+    room_at = trip.pulse_at(room, motor.line_tick_at(room), edit progress.last_pulse)
     progress.current = approach_sensor
     listener.hear(:entry(Entry { wire, out_at, room_at }))
-  } else if next_sensor != approach_sensor or motor.speed < motor.top_speed {
+  } else if progress.current != approach_sensor or motor.speed < motor.top_speed {
     return none
   }
 
   if reach < approach { return approach }
-  at = next_pulse(edit progress.last_pulse, @dial.instant(motor.line_tick_at(approach), car))
+  at = trip.pulse_at(approach, motor.line_tick_at(approach), edit progress.last_pulse)
   progress.current = coil_sensor
   listener.hear(:pulse(Pulse { wire, sensor: approach_sensor, at }))
 
@@ -493,18 +493,13 @@ inline fn World.trip_usual_sensors(edit self, car: CarId, edit listener: any Lis
   if coil == signals.no_sensor { motion.no_sensor } else { origin + coil }
 }
 
-// The instant of a car's next pulse, given its first instant in that tick.
-inline fn next_pulse(edit last_pulse: Instant, first_in_tick: Instant) -> Instant {
-  last_pulse = max(first_in_tick, last_pulse + signals.instants_per_pulse)
-  last_pulse
-}
-
-// Reports the sensors that a car trips up to a reading, and returns the reading of the next one.
-fn World.trip_sensors(edit self, car: CarId, reach: Length, edit listener: any Listener) -> Length {
+// Reports the sensors that a car trips within its reach, and returns the reading of the next one.
+fn World.trip_sensors(edit self, car: CarId, edit listener: any Listener) -> Length {
+  proved require @fleet.is_unplanned(car)
   claim self == World { ..old self, progress: @progress }
 
   edit progress = @progress[car]
-  trip = Trip { car, reach, dial: @dial, motor: @fleet.drivers[car].plan.motor }
+  trip = Trip { car, dial: @dial, fleet: @fleet }
   Way { current, previous, .. } = @ways[car]
   if progress.previous < coil_sensor {
     sensors = @lanes[previous.wire].sensors[..coil_sensor]
@@ -518,8 +513,27 @@ fn World.trip_sensors(edit self, car: CarId, reach: Length, edit listener: any L
   trip.along(current, sensors, edit progress.current, edit progress.last_pulse, edit listener)
 }
 
-// A car's glide as far as `reach`.
-data Trip { car: CarId, reach: Length, dial: Dial, motor: read Motor }
+// A car's glide as far as its reach.
+data Trip { car: CarId, dial: Dial, fleet: read Fleet }
+
+// The instant of the car's next pulse, which is in the tick in which its glide gets to a reading.
+inline fn Trip.pulse_at(self, reading: Length, tick: Ticks, edit last_pulse: Instant) -> Instant {
+  spec own = @fleet.drivers[@car].plan
+  proved require @fleet.is_unplanned(@car) and reading <= own.reach
+  proved require (tick >= @fleet.now and own.motor.glide(tick) >= reading)
+    or own.motor.line_at(tick) >= reading
+
+  // A pulse is reported ahead of time, but is never dated before its car is really at the sensor.
+  claim @fleet.will_reach(@car, reading, @dial.tick(result))
+
+  last_pulse = max(@dial.instant(tick, @car), last_pulse + signals.instants_per_pulse)
+  proof {
+    agenda.is_no_earlier(@dial, tick, Int(@car), last_pulse)
+    motion.glide_will_reach(@fleet, @car, reading, tick, @dial.tick(last_pulse))
+  }
+
+  last_pulse
+}
 
 inline fn Trip.along(
   self,
@@ -529,13 +543,16 @@ inline fn Trip.along(
   edit last_pulse: Instant,
   edit listener: any Listener,
 ) -> Length {
+  proved require @fleet.is_unplanned(@car)
+
+  Plan { motor, reach, .. } = @fleet.drivers[@car].plan
   while tripped < sensors.size {
     sensor = tripped
     if sensors[sensor] == signals.no_sensor { break }
     reading = stretch.origin + sensors[sensor]
-    if reading > @reach { return reading }
+    if reading > reach { return reading }
 
-    at = next_pulse(edit last_pulse, @dial.instant(@motor.tick_at(reading), @car))
+    at = @pulse_at(reading, motor.tick_at(reading), edit last_pulse)
     tripped += 1
     listener.hear(:pulse(Pulse { wire: stretch.wire, sensor, at }))
   }

@@ -82,6 +82,11 @@ proof fn is_left_marked(before: [u64], after: [u64], bit: Int, later: Int) {
 
 // What a fleet needs, in ticks and cars.
 
+pub proof fn is_no_earlier(dial: Dial, tick: Ticks, car: Int, instant: Instant) {
+  require car >= 0, instant >= dial.exact_instant(tick, car)
+  claim dial.tick(instant) >= tick by { cases dial.tick_bits }
+}
+
 pub proof fn first_is_no_later(agenda: Agenda, dial: Dial, tick: Ticks, car: Int) {
   require agenda.holds(dial, tick, car), car >= 0, dial.has_room_for(car + 1)
   claim dial.tick(agenda.first) <= tick by { cases dial.tick_bits }

@@ -23,6 +23,10 @@ spec fn stays_behind(
   every tick in now..=until { own.position(tick) <= ahead.least(known, tick) + lead }
 }
 
+spec fn promises_as_much(own: Plan, now: Ticks, was: Plan, then: Ticks) -> Bool {
+  every tick in now..=never_again { own.least(now, tick) >= was.least(then, tick) }
+}
+
 // The last tick of a leader's plan that a car can rely on.
 spec fn known_until(leader: Driver, car: Int, now: Ticks) -> Ticks {
   if leader.follower is some(follower) and Int(follower) == car {
@@ -91,6 +95,40 @@ spec fn differ_at(before: [Driver], after: [Driver], car: Int) -> Bool {
 
 spec fn Driver.woken_by(self, tick: Ticks) -> Driver {
   Driver { ..self, wake: if @wake > tick and tick >= Int.min_value() { tick } else { @wake } }
+}
+
+proof fn promises_last(own: Plan, now: Ticks, later: Ticks) {
+  require now <= later
+  claim promises_as_much(own, later, own, now)
+
+  prove every tick in later..=never_again { own.least(later, tick) >= own.least(now, tick) } by {
+    plan.least_grows(own, now, later, tick)
+  }
+}
+
+// A car gets to each reading within its reach by the time that its glide does.
+pub proof fn glide_will_reach(
+  fleet: Fleet,
+  car: CarId,
+  reading: Length,
+  tick: Ticks,
+  until: Ticks,
+) {
+  spec own = fleet.drivers[car].plan
+
+  require fleet.is_unplanned(car), reading <= own.reach, tick <= until
+  require (tick >= fleet.now and own.motor.glide(tick) >= reading)
+    or own.motor.line_at(tick) >= reading
+
+  claim fleet.will_reach(car, reading, until)
+
+  prove every later in max(until, fleet.now)..=never_again {
+    own.motor.glide(later) >= reading
+  } by {
+    if tick >= fleet.now { motor.glide_is_steady(own.motor, tick, later) }
+    motor.glide_is_above_line(own.motor, later)
+    mul_monotonic(tick, later, own.motor.top_speed)
+  }
 }
 
 // Lemmas about two cars.
@@ -354,10 +392,15 @@ spec fn is_replanned(before: [Driver], after: [Driver], car: Int, now: Ticks) ->
 
 proof fn replanning_is_safe(before: [Driver], after: [Driver], car: Int, now: Ticks) {
   require is_replanned(before, after, car, now)
+  claim promises_as_much(after[car].plan, now, before[car].plan, now)
   claim are_sound(after, now) and stays_behind_until(after, car, now, now)
   claim every other in 0..after.size { other == car or is_safe(after, other, now) }
 
   (was, new) = (before[car].plan, after[car].plan)
+  prove every tick in now..=never_again { new.least(now, tick) >= was.least(now, tick) } by {
+    plan.keeps_earlier_promise(new, was, now, tick)
+  }
+
   prove are_sound(after, now)
   prove every other in 0..after.size { other == car or is_safe(after, other, now) } by {
     driver = before[other]
@@ -394,6 +437,7 @@ proof fn can_still_glide(before: [Driver], after: [Driver], car: Int, bound: Len
 proof fn catching_up_is_safe(before: [Driver], after: [Driver], car: Int, now: Ticks) {
   require is_replanned(before, after, car, now), after[car].plan.motor.tick == now
   require after[car].plan.reach == before[car].plan.reach
+  claim promises_as_much(after[car].plan, now, before[car].plan, now)
   claim are_safe(after, now)
 
   replanning_is_safe(before, after, car, now)
@@ -418,6 +462,7 @@ proof fn gliding_is_safe(before: [Driver], after: [Driver], car: Int, now: Ticks
     or reach <= own.odometer
     or can_glide(own, reach - 1 + own.top_speed, before[leader].plan, was.lead, now)
 
+  claim promises_as_much(after[car].plan, now, before[car].plan, now)
   claim are_safe(after, now)
   claim if can_glide(own, was.coil, before[leader].plan, was.lead, now) {
     can_glide(after[car].plan.motor, was.coil, after[leader].plan, was.lead, now)
@@ -446,6 +491,7 @@ proof fn script_is_safe(before: [Driver], after: [Driver], car: Int, now: Ticks)
   require leader.plan.position(now) + driver.lead >= driver.coil
     or now + own.script.ticks - 1 <= known_until(leader, car, now)
 
+  claim promises_as_much(after[car].plan, now, before[car].plan, now)
   claim are_safe(after, now) and stays_behind_until(after, car, now + own.script.ticks, now)
 
   replanning_is_safe(before, after, car, now)

@@ -34,6 +34,7 @@ spec fn are_apart(lanes: [Lane], rings: Rings) -> Bool {
 spec fn Lane.matches(self, town: Town, wire: Wire) -> Bool {
   (@from, @to) == (wire.from, wire.to)
     and 0 <= @length == wire.length
+    and (not @is_long or @sensors[out_sensor] <= @sensors[room_sensor])
     and Int(@from) < town.places.size
     and following_gap <= @leg - @length == town.places[@from].size
 }
