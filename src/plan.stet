@@ -6,12 +6,16 @@ part proofs/plan
 import ./motor { Motor, Pace, Pose, next_speed }
 import ./units { Length, Ticks }
 
-pub const longest_script: Ticks = 63
+// With 63, a fleet's drivers are 512 bytes apart, and crowd each other out of the cache.
+pub const longest_script: Ticks = 55
 
 pub type ScriptTicks = Ticks where 0 <= it <= longest_script
 
 // How far a car has driven after each number of ticks, starting with none.
-pub type Script { pub readonly ticks: ScriptTicks = 0, pub readonly distances: [u32; 64] = [0; 64] }
+pub type Script {
+  pub readonly ticks: ScriptTicks = 0,
+  pub readonly distances: [u32; longest_script + 1] = [0; longest_script + 1],
+}
 
 pub spec fn Script.suits(self, motor: Motor) -> Bool {
   @distances[0] == 0
@@ -168,6 +172,8 @@ pub inline fn Plan.rehearse(self, light: Light, ticks: ScriptTicks, sensor: Leng
   ahead = light.plan
   last_reading = min(sensor, @motor.flat_at)
   room_to_glide = @motor.clearance + 8 * @motor.top_speed
+  (start, first_reading) = (@motor.odometer, ahead.motor.odometer + light.lead)
+  skipped = ScriptTicks(min(@motor.tick - ahead.motor.tick, ahead.script.ticks))
   var script = Script {}, odometer = @motor.odometer, speed = @motor.speed
   var reading = light.motor.odometer + light.lead, coasting = light.motor.coasting()
   for index in 0..ticks {
@@ -187,14 +193,13 @@ pub inline fn Plan.rehearse(self, light: Light, ticks: ScriptTicks, sensor: Leng
     speed = next_speed(speed, @motor.top_speed, @motor.flat_at - odometer, room)
     odometer += speed
     script.ticks = index + 1
-    script.distances[index + 1] = u32(odometer - @motor.odometer)
+    script.distances[index + 1] = u32(odometer - start)
     if odometer >= last_reading or room > room_to_glide { break }
 
     proof never_backs_up(ahead, now + index, now + index + 1)
     if reading >= @motor.limit { continue }
     reading = if ahead.script.ticks > 0 {
-      done = min(@motor.tick + index + 1 - ahead.motor.tick, ahead.script.ticks)
-      ahead.motor.odometer + ahead.script.distances[done] + light.lead
+      first_reading + ahead.script.distances[min(skipped + index + 1, ahead.script.ticks)]
     } else {
       reading + coasting.next()
     }
