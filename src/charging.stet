@@ -469,8 +469,9 @@ fn Desk.best_offer(edit self, ahead: PlaceId, reading: Gauge) -> Offer {
     @offers.push(Offer { charger, trip, cars_booked: @cars_booked[charger] })
   }
 
-  // There always is one.
   proof routes.outlooks_are_right(@routes, ahead)
+
+  // There's always a charger in range, so this panic can't happen.
   prove any offer in @offers { offer.trip < reading.range }
   gauge.choose_charger(@offers, reading.range) else panic("a car was sent to charge too late")
 }

@@ -235,8 +235,8 @@ pub inline fn Controller.admit(edit self, car: CarId) -> Admission? {
   claim if result is some(Admission { wire, exit }) {
     wire == (old @tracker).tracks[car].wire
       and @town.leaves(exit, place_was)
-      and (old @tracker).is_free(place_was)
-      and (old @tracker).has_room(exit)
+      and (old @tracker).knows_free(place_was)
+      and (old @tracker).knows_room(exit)
   }
 
   // A car that has been sent to charge is shown the way to its charger.
@@ -288,7 +288,7 @@ inline fn Controller.choose_exit(edit self, place: PlaceId, fork: Fork) -> WireI
   proved require every exit in fork.exits { @town.leaves(exit, place) }
   claim identical(self, Controller { ..old self, rng: @rng })
   claim if result is some(exit) {
-    @tracker.has_room(exit)
+    @tracker.knows_room(exit)
       and @town.leaves(exit, place)
       and (fork.count > 2 or fork.exits.has(exit))
   }
@@ -304,7 +304,7 @@ inline fn Controller.choose_exit(edit self, place: PlaceId, fork: Fork) -> WireI
 
 fn Controller.choose_among_many(edit self, place: PlaceId) -> WireId? {
   claim identical(self, Controller { ..old self, rng: @rng })
-  claim if result is some(exit) { @tracker.has_room(exit) and @town.leaves(exit, place) }
+  claim if result is some(exit) { @tracker.knows_room(exit) and @town.leaves(exit, place) }
 
   exits = @charging.routes().exits(place)
   open = exits.count(exit => @can_roam_to(place, exit))

@@ -104,6 +104,14 @@ spec fn Tracker.free_times(self) -> [Instant] { @crossings.items.map(crossing =>
 
 spec fn Tracker.room_times(self) -> [Instant] { @lanes.items.map(lane => lane.room_at) }
 
+pub spec fn Tracker.knows_free(self, place: PlaceId) -> Bool {
+  @free_times().get(Int(place)) is some(time) and time <= @now
+}
+
+pub spec fn Tracker.knows_room(self, wire: WireId) -> Bool {
+  @room_times().get(Int(wire)) is some(time) and time <= @now
+}
+
 // Whether a pulse shows that a car's tail is out of a place by an instant.
 spec fn Tracker.shows_free(self, pulse: Pulse, place: Int, by: Instant) -> Bool {
   Int(pulse.wire) < @town.wires.size
@@ -419,7 +427,9 @@ pub fn Tracker.move_on_to(edit self, now: Instant) { @now = now }
 // The car has to be the first on its wire.
 pub inline fn Tracker.admit(edit self, car: CarId, exit: WireId) {
   // The place is known to be free, and the exit to have room. Then neither is, until it's heard.
-  proved require @is_free(@tracks[car].place) and @has_room(exit)
+  proved require Int(car) < @tracks.items.size
+    and @knows_free(@tracks[car].place)
+    and @knows_room(exit)
   spec place_was = (old @tracks)[car].place
   spec wire_was = (old @tracks)[car].wire
   claim @free_times() == (old self).free_times().with_item_at(Int(place_was), never_again)
@@ -452,7 +462,11 @@ pub fn Tracker.leg(self, wire: WireId) -> Length {
   @lanes[wire].leg
 }
 
-pub fn Tracker.is_free(self, place: PlaceId) -> Bool { @crossings[place].free_at <= @now }
+pub fn Tracker.is_free(self, place: PlaceId) -> Bool {
+  claim result == @knows_free(place)
+
+  @crossings[place].free_at <= @now
+}
 
 // The car that has been admitted to a place and isn't yet known to be out of it.
 pub fn Tracker.occupant(self, place: PlaceId) -> CarId? {
@@ -473,4 +487,8 @@ pub inline fn Tracker.request(self, wire: WireId) -> Request? {
 
 // Whether a car that's sent to this wire is sure to get right out of the junction, even if nothing
 // on the wire ever moves again.
-pub fn Tracker.has_room(self, wire: WireId) -> Bool { @lanes[wire].room_at <= @now }
+pub fn Tracker.has_room(self, wire: WireId) -> Bool {
+  claim result == @knows_room(wire)
+
+  @lanes[wire].room_at <= @now
+}
