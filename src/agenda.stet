@@ -90,9 +90,6 @@ pub fn Agenda.new(dial: Dial) -> Agenda {
   claim result.suits(dial)
 
   groups = (span * dial.per_tick) >> (instant_bits + group_bits)
-  prove is_mask(groups - 1) and groups * (1 << 17) == span * dial.per_tick by {
-    cases dial.tick_bits
-  }
 
   Agenda { words: List.filled(64 * groups, u64(0)), groups: List.filled(groups, u64(0)) }
 }
@@ -142,15 +139,12 @@ pub inline fn Agenda.remove_first(edit self) {
   prove are_grouped(@words, @groups)
   prove every later in bit + 1..bit + 4096 * @groups.size {
     if is_marked(old @words, later) { is_marked(@words, later) }
-  } by {
-    is_left_marked(old @words, @words, bit, later)
   }
 
   last_group = group + @groups.size - 1
   while words_in_use == 0 {
     invariant bit / 4096 <= group <= last_group and words_in_use == @groups[group % @groups.size]
     invariant every passed in bit / 4096..group { @groups[passed % @groups.size] == 0 }
-    invariant @first == old @first
 
     if group == last_group {
       prove every later in bit + 1..bit + 4096 * @groups.size { not is_marked(@words, later) } by {

@@ -109,19 +109,6 @@ pub proof fn no_car_is_overdue(charging: Charging, car: CarId) {
 
   claim charging.range_left(car)
     > routes.outlooks[account.place].worst + reserve + account.gauge.standby
-
-  is_above_level(account, Int(car), charging.desk, charging.desk.reviews.exact_last_turn(car))
-}
-
-proof fn is_above_level(account: Account, car: Int, desk: Desk, second: Seconds) {
-  require 0 <= car < 1 << 32, Int(account.place) < desk.routes.outlooks.items.size
-  require account.is_watched(car, desk), second <= desk.reviews.exact_last_turn(CarId(car))
-  claim account.gauge.is_sent
-    or account.estimate(second) > desk.routes.outlooks[account.place].worst + account.gauge.margin
-
-  if not account.gauge.is_sent {
-    mul_monotonic(second, account.alarm - 1, account.gauge.standby)
-  }
 }
 
 // Whether an event books a car in at a charger that its estimate covers the trip to.
@@ -180,7 +167,6 @@ pub fn Charging.new(town: Town, edit events: List<Event>) -> Charging {
   charging.accounts.items.reserve(town.cars.size)
   for at in 0..town.cars.size {
     invariant charging.is_for(town) and charging.places().size == at
-    invariant charging.desk.reviews.now == 1 and charging.desk.reviews.cars_reviewed == 0
     invariant every done in 0..at {
       town.wires.get(Int(town.cars[done].start_wire))?.to == charging.places()[done]
     }
@@ -285,6 +271,8 @@ pub fn Charging.drive(edit self, car: CarId, exit: WireId, distance: Length) -> 
   claim if result is some(event) { @is_sent_in_time(car, event) }
 
   edit account = @accounts[car]
+
+  // The gauge needs the last outlook to have allowed for this exit.
   proof if not account.gauge.is_sent { routes.outlooks_are_right(@desk.routes, account.place) }
   account.catch_up(car, @desk)
   account.place = @desk.routes.town.wires[exit].to
@@ -353,7 +341,6 @@ fn Account.catch_up(edit self, car: CarId, desk: Desk) {
     and @place == old @place
     and @booking == old @booking
 
-  proof is_above_level(self, Int(car), desk, turn)
   second = desk.reviews.last_turn(car)
   @gauge.pay(@unpaid_distance + (second - @paid_for) * @gauge.standby, desk.routes.outlooks[@place])
   @paid_for = second
@@ -412,7 +399,6 @@ fn Account.renew(edit self, car: CarId, edit desk: Desk) {
   if @alarm <= @paid_for or to_spare <= @unwatched() * @gauge.standby {
     fastest_drain = @gauge.standby + max(desk.routes.town.cars[car].top_speed, 1) * units.second
     seconds = to_spare.ceil_div(fastest_drain)
-    proof mul_monotonic(@gauge.standby, fastest_drain, seconds - 1)
     @alarm = @paid_for + seconds
     desk.reviews.book(car, @alarm)
   }
@@ -469,10 +455,11 @@ fn Desk.best_offer(edit self, ahead: PlaceId, reading: Gauge) -> Offer {
     @offers.push(Offer { charger, trip, cars_booked: @cars_booked[charger] })
   }
 
-  proof routes.outlooks_are_right(@routes, ahead)
-
   // There's always a charger in range, so this panic can't happen.
-  prove any offer in @offers { offer.trip < reading.range }
+  prove any offer in @offers { offer.trip < reading.range } by {
+    routes.outlooks_are_right(@routes, ahead)
+  }
+
   gauge.choose_charger(@offers, reading.range) else panic("a car was sent to charge too late")
 }
 

@@ -103,8 +103,6 @@ fn Controller.review(edit self) {
   proved require @charging.reviews().is_under_way()
 
   while @charging.start_turn() is some(car) {
-    invariant @charging.reviews().is_under_way()
-
     if @duties[car].held_until is some(time) and time <= @now() { @finish_service(car) }
     if @charging.stand(car) is some(event) { @recall(car, event) }
   }

@@ -134,21 +134,8 @@ pub fn lowest_share(shares: [Share]) -> CarId? {
     invariant every other in shares[..at] { lowest.range * other.full <= other.range * lowest.full }
 
     lead = i128(lowest.range) * share.full - i128(share.range) * lowest.full
-    if lead > 0 or (lead == 0 and share.car < lowest.car) {
-      prove every other in shares[..at] {
-        share.range * other.full <= other.range * share.full
-      } by {
-        shares_are_ordered(share, lowest, other)
-      }
-
-      lowest = share
-    }
+    if lead > 0 or (lead == 0 and share.car < lowest.car) { lowest = share }
   }
 
   lowest.car
-}
-
-proof fn shares_are_ordered(a: Share, b: Share, c: Share) {
-  require a.range * b.full <= b.range * a.full, b.range * c.full <= c.range * b.full
-  claim a.range * c.full <= c.range * a.full
 }

@@ -208,12 +208,6 @@ pub inline fn Fleet.move_on_to(edit self, now: Ticks) {
     if driver.wake != never_again { agenda.first_is_no_later(@wakes, @dial, driver.wake, car) }
   }
 
-  prove every driver in @drivers.items {
-    promises_as_much(driver.plan, now, driver.plan, @now)
-  } by {
-    promises_last(driver.plan, @now, now)
-  }
-
   proof time_can_pass(@drivers.items, @now, now)
   @now = now
 }
@@ -292,13 +286,10 @@ fn Fleet.drop_plans_behind(edit self, car: CarId, edit dropped: List<CarId>) {
   claim @has_dropped(car, dropped, old self)
   claim @stands_as(old self) and @drivers[car].follower is none
 
-  proof can_drop(@drivers.items, Int(car), @now)
   var next = car
   loop {
-    invariant @has(next) and are_sound(@drivers.items, @now) and @stands_as(old self)
+    // Only `next` may be relying on a plan that has been dropped.
     invariant are_safe_but_for(@drivers.items, Int(next), @now)
-    invariant next == car or (@drivers[car].follower is none and dropped.has(next))
-    invariant @has_dropped(car, dropped, old self)
     invariant every at, driver in @drivers.items { driver.wake == @now or @is_booked(at) }
 
     spec before = @drivers.items
@@ -390,13 +381,7 @@ pub inline fn Fleet.look_ahead(edit self, car: CarId, light: Length) -> Bool {
   }
 
   spec bound = min(coil, clear_until + motor.top_speed)
-  prove if clear_until >= motor.odometer { can_glide(motor, bound, ahead, driver.lead, @now) } by {
-    if light >= coil {
-      can_glide_to_light(motor, bound, ahead, driver.lead, @now)
-    } else {
-      can_glide_less(motor, clear_until + motor.top_speed, bound, ahead, driver.lead, @now)
-    }
-  }
+  prove if clear_until >= motor.odometer { can_glide(motor, bound, ahead, driver.lead, @now) }
 
   furthest = motor.odometer + motor.top_speed * longest_glide
   var last_start = min(min(clear_until, coil - motor.clearance), furthest)
@@ -408,9 +393,6 @@ pub inline fn Fleet.look_ahead(edit self, car: CarId, light: Length) -> Bool {
   // A script is quicker than a glide of a tick or two, so none so short is promised.
   is_worthwhile = last_start - motor.odometer >= 2 * motor.top_speed
   reach = if is_worthwhile { last_start + 1 } else { motor.odometer }
-  proof if is_worthwhile {
-    can_glide_less(motor, bound, reach - 1 + motor.top_speed, ahead, driver.lead, @now)
-  }
 
   @glide(car, reach)
   will_last & (clear_until >= coil)
@@ -617,15 +599,6 @@ pub fn Fleet.wake_all(edit self) {
 
   spec before = @drivers.items
   for index in 0..@drivers.items.size {
-    invariant @drivers.items.size == before.size and @wakes.suits(@dial)
-    invariant every at, driver in @drivers.items {
-      if (at < index and driver.wake > @now) or (old self).is_booked(at) { @is_booked(at) }
-    }
-
-    invariant every at, driver in @drivers.items {
-      driver == if at < index { before[at].woken_by(@now + 1) } else { before[at] }
-    }
-
     edit driver = @drivers.items[index]
     driver.wake = min(driver.wake, @now + 1)
     add_wake(edit @wakes, @dial, @now + 1, CarId(index))

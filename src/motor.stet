@@ -216,11 +216,9 @@ pub inline fn Motor.tick_at(self, reading: Length) -> Ticks {
   claim result >= @tick and @glide(result) >= reading
   claim if reading > @odometer { result > @tick and @glide(result - 1) < reading }
 
-  proof glide_starts_here(self)
   if reading <= @odometer { return @tick }
   tick = @line_tick_at(reading)
   if not @is_cruising_by(tick) { return @early_tick_at(reading) }
-  proof glide_joins_line(self, tick)
   tick
 }
 
@@ -229,7 +227,6 @@ pub inline fn Motor.line_tick_at(self, reading: Length) -> Ticks {
   claim @intercept + @top_speed * (result - 1) < reading <= @intercept + @top_speed * result
   claim if reading > @odometer { result > @tick }
 
-  proof lag_is_positive(@top_speed - @speed)
   divide(reading - @intercept - 1, @top_speed, @reciprocal) + 1
 }
 
@@ -239,11 +236,9 @@ fn Motor.early_tick_at(self, reading: Length) -> Ticks {
   proved require reading > @odometer
   claim result > @tick and @glide(result - 1) < reading <= @glide(result)
 
-  proof glide_starts_here(self)
   var tick = @tick, odometer = @odometer, speed = @speed
   while odometer < reading {
     invariant tick >= @tick and odometer == @glide(tick) and speed == @top_speed - @shortfall(tick)
-    invariant tick == @tick or @glide(tick - 1) < reading
 
     speed = min(speed + acceleration, @top_speed)
     odometer += speed

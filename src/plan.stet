@@ -76,7 +76,6 @@ inline fn Script.play(self, edit motor: Motor, now: Ticks) {
   done = now - motor.tick
   if done > @ticks { panic("a car is planned again before its script runs out") }
   if done == 0 { return }
-  proof script_goes_forward(self, motor, done, @ticks)
   distance = Int(@distances[done])
   motor.drive_to(now, motor.odometer + distance, distance - @distances[done - 1])
 }
@@ -184,9 +183,6 @@ pub inline fn Plan.rehearse(self, light: Light, ticks: ScriptTicks, sensor: Leng
       or reading >= @motor.limit
       or (coasting.is_at(ahead.motor, now + index)
         and reading == ahead.motor.pose(now + index).odometer + light.lead)
-    invariant every at in 0..index {
-      @motor.odometer + script.distances[at + 1] <= ahead.position(now + at) + light.lead
-    }
 
     room = min(reading, @motor.limit) - odometer
     if room == 0 { break }

@@ -106,12 +106,10 @@ pub fn Reviews.start_turn(edit self) -> CarId? {
       and first.second == @next_second
       and Int(first.car) < @cars_reviewed {
     invariant @keeps(old self) and is_heap(@booked.items(), is_sooner)
-    invariant every review in @booked.items() { @next_second <= review.second }
 
     @booked.pop(is_sooner)
   }
 
-  proof heap_root_is_minimum(@booked.items(), is_sooner)
   if @booked.peek() is some(Review { second, car }) and second == @next_second {
     @cars_reviewed = Int(car)
     return car
@@ -140,7 +138,6 @@ pub fn Reviews.close(edit self, is_wanted_again: Bool) {
   claim @keeps(old self) and @now == old @now
 
   first = @booked.peek()?.second else no_review
-  proof heap_root_is_minimum(@booked.items(), is_sooner)
   @next_second = if is_wanted_again { min(first, @next_second + 1) } else { first }
   @cars_reviewed = 0
 }

@@ -72,8 +72,6 @@ pub fn Rings.add(edit self, capacity: u32 = 2) -> Ring {
   claim result.start == old @slots.size and (old @slots).is_prefix_of(@slots)
   claim every other: Ring {
     if (old self).holds(other) { @leaves_alone(old self, other, result) }
-  } by {
-    keeps_cars(old self, self, other)
   }
 
   start = u32(@slots.size)
@@ -132,7 +130,6 @@ pub inline fn Rings.pop(self, edit ring: Ring) -> CarId? {
 
   car = try @first(ring)
   ring.remove_first()
-  proof if @holds(old ring) { pops(self, old ring, ring) }
   car
 }
 

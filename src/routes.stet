@@ -140,8 +140,6 @@ fn check_exits(town: Town, tables: Tables) {
   claim every place in 0..town.places.size { has_own_exits(town, tables, place) }
 
   for at, place in town.places {
-    invariant every done in 0..at { has_own_exits(town, tables, done) }
-
     fork = tables.roaming_forks.items[at]
     are_own = place.exits.all(exit => town.is_exit_of(exit, at))
       and town.is_exit_of(fork.exits[0], at)
@@ -154,17 +152,9 @@ fn check_trips(town: Town, tables: Tables, chargers: [PlaceId], outlooks: [Outlo
   proved require outlooks.size == town.places.size
   claim are_trips_right(town, tables, chargers, outlooks)
 
-  for from in 0..town.places.size {
-    invariant every done in 0..from {
-      is_row_right(town, tables, chargers, done, outlooks[done].trip)
-    }
-
-    check_row(town, tables, chargers, from, outlooks[from].trip)
-  }
+  for from in 0..town.places.size { check_row(town, tables, chargers, from, outlooks[from].trip) }
 
   for id: WireId, wire in town.wires {
-    invariant every done in 0..Int(id) { is_allowed_for(town, outlooks, done) }
-
     if town.leg(id) + outlooks[Int(wire.to)].trip > outlooks[Int(wire.from)].worst {
       panic("an outlook allows for every exit")
     }
@@ -176,10 +166,6 @@ fn check_row(town: Town, tables: Tables, chargers: [PlaceId], from: Size, neares
 
   var has_nearest = false
   for column, charger in chargers {
-    invariant every done in 0..column { is_step_right(town, tables, chargers[done], done, from) }
-    invariant not has_nearest
-      or any done in 0..column { tables.trip_at(from, done) is some(trip) and trip <= nearest }
-
     trip = tables.trip(from, column) else continue
     if trip <= nearest { has_nearest = true }
     is_right = if from == Int(charger) {

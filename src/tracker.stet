@@ -222,14 +222,7 @@ pub fn Tracker.new(town: Town) -> Tracker {
     arrivals: Agenda.new(dial),
   }
 
-  for id: CarId, car in town.cars {
-    invariant tracker.town == town and tracker.places().size == town.cars.size
-    invariant every done in 0..Int(id) {
-      town.wires.get(Int(town.cars[done].start_wire))?.to == tracker.places()[done]
-    }
-
-    tracker.enter(id, car.start_wire)
-  }
+  for id: CarId, car in town.cars { tracker.enter(id, car.start_wire) }
 
   tracker
 }

@@ -123,9 +123,6 @@ pub proof fn no_car_is_off_its_way(world: World, car: CarId) {
     or (wire_before.to == wire.from
       and current.origin
         == previous.origin + wire_before.length + world.town.places[wire.from].size)
-
-  all_keep_behind(world)
-  prove is_placed(world.scene(), Int(car))
 }
 
 // In the first tick, each car trips all the sensors that it was put down beyond.
@@ -138,9 +135,6 @@ pub fn World.new(town: Town) -> World {
   lanes.items.reserve(town.wires.size)
   for at, wire in town.wires {
     invariant lanes.items.size == at and are_apart(lanes.items, rings)
-    invariant every done, lane in lanes.items {
-      lane.matches(town, town.wires[done]) and lane.ring.is_empty()
-    }
 
     size = town.places[wire.from].size
     if size < following_gap or wire.length < 0 { panic("a town file allows no such size") }
@@ -388,7 +382,6 @@ fn World.plan_dropped(edit self, edit listener: any Listener) {
   claim @fleet.now == old @fleet.now
 
   for index in 0..@to_plan.size {
-    invariant @to_plan == old @to_plan and @fleet.now == old @fleet.now
     invariant @is_settled_but_for(@to_plan[index..])
 
     car = @to_plan[index]
@@ -528,7 +521,6 @@ inline fn Trip.pulse_at(self, reading: Length, tick: Ticks, edit last_pulse: Ins
 
   last_pulse = max(@dial.instant(tick, @car), last_pulse + signals.instants_per_pulse)
   proof {
-    agenda.is_no_earlier(@dial, tick, Int(@car), last_pulse)
     motion.glide_will_reach(@fleet, @car, reading, tick, @dial.tick(last_pulse))
   }
 

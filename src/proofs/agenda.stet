@@ -57,39 +57,13 @@ proof fn is_in_its_group(words: [u64], groups: [u64], bit: Int) {
   require are_grouped(words, groups), is_marked(words, bit)
   claim has_bit(groups[bit / 4096 % groups.size], bit / 64 % 64)
     and groups[bit / 4096 % groups.size] != 0
-
-  splits_word(bit / 64, groups.size)
-  is_clear_below_lowest(words[bit / 64 % words.size], bit % 64)
-  is_clear_below_lowest(groups[bit / 4096 % groups.size], bit / 64 % 64)
-}
-
-proof fn differ_in_ring(a: Int, b: Int, size: Int) {
-  require 0 <= a < b < a + size
-  claim a % size != b % size
-}
-
-proof fn is_left_marked(before: [u64], after: [u64], bit: Int, later: Int) {
-  spec word = bit / 64 % before.size
-
-  require 0 <= bit < later < bit + 64 * before.size, is_marked(before, later)
-  require after == before.with_item_at(word, before[word] & ~(u64(1) << (bit % 64)))
-
-  claim is_marked(after, later)
-
-  clears_a_bit(before[word], bit % 64)
-  if later % 64 == bit % 64 { differ_in_ring(bit / 64, later / 64, before.size) }
 }
 
 // What a fleet needs, in ticks and cars.
 
-pub proof fn is_no_earlier(dial: Dial, tick: Ticks, car: Int, instant: Instant) {
-  require car >= 0, instant >= dial.exact_instant(tick, car)
-  claim dial.tick(instant) >= tick by { cases dial.tick_bits }
-}
-
 pub proof fn first_is_no_later(agenda: Agenda, dial: Dial, tick: Ticks, car: Int) {
   require agenda.holds(dial, tick, car), car >= 0, dial.has_room_for(car + 1)
-  claim dial.tick(agenda.first) <= tick by { cases dial.tick_bits }
+  claim dial.tick(agenda.first) <= tick
 }
 
 pub proof fn removing_keeps(before: Agenda, after: Agenda, dial: Dial, tick: Ticks, car: Int) {
@@ -103,7 +77,5 @@ pub proof fn removing_keeps(before: Agenda, after: Agenda, dial: Dial, tick: Tic
   claim after.holds(dial, tick, car)
 
   instant = dial.exact_instant(tick, car)
-  prove before.first + 32 <= instant < before.first + span * dial.per_tick by {
-    cases dial.tick_bits
-  }
+  prove before.first + 32 <= instant < before.first + span * dial.per_tick
 }

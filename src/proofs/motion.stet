@@ -97,15 +97,6 @@ spec fn Driver.woken_by(self, tick: Ticks) -> Driver {
   Driver { ..self, wake: if @wake > tick and tick >= Int.min_value() { tick } else { @wake } }
 }
 
-proof fn promises_last(own: Plan, now: Ticks, later: Ticks) {
-  require now <= later
-  claim promises_as_much(own, later, own, now)
-
-  prove every tick in later..=never_again { own.least(later, tick) >= own.least(now, tick) } by {
-    plan.least_grows(own, now, later, tick)
-  }
-}
-
 // A car gets to each reading within its reach by the time that its glide does.
 pub proof fn glide_will_reach(
   fleet: Fleet,
@@ -126,29 +117,10 @@ pub proof fn glide_will_reach(
     own.motor.glide(later) >= reading
   } by {
     if tick >= fleet.now { motor.glide_is_steady(own.motor, tick, later) }
-    motor.glide_is_above_line(own.motor, later)
-    mul_monotonic(tick, later, own.motor.top_speed)
   }
 }
 
 // Lemmas about two cars.
-
-proof fn can_glide_to_light(motor: Motor, bound: Length, ahead: Plan, lead: Length, now: Ticks) {
-  require bound <= ahead.position(now) + lead
-  claim can_glide(motor, bound, ahead, lead, now)
-}
-
-proof fn can_glide_less(
-  motor: Motor,
-  bound: Length,
-  less: Length,
-  ahead: Plan,
-  lead: Length,
-  now: Ticks,
-) {
-  require can_glide(motor, bound, ahead, lead, now), less <= bound
-  claim can_glide(motor, less, ahead, lead, now)
-}
 
 proof fn closing_takes_time(
   top: Int,
@@ -162,13 +134,7 @@ proof fn closing_takes_time(
   require slack >= 0, distance * closing <= slack * top < (distance + 1) * closing
   claim min(top * ticks, distance + top) <= slack + ahead_top * ticks + top
 
-  mul_monotonic(top - ahead_top, closing, ticks)
-  if (ticks - 1) * closing > slack {
-    mul_monotonic(top, closing + ahead_top, slack)
-    mul_monotonic(slack, ticks * closing, ahead_top)
-    prove distance * closing <= (slack + ahead_top * ticks) * closing
-    prove distance <= slack + ahead_top * ticks
-  }
+  if (ticks - 1) * closing > slack { mul_monotonic(top, closing + ahead_top, slack) }
 }
 
 proof fn closes_up_no_sooner(
@@ -193,15 +159,11 @@ proof fn closes_up_no_sooner(
 
   plan.never_backs_up(ahead, now, now)
   if clear_until + own.clearance > ahead.motor.odometer + lead {
-    if slack < 0 { mul_monotonic(closing, own.top_speed, -slack) }
-    prove slack >= 0
     prove every tick in now..=never_again {
       min(own.glide(tick), clear_until + own.top_speed) <= ahead.least(now, tick) + lead
     } by {
       closing_takes_time(own.top_speed, ahead.motor.top_speed, closing, slack, distance, tick - now)
-      motor.glide_starts_here(own)
       motor.glide_is_steady(own, now, tick)
-      motor.glide_is_above_line(ahead.motor, tick)
     }
   }
 }
@@ -220,10 +182,7 @@ proof fn glide_stays_behind(driver: Driver, bound: Length, until: Ticks, ahead: 
       driver.plan.position(tick) <= ahead.least(known, tick) + driver.lead
     } by {
       motor.never_beats_glide(own, tick)
-      if until > now {
-        motor.glide_is_steady(own, tick, until)
-        motor.glide_is_steady(own, until - 1, until)
-      }
+      if until > now { motor.glide_is_steady(own, tick, until) }
 
       plan.least_grows(ahead, now, known, tick)
     }
@@ -262,10 +221,6 @@ proof fn stays_behind_new_plan(
 ) {
   require stays_behind(own, until, was, now, lead, now), ahead.continues(was, now)
   claim stays_behind(own, until, ahead, now, lead, now)
-
-  prove every tick in now..=until { own.position(tick) <= ahead.least(now, tick) + lead } by {
-    plan.keeps_earlier_promise(ahead, was, now, tick)
-  }
 }
 
 proof fn can_glide_behind_new_plan(
@@ -278,14 +233,6 @@ proof fn can_glide_behind_new_plan(
 ) {
   require can_glide(own, bound, was, lead, now), ahead == was or ahead.continues(was, now)
   claim can_glide(own, bound, ahead, lead, now)
-
-  if ahead != was {
-    prove every tick in now..=never_again {
-      min(own.glide(tick), bound) <= ahead.least(now, tick) + lead
-    } by {
-      plan.keeps_earlier_promise(ahead, was, now, tick)
-    }
-  }
 }
 
 proof fn can_glide_on(
@@ -298,12 +245,6 @@ proof fn can_glide_on(
 ) {
   require can_glide(was, bound, ahead, lead, now), own.is_on_glide_of(was), own.tick <= now
   claim can_glide(own, bound, ahead, lead, now)
-
-  prove every tick in now..=never_again {
-    min(own.glide(tick), bound) <= ahead.least(now, tick) + lead
-  } by {
-    motor.shares_glide(own, was, tick)
-  }
 }
 
 // A plan that ends short of where the light is now.
@@ -334,7 +275,6 @@ proof fn is_behind_at_present(drivers: [Driver], car: Int, now: Ticks) {
   claim driver.plan.position(now) <= driver.coil
   claim driver.plan.position(now) <= drivers[Int(driver.leader)].plan.position(now) + driver.lead
 
-  plan.never_backs_up(driver.plan, now, now)
   plan.keeps_its_promise(drivers[Int(driver.leader)].plan, now)
 }
 
@@ -369,14 +309,6 @@ proof fn adding_is_safe(before: [Driver], after: [Driver], now: Ticks) {
   leader = after[Int(driver.leader)]
   plan.never_backs_up(driver.plan, now, now)
   plan.never_backs_up(leader.plan, now, now)
-  stays_short_of_light(
-    driver.plan,
-    now,
-    leader.plan,
-    known_until(leader, before.size, now),
-    driver.lead,
-    now,
-  )
 }
 
 // A car's plan is replaced by one that's only for the present tick.
@@ -397,11 +329,7 @@ proof fn replanning_is_safe(before: [Driver], after: [Driver], car: Int, now: Ti
   claim every other in 0..after.size { other == car or is_safe(after, other, now) }
 
   (was, new) = (before[car].plan, after[car].plan)
-  prove every tick in now..=never_again { new.least(now, tick) >= was.least(now, tick) } by {
-    plan.keeps_earlier_promise(new, was, now, tick)
-  }
 
-  prove are_sound(after, now)
   prove every other in 0..after.size { other == car or is_safe(after, other, now) } by {
     driver = before[other]
     prove is_safe(before, other, now)
@@ -413,10 +341,6 @@ proof fn replanning_is_safe(before: [Driver], after: [Driver], car: Int, now: Ti
       }
     }
   }
-
-  leader = after[Int(after[car].leader)]
-  is_behind_at_present(before, car, now)
-  stays_short_of_light(new, now, leader.plan, known_until(leader, car, now), after[car].lead, now)
 }
 
 // What could be done before such a change can be done after it.
@@ -431,7 +355,6 @@ proof fn can_still_glide(before: [Driver], after: [Driver], car: Int, bound: Len
 
   (was, own, lead) = (before[car].plan.motor, after[car].plan.motor, after[car].lead)
   can_glide_on(was, own, bound, before[leader].plan, lead, now)
-  can_glide_behind_new_plan(own, bound, before[leader].plan, after[leader].plan, lead, now)
 }
 
 proof fn catching_up_is_safe(before: [Driver], after: [Driver], car: Int, now: Ticks) {
@@ -471,10 +394,6 @@ proof fn gliding_is_safe(before: [Driver], after: [Driver], car: Int, now: Ticks
   }
 
   replanning_is_safe(before, after, car, now)
-  prove is_safe(before, car, now)
-  if reach > own.odometer {
-    can_still_glide(before, after, car, reach - 1 + own.top_speed, now)
-  }
 }
 
 proof fn script_is_safe(before: [Driver], after: [Driver], car: Int, now: Ticks) {
@@ -495,7 +414,6 @@ proof fn script_is_safe(before: [Driver], after: [Driver], car: Int, now: Ticks)
   claim are_safe(after, now) and stays_behind_until(after, car, now + own.script.ticks, now)
 
   replanning_is_safe(before, after, car, now)
-  is_behind_at_present(before, car, now)
   (until, known) = (now + own.script.ticks, known_until(leader, car, now))
   prove every tick in now..=until {
     own.position(tick) <= leader.plan.least(known, tick) + driver.lead
@@ -503,14 +421,8 @@ proof fn script_is_safe(before: [Driver], after: [Driver], car: Int, now: Ticks)
     plan.never_backs_up(own, tick, tick)
     plan.never_backs_up(leader.plan, now, min(known, tick))
     if tick > now and tick - 1 <= known {
-      prove own.position(tick) == own.motor.odometer + own.script.distances[tick - 1 - now + 1]
       plan.never_backs_up(leader.plan, tick - 1, min(known, tick))
     }
-  }
-
-  prove stays_behind(own, until, leader.plan, known, driver.lead, now)
-  if Int(driver.leader) == car {
-    stays_behind_new_plan(own, until, leader.plan, own, driver.lead, now)
   }
 }
 
@@ -524,8 +436,6 @@ proof fn standing_is_safe(drivers: [Driver], car: Int, until: Ticks, now: Ticks)
 
   leader = drivers[Int(driver.leader)]
   is_behind_at_present(drivers, car, now)
-  plan.never_backs_up(driver.plan, now, now)
-  plan.never_backs_up(driver.plan, until, until)
   stays_short_of_light(
     driver.plan,
     until,
@@ -548,20 +458,7 @@ proof fn releasing_is_safe(before: [Driver], after: [Driver], car: Int, now: Tic
 
   claim are_safe(after, now)
 
-  leader = after[Int(driver.leader)]
-  Plan { motor: own, reach, .. } = driver.plan
   plan.never_backs_up(driver.plan, now, now)
-  stays_short_of_light(
-    driver.plan,
-    now,
-    leader.plan,
-    known_until(leader, car, now),
-    driver.lead,
-    now,
-  )
-  if reach > own.odometer {
-    can_glide_to_light(own, reach - 1 + own.top_speed, leader.plan, driver.lead, now)
-  }
 
   prove every other in 0..after.size { is_safe(after, other, now) } by {
     prove is_safe(before, other, now)
@@ -613,9 +510,7 @@ proof fn leaving_is_safe(before: [Driver], after: [Driver], car: Int, now: Ticks
   require stays_behind_until(before, car, after[car].wake, now)
   claim are_safe(after, now)
 
-  prove are_sound(after, now) and have_same_plans(before, after)
   prove every other in 0..after.size { is_safe(after, other, now) } by {
-    prove is_safe(before, other, now)
     still_stays_behind(before, after, other, after[other].wake, after[other].wake, now)
   }
 }
@@ -629,17 +524,7 @@ proof fn waking_is_safe(before: [Driver], after: [Driver], now: Ticks) {
   prove are_sound(after, now) and have_same_plans(before, after)
   prove every car in 0..after.size { is_safe(after, car, now) } by {
     prove is_safe(before, car, now)
-    still_stays_behind(before, after, car, before[car].wake, after[car].wake, now)
   }
-}
-
-proof fn can_drop(drivers: [Driver], car: Int, now: Ticks) {
-  require are_safe(drivers, now), 0 <= car < drivers.size
-  claim are_safe_but_for(drivers, car, now)
-
-  prove is_safe(drivers, car, now)
-
-  still_stays_behind(drivers, drivers, car, drivers[car].wake, min(drivers[car].wake, now), now)
 }
 
 proof fn dropping_is_safe(before: [Driver], after: [Driver], car: Int, now: Ticks) {
@@ -650,7 +535,6 @@ proof fn dropping_is_safe(before: [Driver], after: [Driver], car: Int, now: Tick
   spec next = if before[car].follower is some(follower) { Int(follower) } else { -1 }
   claim are_safe_but_for(after, next, now)
 
-  prove are_sound(after, now) and have_same_plans(before, after)
   prove every other, driver in after {
     until = if other == next { min(driver.wake, now) } else { driver.wake }
     stays_behind_until(after, other, until, now) and can_keep_promise(after, other, now)
@@ -670,9 +554,7 @@ proof fn linking_is_safe(before: [Driver], after: [Driver], leader: Int, now: Ti
 
   claim are_safe(after, now)
 
-  prove have_same_plans(before, after)
   prove every car in 0..after.size { is_safe(after, car, now) } by {
-    prove is_safe(before, car, now)
     driver = before[car]
     known = known_until(after[Int(driver.leader)], car, now)
     if known_until(before[Int(driver.leader)], car, now) <= known {

@@ -7,39 +7,11 @@ proof fn reciprocal_is_exact(distance: Int, speed: Int, reciprocal: Int, quotien
   claim quotient * speed <= distance < (quotient + 1) * speed
 
   mul_monotonic(quotient * (1 << 69), distance * reciprocal, speed)
-  mul_monotonic(distance * reciprocal + 1, (quotient + 1) * (1 << 69), speed)
-  mul_monotonic(1 << 69, reciprocal * speed, distance)
-  mul_monotonic(reciprocal * speed, (1 << 69) + (1 << 16), distance)
 }
-
-proof fn lag_is_positive(shortfall: Speed) {
-  require shortfall >= 0
-  claim lag(shortfall) >= 0
-  claim if shortfall < acceleration { lag(shortfall) == 0 }
-}
-
-proof fn lag_after_a_tick(shortfall: Speed) {
-  require shortfall >= 0
-  claim lag(shortfall) == lag(max(shortfall - acceleration, 0)) + max(shortfall - acceleration, 0)
-}
-
-pub proof fn glide_starts_here(motor: Motor) { claim motor.glide(motor.tick) == motor.odometer }
 
 proof fn glide_takes_a_step(motor: Motor, tick: Ticks) {
   require tick > motor.tick
   claim motor.glide(tick) == motor.glide(tick - 1) + motor.top_speed - motor.shortfall(tick)
-
-  lag_after_a_tick(motor.shortfall(tick - 1))
-}
-
-proof fn glide_joins_line(motor: Motor, tick: Ticks) {
-  require tick > motor.tick, tick >= motor.cruise_tick
-  claim motor.glide(tick) == motor.intercept + motor.top_speed * tick
-  claim motor.glide(tick - 1) == motor.intercept + motor.top_speed * (tick - 1)
-  claim motor.shortfall(tick) == 0
-
-  lag_is_positive(motor.shortfall(tick - 1))
-  lag_is_positive(0)
 }
 
 // A car keeps to its glide for as long as it has its clearance.
@@ -50,10 +22,8 @@ proof fn keeps_to_glide(motor: Motor, tick: Ticks) {
   claim motor.pose(tick).odometer == motor.glide(tick)
   claim motor.pose(tick).speed == motor.top_speed - motor.shortfall(tick)
 
-  glide_starts_here(motor)
   if tick > motor.tick {
     glide_takes_a_step(motor, tick)
-    if tick - 1 > motor.tick { glide_takes_a_step(motor, tick - 1) }
     keeps_to_glide(motor, tick - 1)
   }
 }
@@ -64,7 +34,6 @@ proof fn cruises_until(motor: Motor, tick: Ticks) {
   claim motor.pose(tick).odometer == motor.intercept + motor.top_speed * tick
   claim motor.pose(tick).speed == motor.top_speed and lag(0) == 0
 
-  glide_joins_line(motor, tick)
   keeps_to_glide(motor, tick)
 }
 
@@ -90,11 +59,7 @@ pub proof fn never_beats_glide(motor: Motor, tick: Ticks) {
   claim motor.pose(tick).odometer <= motor.glide(tick)
   claim motor.pose(tick).speed <= motor.top_speed - motor.shortfall(tick)
 
-  glide_starts_here(motor)
-  if tick > motor.tick {
-    glide_takes_a_step(motor, tick)
-    never_beats_glide(motor, tick - 1)
-  }
+  if tick > motor.tick { never_beats_glide(motor, tick - 1) }
 }
 
 pub proof fn glide_is_steady(motor: Motor, earlier: Ticks, later: Ticks) {
@@ -110,8 +75,6 @@ pub proof fn glide_is_steady(motor: Motor, earlier: Ticks, later: Ticks) {
 
 pub proof fn glide_is_above_line(motor: Motor, tick: Ticks) {
   claim motor.intercept + motor.top_speed * tick <= motor.glide(tick)
-
-  lag_is_positive(motor.shortfall(tick))
 }
 
 // A car that still has its clearance has had it all along.
@@ -121,12 +84,7 @@ pub proof fn glides_while_clear(motor: Motor, tick: Ticks) {
   claim motor.pose(tick).odometer == motor.glide(tick)
   claim motor.pose(tick).speed == motor.top_speed - motor.shortfall(tick)
 
-  if tick > motor.tick {
-    never_backs_up(motor, tick - 1, tick)
-    glides_while_clear(motor, tick - 1)
-  }
-
-  keeps_to_glide(motor, tick)
+  if tick > motor.tick { glides_while_clear(motor, tick - 1) }
 }
 
 pub proof fn catches_up_on_glide(later: Motor, earlier: Motor) {
@@ -136,9 +94,4 @@ pub proof fn catches_up_on_glide(later: Motor, earlier: Motor) {
   claim later.is_on_glide_of(earlier)
 
   glides_while_clear(earlier, later.tick)
-}
-
-pub proof fn shares_glide(later: Motor, earlier: Motor, tick: Ticks) {
-  require later.is_on_glide_of(earlier), tick >= later.tick
-  claim later.glide(tick) == earlier.glide(tick)
 }

@@ -17,10 +17,6 @@ proof fn keeps_cars(before: Rings, after: Rings, ring: Ring) {
   require before.holds(ring), before.slots.size <= after.slots.size
   require every at in ring.start..ring.start + ring.mask + 1 { after.slots[at] == before.slots[at] }
   claim after.holds(ring) and after.cars(ring) == before.cars(ring)
-
-  prove every index in 0..ring.back -% ring.front {
-    after.car_at(ring, index) == before.car_at(ring, index)
-  }
 }
 
 proof fn pushes(before: Rings, after: Rings, was: Ring, ring: Ring, car: CarId) {
@@ -32,29 +28,10 @@ proof fn pushes(before: Rings, after: Rings, was: Ring, ring: Ring, car: CarId) 
   claim after.holds(ring) and after.cars(ring) == before.cars(was) + [car]
   claim every other: Ring {
     if before.holds(other) and other.is_apart_from(was) { after.leaves_alone(before, other, ring) }
-  } by {
-    keeps_cars(before, after, other)
   }
 
   prove ring.back -% ring.front == size + 1
-  prove slot_at(was, size) == was.start + (was.back & was.mask)
   prove every index in 0..size { after.car_at(ring, index) == before.car_at(was, index) } by {
     slots_differ(was, index, size)
-  }
-
-  prove after.car_at(ring, size) == car
-}
-
-proof fn pops(rings: Rings, was: Ring, ring: Ring) {
-  require rings.holds(was), was.front != was.back, ring == Ring { ..was, front: was.front +% 1 }
-  claim rings.holds(ring) and rings.cars(was) == [rings.car_at(was, 0)] + rings.cars(ring)
-
-  prove ring.back -% ring.front == (was.back -% was.front) - 1
-  prove every index in 0..ring.back -% ring.front {
-    slot_at(ring, index) == slot_at(was, index + 1)
-  }
-
-  prove every index in 0..ring.back -% ring.front {
-    rings.cars(ring)[index] == rings.cars(was)[index + 1]
   }
 }

@@ -160,11 +160,6 @@ proof fn driving_is_orderly(before: Scene, after: Scene) {
   }
 
   claim is_orderly(after)
-
-  prove is_whole(after)
-  prove every car in 0..after.ways.size { is_placed(after, car) } by {
-    prove is_placed(before, car)
-  }
 }
 
 proof fn putting_down_is_orderly(before: Scene, after: Scene) {
@@ -193,19 +188,6 @@ proof fn putting_down_is_orderly(before: Scene, after: Scene) {
     ]
 
   claim is_orderly(after)
-
-  prove is_whole(before)
-  prove after.queues[wire][before.queues[wire].size] == id
-  prove is_whole(after)
-  prove every other, line in after.queues {
-    every at in 0..line.size { is_followed(after, other, at) }
-  } by {
-    if at < before.queues[other].size { prove is_followed(before, other, at) }
-  }
-
-  prove every other in 0..after.ways.size { is_placed(after, other) } by {
-    if other < car { prove is_placed(before, other) }
-  }
 }
 
 // Whether the first car on a wire has been moved to an exit, with the junction clear. `between` is
@@ -252,17 +234,6 @@ proof fn switching_keeps_whole(before: Scene, between: [Lane], after: Scene, wir
   require is_whole(before), 0 <= wire < before.lanes.size, 0 <= exit < before.lanes.size
   require before.queues[wire].size > 0, has_switched(before, between, after, wire, exit)
   claim is_whole(after)
-
-  id = before.queues[wire][0]
-  prove after.queues[exit][after.queues[exit].size - 1] == id
-  prove every car, way in after.ways {
-    any each in after.queues[Int(way.current.wire)] { Int(each) == car }
-  } by {
-    own = Int(way.current.wire)
-    if car != Int(id) and before.queues[own].find_where(each => Int(each) == car) is some(at) {
-      prove Int(after.queues[own][if own == wire { at - 1 } else { at }]) == car
-    }
-  }
 }
 
 proof fn switching_is_orderly(before: Scene, between: [Lane], after: Scene, wire: Int, exit: Int) {
@@ -273,9 +244,6 @@ proof fn switching_is_orderly(before: Scene, between: [Lane], after: Scene, wire
   switching_keeps_whole(before, between, after, wire, exit)
   prove every other, line in after.queues {
     every at in 0..line.size { is_followed(after, other, at) }
-  } by {
-    was_at = if other == wire { at + 1 } else { at }
-    if was_at < before.queues[other].size { prove is_followed(before, other, was_at) }
   }
 
   prove is_followed(before, wire, 0)
@@ -324,7 +292,6 @@ proof fn keep_in_line(scene: Scene, wire: Int, front: Int, back: Int) {
   claim nose(scene, Int(line[back]))
     <= nose(scene, Int(line[front])) - scene.ways[Int(line[front])].length - following_gap
 
-  prove is_followed(scene, wire, back - 1) and is_placed(scene, Int(line[back - 1]))
   if back - 1 > front { keep_in_line(scene, wire, front, back - 1) }
 }
 
@@ -345,12 +312,10 @@ proof fn keep_apart(scene: Scene, one: Int, other: Int) {
     nose(scene, one) <= scene.stances[other].position + light_offset(others, others.previous)
   }
 
-  prove is_placed(scene, one) and is_placed(scene, other)
   wire = Int(own.current.wire)
   line = scene.queues[wire]
   if line.find_where(each => Int(each) == one) is some(at) {
     if at > 0 { keep_in_line(scene, wire, 0, at) }
-    prove is_placed(scene, Int(line[0]))
     if line.find_where(each => Int(each) == other) is some(other_at) {
       keep_in_line(scene, wire, min(at, other_at), max(at, other_at))
     }
