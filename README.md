@@ -45,17 +45,26 @@ There has to be a way from every place to every other, and each wire has to be a
 
 ## How it's fast
 
-Nothing is done for a car while nothing can happen to it. Its motion is worked out ahead (src/motion.stet), the sensors' pulses are reported with their times once they're certain (src/world.stet), and a junction is operated only when one of them can matter (src/tracker.stet). src/plain/ has the version that moves every car in every tick. It's the one to read for the rules, and the tests hold the fast one to it.
+Nothing is done for a car while nothing can happen to it. Its motion is worked out ahead (src/motion.stet and src/plan.stet), the sensors' pulses are reported with their times once they're certain (src/world.stet), and a junction is operated only when one of them can matter (src/tracker.stet). src/plain/ has the version that moves every car in every tick. It's the one to read for the rules, and the tests hold the fast one to it.
 
 ## How sure it is
 
+The proofs are of the fast code that a run uses, and hold for as long as the run goes on. They don't say that a run never stops at one of its checks, or that cars get anywhere. The longer arguments are in src/proofs/.
+
 **Proved:**
-- Given the room ahead of a car that's close behind another, the speed that's chosen for a tick never takes it further than that. Working out the room, moving the car by that speed, and telling when a car is far enough behind to be left alone, are only tested. So is the rule that cars never pass through one another.
-- Given the distances to the chargers, a gauge that's asked at each wire and each second calls for a charge while its estimated range still covers the trip, whichever exit the car takes, and the charger that's chosen is within that range. Finding those distances, skipping the times when it would say no, and steering the car there, are only tested.
+- **Cars never pass through one another.** At the end of every tick, no two cars are over the same point of a wire or in the same junction, and none is past a live coil or the tail light that it follows. That covers gliding, following and standing cars, with any sensors and batteries, whatever the controller orders. It rests on the world's checks of each admission, below. (`cars_never_overlap` in src/world.stet, `no_car_is_past_its_light` in src/motion.stet)
+- **The controller admits a car only when, by its sensors, the junction is empty and the exit has room.** An admission takes both. Only a pulse gives them back, from a sensor that's far enough along for any car, and the time that's worked out for a pulse is never before its car gets there. The proof stops between the two sides: that the controller puts each pulse down to the right car, knows which cars are on a wire, and doesn't act on a pulse before its tick, is only tested. So it isn't proved that its admissions pass the world's checks. (`Controller.admit`, `Tracker.hear`, `Trip.pulse_at`)
+- **Each car is sent to charge while its estimated range still covers the trip.** In a town with a charger, a car that isn't booked in at one could always take any exit ahead and still reach one with its reserve, by an estimate that pays for every wire and second. So no allowance or alarm skips a time when it had to be sent. It's booked in at a charger that's within that estimate, and at each junction it's given the exit for that charger. The distances are checked, below. That it stops at the charger, and that a sound battery has what the estimate says, are only tested. (`no_car_is_overdue` and `is_sent_in_time` in src/charging.stet, `Controller.admit`)
+- Of the cars that are due a top-up, the one that's chosen has the lowest share of its range. Listing those cars, their shares, and ties are only tested. (`lowest_share`)
+- A car that's left to itself for many ticks ends up at the place and the speed that a tick at a time would give. (`Motor.catch_up`)
 
 **Checked as it runs,** and the run stops if not:
-- On every admission, against where the cars really are: the junction is empty, and there's room for the car's full length beyond it.
-- Whenever a car's position is brought up to date: it isn't past the stop coil that it was heading for.
-- Whenever a gauge is brought up to date: the car isn't overdue to be sent.
+- On every admission, against where the cars really are: the junction is empty, the car is out of the junction before, and there's room for its full length beyond.
+- Once, before the run: the way to each charger is as long as the trip that's allowed for, and the range that a car has to keep allows for every exit. That the ways are the shortest is only tested.
 
-**Only tested:** the rest. Generated towns have to give the same events, odometers and batteries as the plain version. Crowded ones are also compared in every tick with a separate model, for crashes, admissions, the controller's tracking, batteries and trips to the chargers. They also check the buses' calls, and which cars count as jammed. The causes of jams, the report and the town file are tested by examples. Scripts run a week of the example town, and compare the whole traces of a day of 256 cars and two weeks of 30 with those of the first version.
+**Only tested:** the rest.
+- Generated towns have to give the same events, odometers and batteries as the plain version. Some reach the limits of a town file, and run for two hours. One fixed town runs for more than a day, and one has its traffic in the last hour of the longest run.
+- Crowded towns, and towns of any size, are compared in every tick with a separate model, for crashes, admissions, the controller's tracking, batteries and trips to the chargers.
+- Crowded towns also check the buses' calls, which cars count as jammed, that a jam's cause is really in the way of its cars, and every row of the report.
+- The town file is tested by examples.
+- Scripts run a week of the example town, and the longest run at the greatest speed. They compare the whole traces of a day of 256 cars and two weeks of 30 with those of the first version, mended to compare top-up shares exactly.
