@@ -53,7 +53,7 @@ The proofs are of the fast code that a run uses, and hold for as long as the run
 
 **Proved:**
 - **Cars never pass through one another.** At the end of every tick, no two cars are over the same point of a wire or in the same junction, and none is past a live coil or the tail light that it follows. That covers gliding, following and standing cars, with any sensors and batteries, whatever the controller orders. It rests on the world's checks of each admission, below. (`cars_never_overlap` in src/world.stet, `no_car_is_past_its_light` in src/motion.stet)
-- **The controller admits a car only when, by its sensors, the junction is empty and the exit has room.** An admission takes both. Only a pulse gives them back, from a sensor that's far enough along for any car, and the time that's worked out for a pulse is never before its car gets there. The proof stops between the two sides: that the controller puts each pulse down to the right car, knows which cars are on a wire, and doesn't act on a pulse before its tick, is only tested. So it isn't proved that its admissions pass the world's checks. (`Controller.admit`, `Tracker.hear`, `Trip.pulse_at`)
+- **The controller admits a car only when, by its sensors, the junction is empty and the exit has room.** An admission takes both. Only a pulse gives them back, from a sensor that's far enough along for any car, or one that shows that a short wire has emptied. The time that's worked out for a pulse is never before its car gets there. The proof stops between the two sides: that the controller puts each pulse down to the right car, knows which cars are on a wire, and doesn't act on a pulse before its tick, is only tested. So it isn't proved that its admissions pass the world's checks. (`Controller.admit`, `Tracker.hear`, `Trip.pulse_at`)
 - **Each car is sent to charge while its estimated range still covers the trip.** In a town with a charger, a car that isn't booked in at one could always take any exit ahead and still reach one with its reserve, by an estimate that pays for every wire and second. So no allowance or alarm skips a time when it had to be sent. It's booked in at a charger that's within that estimate, and at each junction it's given the exit for that charger. The distances are checked, below. That it stops at the charger, and that a sound battery has what the estimate says, are only tested. (`no_car_is_overdue` and `is_sent_in_time` in src/charging.stet, `Controller.admit`)
 - Of the cars that are due a top-up, the one that's chosen has the lowest share of its range. Listing those cars, their shares, and ties are only tested. (`lowest_share`)
 - A car that's left to itself for many ticks ends up at the place and the speed that a tick at a time would give. (`Motor.catch_up`)

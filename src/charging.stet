@@ -202,10 +202,10 @@ fn Charging.open_next_account(edit self, place: PlaceId) {
   @accounts.push(Account { place, gauge, top_up_level: top_up_level(town, car.range) })
 }
 
-pub fn Charging.booking(self, car: CarId) -> PlaceId? {
-  claim result == @accounts[car].booking
+pub fn Charging.booking(self, car: CarId) -> PlaceId? { @accounts[car].booking }
 
-  @accounts[car].booking
+pub spec fn Charging.booked_charger(self, car: CarId) -> PlaceId? {
+  (try @accounts.items.get(Int(car))).booking
 }
 
 pub fn Charging.estimate(self, car: CarId, second: Seconds) -> Length {

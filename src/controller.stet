@@ -238,7 +238,7 @@ pub inline fn Controller.admit(edit self, car: CarId) -> Admission? {
   }
 
   // A car that has been sent to charge is shown the way to its charger.
-  claim if result is some(admission) and (old @charging).booking(car) is some(charger) {
+  claim if result is some(admission) and (old @charging).booked_charger(car) is some(charger) {
     (old self).routes().way_to(charger, place_was) == admission.exit
   }
 
