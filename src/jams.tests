@@ -126,3 +126,22 @@ test "a car that's let onto a siding on a whole second is excused while it queue
   // That's two minutes after b goes flat, and not after c stopped behind it.
   expect jam_trace(text, 5 * minute) == ["232 a jam on In: behind b, which is flat"]
 }
+
+test "a full loop isn't gridlock if a car can leave it once a bus has called" {
+  text = """
+    junction A
+    junction B
+    stop S wait 3min
+    wire East from A to B length 75mm
+    wire West from B to A length 75mm
+    wire Side from A to S length 75mm
+    wire Back from S to A length 9m
+    bus one on Side stops S length 55mm
+    car a on East
+    car b on West
+    """
+  expect jam_trace(text, 4 * minute) == [
+    "60 a jam on East: behind a bus calling at S",
+    "184 the jam on East clears, having held 2 cars since 00:00:00",
+  ]
+}
