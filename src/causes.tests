@@ -126,3 +126,26 @@ test "a jam's cause is really in the way of a jammed car on its wire" (seed: u32
     }
   }
 }
+
+// That's until a car is sent to charge, which can give it a new way out, or a charger revives a
+// flat one.
+test "a car that's said to be in gridlock or behind a flat one stays put" (seed: u32) {
+  set_time_limit(120s)
+  town = towns.generate(seed)
+  var run = Simulation.new(town, Int(seed)), stuck_at = Map<CarId, Int>()
+  while run.now < 10 * minute {
+    run.run_until(run.now + second, (_, event) => {
+      if event is :sent(_, _, _, _) { stuck_at.clear() }
+      if event is :started_charging(car, _) and stuck_at.has(car) { stuck_at.clear() }
+    })
+
+    for car, reading in stuck_at { expect run.world.odometer(car) == reading }
+
+    var tracer = Tracer.new(town)
+    for car: CarId, _ in town.cars {
+      if tracer.cause(car, run.world, run.controller) is some(:flat_car(_)) | some(:gridlock(_)) {
+        stuck_at[car] = run.world.odometer(car)
+      }
+    }
+  }
+}
