@@ -30,5 +30,6 @@
 - The estimate takes off `standby` for every second, moving or not. A sound battery can still go flat if its car is held up for long after it was sent.
 - A town is refused if a car's range can't cover the longest trip to a charger, besides its reserve. A town with no charger is allowed, and its cars run until they're flat.
 - Jammed cars that share a cause make one jam, and the report has one row for each cause: a flat car, a bus calling or a car charging, gridlock, or slow traffic.
-- A car at a coil that would take any of several exits counts as waiting for the first of them. So a jam that's put down to gridlock can still clear by another exit.
+- A car that would take any of several exits waits for all of them. Its cause is the first of these that's beyond any: moving cars, a bus calling, a car charging, a flat car, gridlock. Of two of a kind, it's the first in the file.
+- Gridlock is cars that wait only for each other. It can still clear if one of them is sent to charge, and so takes another exit.
 - Lengths go up to 1000m, speeds to 1000mm/s, ranges to 1000km and times to 100000h, so that no odometer can overflow. A name has no spaces, commas, `#` or control characters.

@@ -140,11 +140,18 @@ pub fn Controller.last_served(self, car: CarId, now: Ticks) -> Ticks {
   if @duties[car].held_until is none { @duties[car].released_at } else { now }
 }
 
-// The car that has to move before one that's standing at a coil can be admitted. If it would take
-// any of several exits, this is the car on the first of them.
-pub fn Controller.waiting_for(self, car: CarId) -> CarId {
+// Lists the cars that one at a coil is waiting for. Any of them could let it go, by moving on.
+pub fn Controller.list_awaited(self, car: CarId, edit awaited: List<CarId>) {
   place = @place_ahead(car)
-  @tracker.occupant(place) else @tracker.last_car(@routes().fork(place, @goal(car)).exits[0])
+  if @tracker.occupant(place) is some(occupant) { return awaited.push(occupant) }
+
+  fork = @routes().fork(place, @goal(car))
+  if fork.count == 1 { return awaited.push(@tracker.last_car(fork.exits[0])) }
+  for exit in @town.places[place].exits {
+    if routes.suits_roaming(@town.places[place], exit, @routes().is_siding) {
+      awaited.push(@tracker.last_car(exit))
+    }
+  }
 }
 
 pub fn Controller.is_charging(self, car: CarId) -> Bool {

@@ -1,49 +1,64 @@
-// Works out why a car is standing, by following the chain of cars that it's waiting for.
+// Works out why each car is standing, from the whole graph of which cars wait for which.
+import graph
 import ./controller { Controller }
 import ../causes { Cause }
 import ../town { CarId, Town }
 import ./world { World }
 
-type Finding = unknown | in_chain | found(Cause?)
+// A car has no cause if it's free to move, or is waiting for any that is.
+pub fn find_all(town: Town, world: World, control: Controller) -> List<Cause?> {
+  cars = List.filled_by(town.cars.size, index => CarId(index))
+  own_causes = cars.map(car => own_cause(car, world, control))
+  waits = cars.map(car => {
+    if own_causes[Int(car)] is none { awaited(car, world, control) } else { List<CarId>() }
+  })
 
-// Remembers what it has found, so that a whole town at a standstill costs one step for each car.
-pub type Tracer { findings: SideTable<CarId, Finding>, chain: List<CarId> = [] }
+  knots = graph.Graph
+    .of(waits, (edit edges, ahead) => {
+      for car in ahead { edges.add(Int(car)) }
+    })
+    .strongly_connected_components()
 
-pub fn Tracer.new(town: Town) -> Tracer {
-  Tracer { findings: SideTable.filled(town.cars, Finding.unknown) }
-}
-
-// Call this whenever the clock has moved on.
-pub fn Tracer.forget(edit self) { @findings.items.fill(:unknown) }
-
-// Returns none if the chain ends at a car that's free to move.
-pub fn Tracer.cause(edit self, car: CarId, world: World, control: Controller) -> Cause? {
-  @chain.clear()
-  cause = @follow_chain(car, world, control)
-  for waiting in @chain { @findings[waiting] = :found(cause) }
-  cause
-}
-
-fn Tracer.follow_chain(edit self, first: CarId, world: World, control: Controller) -> Cause? {
-  var car = first
-  loop {
-    match @findings[car] {
-      :found(cause) => return cause
-      :in_chain => return @gridlock_from(car, world)
-      :unknown => {}
+  // A knot comes after those that it waits for.
+  var by_knot = List<Cause?>()
+  for knot in 0..knots.count {
+    members = knots.members(knot)
+    var found = List<Cause?>()
+    for member in members {
+      if waits[member].is_empty() { found.push(own_causes[member]) }
+      for ahead in waits[member] {
+        other = Int(knots.labels[Int(ahead)])
+        if other != knot { found.push(by_knot[other]) }
+      }
     }
 
-    if control.serving(car) is some(place) { return :service(place) }
-    if world.charge(car) == 0 { return :flat_car(car) }
+    if found.is_empty() {
+      for member in members { found.push(:gridlock(world.wire_under(CarId(member)))) }
+    }
 
-    @findings[car] = :in_chain
-    @chain.push(car)
-    car = try (if world.is_at_coil(car) { control.waiting_for(car) } else { world.blocker(car) })
+    found.sort_by(cause => precedence(cause, town))
+    by_knot.push(found[0])
   }
+
+  knots.labels.map(knot => by_knot[knot])
 }
 
-fn Tracer.gridlock_from(self, car: CarId, world: World) -> Cause {
-  start = @chain.find(car) else panic("the car is in the chain")
-  wire = @chain[start..].map(each => world.wire_under(each)).min() else panic("so it isn't empty")
-  :gridlock(wire)
+fn own_cause(car: CarId, world: World, control: Controller) -> Cause? {
+  if control.serving(car) is some(place) { return :service(place) }
+  if world.charge(car) == 0 { :flat_car(car) } else { none }
+}
+
+fn awaited(car: CarId, world: World, control: Controller) -> List<CarId> {
+  if world.is_at_coil(car) { return control.awaited(car) }
+  if world.blocker(car) is some(ahead) { [ahead] } else { [] }
+}
+
+fn precedence(cause: Cause?, town: Town) -> (Int, Int) {
+  match cause {
+    none | some(:traffic(_)) => (0, 0)
+    some(:service(stop)) if not town.is_charger(stop) => (1, Int(stop))
+    some(:service(charger)) => (2, Int(charger))
+    some(:flat_car(car)) => (3, Int(car))
+    some(:gridlock(wire)) => (4, Int(wire))
+  }
 }

@@ -127,12 +127,12 @@ pub fn Controller.has_served_since(self, car: CarId, time: Ticks) -> Bool {
   @duties[car].held_until is not none or @duties[car].released_at > time
 }
 
-// The car that has to move before one that's standing at a coil can be admitted. If it would take
-// any of several exits, this is the car on the first of them.
-pub fn Controller.waiting_for(self, car: CarId) -> CarId? {
+// The cars that one at a coil is waiting for. Any of them could let it go, by moving on.
+pub fn Controller.awaited(self, car: CarId) -> List<CarId> {
   place = @place_ahead(car)
-  @tracker.occupant(place)
-    else @tracker.last_car(try @town.places[place].exits.first_where(exit => @wants(car, exit)))
+  if @tracker.occupant(place) is some(occupant) { return [occupant] }
+  exits = @town.places[place].exits.filter(exit => @wants(car, exit))
+  exits.filter_map(exit => @tracker.last_car(exit))
 }
 
 fn Controller.is_charging(self, car: CarId) -> Bool {

@@ -1,7 +1,7 @@
 // Watches the real cars once a second. The jammed cars that share a cause make one jam.
 import ../causes as real_causes { Cause }
 import ../jams { Jam }
-import ./causes { Tracer }
+import ./causes
 import ./controller { Controller }
 import ../events { Event }
 import ../town { CarId, Town }
@@ -21,12 +21,12 @@ fn Watched.is_stuck_for_good(self) -> Bool { @cause is some(:flat_car(_)) | some
 pub type JamWatch {
   town: read Town,
   cars: SideTable<CarId, Watched>,
-  tracer: Tracer,
+  causes: List<Cause?> = [],  // by car, as of the last look
   open: Map<Cause, OpenJam> = Map(),
 }
 
 pub fn JamWatch.new(town: Town) -> JamWatch {
-  JamWatch { town, cars: SideTable.filled(town.cars, Watched {}), tracer: Tracer.new(town) }
+  JamWatch { town, cars: SideTable.filled(town.cars, Watched {}) }
 }
 
 pub fn JamWatch.open_jams(self) -> List<Jam> { @open.values().map(entry => entry.jam) }
@@ -40,7 +40,7 @@ pub fn JamWatch.look(
   control: Controller,
   edit events: List<Event>,
 ) {
-  @tracer.forget()
+  @causes = causes.find_all(@town, world, control)
   for index in 0..@town.cars.size {
     car = CarId(index)
     odometer = world.odometer(car)
@@ -50,9 +50,7 @@ pub fn JamWatch.look(
     }
 
     @cars[car].standing += second
-    if @cars[car].standing >= @town.settings.jam_time {
-      @count(car, now, world, control, edit events)
-    }
+    if @cars[car].standing >= @town.settings.jam_time { @count(car, now, world, edit events) }
   }
 
   for _, edit entry in @open {
@@ -76,20 +74,13 @@ fn JamWatch.is_excused(
   if control.has_served_since(car, now - second) { return true }
   if world.charge(car) == 0 { return not @cars[car].is_stuck_for_good() }
   control.routes.is_siding[world.wire_under(car)]
-    and @tracer.cause(car, world, control) is some(:service(place))
+    and @causes[Int(car)] is some(:service(place))
     and @town.is_charger(place)
 }
 
-fn JamWatch.count(
-  edit self,
-  car: CarId,
-  now: Ticks,
-  world: World,
-  control: Controller,
-  edit events: List<Event>,
-) {
+fn JamWatch.count(edit self, car: CarId, now: Ticks, world: World, edit events: List<Event>) {
   wire = world.wire_under(car)
-  var found = @tracer.cause(car, world, control)
+  var found = @causes[Int(car)]
   edit watched = @cars[car]
 
   // The cars in a standstill go flat one by one, and that doesn't make it a new jam each time.
