@@ -145,3 +145,23 @@ test "a full loop isn't gridlock if a car can leave it once a bus has called" {
     "184 the jam on East clears, having held 2 cars since 00:00:00",
   ]
 }
+
+// The car `red` is in the junction A for most of the time.
+const crossing_traffic = """
+  junction A size 1m
+  wire Round from A to A length 1m
+  car red on Round
+
+  """
+
+test "a car that crosses in front of a jammed one isn't the cause of its jam" {
+  text = """
+    stop S wait 5min
+    wire Side from A to S length 160mm
+    wire Back from S to A length 1m
+    bus one on Side stops S
+    bus two on Back stops S
+    """
+  expect jam_trace(crossing_traffic + text, 2 * minute)
+    == ["60 a jam on Back: behind a bus calling at S"]
+}
