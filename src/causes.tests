@@ -1,5 +1,6 @@
 import ./events { Event }
 import ./model { Model }
+import ./plain/routes { Routes }
 import ./plain/signals
 import ./simulation { Simulation }
 import ./town_file
@@ -38,25 +39,103 @@ expect causes_in("town T top-up 99%\ncharger B\ncar red on East range 50m\ncar b
 expect causes_in("junction B\ncar a on West\ncar b on West\ncar c on East\ncar d on East")
   == List.filled(4, "gridlock on a loop through East")
 
-// What can be seen of a run from outside: where the cars are, and who the events say is being
-// served.
+// A car that was admitted to a wire, and its odometer's reading at the wire's start.
+data Entrant { car: CarId, origin: Int }
+
+// What can be seen of a run from outside: where the cars are, and where the events say that they're
+// going or being served.
 data Scene {
   town: read Town,
   model: Model,
+  routes: Routes,
+  sensors: SideTable<WireId, List<Int>>,
   now: Ticks = 0,
-  served: Map<CarId, (PlaceId, Ticks)> = Map(),  // where, and until when
+  served: Map<CarId, (PlaceId, Ticks)> = Map(),  // where and until when, on the car's present wire
+  calls: Map<CarId, Int> = Map(),
+  bookings: Map<CarId, PlaceId> = Map(),
+  last_entrants: Map<WireId, Entrant> = Map(),
+}
+
+fn Scene.new(town: Town) -> Scene {
+  var scene = Scene {
+    town,
+    model: Model.new(town),
+    routes: Routes.new(town),
+    sensors: signals.lay_sensors(town),
+  }
+
+  for id: CarId, car in town.cars {
+    scene.last_entrants[car.start_wire] = Entrant { car: id, origin: -car.start_nose }
+  }
+
+  scene
 }
 
 fn Scene.note(edit self, event: Event) {
   if model.order_for(event) is some(order) { @model.obey(order) }
   match event {
+    :admitted(car, _, exit) => {
+      origin = @model.cars[Int(car)].driven + @model.to_coil(car) - @town.wires[exit].length
+      @last_entrants[exit] = Entrant { car, origin }
+      _ = @served.swap_remove(car)
+    }
     :called(bus, stop) => if @town.places[stop].kind is :stop(wait) {
       @served[bus] = (stop, (@now + wait).round_up(second))
+      @calls.increment(bus)
+    }
+    :sent(car, charger, _, _) => {
+      @bookings[car] = charger
+      _ = @served.swap_remove(car)
     }
     :started_charging(car, charger) => @served[car] = (charger, units.never_again)
-    :sent(car, _, _, _) | :finished_charging(car, _) => _ = @served.swap_remove(car)
+    :finished_charging(car, _) => {
+      _ = @bookings.swap_remove(car)
+      _ = @served.swap_remove(car)
+    }
     else => {}
   }
+}
+
+fn Scene.nose(self, entrant: Entrant) -> Int {
+  @model.cars[Int(entrant.car)].driven - entrant.origin
+}
+
+// Whether a wire's last car has passed a sensor that shows room behind it, there or on the next.
+fn Scene.has_room(self, id: WireId) -> Bool {
+  last = @last_entrants.get(id) else return true
+  (wire, longest) = (@town.wires[id], @town.longest_car())
+  needed = @town.cars[last.car].length + longest + 20_000
+  @sensors[id].any(sensor => needed <= sensor <= @nose(last))
+    or @nose(last) >= wire.length + @town.places[wire.to].size + longest
+}
+
+fn Scene.exits_for(self, car: CarId, place: PlaceId) -> List<WireId> {
+  stops = @town.cars[car].stops
+  next_stop = stops.get((@calls.get(car) else 0) % max(stops.size, 1))
+  goal = (@bookings.get(car) else next_stop) else {
+    streets = @town.places[place].exits.filter(exit => not @routes.is_siding[exit])
+    return if streets.is_empty() { @town.places[place].exits } else { streets }
+  }
+
+  if goal == place and not @served.has(car) { return [] }
+  [@routes.signpost(place, goal)?.exit else panic("there's a way to its goal")]
+}
+
+// The cars that keep one standing. A car that's crossing in front of it doesn't, if it would have
+// nowhere to go anyway, unless that car is flat.
+fn Scene.in_the_way_of(self, car: CarId) -> List<CarId> {
+  if @model.to_coil(car) > 0 { return @model.lights_stopping(car) }
+
+  place = @town.wires[@model.wire_under(car)].to
+  crossing = @town.places[place].exits.filter_map(exit => {
+    last = try @last_entrants.get(exit)
+    if @nose(last) < @town.longest_car() { last.car } else { none }
+  })
+
+  exits = @exits_for(car, place)
+  is_shut_out = not exits.is_empty() and not exits.any(exit => @has_room(exit))
+  if not is_shut_out or crossing.any(other => @is_flat(other)) { return crossing }
+  exits.map(exit => @last_entrants[exit].car)
 }
 
 fn Scene.server(self, car: CarId) -> PlaceId? {
@@ -72,7 +151,7 @@ fn Scene.cars_ahead(self, first: CarId) -> List<CarId> {
   var found = List<CarId>(), to_visit: List<CarId> = [first]
   while to_visit.pop() is some(car) {
     if @is_flat(car) or @server(car) is not none { continue }
-    for ahead in @model.in_the_way_of(car) {
+    for ahead in @in_the_way_of(car) {
       if not found.has(ahead) { to_visit.push(ahead) }
       found.push_unique(ahead)
     }
@@ -96,19 +175,18 @@ fn Scene.explains(self, car: CarId, cause: Cause) -> Bool {
 
 fn Scene.can_move(self, car: CarId) -> Bool {
   is_held = @is_flat(car) or @server(car) is not none
-  not is_held and @model.to_coil(car) > 0 and @model.in_the_way_of(car).is_empty()
+  not is_held and @model.to_coil(car) > 0 and @in_the_way_of(car).is_empty()
 }
 
 test "a jam's cause is really in the way of a jammed car on its wire" (seed: u32) {
   set_time_limit(120s)
   town = towns.generate(seed)
-  sensors = signals.lay_sensors(town)
   cars = List.filled_by(town.cars.size, index => CarId(index))
-  var run = Simulation.new(town, Int(seed)), scene = Scene { town, model: Model.new(town) }
+  var run = Simulation.new(town, Int(seed)), scene = Scene.new(town)
   while run.now < 3 * minute {
     var happened = List<Event>()
     run.run_until(run.now + 1, (_, event) => happened.push(event))
-    _ = scene.model.tick(sensors)
+    _ = scene.model.tick(scene.sensors)
     scene.now = run.now
     for event in happened {
       scene.note(event)
@@ -123,6 +201,13 @@ test "a jam's cause is really in the way of a jammed car on its wire" (seed: u32
     for car in cars {
       found = tracer.cause(car, run.world, run.controller)
       expect scene.explains(car, found else :traffic(town.wires[scene.model.wire_under(car)].to))
+
+      // Nor does it pass over anything that would let the car go sooner.
+      ahead = scene.cars_ahead(car)
+      if ahead.any(other => scene.can_move(other)) { expect found is none }
+      if ahead.any(other => scene.server(other) is not none) {
+        expect found is none | some(:service(_))
+      }
     }
   }
 }

@@ -152,30 +152,13 @@ pub fn Model.free_length(self, wire: WireId) -> Int {
   min(tails.min() else Int.max_value(), @town.wires[wire].length)
 }
 
-// The cars that are in the way of one, going by where they all are. Behind a tail light, that's the
-// car ahead. At a coil, it's any that isn't yet seen to be clear of the place or of an exit.
-pub fn Model.in_the_way_of(self, id: CarId) -> List<CarId> {
+// The cars whose tail lights one has closed right up to.
+pub fn Model.lights_stopping(self, id: CarId) -> List<CarId> {
   spans = @spans()
   own = spans.filter(span => span.car == Int(id))
-  if @to_coil(id) > 0 {
-    return spans.filter_map(other => {
-      is_close = own.any(mine => mine.wire == other.wire and other.tail - 20_000 == mine.nose)
-      if is_close { CarId(other.car) } else { none }
-    })
-  }
-
-  // The sensor that shows room is two of the longest cars and a gap along an exit. A shorter
-  // exit is only seen to be empty at the first sensor of the wire after it.
-  place = @town.wires[own[own.size - 1].wire].to
-  room_sensor = 2 * @town.longest_car() + 20_000
   spans.filter_map(other => {
-    wire = @town.wires[other.wire]
-    is_near = other.nose < room_sensor or wire.length < room_sensor
-    is_leaving = other.nose < @town.longest_car() and @town.places[place].exits.any(exit => {
-      @town.wires[exit].length < room_sensor and @town.wires[exit].to == wire.from
-    })
-
-    if (wire.from == place and is_near) or is_leaving { CarId(other.car) } else { none }
+    is_close = own.any(mine => mine.wire == other.wire and other.tail - 20_000 == mine.nose)
+    if is_close { CarId(other.car) } else { none }
   })
 }
 
