@@ -31,5 +31,6 @@
 - A town is refused if a car's range can't cover the longest trip to a charger, besides its reserve. A town with no charger is allowed, and its cars run until they're flat.
 - Jammed cars that share a cause make one jam, and the report has one row for each cause: a flat car, a bus calling or a car charging, gridlock, or slow traffic.
 - A car that would take any of several exits waits for all of them. Its cause is the first of these that's beyond any: moving cars, a bus calling, a car charging, a flat car, gridlock. Of two of a kind, it's the first in the file.
+- A car that's crossing a junction only holds up those that have room beyond it, unless it goes flat there.
 - Gridlock is cars that wait only for each other. It can still clear if one of them is sent to charge, and so takes another exit.
 - Lengths go up to 1000m, speeds to 1000mm/s, ranges to 1000km and times to 100000h, so that no odometer can overflow. A name has no spaces, commas, `#` or control characters.

@@ -67,4 +67,4 @@ The proofs are of the fast code that a run uses, and hold for as long as the run
 - Crowded towns, and towns of any size, are compared in every tick with a separate model, for crashes, admissions, the controller's tracking, batteries and trips to the chargers.
 - Crowded towns also check the buses' calls, which cars count as jammed, that a jam's cause is really in the way of its cars, and every row of the report.
 - The town file is tested by examples.
-- Scripts run a week of the example town, and the longest run at the greatest speed. They compare the whole traces of a day of 256 cars and two weeks of 30 with those of the first version, mended to compare top-up shares exactly.
+- Scripts run a week of the example town, and the longest run at the greatest speed. They compare the whole traces of a day of 256 cars and two weeks of 30 with the plain version's, by their checksums.

@@ -123,10 +123,8 @@ fn Tracer.add_to_chain(edit self, car: CarId, world: World, control: Controller)
     knot.cause = :service(place)
   } else if world.charge(car) == 0 {
     knot.cause = :flat_car(car)
-  } else if world.is_at_coil(car) {
-    control.list_awaited(car, edit @awaited)
-  } else if world.blocker(car) is some(ahead) {
-    @awaited.push(ahead)
+  } else {
+    list_awaited(car, world, control, edit @awaited)
   }
 
   @findings[car] = :in_chain(knot.start)
@@ -134,6 +132,17 @@ fn Tracer.add_to_chain(edit self, car: CarId, world: World, control: Controller)
   @chain.push(car)
   @knots.push(knot)
   knot.cause is not none or @awaited.size > knot.first_awaited
+}
+
+fn list_awaited(car: CarId, world: World, control: Controller, edit awaited: List<CarId>) {
+  if not world.is_at_coil(car) {
+    if world.blocker(car) is some(ahead) { awaited.push(ahead) }
+  } else if control.occupant_ahead(car) is some(occupant) and world.charge(occupant) == 0 {
+    // The controller expects the junction to clear, but it never will.
+    awaited.push(occupant)
+  } else {
+    control.list_awaited(car, edit awaited)
+  }
 }
 
 // Notes a cause that the last knot is waiting for.

@@ -140,10 +140,18 @@ pub fn Controller.last_served(self, car: CarId, now: Ticks) -> Ticks {
   if @duties[car].held_until is none { @duties[car].released_at } else { now }
 }
 
-// Lists the cars that one at a coil is waiting for. Any of them could let it go, by moving on.
+// The car that has been admitted to the place ahead of this one, and isn't yet known to be out.
+pub fn Controller.occupant_ahead(self, car: CarId) -> CarId? {
+  @tracker.occupant(@place_ahead(car))
+}
+
+// Lists the cars that one at a coil is waiting for. Any of them could let it go, by moving on. The
+// car in the place ahead only counts if this one has room beyond, or is waiting to be served.
 pub fn Controller.list_awaited(self, car: CarId, edit awaited: List<CarId>) {
   place = @place_ahead(car)
-  if @tracker.occupant(place) is some(occupant) { return awaited.push(occupant) }
+  if @must_stop(car) or @has_open_exit(place, @routes().fork(place, @goal(car))) {
+    return awaited.push(@occupant_ahead(car) else panic("a free place keeps no such car waiting"))
+  }
 
   fork = @routes().fork(place, @goal(car))
   if fork.count == 1 { return awaited.push(@tracker.last_car(fork.exits[0])) }

@@ -195,9 +195,6 @@ fn JamWatch.look_at(
       and found is some(:service(place))
       and @town.is_charger(place) {
     @excuse(car, now)
-
-    // If there's a junction on the way, any car that crosses it hides the cause for a while.
-    if place != @town.wires[wire].to { return now + second }
     @cars[car].is_queueing = true
     return never_again
   }

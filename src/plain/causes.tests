@@ -49,7 +49,11 @@ fn own_cause(car: CarId, world: World, control: Controller) -> Cause? {
 }
 
 fn awaited(car: CarId, world: World, control: Controller) -> List<CarId> {
-  if world.is_at_coil(car) { return control.awaited(car) }
+  if world.is_at_coil(car) {
+    if control.occupant_ahead(car) is some(other) and world.charge(other) == 0 { return [other] }
+    return control.awaited(car)
+  }
+
   if world.blocker(car) is some(ahead) { [ahead] } else { [] }
 }
 

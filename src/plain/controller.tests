@@ -127,11 +127,18 @@ pub fn Controller.has_served_since(self, car: CarId, time: Ticks) -> Bool {
   @duties[car].held_until is not none or @duties[car].released_at > time
 }
 
-// The cars that one at a coil is waiting for. Any of them could let it go, by moving on.
+pub fn Controller.occupant_ahead(self, car: CarId) -> CarId? {
+  @tracker.occupant(@place_ahead(car))
+}
+
+// The cars that one at a coil is waiting for. Any of them could let it go, by moving on. The car in
+// the place ahead only counts if this one has room beyond, or is waiting to be served.
 pub fn Controller.awaited(self, car: CarId) -> List<CarId> {
-  place = @place_ahead(car)
-  if @tracker.occupant(place) is some(occupant) { return [occupant] }
-  exits = @town.places[place].exits.filter(exit => @wants(car, exit))
+  exits = @town.places[@place_ahead(car)].exits.filter(exit => @wants(car, exit))
+  if @must_stop(car) or exits.any(exit => @tracker.has_room(exit)) {
+    return [@occupant_ahead(car) else panic("a free place keeps no such car waiting")]
+  }
+
   exits.filter_map(exit => @tracker.last_car(exit))
 }
 
