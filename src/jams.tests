@@ -165,3 +165,24 @@ test "a car that crosses in front of a jammed one isn't the cause of its jam" {
   expect jam_trace(crossing_traffic + text, 2 * minute)
     == ["60 a jam on Back: behind a bus calling at S"]
 }
+
+test "a gridlock that a car drives out of is over, though another has gone flat in it" {
+  text = """
+    town T standby 100mm/s top-up 0%
+    junction A
+    junction B
+    charger Depot
+    wire East from A to B length 75mm
+    wire West from B to A length 75mm
+    wire In from A to Depot length 1m
+    wire Out from Depot to A length 1m
+    car a on East range 200m wear 95%
+    car b on West range 100m
+    """
+
+  // a goes flat at 100s, and b is sent to charge at 885s.
+  expect jam_trace(text, 20 * minute) == [
+    "60 a jam on East: gridlock on a loop through East",
+    "886 the jam on East clears, having held 2 cars since 00:00:00",
+  ]
+}
