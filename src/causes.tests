@@ -54,6 +54,7 @@ data Scene {
   calls: Map<CarId, Int> = Map(),
   bookings: Map<CarId, PlaceId> = Map(),
   last_entrants: Map<WireId, Entrant> = Map(),
+  jammed: List<CarId> = [],  // as the watch says
 }
 
 fn Scene.new(town: Town) -> Scene {
@@ -145,12 +146,12 @@ fn Scene.server(self, car: CarId) -> PlaceId? {
 
 fn Scene.is_flat(self, car: CarId) -> Bool { @model.cars[Int(car)].charge == 0 }
 
-// The cars that one is waiting for, directly or not. One that's flat or being served waits for
-// none.
+// The cars that one is waiting for, directly or not. One that's being served waits for none, and
+// nor does a flat one, unless it counts as jammed.
 fn Scene.cars_ahead(self, first: CarId) -> List<CarId> {
   var found = List<CarId>(), to_visit: List<CarId> = [first]
   while to_visit.pop() is some(car) {
-    if @is_flat(car) or @server(car) is not none { continue }
+    if (@is_flat(car) and not @jammed.has(car)) or @server(car) is not none { continue }
     for ahead in @in_the_way_of(car) {
       if not found.has(ahead) { to_visit.push(ahead) }
       found.push_unique(ahead)
@@ -178,27 +179,37 @@ fn Scene.can_move(self, car: CarId) -> Bool {
   not is_held and @model.to_coil(car) > 0 and @in_the_way_of(car).is_empty()
 }
 
+// Runs a tick, and returns its events.
+fn Scene.follow(edit self, edit run: Simulation) -> List<Event> {
+  var happened = List<Event>()
+  run.run_until(run.now + 1, (_, event) => happened.push(event))
+  _ = @model.tick(@sensors)
+  @now = run.now
+  for event in happened { @note(event) }
+  cars = List.filled_by(@town.cars.size, index => CarId(index))
+  @jammed = cars.filter(car => run.watch.is_jammed(car))
+  happened
+}
+
+fn jam_prone_town(seed: u32, is_packed: Bool) -> Town {
+  if is_packed { towns.generate_packed(seed) } else { towns.generate(seed) }
+}
+
 test "a jam's cause is really in the way of a jammed car on its wire" (seed: u32) {
   set_time_limit(120s)
-  town = towns.generate(seed)
-  cars = List.filled_by(town.cars.size, index => CarId(index))
+  town = jam_prone_town(seed, is_packed: each(false, true))
   var run = Simulation.new(town, Int(seed)), scene = Scene.new(town)
   while run.now < 3 * minute {
-    var happened = List<Event>()
-    run.run_until(run.now + 1, (_, event) => happened.push(event))
-    _ = scene.model.tick(scene.sensors)
-    scene.now = run.now
-    for event in happened {
-      scene.note(event)
+    for event in scene.follow(edit run) {
       :jam_found(cause, wire) = event else continue
-      jammed = cars.filter(car => run.watch.is_jammed(car) and scene.model.wire_under(car) == wire)
+      jammed = scene.jammed.filter(car => scene.model.wire_under(car) == wire)
       expect jammed.any(car => scene.explains(car, cause))
     }
 
     // The tracer is right about every other car too, and gives up only at one that can move.
     if run.now % (5 * second) != 0 { continue }
     var tracer = Tracer.new(town)
-    for car in cars {
+    for car: CarId, _ in town.cars {
       found = tracer.cause(car, run.world, run.controller)
       expect scene.explains(car, found else :traffic(town.wires[scene.model.wire_under(car)].to))
 
@@ -212,11 +223,36 @@ test "a jam's cause is really in the way of a jammed car on its wire" (seed: u32
   }
 }
 
+test "a jam lasts only while its cause is in the way, or its cars are pulling away" (seed: u32) {
+  set_time_limit(120s)
+  town = jam_prone_town(seed, is_packed: each(false, true))
+  var run = Simulation.new(town, Int(seed)), scene = Scene.new(town)
+  while run.now < 4 * minute {
+    _ = scene.follow(edit run)
+    if run.now % second != 0 { continue }
+
+    is_clearing = scene.jammed.any(car => {
+      not scene.is_flat(car) and (scene.cars_ahead(car) + [car]).any(other => scene.can_move(other))
+    })
+
+    for jam in run.watch.open_jams() {
+      expect is_clearing or scene.jammed.any(car => scene.explains(car, jam.cause))
+    }
+
+    // A flat car only counts as jammed if it couldn't go with a full battery either.
+    for car in scene.jammed.filter(car => scene.is_flat(car)) {
+      ahead = scene.cars_ahead(car)
+      expect not ahead.is_empty()
+      expect not ahead.any(other => scene.can_move(other) or scene.server(other) is not none)
+    }
+  }
+}
+
 // That's until a car is sent to charge, which can give it a new way out, or a charger revives a
 // flat one.
 test "a car that's said to be in gridlock or behind a flat one stays put" (seed: u32) {
   set_time_limit(120s)
-  town = towns.generate(seed)
+  town = jam_prone_town(seed, is_packed: each(false, true))
   var run = Simulation.new(town, Int(seed)), stuck_at = Map<CarId, Int>()
   while run.now < 10 * minute {
     run.run_until(run.now + second, (_, event) => {

@@ -99,6 +99,28 @@ pub fn generate_roomy(seed: u32) -> Town {
   town_file.parse(text)
 }
 
+// A town that starts at or near a standstill, with room for one car on each street. Within minutes,
+// some of its cars go flat, and others leave by a siding to charge.
+pub fn generate_packed(seed: u32) -> Town {
+  var rng = random.new(seed), text = ""
+  place_count = 2 + rng.below(4)
+  text.add("town t standby 100mm/s top-up {pick(edit rng, [0, 70])}% jam 4s\n")
+  text.add("charger bay time {pick(edit rng, [5, 60])}s\n")
+  text.add("wire in from p{rng.below(place_count)} to bay length {pick(edit rng, [75, 300])}mm\n")
+  text.add("wire out from bay to p{rng.below(place_count)} length 30cm\n")
+  for place in 0..place_count { text.add("junction p{place}\n") }
+
+  for wire in 0..place_count + rng.below(4) {
+    from = if wire < place_count { wire } else { rng.below(place_count) }
+    to = if wire < place_count { (wire + 1) % place_count } else { rng.below(place_count) }
+    text.add("wire w{wire} from p{from} to p{to} length 75mm\n")
+    battery = "range {rng.between(4, 24)}m wear {pick(edit rng, [0, 0, 50, 90])}%"
+    if wire == 0 or rng.below(8) > 0 { text.add("car c{wire} on w{wire} {battery}\n") }
+  }
+
+  town_file.parse(text)
+}
+
 // An amount from `low` to `high`. Each number of digits is as likely as another, and so is each
 // end.
 fn any_size(edit rng: random.Rng, low: Int, high: Int) -> Int {
