@@ -2,7 +2,7 @@
 
 ## Open questions about the spec
 - **What happens to a car whose battery is flat?** SPEC.md only says to report it. Here it stays where it stopped for the rest of the run, and nobody rescues it. Its tail light stays lit, or the car behind would run into it.
-- **What is a jam?** Here it's a car that has stood still for a minute, or for the time that the town sets, unless it's being served at a stop or a charger, or is queueing on a siding for a car that's charging. A flat car isn't jammed itself, unless it was already stuck in gridlock or behind another flat car.
+- **What is a jam?** Here it's a car that has stood still for a minute, or for the time that the town sets, unless it's being served at a stop or a charger, or is queueing on a siding for a car that's charging. A flat car isn't jammed itself, unless it was already stuck in gridlock or behind another flat car, and still is.
 - **Should the controller prevent gridlock?** SPEC.md says to report jams, so it only keeps the junctions clear. A loop that fills with cars stays locked, and is reported.
 
 ## Rules that must always hold

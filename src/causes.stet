@@ -21,6 +21,9 @@ pub fn Cause.describe(self, town: Town) -> Text {
   }
 }
 
+// Whether it won't end by itself.
+pub fn Cause.is_for_good(self) -> Bool { self is :flat_car(_) | :gridlock(_) }
+
 // Whether the cars that are waiting for this go on doing so until there's an event for one of them.
 // There's no event for the end of a bus's call.
 pub fn Cause.lasts_until_disturbed(self, town: Town) -> Bool {
@@ -76,7 +79,7 @@ pub fn Tracer.new(town: Town) -> Tracer {
   }
 }
 
-// Call this whenever the clock has moved on.
+// Call this whenever the clock has moved on, or other cars are to count as stuck.
 pub fn Tracer.forget(edit self) {
   for car in @traced { @findings[car] = :unknown }
   @traced.clear()
@@ -89,12 +92,28 @@ pub fn Tracer.start_again(edit self) {
   @relied_on.clear()
 }
 
-// Returns none if the car is free to move, or is waiting for any that is.
-pub fn Tracer.cause(edit self, car: CarId, world: World, control: Controller) -> Cause? {
+// Whether all that a car is waiting for is flat or in gridlock, whatever its own battery has.
+pub fn Tracer.is_shut_in(edit self, car: CarId, world: World, control: Controller) -> Bool {
+  var awaited = List<CarId>()
+  list_awaited(car, world, control, edit awaited)
+  not awaited.is_empty() and awaited.all(ahead => {
+    @cause(ahead, world, control, _ => false) is some(cause) and cause.is_for_good()
+  })
+}
+
+// Returns none if the car is free to move, or is waiting for any that is. A flat car that
+// `is_stuck` isn't a cause, and the search goes on to what it's stuck behind.
+pub fn Tracer.cause(
+  edit self,
+  car: CarId,
+  world: World,
+  control: Controller,
+  is_stuck: fn(CarId) -> Bool,
+) -> Cause? {
   var next = car
   loop {
     match @findings[next] {
-      :unknown => if not @add_to_chain(next, world, control) { break }
+      :unknown => if not @add_to_chain(next, world, control, is_stuck) { break }
       :in_chain(position) => @tie_knots_from(position)
       :found(none) => break
       :found(some(cause)) => if @knots.is_empty() { return cause } else { @offer(cause) }
@@ -117,11 +136,17 @@ pub fn Tracer.cause(edit self, car: CarId, world: World, control: Controller) ->
 }
 
 // Returns false if the car is free to move.
-fn Tracer.add_to_chain(edit self, car: CarId, world: World, control: Controller) -> Bool {
+fn Tracer.add_to_chain(
+  edit self,
+  car: CarId,
+  world: World,
+  control: Controller,
+  is_stuck: fn(CarId) -> Bool,
+) -> Bool {
   var knot = Knot { start: @chain.size, first_awaited: @awaited.size }
   if control.serving(car) is some(place) {
     knot.cause = :service(place)
-  } else if world.charge(car) == 0 {
+  } else if world.charge(car) == 0 and not is_stuck(car) {
     knot.cause = :flat_car(car)
   } else {
     list_awaited(car, world, control, edit @awaited)

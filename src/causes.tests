@@ -20,7 +20,7 @@ fn causes_in(lines: Str) -> List<Text> {
   var run = Simulation.new(town, 0), tracer = Tracer.new(town)
   run.run_until(30 * second, (_, _) => {})
   List.filled_by(town.cars.size, index => {
-    cause = tracer.cause(CarId(index), run.world, run.controller) else return "nothing"
+    cause = tracer.cause(CarId(index), run.world, run.controller, _ => false) else return "nothing"
     cause.describe(town)
   })
 }
@@ -210,7 +210,7 @@ test "a jam's cause is really in the way of a jammed car on its wire" (seed: u32
     if run.now % (5 * second) != 0 { continue }
     var tracer = Tracer.new(town)
     for car: CarId, _ in town.cars {
-      found = tracer.cause(car, run.world, run.controller)
+      found = tracer.cause(car, run.world, run.controller, other => scene.jammed.has(other))
       expect scene.explains(car, found else :traffic(town.wires[scene.model.wire_under(car)].to))
 
       // Nor does it pass over anything that would let the car go sooner.
@@ -264,7 +264,8 @@ test "a car that's said to be in gridlock or behind a flat one stays put" (seed:
 
     var tracer = Tracer.new(town)
     for car: CarId, _ in town.cars {
-      if tracer.cause(car, run.world, run.controller) is some(:flat_car(_)) | some(:gridlock(_)) {
+      found = tracer.cause(car, run.world, run.controller, other => run.watch.is_jammed(other))
+      if found is some(:flat_car(_)) | some(:gridlock(_)) {
         stuck_at[car] = run.world.odometer(car)
       }
     }

@@ -28,7 +28,7 @@ data Watched {
   has_gone_flat: Bool = false,
 }
 
-fn Watched.is_stuck_for_good(self) -> Bool { @cause is some(:flat_car(_)) | some(:gridlock(_)) }
+fn Watched.is_stuck_for_good(self) -> Bool { @cause is some(cause) and cause.is_for_good() }
 
 pub type JamWatch {
   town: read Town,
@@ -109,6 +109,7 @@ fn JamWatch.watch(edit self, car: CarId, time: Ticks) {
 pub fn JamWatch.look(edit self, world: World, control: Controller, edit events: List<Event>) {
   now = @next_look
   if now == @next_sweep { @sweep(now, world, control) }
+  @excuse_flat_cars(now, world, control)
 
   @tracer.forget()
   @next_look = @next_sweep
@@ -158,6 +159,24 @@ fn JamWatch.sweep(edit self, now: Ticks, world: World, control: Controller) {
   }
 }
 
+// The cars in a standstill go flat one by one, and that doesn't make it a new jam each time. But if
+// the way ahead of one opens, it's only flat, and becomes the cause for the cars behind it.
+fn JamWatch.excuse_flat_cars(edit self, now: Ticks, world: World, control: Controller) {
+  @tracer.forget()
+  for index in 0..@watched.size {
+    car = @watched[index]
+    watched = @cars[car]
+    if not (watched.has_gone_flat and watched.next_look == now and watched.is_stuck_for_good()) {
+      continue
+    }
+
+    if world.charge(car) > 0 { continue }
+    if last_busy(car, now, world, control) == now or not @tracer.is_shut_in(car, world, control) {
+      @excuse(car, now)
+    }
+  }
+}
+
 // Returns when to look at the car again, or none if it can be left to the sweeps.
 //
 // A car isn't jammed while it's being served, or is queueing on a siding for a car that's charging.
@@ -189,7 +208,7 @@ fn JamWatch.look_at(
   due = watched.since + @town.settings.jam_time
   if now < due and not is_near_siding { return due }
 
-  found = @tracer.cause(car, world, control)
+  found = @tracer.cause(car, world, control, other => @cars[other].is_stuck_for_good())
   if is_on_siding
       and world.charge(car) > 0
       and found is some(:service(place))
@@ -222,9 +241,6 @@ fn JamWatch.count(
   edit events: List<Event>,
 ) {
   edit watched = @cars[car]
-
-  // The cars in a standstill go flat one by one, and that doesn't make it a new jam each time.
-  if found is some(:flat_car(_)) and watched.is_stuck_for_good() { return }
 
   // While the cars ahead of it are pulling away, a car is still in the jam that it was in.
   cause = found else watched.cause else :traffic(@town.wires[wire].to)

@@ -5,10 +5,16 @@ import ../causes { Cause }
 import ../town { CarId, Town }
 import ./world { World }
 
-// A car has no cause if it's free to move, or is waiting for any that is.
-pub fn find_all(town: Town, world: World, control: Controller) -> List<Cause?> {
+// A car has no cause if it's free to move, or is waiting for any that is. A flat car that
+// `is_stuck` waits like any other.
+pub fn find_all(
+  town: Town,
+  world: World,
+  control: Controller,
+  is_stuck: fn(CarId) -> Bool,
+) -> List<Cause?> {
   cars = List.filled_by(town.cars.size, index => CarId(index))
-  own_causes = cars.map(car => own_cause(car, world, control))
+  own_causes = cars.map(car => own_cause(car, world, control, is_stuck(car)))
   waits = cars.map(car => {
     if own_causes[Int(car)] is none { awaited(car, world, control) } else { List<CarId>() }
   })
@@ -43,12 +49,12 @@ pub fn find_all(town: Town, world: World, control: Controller) -> List<Cause?> {
   knots.labels.map(knot => by_knot[knot])
 }
 
-fn own_cause(car: CarId, world: World, control: Controller) -> Cause? {
+fn own_cause(car: CarId, world: World, control: Controller, is_stuck: Bool) -> Cause? {
   if control.serving(car) is some(place) { return :service(place) }
-  if world.charge(car) == 0 { :flat_car(car) } else { none }
+  if world.charge(car) == 0 and not is_stuck { :flat_car(car) } else { none }
 }
 
-fn awaited(car: CarId, world: World, control: Controller) -> List<CarId> {
+pub fn awaited(car: CarId, world: World, control: Controller) -> List<CarId> {
   if world.is_at_coil(car) {
     if control.occupant_ahead(car) is some(other) and world.charge(other) == 0 { return [other] }
     return control.awaited(car)

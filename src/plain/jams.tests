@@ -40,7 +40,8 @@ pub fn JamWatch.look(
   control: Controller,
   edit events: List<Event>,
 ) {
-  @causes = causes.find_all(@town, world, control)
+  @excuse_flat_cars(now, world, control)
+  @causes = causes.find_all(@town, world, control, car => @cars[car].is_stuck_for_good())
   for index in 0..@town.cars.size {
     car = CarId(index)
     odometer = world.odometer(car)
@@ -62,6 +63,23 @@ pub fn JamWatch.look(
   for _, edit entry in @open { entry.cars_now = 0 }
 }
 
+// The cars in a standstill go flat one by one, and that doesn't make it a new jam each time. But if
+// the way ahead of one opens, it's only flat, and becomes the cause for the cars behind it.
+fn JamWatch.excuse_flat_cars(edit self, now: Ticks, world: World, control: Controller) {
+  nearest = causes.find_all(@town, world, control, _ => false)
+  for index in 0..@town.cars.size {
+    car = CarId(index)
+    if world.charge(car) > 0 { continue }
+
+    is_busy =
+      world.odometer(car) != @cars[car].odometer or control.has_served_since(car, now - second)
+    ahead = if is_busy { List<CarId>() } else { causes.awaited(car, world, control) }
+    is_open =
+      ahead.is_empty() or ahead.any(other => nearest[Int(other)] is none | some(:service(_)))
+    if is_open { @cars[car].cause = none }
+  }
+}
+
 // A car isn't jammed while it's being served, or is queueing on a siding for a car that's charging.
 // One that goes flat is only reported as that, unless it was already stuck for good.
 fn JamWatch.is_excused(
@@ -80,11 +98,8 @@ fn JamWatch.is_excused(
 
 fn JamWatch.count(edit self, car: CarId, now: Ticks, world: World, edit events: List<Event>) {
   wire = world.wire_under(car)
-  var found = @causes[Int(car)]
+  found = @causes[Int(car)]
   edit watched = @cars[car]
-
-  // The cars in a standstill go flat one by one, and that doesn't make it a new jam each time.
-  if found is some(:flat_car(_)) and watched.is_stuck_for_good() { found = none }
 
   // While the cars ahead of it are pulling away, a car is still in the jam that it was in.
   cause = found else watched.cause else :traffic(@town.wires[wire].to)
