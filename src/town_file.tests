@@ -71,3 +71,6 @@ expect problem_with(depot + "car a on West range 3m") == "nothing"
 expect problem_with(depot + "car a on West range 3m\ntown T reserve 20%") != "nothing"
 
 expect parse("") fails Problem { message: "the town has no cars", .. }
+
+// With no charger, there's no trip to cover.
+expect problem_with("car a on West range 1m\ntown T reserve 99%") == "nothing"
