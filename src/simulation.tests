@@ -160,3 +160,22 @@ test "a bus whose lights run it low at a stop cuts its call short, and reaches t
     "67 seven starts charging at Depot",
   ]
 }
+
+type Drain = Int where 0 <= it <= 1000
+type Percent = Int where 0 <= it <= 99
+type FewMetres = Int where 1 <= it <= 200
+
+test "with no charger, any car runs until it's flat" (
+  standby: Drain,
+  reserve: Percent,
+  range: FewMetres,
+) {
+  text = """
+    town T standby {standby}mm/s reserve {reserve}%
+    junction A
+    wire Loop from A to A length 1000m
+    car red on Loop speed 1000mm/s range {range}m
+    """
+  lines = trace(text, 4 * minute)
+  expect lines.size == 2 and lines[1].ends_with("red goes flat on Loop")
+}
