@@ -195,10 +195,9 @@ fn Charging.open_next_account(edit self, place: PlaceId) {
   Routes { town, outlooks, chargers, .. } = @desk.routes
   car = town.cars[id]
   standby = town.settings.standby_per_second()
-  var gauge = Gauge.new(car.range, town.settings.reserve(car), standby, outlooks[place])
-
-  // A town with no charger has nowhere to send a car, so its gauge mustn't ask.
-  if chargers.is_empty() { gauge.send_early() }
+  reserve = town.settings.reserve(car)
+  gauge =
+    Gauge.new(car.range, reserve, standby, outlooks[place], has_charger: not chargers.is_empty())
   @accounts.push(Account { place, gauge, top_up_level: top_up_level(town, car.range) })
 }
 

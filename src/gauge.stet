@@ -28,12 +28,20 @@ pub fn range_needed(outlook: Outlook, reserve: Length, standby: Length) -> Lengt
   outlook.worst + reserve + 2 * standby + 1
 }
 
-pub fn Gauge.new(full: Length, reserve: Length, standby: Length, outlook: Outlook) -> Gauge {
-  require reserve >= 0, standby >= 0, full >= range_needed(outlook, reserve, standby)
-  claim result.range == full and not result.is_sent and result.outlook == outlook
+// A town with no charger has nowhere to send a car, so there a gauge starts as if it had been sent.
+pub fn Gauge.new(
+  full: Length,
+  reserve: Length,
+  standby: Length,
+  outlook: Outlook,
+  has_charger: Bool,
+) -> Gauge {
+  require reserve >= 0, standby >= 0
+  require not has_charger or full >= range_needed(outlook, reserve, standby)
+  claim result.range == full and result.is_sent != has_charger and result.outlook == outlook
   claim result.standby == standby and result.margin == reserve + standby
 
-  Gauge { full, range: full, outlook, standby, margin: reserve + standby }
+  Gauge { full, range: full, outlook, is_sent: not has_charger, standby, margin: reserve + standby }
 }
 
 // The range at which the car has to be sent, if the worst exit ahead means this long a trip.

@@ -47,7 +47,7 @@ pub fn parse(text: Str) -> Town {
   if builder.town.cars.is_empty() { fail Problem { message: "the town has no cars" } }
   check_connected(builder.town)
   check_room(builder.town)
-  check_ranges(builder.town)
+  if not builder.town.chargers().is_empty() { check_ranges(builder.town) }
   builder.town
 }
 

@@ -17,10 +17,10 @@ pub type Charging {
 pub fn Charging.new(town: Town, routes: Routes) -> Charging {
   from town
 
-  settings = town.settings
+  (settings, has_charger) = (town.settings, not town.chargers().is_empty())
   gauges = SideTable<CarId, Gauge>.filled_by(town.cars, car => {
     outlook = routes.outlooks[town.wires[car.start_wire].from]
-    Gauge.new(car.range, settings.reserve(car), settings.standby_per_second(), outlook)
+    Gauge.new(car.range, settings.reserve(car), settings.standby_per_second(), outlook, has_charger)
   })
 
   Charging {
