@@ -104,16 +104,35 @@ pub fn Gauge.refill(edit self) {
 pub data Offer { charger: PlaceId, trip: Length, cars_booked: Int }
 
 // Chooses the charger with the fewest cars booked, and then the nearest. A detour to a further one
-// has to use less than half of what the car would have to spare at the nearest.
+// has to use less than half of what the car would have left at the nearest, counting its reserve.
 pub fn choose_charger(offers: [Offer], range: Length) -> Offer? {
   claim if result is some(offer) { offers.has(offer) and offer.trip < range }
   claim (result is not none) == offers.any(offer => offer.trip < range)
+
+  // The car keeps more than half of what it would have left at any other charger.
+  claim if result is some(chosen) {
+    every other in offers { 2 * (range - chosen.trip) > range - other.trip }
+  }
+
+  // It only goes further than it must for the sake of a shorter queue.
+  claim if result is some(chosen) {
+    every other in offers {
+      if other.trip < chosen.trip { other.cars_booked > chosen.cars_booked }
+    }
+  }
 
   nearest = try offers.min_by(offer => offer.trip)
   if nearest.trip >= range { return none }
 
   var best = nearest
-  for offer in offers {
+  for at, offer in offers {
+    invariant offers.has(best) and 2 * best.trip < range + nearest.trip
+    invariant every other in offers[..at] {
+      if 2 * other.trip < range + nearest.trip {
+        (best.cars_booked, best.trip) <= (other.cars_booked, other.trip)
+      }
+    }
+
     is_in_reach = 2 * offer.trip < range + nearest.trip
     if is_in_reach and (offer.cars_booked, offer.trip) < (best.cars_booked, best.trip) {
       best = offer
