@@ -1,6 +1,8 @@
 import ./plain/simulation as plain
+import ./town { WireId }
+import ./town_file
 import ./towns
-import ./units { metre, minute }
+import ./units { metre, minute, second }
 
 // What the report has to say, in words, worked out from the plain version's run.
 data Tally { events: List<(Ticks, Event)> = [], run: plain.Simulation }
@@ -91,3 +93,18 @@ test "each row of the report adds up the plain version's run" (seed: u32) {
   expect lines.map(line => line.words().list().join(" ")) == expected + trouble
   expect report.has_trouble() == (trouble != ["No jams.", "No flat batteries."])
 }
+
+// The row for jams that have one cause, given the seconds at which each began and cleared.
+fn row_for(jams: [(Int, Int)]) -> Text {
+  town = town_file.parse("junction A\nwire Loop from A to A length 1m\ncar red on Loop")
+  var report = Report.new(town)
+  for (start, end) in jams {
+    jam = Jam { cause: :flat_car(CarId(0)), wire: WireId(0), start: start * second, most_cars: 1 }
+    report.note(end * second, :jam_cleared(jam))
+  }
+
+  report.jam_table().lines()[2].words().list().join(" ")
+}
+
+// A jam is dated from when its first car stopped, so one that's found later may have begun sooner.
+expect row_for([(100, 110), (70, 600)]) == "00:01:10 Loop 2 00:08:50 1 behind red, which is flat"
