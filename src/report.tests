@@ -39,7 +39,7 @@ fn Tally.jam_rows(self, town: Town) -> List<Text> {
   for (jam, _) in jams { causes.push_unique(jam.cause) }
   rows = causes.map(cause => {
     same = jams.filter(((jam, _)) => jam.cause == cause)
-    first = same[0].0
+    first = same.sorted_by(((jam, _)) => jam.start)[0].0
     longest = same.map(((jam, end)) => end - jam.start).sorted().reversed()[0]
     most = same.map(((jam, _)) => jam.most_cars).sorted().reversed()[0]
     note = if open.any(jam => jam.cause == cause) { " (still there at the end)" } else { "" }
@@ -108,3 +108,9 @@ fn row_for(jams: [(Int, Int)]) -> Text {
 
 // A jam is dated from when its first car stopped, so one that's found later may have begun sooner.
 expect row_for([(100, 110), (70, 600)]) == "00:01:10 Loop 2 00:08:50 1 behind red, which is flat"
+
+test "a row is the same in whatever order its jams were found" (spans: List<(u8, u8)>) {
+  if spans.is_empty() { return }
+  jams = spans.map(((start, length)) => (Int(start), Int(start) + length))
+  expect row_for(jams) == row_for(jams.sorted())
+}
