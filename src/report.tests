@@ -106,7 +106,6 @@ fn row_for(jams: [(Int, Int)]) -> Text {
   report.jam_table().lines()[2].words().list().join(" ")
 }
 
-// A jam is dated from when its first car stopped, so one that's found later may have begun sooner.
 expect row_for([(100, 110), (70, 600)]) == "00:01:10 Loop 2 00:08:50 1 behind red, which is flat"
 
 test "a row is the same in whatever order its jams were found" (spans: List<(u8, u8)>) {
