@@ -1,9 +1,12 @@
 # Notes
 
 ## Open questions about the spec
-- **What happens to a car whose battery is flat?** SPEC.md only says to report it. Here it stays where it stopped for the rest of the run, and nobody rescues it. Its tail light stays lit, or the car behind would run into it.
+- **What happens to a car whose battery is flat?** SPEC.md only says to report it. Here it stays where it stopped for the rest of the run, and nobody rescues it. Its tail light stays lit, or the car behind would run into it. The controller isn't told, so it may still let the car into a junction, which it then blocks, or book it a charger, which then gives no more top-ups. Only a car that's right on its charger is revived. The alternative is to lift a flat car off the road.
 - **What is a jam?** Here it's a car that has stood still for a minute, or for the time that the town sets, unless it's being served at a stop or a charger, or is queueing on a siding for a car that's charging. A flat car isn't jammed itself, unless it was already stuck in gridlock or behind another flat car, and still is.
 - **Should the controller prevent gridlock?** SPEC.md says to report jams, so it only keeps the junctions clear. A loop that fills with cars stays locked, and is reported.
+- **May a detour to a quieter charger use the reserve?** Here it can use up to half, so a car whose wear is less than its reserve can still go flat on a long detour. The alternative is to keep the whole reserve, but then nearly every car that's low goes to the nearest charger: a week of `examples/grid.sh 16 32 20 256` had many times the jams, and its cars drove 16% less.
+- **Should the trip to a charger include the queue there?** Here it doesn't, so a sound battery can go flat from `standby` after its car was sent. Four cars of 100m range that share one 30min charger are enough. The alternative is to send a car sooner when others are booked.
+- **Should a top-up wait until a bus has made its next call?** Here it doesn't. A bus that falls below `top-up` on its way from the charger to a far stop is called back every time, though its range would cover the round trip. The report shows that only as few or no stops. A bus whose range is really too short isn't refused either.
 
 ## Rules that must always hold
 1. Cars never pass through one another, on a wire or in a junction.
@@ -23,14 +26,16 @@
 - A siding is a wire from which a car can't avoid a charger. If that's true of every wire, the town has no sidings.
 - A roaming car takes any exit that has room, and keeps out of sidings unless there's no other way.
 - A bus takes the shortest way to its next stop that passes the fewest chargers. It waits for room on that way, and makes no detour.
-- A bus calls in its lane, so the cars behind it wait. So do those behind a car that's charging.
+- A bus calls in its lane, so the cars behind it wait. So do those behind a car that's charging. A call or a charge only starts once the car before is out of the stop or the charger.
 - A bus that's sent to charge cuts short any call, and makes no other until it has charged. With too short a range it may never reach a far stop.
-- A car is sent to the charger with the fewest cars booked, if the detour takes less than half of the range that it has to spare.
-- An idle charger goes to the car with the lowest estimate, as a share of its range, if that's below `top-up`. The shares are compared exactly, and the first car listed wins a tie.
-- The estimate takes off `standby` for every second, moving or not. A sound battery can still go flat if its car is held up for long after it was sent.
-- A town is refused if a car's range can't cover the longest trip to a charger, besides its reserve. A town with no charger is allowed, and its cars run until they're flat.
+- A car is sent to the charger with the fewest cars booked, if the detour takes less than half of the range that it would have left at the nearest.
+- An idle charger goes to the car with the lowest estimate, as a share of its range, if that's below `top-up`. The shares are compared exactly, and the first car listed wins a tie. If that car has no idle charger in reach, the others wait.
+- The estimate takes off `standby` for every second, moving or not.
+- A town is refused if a car's range can't cover the longest trip to a charger, besides its reserve and two seconds of `standby`. A town with no charger is allowed, and its cars run until they're flat.
 - Jammed cars that share a cause make one jam, and the report has one row for each cause: a flat car, a bus calling or a car charging, gridlock, or slow traffic.
+- A jam is dated from when its first car stopped, or came over from another jam. A row gives the time and the wire of its earliest.
 - A car that would take any of several exits waits for all of them. Its cause is the first of these that's beyond any: moving cars, a bus calling, a car charging, a flat car, gridlock. Of two of a kind, it's the first in the file.
 - A car that's crossing a junction only holds up those that have room beyond it, unless it goes flat there.
 - Gridlock is cars that wait only for each other. It can still clear if one of them is sent to charge, and so takes another exit.
+- The trace says that a car "goes through" a place when it's admitted, even if it's flat and never does.
 - Lengths go up to 1000m, speeds to 1000mm/s, ranges to 1000km and times to 100000h, so that no odometer can overflow. A name has no spaces, commas, `#` or control characters.

@@ -48,8 +48,7 @@ pub fn Report.finish(edit self, run: Simulation) {
 fn Report.add_jam(edit self, jam: Jam, end: Ticks, is_open: Bool) {
   edit totals = @jams_by_cause.get_or_insert(jam.cause, JamTotals { first: jam })
 
-  // A jam is dated from when its first car stopped, so one that's found later can have begun
-  // sooner.
+  // A jam is dated from when its first car stopped, so one found later can have begun sooner.
   if jam.start < totals.first.start { totals.first = jam }
   totals.count += 1
   totals.longest = max(totals.longest, end - jam.start)

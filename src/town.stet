@@ -42,7 +42,7 @@ pub data Settings {
   // The range that a standing car's lights use up.
   standby: Speed = 5 * units.millimetre_per_second,
 
-  // The share of its range that a car should still have when it reaches a charger.
+  // The share of its range that a car should still have when it reaches the nearest charger.
   reserve_percent: Int = 10,
 
   // The share of its range below which a car is sent early to an idle charger.
