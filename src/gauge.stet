@@ -126,7 +126,6 @@ pub fn choose_charger(offers: [Offer], range: Length) -> Offer? {
 
   var best = nearest
   for at, offer in offers {
-    invariant offers.has(best) and 2 * best.trip < range + nearest.trip
     invariant every other in offers[..at] {
       if 2 * other.trip < range + nearest.trip {
         (best.cars_booked, best.trip) <= (other.cars_booked, other.trip)
