@@ -202,6 +202,36 @@ test "a bus calls at its stops in order, and waits at each unless it's sent to c
   }
 }
 
+test "a bus that doesn't have to charge is only sent once it has waited out a call" (seed: u32) {
+  set_time_limit(120s)
+  check_top_ups(towns.generate(seed), seed)
+  check_top_ups(towns.generate_roomy(seed), seed)
+  check_top_ups(towns.generate_vast(seed), seed)
+}
+
+fn check_top_ups(town: Town, seed: u32) {
+  outlooks = Routes.new(town).outlooks
+  var run = Simulation.new(town, Int(seed))
+  var ahead = town.cars.map(car => town.wires[car.start_wire].to)
+  var call_ends = Map<CarId, Ticks>()  // of each bus's first call since it last charged
+  run.run_until(30 * minute, (now, event) => {
+    match event {
+      :admitted(car, _, exit) => ahead[Int(car)] = town.wires[exit].to
+      :called(bus, stop) => {
+        :stop(wait) = town.places[stop].kind else panic("a bus called where there's no stop")
+        if not call_ends.has(bus) { call_ends[bus] = now + wait }
+      }
+      :finished_charging(car, _) => _ = call_ends.swap_remove(car)
+      :sent(bus, _, _, range) if not town.cars[bus].stops.is_empty() => {
+        to_keep = town.settings.reserve(town.cars[bus]) + town.settings.standby_per_second()
+        has_to_charge = range <= outlooks[ahead[Int(bus)]].worst + to_keep
+        expect has_to_charge or (call_ends.get(bus) is some(end) and end <= now)
+      }
+      else => {}
+    }
+  })
+}
+
 test "a car is in a jam just when it has stood for too long with no good reason" (seed: u32) {
   set_time_limit(120s)
   town = towns.generate(seed)

@@ -179,3 +179,33 @@ test "with no charger, any car runs until it's flat" (
   lines = trace(text, 4 * minute)
   expect lines.size == 2 and lines[1].ends_with("red goes flat on Loop")
 }
+
+type RoadMetres = Int where 1 <= it <= 30
+
+test "a bus with the range for its round calls between every two charges" (
+  top_up: Percent,
+  up: RoadMetres,
+  down: RoadMetres,
+) {
+  town = town_file.parse("""
+    town T top-up {top_up}%
+    charger Bay time 1min
+    junction Gate
+    stop Far
+    wire In from Gate to Bay length 1m
+    wire Out from Bay to Gate length 1m
+    wire Up from Gate to Far length {up}m
+    wire Down from Far to Gate length {down}m
+    bus shuttle on Out stops Far range 100m
+    """)
+  var simulation = Simulation.new(town, 0), has_called = false, charges = 0
+  simulation.run_until(60 * minute, (_, event) => {
+    if event is :called(_, _) { has_called = true }
+    if event is :started_charging(_, _) {
+      expect replace(edit has_called, false)
+      charges += 1
+    }
+  })
+
+  expect charges > 1
+}
