@@ -6,7 +6,6 @@
 - **Should the controller prevent gridlock?** SPEC.md says to report jams, so it only keeps the junctions clear. A loop that fills with cars stays locked, and is reported.
 - **May a detour to a quieter charger use the reserve?** Here it can use up to half, so a car whose wear is less than its reserve can still go flat on a long detour. The alternative is to keep the whole reserve, but then nearly every car that's low goes to the nearest charger: a week of `examples/grid.sh 16 32 20 256` had many times the jams, and its cars drove 16% less.
 - **Should the trip to a charger include the queue there?** Here it doesn't, so a sound battery can go flat from `standby` after its car was sent. Four cars of 100m range that share one 30min charger are enough. The alternative is to send a car sooner when others are booked.
-- **Should a top-up wait until a bus has made its next call?** Here it doesn't. A bus that falls below `top-up` on its way from the charger to a far stop is called back every time, though its range would cover the round trip. The report shows that only as few or no stops. A bus whose range is really too short isn't refused either.
 
 ## Rules that must always hold
 1. Cars never pass through one another, on a wire or in a junction.
@@ -15,6 +14,7 @@
 4. The controller, which hears only the sensors, never mistakes one car for another, never thinks that a car is further on than it is, and never thinks that it has more charge than a sound battery would have.
 5. Every jam and every flat battery is in the report, and nothing else is reported as one.
 6. The same town and seed always give the same day, and a whole day runs in seconds.
+7. A top-up never takes a bus off its route before it has finished a call since it last charged, or since the run began.
 
 ## Other rules
 - The clock ticks 20 times a second. Calls and charges end, and jams are looked for, on whole seconds.
@@ -30,6 +30,7 @@
 - A bus that's sent to charge cuts short any call, and makes no other until it has charged. With too short a range it may never reach a far stop.
 - A car is sent to the charger with the fewest cars booked, if the detour takes less than half of the range that it would have left at the nearest.
 - An idle charger goes to the car with the lowest estimate, as a share of its range, if that's below `top-up`. The shares are compared exactly, and the first car listed wins a tie. If that car has no idle charger in reach, the others wait.
+- A bus is left out of that choice until it has finished a call since it last charged, so no other car waits for it. A call is finished when its wait is over, and a top-up can come in that very second, or cut a later call short. A bus that has to charge is sent whether or not it has called.
 - The estimate takes off `standby` for every second, moving or not.
 - A town is refused if a car's range can't cover the longest trip to a charger, besides its reserve and two seconds of `standby`. A town with no charger is allowed, and its cars run until they're flat.
 - Jammed cars that share a cause make one jam, and the report has one row for each cause: a flat car, a bus calling or a car charging, gridlock, or slow traffic.

@@ -39,7 +39,7 @@ A town file has one line for each thing, in any order, and `#` starts a comment.
 | `wire NAME from PLACE to PLACE length LENGTH` | A one-way lane between any two of those, with a stop coil at its end. |
 | `car NAME on WIRE [length 55mm] [speed 150mm/s] [range 2000m] [wear 0%]` | It roams at random. `wear` is the share of its range that the battery has lost, which the controller doesn't know. |
 | `bus NAME on WIRE stops STOP,STOP,…` | It calls at those stops in turn. It has a car's options, with a length of 140mm and a speed of 120mm/s. |
-| `town NAME [standby 5mm/s] [reserve 10%] [top-up 70%] [jam 1min]` | The line is optional. A standing car loses range at `standby`. A car is sent to charge while it could still reach the nearest charger with its `reserve`, or sooner if it's below `top-up` and a charger is idle. A queue, or a detour to a quieter charger, can eat into the reserve. One that stands for `jam` is jammed. |
+| `town NAME [standby 5mm/s] [reserve 10%] [top-up 70%] [jam 1min]` | The line is optional. A standing car loses range at `standby`. A car is sent to charge while it could still reach the nearest charger with its `reserve`, or sooner if it's below `top-up` and a charger is idle. A bus gets no such top-up until it has finished a call since it last charged. A queue, or a detour to a quieter charger, can eat into the reserve. One that stands for `jam` is jammed. |
 
 There has to be a way from every place to every other, and each wire has to be at least 20mm longer than the longest car. NOTES.md has the finer rules.
 

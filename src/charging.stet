@@ -21,6 +21,10 @@ data Account {
 
   // The range at which the car is due a top-up. It's 0 while the car is on the list for one.
   top_up_level: Length,
+
+  // A bus gets no top-up until it has finished a call since it last charged. Otherwise one that
+  // falls below the level on its way to a far stop would be called back every time.
+  owes_call: Bool,
 }
 
 // What the gauge would say in a second, had it paid for each wire and second as they came.
@@ -198,7 +202,8 @@ fn Charging.open_next_account(edit self, place: PlaceId) {
   reserve = town.settings.reserve(car)
   gauge =
     Gauge.new(car.range, reserve, standby, outlooks[place], has_charger: not chargers.is_empty())
-  @accounts.push(Account { place, gauge, top_up_level: top_up_level(town, car.range) })
+  level = top_up_level(town, car.range)
+  @accounts.push(Account { place, gauge, top_up_level: level, owes_call: car.is_bus() })
 }
 
 pub fn Charging.booking(self, car: CarId) -> PlaceId? { @accounts[car].booking }
@@ -392,13 +397,13 @@ fn Account.renew(edit self, car: CarId, edit desk: Desk) {
   proved require @is_paid_up(car, desk) and desk.knows_the_worst() and not @gauge.is_sent
   claim desk.stands_as(old desk) and @is_watched(Int(car), desk)
 
-  if @gauge.range <= @top_up_level {
+  if @gauge.range <= @listing_level() {
     @top_up_level = 0
     desk.due_top_up.push(car)
   }
 
   // A new alarm allows for driving at top speed, so that it seldom has to be brought forward.
-  to_spare = @gauge.range - max(@gauge.sending_level(@gauge.outlook.worst), @top_up_level)
+  to_spare = @gauge.range - max(@gauge.sending_level(@gauge.outlook.worst), @listing_level())
   if @alarm <= @paid_for or to_spare <= @unwatched() * @gauge.standby {
     fastest_drain = @gauge.standby + max(desk.routes.town.cars[car].top_speed, 1) * units.second
     seconds = to_spare.ceil_div(fastest_drain)
@@ -406,8 +411,13 @@ fn Account.renew(edit self, car: CarId, edit desk: Desk) {
     desk.reviews.book(car, @alarm)
   }
 
-  level = max(@gauge.sending_level(desk.worst_trip), @top_up_level)
+  level = max(@gauge.sending_level(desk.worst_trip), @listing_level())
   @allowance = @gauge.range - @unwatched() * @gauge.standby - level
+}
+
+// The range at which the car goes on the list for a top-up, or 0 if it can't for now.
+fn Account.listing_level(self) -> Length {
+  if @owes_call { 0 } else { @top_up_level }
 }
 
 // The seconds that will go by unpaid before the alarm's.
@@ -424,6 +434,13 @@ pub fn Charging.next_to_top_up(self) -> CarId? {
     range: @estimate(car, @desk.reviews.last_turn(car)),
     full: @accounts[car].gauge.full,
   }))
+}
+
+// Lets a bus be topped up again. `stand` lists it if it's due, at the end of its turn.
+pub fn Charging.finish_call(edit self, bus: CarId) {
+  claim @stands_as(old self)
+
+  @accounts[bus].owes_call = false
 }
 
 // Sends a car early, if there's an idle charger in its reach.
@@ -490,5 +507,6 @@ pub fn Charging.finish(edit self, car: CarId) {
   account.gauge.refill()
   account.alarm = account.paid_for
   account.top_up_level = top_up_level(@desk.routes.town, account.gauge.full)
+  account.owes_call = @desk.routes.town.cars[car].is_bus()
   _ = account.settle(car, is_called: false, edit @desk)
 }

@@ -195,6 +195,8 @@ fn Controller.finish_service(edit self, car: CarId) {
     @orders.push(:power_off(place))
     @events.push(:finished_charging(car, place))
   } else {
+    // A call is only cut short for a bus that has been sent, and that owes another once it charges.
+    @charging.finish_call(car)
     @duties[car].has_called = true
     @duties[car].next_stop = (@duties[car].next_stop + 1) % stops.size
   }

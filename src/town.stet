@@ -103,6 +103,8 @@ pub fn Settings.reserve(self, car: Car) -> Length { car.range * @reserve_percent
 
 pub fn Settings.standby_per_second(self) -> Length { @standby * units.second }
 
+pub fn Car.is_bus(self) -> Bool { not @stops.is_empty() }
+
 pub fn Car.charge_per_tick(self, time_from_empty: Ticks) -> Length {
   @range.ceil_div(time_from_empty)
 }

@@ -11,6 +11,7 @@ pub type Charging {
   gauges: SideTable<CarId, Gauge>,
   bookings: SideTable<CarId, PlaceId?>,  // from when a car is sent until it has charged
   cars_booked: SideTable<PlaceId, Int>,
+  calls_finished: SideTable<CarId, Int>,  // since the car last charged, or the run began
 }
 
 // Each gauge starts full, as if its car were about to enter the wire that it starts on.
@@ -29,6 +30,7 @@ pub fn Charging.new(town: Town, routes: Routes) -> Charging {
     gauges,
     bookings: SideTable<CarId, PlaceId?>.filled(town.cars, none),
     cars_booked: SideTable.filled(town.places, 0),
+    calls_finished: SideTable.filled(town.cars, 0),
   }
 }
 
@@ -60,14 +62,18 @@ pub fn Charging.send(edit self, car: CarId, ahead: PlaceId, routes: Routes) -> E
   :sent(car, offer.charger, offer.trip, @estimate(car))
 }
 
+pub fn Charging.count_call(edit self, bus: CarId) { @calls_finished[bus] += 1 }
+
 // Cars that start the day together would all run low together, and their queue would block the
-// street. So an idle charger is given to the car with the lowest gauge, if that's low enough.
+// street. So an idle charger is given to the car with the lowest gauge, if that's low enough. A bus
+// that hasn't finished a call since it last charged is left out.
 pub fn Charging.next_to_top_up(self) -> CarId? {
   if not @chargers.any(charger => @cars_booked[charger] == 0) { return none }
 
   // The share to beat is `part` of `whole`.
   var lowest: CarId? = none, part = @town.settings.top_up_percent, whole = 100
   for index, reading in @gauges.items {
+    if @town.cars[index].stops.size > 0 and @calls_finished[CarId(index)] == 0 { continue }
     if not reading.is_sent and i128(reading.range) * whole < i128(part) * reading.full {
       lowest = CarId(index)
       (part, whole) = (reading.range, reading.full)
@@ -103,4 +109,5 @@ pub fn Charging.finish(edit self, car: CarId) {
   charger = @bookings[car].take() else panic("only a car that's booked is charged")
   @cars_booked[charger] -= 1
   @gauges[car].refill()
+  @calls_finished[car] = 0
 }

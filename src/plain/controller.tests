@@ -77,7 +77,11 @@ fn Controller.hear(edit self, pulse: Pulse) {
 fn Controller.review(edit self) {
   for index in 0..@town.cars.size {
     car = CarId(index)
-    if @duties[car].held_until is some(time) and time <= @now { @finish_service(car) }
+    if @duties[car].held_until is some(time) and time <= @now {
+      if not @is_charging(car) { @charging.count_call(car) }
+      @finish_service(car)
+    }
+
     if not @is_charging(car) { @stand(car) }
   }
 
