@@ -56,6 +56,7 @@ The proofs are of the fast code that a run uses, and hold for as long as the run
 - **The controller admits a car only when, by its sensors, the junction is empty and the exit has room.** An admission takes both. Only a pulse gives them back, from a sensor that's far enough along for any car, or one that shows that a short wire has emptied. The time that's worked out for a pulse is never before its car gets there. The proof stops between the two sides: that the controller puts each pulse down to the right car, knows which cars are on a wire, and doesn't act on a pulse before its tick, is only tested. So it isn't proved that its admissions pass the world's checks. (`Controller.admit`, `Tracker.hear`, `Trip.pulse_at`)
 - **Each car is sent to charge while its estimated range still covers the trip.** In a town with a charger, a car that isn't booked in at one could always take any exit ahead and still reach one with its reserve, by an estimate that pays for every wire and second. So no allowance or alarm skips a time when it had to be sent. It's booked in at a charger that's within that estimate, and at each junction it's given the exit for that charger. The distances are checked, below. That it stops at the charger, and that a sound battery has what the estimate says, are only tested. (`no_car_is_overdue` and `is_sent_in_time` in src/charging.stet, `Controller.admit`)
 - A car is only sent past a nearer charger to one with fewer cars booked, and by its estimate it keeps more than half of what it would have had left. That can be less than its reserve. Counting the bookings is only tested. (`choose_charger`)
+- **A top-up never takes a bus that still owes a call.** Every bus owes one from the start and after each charge, and until it's marked as finished, the bus isn't among the cars that are due a top-up. That it's marked just when the call's wait is over, and that top-ups then resume, are only tested. (`Charging`, `Charging.try_top_up`)
 - Of the cars that are due a top-up, the one that's chosen has the lowest share of its range. Listing those cars, their shares, and ties are only tested. (`lowest_share`)
 - A car that's left to itself for many ticks ends up at the place and the speed that a tick at a time would give. (`Motor.catch_up`)
 
@@ -67,6 +68,7 @@ The proofs are of the fast code that a run uses, and hold for as long as the run
 - Generated towns have to give the same events, odometers and batteries as the plain version. Some reach the limits of a town file, and run for two hours. One fixed town runs for more than a day, and one has its traffic in the last hour of the longest run.
 - Crowded towns, and towns of any size, are compared in every tick with a separate model, for crashes, admissions, the controller's tracking, batteries and trips to the chargers.
 - Crowded towns also check the buses' calls, which cars count as jammed, and every row of the report.
+- Generated towns check that a bus is only topped up once it has waited out a call, and that a lone bus with range enough calls between every two charges.
 - Those, and towns packed to a standstill, check that a jam's cause is really in the way of its cars for as long as it lasts, and that a car in gridlock or behind a flat one stays put until some car is sent to charge.
 - The town file is tested by examples.
 - Scripts run a week of the example town, and the longest run at the greatest speed. They compare the whole traces of a day of 256 cars and two weeks of 30 with the plain version's, by their checksums.

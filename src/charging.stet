@@ -50,6 +50,16 @@ pub type Charging { desk: Desk, accounts: SideTable<CarId, Account> = SideTable.
     account.is_sound(at, @desk.routes) and account.is_watched(at, @desk)
   }
 
+  // A bus that owes a call is never on the list for a top-up, and only a call pays that off.
+  claim every car in @desk.due_top_up { @has(car) and @accounts[car].may_top_up() }
+  claim every method except [finish_call] {
+    every at, was in old @accounts.items {
+      if was.owes_call { @accounts.items[at].owes_call }
+    }
+  }
+
+spec fn Account.may_top_up(self) -> Bool { not @gauge.is_sent and not @owes_call }
+
 spec fn Desk.knows_the_worst(self) -> Bool {
   every outlook in @routes.outlooks.items { outlook.worst <= @worst_trip }
 }
@@ -62,6 +72,7 @@ spec fn Account.is_sound(self, car: Int, routes: Routes) -> Bool {
     and Int(@place) < town.places.size
     and @gauge.is_sent == (@booking is not none or routes.chargers.is_empty())
     and (if @booking is some(charger) { routes.chargers.has(charger) })
+    and (if @owes_call { town.cars[car].is_bus() })
     and @gauge.standby == town.settings.standby * units.second
     and @gauge.margin == town.cars[car].range * town.settings.reserve_percent / 100 + @gauge.standby
 }
@@ -86,6 +97,8 @@ pub fn Charging.reviews(self) -> read Reviews { @desk.reviews }
 pub spec fn Charging.has(self, car: CarId) -> Bool { Int(car) < @accounts.items.size }
 
 pub spec fn Charging.is_for(self, town: Town) -> Bool { @desk.routes.town == town }
+
+pub spec fn Charging.owes_call(self, car: CarId) -> Bool { @has(car) and @accounts[car].owes_call }
 
 // Whether it's still the same car's turn, if a review was under way.
 pub spec fn Charging.keeps_turn(self, earlier: Charging) -> Bool {
@@ -157,6 +170,9 @@ pub fn Charging.new(town: Town, edit events: List<Event>) -> Charging {
   from town
   claim result.is_for(town) and result.places().size == town.cars.size
   claim every at, car in town.cars { result.places()[at] == town.wires[car.start_wire].to }
+  claim every at, car in town.cars {
+    if car.stops.size > 0 { result.accounts.items[at].owes_call }
+  }
 
   routes = Routes.new(town)
   desk = Desk {
@@ -173,6 +189,10 @@ pub fn Charging.new(town: Town, edit events: List<Event>) -> Charging {
     invariant charging.is_for(town) and charging.places().size == at
     invariant every done in 0..at {
       town.wires.get(Int(town.cars[done].start_wire))?.to == charging.places()[done]
+    }
+
+    invariant every done in 0..at {
+      if town.cars[done].stops.size > 0 { charging.accounts.items[done].owes_call }
     }
 
     car = CarId(at)
@@ -193,6 +213,8 @@ pub fn Charging.new(town: Town, edit events: List<Event>) -> Charging {
 fn Charging.open_next_account(edit self, place: PlaceId) {
   proved require @desk.reviews.now == 1 and @desk.reviews.cars_reviewed == 0
   claim @desk.stands_as(old @desk) and @places() == (old self).places() + [place]
+  claim @accounts.items[old @accounts.items.size].owes_call
+    == @desk.routes.town.cars[old @accounts.items.size].is_bus()
 
   id = CarId(@accounts.items.size)
   @desk.reviews.book(id, 1)
@@ -371,6 +393,11 @@ fn Account.settle(edit self, car: CarId, is_called: Bool, edit desk: Desk) -> Ev
     and @unpaid_distance == 0
     and @paid_for == old @paid_for
   claim (result is not none) == is_called
+  claim if is_called { not desk.due_top_up.has(car) }
+  claim every other in desk.due_top_up {
+    (other == car and @may_top_up()) or old desk.due_top_up.has(other)
+  }
+
   claim if result is some(event) {
     is_booking_of(event, car, self, desk.routes)
   } else {
@@ -396,6 +423,9 @@ fn Account.settle(edit self, car: CarId, is_called: Bool, edit desk: Desk) -> Ev
 fn Account.renew(edit self, car: CarId, edit desk: Desk) {
   proved require @is_paid_up(car, desk) and desk.knows_the_worst() and not @gauge.is_sent
   claim desk.stands_as(old desk) and @is_watched(Int(car), desk)
+  claim every other in desk.due_top_up {
+    (other == car and not @owes_call) or old desk.due_top_up.has(other)
+  }
 
   if @gauge.range <= @listing_level() {
     @top_up_level = 0
@@ -428,6 +458,8 @@ fn Desk.has_top_up_to_offer(self) -> Bool { @idle_chargers > 0 and not @due_top_
 // Cars that start the day together would all run low together, and their queue would block the
 // street. So an idle charger is given to the car with the lowest gauge, if that's low enough.
 pub fn Charging.next_to_top_up(self) -> CarId? {
+  claim if result is some(car) { @has(car) and not @owes_call(car) }
+
   if not @desk.has_top_up_to_offer() { return none }
   gauge.lowest_share(@desk.due_top_up.map(car => Share {
     car,
@@ -445,6 +477,7 @@ pub fn Charging.finish_call(edit self, bus: CarId) {
 
 // Sends a car early, if there's an idle charger in its reach.
 pub fn Charging.try_top_up(edit self, car: CarId) -> Event? {
+  proved require not @owes_call(car)
   claim @stands_as(old self) and @has(car) and @range_left(car) == (old self).range_left(car)
   claim if result is some(event) { @is_sent_in_time(car, event) }
 
@@ -497,6 +530,7 @@ pub fn Charging.time_to_fill(self, car: CarId, time_from_empty: Ticks) -> Ticks 
 
 pub fn Charging.finish(edit self, car: CarId) {
   claim @stands_as(old self)
+  claim @owes_call(car) == (@desk.routes.town.cars[car].stops.size > 0)
 
   edit account = @accounts[car]
   account.catch_up(car, @desk)
