@@ -122,6 +122,36 @@ fn check_movement(town: Town, seed: u32) {
   }
 }
 
+test "the trace says that an admitted car goes through just when it isn't flat" (seed: u32) {
+  set_time_limit(120s)
+  check_trace(towns.generate(seed), seed)
+  check_trace(towns.generate_packed(seed), seed)
+  check_trace(towns.generate_vast(seed), seed)
+}
+
+fn check_trace(town: Town, seed: u32) {
+  sensors = plain_signals.lay_sensors(town)
+  var run = Simulation.new(town, Int(seed)), plain = Model.new(town)
+  while run.now < 3 * minute {
+    _ = plain.tick(sensors)
+    for event in tick(edit run) {
+      order = model.order_for(event) else continue
+      if order is :admit(Admission { wire, exit }) {
+        car = plain.front_car(wire)
+        (name, place) = (town.cars[car].name, town.places[town.wires[wire].to].name)
+        expect event.describe(town)
+          == if plain.cars[Int(car)].charge == 0 {
+            "{name} is let into {place}, but is flat"
+          } else {
+            "{name} goes through {place} onto {town.wires[exit].name}"
+          }
+      }
+
+      plain.obey(order)
+    }
+  }
+}
+
 test "cars are sent to charge in time, and drive just the trip that was allowed for" (seed: u32) {
   set_time_limit(120s)
   check_charging(towns.generate(seed), seed)
