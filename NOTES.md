@@ -15,6 +15,7 @@
 5. Every jam and every flat battery is in the report, and nothing else is reported as one.
 6. The same town and seed always give the same day, and a whole day runs in seconds.
 7. A top-up never takes a bus off its route before it has finished a call since it last charged, or since the run began.
+8. The trace never says that a car goes through a place while its battery is flat.
 
 ## Other rules
 - The clock ticks 20 times a second. Calls and charges end, and jams are looked for, on whole seconds.
@@ -38,5 +39,5 @@
 - A car that would take any of several exits waits for all of them. Its cause is the first of these that's beyond any: moving cars, a bus calling, a car charging, a flat car, gridlock. Of two of a kind, it's the first in the file.
 - A car that's crossing a junction only holds up those that have room beyond it, unless it goes flat there.
 - Gridlock is cars that wait only for each other. It can still clear if one of them is sent to charge, and so takes another exit.
-- The trace says that a car "goes through" a place when it's admitted, even if it's flat and never does.
+- The trace says that a car "goes through" a place when it's admitted, even if it goes flat afterwards. If it's flat at that moment, even since that very tick, it "is let into" the place, "but is flat". It's admitted all the same.
 - Lengths go up to 1000m, speeds to 1000mm/s, ranges to 1000km and times to 100000h, so that no odometer can overflow. A name has no spaces, commas, `#` or control characters.

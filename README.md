@@ -66,7 +66,7 @@ The proofs are of the fast code that a run uses, and hold for as long as the run
 
 **Only tested:** the rest.
 - Generated towns have to give the same events, odometers and batteries as the plain version. Some reach the limits of a town file, and run for two hours. One fixed town runs for more than a day, and one has its traffic in the last hour of the longest run.
-- Crowded towns, and towns of any size, are compared in every tick with a separate model, for crashes, admissions, the controller's tracking, batteries and trips to the chargers.
+- Crowded towns, and towns of any size, are compared in every tick with a separate model, for crashes, admissions and their lines in the trace, the controller's tracking, batteries and trips to the chargers.
 - Crowded towns also check the buses' calls, which cars count as jammed, and every row of the report.
 - Generated towns check that a bus is only topped up once it has waited out a call, and that a lone bus with range enough calls between every two charges.
 - Those, and towns packed to a standstill, check that a jam's cause is really in the way of its cars for as long as it lasts, and that a car in gridlock or behind a flat one stays put until some car is sent to charge.

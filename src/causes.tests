@@ -75,7 +75,7 @@ fn Scene.new(town: Town) -> Scene {
 fn Scene.note(edit self, event: Event) {
   if model.order_for(event) is some(order) { @model.obey(order) }
   match event {
-    :admitted(car, _, exit) => {
+    :admitted(car, _, exit) | :admitted_flat(car, _, exit) => {
       origin = @model.cars[Int(car)].driven + @model.to_coil(car) - @town.wires[exit].length
       @last_entrants[exit] = Entrant { car, origin }
       _ = @served.swap_remove(car)

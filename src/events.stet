@@ -6,6 +6,7 @@ import ./units { Length, clock_text, metres_text }
 
 pub type Event =
   | admitted(car: CarId, wire: WireId, exit: WireId)
+  | admitted_flat(car: CarId, wire: WireId, exit: WireId)  // To the controller, it's `admitted`.
   | called(car: CarId, stop: PlaceId)
   | sent(car: CarId, charger: PlaceId, trip: Length, estimated_range: Length)
   | started_charging(car: CarId, charger: PlaceId)
@@ -20,6 +21,8 @@ pub fn Event.describe(self, town: Town) -> Text {
       place = town.places[town.wires[wire].to]
       "{town.cars[car].name} goes through {place.name} onto {town.wires[exit].name}"
     }
+    :admitted_flat(car, wire, _) =>
+      "{town.cars[car].name} is let into {town.places[town.wires[wire].to].name}, but is flat"
     :called(car, stop) => "{town.cars[car].name} calls at {town.places[stop].name}"
     :sent(car, charger, trip, range) => {
       distances = "{metres_text(trip)} away, with {metres_text(range)} of range"

@@ -59,7 +59,8 @@ pub fn JamWatch.is_jammed(self, car: CarId) -> Bool { @cars[car].cause is not no
 // Call this with every event of the world and the controller.
 pub fn JamWatch.note(edit self, now: Ticks, event: Event, control: Controller) {
   match event {
-    :admitted(car, _, exit) => @note_admission(now, car, exit, control)
+    :admitted(car, _, exit) | :admitted_flat(car, _, exit) =>
+      @note_admission(now, car, exit, control)
     :called(car, _) | :sent(car, _, _, _) | :started_charging(car, _) => @disturb(car, now)
     :finished_charging(car, _) => {
       @disturb(car, now)

@@ -107,7 +107,8 @@ pub fn Model.to_coil(self, id: CarId) -> Int {
 // The order that an event of the trace stands for.
 pub fn order_for(event: Event) -> Order? {
   match event {
-    :admitted(_, wire, exit) => Order.admit(Admission { wire, exit })
+    :admitted(_, wire, exit) | :admitted_flat(_, wire, exit) =>
+      Order.admit(Admission { wire, exit })
     :started_charging(_, charger) => Order.power_on(charger)
     :finished_charging(_, charger) => Order.power_off(charger)
     else => none

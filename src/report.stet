@@ -31,7 +31,7 @@ pub fn Report.new(town: Town) -> Report {
 
 pub inline fn Report.note(edit self, now: Ticks, event: Event) {
   match event {
-    :admitted(_, _, _) | :sent(_, _, _, _) | :started_charging(_, _) => {}
+    :admitted(_, _, _) | :admitted_flat(_, _, _) | :sent(_, _, _, _) | :started_charging(_, _) => {}
     :jam_found(_, _) => {}  // It's counted when it clears, or when the run ends.
     :jam_cleared(jam) => @add_jam(jam, now, is_open: false)
     :finished_charging(car, _) => @totals[car].charges += 1

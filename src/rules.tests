@@ -95,7 +95,14 @@ fn check_movement(town: Town, seed: u32) {
     for order in orders_in(happened) {
       if order is :admit(admission) {
         car = plain.front_car(admission.wire)
-        expect happened.has(:admitted(car, admission.wire, admission.exit))
+        expect happened.has(
+          if plain.cars[Int(car)].charge == 0 {
+            :admitted_flat(car, admission.wire, admission.exit)
+          } else {
+            :admitted(car, admission.wire, admission.exit)
+          }
+        )
+
         expect plain.free_length(admission.exit) >= town.cars[car].length
         listener.tracker.admit(car, admission.exit)
         listener.departed[admission.wire] = car
@@ -105,7 +112,10 @@ fn check_movement(town: Town, seed: u32) {
       plain.obey(order)
     }
 
-    for index, car in plain.cars { expect run.world.charge(CarId(index)) == car.charge }
+    for index, car in plain.cars {
+      expect run.world.charge(CarId(index)) == car.charge
+      expect run.world.is_flat(CarId(index)) == (car.charge == 0)
+    }
 
     // No chance to let a roaming car go is missed. Any other may be stopping, or want another exit.
     tracking = listener.tracker
@@ -178,7 +188,7 @@ fn check_charging(town: Town, seed: u32) {
     for order in orders_in(happened) { plain.obey(order) }
     for event in happened {
       match event {
-        :admitted(car, wire, exit) => {
+        :admitted(car, wire, exit) | :admitted_flat(car, wire, exit) => {
           at_coil[Int(car)] += town.places[town.wires[wire].to].size + town.wires[exit].length
         }
         :sent(car, charger, trip, range) => {
@@ -246,7 +256,8 @@ fn check_top_ups(town: Town, seed: u32) {
   var call_ends = Map<CarId, Ticks>()  // of each bus's first call since it last charged
   run.run_until(30 * minute, (now, event) => {
     match event {
-      :admitted(car, _, exit) => ahead[Int(car)] = town.wires[exit].to
+      :admitted(car, _, exit) | :admitted_flat(car, _, exit) =>
+        ahead[Int(car)] = town.wires[exit].to
       :called(bus, stop) => {
         :stop(wait) = town.places[stop].kind else panic("a bus called where there's no stop")
         if not call_ends.has(bus) { call_ends[bus] = now + wait }

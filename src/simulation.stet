@@ -70,7 +70,7 @@ inline fn Simulation.operate<E>(edit self, now: Ticks, on_event: fn(Ticks, Event
   admission = @controller.admit(car) else return
   @world.admit(admission, edit @controller)
   @watch.note_admission(now, car, admission.exit, @controller)
-  on_event(now, :admitted(car, admission.wire, admission.exit))
+  on_event(now, @as_seen(:admitted(car, admission.wire, admission.exit)))
   if @controller.has_news() { @pass_on_orders(now, on_event) }
 }
 
@@ -99,8 +99,18 @@ fn Simulation.pass_on_orders<E>(edit self, now: Ticks, on_event: fn(Ticks, Event
 fn Simulation.pass_on_events<E>(edit self, now: Ticks, on_event: fn(Ticks, Event) fails E) {
   for event in @events {
     @watch.note(now, event, @controller)
-    on_event(now, event)
+    on_event(now, @as_seen(event))
   }
 
   @events.clear()
+}
+
+// The controller isn't told of a flat battery, so it admits that car like any other. Call this once
+// its orders have been obeyed, since a charger that it has just turned off may have revived the
+// car.
+inline fn Simulation.as_seen(self, take event: Event) -> Event {
+  match event {
+    :admitted(car, wire, exit) if @world.is_flat(car) => :admitted_flat(car, wire, exit)
+    else => event
+  }
 }

@@ -208,6 +208,10 @@ pub fn World.last_wire(self, car: CarId) -> WireId { @ways[car].current.wire }
 
 pub fn World.charge(self, car: CarId) -> Length { @fleet.motor(car).charge() }
 
+// This is quicker than `charge`. A car is woken in the tick in which it goes flat, so once that
+// tick's wakes are done, its plan knows.
+pub fn World.is_flat(self, car: CarId) -> Bool { @fleet.drivers[car].plan.motor.charge() == 0 }
+
 pub fn World.lowest_charge(self, car: CarId) -> Length {
   min(@lowest_when_charged[car], @charge(car))
 }

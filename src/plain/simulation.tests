@@ -37,6 +37,13 @@ pub fn Simulation.tick(edit self) {
 
   @controller.tick(@now, @pulses)
   for order in @controller.orders { @world.obey(@now, order) }
-  @events.extend(@controller.events)
+  for event in @controller.events {
+    if event is :admitted(car, wire, exit) and @world.charge(car) == 0 {
+      @events.push(:admitted_flat(car, wire, exit))
+    } else {
+      @events.push(event)
+    }
+  }
+
   if @now % units.second == 0 { @watch.look(@now, @world, @controller, edit @events) }
 }
