@@ -1,16 +1,12 @@
 # Notes
 
 ## Open questions about the spec
-- **What happens to a car whose battery is flat?** SPEC.md only says to report it. Here it stays where it stopped for the rest of the run, and nobody rescues it. Its tail light stays lit, or the car behind would run into it. The controller isn't told, so it may still let the car into a junction, which it then blocks, or book it a charger, which then gives no more top-ups. Only a car that's right on its charger is revived. The alternative is to lift a flat car off the road.
-- **What is a jam?** Here it's a car that has stood still for a minute, or for the time that the town sets, unless it's being served at a stop or a charger, or is queueing on a siding for a car that's charging. A flat car isn't jammed itself, unless it was already stuck in gridlock or behind another flat car, and still is.
-- **Should the controller prevent gridlock?** SPEC.md says to report jams, so it only keeps the junctions clear. A loop that fills with cars stays locked, and is reported.
-- **May a detour to a quieter charger use the reserve?** Here it can use up to half, so a car whose wear is less than its reserve can still go flat on a long detour. The alternative is to keep the whole reserve, but then nearly every car that's low goes to the nearest charger: a week of `examples/grid.sh 16 32 20 256` had many times the jams, and its cars drove 16% less.
-- **Should the trip to a charger include the queue there?** Here it doesn't, so a sound battery can go flat from `standby` after its car was sent. Four cars of 100m range that share one 30min charger are enough. The alternative is to send a car sooner when others are booked.
+None.
 
 ## Rules that must always hold
 1. Cars never pass through one another, on a wire or in a junction.
 2. A car is let into a junction only when there's room for its full length beyond it.
-3. Each car is sent to charge while its estimated range still covers the trip.
+3. Every car, bus or not, is sent to charge while its estimated range still covers the trip.
 4. The controller, which hears only the sensors, never mistakes one car for another, never thinks that a car is further on than it is, and never thinks that it has more charge than a sound battery would have.
 5. Every jam and every flat battery is in the report, and nothing else is reported as one.
 6. The same town and seed always give the same day, and a whole day runs in seconds.
@@ -28,16 +24,20 @@
 - A roaming car takes any exit that has room, and keeps out of sidings unless there's no other way.
 - A bus takes the shortest way to its next stop that passes the fewest chargers. It waits for room on that way, and makes no detour.
 - A bus calls in its lane, so the cars behind it wait. So do those behind a car that's charging. A call or a charge only starts once the car before is out of the stop or the charger.
-- A bus that's sent to charge cuts short any call, and makes no other until it has charged. With too short a range it may never reach a far stop.
-- A car is sent to the charger with the fewest cars booked, if the detour takes less than half of the range that it would have left at the nearest.
+- A bus that's sent to charge cuts short any call, and makes no other until it has charged.
+- A bus whose range is too short for its stop may never reach it. It isn't refused, and doesn't change the exit code.
+- A car is sent to the charger with the fewest cars booked, if the detour takes less than half of the range that it would have left at the nearest. So a detour may use up to half of the reserve, and a car whose wear is less than its reserve can still go flat on one.
+- The trip to a charger is the drive, and doesn't include the queue. A sound battery that goes flat in a queue shows that the town needs more chargers or a larger `reserve`.
 - An idle charger goes to the car with the lowest estimate, as a share of its range, if that's below `top-up`. The shares are compared exactly, and the first car listed wins a tie. If that car has no idle charger in reach, the others wait.
 - A bus is left out of that choice until it has finished a call since it last charged, so no other car waits for it. A call is finished when its wait is over, and a top-up can come in that very second, or cut a later call short. A bus that has to charge is sent whether or not it has called.
 - The estimate takes off `standby` for every second, moving or not.
 - A town is refused if a car's range can't cover the longest trip to a charger, besides its reserve and two seconds of `standby`. A town with no charger is allowed, and its cars run until they're flat.
+- A flat car stays where it stopped for the rest of the run, with its tail light lit. The controller isn't told, so it may still admit the car to a junction, which it then blocks, or book it a charger, which then gives no more top-ups. Only a car that's right on its charger is revived.
+- A car is jammed once it has stood still for a minute, or for the time that the town sets, unless it's being served at a stop or a charger, or is queueing on a siding for a car that's charging. A flat car isn't jammed itself, unless it was already stuck in gridlock or behind another flat car, and still is.
 - Jammed cars that share a cause make one jam, and the report has one row for each cause: a flat car, a bus calling or a car charging, gridlock, or slow traffic.
 - A jam is dated from when its first car stopped, or came over from another jam. A row gives the time and the wire of its earliest.
 - A car that would take any of several exits waits for all of them. Its cause is the first of these that's beyond any: moving cars, a bus calling, a car charging, a flat car, gridlock. Of two of a kind, it's the first in the file.
 - A car that's crossing a junction only holds up those that have room beyond it, unless it goes flat there.
-- Gridlock is cars that wait only for each other. It can still clear if one of them is sent to charge, and so takes another exit.
+- Gridlock is cars that wait only for each other. It's reported, and not prevented. It can still clear if one of them is sent to charge, and so takes another exit.
 - The trace says that a car "goes through" a place when it's admitted, even if it goes flat afterwards. If it's flat at that moment, even since that very tick, it "is let into" the place, "but is flat". It's admitted all the same.
 - Lengths go up to 1000m, speeds to 1000mm/s, ranges to 1000km and times to 100000h, so that no odometer can overflow. A name has no spaces, commas, `#` or control characters.

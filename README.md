@@ -27,6 +27,10 @@ First at  On        Jams   Longest  Most cars  Cause
 00:47:50  movers goes flat on MarketSt
 ```
 
+Two signs call for a change to the town:
+- **Cars go flat in a charger's queue.** A car is sent with enough range for the drive, but not for the wait. Add chargers, or set a larger `reserve`.
+- **A bus has many charges, and few or no stops.** It has to turn back to charge before it gets there, so it needs more `range` or a nearer charger. This shows only in the table, and doesn't change the exit code.
+
 ## Describing a town
 
 A town file has one line for each thing, in any order, and `#` starts a comment. Numbers are whole, and have a unit: `mm`, `cm` or `m` for a length, `m` or `km` for a range, and `s`, `min` or `h` for a time. What's in brackets is optional, and shows the default.
