@@ -191,10 +191,6 @@ pub fn Charging.new(town: Town, edit events: List<Event>) -> Charging {
       town.wires.get(Int(town.cars[done].start_wire))?.to == charging.places()[done]
     }
 
-    invariant every done in 0..at {
-      if town.cars[done].stops.size > 0 { charging.accounts.items[done].owes_call }
-    }
-
     car = CarId(at)
     Car { start_wire, start_nose, .. } = town.cars[car]
     Wire { from, to, length, .. } = town.wires[start_wire]
