@@ -6,12 +6,14 @@ None.
 ## Rules that must always hold
 1. Cars never pass through one another, on a wire or in a junction.
 2. A car is let into a junction only when there's room for its full length beyond it.
-3. Every car, bus or not, is sent to charge while its estimated range still covers the trip.
+3. Every car, bus or not, is sent to charge while its estimated range still covers the trip by allowed turns.
 4. The controller, which hears only the sensors, never mistakes one car for another, never thinks that a car is further on than it is, and never thinks that it has more charge than a sound battery would have.
 5. Every jam and every flat battery is in the report, and nothing else is reported as one.
 6. The same town and seed always give the same day, and a whole day runs in seconds.
 7. A top-up never takes a bus off its route before it has finished a call since it last charged, or since the run began.
 8. The trace never says that a car goes through a place while its battery is flat.
+9. No car ever takes a turn that's ruled out, whether it's roaming, on a bus route or sent to charge.
+10. A town that rules out no turn has the same day for each seed, whether or not it says so with `onto` or `u-turns`.
 
 ## Other rules
 - The clock ticks 20 times a second. Calls and charges end, and jams are looked for, on whole seconds.
@@ -20,8 +22,10 @@ None.
 - The program lays the sensors itself, up to four on a wire.
 - A junction, stop or charger holds one car at a time. Of the cars that have room to go, the first to have come goes first.
 - A car is admitted only if there's room beyond for the town's longest car, since that's where the sensor that frees the junction is.
-- A siding is a wire from which a car can't avoid a charger. If that's true of every wire, the town has no sidings.
-- A roaming car takes any exit that has room, and keeps out of sidings unless there's no other way.
+- Exits, ways, trips and distances count only allowed turns, so they depend on a car's wire, and not just on the place ahead.
+- From a wire that ends where it began, a turn onto itself, or onto another such wire, is a U-turn.
+- A siding is a wire whose allowed turns leave no way to avoid a charger. If that's true of every wire, the town has no sidings.
+- A roaming car takes any allowed exit that has room, each with the same chance, and keeps out of sidings unless there's no other way.
 - A bus takes the shortest way to its next stop that passes the fewest chargers. It waits for room on that way, and makes no detour.
 - A bus calls in its lane, so the cars behind it wait. So do those behind a car that's charging. A call or a charge only starts once the car before is out of the stop or the charger.
 - A bus that's sent to charge cuts short any call, and makes no other until it has charged.
@@ -36,8 +40,10 @@ None.
 - A car is jammed once it has stood still for a minute, or for the time that the town sets, unless it's being served at a stop or a charger, or is queueing on a siding for a car that's charging. A flat car isn't jammed itself, unless it was already stuck in gridlock or behind another flat car, and still is.
 - Jammed cars that share a cause make one jam, and the report has one row for each cause: a flat car, a bus calling or a car charging, gridlock, or slow traffic.
 - A jam is dated from when its first car stopped, or came over from another jam. A row gives the time and the wire of its earliest.
-- A car that would take any of several exits waits for all of them. Its cause is the first of these that's beyond any: moving cars, a bus calling, a car charging, a flat car, gridlock. Of two of a kind, it's the first in the file.
+- A car waits only for its allowed exits, and one that would take any of several waits for all of them. Its cause is the first of these that's beyond any: moving cars, a bus calling, a car charging, a flat car, gridlock. Of two of a kind, it's the first in the file.
 - A car that's crossing a junction only holds up those that have room beyond it, unless it goes flat there.
 - Gridlock is cars that wait only for each other. It's reported, and not prevented. It can still clear if one of them is sent to charge, and so takes another exit.
 - The trace says that a car "goes through" a place when it's admitted, even if it goes flat afterwards. If it's flat at that moment, even since that very tick, it "is let into" the place, "but is flat". It's admitted all the same.
+- A town is refused if its turns leave no way from some wire to another. A place that can't be reached or left, or a lack of room, is reported ahead of that, and a range that's too short after it.
+- `--turns` lists every allowed turn, by place, then From, then Onto, each in the file's order. Taken counts the trace's "goes through" lines, so not a flat car that's let in.
 - Lengths go up to 1000m, speeds to 1000mm/s, ranges to 1000km and times to 100000h, so that no odometer can overflow. A name has no spaces, commas, `#` or control characters.
