@@ -67,8 +67,10 @@ pub fn Statement.problem(self, message: Str) -> Problem {
   Problem { line: @line, message: "{@keyword.name} {@name}: {message}" }
 }
 
+pub fn Statement.optional_word(edit self, key: Str) -> Str? { @unread.swap_remove(key) }
+
 pub fn Statement.word(edit self, key: Str) -> Str {
-  @unread.swap_remove(key) else fail @problem("'{key}' is missing")
+  @optional_word(key) else fail @problem("'{key}' is missing")
 }
 
 // The value is required unless there's a default.

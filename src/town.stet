@@ -23,7 +23,13 @@ pub data Place {
 }
 
 // A one-way lane. Positions on it count from its start, and there's a stop coil at its end.
-pub data Wire { name: Text, from: PlaceId, to: PlaceId, length: Length }
+pub data Wire {
+  name: Text,
+  from: PlaceId,
+  to: PlaceId,
+  length: Length,
+  onto: List<WireId> = [],  // the only exits at its end, if it lists any, in the order of their ids
+}
 
 pub data Car {
   name: Text,
@@ -50,6 +56,9 @@ pub data Settings {
 
   // How long a car can stand before it counts as jammed.
   jam_time: Ticks = units.minute,
+
+  // Whether a wire that lists no exits has those that lead straight back to where it began.
+  has_u_turns: Bool = true,
 }
 
 // The cars that start on one wire are listed from the front to the back.
@@ -91,6 +100,16 @@ pub fn Town.is_exit_of(self, wire: WireId, place: Size) -> Bool {
   claim result == @starts_at(wire, place)
 
   @wires.get(Int(wire)) is some(found) and Int(found.from) == place and Int(found.to) < @places.size
+}
+
+// The exits that a car may take at the end of a wire, in the order of their ids.
+pub fn Town.exits_after(self, wire: WireId) -> List<WireId> {
+  Wire { from, to, onto, .. } = @wires[wire]
+  if not onto.is_empty() { return onto }
+
+  exits = @places[to].exits
+  onward = exits.filter(exit => @settings.has_u_turns or @wires[exit].to != from)
+  if onward.is_empty() { exits } else { onward }
 }
 
 pub fn Town.is_charger(self, place: PlaceId) -> Bool { @places[place].kind is :charger(_) }

@@ -16,6 +16,9 @@ const default_bus_length = 140 * millimetre
 const default_bus_speed = 120 * millimetre_per_second
 const default_range = 2000 * metre
 
+// A wire's `onto`, which is kept until every wire is known.
+data Onto { wire: WireId, names: Str, statement: Statement }
+
 type Builder {
   has_settings: Bool = false,
   town: Town = Town {},
@@ -23,6 +26,7 @@ type Builder {
   wire_ids: Map<Str, WireId> = Map(),
   car_names: Set<Str> = Set(),
   next_parking: Map<WireId, Length> = Map(),  // where the nose of a wire's next car will be
+  ontos: List<Onto> = [],
 }
 
 pub fn parse(text: Str) -> Town {
@@ -44,6 +48,10 @@ pub fn parse(text: Str) -> Town {
     statement.finish()
   }
 
+  for onto in builder.ontos {
+    builder.town.wires[onto.wire].onto = builder.find_exits(onto)
+  }
+
   if builder.town.cars.is_empty() { fail Problem { message: "the town has no cars" } }
   check_connected(builder.town)
   check_room(builder.town)
@@ -61,6 +69,11 @@ fn Builder.read_settings(edit self, edit statement: Statement) {
   settings.reserve_percent = statement.amount("reserve", :share, settings.reserve_percent)
   settings.top_up_percent = statement.amount("top-up", :share, settings.top_up_percent)
   settings.jam_time = statement.amount("jam", :time, settings.jam_time)
+  settings.has_u_turns = match statement.optional_word("u-turns") else "yes" {
+    "yes" => true
+    "no" => false
+    other => fail statement.problem("'u-turns' needs yes or no, not '{other}'")
+  }
 }
 
 fn Builder.add_junction(edit self, edit statement: Statement) {
@@ -115,6 +128,30 @@ fn Builder.add_wire(edit self, edit statement: Statement) {
   @town.places[wire.from].exits.push(id)
   @town.places[wire.to].entries.push(id)
   @town.wires.push(wire)
+  if statement.optional_word("onto") is some(names) {
+    @ontos.push(Onto { wire: id, names, statement })
+  }
+}
+
+fn Builder.find_wire(self, name: Str, statement: Statement) -> WireId {
+  @wire_ids.get(name) else fail statement.problem("there's no wire called '{name}'")
+}
+
+fn Builder.find_exits(self, onto: Onto) -> List<WireId> {
+  Onto { wire, names, statement } = onto
+  end = @town.wires[wire].to
+  var exits = Set<WireId>()
+  for name in names.split(',') {
+    exit = @find_wire(name, statement)
+    if @town.wires[exit].from != end {
+      fail statement.problem("{name} doesn't leave {@town.places[end].name}")
+    }
+
+    if exits.has(exit) { fail statement.problem("'onto' names {name} twice") }
+    exits.add(exit)
+  }
+
+  exits.keys().sorted()
 }
 
 fn Builder.find_stops(self, edit statement: Statement) -> List<PlaceId> {
@@ -136,8 +173,7 @@ fn Builder.add_car(edit self, edit statement: Statement) {
   capacity = range - range * statement.amount("wear", :share, 0) / 100
   stops: List<PlaceId> = if is_bus { @find_stops(edit statement) } else { [] }
   wire_name = statement.word("on")
-  start_wire =
-    @wire_ids.get(wire_name) else fail statement.problem("there's no wire called '{wire_name}'")
+  start_wire = @find_wire(wire_name, statement)
 
   if @car_names.has(statement.name) { fail statement.problem("another car has that name") }
   @car_names.add(statement.name)

@@ -74,3 +74,54 @@ expect parse("") fails Problem { message: "the town has no cars", .. }
 
 // With no charger, there's no trip to cover.
 expect problem_with("car a on West range 1m\ntown T reserve 99%") == "nothing"
+
+test problem_with {
+  "wire X from A to B length 1m onto West"      => "nothing"
+  "wire X from A to B length 1m onto Wast"      => "6: wire X: there's no wire called 'Wast'"
+  "wire X from A to B length 1m onto West,"     => "6: wire X: there's no wire called ''"
+  "wire X from A to B length 1m onto West,East" => "6: wire X: East doesn't leave B"
+  "wire X from A to B length 1m onto X"         => "6: wire X: X doesn't leave B"
+  "wire X from A to B length 1m onto West,West" => "6: wire X: 'onto' names West twice"
+  "junction C onto West"                        => "6: junction C: 'onto' doesn't belong here"
+  "town T u-turns yes"                          => "nothing"
+  "town T u-turns no"                           => "nothing"
+  "town T u-turns No"                           => "6: town T: 'u-turns' needs yes or no, not 'No'"
+}
+
+// The exits of Up, which ends at a crossroads with two ways straight back, and one past a stop.
+fn exits_of_up(town_options: Str, wire_options: Str) -> Text {
+  built = parse("""
+    town T {town_options}
+    junction Gate
+    junction Cross
+    stop School
+    wire Up from Gate to Cross length 1m {wire_options}
+    wire Down from Cross to Gate length 1m
+    wire Lane from Cross to Gate length 1m
+    wire Visit from Cross to School length 1m
+    wire Ring from Cross to Cross length 1m
+    wire Home from School to Gate length 1m
+    wire Other from Gate to Cross length 1m onto Down,Lane,Visit,Ring
+    car red on Up
+    """)
+  built.exits_after(WireId(0)).map(exit => built.wires[exit].name).join(" ")
+}
+
+test exits_of_up {
+  "", ""                         => "Down Lane Visit Ring"
+  "u-turns yes", ""              => "Down Lane Visit Ring"
+  "u-turns no", ""               => "Visit Ring"
+  "", "onto Ring,Down"           => "Down Ring"
+  "u-turns no", "onto Lane"      => "Lane"
+  "u-turns no", "onto Ring,Lane" => "Lane Ring"
+}
+
+test "a wire whose exits are all U-turns keeps them" {
+  built = parse("town T u-turns no\n" + ring)
+  expect built.exits_after(WireId(0)) == [WireId(1)]
+}
+
+test "from a wire that ends where it began, going round again is a U-turn" {
+  built = parse("town T u-turns no\nwire Loop from A to A length 1m\n" + ring)
+  expect built.exits_after(WireId(0)) == [WireId(1)]
+}
