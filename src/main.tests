@@ -395,3 +395,38 @@ test "so does one that its charger has revived" with scenarios {
     """
   check_run(text, "--for 40s --trace", expected, had_trouble)
 }
+
+fn check_refusal(town_text: Str, message: Str) {
+  with_tool(() => {
+    write_file("town", town_text)
+    expect run_command("town") == refusal(message)
+  })
+}
+
+const elm = """
+  town Elm u-turns no
+  junction West
+  junction Mid
+  junction East
+  wire WM from West to Mid length 1m
+  wire ME from Mid to East length 2m
+  wire EM from East to Mid length 2m
+  wire MW from Mid to West length 1m
+  car red on WM
+
+  """
+
+test "a wire that no turn leads to is refused" with scenarios {
+  check_refusal(
+    elm.replace("to Mid length 2m", "to Mid length 2m onto MW")
+      + "wire Spur from Mid to West length 1m",
+    "town: the turns leave no way from wire WM to wire Spur",
+  )
+}
+
+test "so is a turn onto a wire that starts elsewhere" with scenarios {
+  check_refusal(
+    elm.replace("to Mid length 1m", "to Mid length 1m onto ME,EM"),
+    "town:5: wire WM: EM doesn't leave Mid",
+  )
+}

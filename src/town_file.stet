@@ -3,6 +3,7 @@ import graph
 import ./gauge
 import ./routes
 import ./statements { Problem, Statement }
+import ./switches { Switches }
 import ./town { Car, Place, PlaceId, PlaceKind, Town, Wire, WireId, following_gap }
 import ./units { Length, metre, millimetre, millimetre_per_second, minute, second }
 
@@ -55,6 +56,7 @@ pub fn parse(text: Str) -> Town {
   if builder.town.cars.is_empty() { fail Problem { message: "the town has no cars" } }
   check_connected(builder.town)
   check_room(builder.town)
+  check_turns(builder.town, Switches.new(builder.town))
   if not builder.town.chargers().is_empty() { check_ranges(builder.town) }
   builder.town
 }
@@ -211,6 +213,31 @@ fn check_connected(town: Town) {
 
 fn no_way(from: Str, to: Str) -> Problem {
   Problem { message: "there's no way from {from} to {to}" }
+}
+
+// Nor may the turns cut any wire off from another.
+fn check_turns(town: Town, switches: Switches) {
+  // There's a node for each wire, and then one for each switch.
+  var ways = graph.Graph.of(switches.after.items, (edit edges, switch) => {
+    edges.add(town.wires.size + Int(switch))
+  })
+
+  for switch in switches.all {
+    for exit in switch.exits { ways.add(Int(exit)) }
+    ways.end_node()
+  }
+
+  first = town.wires[0].name
+  is_reached = ways.reached([0])
+  can_return = ways.reversed().reached([0])
+  for index, wire in town.wires {
+    if not is_reached[index] { fail no_turns(first, wire.name) }
+    if not can_return[index] { fail no_turns(wire.name, first) }
+  }
+}
+
+fn no_turns(from: Str, to: Str) -> Problem {
+  Problem { message: "the turns leave no way from wire {from} to wire {to}" }
 }
 
 // Any car may take any wire. A car has to start as far along its wire as the longest car would, for

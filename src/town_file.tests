@@ -125,3 +125,28 @@ test "from a wire that ends where it began, going round again is a U-turn" {
   built = parse("town T u-turns no\nwire Loop from A to A length 1m\n" + ring)
   expect built.exits_after(WireId(0)) == [WireId(1)]
 }
+
+const two_rings = """
+  wire Up from A to C length 1m
+  wire Down from C to A length 1m
+  junction C
+
+  """
+
+test "the turns have to leave a way from every wire to every other" {
+  expect problem_with(two_rings + "town T u-turns no") == "nothing"
+
+  // X is a trap. With no U-turns, it's also the only exit that East has.
+  expect problem_with(two_rings + "town T u-turns no\nwire X from B to B length 1m onto X")
+    == "the turns leave no way from wire East to wire West"
+  expect problem_with("wire X from B to B length 1m onto X")
+    == "the turns leave no way from wire X to wire East"
+}
+
+test "a town that's refused whatever its turns keeps its message" {
+  trap = "wire X from B to B length 1m onto X\n"
+  expect problem_with(trap + "junction C\nwire Y from C to A length 1m")
+    == "there's no way from A to C"
+  expect problem_with(trap + "wire Y from A to B length 74mm")
+    == "wire Y needs to be 75mm to hold the longest car"
+}
