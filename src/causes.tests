@@ -110,16 +110,16 @@ fn Scene.has_room(self, id: WireId) -> Bool {
     or @nose(last) >= wire.length + @town.places[wire.to].size + longest
 }
 
-fn Scene.exits_for(self, car: CarId, place: PlaceId) -> List<WireId> {
+fn Scene.exits_for(self, car: CarId, wire: WireId) -> List<WireId> {
   stops = @town.cars[car].stops
   next_stop = stops.get((@calls.get(car) else 0) % max(stops.size, 1))
   goal = (@bookings.get(car) else next_stop) else {
-    streets = @town.places[place].exits.filter(exit => not @routes.is_siding[exit])
-    return if streets.is_empty() { @town.places[place].exits } else { streets }
+    streets = @routes.exits[wire].filter(exit => not @routes.is_siding[exit])
+    return if streets.is_empty() { @routes.exits[wire] } else { streets }
   }
 
-  if goal == place and not @served.has(car) { return [] }
-  [@routes.signpost(place, goal)?.exit else panic("there's a way to its goal")]
+  if goal == @town.wires[wire].to and not @served.has(car) { return [] }
+  [@routes.signpost(wire, goal)?.exit else panic("there's a way to its goal")]
 }
 
 // The cars that keep one standing. A car that's crossing in front of it doesn't, if it would have
@@ -133,7 +133,7 @@ fn Scene.in_the_way_of(self, car: CarId) -> List<CarId> {
     if @nose(last) < @town.longest_car() { last.car } else { none }
   })
 
-  exits = @exits_for(car, place)
+  exits = @exits_for(car, @model.wire_under(car))
   is_shut_out = not exits.is_empty() and not exits.any(exit => @has_room(exit))
   if not is_shut_out or crossing.any(other => @is_flat(other)) { return crossing }
   exits.map(exit => @last_entrants[exit].car)

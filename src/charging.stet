@@ -11,7 +11,7 @@ import ./town { Car, CarId, PlaceId, Town, Wire, WireId }
 import ./units { Length, Seconds, Ticks }
 
 data Account {
-  place: PlaceId,            // at the end of the last wire that the car was admitted to
+  wire: WireId,              // the last one that the car was admitted to
   booking: PlaceId? = none,  // its charger, from when it's sent until it has charged
   unpaid_distance: Length = 0,
   allowance: Length = 0,
@@ -69,7 +69,7 @@ spec fn Desk.knows_the_worst(self) -> Bool {
 spec fn Account.is_sound(self, car: Int, routes: Routes) -> Bool {
   town = routes.town
   0 <= car < town.cars.size
-    and Int(@place) < town.places.size
+    and Int(@wire) < town.wires.size
     and @gauge.is_sent == (@booking is not none or routes.chargers.is_empty())
     and (if @booking is some(charger) { routes.chargers.has(charger) })
     and (if @owes_call { town.cars[car].is_bus() })
@@ -80,11 +80,11 @@ spec fn Account.is_sound(self, car: Int, routes: Routes) -> Bool {
 // A car that hasn't been sent can't run low before its alarm, here or after any wires within its
 // allowance, and the alarm is sure to go off.
 spec fn Account.is_watched(self, car: Int, desk: Desk) -> Bool {
-  require 0 <= car < 1 << 32, Int(@place) < desk.routes.outlooks.items.size
+  require 0 <= car < 1 << 32, Int(@wire) < desk.routes.town.wires.size
 
   spare = @estimate(@alarm - 1) - @gauge.margin
   @gauge.is_sent
-    or (spare > desk.routes.outlooks[@place].worst
+    or (spare > desk.routes.outlook_from(@wire).worst
       and (@allowance <= @unpaid_distance
         or spare - (@allowance - @unpaid_distance) >= desk.worst_trip)
       and desk.reviews.is_pending(CarId(car), @alarm))
@@ -106,8 +106,8 @@ pub spec fn Charging.keeps_turn(self, earlier: Charging) -> Bool {
     and if earlier.desk.reviews.is_under_way() { @desk.reviews.is_under_way() }
 }
 
-// The place at the end of each car's wire.
-pub spec fn Charging.places(self) -> [PlaceId] { @accounts.items.map(account => account.place) }
+// The last wire that each car was admitted to.
+pub spec fn Charging.wires(self) -> [WireId] { @accounts.items.map(account => account.wire) }
 
 // A car's estimate, as of the last second that it has had to pay for.
 pub spec fn Charging.range_left(self, car: CarId) -> Length {
@@ -116,8 +116,8 @@ pub spec fn Charging.range_left(self, car: CarId) -> Length {
   @accounts[car].estimate(@desk.reviews.exact_last_turn(car))
 }
 
-// At every moment, a car that isn't booked in at a charger could take any exit ahead, and still get
-// to one with its reserve.
+// At every moment, a car that isn't booked in at a charger could take any allowed turn ahead, and
+// still get to one with its reserve.
 pub proof fn no_car_is_overdue(charging: Charging, car: CarId) {
   spec (routes, account) = (charging.desk.routes, charging.accounts[car])
   spec reserve = routes.town.cars[car].range * routes.town.settings.reserve_percent / 100
@@ -125,7 +125,7 @@ pub proof fn no_car_is_overdue(charging: Charging, car: CarId) {
   require charging.has(car), not routes.chargers.is_empty(), account.booking is none
 
   claim charging.range_left(car)
-    > routes.outlooks[account.place].worst + reserve + account.gauge.standby
+    > routes.outlook_from(account.wire).worst + reserve + account.gauge.standby
 }
 
 // Whether an event books a car in at a charger that its estimate covers the trip to.
@@ -143,13 +143,13 @@ spec fn is_booking_of(event: Event, car: CarId, account: Account, routes: Routes
     and account.booking == charger
     and trip < range == account.gauge.range
     and any column, each in routes.chargers {
-      each == charger and routes.trip_to(column, account.place) == trip
+      each == charger and routes.trip_to(column, account.wire) == trip
     }
 }
 
-// Whether the clock and the cars' places are as they were.
+// Whether the clock and the cars' wires are as they were.
 pub spec fn Charging.stands_as(self, other: Charging) -> Bool {
-  @desk.stands_as(other.desk) and @places() == other.places()
+  @desk.stands_as(other.desk) and @wires() == other.wires()
 }
 
 spec fn Desk.stands_as(self, other: Desk) -> Bool {
@@ -168,8 +168,8 @@ fn top_up_level(town: Town, full: Length) -> Length {
 // Any car that this leaves low is sent at once.
 pub fn Charging.new(town: Town, edit events: List<Event>) -> Charging {
   from town
-  claim result.is_for(town) and result.places().size == town.cars.size
-  claim every at, car in town.cars { result.places()[at] == town.wires[car.start_wire].to }
+  claim result.is_for(town) and result.wires().size == town.cars.size
+  claim every at, car in town.cars { result.wires()[at] == car.start_wire }
   claim every at, car in town.cars {
     if car.stops.size > 0 { result.accounts.items[at].owes_call }
   }
@@ -186,19 +186,15 @@ pub fn Charging.new(town: Town, edit events: List<Event>) -> Charging {
   var charging = Charging { desk }
   charging.accounts.items.reserve(town.cars.size)
   for at in 0..town.cars.size {
-    invariant charging.is_for(town) and charging.places().size == at
-    invariant every done in 0..at {
-      town.wires.get(Int(town.cars[done].start_wire))?.to == charging.places()[done]
-    }
+    invariant charging.is_for(town) and charging.wires().size == at
+    invariant every done in 0..at { town.cars[done].start_wire == charging.wires()[done] }
 
     car = CarId(at)
     Car { start_wire, start_nose, .. } = town.cars[car]
-    Wire { from, to, length, .. } = town.wires[start_wire]
-    if start_nose < -town.places[from].size or Int(to) >= town.places.size {
-      panic("a car starts on a wire of the town")
-    }
+    Wire { from, length, .. } = town.wires[start_wire]
+    if start_nose < -town.places[from].size { panic("a car starts on a wire of the town") }
 
-    charging.open_next_account(from)
+    charging.open_next_account(charging.desk.routes.wire_before(start_wire))
     if charging.drive(car, start_wire, length - start_nose) is some(event) { events.push(event) }
     if charging.stand_at_start(car) is some(event) { events.push(event) }
   }
@@ -206,22 +202,22 @@ pub fn Charging.new(town: Town, edit events: List<Event>) -> Charging {
   charging
 }
 
-fn Charging.open_next_account(edit self, place: PlaceId) {
+fn Charging.open_next_account(edit self, wire: WireId) {
   proved require @desk.reviews.now == 1 and @desk.reviews.cars_reviewed == 0
-  claim @desk.stands_as(old @desk) and @places() == (old self).places() + [place]
+  claim @desk.stands_as(old @desk) and @wires() == (old self).wires() + [wire]
   claim @accounts.items[old @accounts.items.size].owes_call
     == @desk.routes.town.cars[old @accounts.items.size].is_bus()
 
   id = CarId(@accounts.items.size)
   @desk.reviews.book(id, 1)
-  Routes { town, outlooks, chargers, .. } = @desk.routes
+  Routes { town, chargers, .. } = @desk.routes
   car = town.cars[id]
   standby = town.settings.standby_per_second()
   reserve = town.settings.reserve(car)
-  gauge =
-    Gauge.new(car.range, reserve, standby, outlooks[place], has_charger: not chargers.is_empty())
+  outlook = @desk.routes.outlook(wire)
+  gauge = Gauge.new(car.range, reserve, standby, outlook, has_charger: not chargers.is_empty())
   level = top_up_level(town, car.range)
-  @accounts.push(Account { place, gauge, top_up_level: level, owes_call: car.is_bus() })
+  @accounts.push(Account { wire, gauge, top_up_level: level, owes_call: car.is_bus() })
 }
 
 pub fn Charging.booking(self, car: CarId) -> PlaceId? { @accounts[car].booking }
@@ -243,7 +239,7 @@ pub fn Charging.estimate(self, car: CarId, second: Seconds) -> Length {
 pub inline fn Charging.move_on_to(edit self, now: Ticks) {
   proved require now <= @reviews().next_second * units.second
   claim @desk.reviews.now == now and @desk.reviews.next_second == old @desk.reviews.next_second
-  claim @places() == (old self).places() and identical(@desk.routes, old @desk.routes)
+  claim @wires() == (old self).wires() and identical(@desk.routes, old @desk.routes)
 
   @desk.reviews.move_on_to(now)
 }
@@ -255,22 +251,22 @@ pub fn Charging.book_review(edit self, car: CarId, second: Seconds) {
   @desk.reviews.book(car, second)
 }
 
-// Takes the way to the coil at a place out of a car's allowance, and returns false if it has to
+// Takes the way to the coil of a wire out of a car's allowance, and returns false if it has to
 // `drive` it instead.
 pub inline fn Charging.drive_on_allowance(
   edit self,
   car: CarId,
   distance: Length,
-  to: PlaceId,
+  to: WireId,
 ) -> Bool {
   require distance >= 0
-  proved require Int(to) < @desk.routes.town.places.size
+  proved require Int(to) < @desk.routes.town.wires.size
   claim if result { @has_driven(old self, car, distance, to) } else { identical(self, old self) }
 
   edit account = @accounts[car]
   if account.unpaid_distance + distance >= account.allowance { return false }
   account.unpaid_distance += distance
-  account.place = to
+  account.wire = to
   true
 }
 
@@ -279,11 +275,11 @@ pub spec fn Charging.has_driven(
   earlier: Charging,
   car: CarId,
   distance: Length,
-  to: PlaceId,
+  to: WireId,
 ) -> Bool {
   earlier.has(car)
     and @desk.stands_as(earlier.desk)
-    and @places() == earlier.places().with_item_at(Int(car), to)
+    and @wires() == earlier.wires().with_item_at(Int(car), to)
     and @range_left(car) == earlier.range_left(car) - distance
 }
 
@@ -291,18 +287,18 @@ pub spec fn Charging.has_driven(
 // if the car has to be sent now.
 pub fn Charging.drive(edit self, car: CarId, exit: WireId, distance: Length) -> Event? {
   spec town = old @desk.routes.town
-  proved require @has(car) and town.leaves(exit, @accounts[car].place)
+  proved require @has(car) and town.allows_turn(@accounts[car].wire, exit)
   proved require distance <= town.exact_leg(exit)
-  claim @has_driven(old self, car, distance, town.wires[exit].to)
+  claim @has_driven(old self, car, distance, exit)
   claim if result is some(event) { @is_sent_in_time(car, event) }
 
   edit account = @accounts[car]
 
   // The gauge needs the last outlook to have allowed for this exit.
-  proof if not account.gauge.is_sent { routes.outlooks_are_right(@desk.routes, account.place) }
+  proof if not account.gauge.is_sent { routes.outlooks_are_right(@desk.routes, account.wire) }
   account.catch_up(car, @desk)
-  account.place = @desk.routes.town.wires[exit].to
-  is_called = account.gauge.drive(distance, @desk.routes.outlooks[account.place])
+  account.wire = exit
+  is_called = account.gauge.drive(distance, @desk.routes.outlook(exit))
   account.settle(car, is_called, edit @desk)
 }
 
@@ -310,7 +306,7 @@ pub fn Charging.drive(edit self, car: CarId, exit: WireId, distance: Length) -> 
 pub fn Charging.start_turn(edit self) -> CarId? {
   proved require @desk.reviews.is_under_way()
   claim @desk.reviews.is_under_way() and @desk.reviews.now == old @desk.reviews.now
-  claim @places() == (old self).places() and identical(@desk.routes, old @desk.routes)
+  claim @wires() == (old self).wires() and identical(@desk.routes, old @desk.routes)
   claim if result is some(car) { @desk.reviews.cars_reviewed == Int(car) }
 
   @desk.reviews.start_turn()
@@ -320,7 +316,7 @@ pub fn Charging.start_turn(edit self) -> CarId? {
 pub fn Charging.stand(edit self, car: CarId) -> Event? {
   proved require @desk.reviews.is_under_way() and @desk.reviews.cars_reviewed == Int(car)
   claim @desk.reviews.is_under_way() and @desk.reviews.now == old @desk.reviews.now
-  claim @places() == (old self).places() and identical(@desk.routes, old @desk.routes)
+  claim @wires() == (old self).wires() and identical(@desk.routes, old @desk.routes)
   claim @has(car) and @range_left(car) == (old self).range_left(car) - @accounts[car].gauge.standby
   claim if result is some(event) { @is_sent_in_time(car, event) }
 
@@ -344,7 +340,7 @@ fn Charging.stand_at_start(edit self, car: CarId) -> Event? {
 
 pub fn Charging.close_review(edit self) {
   claim @desk.reviews.now == old @desk.reviews.now
-  claim @places() == (old self).places() and identical(@desk.routes, old @desk.routes)
+  claim @wires() == (old self).wires() and identical(@desk.routes, old @desk.routes)
 
   @desk.reviews.close(is_wanted_again: @desk.has_top_up_to_offer())
 }
@@ -353,7 +349,8 @@ pub fn Charging.close_review(edit self) {
 spec fn Account.is_paid_up(self, car: CarId, desk: Desk) -> Bool {
   @unpaid_distance == 0
     and @paid_for == desk.reviews.exact_last_turn(car)
-    and desk.routes.outlooks.items.get(Int(@place)) == @gauge.outlook
+    and Int(@wire) < desk.routes.town.wires.size
+    and desk.routes.outlook_from(@wire) == @gauge.outlook
     and (@alarm <= @paid_for or @gauge.is_sent or desk.reviews.is_pending(car, @alarm))
 }
 
@@ -364,11 +361,11 @@ fn Account.catch_up(edit self, car: CarId, desk: Desk) {
   proved require @is_sound(Int(car), desk.routes) and @is_watched(Int(car), desk)
   claim @is_sound(Int(car), desk.routes) and @is_watched(Int(car), desk) and @is_paid_up(car, desk)
   claim @gauge.range == (old self).estimate(turn)
-    and @place == old @place
+    and @wire == old @wire
     and @booking == old @booking
 
   second = desk.reviews.last_turn(car)
-  @gauge.pay(@unpaid_distance + (second - @paid_for) * @gauge.standby, desk.routes.outlooks[@place])
+  @gauge.pay(@unpaid_distance + (second - @paid_for) * @gauge.standby, desk.routes.outlook(@wire))
   @paid_for = second
   @unpaid_distance = 0
   @allowance = 0
@@ -385,7 +382,7 @@ fn Account.settle(edit self, car: CarId, is_called: Bool, edit desk: Desk) -> Ev
     or @gauge.is_sent == (@booking is not none or desk.routes.chargers.is_empty())
   claim desk.stands_as(old desk) and @is_watched(Int(car), desk)
   claim @gauge == old @gauge
-    and @place == old @place
+    and @wire == old @wire
     and @unpaid_distance == 0
     and @paid_for == old @paid_for
   claim (result is not none) == is_called
@@ -402,7 +399,7 @@ fn Account.settle(edit self, car: CarId, is_called: Bool, edit desk: Desk) -> Ev
 
   var event: Event? = none
   if is_called {
-    offer = desk.best_offer(@place, @gauge)
+    offer = desk.best_offer(@wire, @gauge)
     @booking = offer.charger
     if desk.cars_booked[offer.charger] == 0 { desk.idle_chargers -= 1 }
     desk.cars_booked[offer.charger] += 1
@@ -480,41 +477,42 @@ pub fn Charging.try_top_up(edit self, car: CarId) -> Event? {
   edit account = @accounts[car]
   if account.gauge.is_sent { panic("a car that has been sent is off the list") }
   account.catch_up(car, @desk)
-  if @desk.best_offer(account.place, account.gauge).cars_booked > 0 { return none }
+  if @desk.best_offer(account.wire, account.gauge).cars_booked > 0 { return none }
   account.gauge.send_early()
   account.settle(car, is_called: true, edit @desk)
 }
 
-fn Desk.best_offer(edit self, ahead: PlaceId, reading: Gauge) -> Offer {
+fn Desk.best_offer(edit self, wire: WireId, reading: Gauge) -> Offer {
   proved require not @routes.chargers.is_empty() and reading.outlook.trip < reading.range
-  proved require @routes.outlooks.items.get(Int(ahead)) == reading.outlook
+  proved require Int(wire) < @routes.town.wires.size
+    and @routes.outlook_from(wire) == reading.outlook
   claim identical(self, Desk { ..old self, offers: @offers })
-  claim result.trip < reading.range and is_offer_of(result, @routes, ahead)
+  claim result.trip < reading.range and is_offer_of(result, @routes, wire)
 
   @offers.clear()
   for column, charger in @routes.chargers {
-    invariant every offer in @offers { is_offer_of(offer, @routes, ahead) }
+    invariant every offer in @offers { is_offer_of(offer, @routes, wire) }
     invariant every done in 0..column {
-      if @routes.trip_to(done, ahead) is some(trip) {
+      if @routes.trip_to(done, wire) is some(trip) {
         any offer in @offers { offer.trip == trip }
       }
     }
 
-    trip = @routes.trip(column, ahead) else continue
+    trip = @routes.trip(column, wire) else continue
     @offers.push(Offer { charger, trip, cars_booked: @cars_booked[charger] })
   }
 
   // There's always a charger in range, so this panic can't happen.
   prove any offer in @offers { offer.trip < reading.range } by {
-    routes.outlooks_are_right(@routes, ahead)
+    routes.outlooks_are_right(@routes, wire)
   }
 
   gauge.choose_charger(@offers, reading.range) else panic("a car was sent to charge too late")
 }
 
-spec fn is_offer_of(offer: Offer, routes: Routes, ahead: PlaceId) -> Bool {
+spec fn is_offer_of(offer: Offer, routes: Routes, wire: WireId) -> Bool {
   any column, charger in routes.chargers {
-    charger == offer.charger and routes.trip_to(column, ahead) == offer.trip
+    charger == offer.charger and routes.trip_to(column, wire) == offer.trip
   }
 }
 

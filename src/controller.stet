@@ -34,7 +34,7 @@ pub type Controller {
   claim @charging.is_for(@town) and @tracker.town == @town
 
   // Each gauge has paid for the wire that its car was last admitted to.
-  claim @charging.places() == @tracker.places()
+  claim @charging.wires() == @tracker.wires()
   claim every method except [act, end_tick, review] { @charging.keeps_turn(old @charging) }
 
 pub fn Controller.new(town: Town, seed: Int) -> Controller {
@@ -148,15 +148,16 @@ pub fn Controller.occupant_ahead(self, car: CarId) -> CarId? {
 // Lists the cars that one at a coil is waiting for. Any of them could let it go, by moving on. The
 // car in the place ahead only counts if this one has room beyond, or is waiting to be served.
 pub fn Controller.list_awaited(self, car: CarId, edit awaited: List<CarId>) {
-  place = @place_ahead(car)
-  if @must_stop(car) or @has_open_exit(place, @routes().fork(place, @goal(car))) {
+  wire = @tracker.tracks[car].wire
+  if @must_stop(car) or @has_open_exit(wire, @routes().fork(wire, @goal(car))) {
     return awaited.push(@occupant_ahead(car) else panic("a free place keeps no such car waiting"))
   }
 
-  fork = @routes().fork(place, @goal(car))
+  fork = @routes().fork(wire, @goal(car))
   if fork.count == 1 { return awaited.push(@tracker.last_car(fork.exits[0])) }
-  for exit in @town.places[place].exits {
-    if routes.suits_roaming(@town.places[place], exit, @routes().is_siding) {
+  exits = @routes().exits(wire)
+  for exit in exits {
+    if routes.suits_roaming(exits, exit, @routes().is_siding) {
       awaited.push(@tracker.last_car(exit))
     }
   }
@@ -233,7 +234,7 @@ fn Controller.choose_car(edit self, place: PlaceId) -> CarId? {
       }
 
       if chosen is some(earlier) and earlier.turn < request.turn { continue }
-      if @has_open_exit(place, @routes().fork(place, @goal(car))) { chosen = request }
+      if @has_open_exit(wire, @routes().fork(wire, @goal(car))) { chosen = request }
     }
   }
 
@@ -254,9 +255,12 @@ pub inline fn Controller.admit(edit self, car: CarId) -> Admission? {
       and (old @tracker).knows_room(exit)
   }
 
+  // No car takes a turn that's ruled out, wherever it's going.
+  claim if result is some(Admission { wire, exit }) { @town.allows_turn(wire, exit) }
+
   // A car that has been sent to charge is shown the way to its charger.
   claim if result is some(admission) and (old @charging).booked_charger(car) is some(charger) {
-    (old self).routes().way_to(charger, place_was) == admission.exit
+    (old self).routes().way_to(charger, admission.wire) == admission.exit
   }
 
   // Its gauge pays for the whole way to the next coil.
@@ -268,8 +272,8 @@ pub inline fn Controller.admit(edit self, car: CarId) -> Admission? {
   }
 
   Track { wire, place, .. } = @tracker.tracks[car]
-  fork = @routes().fork(place, @goal(car))
-  chosen = if @tracker.is_free(place) { @choose_exit(place, fork) } else { none }
+  fork = @routes().fork(wire, @goal(car))
+  chosen = if @tracker.is_free(place) { @choose_exit(wire, fork) } else { none }
   exit = chosen else {
     @tracker.call_at_next_change(place)
     return none
@@ -278,20 +282,21 @@ pub inline fn Controller.admit(edit self, car: CarId) -> Admission? {
   @tracker.admit(car, exit)
   @duties[car].has_called = false
   leg = @tracker.leg(exit)
-  if not @charging.drive_on_allowance(car, leg, @tracker.tracks[car].place) {
+  if not @charging.drive_on_allowance(car, leg, exit) {
     if @charging.drive(car, exit, leg) is some(event) { @events.push(event) }
   }
 
   Admission { wire, exit }
 }
 
-fn Controller.can_roam_to(self, place: PlaceId, exit: WireId) -> Bool {
-  @tracker.has_room(exit) and routes.suits_roaming(@town.places[place], exit, @routes().is_siding)
+fn Controller.can_roam_to(self, exits: [WireId], exit: WireId) -> Bool {
+  @tracker.has_room(exit) and routes.suits_roaming(exits, exit, @routes().is_siding)
 }
 
-inline fn Controller.has_open_exit(self, place: PlaceId, fork: Fork) -> Bool {
+inline fn Controller.has_open_exit(self, wire: WireId, fork: Fork) -> Bool {
   if fork.count > 2 {
-    return @town.places[place].exits.any(exit => @can_roam_to(place, exit))
+    exits = @routes().exits(wire)
+    return exits.any(exit => @can_roam_to(exits, exit))
   }
 
   @tracker.has_room(fork.exits[0]) | @tracker.has_room(fork.exits[1])
@@ -299,16 +304,16 @@ inline fn Controller.has_open_exit(self, place: PlaceId, fork: Fork) -> Bool {
 
 // Picks one of the exits that have room, each with the same chance. This is written so that there's
 // no branch on which ones do.
-inline fn Controller.choose_exit(edit self, place: PlaceId, fork: Fork) -> WireId? {
-  proved require every exit in fork.exits { @town.leaves(exit, place) }
+inline fn Controller.choose_exit(edit self, wire: WireId, fork: Fork) -> WireId? {
+  proved require every exit in fork.exits { @town.allows_turn(wire, exit) }
   claim identical(self, Controller { ..old self, rng: @rng })
   claim if result is some(exit) {
     @tracker.knows_room(exit)
-      and @town.leaves(exit, place)
+      and @town.allows_turn(wire, exit)
       and (fork.count > 2 or fork.exits.has(exit))
   }
 
-  if fork.count > 2 { return @choose_among_many(place) }
+  if fork.count > 2 { return @choose_among_many(wire) }
 
   is_first_open = @tracker.has_room(fork.exits[0])
   is_second_open = @tracker.has_room(fork.exits[1]) & (fork.count == 2)
@@ -317,17 +322,17 @@ inline fn Controller.choose_exit(edit self, place: PlaceId, fork: Fork) -> WireI
   fork.exits[@rng.below(open) + Int(not is_first_open)]
 }
 
-fn Controller.choose_among_many(edit self, place: PlaceId) -> WireId? {
+fn Controller.choose_among_many(edit self, wire: WireId) -> WireId? {
   claim identical(self, Controller { ..old self, rng: @rng })
-  claim if result is some(exit) { @tracker.knows_room(exit) and @town.leaves(exit, place) }
+  claim if result is some(exit) { @tracker.knows_room(exit) and @town.allows_turn(wire, exit) }
 
-  exits = @charging.routes().exits(place)
-  open = exits.count(exit => @can_roam_to(place, exit))
+  exits = @charging.routes().exits(wire)
+  open = exits.count(exit => @can_roam_to(exits, exit))
   if open == 0 { return none }
 
   var to_skip = @rng.below(open)
   for exit in exits {
-    if not @can_roam_to(place, exit) { continue }
+    if not @can_roam_to(exits, exit) { continue }
     if to_skip == 0 { return exit }
     to_skip -= 1
   }

@@ -430,3 +430,183 @@ test "so is a turn onto a wire that starts elsewhere" with scenarios {
     "town:5: wire WM: EM doesn't leave Mid",
   )
 }
+
+test "with no U-turns, cars only turn back at the ends of a street" with scenarios {
+  expected = """
+    00:00:00  red goes through Mid onto ME
+    00:00:01  blue goes through Mid onto MW
+    00:00:11  blue goes through West onto WM
+    00:00:13  red goes through East onto EM
+    00:00:22  blue goes through Mid onto ME
+    00:00:27  red goes through Mid onto MW
+    00:00:34  red goes through West onto WM
+    00:00:41  red goes through Mid onto ME
+    00:00:42  blue goes through East onto EM
+    00:00:55  red goes through East onto EM
+
+    Elm ran for 00:01:00.
+
+    Car   Driven  Stops  Charges  Lowest battery
+    red    8.9 m      -        0            100%
+    blue   5.8 m      -        0            100%
+
+    No jams.
+
+    No flat batteries.
+
+    """
+  check_run(elm + "car blue on EM speed 100mm/s", "--for 60s --trace", expected)
+}
+
+test "a bus goes round by allowed turns, and a U-turn is one if its wire lists it" with scenarios {
+  text = """
+    town Ash u-turns no
+    junction Gate
+    junction Court
+    junction Far
+    stop School wait 5s
+    wire ToSchool from Gate to School length 1m
+    wire FromSchool from School to Gate length 1m
+    wire Up from Gate to Court length 2m onto On,Down
+    wire Down from Court to Gate length 2m
+    wire On from Court to Far length 3m
+    wire Back from Far to Court length 3m
+    bus shuttle on ToSchool stops School
+    """
+  expected = """
+    Ash ran for 01:00:00.
+
+    Car       Driven  Stops  Charges  Lowest battery
+    shuttle  381.8 m     62        0             81%
+
+    No jams.
+
+    No flat batteries.
+
+    """
+  check_run(text, "--for 3600s", expected)
+}
+
+const oak = """
+  town Oak top-up 0%
+  junction Gate
+  junction Pond
+  charger Near time 20s
+  charger Other time 20s
+  wire Up from Gate to Pond length 4m
+  wire Down from Pond to Gate length 1m onto Up
+  wire ToOther from Pond to Other length 2m
+  wire FromOther from Other to Gate length 1m onto ToNear,Up
+  wire ToNear from Gate to Near length 50cm
+  wire FromNear from Near to Gate length 50cm onto Up
+
+  """
+
+test "a car is sent to the charger that's nearest by allowed turns" with scenarios {
+  expected = """
+    00:00:00  red goes through Gate onto Up
+    00:00:26  red goes through Pond onto Down
+    00:00:34  red goes through Gate onto Up
+    00:00:34  red is sent to Other, 2.0 m away, with 8.5 m of range
+    00:01:01  red goes through Pond onto ToOther
+    00:01:16  red starts charging at Other
+    00:01:30  red finishes charging at Other
+    00:01:30  red goes through Other onto FromOther
+    00:01:36  red goes through Gate onto Up
+    00:02:03  red goes through Pond onto Down
+    00:02:10  red goes through Gate onto Up
+    00:02:10  red is sent to Other, 2.0 m away, with 7.5 m of range
+    00:02:38  red goes through Pond onto ToOther
+    00:02:53  red starts charging at Other
+    00:03:08  red finishes charging at Other
+    00:03:08  red goes through Other onto FromOther
+    00:03:14  red goes through Gate onto Up
+
+    Oak ran for 00:03:20.
+
+    Car  Driven  Stops  Charges  Lowest battery
+    red  25.3 m      -        2             32%
+
+    No jams.
+
+    No flat batteries.
+
+    """
+  check_run(oak + "car red on Down range 18m", "--for 200s --trace", expected)
+}
+
+test "a car needs the range for the longest trip by allowed turns" with scenarios {
+  check_refusal(
+    oak + "car mini on Down range 7m",
+    "town: mini needs the range for a trip of 7.2 m, besides its reserve",
+  )
+}
+
+test "a wire that only turns toward a charger is a siding, and a queue on it is no jam"
+    with scenarios {
+  text = """
+    town Fir top-up 0% reserve 40%
+    junction Gate
+    junction Yard
+    charger Bay time 3min
+    wire High from Gate to Yard length 2m onto Home
+    wire Lane from Gate to Yard length 1m onto In
+    wire Home from Yard to Gate length 2m
+    wire In from Yard to Bay length 10cm
+    wire Out from Bay to Gate length 1m
+    car a on High range 40m
+    car b on Home range 40m
+    car c on Out range 40m
+    """
+  expected = """
+    Fir ran for 00:10:00.
+
+    Car  Driven  Stops  Charges  Lowest battery
+    a    48.7 m      -        2             42%
+    b    45.1 m      -        1             42%
+    c    44.6 m      -        1             43%
+
+    No jams.
+
+    No flat batteries.
+
+    """
+  check_run(text, "--for 600s", expected)
+}
+
+test "a car is jammed behind its own exit, whatever room there is on another" with scenarios {
+  text = """
+    town Eight jam 10s standby 100mm/s
+    junction Cross
+    junction Left
+    junction Right
+    wire CL from Cross to Left length 10cm
+    wire LC from Left to Cross length 10cm onto CR
+    wire CR from Cross to Right length 1m
+    wire RC from Right to Cross length 2m onto CL
+    car van on CL range 1m wear 99%
+    car red on LC
+    """
+  expected = """
+    00:00:00  red goes through Cross onto CR
+    00:00:00  van goes flat on CL
+    00:00:01  van is let into Left, but is flat
+    00:00:06  red goes through Right onto RC
+    00:00:33  a jam on RC: behind van, which is flat
+
+    Eight ran for 00:00:45.
+
+    Car  Driven  Stops  Charges  Lowest battery
+    van   0.0 m      -        0              0%
+    red   3.1 m      -        0            100%
+
+    1 jam:
+    First at  On  Jams   Longest  Most cars  Cause
+    00:00:23  RC     1  00:00:22          1  behind van, which is flat (still there at the end)
+
+    1 flat battery:
+    00:00:00  van goes flat on CL
+
+    """
+  check_run(text, "--for 45s --trace", expected, had_trouble)
+}

@@ -1,10 +1,11 @@
 import sim
 import tasks
+import ./plain/routes as plain
 import ./town_file
 import ./towns
 
-fn Routes.signpost(self, from: PlaceId, goal: PlaceId) -> Signpost? {
-  signposts_to(@town, goal)[from]
+fn Routes.signpost(self, from: WireId, goal: PlaceId) -> Signpost? {
+  signposts_to(@switches, goal)[@switches.after[from]]
 }
 
 test "signposts point along the shortest way, counting the junctions" {
@@ -21,8 +22,8 @@ test "signposts point along the shortest way, counting the junctions" {
     """)
   routes = Routes.new(town)
   library = PlaceId(0)
-  expect routes.signpost(PlaceId(1), library) == Signpost { exit: WireId(4), distance: 1_080_000 }
-  expect routes.signpost(library, library) == Signpost { exit: WireId(1), distance: 0 }
+  expect routes.signpost(WireId(0), library) == Signpost { exit: WireId(4), distance: 1_080_000 }
+  expect routes.signpost(WireId(4), library) == Signpost { exit: WireId(1), distance: 0 }
 }
 
 test "following the signposts reaches the goal, in the distance that they say" (seed: u32) {
@@ -30,15 +31,16 @@ test "following the signposts reaches the goal, in the distance that they say" (
   routes = Routes.new(town)
   for goal: PlaceId, place in town.places {
     if place.kind is :junction { continue }
-    for start: PlaceId, _ in town.places {
+    for start: WireId, _ in town.wires {
       if place.kind is :charger(_) and routes.signpost(start, goal) is none { continue }
       var at = start, driven = 0
-      while at != goal {
-        wire = town.wires[(try routes.signpost(at, goal)).exit]
-        expect wire.from == at
+      while town.wires[at].to != goal {
+        exit = (try routes.signpost(at, goal)).exit
+        wire = town.wires[exit]
+        expect plain.is_allowed(town, at, exit)
         if place.kind is :charger(_) { expect wire.to == goal or not town.is_charger(wire.to) }
-        driven += town.places[at].size + wire.length
-        at = wire.to
+        driven += town.places[wire.from].size + wire.length
+        at = exit
       }
 
       expect routes.signpost(start, goal)?.distance == driven
@@ -46,15 +48,15 @@ test "following the signposts reaches the goal, in the distance that they say" (
   }
 }
 
-test "from every place, signposts lead to the nearest charger" (seed: u32) {
+test "from every wire, signposts lead to the nearest charger" (seed: u32) {
   town = towns.generate(seed)
   routes = Routes.new(town)
-  for start: PlaceId, _ in town.places {
+  for start: WireId, first in town.wires {
     trips = town.chargers().filter_map(charger => {
-      if charger == start { 0 } else { routes.signpost(start, charger)?.distance }
+      if charger == first.to { 0 } else { routes.signpost(start, charger)?.distance }
     })
 
-    expect routes.outlooks[start].trip == (trips.min() else 0)
+    expect routes.outlook(start).trip == (trips.min() else 0)
     expect trips.is_empty() == town.chargers().is_empty()
   }
 }
@@ -77,8 +79,8 @@ test "a depot's wires are sidings, and a bus goes the long way round it" {
     """)
   routes = Routes.new(town)
   expect routes.is_siding.items == [false, false, true, true, true, false, false]
-  expect routes.signpost(PlaceId(1), PlaceId(0))?.exit == WireId(1)
-  expect routes.outlooks[PlaceId(1)] == Outlook { trip: 2_160_000, worst: 12_260_000 }
+  expect routes.signpost(WireId(0), PlaceId(0))?.exit == WireId(1)
+  expect routes.outlook(WireId(0)) == Outlook { trip: 2_160_000, worst: 12_260_000 }
 }
 
 test "a charger on the only road makes no siding" {
@@ -86,7 +88,7 @@ test "a charger on the only road makes no siding" {
   expect Routes.new(town).is_siding.items == [false]
 }
 
-fn Routes.trips_from(self, from: PlaceId) -> List<(PlaceId, Length)> {
+fn Routes.trips_from(self, from: WireId) -> List<(PlaceId, Length)> {
   var trips = List<(PlaceId, Length)>()
   for column, charger in @chargers {
     if @trip(column, from) is some(trip) { trips.push((charger, trip)) }
@@ -95,21 +97,24 @@ fn Routes.trips_from(self, from: PlaceId) -> List<(PlaceId, Length)> {
   trips
 }
 
-fn Routes.exit_toward(self, goal: PlaceId, from: PlaceId) -> WireId? {
-  @tables.exit_toward(@town, goal, Int(from))
+fn Routes.exit_toward(self, goal: PlaceId, from: WireId) -> WireId? {
+  @tables.exit_toward(@switches, goal, Int(@switches.after[from]))
 }
 
 test "the packed routes say what the signposts do" (seed: u32) {
   town = towns.generate(seed)
   routes = Routes.new(town)
-  for start: PlaceId, _ in town.places {
+  for start: WireId, first in town.wires {
     for goal: PlaceId, place in town.places {
       if place.kind is :junction { continue }
       expect routes.exit_toward(goal, start) == routes.signpost(start, goal)?.exit
     }
 
     expect routes.trips_from(start) == town.chargers().filter_map(charger => {
-      (charger, if charger == start { 0 } else { (try routes.signpost(start, charger)).distance })
+      (
+        charger,
+        if charger == first.to { 0 } else { (try routes.signpost(start, charger)).distance },
+      )
     })
   }
 }
@@ -122,7 +127,7 @@ test "the way to a goal can be any of a junction's hundreds of exits" {
   }
 
   town = town_file.parse(text + "wire Back from S to A length 1m")
-  expect Routes.new(town).exit_toward(PlaceId(1), PlaceId(0)) == WireId(shortest)
+  expect Routes.new(town).exit_toward(PlaceId(1), WireId(300)) == WireId(shortest)
 }
 
 // Checks the routes of a ring with one charger, after adding to one of the figures.
@@ -134,11 +139,11 @@ fn check_damaged(extra_trip: u32, extra_worst: Length) {
     wire Out from C to A length 1m
     car red on In
     """)
-  Routes { tables, chargers, outlooks, .. } = Routes.new(town)
+  Routes { switches, tables, chargers, outlooks, .. } = Routes.new(town)
   var damaged = copy tables, changed = copy outlooks.items
   damaged.trips[0] += extra_trip
   changed[1] = Outlook { ..changed[1], worst: changed[1].worst + extra_worst }
-  check_trips(town, damaged, chargers, changed)
+  check_trips(switches, damaged, chargers, changed)
 }
 
 test "a wrong distance stops the run before it starts" {

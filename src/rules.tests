@@ -2,7 +2,7 @@
 import ./agenda { Dial }
 import ./events { Event }
 import ./model { Model }
-import ./routes { Routes }
+import ./plain/routes { Routes }
 import ./plain/signals as plain_signals
 import ./signals { Admission, Listener, Order, Pulse, Signal }
 import ./simulation { Simulation }
@@ -63,7 +63,7 @@ fn check_movement(town: Town, seed: u32) {
     laid.filter(position => position != signals.no_sensor).map(position => Int(position))
   })
 
-  is_siding = Routes.new(town).is_siding
+  Routes { exits, is_siding, .. } = Routes.new(town)
   var run = Simulation.new(town, Int(seed)), plain = Model.new(town)
 
   // A second world is given the run's orders, so that its pulses can be overheard.
@@ -120,14 +120,14 @@ fn check_movement(town: Town, seed: u32) {
     // No chance to let a roaming car go is missed. Any other may be stopping, or want another exit.
     tracking = listener.tracker
     for id, place in town.places {
-      is_wanted = place.entries.any(wire => {
+      can_go = place.entries.any(wire => {
         request = tracking.request(wire) else return false
         town.cars[request.car].stops.is_empty()
           and run.controller.charging.booking(request.car) is none
+          and exits[wire].any(exit => tracking.has_room(exit) and not is_siding[exit])
       })
 
-      has_room = place.exits.any(wire => tracking.has_room(wire) and not is_siding[wire])
-      if is_wanted and has_room { expect tracking.occupant(PlaceId(id)) is not none }
+      if can_go { expect tracking.occupant(PlaceId(id)) is not none }
     }
   }
 }
@@ -252,12 +252,11 @@ test "a bus that doesn't have to charge is only sent once it has waited out a ca
 fn check_top_ups(town: Town, seed: u32) {
   outlooks = Routes.new(town).outlooks
   var run = Simulation.new(town, Int(seed))
-  var ahead = town.cars.map(car => town.wires[car.start_wire].to)
+  var wires = town.cars.map(car => car.start_wire)
   var call_ends = Map<CarId, Ticks>()  // of each bus's first call since it last charged
   run.run_until(30 * minute, (now, event) => {
     match event {
-      :admitted(car, _, exit) | :admitted_flat(car, _, exit) =>
-        ahead[Int(car)] = town.wires[exit].to
+      :admitted(car, _, exit) | :admitted_flat(car, _, exit) => wires[Int(car)] = exit
       :called(bus, stop) => {
         :stop(wait) = town.places[stop].kind else panic("a bus called where there's no stop")
         if not call_ends.has(bus) { call_ends[bus] = now + wait }
@@ -265,7 +264,7 @@ fn check_top_ups(town: Town, seed: u32) {
       :finished_charging(car, _) => _ = call_ends.swap_remove(car)
       :sent(bus, _, _, range) if not town.cars[bus].stops.is_empty() => {
         to_keep = town.settings.reserve(town.cars[bus]) + town.settings.standby_per_second()
-        has_to_charge = range <= outlooks[ahead[Int(bus)]].worst + to_keep
+        has_to_charge = range <= outlooks[wires[Int(bus)]].worst + to_keep
         expect has_to_charge or (call_ends.get(bus) is some(end) and end <= now)
       }
       else => {}

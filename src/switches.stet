@@ -8,9 +8,12 @@ pub type SwitchId = index of Switches.all
 pub data Switch { place: PlaceId, entries: List<WireId> = [], exits: List<WireId> }
 
 pub type Switches {
+  pub readonly town: read Town,
+
   // Each place has one with all its exits, which may have no entries. Those come first, in order.
   pub readonly all: List<Switch>,
-  pub readonly after: SideTable<WireId, SwitchId>,  // the one at each wire's end
+  pub readonly after: SideTable<WireId, SwitchId>,         // the one at each wire's end
+  pub readonly before: SideTable<WireId, List<SwitchId>>,  // those that have it as an exit
 }
 
 pub fn Switches.new(town: Town) -> Switches {
@@ -31,5 +34,20 @@ pub fn Switches.new(town: Town) -> Switches {
     after.push(switch)
   }
 
-  Switches { all, after }
+  var before = SideTable<WireId, List<SwitchId>>.filled(town.wires, [])
+  for index, switch in all {
+    for exit in switch.exits { before[exit].push(SwitchId(index)) }
+  }
+
+  Switches { town, all, after, before }
+}
+
+// The switches at some of the places.
+pub fn Switches.at(self, is_wanted: fn(PlaceId) -> Bool) -> List<SwitchId> {
+  var found = List<SwitchId>()
+  for id: SwitchId, switch in @all {
+    if is_wanted(switch.place) { found.push(id) }
+  }
+
+  found
 }

@@ -102,6 +102,16 @@ pub fn Town.is_exit_of(self, wire: WireId, place: Size) -> Bool {
   @wires.get(Int(wire)) is some(found) and Int(found.from) == place and Int(found.to) < @places.size
 }
 
+// Whether a car at the end of a wire may take an exit.
+pub spec fn Town.allows_turn(self, wire: WireId, exit: WireId) -> Bool {
+  Wire { from, to, onto, .. } = @wires.get(Int(wire)) else return false
+  if not @leaves(exit, to) { return false }
+  if onto.size > 0 { return onto.has(exit) }
+  @settings.has_u_turns or @wires[exit].to != from or every other in @wires {
+    if other.from == to { other.to == from }
+  }
+}
+
 // The exits that a car may take at the end of a wire, in the order of their ids.
 pub fn Town.exits_after(self, wire: WireId) -> List<WireId> {
   Wire { from, to, onto, .. } = @wires[wire]

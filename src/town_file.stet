@@ -56,8 +56,9 @@ pub fn parse(text: Str) -> Town {
   if builder.town.cars.is_empty() { fail Problem { message: "the town has no cars" } }
   check_connected(builder.town)
   check_room(builder.town)
-  check_turns(builder.town, Switches.new(builder.town))
-  if not builder.town.chargers().is_empty() { check_ranges(builder.town) }
+  switches = Switches.new(builder.town)
+  check_turns(builder.town, switches)
+  if not builder.town.chargers().is_empty() { check_ranges(builder.town, switches) }
   builder.town
 }
 
@@ -228,6 +229,8 @@ fn check_turns(town: Town, switches: Switches) {
   }
 
   first = town.wires[0].name
+
+  // allow(slow-guard): it checks a list of one.
   is_reached = ways.reached([0])
   can_return = ways.reversed().reached([0])
   for index, wire in town.wires {
@@ -257,8 +260,8 @@ fn check_room(town: Town) {
 }
 
 // A full battery has to get a car from the start of any wire to a charger, with its reserve left.
-fn check_ranges(town: Town) {
-  outlooks = routes.find_outlooks(town)
+fn check_ranges(town: Town, switches: Switches) {
+  outlooks = routes.find_outlooks(switches)
   hardest = outlooks.items.max_by(outlook => outlook.worst) else panic("a car is on some wire")
   settings = town.settings
   for car in town.cars {

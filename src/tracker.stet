@@ -74,6 +74,7 @@ pub type Tracker {
 }
   claim @lanes.items.size == @town.wires.size
   claim every at, lane in @lanes.items { lane.matches(@town, at) }
+  claim every track in @tracks.items { @town.wires.get(Int(track.wire))?.to == track.place }
   claim every car in @town.cars { car.length <= @longest }
   claim @sensors.items.size == @town.wires.size
   claim every at, lane in @lanes.items {
@@ -81,9 +82,7 @@ pub type Tracker {
       and lane.is_long == (2 * @longest + following_gap < @town.wires[at].length - signals.approach)
   }
 
-  claim every method except [admit, enter] {
-    @town == old @town and @places() == (old self).places()
-  }
+  claim every method except [admit, enter] { @town == old @town and @wires() == (old self).wires() }
 
   claim every method except [admit, enter] { @has_same_cars(old self) }
 
@@ -180,12 +179,12 @@ spec fn Lane.matches(self, town: Town, at: Int) -> Bool {
     and @leg == town.places[@from].size + wire.length
 }
 
-// The place at the end of each car's wire.
-pub spec fn Tracker.places(self) -> [PlaceId] { @tracks.items.map(track => track.place) }
+// The last wire that each car was admitted to.
+pub spec fn Tracker.wires(self) -> [WireId] { @tracks.items.map(track => track.wire) }
 
 pub fn Tracker.new(town: Town) -> Tracker {
-  claim result.town == town and result.places().size == town.cars.size
-  claim every at, car in town.cars { result.places()[at] == town.wires[car.start_wire].to }
+  claim result.town == town and result.wires().size == town.cars.size
+  claim every at, car in town.cars { result.wires()[at] == car.start_wire }
 
   dial = Dial.new(town.cars.size)
   longest = town.longest_car()
@@ -231,7 +230,7 @@ inline fn Tracker.enter(edit self, car: CarId, wire: WireId) {
   claim @crossings == old @crossings
   claim @room_times() == (old self).room_times().with_item_at(Int(wire), never_again)
   claim @town == old @town and Int(wire) < @town.wires.size
-  claim @places() == (old self).places().with_item_at(Int(car), @town.wires[wire].to)
+  claim @wires() == (old self).wires().with_item_at(Int(car), wire)
 
   edit track = @tracks[car]
   edit lane = @lanes[wire]
@@ -430,7 +429,7 @@ pub inline fn Tracker.admit(edit self, car: CarId, exit: WireId) {
   claim @crossings[place_was].short_wire_left is none
     or @crossings[place_was].short_wire_left == wire_was
   claim @town == old @town and Int(exit) < @town.wires.size
-  claim @places() == (old self).places().with_item_at(Int(car), @town.wires[exit].to)
+  claim @wires() == (old self).wires().with_item_at(Int(car), exit)
 
   Track { wire, place, .. } = @tracks[car]
   edit lane = @lanes[wire]

@@ -2,7 +2,7 @@
 import ../events { Event }
 import ../gauge { Gauge, Offer }
 import ./routes { Routes }
-import ../town { CarId, PlaceId, Town }
+import ../town { CarId, PlaceId, Town, WireId }
 import ../units { Length, Ticks }
 
 pub type Charging {
@@ -20,7 +20,8 @@ pub fn Charging.new(town: Town, routes: Routes) -> Charging {
 
   (settings, has_charger) = (town.settings, not town.chargers().is_empty())
   gauges = SideTable<CarId, Gauge>.filled_by(town.cars, car => {
-    outlook = routes.outlooks[town.wires[car.start_wire].from]
+    before = routes.exits.items.find_last_where(exits => exits.has(car.start_wire))
+    outlook = routes.outlooks.items[before else panic("there's a way to every wire")]
     Gauge.new(car.range, settings.reserve(car), settings.standby_per_second(), outlook, has_charger)
   })
 
@@ -44,19 +45,13 @@ pub fn Charging.stand(edit self, car: CarId) -> Bool {
   @gauges[car].stand() and not @chargers.is_empty()
 }
 
-pub fn Charging.drive(
-  edit self,
-  car: CarId,
-  distance: Length,
-  to: PlaceId,
-  routes: Routes,
-) -> Bool {
+pub fn Charging.drive(edit self, car: CarId, distance: Length, to: WireId, routes: Routes) -> Bool {
   not @chargers.is_empty() and @gauges[car].drive(distance, routes.outlooks[to])
 }
 
-// Books a charger for a car whose next coil is at `ahead`.
-pub fn Charging.send(edit self, car: CarId, ahead: PlaceId, routes: Routes) -> Event {
-  offer = @best_offer(car, ahead, routes)
+// Books a charger for a car whose next coil is that of `wire`.
+pub fn Charging.send(edit self, car: CarId, wire: WireId, routes: Routes) -> Event {
+  offer = @best_offer(car, wire, routes)
   @bookings[car] = offer.charger
   @cars_booked[offer.charger] += 1
   :sent(car, offer.charger, offer.trip, @estimate(car))
@@ -84,15 +79,16 @@ pub fn Charging.next_to_top_up(self) -> CarId? {
 }
 
 // Marks a car as sent and returns true, if there's an idle charger in its reach.
-pub fn Charging.try_top_up(edit self, car: CarId, ahead: PlaceId, routes: Routes) -> Bool {
-  if @best_offer(car, ahead, routes).cars_booked > 0 { return false }
+pub fn Charging.try_top_up(edit self, car: CarId, wire: WireId, routes: Routes) -> Bool {
+  if @best_offer(car, wire, routes).cars_booked > 0 { return false }
   @gauges[car].send_early()
   true
 }
 
-fn Charging.best_offer(self, car: CarId, ahead: PlaceId, routes: Routes) -> Offer {
+fn Charging.best_offer(self, car: CarId, wire: WireId, routes: Routes) -> Offer {
+  ahead = @town.wires[wire].to
   offers = @chargers.filter_map(charger => {
-    trip = if charger == ahead { 0 } else { (try routes.signpost(ahead, charger)).distance }
+    trip = if charger == ahead { 0 } else { (try routes.signpost(wire, charger)).distance }
     Offer { charger, trip, cars_booked: @cars_booked[charger] }
   })
 

@@ -86,7 +86,7 @@ fn Controller.review(edit self) {
   }
 
   car = @charging.next_to_top_up() else return
-  if @charging.try_top_up(car, @place_ahead(car), @routes) { @recall(car) }
+  if @charging.try_top_up(car, @duties[car].wire, @routes) { @recall(car) }
 }
 
 fn Controller.stand(edit self, car: CarId) {
@@ -101,15 +101,17 @@ fn Controller.recall(edit self, car: CarId) {
 }
 
 fn Controller.drive(edit self, car: CarId, distance: Length) {
-  if @charging.drive(car, distance, @place_ahead(car), @routes) { @send_to_charge(car) }
+  if @charging.drive(car, distance, @duties[car].wire, @routes) { @send_to_charge(car) }
 }
 
 fn Controller.send_to_charge(edit self, car: CarId) {
-  event = @charging.send(car, @place_ahead(car), @routes)
+  event = @charging.send(car, @duties[car].wire, @routes)
   @events.push(event)
 }
 
 fn Controller.place_ahead(self, car: CarId) -> PlaceId { @town.wires[@duties[car].wire].to }
+
+fn Controller.exits(self, car: CarId) -> [WireId] { @routes.exits[@duties[car].wire] }
 
 // Where a car is heading. One that roams has no goal.
 fn Controller.goal(self, car: CarId) -> PlaceId? {
@@ -138,7 +140,7 @@ pub fn Controller.occupant_ahead(self, car: CarId) -> CarId? {
 // The cars that one at a coil is waiting for. Any of them could let it go, by moving on. The car in
 // the place ahead only counts if this one has room beyond, or is waiting to be served.
 pub fn Controller.awaited(self, car: CarId) -> List<CarId> {
-  exits = @town.places[@place_ahead(car)].exits.filter(exit => @wants(car, exit))
+  exits = @exits(car).filter(exit => @wants(car, exit))
   if @must_stop(car) or exits.any(exit => @tracker.has_room(exit)) {
     return [@occupant_ahead(car) else panic("a free place keeps no such car waiting")]
   }
@@ -198,7 +200,7 @@ fn Controller.operate(edit self, place: PlaceId) {
     }
 
     if chosen is some(earlier) and earlier.turn < request.turn { continue }
-    if @town.places[place].exits.any(exit => @can_take(car, exit)) { chosen = request }
+    if @exits(car).any(exit => @can_take(car, exit)) { chosen = request }
   }
 
   if chosen is some(request) { @admit(request.car, request.wire) }
@@ -217,11 +219,13 @@ fn Controller.admit(edit self, car: CarId, wire: WireId) {
   @drive(car, @town.leg(exit))
 }
 
-// Whether this exit from the place ahead suits a car.
+// Whether one of a car's exits suits it.
 fn Controller.wants(self, car: CarId, exit: WireId) -> Bool {
-  place = @place_ahead(car)
-  if @goal(car) is some(goal) { return @routes.signpost(place, goal)?.exit == exit }
-  not @routes.is_siding[exit] or @town.places[place].exits.all(other => @routes.is_siding[other])
+  if @goal(car) is some(goal) {
+    return @routes.signpost(@duties[car].wire, goal)?.exit == exit
+  }
+
+  not @routes.is_siding[exit] or @exits(car).all(other => @routes.is_siding[other])
 }
 
 fn Controller.can_take(self, car: CarId, exit: WireId) -> Bool {
@@ -230,7 +234,7 @@ fn Controller.can_take(self, car: CarId, exit: WireId) -> Bool {
 
 // Picks one of the exits that a car can take, each with the same chance.
 fn Controller.choose_exit(edit self, car: CarId) -> WireId {
-  exits = @town.places[@place_ahead(car)].exits
+  exits = @routes.exits[@duties[car].wire]
   var to_skip = @rng.below(exits.count(exit => @can_take(car, exit)))
   for exit in exits {
     if not @can_take(car, exit) { continue }
