@@ -61,6 +61,36 @@ test "from every wire, signposts lead to the nearest charger" (seed: u32) {
   }
 }
 
+test "each signpost shows the best way by allowed turns, even round to the same goal" (seed: u32) {
+  town = if each(false, true) { towns.generate_roomy(seed) } else { towns.generate(seed) }
+  (routes, exits) = (Routes.new(town), plain.find_exits(town))
+  for goal: PlaceId, place in town.places {
+    if place.kind is :junction { continue }
+    ways = plain.best_ways(town, exits, goal)
+    for start: WireId, _ in town.wires {
+      best = try exits[start].map(exit => plain.way_by(town, exit, goal, ways[exit])).min()
+      if town.is_charger(goal) and best.0 > 0 {
+        expect routes.signpost(start, goal) is none
+        continue
+      }
+
+      Signpost { exit, distance } = try routes.signpost(start, goal)
+      expect exits[start].has(exit) and plain.way_by(town, exit, goal, ways[exit]) == best
+      expect distance == ways[start].1
+    }
+  }
+}
+
+test "the exits, outlooks and sidings are the plain version's" (seed: u32) {
+  town = if each(false, true) { towns.generate_roomy(seed) } else { towns.generate(seed) }
+  (routes, expected) = (Routes.new(town), plain.Routes.new(town))
+  expect routes.is_siding.items == expected.is_siding.items
+  for wire: WireId, _ in town.wires {
+    expect routes.exits(wire) == expected.exits[wire]
+    expect routes.outlook(wire) == expected.outlooks[wire]
+  }
+}
+
 test "a depot's wires are sidings, and a bus goes the long way round it" {
   town = town_file.parse("""
     stop Library

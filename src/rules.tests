@@ -103,6 +103,7 @@ fn check_movement(town: Town, seed: u32) {
           }
         )
 
+        expect exits[admission.wire].has(admission.exit)
         expect plain.free_length(admission.exit) >= town.cars[car].length
         listener.tracker.admit(car, admission.exit)
         listener.departed[admission.wire] = car

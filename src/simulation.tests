@@ -1,5 +1,6 @@
 import ./town { CarId, WireId }
 import ./town_file
+import ./towns
 import ./units { metre, minute, second }
 
 // The wires that cars were admitted from and to, in order.
@@ -45,6 +46,32 @@ test "cars roam over every wire, as the seed says" {
   expect seen.has(("Back", "Left")) and seen.has(("Back", "Right"))
   expect seen == admissions(merge, 1, 10 * minute)
   expect seen != admissions(merge, 2, 10 * minute)
+}
+
+test "listing every exit, in any order, changes nothing" (seed: u32) {
+  text = towns.describe(seed)
+  town = town_file.parse(text)
+  var listed = towns.with_option(text, "town t", "u-turns no")
+  for wire in town.wires {
+    onto = towns.onto_text(town, town.places[wire.to].exits.reversed())
+    listed = towns.with_option(listed, "wire {wire.name}", onto)
+  }
+
+  expect trace(listed, 10 * minute) == trace(text, 10 * minute)
+}
+
+test "a roaming car takes each allowed exit about as often as another" {
+  allowed = each("a,c", "d,a,c")
+  var text = "junction A\njunction B\ncar red on Main range 1000km\n"
+  text.add("wire Main from A to B length 20cm onto {allowed}\nwire Other from A to B length 20cm\n")
+  for name in ["a", "b", "c", "d"] { text.add("wire {name} from B to A length 20cm\n") }
+
+  taken = admissions(text, 1, 24 * 60 * minute).filter(turn => turn.0 == "Main")
+  names = allowed.split(',').list()
+  expect taken.size > 10_000 and taken.all(turn => names.has(turn.1))
+  for name in names {
+    expect (taken.count(turn => turn.1 == name) * names.size - taken.size).abs() < taken.size / 20
+  }
 }
 
 fn trace(text: Str, end: Ticks) -> List<Text> {

@@ -1,4 +1,7 @@
+import graph
+import ./plain/routes as plain
 import ./town { CarId }
+import ./towns
 
 const ring = """
   junction A
@@ -149,4 +152,60 @@ test "a town that's refused whatever its turns keeps its message" {
     == "there's no way from A to C"
   expect problem_with(trap + "wire Y from A to B length 74mm")
     == "wire Y needs to be 75mm to hold the longest car"
+}
+
+fn refusal_of(text: Str) -> Text {
+  _ = parse(text) catch problem { return problem.message }
+  "nothing"
+}
+
+test "turns are refused just when they cut a wire off, and the message names a true pair" (
+  seed: u32,
+) {
+  var text = towns.describe(seed).replace("range 9m", "range 1km").replace("range 20m", "range 1km")
+  var expected = parse(text)
+  for (start, option) in towns.turn_options(expected, seed) {
+    text = towns.with_option(text, start, option)
+    names = option.strip_prefix("onto ") else {
+      expected.settings.has_u_turns = false
+      continue
+    }
+
+    id = try expected.wires.find_where(wire => "wire {wire.name}" == start)
+    for name in names.split(',') {
+      exit = try expected.wires.find_where(wire => wire.name == name)
+      expected.wires[id].onto.push(WireId(exit))
+    }
+  }
+
+  exits = plain.find_exits(expected)
+  var messages = List<Text>()
+  for from: WireId, wire in expected.wires {
+    reached = graph.reachable([from], at => exits[at])
+    for to: WireId, other in expected.wires {
+      if reached.has(to) { continue }
+      messages.push("the turns leave no way from wire {wire.name} to wire {other.name}")
+    }
+  }
+
+  if messages.is_empty() { messages.push("nothing") }
+  expect messages.has(refusal_of(text))
+}
+
+test "the least range is the longest trip by allowed turns" (seed: u32) {
+  text = towns.rule_out_turns(towns.describe(seed), seed)
+  built = parse(text)
+  if built.chargers().is_empty() { return }
+
+  trip = try plain.Routes.new(built).outlooks.items.map(outlook => outlook.worst).max()
+  rest = text.lines().filter(line => not line.contains(" on w")).join("\n")
+  range = each(1..20) * metre
+  to_spare =
+    range - range * built.settings.reserve_percent / 100 - 2 * built.settings.standby * second
+  expect refusal_of("{rest}\ncar mini on w0 length 1mm range {range / metre}m")
+    == if to_spare > trip {
+      "nothing"
+    } else {
+      "mini needs the range for a trip of {units.metres_text(trip)}, besides its reserve"
+    }
 }

@@ -1,13 +1,14 @@
 // Small, crowded towns for tests, with loops, parallel wires, and wires that only just hold a car.
+// Those with odd seeds rule out some turns, if they can.
 import random
 import ./signals { Listener, Pulse, Signal }
-import ./town { Town }
+import ./town { Town, WireId }
 import ./town_file
 import ./world { World }
 
 fn pick(edit rng: random.Rng, choices: [Int]) -> Int { choices[rng.below(choices.size)] }
 
-pub fn generate(seed: u32) -> Town { town_file.parse(describe(seed)) }
+pub fn generate(seed: u32) -> Town { build(describe(seed), seed) }
 
 pub fn describe(seed: u32) -> Text {
   var rng = random.new(seed), text = ""
@@ -96,7 +97,7 @@ pub fn generate_roomy(seed: u32) -> Town {
     text.add("{kind} on w{car / 2} speed {rng.between(120, fastest)}mm/s {battery}\n")
   }
 
-  town_file.parse(text)
+  build(text, seed)
 }
 
 // A town that starts at or near a standstill, with room for one car on each street. Within minutes,
@@ -118,7 +119,7 @@ pub fn generate_packed(seed: u32) -> Town {
     if wire == 0 or rng.below(8) > 0 { text.add("car c{wire} on w{wire} {battery}\n") }
   }
 
-  town_file.parse(text)
+  build(text, seed)
 }
 
 // An amount from `low` to `high`. Each number of digits is as likely as another, and so is each
@@ -188,7 +189,45 @@ pub fn generate_vast(seed: u32) -> Town {
     }
   }
 
-  town_file.parse(text)
+  build(text, seed)
+}
+
+fn build(text: Str, seed: u32) -> Town {
+  if seed % 2 == 0 { town_file.parse(text) } else { town_file.parse(rule_out_turns(text, seed)) }
+}
+
+// Adds those of some random options for turns that leave a town accepted.
+pub fn rule_out_turns(text: Str, seed: u32) -> Text {
+  var result: Text = text
+  for (start, option) in turn_options(town_file.parse(text), seed) {
+    changed = with_option(result, start, option)
+    if is_accepted(changed) { result = changed }
+  }
+
+  result
+}
+
+// Each option comes after the start of the line that it's for.
+pub fn turn_options(town: Town, seed: u32) -> List<(Text, Text)> {
+  var rng = random.new(~seed), options = List<(Text, Text)>()
+  if rng.below(2) == 0 { options.push(("town t", "u-turns no")) }
+  for wire in town.wires {
+    if rng.below(3) == 0 { continue }
+    var exits = copy town.places[wire.to].exits
+    rng.shuffle(edit exits)
+    exits.truncate(1 + rng.below(exits.size))
+    options.push(("wire {wire.name}", onto_text(town, exits)))
+  }
+
+  options
+}
+
+pub fn onto_text(town: Town, exits: [WireId]) -> Text {
+  "onto {exits.map(exit => town.wires[exit].name).join(",")}"
+}
+
+pub fn with_option(text: Str, start: Str, option: Str) -> Text {
+  text.replace("{start} ", "{start} {option} ")
 }
 
 fn is_accepted(text: Str) -> Bool {
