@@ -8,6 +8,7 @@ import ./simulation { Simulation }
 import ./statements { Problem }
 import ./town { Town }
 import ./town_file
+import ./turn_list { TurnList }
 import ./units { Measure, Ticks, clock_text }
 
 // Runs the cars of a model town, and reports jams and flat batteries.
@@ -16,6 +17,7 @@ data Options {
   duration: Text = "24h",  // how long to run, such as 90s, 20min or 8h
   seed: Int = 1,           // each seed sends the cars different ways
   trace: Bool,             // print each event as it happens
+  turns: Bool,             // list the allowed turns, and how often each was taken
 }
 
 Options is cli.Cli { town as "TOWN", duration as "--for TIME" }
@@ -36,15 +38,18 @@ fn trace_line(town: Town, now: Ticks, event: Event) -> Text {
 // Returns the exit code.
 fn simulate_and_print(town: Town, options: Options, end: Ticks) -> u8 {
   var run = Simulation.new(town, options.seed), summary = Report.new(town)
+  var turns = TurnList.new(town)
   io.with_stdout(add => {
     run.run_until(end, (now, event) => {
       summary.note(now, event)
+      if options.turns { turns.note(event) }
       if options.trace { add(trace_line(town, now, event)) }
     })
 
     summary.finish(run)
     if options.trace { add("\n") }
     add(summary.text(run))
+    if options.turns { add("\n{turns.text()}") }
   })
 
   if summary.has_trouble() { had_trouble } else { 0 }

@@ -454,8 +454,15 @@ test "with no U-turns, cars only turn back at the ends of a street" with scenari
 
     No flat batteries.
 
+    4 turns:
+    At    From  Onto  Taken
+    West  MW    WM        2
+    Mid   WM    ME        3
+    Mid   EM    MW        2
+    East  ME    EM        3
+
     """
-  check_run(elm + "car blue on EM speed 100mm/s", "--for 60s --trace", expected)
+  check_run(elm + "car blue on EM speed 100mm/s", "--for 60s --trace --turns", expected)
 }
 
 test "a bus goes round by allowed turns, and a U-turn is one if its wire lists it" with scenarios {
@@ -483,8 +490,18 @@ test "a bus goes round by allowed turns, and a U-turn is one if its wire lists i
 
     No flat batteries.
 
+    7 turns:
+    At      From        Onto        Taken
+    Gate    FromSchool  Up             61
+    Gate    Down        ToSchool       61
+    Court   Up          Down           61
+    Court   Up          On              0
+    Court   Back        Down            0
+    Far     On          Back            0
+    School  ToSchool    FromSchool     61
+
     """
-  check_run(text, "--for 3600s", expected)
+  check_run(text, "--for 3600s --turns", expected)
 }
 
 const oak = """
@@ -531,8 +548,19 @@ test "a car is sent to the charger that's nearest by allowed turns" with scenari
 
     No flat batteries.
 
+    8 turns:
+    At     From       Onto       Taken
+    Gate   Down       Up             3
+    Gate   FromOther  Up             2
+    Gate   FromOther  ToNear         0
+    Gate   FromNear   Up             0
+    Pond   Up         Down           2
+    Pond   Up         ToOther        2
+    Near   ToNear     FromNear       0
+    Other  ToOther    FromOther      2
+
     """
-  check_run(oak + "car red on Down range 18m", "--for 200s --trace", expected)
+  check_run(oak + "car red on Down range 18m", "--for 200s --trace --turns", expected)
 }
 
 test "a car needs the range for the longest trip by allowed turns" with scenarios {
@@ -570,8 +598,18 @@ test "a wire that only turns toward a charger is a siding, and a queue on it is 
 
     No flat batteries.
 
+    7 turns:
+    At    From  Onto  Taken
+    Gate  Home  High     26
+    Gate  Home  Lane      6
+    Gate  Out   High      5
+    Gate  Out   Lane      0
+    Yard  High  Home     31
+    Yard  Lane  In        5
+    Bay   In    Out       4
+
     """
-  check_run(text, "--for 600s", expected)
+  check_run(text, "--for 600s --turns", expected)
 }
 
 test "a car is jammed behind its own exit, whatever room there is on another" with scenarios {
@@ -607,6 +645,29 @@ test "a car is jammed behind its own exit, whatever room there is on another" wi
     1 flat battery:
     00:00:00  van goes flat on CL
 
+    4 turns:
+    At     From  Onto  Taken
+    Cross  LC    CR        1
+    Cross  RC    CL        0
+    Left   CL    LC        0
+    Right  CR    RC        1
+
     """
-  check_run(text, "--for 45s --trace", expected, had_trouble)
+  check_run(text, "--for 45s --trace --turns", expected, had_trouble)
+}
+
+test "any town can list its turns, which changes nothing else" with scenarios {
+  // It's admitted at the start, and again just before the end of each of 12,000 laps.
+  turns = """
+
+    1 turn:
+    At  From  Onto   Taken
+    A   Loop  Loop  12,001
+
+    """
+  with_tool(() => {
+    write_file("far", "{ring} range 100km")
+    report = run_command("far").stdout
+    expect run_command("far --turns") == CommandResult { stdout: report + turns }
+  })
 }
