@@ -25,7 +25,8 @@ const far_exit: u8 = 254
 const out_of_range = u32.max_value()
 
 data Tables {
-  roaming_forks: SideTable<SwitchId, Fork>,
+  // These are by wire, which saves a lookup on nearly every admission.
+  roaming_forks: SideTable<WireId, Fork>,
 
   // Each stop and charger has a row of exits, with an entry for each switch.
   row_starts: SideTable<PlaceId, Size> = SideTable.new(),
@@ -47,7 +48,7 @@ pub type Routes {
   tables: Tables,
 }
   claim @switches.town == @town and @outlooks.items.size == @switches.all.size
-  claim every switch in 0..@switches.all.size { has_own_fork(@switches, @tables, switch) }
+  claim every wire in 0..@town.wires.size { has_own_fork(@switches, @tables, wire) }
   claim @chargers.is_empty() or are_trips_right(@switches, @tables, @chargers, @outlooks.items)
 
 // The distance from a wire's coil to one of the chargers, by its position among them, unless no car
@@ -98,24 +99,41 @@ pub proof fn outlooks_are_right(routes: Routes, from: WireId) {
 // Added to the cost of driving over a charger. It's about 2,000 km.
 const charger_toll: u32 = 1 << 31
 
-fn leg_cost(town: Town, wire: WireId) -> u32 { u32(town.leg(wire) / millimetre) }
+// What the searches need to know of a wire. They read it once for each goal, so it's kept small.
+pub data Leg { millimetres: u32, is_to_charger: Bool }
+
+pub type Legs = SideTable<WireId, Leg>
+
+pub fn measure_legs(town: Town) -> Legs {
+  var legs = SideTable<WireId, Leg>.new()
+  for id: WireId, wire in town.wires {
+    legs.push(Leg {
+      millimetres: u32(town.leg(id) / millimetre),
+      is_to_charger: town.is_charger(wire.to),
+    })
+  }
+
+  legs
+}
 
 pub fn Routes.new(town: Town) -> Routes {
   claim result.town == town
 
   switches = Switches.new(town)
   is_siding = find_sidings(switches)
-  roaming_forks = SideTable<SwitchId, Fork>.filled_by(switches.all, switch => {
+  forks = SideTable<SwitchId, Fork>.filled_by(switches.all, switch => {
     exits = switch.exits.filter(exit => suits_roaming(switch.exits, exit, is_siding))
     Fork { exits: [exits[0], exits[min(exits.size - 1, 1)]], count: u32(exits.size) }
   })
 
+  roaming_forks = SideTable<WireId, Fork>.filled_by(switches.after.items, switch => forks[switch])
   chargers = town.chargers()
   trips = List.filled(switches.all.size * chargers.size, out_of_range)
   var tables = Tables { roaming_forks, columns: chargers.size, trips }
   tables.exits.reserve(switches.all.size * town.places.count(place => place.kind is not :junction))
+  legs = measure_legs(town)
   for goal: PlaceId, _ in town.places {
-    tables.add_goal(switches, goal, chargers.partition_point(charger => charger < goal))
+    tables.add_goal(switches, legs, goal, chargers.partition_point(charger => charger < goal))
   }
 
   outlooks = find_outlooks(switches)
@@ -126,9 +144,9 @@ pub fn Routes.new(town: Town) -> Routes {
 }
 
 // `column` is for a goal that's a charger.
-fn Tables.add_goal(edit self, switches: Switches, goal: PlaceId, column: Size) {
+fn Tables.add_goal(edit self, switches: Switches, legs: Legs, goal: PlaceId, column: Size) {
   @row_starts.push(@exits.size)
-  for from, entry in signposts_to(switches, goal).items {
+  for from, entry in signposts_to(switches, legs, goal).items {
     if switches.town.is_charger(goal) {
       trip = if switches.all[from].place == goal { 0 } else { entry?.distance }
       if trip is some(length) and length <= units.Measure.range.high {
@@ -148,11 +166,11 @@ fn Tables.add_goal(edit self, switches: Switches, goal: PlaceId, column: Size) {
 }
 
 fn check_forks(switches: Switches, tables: Tables) {
-  claim every switch in 0..switches.all.size { has_own_fork(switches, tables, switch) }
+  claim every wire in 0..switches.after.items.size { has_own_fork(switches, tables, wire) }
 
-  for at, switch in switches.all {
-    fork = tables.roaming_forks.items[at]
-    if not (switch.exits.has(fork.exits[0]) and switch.exits.has(fork.exits[1])) {
+  for wire, switch in switches.after.items {
+    (fork, exits) = (tables.roaming_forks.items[wire], switches.all[switch].exits)
+    if not (exits.has(fork.exits[0]) and exits.has(fork.exits[1])) {
       panic("a fork's exits are its switch's")
     }
   }
@@ -204,9 +222,8 @@ pub inline fn Routes.fork(self, wire: WireId, goal: PlaceId?) -> Fork {
     result.count == 1 and every exit in result.exits { @way_to(end, wire) == exit }
   }
 
-  switch = @switches.after[wire]
-  end = goal else return @tables.roaming_forks[switch]
-  exit = @tables.exit_toward(@switches, end, Int(switch))
+  end = goal else return @tables.roaming_forks[wire]
+  exit = @tables.exit_toward(@switches, end, Int(@switches.after[wire]))
     else panic("a car only has a goal that it can reach")
   Fork { exits: [exit, exit], count: 1 }
 }
@@ -260,17 +277,20 @@ fn Tables.trip(self, from: Size, column: Size) -> Length? {
 // A car that passes a charger has to wait for any that's charging there. So a bus only does it if
 // there's no other way, and a car that's going to charge never does. A junction is never a goal, so
 // its table is empty.
-pub fn signposts_to(switches: Switches, goal: PlaceId) -> SideTable<SwitchId, Signpost?> {
+pub fn signposts_to(
+  switches: Switches,
+  legs: Legs,
+  goal: PlaceId,
+) -> SideTable<SwitchId, Signpost?> {
   town = switches.town
   if town.places[goal].kind is :junction { return SideTable.new() }
-  search_back_from(switches, goal, wire => {
-    end = town.wires[wire].to
-    if not town.is_charger(end) or end == goal {
-      leg_cost(town, wire)
+  search_back_from(switches, legs, goal, wire => {
+    if not legs[wire].is_to_charger or town.wires[wire].to == goal {
+      legs[wire].millimetres
     } else if town.is_charger(goal) {
       none
     } else {
-      leg_cost(town, wire) + charger_toll
+      legs[wire].millimetres + charger_toll
     }
   })
 }
@@ -278,6 +298,7 @@ pub fn signposts_to(switches: Switches, goal: PlaceId) -> SideTable<SwitchId, Si
 // A wire that has no cost is never taken.
 fn search_back_from(
   switches: Switches,
+  legs: Legs,
   goal: PlaceId,
   cost: fn(WireId) -> u32?,
 ) -> SideTable<SwitchId, Signpost?> {
@@ -292,7 +313,7 @@ fn search_back_from(
     switch = SwitchId(index)
     if search.paths.last_step(index) is some((_, edge)) {
       exit = WireId(edge)
-      distances[switch] = switches.town.leg(exit) + distances[switches.after[exit]]
+      distances[switch] = Int(legs[exit].millimetres) * millimetre + distances[switches.after[exit]]
       signposts[switch] = Signpost { exit, distance: distances[switch] }
     }
 
@@ -330,7 +351,7 @@ pub fn find_outlooks(switches: Switches) -> SideTable<SwitchId, Outlook> {
   for index, switch in switches.all {
     for exit in switch.exits {
       backward.push((Int(switches.after[exit]), index))
-      costs.push(leg_cost(town, exit))
+      costs.push(u32(town.leg(exit) / millimetre))
     }
   }
 

@@ -5,7 +5,7 @@ import ./town_file
 import ./towns
 
 fn Routes.signpost(self, from: WireId, goal: PlaceId) -> Signpost? {
-  signposts_to(@switches, goal)[@switches.after[from]]
+  signposts_to(@switches, measure_legs(@town), goal)[@switches.after[from]]
 }
 
 test "signposts point along the shortest way, counting the junctions" {

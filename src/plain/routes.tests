@@ -21,7 +21,8 @@ pub fn Routes.new(town: Town) -> Routes {
   Routes {
     signposts: List.filled_by(town.places.size, goal => {
       if town.places[goal].kind is :junction { return List<Signpost?>() }
-      by_switch = real_routes.signposts_to(real.switches, PlaceId(goal))
+      by_switch =
+        real_routes.signposts_to(real.switches, real_routes.measure_legs(town), PlaceId(goal))
       wires.map(wire => by_switch[real.switches.after[wire]])
     }),
     outlooks: find_outlooks(town, exits),

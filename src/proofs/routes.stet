@@ -20,11 +20,11 @@ spec fn Tables.exit_at(self, switches: Switches, goal: PlaceId, from: Int) -> Wi
   (try switches.all.get(from)).exits.get(position)
 }
 
-spec fn has_own_fork(switches: Switches, tables: Tables, switch: Int) -> Bool {
-  require 0 <= switch < switches.all.size
+spec fn has_own_fork(switches: Switches, tables: Tables, wire: Int) -> Bool {
+  require 0 <= wire < switches.after.items.size
 
-  tables.roaming_forks.items.get(switch) is some(fork)
-    and every exit in fork.exits { switches.all[switch].exits.has(exit) }
+  tables.roaming_forks.items.get(wire) is some(fork)
+    and every exit in fork.exits { switches.town.allows_turn(WireId(wire), exit) }
 }
 
 spec fn is_step_right(
