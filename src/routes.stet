@@ -222,6 +222,7 @@ pub inline fn Routes.fork(self, wire: WireId, goal: PlaceId?) -> Fork {
     result.count == 1 and every exit in result.exits { @way_to(end, wire) == exit }
   }
 
+  if Int(wire) >= @town.wires.size { panic("there's no such wire") }
   end = goal else return @tables.roaming_forks[wire]
   exit = @tables.exit_toward(@switches, end, Int(@switches.after[wire]))
     else panic("a car only has a goal that it can reach")

@@ -15,12 +15,42 @@ pub type Switches {
   pub readonly after: SideTable<WireId, SwitchId>,         // the one at each wire's end
   pub readonly before: SideTable<WireId, List<SwitchId>>,  // those that have it as an exit
 }
+  claim @after.items.size == @town.wires.size
+  claim every wire, switch in @after.items {
+    Int(switch) < @all.size and @all[switch].suits(@town, wire)
+  }
+
+// Whether a switch is at a wire's end, and has just the exits that are allowed from it.
+pub spec fn Switch.suits(self, town: Town, wire: Int) -> Bool {
+  0 <= wire < min(town.wires.size, 1 << 32)
+    and @place == town.wires[wire].to
+    and every exit: WireId { @exits.has(exit) == town.allows_turn(WireId(wire), exit) }
+}
+
+spec fn start_with_places(all: [Switch], town: Town, count: Int) -> Bool {
+  count <= min(all.size, town.places.size) and every at in 0..count {
+    Int(all[at].place) == at and all[at].exits == town.places[at].exits
+  }
+}
 
 pub fn Switches.new(town: Town) -> Switches {
-  var all = List<Switch>(), after = SideTable<WireId, SwitchId>.new()
-  for id: PlaceId, place in town.places { all.push(Switch { place: id, exits: place.exits }) }
+  claim result.town == town
 
-  for id: WireId, wire in town.wires {
+  town.check_wiring()
+  var all = List<Switch>(), after = SideTable<WireId, SwitchId>.new()
+  for at, place in town.places {
+    invariant all.size == at and start_with_places(all, town, at)
+
+    all.push(Switch { place: PlaceId(at), exits: place.exits })
+  }
+
+  for at, wire in town.wires {
+    invariant after.items.size == at and start_with_places(all, town, town.places.size)
+    invariant every done, switch in after.items {
+      Int(switch) < all.size and all[Int(switch)].suits(town, done)
+    }
+
+    id = WireId(at)
     var switch = SwitchId(Int(wire.to))
     if not (wire.onto.is_empty() and town.settings.has_u_turns) {
       exits = town.exits_after(id)

@@ -102,6 +102,37 @@ pub fn Town.is_exit_of(self, wire: WireId, place: Size) -> Bool {
   @wires.get(Int(wire)) is some(found) and Int(found.from) == place and Int(found.to) < @places.size
 }
 
+// Whether the places list just the wires that leave them, and a wire lists only exits at its end.
+pub spec fn Town.is_wired(self) -> Bool {
+  (every at, place in @places {
+    every exit in place.exits { @starts_at(exit, at) }
+  })
+    and every at, wire in @wires {
+      @is_listed(at) and every exit in wire.onto { @leaves(exit, wire.to) }
+    }
+}
+
+pub spec fn Town.is_listed(self, wire: Int) -> Bool {
+  found = @wires.get(wire) else return false
+  @places.get(Int(found.from)) is some(place) and any exit in place.exits { Int(exit) == wire }
+}
+
+pub fn Town.check_wiring(self) {
+  claim @is_wired()
+
+  for at, place in @places {
+    if not place.exits.all(exit => @is_exit_of(exit, at)) { panic("a place's exits start there") }
+  }
+
+  for id: WireId, wire in @wires {
+    exits = @places[wire.from].exits
+    if exits[exits.partition_point(exit => exit < id)] != id { panic("a place lists its exits") }
+    if not wire.onto.all(exit => @is_exit_of(exit, Int(wire.to))) {
+      panic("a wire's exits start at its end")
+    }
+  }
+}
+
 // Whether a car at the end of a wire may take an exit.
 pub spec fn Town.allows_turn(self, wire: WireId, exit: WireId) -> Bool {
   Wire { from, to, onto, .. } = @wires.get(Int(wire)) else return false
@@ -114,6 +145,10 @@ pub spec fn Town.allows_turn(self, wire: WireId, exit: WireId) -> Bool {
 
 // The exits that a car may take at the end of a wire, in the order of their ids.
 pub fn Town.exits_after(self, wire: WireId) -> List<WireId> {
+  claim if @is_wired() {
+    every exit: WireId { result.has(exit) == @allows_turn(wire, exit) }
+  }
+
   Wire { from, to, onto, .. } = @wires[wire]
   if not onto.is_empty() { return onto }
 
