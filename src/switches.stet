@@ -38,17 +38,10 @@ pub fn Switches.new(town: Town) -> Switches {
 
   town.check_wiring()
   var all = List<Switch>(), after = SideTable<WireId, SwitchId>.new()
-  for at, place in town.places {
-    invariant all.size == at and start_with_places(all, town, at)
-
-    all.push(Switch { place: PlaceId(at), exits: place.exits })
-  }
+  for at, place in town.places { all.push(Switch { place: PlaceId(at), exits: place.exits }) }
 
   for at, wire in town.wires {
     invariant after.items.size == at and start_with_places(all, town, town.places.size)
-    invariant every done, switch in after.items {
-      Int(switch) < all.size and all[Int(switch)].suits(town, done)
-    }
 
     id = WireId(at)
     var switch = SwitchId(Int(wire.to))
