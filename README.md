@@ -7,6 +7,7 @@ stet build
 tmp/main examples/maple-grove.town                     # a whole day
 tmp/main examples/maple-grove.town --for 2min --trace  # each event as it happens
 tmp/main examples/maple-grove.town --seed 7            # the cars take other turnings
+tmp/main examples/maple-grove.town --turns             # also list the turns to bury
 ```
 
 A day takes about 0.01 s with those 8 cars, 0.3 s with 256 and 2 s with 1,024. (`examples/grid.sh 16 32 64 256` prints such a town.) The exit code is 0 for a day without trouble, 1 for a jam or a flat battery, 2 for bad input, and 3 if the report couldn't be written, or 141 if a pipe's reader has gone. To see some trouble, wear out the van's battery:
@@ -40,12 +41,29 @@ A town file has one line for each thing, in any order, and `#` starts a comment.
 | `junction NAME [size 80mm]` | Where wires meet. `size` is the distance across it. |
 | `stop NAME [wait 15s]` | A bus stop. |
 | `charger NAME [time 30min]` | It has one wire in, and fills an empty battery in `time`. |
-| `wire NAME from PLACE to PLACE length LENGTH` | A one-way lane between any two of those, with a stop coil at its end. |
+| `wire NAME from PLACE to PLACE length LENGTH [onto WIRE,WIRE,…]` | A one-way lane between any two of those, with a stop coil at its end. With `onto`, a car can take only those wires from there. |
 | `car NAME on WIRE [length 55mm] [speed 150mm/s] [range 2000m] [wear 0%]` | It roams at random. `wear` is the share of its range that the battery has lost, which the controller doesn't know. |
 | `bus NAME on WIRE stops STOP,STOP,…` | It calls at those stops in turn. It has a car's options, with a length of 140mm and a speed of 120mm/s. |
-| `town NAME [standby 5mm/s] [reserve 10%] [top-up 70%] [jam 1min]` | The line is optional. A standing car loses range at `standby`. A car is sent to charge while it could still reach the nearest charger with its `reserve`, or sooner if it's below `top-up` and a charger is idle. A bus gets no such top-up until it has finished a call since it last charged. A queue, or a detour to a quieter charger, can eat into the reserve. One that stands for `jam` is jammed. |
+| `town NAME [standby 5mm/s] [reserve 10%] [top-up 70%] [jam 1min] [u-turns yes]` | The line is optional. A standing car loses range at `standby`. A car is sent to charge while it could still reach the nearest charger with its `reserve`, or sooner if it's below `top-up` and a charger is idle. A bus gets no such top-up until it has finished a call since it last charged. A queue, or a detour to a quieter charger, can eat into the reserve. One that stands for `jam` is jammed. |
 
-There has to be a way from every place to every other, and each wire has to be at least 20mm longer than the longest car. NOTES.md has the finer rules.
+There has to be a way from every place to every other, and by allowed turns from every wire to every other. Each wire has to be at least 20mm longer than the longest car. NOTES.md has the finer rules.
+
+### Turns
+
+A turn is a pair of wires: one that ends at a junction, stop or charger, and one that leaves it. Every turn is allowed, unless the file rules it out:
+- `u-turns no` rules out each turn onto a wire that leads straight back to the place where the car's wire began. A wire whose exits are all U-turns keeps them, as in a cul-de-sac. A way back that passes a stop isn't a U-turn by this rule, and takes `onto` to rule out.
+- A wire with `onto` has just the turns that it lists, in any order, whether or not they're U-turns.
+
+Roaming cars, buses and trips to the chargers take only allowed turns, so ruling some out can call for more `range`. `--turns` ends the report with every allowed turn, and how often a car went through it:
+
+```
+4 turns:
+At    From  Onto  Taken
+West  MW    WM        2
+Mid   WM    ME        3
+Mid   EM    MW        2
+East  ME    EM        3
+```
 
 ## How it's fast
 
@@ -58,7 +76,8 @@ The proofs are of the fast code that a run uses, and hold for as long as the run
 **Proved:**
 - **Cars never pass through one another.** At the end of every tick, no two cars are over the same point of a wire or in the same junction, and none is past a live coil or the tail light that it follows. That covers gliding, following and standing cars, with any sensors and batteries, whatever the controller orders. It rests on the world's checks of each admission, below. (`cars_never_overlap` in src/world.stet, `no_car_is_past_its_light` in src/motion.stet)
 - **The controller admits a car only when, by its sensors, the junction is empty and the exit has room.** An admission takes both. Only a pulse gives them back, from a sensor that's far enough along for any car, or one that shows that a short wire has emptied. The time that's worked out for a pulse is never before its car gets there. The proof stops between the two sides: that the controller puts each pulse down to the right car, knows which cars are on a wire, and doesn't act on a pulse before its tick, is only tested. So it isn't proved that its admissions pass the world's checks. (`Controller.admit`, `Tracker.hear`, `Trip.pulse_at`)
-- **Each car is sent to charge while its estimated range still covers the trip.** In a town with a charger, a car that isn't booked in at one could always take any exit ahead and still reach one with its reserve, by an estimate that pays for every wire and second. So no allowance or alarm skips a time when it had to be sent. It's booked in at a charger that's within that estimate, and at each junction it's given the exit for that charger. The distances are checked, below. That it stops at the charger, and that a sound battery has what the estimate says, are only tested. (`no_car_is_overdue` and `is_sent_in_time` in src/charging.stet, `Controller.admit`)
+- **No car takes a turn that's ruled out.** Every admission is onto an exit that `onto` and `u-turns` allow from the car's wire, whether it's roaming, on a bus route or sent to charge. Reading those two from the file is only tested, and so is that a roaming car makes use of every allowed exit. (`Controller.admit`, `Town.allows_turn`, `Switches`)
+- **Each car is sent to charge while its estimated range still covers the trip by allowed turns.** In a town with a charger, a car that isn't booked in at one could always take any allowed exit ahead and still reach one with its reserve, by an estimate that pays for every wire and second. So no allowance or alarm skips a time when it had to be sent. It's booked in at a charger that's within that estimate, and at each junction it's given the exit for that charger. The distances are checked, below. That it stops at the charger, and that a sound battery has what the estimate says, are only tested. (`no_car_is_overdue` and `is_sent_in_time` in src/charging.stet, `Controller.admit`)
 - A car is only sent past a nearer charger to one with fewer cars booked, and by its estimate it keeps more than half of what it would have had left. That can be less than its reserve. Counting the bookings is only tested. (`choose_charger`)
 - **A top-up never takes a bus that still owes a call.** Every bus owes one from the start and after each charge, and until it's marked as finished, the bus isn't among the cars that are due a top-up. That it's marked just when the call's wait is over, and that top-ups then resume, are only tested. (`Charging`, `Charging.try_top_up`)
 - Of the cars that are due a top-up, the one that's chosen has the lowest share of its range. Listing those cars, their shares, and ties are only tested. (`lowest_share`)
@@ -66,13 +85,14 @@ The proofs are of the fast code that a run uses, and hold for as long as the run
 
 **Checked as it runs,** and the run stops if not:
 - On every admission, against where the cars really are: the junction is empty, the car is out of the junction before, and there's room for its full length beyond.
-- Once, before the run: the way to each charger is as long as the trip that's allowed for, and the range that a car has to keep allows for every exit. That the ways are the shortest is only tested.
+- Once, before the run: each place's exits are the wires that leave it, a roaming car's exits are among those allowed, the way to each charger is as long as the trip that's allowed for, and the range that a car has to keep allows for every allowed exit. That the ways are the shortest is only tested.
 
 **Only tested:** the rest.
+- Half of the generated towns are given random turns, of which they keep those that leave them accepted. Their exits, sidings, shortest ways, least ranges, refusals and lists of turns are compared with plain searches.
 - Generated towns have to give the same events, odometers and batteries as the plain version. Some reach the limits of a town file, and run for two hours. One fixed town runs for more than a day, and one has its traffic in the last hour of the longest run.
 - Crowded towns, and towns of any size, are compared in every tick with a separate model, for crashes, admissions and their lines in the trace, the controller's tracking, batteries and trips to the chargers.
 - Crowded towns also check the buses' calls, which cars count as jammed, and every row of the report.
 - Generated towns check that a bus is only topped up once it has waited out a call, and that a lone bus with range enough calls between every two charges.
 - Those, and towns packed to a standstill, check that a jam's cause is really in the way of its cars for as long as it lasts, and that a car in gridlock or behind a flat one stays put until some car is sent to charge.
-- The town file is tested by examples.
-- Scripts run a week of the example town, and the longest run at the greatest speed. They compare the whole traces of a day of 256 cars and two weeks of 30 with the plain version's, by their checksums.
+- The rest of the town file is tested by examples.
+- Scripts run a week of the example town, and the longest run at the greatest speed. They compare the whole traces of a day of 256 cars and two weeks of 30 with the plain version's, by their checksums. Another runs a day of 256 cars on two-way streets, and checks its trace for U-turns and against `--turns`.
