@@ -1,7 +1,7 @@
 # Notes
 
 ## Open questions about the spec
-None.
+- Should a car be allowed to start with too little `charge` to reach any charger? Any share from 1% is meant to be allowed, but such a car can't be sent while its estimate covers the trip, as rule 3 demands. So for now its town is refused. Running it until it's flat would take an exception to rule 3.
 
 ## Rules that must always hold
 1. Cars never pass through one another, on a wire or in a junction.
@@ -14,11 +14,15 @@ None.
 8. The trace never says that a car goes through a place while its battery is flat.
 9. No car ever takes a turn that's ruled out, whether it's roaming, on a bus route or sent to charge.
 10. A town that rules out no turn has the same day for each seed, whether or not it says so with `onto` or `u-turns`.
+11. A town whose cars all start full has the same day for each seed, and as fast, whether or not it says so with `charge 100%`.
+12. A car that starts part-charged has its whole range again after its first charge, less any wear.
 
 ## Other rules
 - The clock ticks 20 times a second. Calls and charges end, and jams are looked for, on whole seconds.
 - A car stops 20mm behind the one ahead. A junction is at least 20mm across, and a stop or a charger is just that.
-- The first car listed on a wire starts at its coil, and the others queue behind it. All start fully charged.
+- The first car listed on a wire starts at its coil, and the others queue behind it.
+- A car's battery starts with its `charge` as a share of what it really holds, and its estimate with that share of `range`. Its `reserve` and `top-up` are still shares of the whole `range`, and "Lowest battery" of a full battery after wear.
+- A car that starts too low to keep its reserve is sent to charge at once, in the file's order. One that only starts below `top-up` waits for an idle charger like any other.
 - The program lays the sensors itself, up to four on a wire.
 - A junction, stop or charger holds one car at a time. Of the cars that have room to go, the first to have come goes first.
 - A car is admitted only if there's room beyond for the town's longest car, since that's where the sensor that frees the junction is.
@@ -36,6 +40,7 @@ None.
 - A bus is left out of that choice until it has finished a call since it last charged, so no other car waits for it. A call is finished when its wait is over, and a top-up can come in that very second, or cut a later call short. A bus that has to charge is sent whether or not it has called.
 - The estimate takes off `standby` for every second, moving or not.
 - A town is refused if a car's range can't cover the longest trip to a charger, besides its reserve and two seconds of `standby`. A town with no charger is allowed, and its cars run until they're flat.
+- A town with a charger is also refused if a car's starting estimate isn't more than the drive from where it stands to the nearest one. Reserve, `standby` and wear don't count here, so a car that's accepted can still go flat on the way. This is reported after any other fault, with the car's line and the least `charge` that would do.
 - A flat car stays where it stopped for the rest of the run, with its tail light lit. The controller isn't told, so it may still admit the car to a junction, which it then blocks, or book it a charger, which then gives no more top-ups. Only a car that's right on its charger is revived.
 - A car is jammed once it has stood still for a minute, or for the time that the town sets, unless it's being served at a stop or a charger, or is queueing on a siding for a car that's charging. A flat car isn't jammed itself, unless it was already stuck in gridlock or behind another flat car, and still is.
 - Jammed cars that share a cause make one jam, and the report has one row for each cause: a flat car, a bus calling or a car charging, gridlock, or slow traffic.
