@@ -7,7 +7,7 @@ import ./events { Event }
 import ./gauge { Gauge, Offer, Outlook, Share }
 import ./reviews { Reviews }
 import ./routes { Routes }
-import ./town { Car, CarId, PlaceId, Town, Wire, WireId }
+import ./town { CarId, PlaceId, Town, WireId }
 import ./units { Length, Seconds, Ticks }
 
 data Account {
@@ -189,35 +189,35 @@ pub fn Charging.new(town: Town, edit events: List<Event>) -> Charging {
     invariant charging.is_for(town) and charging.wires().size == at
     invariant every done in 0..at { town.cars[done].start_wire == charging.wires()[done] }
 
-    car = CarId(at)
-    Car { start_wire, start_nose, .. } = town.cars[car]
-    Wire { from, length, .. } = town.wires[start_wire]
-    if start_nose < -town.places[from].size { panic("a car starts on a wire of the town") }
-
-    charging.open_next_account(charging.desk.routes.wire_before(start_wire))
-    if charging.drive(car, start_wire, length - start_nose) is some(event) { events.push(event) }
-    if charging.stand_at_start(car) is some(event) { events.push(event) }
+    if charging.open_next_account() is some(event) { events.push(event) }
+    if charging.stand_at_start(CarId(at)) is some(event) { events.push(event) }
   }
 
   charging
 }
 
-fn Charging.open_next_account(edit self, wire: WireId) {
+fn Charging.open_next_account(edit self) -> Event? {
+  spec at = old @accounts.items.size
+  spec listed = (old @desk).routes.town.cars[at]
   proved require @desk.reviews.now == 1 and @desk.reviews.cars_reviewed == 0
-  claim @desk.stands_as(old @desk) and @wires() == (old self).wires() + [wire]
-  claim @accounts.items[old @accounts.items.size].owes_call
-    == @desk.routes.town.cars[old @accounts.items.size].is_bus()
+  claim @desk.stands_as(old @desk) and @wires() == (old self).wires() + [listed.start_wire]
+  claim @accounts.items[at].owes_call == listed.is_bus()
+  claim if result is some(event) { @is_sent_in_time(CarId(at), event) }
 
   id = CarId(@accounts.items.size)
   @desk.reviews.book(id, 1)
   Routes { town, chargers, .. } = @desk.routes
   car = town.cars[id]
+  (wire, has_charger) = (car.start_wire, not chargers.is_empty())
+  range = car.range - town.way_to_first_coil(car)
   standby = town.settings.standby_per_second()
   reserve = town.settings.reserve(car)
-  outlook = @desk.routes.outlook(wire)
-  gauge = Gauge.new(car.range, reserve, standby, outlook, has_charger: not chargers.is_empty())
+  gauge = Gauge.new(car.range, range, reserve, standby, @desk.routes.outlook(wire), has_charger)
   level = top_up_level(town, car.range)
-  @accounts.push(Account { wire, gauge, top_up_level: level, owes_call: car.is_bus() })
+  var account = Account { wire, gauge, top_up_level: level, owes_call: car.is_bus() }
+  event = account.settle(id, is_called: has_charger and gauge.is_sent, edit @desk)
+  @accounts.push(account)
+  event
 }
 
 pub fn Charging.booking(self, car: CarId) -> PlaceId? { @accounts[car].booking }

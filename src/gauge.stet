@@ -28,9 +28,11 @@ pub fn range_needed(outlook: Outlook, reserve: Length, standby: Length) -> Lengt
   outlook.worst + reserve + 2 * standby + 1
 }
 
-// A town with no charger has nowhere to send a car, so there a gauge starts as if it had been sent.
+// A gauge that has `range` left at its car's first coil, and starts as sent if that's low. A town
+// with no charger has nowhere to send a car, so there every gauge starts as if it had been sent.
 pub fn Gauge.new(
   full: Length,
+  range: Length,
   reserve: Length,
   standby: Length,
   outlook: Outlook,
@@ -38,10 +40,14 @@ pub fn Gauge.new(
 ) -> Gauge {
   require reserve >= 0, standby >= 0
   require not has_charger or full >= range_needed(outlook, reserve, standby)
-  claim result.range == full and result.is_sent != has_charger and result.outlook == outlook
+  require not has_charger or range > outlook.trip
+  claim result.full == full and result.range == range and result.outlook == outlook
+  claim result.is_sent == (not has_charger or range <= outlook.worst + result.margin)
   claim result.standby == standby and result.margin == reserve + standby
 
-  Gauge { full, range: full, outlook, is_sent: not has_charger, standby, margin: reserve + standby }
+  margin = reserve + standby
+  is_sent = not has_charger or range <= outlook.worst + margin
+  Gauge { full, range, outlook, is_sent, standby, margin }
 }
 
 // The range at which the car has to be sent, if the worst exit ahead means this long a trip.

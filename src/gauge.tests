@@ -1,7 +1,7 @@
 const near = Outlook { trip: 10, worst: 40 }
 
 test "a car that only stands is sent once, just before it would cut into its reserve" {
-  var gauge = Gauge.new(100, reserve: 20, standby: 10, outlook: near, has_charger: true)
+  var gauge = Gauge.new(100, 100, reserve: 20, standby: 10, outlook: near, has_charger: true)
   expect List.filled_by(5, _ => gauge.stand()) == [false, false, true, false, false]
   expect gauge.range == 50
 
@@ -10,10 +10,16 @@ test "a car that only stands is sent once, just before it would cut into its res
 }
 
 test "a car is sent when one more wrong turn could cut into its reserve" {
-  var gauge = Gauge.new(100, reserve: 20, standby: 0, outlook: near, has_charger: true)
+  var gauge = Gauge.new(100, 100, reserve: 20, standby: 0, outlook: near, has_charger: true)
   expect not gauge.drive(30, near)
   expect not gauge.drive(9, near)
   expect gauge.drive(1, near) and gauge.range == 60
+}
+
+test "a car that's low at its first coil starts as sent" {
+  range = each(11, 70, 71, 100)
+  gauge = Gauge.new(100, range, reserve: 20, standby: 10, outlook: near, has_charger: true)
+  expect gauge.is_sent == (range <= 70)
 }
 
 // Takes the trip to each charger and its number of cars, and returns the position of the chosen

@@ -236,17 +236,6 @@ pub fn Routes.exits(self, wire: WireId) -> [WireId] {
   @switches.all[@switches.after[wire]].exits
 }
 
-// Any one wire from which a car can turn onto this one.
-pub fn Routes.wire_before(self, wire: WireId) -> WireId {
-  claim @town.allows_turn(result, wire)
-
-  for entry in @town.places[@town.wires[wire].from].entries {
-    if @exits(entry).has(wire) { return entry }
-  }
-
-  panic("there's a way to every wire")
-}
-
 pub fn Routes.outlook(self, wire: WireId) -> Outlook {
   claim Int(wire) < @town.wires.size and result == @outlook_from(wire)
 

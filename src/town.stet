@@ -157,6 +157,10 @@ pub fn Town.exits_after(self, wire: WireId) -> List<WireId> {
   if onward.is_empty() { exits } else { onward }
 }
 
+pub fn Town.way_to_first_coil(self, car: Car) -> Length {
+  @wires[car.start_wire].length - car.start_nose
+}
+
 pub fn Town.is_charger(self, place: PlaceId) -> Bool { @places[place].kind is :charger(_) }
 
 pub fn Town.chargers(self) -> List<PlaceId> {

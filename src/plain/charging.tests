@@ -14,15 +14,15 @@ pub type Charging {
   calls_finished: SideTable<CarId, Int>,  // since the car last charged, or the run began
 }
 
-// Each gauge starts full, as if its car were about to enter the wire that it starts on.
+// Each gauge starts full, and pays for the way to its car's first coil.
 pub fn Charging.new(town: Town, routes: Routes) -> Charging {
   from town
 
   (settings, has_charger) = (town.settings, not town.chargers().is_empty())
   gauges = SideTable<CarId, Gauge>.filled_by(town.cars, car => {
-    before = routes.exits.items.find_last_where(exits => exits.has(car.start_wire))
-    outlook = routes.outlooks.items[before else panic("there's a way to every wire")]
-    Gauge.new(car.range, settings.reserve(car), settings.standby_per_second(), outlook, has_charger)
+    range = car.range - (town.wires[car.start_wire].length - car.start_nose)
+    (reserve, standby) = (settings.reserve(car), settings.standby_per_second())
+    Gauge.new(car.range, range, reserve, standby, routes.outlooks[car.start_wire], has_charger)
   })
 
   Charging {
@@ -39,8 +39,12 @@ pub fn Charging.booking(self, car: CarId) -> PlaceId? { @bookings[car] }
 
 pub fn Charging.estimate(self, car: CarId) -> Length { @gauges[car].range }
 
-// These two return true if the car has to be sent now. A town with no charger has nowhere to send
+// These three return true if the car has to be sent now. A town with no charger has nowhere to send
 // it.
+pub fn Charging.starts_low(self, car: CarId) -> Bool {
+  @gauges[car].is_sent and not @chargers.is_empty()
+}
+
 pub fn Charging.stand(edit self, car: CarId) -> Bool {
   @gauges[car].stand() and not @chargers.is_empty()
 }

@@ -54,11 +54,11 @@ pub fn Controller.tick(edit self, now: Ticks, pulses: [Pulse]) {
   if now % units.second == 0 { @review() }
 }
 
-// Charges each gauge for the way to its car's first coil, and for the first second.
+// Sends the cars that start low, and charges each gauge for the first second.
 fn Controller.start(edit self) {
   for index in 0..@town.cars.size {
     car = CarId(index)
-    @drive(car, @town.wires[@duties[car].wire].length - @town.cars[car].start_nose)
+    if @charging.starts_low(car) { @send_to_charge(car) }
     @stand(car)
   }
 }
