@@ -164,8 +164,8 @@ fn top_up_level(town: Town, full: Length) -> Length {
   (town.settings.top_up_percent * full - 1) / 100
 }
 
-// Each gauge starts full, and pays for the way to its car's first coil and for the first second.
-// Any car that this leaves low is sent at once.
+// Each gauge starts at its car's share of the range, and pays for the way to the first coil and for
+// the first second. Any car that this leaves low is sent at once.
 pub fn Charging.new(town: Town, edit events: List<Event>) -> Charging {
   from town
   claim result.is_for(town) and result.wires().size == town.cars.size
@@ -209,7 +209,7 @@ fn Charging.open_next_account(edit self) -> Event? {
   Routes { town, chargers, .. } = @desk.routes
   car = town.cars[id]
   (wire, has_charger) = (car.start_wire, not chargers.is_empty())
-  range = car.range - town.way_to_first_coil(car)
+  range = car.start_estimate() - town.way_to_first_coil(car)
   standby = town.settings.standby_per_second()
   reserve = town.settings.reserve(car)
   gauge = Gauge.new(car.range, range, reserve, standby, @desk.routes.outlook(wire), has_charger)

@@ -27,7 +27,7 @@ pub fn Model.new(town: Town) -> Model {
     top_speed: car.top_speed,
     path: [car.start_wire],
     nose: car.start_nose,
-    charge: car.capacity,
+    charge: car.capacity * car.charge_percent / 100,
   })
 
   Model { town, cars }

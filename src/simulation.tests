@@ -132,6 +132,32 @@ test "a car keeps out of the siding until it has to charge, and then goes back t
   ]
 }
 
+test "a car that starts with less than its reserve is sent at once" {
+  text = "town T standby 0mm/s top-up 0%\n{with_siding}car red on Main range 20m charge 3%"
+  expect trace(text, 65 * second) == [
+    "0 red is sent to Depot, 0.5 m away, with 0.6 m of range",
+    "0 red goes through B onto In",
+    "4 red starts charging at Depot",
+    "65 red finishes charging at Depot",
+    "65 red goes through Depot onto Out",
+  ]
+}
+
+test "so is a bus, which doesn't begin the call that it starts at" {
+  text = """
+    stop Library
+    charger Depot
+    wire There from Library to Depot length 980mm
+    wire Back from Depot to Library length 980mm
+    bus seven on Back stops Library charge 5%
+    """
+  expect trace(text, minute) == [
+    "0 seven is sent to Depot, 1.0 m away, with 100.0 m of range",
+    "0 seven goes through Library onto There",
+    "9 seven starts charging at Depot",
+  ]
+}
+
 test "an idle charger takes the car with the lowest gauge, and the next one waits till it's idle" {
   cars = "car big on Main range 40m\ncar small on Back range 30m"
   lines = trace("town T standby 0mm/s\n{with_siding}{cars}", 120 * second)

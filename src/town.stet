@@ -37,6 +37,7 @@ pub data Car {
   top_speed: Speed,
   range: Length,  // what the maker says of a full battery, which is all that the controller knows
   capacity: Length,  // how far a full battery really goes, after wear
+  charge_percent: Int,  // how full the battery is at the start, which the controller is told
   stops: List<PlaceId>,  // A bus calls at these in turn. Any other car has none, and roams.
   start_wire: WireId,
   start_nose: Length,
@@ -172,6 +173,11 @@ pub fn Settings.reserve(self, car: Car) -> Length { car.range * @reserve_percent
 pub fn Settings.standby_per_second(self) -> Length { @standby * units.second }
 
 pub fn Car.is_bus(self) -> Bool { not @stops.is_empty() }
+
+// These two are exact, since a range is in whole metres and its wear in whole percent.
+pub fn Car.start_charge(self) -> Length { @capacity * @charge_percent / 100 }
+
+pub fn Car.start_estimate(self) -> Length { @range * @charge_percent / 100 }
 
 pub fn Car.charge_per_tick(self, time_from_empty: Ticks) -> Length {
   @range.ceil_div(time_from_empty)

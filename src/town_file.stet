@@ -1,9 +1,9 @@
 // Builds a town from its file, and refuses one that couldn't be run.
 import graph
-import ./gauge
+import ./gauge { Outlook }
 import ./routes
 import ./statements { Problem, Statement }
-import ./switches { Switches }
+import ./switches { SwitchId, Switches }
 import ./town { Car, Place, PlaceId, PlaceKind, Town, Wire, WireId, following_gap }
 import ./units { Length, metre, millimetre, millimetre_per_second, minute, second }
 
@@ -25,7 +25,7 @@ type Builder {
   town: Town = Town {},
   place_ids: Map<Str, PlaceId> = Map(),
   wire_ids: Map<Str, WireId> = Map(),
-  car_names: Set<Str> = Set(),
+  car_lines: Map<Str, Int> = Map(),
   next_parking: Map<WireId, Length> = Map(),  // where the nose of a wire's next car will be
   ontos: List<Onto> = [],
 }
@@ -58,7 +58,12 @@ pub fn parse(text: Str) -> Town {
   check_room(builder.town)
   switches = Switches.new(builder.town)
   check_turns(builder.town, switches)
-  if not builder.town.chargers().is_empty() { check_ranges(builder.town, switches) }
+  if not builder.town.chargers().is_empty() {
+    outlooks = routes.find_outlooks(switches)
+    check_ranges(builder.town, outlooks)
+    builder.check_charges(switches, outlooks)
+  }
+
   builder.town
 }
 
@@ -174,12 +179,13 @@ fn Builder.add_car(edit self, edit statement: Statement) {
   top_speed = statement.amount("speed", :speed, usual_speed)
   range = statement.amount("range", :range, default_range)
   capacity = range - range * statement.amount("wear", :share, 0) / 100
+  charge_percent = statement.amount("charge", :charge, 100)
   stops: List<PlaceId> = if is_bus { @find_stops(edit statement) } else { [] }
   wire_name = statement.word("on")
   start_wire = @find_wire(wire_name, statement)
 
-  if @car_names.has(statement.name) { fail statement.problem("another car has that name") }
-  @car_names.add(statement.name)
+  if @car_lines.has(statement.name) { fail statement.problem("another car has that name") }
+  @car_lines.put(statement.name, statement.line)
 
   // The first car on a wire starts at its coil, and the others queue behind it.
   start_nose = @next_parking.get(start_wire) else @town.wires[start_wire].length
@@ -190,6 +196,7 @@ fn Builder.add_car(edit self, edit statement: Statement) {
     top_speed,
     range,
     capacity,
+    charge_percent,
     stops,
     start_wire,
     start_nose,
@@ -260,8 +267,7 @@ fn check_room(town: Town) {
 }
 
 // A full battery has to get a car from the start of any wire to a charger, with its reserve left.
-fn check_ranges(town: Town, switches: Switches) {
-  outlooks = routes.find_outlooks(switches)
+fn check_ranges(town: Town, outlooks: SideTable<SwitchId, Outlook>) {
   hardest = outlooks.items.max_by(outlook => outlook.worst) else panic("a car is on some wire")
   settings = town.settings
   for car in town.cars {
@@ -271,6 +277,22 @@ fn check_ranges(town: Town, switches: Switches) {
       fail Problem {
         message: "{car.name} needs the range for a trip of {trip}, besides its reserve",
       }
+    }
+  }
+}
+
+// A car has to be sent while its estimate covers the trip, and can't be sent before the run begins.
+// It may start without its reserve, since then it's sent at once.
+fn Builder.check_charges(self, switches: Switches, outlooks: SideTable<SwitchId, Outlook>) {
+  for car in @town.cars {
+    trip = @town.way_to_first_coil(car) + outlooks[switches.after[car.start_wire]].trip
+    if car.start_estimate() > trip { continue }
+
+    least = 100 * trip / car.range + 1
+    distance = units.metres_text(trip)
+    fail Problem {
+      line: @car_lines[car.name],
+      message: "{car.name} needs 'charge' to be at least {least}% to reach a charger, {distance} away",
     }
   }
 }

@@ -78,6 +78,21 @@ expect parse("") fails Problem { message: "the town has no cars", .. }
 // With no charger, there's no trip to cover.
 expect problem_with("car a on West range 1m\ntown T reserve 99%") == "nothing"
 
+// From West's coil, the charger is 1.08m away. A second car on West is 75mm further back.
+test "a car has to start with more than the drive to a charger, whatever its reserve and wear" {
+  expect problem_with(depot + "car a on West range 109m charge 1% wear 99%") == "nothing"
+  expect problem_with(depot + "car a on West range 108m charge 1%")
+    == "9: a needs 'charge' to be at least 2% to reach a charger, 1.0 m away"
+  expect problem_with(depot + "car a on West\ncar b on West range 116m charge 1%") == "nothing"
+  expect problem_with(depot + "car a on West\ncar b on West range 115m charge 1%")
+    == "10: b needs 'charge' to be at least 2% to reach a charger, 1.1 m away"
+}
+
+expect problem_with("car a on West range 1m charge 1%") == "nothing"
+
+expect problem_with(depot + "car a on West range 3m charge 1%\ncar b on West range 2m")
+  == "b needs the range for a trip of 2.4 m, besides its reserve"
+
 test problem_with {
   "wire X from A to B length 1m onto West"      => "nothing"
   "wire X from A to B length 1m onto Wast"      => "6: wire X: there's no wire called 'Wast'"

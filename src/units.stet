@@ -22,20 +22,21 @@ pub table Measure | low: Int              | high: Int         | hint: Str {
   range           | metre                 | 1_000_000 * metre | "a range from 1m to 1000km, in whole m or km"
   drain           | 0                     | metre / second    | "a loss of range from 0mm/s to 1000mm/s, in whole mm/s"
   share           | 0                     | 99                | "a share from 0% to 99%"
+  charge          | 1                     | 100               | "a share from 1% to 100%"
 }
 
 table scale(measure: Measure, unit: Str) -> Int? {
-  :length          | "mm"   => millimetre
-  :length          | "cm"   => 10 * millimetre
-  :length          | "m"    => metre
-  :range           | "m"    => metre
-  :range           | "km"   => 1000 * metre
-  :share           | "%"    => 1
-  :speed or :drain | "mm/s" => millimetre_per_second
-  :time            | "s"    => second
-  :time            | "min"  => minute
-  :time            | "h"    => hour
-  _                | _      => none
+  :length           | "mm"   => millimetre
+  :length           | "cm"   => 10 * millimetre
+  :length           | "m"    => metre
+  :range            | "m"    => metre
+  :range            | "km"   => 1000 * metre
+  :share or :charge | "%"    => 1
+  :speed or :drain  | "mm/s" => millimetre_per_second
+  :time             | "s"    => second
+  :time             | "min"  => minute
+  :time             | "h"    => hour
+  _                 | _      => none
 }
 
 const digits = ascii_set("0123456789")
@@ -76,6 +77,10 @@ test Measure.parse {
   :drain, "0mm/s"                  => 0
   :range, "2km"                    => 2_000_000_000
   :share, "100%"                   => none
+  :charge, "0%"                    => none
+  :charge, "1%"                    => 1
+  :charge, "100%"                  => 100
+  :charge, "101%"                  => none
   :time, "2min"                    => 2400
   :time, "2m"                      => none
 }

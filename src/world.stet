@@ -182,7 +182,7 @@ fn World.put_down_next_car(edit self) {
   spec before = @scene()
   start = Stretch { wire: car.start_wire, origin: -car.start_nose }
   lane = @lanes[start.wire]
-  motor = Motor.new(car.top_speed, car.capacity, @town.settings.standby)
+  motor = Motor.new(car.top_speed, car.start_charge(), @town.settings.standby)
   @fleet.add(
     motor,
     start.origin + lane.length,

@@ -14,13 +14,14 @@ pub type Charging {
   calls_finished: SideTable<CarId, Int>,  // since the car last charged, or the run began
 }
 
-// Each gauge starts full, and pays for the way to its car's first coil.
+// Each gauge starts at its car's share of the range, and pays for the way to the first coil.
 pub fn Charging.new(town: Town, routes: Routes) -> Charging {
   from town
 
   (settings, has_charger) = (town.settings, not town.chargers().is_empty())
   gauges = SideTable<CarId, Gauge>.filled_by(town.cars, car => {
-    range = car.range - (town.wires[car.start_wire].length - car.start_nose)
+    range =
+      car.range * car.charge_percent / 100 - (town.wires[car.start_wire].length - car.start_nose)
     (reserve, standby) = (settings.reserve(car), settings.standby_per_second())
     Gauge.new(car.range, range, reserve, standby, routes.outlooks[car.start_wire], has_charger)
   })

@@ -57,7 +57,7 @@ pub fn World.new(town: Town) -> World {
       car.top_speed,
       origin + town.wires[wire].length,
       origin + world.sensors[wire][0],
-      car.capacity,
+      car.capacity * car.charge_percent / 100,
       town.settings.standby,
     )
     world.progress.push(Progress { wire, origin })
