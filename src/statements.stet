@@ -55,7 +55,12 @@ fn read_line(line: Int, code: Str) -> Statement {
   }
 
   for pair in words[2..].chunks(2) {
-    [key, value] = pair else fail statement.problem("'{pair[0]}' has no value")
+    [key, value] = pair else {
+      // A word is left over from `charge 40 %`, but it's the share that's at fault.
+      if keyword is :car | :bus { _ = statement.amount("charge", :charge, 100) }
+      fail statement.problem("'{pair[0]}' has no value")
+    }
+
     if statement.unread.has(key) { fail statement.problem("'{key}' is given twice") }
     statement.unread.put(key, value)
   }

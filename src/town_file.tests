@@ -78,6 +78,22 @@ expect parse("") fails Problem { message: "the town has no cars", .. }
 // With no charger, there's no trip to cover.
 expect problem_with("car a on West range 1m\ntown T reserve 99%") == "nothing"
 
+test "a charge in any other form is refused by name" {
+  start = each("car a", "bus a stops S")
+  share = each("", "40", "%", "40 %", "40 per cent", "40.5%", "0.4", "-5%", "+5%", "40m", "half")
+  rest = each("", "range 9m")
+  message = problem_with("stop S\n{start} on West charge {share} {rest}")
+  expect message.starts_with("7: {start[..5]}: 'charge' ")
+}
+
+test problem_with {
+  "car a on West charge 40 %"           => "6: car a: 'charge' needs a share from 1% to 100%, not '40'"
+  "car a on West charge 40% wear"       => "6: car a: 'wear' has no value"
+  "car a on West charge 40% charge 50%" => "6: car a: 'charge' is given twice"
+  "car a on West wear 100%"             => "6: car a: 'wear' needs a share from 0% to 99%, not '100%'"
+  "junction C charge 40%"               => "6: junction C: 'charge' doesn't belong here"
+}
+
 // From West's coil, the charger is 1.08m away. A second car on West is 75mm further back.
 test "a car has to start with more than the drive to a charger, whatever its reserve and wear" {
   expect problem_with(depot + "car a on West range 109m charge 1% wear 99%") == "nothing"
