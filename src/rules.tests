@@ -67,7 +67,7 @@ fn check_movement(town: Town, seed: u32) {
   var run = Simulation.new(town, Int(seed)), plain = Model.new(town)
 
   // A second world is given the run's orders, so that its pulses can be overheard.
-  var twin = World.new(town)
+  var twin = World.new(town), lowest = plain.cars.map(car => car.charge)
   var listener = Eavesdropper { dial: Dial.new(town.cars.size), tracker: Tracker.new(town) }
   while run.now < 2 * minute {
     happened = tick(edit run)
@@ -83,6 +83,8 @@ fn check_movement(town: Town, seed: u32) {
       id = CarId(index)
       expect run.world.odometer(id) == car.driven
       expect run.world.wire_under(id) == plain.wire_under(id)
+      lowest[index] = min(lowest[index], car.charge)
+      expect run.world.lowest_charge(id) == lowest[index]
       reports = happened.count(event => event == :went_flat(id, plain.wire_under(id)))
       expect reports == Int(had_charge[index] and car.charge == 0)
     }
@@ -199,7 +201,7 @@ fn check_charging(town: Town, seed: u32) {
         :started_charging(car, charger) =>
           expect expected.get(car) == (charger, plain.cars[Int(car)].driven)
         :finished_charging(car, _) => {
-          expect plain.cars[Int(car)].charge == town.cars[car].capacity or is_worn(town.cars[car])
+          expect plain.cars[Int(car)].charge == town.cars[car].capacity
           _ = expected.swap_remove(car)
         }
         :went_flat(car, _) => {

@@ -240,3 +240,23 @@ test "the least range is the longest trip by allowed turns" (seed: u32) {
       "mini needs the range for a trip of {units.metres_text(trip)}, besides its reserve"
     }
 }
+
+test "a charge is refused just when it can't get its car to a charger by allowed turns" (
+  seed: u32,
+) {
+  text = towns.rule_out_turns(towns.describe(seed), seed)
+  built = parse(text)
+  for at, least in towns.least_charges(built) {
+    car = built.cars[at]
+    expect parse(towns.with_charge(text, car, least)).cars[at].charge_percent == least
+    if least == 1 { continue }
+    expect refusal_of(towns.with_charge(text, car, least - 1))
+      .starts_with("{car.name} needs 'charge' to be at least {least}% ")
+  }
+}
+
+test "a town is the same with `charge 100%` as without" (seed: u32) {
+  text = towns.describe(seed)
+  built = parse(text)
+  for car in built.cars { expect parse(towns.with_charge(text, car, 100)) == built }
+}

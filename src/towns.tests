@@ -1,8 +1,10 @@
 // Small, crowded towns for tests, with loops, parallel wires, and wires that only just hold a car.
-// Those with odd seeds rule out some turns, if they can.
+// Those with odd seeds rule out some turns, if they can, and half of each kind start some of their
+// cars part-charged.
 import random
+import ./plain/routes { Routes }
 import ./signals { Listener, Pulse, Signal }
-import ./town { Town, WireId }
+import ./town { Car, Town, WireId }
 import ./town_file
 import ./world { World }
 
@@ -193,7 +195,38 @@ pub fn generate_vast(seed: u32) -> Town {
 }
 
 fn build(text: Str, seed: u32) -> Town {
-  if seed % 2 == 0 { town_file.parse(text) } else { town_file.parse(rule_out_turns(text, seed)) }
+  layout: Text = if seed % 2 == 0 { text } else { rule_out_turns(text, seed) }
+  town_file.parse(if seed % 4 < 2 { layout } else { part_charge(layout, seed) })
+}
+
+// A quarter of the cars get the least charge that they can start with, and half get any more.
+fn part_charge(text: Str, seed: u32) -> Text {
+  town = town_file.parse(text)
+  var rng = random.new(seed +% 1), result: Text = text
+  for at, least in least_charges(town) {
+    any_share = least + rng.below(101 - least)
+    share = pick(edit rng, [least, any_share, any_share, 100])
+    result = with_charge(result, town.cars[at], share)
+  }
+
+  result
+}
+
+// For each car, the lowest share of its range that's more than the drive to a charger.
+pub fn least_charges(town: Town) -> List<Int> {
+  if town.chargers().is_empty() { return List.filled(town.cars.size, 1) }
+
+  outlooks = Routes.new(town).outlooks
+  town.cars.map(car => {
+    drive = town.wires[car.start_wire].length - car.start_nose + outlooks[car.start_wire].trip
+    var share = 1
+    while share * car.range <= 100 * drive { share += 1 }
+    share
+  })
+}
+
+pub fn with_charge(text: Str, car: Car, share: Int) -> Text {
+  with_option(text, "{if car.is_bus() { "bus" } else { "car" }} {car.name}", "charge {share}%")
 }
 
 // Adds those of some random options for turns that leave a town accepted.
