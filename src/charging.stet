@@ -73,6 +73,7 @@ spec fn Account.is_sound(self, car: Int, routes: Routes) -> Bool {
     and @gauge.is_sent == (@booking is not none or routes.chargers.is_empty())
     and (if @booking is some(charger) { routes.chargers.has(charger) })
     and (if @owes_call { town.cars[car].is_bus() })
+    and @gauge.full == town.cars[car].range
     and @gauge.standby == town.settings.standby * units.second
     and @gauge.margin == town.cars[car].range * town.settings.reserve_percent / 100 + @gauge.standby
 }
@@ -203,6 +204,8 @@ fn Charging.open_next_account(edit self) -> Event? {
   claim @desk.stands_as(old @desk) and @wires() == (old self).wires() + [listed.start_wire]
   claim @accounts.items[at].owes_call == listed.is_bus()
   claim if result is some(event) { @is_sent_in_time(CarId(at), event) }
+  claim @range_left(CarId(at))
+    == listed.range * listed.charge_percent / 100 - @desk.routes.town.way_to_first_coil(listed)
 
   id = CarId(@accounts.items.size)
   @desk.reviews.book(id, 1)
@@ -525,6 +528,9 @@ pub fn Charging.time_to_fill(self, car: CarId, time_from_empty: Ticks) -> Ticks 
 pub fn Charging.finish(edit self, car: CarId) {
   claim @stands_as(old self)
   claim @owes_call(car) == (@desk.routes.town.cars[car].stops.size > 0)
+
+  // Whatever it started the day with, the car now has its whole range.
+  claim @has(car) and @range_left(car) == @desk.routes.town.cars[car].range
 
   edit account = @accounts[car]
   account.catch_up(car, @desk)
