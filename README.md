@@ -42,11 +42,17 @@ A town file has one line for each thing, in any order, and `#` starts a comment.
 | `stop NAME [wait 15s]` | A bus stop. |
 | `charger NAME [time 30min]` | It has one wire in, and fills an empty battery in `time`. |
 | `wire NAME from PLACE to PLACE length LENGTH [onto WIRE,WIRE,…]` | A one-way lane between any two of those, with a stop coil at its end. With `onto`, a car can take only those wires from there. |
-| `car NAME on WIRE [length 55mm] [speed 150mm/s] [range 2000m] [wear 0%]` | It roams at random. `wear` is the share of its range that the battery has lost, which the controller doesn't know. |
+| `car NAME on WIRE [length 55mm] [speed 150mm/s] [range 2000m] [wear 0%] [charge 100%]` | It roams at random. `wear` is the share of its range that the battery has lost, which the controller doesn't know. `charge` is how full the battery is at the start, from 1% to 100%, which the controller is told. |
 | `bus NAME on WIRE stops STOP,STOP,…` | It calls at those stops in turn. It has a car's options, with a length of 140mm and a speed of 120mm/s. |
 | `town NAME [standby 5mm/s] [reserve 10%] [top-up 70%] [jam 1min] [u-turns yes]` | The line is optional. A standing car loses range at `standby`. A car is sent to charge while it could still reach the nearest charger with its `reserve`, or sooner if it's below `top-up` and a charger is idle. A bus gets no such top-up until it has finished a call since it last charged. A queue, or a detour to a quieter charger, can eat into the reserve. One that stands for `jam` is jammed. |
 
 There has to be a way from every place to every other, and by allowed turns from every wire to every other. Each wire has to be at least 20mm longer than the longest car. NOTES.md has the finer rules.
+
+### Starting part-charged
+
+`range 2000m wear 20% charge 50%` starts with 800m in the battery, and the controller takes it for 1,000m. Only the start changes: `reserve` and `top-up` are still shares of the whole range, and a charger fills the battery right up.
+
+A car that starts too low to keep its reserve is sent to charge at once. If its estimate wouldn't even get it to the nearest charger, the town is refused, and the message gives the least `charge` that would.
 
 ### Turns
 
@@ -78,6 +84,7 @@ The proofs are of the fast code that a run uses, and hold for as long as the run
 - **The controller admits a car only when, by its sensors, the junction is empty and the exit has room.** An admission takes both. Only a pulse gives them back, from a sensor that's far enough along for any car, or one that shows that a short wire has emptied. The time that's worked out for a pulse is never before its car gets there. The proof stops between the two sides: that the controller puts each pulse down to the right car, knows which cars are on a wire, and doesn't act on a pulse before its tick, is only tested. So it isn't proved that its admissions pass the world's checks. (`Controller.admit`, `Tracker.hear`, `Trip.pulse_at`)
 - **No car takes a turn that's ruled out.** Every admission is onto an exit that `onto` and `u-turns` allow from the car's wire, whether it's roaming, on a bus route or sent to charge. Reading those two from the file is only tested, and so is that a roaming car makes use of every allowed exit. (`Controller.admit`, `Town.allows_turn`, `Switches`)
 - **Each car is sent to charge while its estimated range still covers the trip by allowed turns.** In a town with a charger, a car that isn't booked in at one could always take any allowed exit ahead and still reach one with its reserve, by an estimate that pays for every wire and second. So no allowance or alarm skips a time when it had to be sent. It's booked in at a charger that's within that estimate, and at each junction it's given the exit for that charger. The distances are checked, below. That it stops at the charger, and that a sound battery has what the estimate says, are only tested. (`no_car_is_overdue` and `is_sent_in_time` in src/charging.stet, `Controller.admit`)
+- **A car's estimate starts at its `charge` share of `range`, and is the whole range after every charge.** A car that starts low is sent in time too, given the check below. What the real battery starts with, and that a charge fills it, are only tested. (`Charging.open_next_account`, `Charging.finish`)
 - A car is only sent past a nearer charger to one with fewer cars booked, and by its estimate it keeps more than half of what it would have had left. That can be less than its reserve. Counting the bookings is only tested. (`choose_charger`)
 - **A top-up never takes a bus that still owes a call.** Every bus owes one from the start and after each charge, and until it's marked as finished, the bus isn't among the cars that are due a top-up. That it's marked just when the call's wait is over, and that top-ups then resume, are only tested. (`Charging`, `Charging.try_top_up`)
 - Of the cars that are due a top-up, the one that's chosen has the lowest share of its range. Listing those cars, their shares, and ties are only tested. (`lowest_share`)
@@ -85,14 +92,15 @@ The proofs are of the fast code that a run uses, and hold for as long as the run
 
 **Checked as it runs,** and the run stops if not:
 - On every admission, against where the cars really are: the junction is empty, the car is out of the junction before, and there's room for its full length beyond.
-- Once, before the run: each place's exits are the wires that leave it, a roaming car's exits are among those allowed, the way to each charger is as long as the trip that's allowed for, and the range that a car has to keep allows for every allowed exit. That the ways are the shortest is only tested.
+- Once, before the run: each place's exits are the wires that leave it, a roaming car's exits are among those allowed, the way to each charger is as long as the trip that's allowed for, the range that a car has to keep allows for every allowed exit, and each car's starting estimate covers the drive to a charger, if there is one. That the ways are the shortest is only tested.
 
 **Only tested:** the rest.
 - Half of the generated towns are given random turns, of which they keep those that leave them accepted. Their exits, sidings, shortest ways, least ranges, refusals and lists of turns are compared with plain searches.
+- Half of them also start cars part-charged, some with the least that's accepted. A `charge` has to be refused just when a plain search says that it's too little.
 - Generated towns have to give the same events, odometers and batteries as the plain version. Some reach the limits of a town file, and run for two hours. One fixed town runs for more than a day, and one has its traffic in the last hour of the longest run.
 - Crowded towns, and towns of any size, are compared in every tick with a separate model, for crashes, admissions and their lines in the trace, the controller's tracking, batteries and trips to the chargers.
 - Crowded towns also check the buses' calls, which cars count as jammed, and every row of the report.
 - Generated towns check that a bus is only topped up once it has waited out a call, and that a lone bus with range enough calls between every two charges.
 - Those, and towns packed to a standstill, check that a jam's cause is really in the way of its cars for as long as it lasts, and that a car in gridlock or behind a flat one stays put until some car is sent to charge.
 - The rest of the town file is tested by examples.
-- Scripts run a week of the example town, and the longest run at the greatest speed. They compare the whole traces of a day of 256 cars and two weeks of 30 with the plain version's, by their checksums. Another runs a day of 256 cars on two-way streets, and checks its trace for U-turns and against `--turns`.
+- Scripts run a week of the example town, and the longest run at the greatest speed. They compare the whole traces of a day of 256 cars and two weeks of 30 with the plain version's, by their checksums. Another runs a day of 256 cars on two-way streets, and checks its trace for U-turns and against `--turns`. A last one runs 256 cars that start part-charged, and checks that `charge 100%` changes nothing.
