@@ -84,7 +84,7 @@ The proofs are of the fast code that a run uses, and hold for as long as the run
 - **The controller admits a car only when, by its sensors, the junction is empty and the exit has room.** An admission takes both. Only a pulse gives them back, from a sensor that's far enough along for any car, or one that shows that a short wire has emptied. The time that's worked out for a pulse is never before its car gets there. The proof stops between the two sides: that the controller puts each pulse down to the right car, knows which cars are on a wire, and doesn't act on a pulse before its tick, is only tested. So it isn't proved that its admissions pass the world's checks. (`Controller.admit`, `Tracker.hear`, `Trip.pulse_at`)
 - **No car takes a turn that's ruled out.** Every admission is onto an exit that `onto` and `u-turns` allow from the car's wire, whether it's roaming, on a bus route or sent to charge. Reading those two from the file is only tested, and so is that a roaming car makes use of every allowed exit. (`Controller.admit`, `Town.allows_turn`, `Switches`)
 - **Each car is sent to charge while its estimated range still covers the trip by allowed turns.** In a town with a charger, a car that isn't booked in at one could always take any allowed exit ahead and still reach one with its reserve, by an estimate that pays for every wire and second. So no allowance or alarm skips a time when it had to be sent. It's booked in at a charger that's within that estimate, and at each junction it's given the exit for that charger. The distances are checked, below. That it stops at the charger, and that a sound battery has what the estimate says, are only tested. (`no_car_is_overdue` and `is_sent_in_time` in src/charging.stet, `Controller.admit`)
-- **A car's estimate starts at its `charge` share of `range`, and is the whole range after every charge.** A car that starts low is sent in time too, given the check below. What the real battery starts with, and that a charge fills it, are only tested. (`Charging.open_next_account`, `Charging.finish`)
+- **A car's estimate starts at its `charge` share of `range`, and is the whole range after every charge.** A car that starts low is sent in time too, given the check below. Measuring the way to its first coil, which the estimate pays for at once, is only tested. So are what the real battery starts with, and that a charge fills it. (`Charging.open_next_account`, `Charging.finish`)
 - A car is only sent past a nearer charger to one with fewer cars booked, and by its estimate it keeps more than half of what it would have had left. That can be less than its reserve. Counting the bookings is only tested. (`choose_charger`)
 - **A top-up never takes a bus that still owes a call.** Every bus owes one from the start and after each charge, and until it's marked as finished, the bus isn't among the cars that are due a top-up. That it's marked just when the call's wait is over, and that top-ups then resume, are only tested. (`Charging`, `Charging.try_top_up`)
 - Of the cars that are due a top-up, the one that's chosen has the lowest share of its range. Listing those cars, their shares, and ties are only tested. (`lowest_share`)
