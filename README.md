@@ -77,22 +77,24 @@ Nothing is done for a car while nothing can happen to it. Its motion is worked o
 
 ## How sure it is
 
-The proofs are of the fast code that a run uses, and hold for as long as the run goes on. They don't say that a run never stops at one of its checks, or that cars get anywhere. The longer arguments are in src/proofs/.
+The proofs are of the fast code that a run uses, however long the run is. They start from the town as it was read, so reading the file is only tested. They don't say that cars get anywhere, that no battery goes flat, or that a run never stops at one of the checks below. The longer arguments are in src/proofs/.
 
 **Proved:**
-- **Cars never pass through one another.** At the end of every tick, no two cars are over the same point of a wire or in the same junction, and none is past a live coil or the tail light that it follows. That covers gliding, following and standing cars, with any sensors and batteries, whatever the controller orders. It rests on the world's checks of each admission, below. (`cars_never_overlap` in src/world.stet, `no_car_is_past_its_light` in src/motion.stet)
-- **The controller admits a car only when, by its sensors, the junction is empty and the exit has room.** An admission takes both. Only a pulse gives them back, from a sensor that's far enough along for any car, or one that shows that a short wire has emptied. The time that's worked out for a pulse is never before its car gets there. The proof stops between the two sides: that the controller puts each pulse down to the right car, knows which cars are on a wire, and doesn't act on a pulse before its tick, is only tested. So it isn't proved that its admissions pass the world's checks. (`Controller.admit`, `Tracker.hear`, `Trip.pulse_at`)
-- **No car takes a turn that's ruled out.** Every admission is onto an exit that `onto` and `u-turns` allow from the car's wire, whether it's roaming, on a bus route or sent to charge. Reading those two from the file is only tested, and so is that a roaming car makes use of every allowed exit. (`Controller.admit`, `Town.allows_turn`, `Switches`)
-- **Each car is sent to charge while its estimated range still covers the trip by allowed turns.** In a town with a charger, a car that isn't booked in at one could always take any allowed exit ahead and still reach one with its reserve, by an estimate that pays for every wire and second. So no allowance or alarm skips a time when it had to be sent. It's booked in at a charger that's within that estimate, and at each junction it's given the exit for that charger. The distances are checked, below. That it stops at the charger, and that a sound battery has what the estimate says, are only tested. (`no_car_is_overdue` and `is_sent_in_time` in src/charging.stet, `Controller.admit`)
-- **A car's estimate starts at its `charge` share of `range`, and is the whole range after every charge.** A car that starts low is sent in time too, given the check below. Measuring the way to its first coil, which the estimate pays for at once, is only tested. So are what the real battery starts with, and that a charge fills it. (`Charging.open_next_account`, `Charging.finish`)
-- A car is only sent past a nearer charger to one with fewer cars booked, and by its estimate it keeps more than half of what it would have had left. That can be less than its reserve. Counting the bookings is only tested. (`choose_charger`)
-- **A top-up never takes a bus that still owes a call.** Every bus owes one from the start and after each charge, and until it's marked as finished, the bus isn't among the cars that are due a top-up. That it's marked just when the call's wait is over, and that top-ups then resume, are only tested. (`Charging`, `Charging.try_top_up`)
-- Of the cars that are due a top-up, the one that's chosen has the lowest share of its range. Listing those cars, their shares, and ties are only tested. (`lowest_share`)
-- A car that's left to itself for many ticks ends up at the place and the speed that a tick at a time would give. (`Motor.catch_up`)
+- **Cars never pass through one another.** At the end of every tick, no two cars are over the same point of a wire or in the same junction, and none is past a live coil or the tail light that it follows. This relies on the check of each admission, below, which stops the run if the controller makes a mistake. (`cars_never_overlap` in src/world.stet, `no_car_is_past_its_light` in src/motion.stet)
+- **The controller admits a car only when, by its sensors, the junction is empty and the exit has room.** After an admission, it counts both as taken until a sensor shows that they're clear. No sensor's pulse is dated before its car gets there. It's only tested that the controller knows which cars are on a wire and which one tripped a sensor, and that it doesn't act on a pulse early. So it isn't proved that there really is room. That's checked on every admission. (`Controller.admit`, `Tracker.hear`, `Trip.pulse_at`)
+- **No car takes a turn that's ruled out** by `onto` or `u-turns`, whether it's roaming, on a bus route or sent to charge. That a roaming car uses every allowed exit is only tested. (`Controller.admit`, `Town.allows_turn`, `Switches`)
+- **Each car is sent to charge while its estimated range still covers the trip by allowed turns.** The trip is the drive, without any queue. In a town with a charger, a car that hasn't been sent could take any allowed exit ahead and still reach one with its reserve. A car that's sent is booked at a charger within its estimate, and is given the exit for that charger at each junction. That it stops there is only tested. (`no_car_is_overdue` and `is_sent_in_time` in src/charging.stet, `Controller.admit`)
+- **A car's estimate starts at its `charge` share of `range`, and is the whole range after every charge.** It pays for every wire and every second. Measuring the way from where the car starts to its first coil is only tested. (`Charging.open_next_account`, `Charging.finish`)
+- **A car only makes a detour for a charger with fewer cars booked,** among those that it's offered. By its estimate, it arrives with more than half of what it would have had at the nearest, which can be less than its reserve. Listing the chargers, counting their bookings, and that the quietest is chosen are only tested. A charger that the car could only reach by passing another isn't offered, even if it's idle (see REVIEWS.md). (`choose_charger`)
+- **A bus gets no top-up until it has finished a call** since it last charged, or since the run began. That a call counts as finished just when its wait is over, and that top-ups then resume, are only tested. (`Charging`, `Charging.try_top_up`)
+- **A top-up goes to the car with the lowest share of its range,** among those that are due one. Listing those cars, working out their shares, and ties are only tested. (`lowest_share`)
+- **Skipping ticks doesn't change how a car moves when no other is in its way.** It ends up at the place and the speed that a tick at a time would give. (`Motor.catch_up`)
+
+The rules on charging are proved of the controller's estimate. The real battery is only tested: what it starts with, how it drains, that a charge fills it, and that a sound one has at least what the estimate says.
 
 **Checked as it runs,** and the run stops if not:
 - On every admission, against where the cars really are: the junction is empty, the car is out of the junction before, and there's room for its full length beyond.
-- Once, before the run: each place's exits are the wires that leave it, a roaming car's exits are among those allowed, the way to each charger is as long as the trip that's allowed for, the range that a car has to keep allows for every allowed exit, and each car's starting estimate covers the drive to a charger, if there is one. That the ways are the shortest is only tested.
+- Once, before the run: each place's exits are the wires that leave it, and a roaming car's exits are among those allowed. The way to each charger is as long as the trip that's allowed for, and the range that a car has to keep allows for every exit that it may take. Each car's starting estimate covers the drive to a charger, if there is one. That each way to a charger is the shortest that passes no other charger is only tested.
 
 **Only tested:** the rest.
 - Half of the generated towns are given random turns, of which they keep those that leave them accepted. Their exits, sidings, shortest ways, least ranges, refusals and lists of turns are compared with plain searches.
