@@ -67,3 +67,69 @@ car a on L range 10m charge 1%
    ```
 2. **Should one nearly empty car stop the whole town from being tried?** This is the open question in NOTES.md. In the example town, `range 300m charge 1%` on red is refused with exit code 2, and told that it needs 2%. At 2% with `wear 40%` it's accepted, goes flat after 25 s, and is reported.
 3. **Is "add chargers, or set a larger `reserve`" the advice for a low morning?** With every car of the example town at 1%, movers and mail go flat in the chargers' queues, which blocks both sidings, and all 8 are flat by the end. That follows the settled rule that a trip doesn't include the queue. But those two were sent at once, so no `reserve` would save them.
+
+## 2027-01-09, at 6671b12
+
+A second review of the same code, which looked where the first didn't. It found one more bug. The two above are still open.
+
+### What I tried
+- Whole days of about 10,700 random towns with up to 60 places, 30 chargers on sidings and 260 cars, and `jam` from 1s to 3h. None panicked. I compared 2,200 of them with src/plain/ for 2 to 24 hours, and the traces, reports and turns were the same.
+- Eight hours each of 5,400 more, with a separate check of the trace: the order and length of calls, which charger a car stops at and for how long, and that no sound battery goes flat before it's sent. A sent car sometimes drives through a charger, which led to the bug. Mixing the file's kinds of line, adding `--trace` or shortening `--for` changed nothing that it shouldn't.
+- Days of 1,024 cars with `jam 1s`, calls of 3 hours, 1,500 stops and 500 chargers, cars at 2mm/s, or one junction with 500 two-way streets, and a day of 4,096 cars. The slowest took 9 s.
+- Odd seeds, times and paths on the command line, and odd spaces and control characters in the file.
+- The gap that NOTES.md names for detours. A car with `wear 9%` and a reserve of 10% did go flat on one, as it warns, though in that town only with `top-up 0%` and `standby 0mm/s`.
+
+### Bug 3: a car that's queueing for one charger is sent to another, drives over the first when it's free, and goes flat
+Two cars were left overnight on one charger's siding:
+
+```
+junction Gate
+junction Pond
+charger Near time 1h
+charger Far
+wire Up from Gate to Pond length 4m
+wire Down from Pond to Gate length 4m
+wire InNear from Gate to Near length 1m
+wire OutNear from Near to Gate length 1m
+wire InFar from Pond to Far length 1m
+wire OutFar from Far to Pond length 1m
+car a on InNear charge 1%
+car b on InNear charge 1%
+```
+
+**Right:** b should be sent to Near, and charge there after a. README.md says that "a charger that the car could only reach by passing another isn't offered, even if it's idle", and b can only reach Far by passing Near. Nor can the detour save it any waiting, since it can't get out until a has charged. Without Far and its two wires, b does charge at Near, and the day has no trouble.
+
+**Seen,** with `--trace`:
+
+```
+00:00:00  b is sent to Far, 6.1 m away, with 19.9 m of range
+00:59:25  a finishes charging at Near
+00:59:26  b goes through Near onto OutNear
+00:59:41  b goes flat on Up
+```
+
+b's battery is sound, and it drives over an idle charger with 2 m left. It then blocks Up, a is jammed for 23 hours, and the exit code is 1. So adding a charger, which is README.md's advice, turns a good day into a standstill.
+
+- In examples/maple-grove.town, make the lines for red and blue `car red on InOne charge 1%` and `car blue on InOne range 1300m charge 1%`. Blue goes through BayOne at 00:24:48, and is flat at 00:25:27.
+- It isn't only at the start, or only with `charge`. On a ring of three 3m wires through a junction and two chargers, with a full car on each wire, a car is sent through the first charger to the second at 02:26:13. That does no harm there.
+- This is the other side of bug 1, so mend them together. There, a charger beyond another is never offered. Here it is, because the car is already on the first one's wire. NOTES.md's rule of the fewest cars booked allows the choice, so it and README.md disagree.
+
+### For the owner to decide
+4. **Should one cul-de-sac make the whole main street a siding?** This ring has a charger on it, and the report rightly shows 36 jams behind a charging car:
+
+   ```
+   junction Gate
+   stop Shop
+   junction Pond
+   charger Bay
+   wire Main from Gate to Shop length 3m
+   wire Elm from Shop to Pond length 3m
+   wire In from Pond to Bay length 3m
+   wire Out from Bay to Gate length 3m
+   car a on Main
+   car b on Elm
+   bus shuttle on In stops Shop
+   ```
+
+   Add `junction End`, `wire Close from Gate to End length 1m` and `wire Back from End to Gate length 1m`. Now the report says "No jams", with exit code 0, though the bus is still held up on In 36 times, for as much as 10 minutes. The two cars go up and down the cul-de-sac 10,353 times, and only take Main to charge. It all follows from NOTES.md's definition of a siding, but nothing tells a builder which wires count as sidings.
+5. **Should gridlock be reported where there's room for the longest car?** Take two junctions, with `wire Up from A to B length 680mm` and `wire Down from B to A length 595mm`. Put a 140mm car and then four ordinary ones on Up, and five on Down. Each wire has 240mm free, yet no car moves all day, and the report says gridlock. With Down at 600mm, an hour's run has no jam. The sensors only show room behind a 55mm car once 245mm is free. NOTES.md says only that there has to be room for the longest car, so a builder who sizes streets by it can't see why they lock.
