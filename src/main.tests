@@ -877,3 +877,29 @@ test "so is one that can't get its car to a charger" with scenarios {
     "town:8: red needs 'charge' to be at least 6% to reach a charger, 2.6 m away",
   )
 }
+
+test "a slow charger takes its whole time over a small battery" with scenarios {
+  text = """
+    charger C time 8h
+    wire L from C to C length 1m
+    car a on L range 10m charge 1%
+    """
+  expected = """
+    00:00:00  a is sent to C, 0.0 m away, with 0.1 m of range
+    00:00:00  a starts charging at C
+    07:55:27  a finishes charging at C
+    07:55:27  a goes through C onto L
+    07:55:33  a goes through C onto L
+
+    The town ran for 07:55:35.
+
+    Car  Driven  Stops  Charges  Lowest battery
+    a     1.1 m      -        1              1%
+
+    No jams.
+
+    No flat batteries.
+
+    """
+  check_run(text, "--for 28535s --trace", expected)
+}
