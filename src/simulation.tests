@@ -1,3 +1,4 @@
+import random
 import ./town { CarId, WireId }
 import ./town_file
 import ./towns
@@ -261,4 +262,29 @@ test "a bus with the range for its round calls between every two charges" (
   })
 
   expect charges > 1
+}
+
+test "any charge lasts its share of the charger's time, and fills the battery" (seed: u32) {
+  var rng = random.new(seed)
+  time = towns.any_size(edit rng, 1, 100_000 * 3600)
+  range = towns.any_size(edit rng, 10, 1_000_000)
+  (share, standby) = (towns.any_size(edit rng, 1, 90), towns.any_size(edit rng, 0, 400))
+  town = town_file.parse("""
+    town T reserve 90% standby {standby}mm/s jam 100000h
+    charger C time {time}s
+    wire Loop from C to C length 10cm
+    car red on Loop range {range}m charge {share}%
+    """)
+
+  // It starts in the first tick, having paid for a second. That may take the estimate below zero.
+  millimetres = 1000 * range
+  lacking = min(millimetres - 10 * share * range + standby, millimetres)
+  end = (1 + (second * time * lacking).ceil_div(millimetres)).round_up(second)
+  var simulation = Simulation.new(town, 0), times = List<Ticks>()
+  simulation.run_until(end, (now, event) => {
+    if event is :started_charging(_, _) | :finished_charging(_, _) { times.push(now) }
+  })
+
+  expect times == [1, end]
+  expect simulation.world.charge(CarId(0)) == range * metre
 }

@@ -126,7 +126,7 @@ pub fn generate_packed(seed: u32) -> Town {
 
 // An amount from `low` to `high`. Each number of digits is as likely as another, and so is each
 // end.
-fn any_size(edit rng: random.Rng, low: Int, high: Int) -> Int {
+pub fn any_size(edit rng: random.Rng, low: Int, high: Int) -> Int {
   digits = rng.below("{high}".size + 1)
   if digits == 0 { low } else { min(low + rng.below(10.pow(digits)), high) }
 }
