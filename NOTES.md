@@ -16,6 +16,7 @@
 10. A town that rules out no turn has the same day for each seed, whether or not it says so with `onto` or `u-turns`.
 11. A town whose cars all start full has the same day for each seed, and as fast, whether or not it says so with `charge 100%`.
 12. A car that starts part-charged has its whole range again after its first charge, less any wear.
+13. A sound battery is full when its charge ends.
 
 ## Other rules
 - The clock ticks 20 times a second. Calls and charges end, and jams are looked for, on whole seconds.
@@ -38,6 +39,7 @@
 - The trip to a charger is the drive, and doesn't include the queue. A sound battery that goes flat in a queue shows that the town needs more chargers or a larger `reserve`.
 - An idle charger goes to the car with the lowest estimate, as a share of its range, if that's below `top-up`. The shares are compared exactly, and the first car listed wins a tie. If that car has no idle charger in reach, the others wait.
 - A bus is left out of that choice until it has finished a call since it last charged, so no other car waits for it. A call is finished when its wait is over, and a top-up can come in that very second, or cut a later call short. A bus that has to charge is sent whether or not it has called.
+- A charge lasts the charger's `time`, multiplied by the share of `range` that the estimate lacks, and never more than `time`. It ends on the first whole second at which that has gone by.
 - The estimate takes off `standby` for every second, moving or not.
 - A town is refused if a car's range can't cover the longest trip to a charger, besides its reserve and two seconds of `standby`. A town with no charger is allowed, and its cars run until they're flat.
 - A town with a charger is also refused if a car's starting estimate isn't more than the drive from where it stands to the nearest one. Reserve, `standby` and wear don't count here, so a car that's accepted can still go flat on the way. This is reported after any other fault, with the car's line and the least `charge` that would do.

@@ -522,15 +522,16 @@ spec fn is_offer_of(offer: Offer, routes: Routes, wire: WireId) -> Bool {
 // How long a charger needs to fill a car's battery, if the estimate is right.
 pub fn Charging.time_to_fill(self, car: CarId, time_from_empty: Ticks) -> Ticks {
   spec range = @desk.routes.town.cars[car].range
-  require time_from_empty >= 0
+  require time_from_empty >= 0, @accounts[car].gauge.full > 0
 
   // It's that time by the share of the range that's lacking, up to a whole tick, and never more.
   spec lacking = min(range - @range_left(car), range)
   claim (result - 1) * range < time_from_empty * lacking <= result * range
   claim result <= time_from_empty
 
-  missing = @accounts[car].gauge.full - max(@estimate(car, @desk.reviews.last_turn(car)), 0)
-  missing.ceil_div(@desk.routes.town.cars[car].charge_per_tick(time_from_empty))
+  full = @accounts[car].gauge.full
+  missing = full - max(@estimate(car, @desk.reviews.last_turn(car)), 0)
+  time_from_empty.mul_div(missing, full, :ceiling) else panic("a share of a time fits")
 }
 
 pub fn Charging.finish(edit self, car: CarId) {

@@ -140,7 +140,7 @@ fn Model.set_power(edit self, charger: PlaceId, is_on: Bool) {
   :charger(time) = @town.places[charger].kind else panic("it isn't a charger")
   edit car = @cars[Int(id)]
   if car.charging_ticks is some(ticks) {
-    gained = ticks * ((@town.cars[id].range + time - 1) / time)
+    gained = Int(i128(ticks) * @town.cars[id].range / time)
     car.charge = min(car.charge + gained, @town.cars[id].capacity)
   }
 

@@ -178,7 +178,3 @@ pub fn Car.is_bus(self) -> Bool { not @stops.is_empty() }
 pub fn Car.start_charge(self) -> Length { @capacity * @charge_percent / 100 }
 
 pub fn Car.start_estimate(self) -> Length { @range * @charge_percent / 100 }
-
-pub fn Car.charge_per_tick(self, time_from_empty: Ticks) -> Length {
-  @range.ceil_div(time_from_empty)
-}

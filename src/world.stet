@@ -425,7 +425,8 @@ fn World.power_off(edit self, charger: PlaceId) -> CarId {
 
   car = @car_on_charger(charger)
   :charger(time) = @town.places[charger].kind else panic("only a charger has power")
-  gained = (@fleet.now - @powered_since[charger]) * @town.cars[car].charge_per_tick(time)
+  gained = @town.cars[car].range.mul_div(@fleet.now - @powered_since[charger], time, :floor)
+    else panic("a charge ends within a second of filling the battery")
   charge = min(@charge(car) + gained, @town.cars[car].capacity)
   @fleet.set_battery(car, charge, @town.settings.standby)
   car

@@ -14,9 +14,9 @@ check() {
 }
 
 sh "$grid" 16 32 64 256 > large.town
-check '1274810074 12651' large.town
-check '3729921867 113603214' large.town --trace
+check '1367165320 12651' large.town
+check '1673308203 113596976' large.town --trace
 
 sh "$grid" 4 2 2 30 > office.town
-check '701414609 1923' office.town --for 336h
-check '62326568 100017649' office.town --for 336h --trace
+check '4029587514 1924' office.town --for 336h
+check '316739865 99949241' office.town --for 336h --trace

@@ -102,8 +102,9 @@ fn Charging.best_offer(self, car: CarId, wire: WireId, routes: Routes) -> Offer 
 
 // How long a charger needs to fill a car's battery, if the estimate is right.
 pub fn Charging.time_to_fill(self, car: CarId, time_from_empty: Ticks) -> Ticks {
-  missing = @gauges[car].full - max(@estimate(car), 0)
-  missing.ceil_div(@town.cars[car].charge_per_tick(time_from_empty))
+  range = @town.cars[car].range
+  ticks = (i128(time_from_empty) * (range - @estimate(car)) + range - 1) / range
+  Int(min(ticks, time_from_empty))
 }
 
 pub fn Charging.finish(edit self, car: CarId) {

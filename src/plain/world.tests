@@ -164,7 +164,7 @@ fn World.power_on(edit self, now: Ticks, charger: PlaceId) {
 fn World.power_off(edit self, now: Ticks, charger: PlaceId) {
   car = @car_on_charger(charger)
   :charger(time) = @town.places[charger].kind else panic("only a charger has power")
-  gained = (now - @powered_since[charger]) * @town.cars[car].charge_per_tick(time)
+  gained = Int(i128(now - @powered_since[charger]) * @town.cars[car].range / time)
   charge = min(@charge(car) + gained, @town.cars[car].capacity)
   @fleet.set_battery(car, charge, @town.settings.standby)
 }
