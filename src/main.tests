@@ -903,3 +903,73 @@ test "a slow charger takes its whole time over a small battery" with scenarios {
     """
   check_run(text, "--for 28535s --trace", expected)
 }
+
+test "a car that's queueing on a charger's wire charges there, though another is idle"
+    with scenarios {
+  text = """
+    junction Gate
+    junction Pond
+    charger Near time 1h
+    charger Far
+    wire Up from Gate to Pond length 4m
+    wire Down from Pond to Gate length 4m
+    wire InNear from Gate to Near length 1m
+    wire OutNear from Near to Gate length 1m
+    wire InFar from Pond to Far length 1m
+    wire OutFar from Far to Pond length 1m
+    car a on InNear charge 1%
+    car b on InNear charge 1%
+    """
+  expected = """
+    The town ran for 24:00:00.
+
+    Car      Driven  Stops  Charges  Lowest battery
+    a    10,377.8 m      -       18              1%
+    b     9,920.0 m      -       17              1%
+
+    No jams.
+
+    No flat batteries.
+
+    """
+  check_run(text, "--for 86400s", expected)
+}
+
+test "it gets a top-up only when that charger is idle" with scenarios {
+  text = """
+    junction Gate
+    charger East time 40s
+    charger West time 40s
+    wire One from Gate to East length 3m
+    wire Two from East to West length 3m
+    wire Three from West to Gate length 3m
+    car a on One range 100m charge 40%
+    car b on One range 100m charge 50%
+    """
+  expected = """
+    00:00:00  a goes through East onto Two
+    00:00:01  a is sent to West, 0.0 m away, with 36.9 m of range
+    00:00:01  b goes through East onto Two
+    00:00:21  a starts charging at West
+    00:00:47  a finishes charging at West
+    00:00:47  a goes through West onto Three
+    00:00:47  b is sent to West, 0.0 m away, with 46.6 m of range
+    00:00:49  b starts charging at West
+    00:01:06  a goes through Gate onto One
+    00:01:11  b finishes charging at West
+    00:01:11  b goes through West onto Three
+    00:01:27  a goes through East onto Two
+
+    The town ran for 00:01:30.
+
+    Car  Driven  Stops  Charges  Lowest battery
+    a     9.4 m      -        1             37%
+    b     5.8 m      -        1             47%
+
+    No jams.
+
+    No flat batteries.
+
+    """
+  check_run(text, "--for 90s --trace", expected)
+}
