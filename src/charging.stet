@@ -129,7 +129,8 @@ pub proof fn no_car_is_overdue(charging: Charging, car: CarId) {
     > routes.outlook_from(account.wire).worst + reserve + account.gauge.standby
 }
 
-// Whether an event books a car in at a charger that its estimate covers the trip to.
+// Whether an event books a car in at a charger that its estimate covers the trip to. If its wire
+// ends at one, it has to be that one.
 pub spec fn Charging.is_sent_in_time(self, car: CarId, event: Event) -> Bool {
   require @has(car)
 
@@ -143,6 +144,9 @@ spec fn is_booking_of(event: Event, car: CarId, account: Account, routes: Routes
     and sent == car
     and account.booking == charger
     and trip < range == account.gauge.range
+    and (if routes.town.ends_at_charger(account.wire) {
+      routes.town.wires[account.wire].to == charger
+    })
     and any column, each in routes.chargers {
       each == charger and routes.trip_to(column, account.wire) == trip
     }

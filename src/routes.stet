@@ -67,15 +67,16 @@ pub spec fn Routes.outlook_from(self, wire: WireId) -> Outlook {
   @outlooks[@switches.after[wire]]
 }
 
-// A car that takes the way that it's shown makes an allowed turn, is a leg nearer its charger, and
-// is there when the trip is done.
+// A car that takes the way that it's shown goes through no other charger, makes an allowed turn, is
+// a leg nearer its own, and is there when the trip is done.
 pub proof fn each_exit_shortens_the_trip(routes: Routes, column: Int, from: WireId, trip: Length) {
   require 0 <= column < routes.chargers.size, Int(from) < routes.town.wires.size
   require routes.trip_to(column, from) == trip
   claim if routes.town.wires[from].to == routes.chargers[column] {
     trip == 0
   } else {
-    routes.way_to(routes.chargers[column], from) is some(exit)
+    not routes.town.ends_at_charger(from)
+      and routes.way_to(routes.chargers[column], from) is some(exit)
       and routes.town.allows_turn(from, exit)
       and routes.trip_to(column, exit) == trip - routes.town.exact_leg(exit)
   }

@@ -69,7 +69,8 @@ test "each signpost shows the best way by allowed turns, even round to the same 
     ways = plain.best_ways(town, exits, goal)
     for start: WireId, _ in town.wires {
       best = try exits[start].map(exit => plain.way_by(town, exit, goal, ways[exit])).min()
-      if town.is_charger(goal) and best.0 > 0 {
+      ahead = town.wires[start].to
+      if town.is_charger(goal) and (best.0 > 0 or (town.is_charger(ahead) and ahead != goal)) {
         expect routes.signpost(start, goal) is none
         continue
       }

@@ -223,6 +223,41 @@ fn check_charging(town: Town, seed: u32) {
 
 fn is_worn(car: Car) -> Bool { car.capacity < car.range }
 
+test "a car that's sent goes through no charger until it has charged" (seed: u32) {
+  set_time_limit(120s)
+  check_bookings(towns.generate(seed), seed)
+  check_bookings(towns.generate_with_depots(seed), seed)
+  check_bookings(towns.generate_vast(seed), seed)
+}
+
+fn check_bookings(town: Town, seed: u32) {
+  outlooks = Routes.new(town).outlooks
+  var run = Simulation.new(town, Int(seed)), bookings = Map<CarId, PlaceId>()
+  var wires = town.cars.map(car => car.start_wire)
+  run.run_until(30 * minute, (_, event) => {
+    match event {
+      :admitted(car, wire, exit) | :admitted_flat(car, wire, exit) => {
+        expect not (bookings.has(car) and town.is_charger(town.wires[wire].to))
+        wires[Int(car)] = exit
+      }
+      :sent(car, charger, _, range) => {
+        ahead = town.wires[wires[Int(car)]].to
+        expect ahead == charger or not town.is_charger(ahead)
+
+        // One that could still take any exit is getting a top-up, so its charger has to be idle.
+        to_keep = town.settings.reserve(town.cars[car]) + town.settings.standby_per_second()
+        if range > outlooks[wires[Int(car)]].worst + to_keep {
+          expect not bookings.values().has(charger)
+        }
+
+        bookings[car] = charger
+      }
+      :finished_charging(car, _) => _ = bookings.swap_remove(car)
+      else => {}
+    }
+  })
+}
+
 test "a bus calls at its stops in order, and waits at each unless it's sent to charge" (seed: u32) {
   town = towns.generate(seed)
   var run = Simulation.new(town, Int(seed)), calls = List.filled(town.cars.size, 0)

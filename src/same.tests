@@ -40,6 +40,11 @@ test "so has one that's packed to a standstill" (seed: u32) {
   compare(towns.generate_packed(seed), Int(seed), 5 * minute, stride: 1 + Int(seed % 997))
 }
 
+test "so has one whose cars queue for several chargers" (seed: u32) {
+  set_time_limit(120s)
+  compare(towns.generate_with_depots(seed), Int(seed), 10 * minute, stride: 1 + Int(seed % 997))
+}
+
 test "so has a roomier one, through a sweep of the fleet" (seed: u32) {
   set_time_limit(120s)
   compare(towns.generate_roomy(seed), Int(seed), 15 * minute, stride: 1 + Int(seed % 2999))

@@ -164,6 +164,10 @@ pub fn Town.way_to_first_coil(self, car: Car) -> Length {
 
 pub fn Town.is_charger(self, place: PlaceId) -> Bool { @places[place].kind is :charger(_) }
 
+pub spec fn Town.ends_at_charger(self, wire: WireId) -> Bool {
+  @wires.get(Int(wire)) is some(found) and @places.get(Int(found.to))?.kind is some(:charger(_))
+}
+
 pub fn Town.chargers(self) -> List<PlaceId> {
   List.filled_by(@places.size, index => PlaceId(index)).filter(place => @is_charger(place))
 }

@@ -124,6 +124,47 @@ pub fn generate_packed(seed: u32) -> Town {
   build(text, seed)
 }
 
+// A town with several chargers, alone or in a row, and buses with streets that they needn't take.
+// Its batteries last minutes, and its cars may start in a charger's queue.
+pub fn generate_with_depots(seed: u32) -> Town {
+  var rng = random.new(seed), text = "", wires = List<(Text, Text)>()
+  place_count = 2 + rng.below(3)
+  text.add("town t standby {pick(edit rng, [0, 5, 40])}mm/s top-up {pick(edit rng, [0, 70, 99])}%")
+  text.add(" jam {pick(edit rng, [3, 15])}s\n")
+  for place in 0..place_count {
+    text.add(if place < 2 { "stop p{place} wait 5s\n" } else { "junction p{place}\n" })
+  }
+
+  // The first rows of chargers make a ring through every place. A row may be just a street.
+  for row in 0..place_count + 2 + rng.below(3) {
+    var from = "p{if row < place_count { row } else { rng.below(place_count) }}"
+    to = "p{if row < place_count { (row + 1) % place_count } else { rng.below(place_count) }}"
+    for bay in 0..pick(edit rng, if row < place_count { [0, 0, 0, 1] } else { [0, 1, 1, 2] }) {
+      name = "bay{row}_{bay}"
+      text.add("charger {name} time {pick(edit rng, [10, 90])}s\n")
+      wires.push((from, name))
+      from = name
+    }
+
+    wires.push((from, to))
+  }
+
+  for wire, (from, to) in wires {
+    text.add("wire w{wire} from {from} to {to} length {pick(edit rng, [50, 90, 90, 400])}cm\n")
+  }
+
+  // The first car always fits, and any other that doesn't is left out.
+  for car in 0..2 + rng.below(8) {
+    stops = List.filled_by(rng.below(4), _ => "p{rng.below(2)}").join(",")
+    kind = if car % 2 == 0 or stops.is_empty() { "car c{car}" } else { "bus c{car} stops {stops}" }
+    range = if car == 0 { 60 } else { rng.between(8, 40) }
+    line = "{kind} on w{rng.below(wires.size)} range {range}m\n"
+    if car == 0 or is_accepted(text + line) { text.add(line) }
+  }
+
+  build(text, seed)
+}
+
 // An amount from `low` to `high`. Each number of digits is as likely as another, and so is each
 // end.
 pub fn any_size(edit rng: random.Rng, low: Int, high: Int) -> Int {
