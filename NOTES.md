@@ -17,6 +17,7 @@
 11. A town whose cars all start full has the same day for each seed, and as fast, whether or not it says so with `charge 100%`.
 12. A car that starts part-charged has its whole range again after its first charge, less any wear.
 13. A sound battery is full when its charge ends.
+14. A car that has been sent to charge never goes through a charger before it has charged.
 
 ## Other rules
 - The clock ticks 20 times a second. Calls and charges end, and jams are looked for, on whole seconds.
@@ -36,6 +37,7 @@
 - A bus that's sent to charge cuts short any call, and makes no other until it has charged.
 - A bus whose range is too short for its stop may never reach it. It isn't refused, and doesn't change the exit code.
 - A car is sent to the charger with the fewest cars booked, if the detour takes less than half of the range that it would have left at the nearest. So a detour may use up to half of the reserve, and a car whose wear is less than its reserve can still go flat on one.
+- A car is never offered a charger that it could only reach by passing another. So one whose wire ends at a charger is sent only to that one, however many are booked there, and gets a top-up only when that one is idle.
 - The trip to a charger is the drive, and doesn't include the queue. A sound battery that goes flat in a queue shows that the town needs more chargers or a larger `reserve`.
 - An idle charger goes to the car with the lowest estimate, as a share of its range, if that's below `top-up`. The shares are compared exactly, and the first car listed wins a tie. If that car has no idle charger in reach, the others wait.
 - A bus is left out of that choice until it has finished a call since it last charged, so no other car waits for it. A call is finished when its wait is over, and a top-up can come in that very second, or cut a later call short. A bus that has to charge is sent whether or not it has called.

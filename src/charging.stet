@@ -506,6 +506,7 @@ fn Desk.best_offer(edit self, wire: WireId, reading: Gauge) -> Offer {
     }
 
     trip = @routes.trip(column, wire) else continue
+    proof routes.each_exit_shortens_the_trip(@routes, column, wire, trip)
     @offers.push(Offer { charger, trip, cars_booked: @cars_booked[charger] })
   }
 
@@ -518,9 +519,10 @@ fn Desk.best_offer(edit self, wire: WireId, reading: Gauge) -> Offer {
 }
 
 spec fn is_offer_of(offer: Offer, routes: Routes, wire: WireId) -> Bool {
-  any column, charger in routes.chargers {
-    charger == offer.charger and routes.trip_to(column, wire) == offer.trip
-  }
+  (if routes.town.ends_at_charger(wire) { routes.town.wires[wire].to == offer.charger })
+    and any column, charger in routes.chargers {
+      charger == offer.charger and routes.trip_to(column, wire) == offer.trip
+    }
 }
 
 // How long a charger needs to fill a car's battery, if the estimate is right.

@@ -202,11 +202,14 @@ fn check_row(switches: Switches, tables: Tables, chargers: [PlaceId], from: Size
     is_right = if switches.all[from].place == charger {
       trip == 0
     } else {
-      tables.exit_toward(switches, charger, from) is some(exit)
+      not switches.town.is_charger(switches.all[from].place)
+        and tables.exit_toward(switches, charger, from) is some(exit)
         and tables.trip(Int(switches.after[exit]), column) == trip - switches.town.leg(exit)
     }
 
-    if not is_right { panic("the way to a charger is as long as its trip") }
+    if not is_right {
+      panic("the way to a charger passes no other, and is as long as its trip")
+    }
   }
 
   if not has_nearest { panic("a charger is as near as the outlook says") }
@@ -275,7 +278,7 @@ pub fn signposts_to(
 ) -> SideTable<SwitchId, Signpost?> {
   town = switches.town
   if town.places[goal].kind is :junction { return SideTable.new() }
-  search_back_from(switches, legs, goal, wire => {
+  var signposts = search_back_from(switches, legs, goal, wire => {
     if not legs[wire].is_to_charger or town.wires[wire].to == goal {
       legs[wire].millimetres
     } else if town.is_charger(goal) {
@@ -284,6 +287,15 @@ pub fn signposts_to(
       legs[wire].millimetres + charger_toll
     }
   })
+
+  // A way also passes the place that it starts at.
+  if town.is_charger(goal) {
+    for start in switches.at(place => place != goal and town.is_charger(place)) {
+      signposts[start] = none
+    }
+  }
+
+  signposts
 }
 
 // A wire that has no cost is never taken.

@@ -164,8 +164,12 @@ pub fn Town.way_to_first_coil(self, car: Car) -> Length {
 
 pub fn Town.is_charger(self, place: PlaceId) -> Bool { @places[place].kind is :charger(_) }
 
+pub spec fn Town.has_charger_at(self, place: PlaceId) -> Bool {
+  @places.get(Int(place))?.kind is some(:charger(_))
+}
+
 pub spec fn Town.ends_at_charger(self, wire: WireId) -> Bool {
-  @wires.get(Int(wire)) is some(found) and @places.get(Int(found.to))?.kind is some(:charger(_))
+  @wires.get(Int(wire)) is some(found) and @has_charger_at(found.to)
 }
 
 pub fn Town.chargers(self) -> List<PlaceId> {

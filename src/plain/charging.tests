@@ -92,8 +92,12 @@ pub fn Charging.try_top_up(edit self, car: CarId, wire: WireId, routes: Routes) 
 
 fn Charging.best_offer(self, car: CarId, wire: WireId, routes: Routes) -> Offer {
   ahead = @town.wires[wire].to
+  if @town.is_charger(ahead) {
+    return Offer { charger: ahead, trip: 0, cars_booked: @cars_booked[ahead] }
+  }
+
   offers = @chargers.filter_map(charger => {
-    trip = if charger == ahead { 0 } else { (try routes.signpost(wire, charger)).distance }
+    trip = (try routes.signpost(wire, charger)).distance
     Offer { charger, trip, cars_booked: @cars_booked[charger] }
   })
 

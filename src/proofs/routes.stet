@@ -35,8 +35,10 @@ spec fn is_step_right(
   from: Int,
 ) -> Bool {
   trip = tables.trip_at(from, column) else return true
-  if switches.all.get(from)?.place == charger { return trip == 0 }
-  tables.exit_at(switches, charger, from) is some(exit)
+  place = switches.all.get(from)?.place else return false
+  if place == charger { return trip == 0 }
+  not switches.town.has_charger_at(place)
+    and tables.exit_at(switches, charger, from) is some(exit)
     and switches.after.items.get(Int(exit)) is some(next)
     and tables.trip_at(Int(next), column) == trip - switches.town.exact_leg(exit)
 }
