@@ -973,3 +973,86 @@ test "it gets a top-up only when that charger is idle" with scenarios {
     """
   check_run(text, "--for 90s --trace", expected)
 }
+
+test "a bus that's held up on a siding is jammed" with scenarios {
+  text = """
+    junction Gate
+    stop Shop
+    junction Pond
+    junction End
+    charger Bay
+    wire Main from Gate to Shop length 3m
+    wire Elm from Shop to Pond length 3m
+    wire In from Pond to Bay length 3m
+    wire Out from Bay to Gate length 3m
+    wire Close from Gate to End length 1m
+    wire Back from End to Gate length 1m
+    car a on Main
+    car b on Elm
+    bus shuttle on In stops Shop
+    """
+  expected = """
+    The town ran for 24:00:00.
+
+    Car          Driven  Stops  Charges  Lowest battery
+    a        11,405.7 m      -       18             66%
+    b        11,410.7 m      -       18             67%
+    shuttle   6,476.9 m    523       11             71%
+
+    36 jams:
+    First at  On  Jams   Longest  Most cars  Cause
+    01:07:24  In    36  00:09:52          1  behind a car charging at Bay
+
+    No flat batteries.
+
+    """
+  check_run(text, "--for 86400s", expected, had_trouble)
+}
+
+test "in a charger's queue, only the cars that were sent are excused" with scenarios {
+  text = """
+    town Elm jam 10s
+    junction Gate
+    charger Bay time 30s
+    wire Loop from Gate to Gate length 3m
+    wire In from Gate to Bay length 1m
+    wire Out from Bay to Gate length 1m
+    car a on In range 100m charge 5%
+    car b on In range 100m charge 5%
+    car c on In
+    """
+  expected = """
+    00:00:00  a is sent to Bay, 0.0 m away, with 5.0 m of range
+    00:00:00  b is sent to Bay, 0.0 m away, with 4.9 m of range
+    00:00:00  a starts charging at Bay
+    00:00:10  a jam on In: behind a car charging at Bay
+    00:00:29  a finishes charging at Bay
+    00:00:29  a goes through Bay onto Out
+    00:00:30  the jam on In clears, having held 1 car since 00:00:00
+    00:00:31  b starts charging at Bay
+    00:00:35  a goes through Gate onto Loop
+    00:00:42  a jam on In: behind a car charging at Bay
+    00:00:56  a goes through Gate onto Loop
+    00:01:00  b finishes charging at Bay
+    00:01:00  b goes through Bay onto Out
+    00:01:01  the jam on In clears, having held 1 car since 00:00:32
+    00:01:01  c goes through Bay onto Out
+    00:01:06  b goes through Gate onto Loop
+    00:01:08  c goes through Gate onto Loop
+
+    Elm ran for 00:01:15.
+
+    Car  Driven  Stops  Charges  Lowest battery
+    a     6.8 m      -        1              5%
+    b     2.2 m      -        1              5%
+    c     2.0 m      -        0            100%
+
+    2 jams:
+    First at  On  Jams   Longest  Most cars  Cause
+    00:00:00  In     2  00:00:30          1  behind a car charging at Bay
+
+    No flat batteries.
+
+    """
+  check_run(text, "--for 75s --trace", expected, had_trouble)
+}
