@@ -312,7 +312,11 @@ fn check_top_ups(town: Town, seed: u32) {
 
 test "a car is in a jam just when it has stood for too long with no good reason" (seed: u32) {
   set_time_limit(120s)
-  town = towns.generate(seed)
+  check_jams(towns.generate(seed), seed)
+  check_jams(towns.generate_with_depots(seed), seed)
+}
+
+fn check_jams(town: Town, seed: u32) {
   is_siding = Routes.new(town).is_siding
   limit = town.settings.jam_time
   var run = Simulation.new(town, Int(seed)), open_jams = 0
@@ -320,10 +324,18 @@ test "a car is in a jam just when it has stood for too long with no good reason"
 
   // When each car last moved, or was flat or being served, and when a car last charged.
   var last_fine = List.filled(town.cars.size, 0), last_charging = 0
+
+  // When each car last had a charge to wait for, if it has ever been sent.
+  var sent_until = Map<CarId, Ticks>()
   while run.now < 3 * minute {
     happened = tick(edit run)
     open_jams += happened.count(event => event is :jam_found(_, _))
     open_jams -= happened.count(event => event is :jam_cleared(_))
+    for event in happened {
+      if event is :sent(car, _, _, _) { sent_until[car] = units.never_again }
+      if event is :finished_charging(car, _) { sent_until[car] = run.now }
+    }
+
     for id: CarId, _ in town.cars {
       server = run.controller.serving(id)
       has_moved = run.world.odometer(id) != odometers[Int(id)]
@@ -338,8 +350,9 @@ test "a car is in a jam just when it has stood for too long with no good reason"
     var has_jammed_car = false
     for id: CarId, _ in town.cars {
       stood = run.now - last_fine[Int(id)]
-      may_be_queueing =
-        is_siding[run.world.wire_under(id)] and run.now - last_charging < limit + second
+      may_be_queueing = is_siding[run.world.wire_under(id)]
+        and sent_until.get(id) is some(until)
+        and run.now - min(last_charging, until) < limit + second
       if stood < limit { expect not run.watch.is_jammed(id) }
       if stood >= limit + second and not may_be_queueing { expect run.watch.is_jammed(id) }
       if run.watch.is_jammed(id) { has_jammed_car = true }
