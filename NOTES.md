@@ -46,7 +46,7 @@
 - A town is refused if a car's range can't cover the longest trip to a charger, besides its reserve and two seconds of `standby`. A town with no charger is allowed, and its cars run until they're flat.
 - A town with a charger is also refused if a car's starting estimate isn't more than the drive from where it stands to the nearest one. Reserve, `standby` and wear don't count here, so a car that's accepted can still go flat on the way. This is reported after any other fault, with the car's line and the least `charge` that would do.
 - A flat car stays where it stopped for the rest of the run, with its tail light lit. The controller isn't told, so it may still admit the car to a junction, which it then blocks, or book it a charger, which then gives no more top-ups. Only a car that's right on its charger is revived.
-- A car is jammed once it has stood still for a minute, or for the time that the town sets, unless it's being served at a stop or a charger, or is queueing on a siding for a car that's charging. A flat car isn't jammed itself, unless it was already stuck in gridlock or behind another flat car, and still is.
+- A car is jammed once it has stood still for a minute, or for the time that the town sets, unless it's being served at a stop or a charger, or has been sent to charge, hasn't finished, and is queueing on a siding for a car that's charging. Any other car is jammed on a siding as on a street. A flat car isn't jammed itself, unless it was already stuck in gridlock or behind another flat car, and still is.
 - Jammed cars that share a cause make one jam, and the report has one row for each cause: a flat car, a bus calling or a car charging, gridlock, or slow traffic.
 - A jam is dated from when its first car stopped, or came over from another jam. A row gives the time and the wire of its earliest.
 - A car waits only for its allowed exits, and one that would take any of several waits for all of them. Its cause is the first of these that's beyond any: moving cars, a bus calling, a car charging, a flat car, gridlock. Of two of a kind, it's the first in the file.

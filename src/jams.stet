@@ -180,8 +180,9 @@ fn JamWatch.excuse_flat_cars(edit self, now: Ticks, world: World, control: Contr
 
 // Returns when to look at the car again, or none if it can be left to the sweeps.
 //
-// A car isn't jammed while it's being served, or is queueing on a siding for a car that's charging.
-// One that goes flat is only reported as that, unless it was already stuck for good.
+// A car isn't jammed while it's being served, or has been sent to charge and is queueing on a
+// siding for a car that's charging. One that goes flat is only reported as that, unless it was
+// already stuck for good.
 fn JamWatch.look_at(
   edit self,
   car: CarId,
@@ -211,6 +212,7 @@ fn JamWatch.look_at(
 
   found = @tracer.cause(car, world, control, other => @cars[other].is_stuck_for_good())
   if is_on_siding
+      and control.charging.booking(car) is not none
       and world.charge(car) > 0
       and found is some(:service(place))
       and @town.is_charger(place) {

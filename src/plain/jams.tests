@@ -80,8 +80,9 @@ fn JamWatch.excuse_flat_cars(edit self, now: Ticks, world: World, control: Contr
   }
 }
 
-// A car isn't jammed while it's being served, or is queueing on a siding for a car that's charging.
-// One that goes flat is only reported as that, unless it was already stuck for good.
+// A car isn't jammed while it's being served, or has been sent to charge and is queueing on a
+// siding for a car that's charging. One that goes flat is only reported as that, unless it was
+// already stuck for good.
 fn JamWatch.is_excused(
   edit self,
   car: CarId,
@@ -92,6 +93,7 @@ fn JamWatch.is_excused(
   if control.has_served_since(car, now - second) { return true }
   if world.charge(car) == 0 { return not @cars[car].is_stuck_for_good() }
   control.routes.is_siding[world.wire_under(car)]
+    and control.charging.booking(car) is not none
     and @causes[Int(car)] is some(:service(place))
     and @town.is_charger(place)
 }
