@@ -1056,3 +1056,78 @@ test "in a charger's queue, only the cars that were sent are excused" with scena
     """
   check_run(text, "--for 75s --trace", expected, had_trouble)
 }
+
+test "a street that a bus never takes doesn't keep it from its stop" with scenarios {
+  text = """
+    junction Gate
+    junction Mid
+    stop Far
+    charger Bay time 1min
+    wire In from Gate to Bay length 1m
+    wire Out from Bay to Gate length 1m
+    wire Up from Gate to Mid length 10m
+    wire Back from Mid to Gate length 2m
+    wire Hill from Mid to Far length 2m
+    wire Down from Far to Gate length 2m
+    wire Scenic from Mid to Gate length 35m
+    bus shuttle on Out stops Far range 50m
+    """
+  expected = """
+    The town ran for 24:00:00.
+
+    Car         Driven  Stops  Charges  Lowest battery
+    shuttle  8,086.0 m    496      495             46%
+
+    No jams.
+
+    No flat batteries.
+
+    """
+  check_run(text, "--for 86400s", expected)
+}
+
+test "a bus that's to call at the end of its wire allows for the way to the stop after"
+    with scenarios {
+  text = """
+    town Oak top-up 0%
+    junction Gate
+    stop School wait 5s
+    stop Lake wait 5s
+    charger Bay time 20s
+    wire In from Gate to Bay length 50cm
+    wire Out from Bay to Gate length 50cm
+    wire Up from Gate to School length 1m
+    wire Short from School to Gate length 1m
+    wire Long from School to Lake length 8m
+    wire Home from Lake to Gate length 1m
+    bus shuttle on Out stops School,Lake range 20m
+    """
+  expected = """
+    00:00:00  shuttle goes through Gate onto Up
+    00:00:10  shuttle calls at School
+    00:00:16  shuttle goes through School onto Long
+    00:01:24  shuttle calls at Lake
+    00:01:29  shuttle goes through Lake onto Home
+    00:01:36  shuttle goes through Gate onto Up
+    00:01:36  shuttle is sent to Bay, 1.6 m away, with 8.3 m of range
+    00:01:45  shuttle goes through School onto Short
+    00:01:54  shuttle goes through Gate onto In
+    00:02:01  shuttle starts charging at Bay
+    00:02:15  shuttle finishes charging at Bay
+    00:02:15  shuttle goes through Bay onto Out
+    00:02:18  shuttle goes through Gate onto Up
+    00:02:29  shuttle calls at School
+    00:02:35  shuttle goes through School onto Long
+
+    Oak ran for 00:03:00.
+
+    Car      Driven  Stops  Charges  Lowest battery
+    shuttle  17.3 m      3        1             36%
+
+    No jams.
+
+    No flat batteries.
+
+    """
+  check_run(text, "--for 180s --trace", expected)
+}
