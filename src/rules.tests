@@ -280,30 +280,48 @@ test "a bus calls at its stops in order, and waits at each unless it's sent to c
   }
 }
 
-test "a bus that doesn't have to charge is only sent once it has waited out a call" (seed: u32) {
+test "a bus with the range for its own exit is only sent once it has waited out a call" (
+  seed: u32,
+) {
   set_time_limit(120s)
   check_top_ups(towns.generate(seed), seed)
   check_top_ups(towns.generate_roomy(seed), seed)
   check_top_ups(towns.generate_vast(seed), seed)
+  check_top_ups(towns.generate_with_depots(seed), seed)
 }
 
 fn check_top_ups(town: Town, seed: u32) {
-  outlooks = Routes.new(town).outlooks
+  routes = Routes.new(town)
   var run = Simulation.new(town, Int(seed))
   var wires = town.cars.map(car => car.start_wire)
   var call_ends = Map<CarId, Ticks>()  // of each bus's first call since it last charged
+
+  // The calls that each bus has begun, and whether it has begun one at the end of its wire.
+  var calls = List.filled(town.cars.size, 0), has_called = List.filled(town.cars.size, false)
   run.run_until(30 * minute, (now, event) => {
     match event {
-      :admitted(car, _, exit) | :admitted_flat(car, _, exit) => wires[Int(car)] = exit
+      :admitted(car, _, exit) | :admitted_flat(car, _, exit) => {
+        wires[Int(car)] = exit
+        has_called[Int(car)] = false
+      }
       :called(bus, stop) => {
         :stop(wait) = town.places[stop].kind else panic("a bus called where there's no stop")
         if not call_ends.has(bus) { call_ends[bus] = now + wait }
+        calls[Int(bus)] += 1
+        has_called[Int(bus)] = true
       }
       :finished_charging(car, _) => _ = call_ends.swap_remove(car)
       :sent(bus, _, _, range) if not town.cars[bus].stops.is_empty() => {
-        to_keep = town.settings.reserve(town.cars[bus]) + town.settings.standby_per_second()
-        has_to_charge = range <= outlooks[wires[Int(bus)]].worst + to_keep
-        expect has_to_charge or (call_ends.get(bus) is some(end) and end <= now)
+        (car, wire, call) = (town.cars[bus], wires[Int(bus)], calls[Int(bus)])
+        is_to_call =
+          car.stops[call % car.stops.size] == town.wires[wire].to and not has_called[Int(bus)]
+        stop = car.stops[(call + Int(is_to_call)) % car.stops.size]
+        exit = routes.signpost(wire, stop)?.exit else panic("there's a way to every stop")
+        to_keep = town.settings.reserve(car) + town.settings.standby_per_second()
+        if range > town.leg(exit) + routes.outlooks[exit].trip + to_keep {
+          expect call_ends.get(bus) is some(end) and end <= now
+          expect 100 * range < town.settings.top_up_percent * car.range
+        }
       }
       else => {}
     }

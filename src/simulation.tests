@@ -288,3 +288,27 @@ test "any charge lasts its share of the charger's time, and fills the battery" (
   expect times == [1, end]
   expect simulation.world.charge(CarId(0)) == range * metre
 }
+
+test "a street that's too long to be on a bus's way makes no difference to its day" (
+  top_up: Percent,
+  hill: RoadMetres,
+  extra: RoadMetres,
+) {
+  text = """
+    town T top-up {top_up}%
+    junction Gate
+    junction Mid
+    stop Far
+    charger Bay time 1min
+    wire In from Gate to Bay length 1m
+    wire Out from Bay to Gate length 1m
+    wire Up from Gate to Mid length 10m
+    wire Hill from Mid to Far length {hill}m
+    wire Down from Far to Gate length 2m
+    bus shuttle on Out stops Far range 120m
+
+    """
+  (from, to) = each(("Gate", "Mid"), ("Mid", "Far"), ("Far", "Gate"))
+  scenic = "wire Scenic from {from} to {to} length {10 + hill + extra}m"
+  expect trace(text + scenic, 60 * minute) == trace(text, 60 * minute)
+}
