@@ -35,6 +35,7 @@
 - A bus takes the shortest way to its next stop that passes the fewest chargers. It waits for room on that way, and makes no detour.
 - A bus calls in its lane, so the cars behind it wait. So do those behind a car that's charging. A call or a charge only starts once the car before is out of the stop or the charger.
 - A bus that's sent to charge cuts short any call, and makes no other until it has charged.
+- A car has to charge when it could no longer take an exit at the end of its wire, and reach the nearest charger from there with its reserve. A roaming car allows for every exit, and a bus only for the one that its route takes. If it's to call at the end of that wire, or is calling, that's the exit for the stop after.
 - A bus whose range is too short for its stop may never reach it. It isn't refused, and doesn't change the exit code.
 - A car is sent to the charger with the fewest cars booked, if the detour takes less than half of the range that it would have left at the nearest. So a detour may use up to half of the reserve, and a car whose wear is less than its reserve can still go flat on one.
 - A car is never offered a charger that it could only reach by passing another. So one whose wire ends at a charger is sent only to that one, however many are booked there, and gets a top-up only when that one is idle.
@@ -43,7 +44,7 @@
 - A bus is left out of that choice until it has finished a call since it last charged, so no other car waits for it. A call is finished when its wait is over, and a top-up can come in that very second, or cut a later call short. A bus that has to charge is sent whether or not it has called.
 - A charge lasts the charger's `time`, multiplied by the share of `range` that the estimate lacks, and never more than `time`. It ends on the first whole second at which that has gone by.
 - The estimate takes off `standby` for every second, moving or not.
-- A town is refused if a car's range can't cover the longest trip to a charger, besides its reserve and two seconds of `standby`. A town with no charger is allowed, and its cars run until they're flat.
+- A town is refused if a car's range can't cover the longest trip to a charger, besides its reserve and two seconds of `standby`. That counts every exit, even for a bus. A town with no charger is allowed, and its cars run until they're flat.
 - A town with a charger is also refused if a car's starting estimate isn't more than the drive from where it stands to the nearest one. Reserve, `standby` and wear don't count here, so a car that's accepted can still go flat on the way. This is reported after any other fault, with the car's line and the least `charge` that would do.
 - A flat car stays where it stopped for the rest of the run, with its tail light lit. The controller isn't told, so it may still admit the car to a junction, which it then blocks, or book it a charger, which then gives no more top-ups. Only a car that's right on its charger is revived.
 - A car is jammed once it has stood still for a minute, or for the time that the town sets, unless it's being served at a stop or a charger, or has been sent to charge, hasn't finished, and is queueing on a siding for a car that's charging. Any other car is jammed on a siding as on a street. A flat car isn't jammed itself, unless it was already stuck in gridlock or behind another flat car, and still is.

@@ -6,13 +6,14 @@
 import ./events { Event }
 import ./gauge { Gauge, Offer, Outlook, Share }
 import ./reviews { Reviews }
-import ./routes { Routes }
+import ./routes { Routes, outlooks_are_right }
 import ./town { CarId, PlaceId, Town, WireId }
 import ./units { Length, Seconds, Ticks }
 
 data Account {
   wire: WireId,              // the last one that the car was admitted to
   booking: PlaceId? = none,  // its charger, from when it's sent until it has charged
+  stop: PlaceId?,            // that a bus heads for from the end of that wire, unless it's booked
   unpaid_distance: Length = 0,
   allowance: Length = 0,
   gauge: Gauge,
@@ -73,6 +74,7 @@ spec fn Account.is_sound(self, car: Int, routes: Routes) -> Bool {
     and @gauge.is_sent == (@booking is not none or routes.chargers.is_empty())
     and (if @booking is some(charger) { routes.chargers.has(charger) })
     and (if @owes_call { town.cars[car].is_bus() })
+    and (@stop is not none) == town.cars[car].is_bus()
     and @gauge.full == town.cars[car].range
     and @gauge.standby == town.settings.standby * units.second
     and @gauge.margin == town.cars[car].range * town.settings.reserve_percent / 100 + @gauge.standby
@@ -85,7 +87,7 @@ spec fn Account.is_watched(self, car: Int, desk: Desk) -> Bool {
 
   spare = @estimate(@alarm - 1) - @gauge.margin
   @gauge.is_sent
-    or (spare > desk.routes.outlook_from(@wire).worst
+    or (spare > desk.routes.worst_from(@wire, @stop)
       and (@allowance <= @unpaid_distance
         or spare - (@allowance - @unpaid_distance) >= desk.worst_trip)
       and desk.reviews.is_pending(CarId(car), @alarm))
@@ -117,16 +119,28 @@ pub spec fn Charging.range_left(self, car: CarId) -> Length {
   @accounts[car].estimate(@desk.reviews.exact_last_turn(car))
 }
 
-// At every moment, a car that isn't booked in at a charger could take any allowed turn ahead, and
-// still get to one with its reserve.
+// At every moment, a car that isn't booked in at a charger could take any exit that it may be
+// given, and still get to one with its reserve. For a car that roams, that's every allowed turn
+// ahead.
 pub proof fn no_car_is_overdue(charging: Charging, car: CarId) {
   spec (routes, account) = (charging.desk.routes, charging.accounts[car])
   spec reserve = routes.town.cars[car].range * routes.town.settings.reserve_percent / 100
 
   require charging.has(car), not routes.chargers.is_empty(), account.booking is none
 
-  claim charging.range_left(car)
-    > routes.outlook_from(account.wire).worst + reserve + account.gauge.standby
+  claim every exit: WireId {
+    if routes.may_take(account.wire, charging.heading_of(car), exit) {
+      charging.range_left(car)
+        > routes.town.exact_leg(exit)
+          + routes.outlook_from(exit).trip
+          + reserve
+          + account.gauge.standby
+    }
+  }
+
+  claim (charging.heading_of(car) is not none) == routes.town.cars[car].is_bus()
+
+  outlooks_are_right(routes, account.wire)
 }
 
 // Whether an event books a car in at a charger that its estimate covers the trip to. If its wire
@@ -219,9 +233,11 @@ fn Charging.open_next_account(edit self) -> Event? {
   range = car.start_estimate() - town.way_to_first_coil(car)
   standby = town.settings.standby_per_second()
   reserve = town.settings.reserve(car)
-  gauge = Gauge.new(car.range, range, reserve, standby, @desk.routes.outlook(wire), has_charger)
+  stop = town.stop_beyond(car, wire, next_stop: 0)
+  outlook = @desk.routes.outlook_toward(wire, stop)
+  gauge = Gauge.new(car.range, range, reserve, standby, outlook, has_charger)
   level = top_up_level(town, car.range)
-  var account = Account { wire, gauge, top_up_level: level, owes_call: car.is_bus() }
+  var account = Account { wire, stop, gauge, top_up_level: level, owes_call: car.is_bus() }
   event = account.settle(id, is_called: has_charger and gauge.is_sent, edit @desk)
   @accounts.push(account)
   event
@@ -231,6 +247,17 @@ pub fn Charging.booking(self, car: CarId) -> PlaceId? { @accounts[car].booking }
 
 pub spec fn Charging.booked_charger(self, car: CarId) -> PlaceId? {
   (try @accounts.items.get(Int(car))).booking
+}
+
+// The place that a car is shown the way to at the end of its wire. Its gauge relies on that.
+pub fn Charging.heading(self, car: CarId) -> PlaceId? {
+  claim result == @heading_of(car)
+
+  @accounts[car].booking else @accounts[car].stop
+}
+
+pub spec fn Charging.heading_of(self, car: CarId) -> PlaceId? {
+  @booked_charger(car) else (try @accounts.items.get(Int(car))).stop
 }
 
 pub fn Charging.estimate(self, car: CarId, second: Seconds) -> Length {
@@ -259,12 +286,13 @@ pub fn Charging.book_review(edit self, car: CarId, second: Seconds) {
 }
 
 // Takes the way to the coil of a wire out of a car's allowance, and returns false if it has to
-// `drive` it instead.
+// `drive` it instead. A bus's `next_stop` is the position among its stops of the next to call at.
 pub inline fn Charging.drive_on_allowance(
   edit self,
   car: CarId,
   distance: Length,
   to: WireId,
+  next_stop: Size,
 ) -> Bool {
   require distance >= 0
   proved require Int(to) < @desk.routes.town.wires.size
@@ -273,8 +301,13 @@ pub inline fn Charging.drive_on_allowance(
   edit account = @accounts[car]
   if account.unpaid_distance + distance >= account.allowance { return false }
   account.unpaid_distance += distance
-  account.wire = to
+  account.enter(car, to, next_stop, @desk.routes.town)
   true
+}
+
+inline fn Account.enter(edit self, car: CarId, wire: WireId, next_stop: Size, town: Town) {
+  @wire = wire
+  if @stop is not none { @stop = town.stop_beyond(town.cars[car], wire, next_stop) }
 }
 
 pub spec fn Charging.has_driven(
@@ -292,9 +325,15 @@ pub spec fn Charging.has_driven(
 
 // Pays for the way along an exit, from this far before its coil. Like `stand`, it returns an event
 // if the car has to be sent now.
-pub fn Charging.drive(edit self, car: CarId, exit: WireId, distance: Length) -> Event? {
+pub fn Charging.drive(
+  edit self,
+  car: CarId,
+  exit: WireId,
+  distance: Length,
+  next_stop: Size,
+) -> Event? {
   spec town = old @desk.routes.town
-  proved require @has(car) and town.allows_turn(@accounts[car].wire, exit)
+  proved require @has(car) and @desk.routes.may_take(@accounts[car].wire, @heading_of(car), exit)
   proved require distance <= town.exact_leg(exit)
   claim @has_driven(old self, car, distance, exit)
   claim if result is some(event) { @is_sent_in_time(car, event) }
@@ -302,10 +341,10 @@ pub fn Charging.drive(edit self, car: CarId, exit: WireId, distance: Length) -> 
   edit account = @accounts[car]
 
   // The gauge needs the last outlook to have allowed for this exit.
-  proof if not account.gauge.is_sent { routes.outlooks_are_right(@desk.routes, account.wire) }
+  proof if not account.gauge.is_sent { outlooks_are_right(@desk.routes, account.wire) }
   account.catch_up(car, @desk)
-  account.wire = exit
-  is_called = account.gauge.drive(distance, @desk.routes.outlook(exit))
+  account.enter(car, exit, next_stop, @desk.routes.town)
+  is_called = account.gauge.drive(distance, @desk.routes.outlook_toward(exit, account.stop))
   account.settle(car, is_called, edit @desk)
 }
 
@@ -357,7 +396,7 @@ spec fn Account.is_paid_up(self, car: CarId, desk: Desk) -> Bool {
   @unpaid_distance == 0
     and @paid_for == desk.reviews.exact_last_turn(car)
     and Int(@wire) < desk.routes.town.wires.size
-    and desk.routes.outlook_from(@wire) == @gauge.outlook
+    and desk.routes.is_outlook_toward(@gauge.outlook, @wire, @stop)
     and (@alarm <= @paid_for or @gauge.is_sent or desk.reviews.is_pending(car, @alarm))
 }
 
@@ -369,10 +408,12 @@ fn Account.catch_up(edit self, car: CarId, desk: Desk) {
   claim @is_sound(Int(car), desk.routes) and @is_watched(Int(car), desk) and @is_paid_up(car, desk)
   claim @gauge.range == (old self).estimate(turn)
     and @wire == old @wire
+    and @stop == old @stop
     and @booking == old @booking
 
   second = desk.reviews.last_turn(car)
-  @gauge.pay(@unpaid_distance + (second - @paid_for) * @gauge.standby, desk.routes.outlook(@wire))
+  outlook = desk.routes.outlook_toward(@wire, @stop)
+  @gauge.pay(@unpaid_distance + (second - @paid_for) * @gauge.standby, outlook)
   @paid_for = second
   @unpaid_distance = 0
   @allowance = 0
@@ -390,6 +431,7 @@ fn Account.settle(edit self, car: CarId, is_called: Bool, edit desk: Desk) -> Ev
   claim desk.stands_as(old desk) and @is_watched(Int(car), desk)
   claim @gauge == old @gauge
     and @wire == old @wire
+    and @stop == old @stop
     and @unpaid_distance == 0
     and @paid_for == old @paid_for
   claim (result is not none) == is_called
@@ -492,7 +534,7 @@ pub fn Charging.try_top_up(edit self, car: CarId) -> Event? {
 fn Desk.best_offer(edit self, wire: WireId, reading: Gauge) -> Offer {
   proved require not @routes.chargers.is_empty() and reading.outlook.trip < reading.range
   proved require Int(wire) < @routes.town.wires.size
-    and @routes.outlook_from(wire) == reading.outlook
+    and @routes.outlook_from(wire).trip == reading.outlook.trip
   claim identical(self, Desk { ..old self, offers: @offers })
   claim result.trip < reading.range and is_offer_of(result, @routes, wire)
 
@@ -511,9 +553,7 @@ fn Desk.best_offer(edit self, wire: WireId, reading: Gauge) -> Offer {
   }
 
   // There's always a charger in range, so this panic can't happen.
-  prove any offer in @offers { offer.trip < reading.range } by {
-    routes.outlooks_are_right(@routes, wire)
-  }
+  prove any offer in @offers { offer.trip < reading.range } by { outlooks_are_right(@routes, wire) }
 
   gauge.choose_charger(@offers, reading.range) else panic("a car was sent to charge too late")
 }

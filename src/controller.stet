@@ -66,6 +66,11 @@ pub fn Controller.next_review(self) -> Ticks { @charging.reviews().next() }
 // A car's charger, or else its next stop.
 fn Controller.goal(self, car: CarId) -> PlaceId? { @charging.booking(car) else @duties[car].stop }
 
+// The exits that a car will choose from, once it has been served at the end of its wire if need be.
+inline fn Controller.fork(self, car: CarId, wire: WireId) -> Fork {
+  @routes().fork(wire, @charging.heading(car))
+}
+
 // An instant in the next tick in which it has to `act`, by the pulses that it has heard so far.
 pub fn Controller.next_due(self) -> Instant { @tracker.next_due() }
 
@@ -149,11 +154,11 @@ pub fn Controller.occupant_ahead(self, car: CarId) -> CarId? {
 // car in the place ahead only counts if this one has room beyond, or is waiting to be served.
 pub fn Controller.list_awaited(self, car: CarId, edit awaited: List<CarId>) {
   wire = @tracker.tracks[car].wire
-  if @must_stop(car) or @has_open_exit(wire, @routes().fork(wire, @goal(car))) {
+  if @must_stop(car) or @has_open_exit(wire, @fork(car, wire)) {
     return awaited.push(@occupant_ahead(car) else panic("a free place keeps no such car waiting"))
   }
 
-  fork = @routes().fork(wire, @goal(car))
+  fork = @fork(car, wire)
   if fork.count == 1 { return awaited.push(@tracker.last_car(fork.exits[0])) }
   exits = @routes().exits(wire)
   for exit in exits {
@@ -234,7 +239,7 @@ fn Controller.choose_car(edit self, place: PlaceId) -> CarId? {
       }
 
       if chosen is some(earlier) and earlier.turn < request.turn { continue }
-      if @has_open_exit(wire, @routes().fork(wire, @goal(car))) { chosen = request }
+      if @has_open_exit(wire, @fork(car, wire)) { chosen = request }
     }
   }
 
@@ -272,7 +277,7 @@ pub inline fn Controller.admit(edit self, car: CarId) -> Admission? {
   }
 
   Track { wire, place, .. } = @tracker.tracks[car]
-  fork = @routes().fork(wire, @goal(car))
+  fork = @fork(car, wire)
   chosen = if @tracker.is_free(place) { @choose_exit(wire, fork) } else { none }
   exit = chosen else {
     @tracker.call_at_next_change(place)
@@ -281,9 +286,9 @@ pub inline fn Controller.admit(edit self, car: CarId) -> Admission? {
 
   @tracker.admit(car, exit)
   @duties[car].has_called = false
-  leg = @tracker.leg(exit)
-  if not @charging.drive_on_allowance(car, leg, exit) {
-    if @charging.drive(car, exit, leg) is some(event) { @events.push(event) }
+  (leg, next_stop) = (@tracker.leg(exit), @duties[car].next_stop)
+  if not @charging.drive_on_allowance(car, leg, exit, next_stop) {
+    if @charging.drive(car, exit, leg, next_stop) is some(event) { @events.push(event) }
   }
 
   Admission { wire, exit }

@@ -5,7 +5,7 @@ import ./units { Length }
 // How far a car is from charging, measured from the coil ahead of it.
 pub data Outlook {
   trip: Length,   // to the nearest charger
-  worst: Length,  // to the nearest charger, if it first takes the worst exit
+  worst: Length,  // to the nearest charger, if it first takes the worst exit that it may
 } where 0 <= trip <= worst
 
 // The estimate pays in advance: for a whole wire when the car is admitted to it, and for each
@@ -20,7 +20,7 @@ pub type Gauge {
 }
   claim 0 <= @standby <= @margin
 
-  // A car that hasn't been sent to charge can take any exit, and still reach a charger.
+  // A car that hasn't been sent to charge can take any exit that it may, and still reach a charger.
   claim @is_sent or @range > @outlook.worst + @margin
 
 // The least range with which a car can be left to itself, through the next second.

@@ -67,6 +67,23 @@ pub spec fn Routes.outlook_from(self, wire: WireId) -> Outlook {
   @outlooks[@switches.after[wire]]
 }
 
+// The longest trip to a charger that a car can have from a wire's coil, once it has taken an exit.
+// A bus takes the one for the stop that it heads for, and any other car may take the worst.
+pub spec fn Routes.worst_from(self, wire: WireId, stop: PlaceId?) -> Length {
+  require Int(wire) < @town.wires.size
+
+  if stop is some(goal) and @way_to(goal, wire) is some(exit) {
+    @town.exact_leg(exit) + @outlook_from(exit).trip
+  } else {
+    @outlook_from(wire).worst
+  }
+}
+
+// Whether a car with this goal, or with none, may be given an exit.
+pub spec fn Routes.may_take(self, wire: WireId, goal: PlaceId?, exit: WireId) -> Bool {
+  @town.allows_turn(wire, exit) and if goal is some(end) { @way_to(end, wire) == exit }
+}
+
 // A car that takes the way that it's shown goes through no other charger, makes an allowed turn, is
 // a leg nearer its own, and is there when the trip is done.
 pub proof fn each_exit_shortens_the_trip(routes: Routes, column: Int, from: WireId, trip: Length) {
@@ -244,6 +261,22 @@ pub fn Routes.outlook(self, wire: WireId) -> Outlook {
   claim Int(wire) < @town.wires.size and result == @outlook_from(wire)
 
   @outlooks[@switches.after[wire]]
+}
+
+// The outlook of a car that heads for a stop from the end of a wire, or that roams if it has none.
+pub fn Routes.outlook_toward(self, wire: WireId, stop: PlaceId?) -> Outlook {
+  claim Int(wire) < @town.wires.size and @is_outlook_toward(result, wire, stop)
+
+  any_way = @outlook(wire)
+  if stop is none { return any_way }
+  exit = @fork(wire, stop).exits[0]
+  Outlook { trip: any_way.trip, worst: @town.leg(exit) + @outlook(exit).trip }
+}
+
+pub spec fn Routes.is_outlook_toward(self, outlook: Outlook, wire: WireId, stop: PlaceId?) -> Bool {
+  require Int(wire) < @town.wires.size
+
+  outlook.trip == @outlook_from(wire).trip and outlook.worst == @worst_from(wire, stop)
 }
 
 pub fn Routes.trip(self, column: Size, from: WireId) -> Length? {

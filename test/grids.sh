@@ -18,5 +18,5 @@ check '1367165320 12651' large.town
 check '1673308203 113596976' large.town --trace
 
 sh "$grid" 4 2 2 30 > office.town
-check '4029587514 1924' office.town --for 336h
-check '316739865 99949241' office.town --for 336h --trace
+check '419548606 1990' office.town --for 336h
+check '2144675603 100170501' office.town --for 336h --trace

@@ -1,8 +1,8 @@
 // The part of the controller that keeps a gauge for each car, and books cars in at chargers.
 import ../events { Event }
-import ../gauge { Gauge, Offer }
+import ../gauge { Gauge, Offer, Outlook }
 import ./routes { Routes }
-import ../town { CarId, PlaceId, Town, WireId }
+import ../town { Car, CarId, PlaceId, Town, WireId }
 import ../units { Length, Ticks }
 
 pub type Charging {
@@ -14,6 +14,17 @@ pub type Charging {
   calls_finished: SideTable<CarId, Int>,  // since the car last charged, or the run began
 }
 
+// A roaming car allows for every exit at the end of its wire, and a bus just for its route's. If
+// it's to call there, that's the exit for the stop after.
+fn outlook(town: Town, routes: Routes, car: Car, wire: WireId, next_stop: Size) -> Outlook {
+  if car.stops.is_empty() { return routes.outlooks[wire] }
+
+  is_to_call = car.stops[next_stop] == town.wires[wire].to
+  stop = car.stops[(next_stop + Int(is_to_call)) % car.stops.size]
+  exit = routes.signpost(wire, stop)?.exit else panic("there's a way to every stop")
+  Outlook { trip: routes.outlooks[wire].trip, worst: town.leg(exit) + routes.outlooks[exit].trip }
+}
+
 // Each gauge starts at its car's share of the range, and pays for the way to the first coil.
 pub fn Charging.new(town: Town, routes: Routes) -> Charging {
   from town
@@ -23,7 +34,8 @@ pub fn Charging.new(town: Town, routes: Routes) -> Charging {
     range =
       car.range * car.charge_percent / 100 - (town.wires[car.start_wire].length - car.start_nose)
     (reserve, standby) = (settings.reserve(car), settings.standby_per_second())
-    Gauge.new(car.range, range, reserve, standby, routes.outlooks[car.start_wire], has_charger)
+    ahead = outlook(town, routes, car, car.start_wire, next_stop: 0)
+    Gauge.new(car.range, range, reserve, standby, ahead, has_charger)
   })
 
   Charging {
@@ -50,8 +62,16 @@ pub fn Charging.stand(edit self, car: CarId) -> Bool {
   @gauges[car].stand() and not @chargers.is_empty()
 }
 
-pub fn Charging.drive(edit self, car: CarId, distance: Length, to: WireId, routes: Routes) -> Bool {
-  not @chargers.is_empty() and @gauges[car].drive(distance, routes.outlooks[to])
+pub fn Charging.drive(
+  edit self,
+  car: CarId,
+  distance: Length,
+  to: WireId,
+  next_stop: Size,
+  routes: Routes,
+) -> Bool {
+  ahead = outlook(@town, routes, @town.cars[car], to, next_stop)
+  not @chargers.is_empty() and @gauges[car].drive(distance, ahead)
 }
 
 // Books a charger for a car whose next coil is that of `wire`.

@@ -101,7 +101,8 @@ fn Controller.recall(edit self, car: CarId) {
 }
 
 fn Controller.drive(edit self, car: CarId, distance: Length) {
-  if @charging.drive(car, distance, @duties[car].wire, @routes) { @send_to_charge(car) }
+  Duty { wire, next_stop, .. } = @duties[car]
+  if @charging.drive(car, distance, wire, next_stop, @routes) { @send_to_charge(car) }
 }
 
 fn Controller.send_to_charge(edit self, car: CarId) {
