@@ -1131,3 +1131,67 @@ test "a bus that's to call at the end of its wire allows for the way to the stop
     """
   check_run(text, "--for 180s --trace", expected)
 }
+
+test "the report names each charger that can only be reached through another" with scenarios {
+  text = """
+    junction Gate
+    junction Pond
+    charger First time 20s
+    charger Third
+    charger Second
+    wire Up from Gate to Pond length 2m
+    wire Down from Pond to Gate length 2m
+    wire In from Pond to First length 1m
+    wire On from First to Second length 1m
+    wire Last from Second to Third length 1m
+    wire Out from Third to Gate length 1m
+    car a on Up charge 1%
+    car b on Up charge 1%
+    """
+  expected = """
+    00:00:00  a is sent to First, 1.0 m away, with 20.0 m of range
+    00:00:00  b is sent to First, 1.0 m away, with 19.9 m of range
+    00:00:00  a goes through Pond onto In
+    00:00:01  b goes through Pond onto In
+    00:00:08  a starts charging at First
+    00:00:29  a finishes charging at First
+    00:00:29  a goes through First onto On
+    00:00:31  b starts charging at First
+    00:00:35  a goes through Second onto Last
+    00:00:42  a goes through Third onto Out
+    00:00:49  a goes through Gate onto Up
+    00:00:51  b finishes charging at First
+    00:00:51  b goes through First onto On
+    00:00:57  b goes through Second onto Last
+    00:01:02  a goes through Pond onto Down
+    00:01:04  b goes through Third onto Out
+    00:01:11  b goes through Gate onto Up
+    00:01:16  a goes through Gate onto Up
+    00:01:24  b goes through Pond onto Down
+
+    The town ran for 00:01:30.
+
+    Car  Driven  Stops  Charges  Lowest battery
+    a    10.1 m      -        1              1%
+    b     6.9 m      -        1              1%
+
+    No jams.
+
+    No flat batteries.
+
+    Third can only be reached through another charger, so it may stand idle.
+    Second can only be reached through another charger, so it may stand idle.
+
+    7 turns:
+    At      From  Onto  Taken
+    Gate    Down  Up        1
+    Gate    Out   Up        2
+    Pond    Up    Down      2
+    Pond    Up    In        2
+    First   In    On        2
+    Third   Last  Out       2
+    Second  On    Last      2
+
+    """
+  check_run(text, "--for 90s --trace --turns", expected)
+}
