@@ -1,3 +1,4 @@
+import ./plain/routes as plain_routes
 import ./plain/simulation as plain
 import ./town { WireId }
 import ./town_file
@@ -68,9 +69,26 @@ fn Tally.flat_rows(self, town: Town) -> List<Text> {
   heading + rows
 }
 
+// Drives on from every wire that isn't a siding, as far as the first charger.
+fn charger_rows(town: Town) -> List<Text> {
+  plain_routes.Routes { exits, is_siding, .. } = plain_routes.Routes.new(town)
+  var is_reached = is_siding.items.map(is_one => not is_one)
+  for _ in town.wires {
+    for id: WireId, wire in town.wires {
+      if not is_reached[Int(id)] or town.is_charger(wire.to) { continue }
+      for exit in exits[id] { is_reached[Int(exit)] = true }
+    }
+  }
+
+  town.places.filter_map(place => {
+    if place.kind is not :charger(_) or is_reached[Int(place.entries[0])] { return none }
+    "{place.name} can only be reached through another charger, so it may stand idle."
+  })
+}
+
 test "each row of the report adds up the plain version's run" (seed: u32) {
   set_time_limit(120s)
-  town = towns.generate(seed)
+  town = if each(false, true) { towns.generate_with_depots(seed) } else { towns.generate(seed) }
   end = (1 + Int(seed % 6)) * minute
   var tally = Tally { run: plain.Simulation.new(town, Int(seed)) }
   while tally.run.now < end {
@@ -90,7 +108,7 @@ test "each row of the report adds up the plain version's run" (seed: u32) {
   report.finish(run)
   text = report.text(run)
   lines = text.lines().filter(line => not line.is_blank())
-  expect lines.map(line => line.words().list().join(" ")) == expected + trouble
+  expect lines.map(line => line.words().list().join(" ")) == expected + trouble + charger_rows(town)
   expect report.has_trouble() == (trouble != ["No jams.", "No flat batteries."])
 }
 
