@@ -55,5 +55,6 @@
 - Gridlock is cars that wait only for each other. It's reported, and not prevented. It can still clear if one of them is sent to charge, and so takes another exit.
 - The trace says that a car "goes through" a place when it's admitted, even if it goes flat afterwards. If it's flat at that moment, even since that very tick, it "is let into" the place, "but is flat". It's admitted all the same.
 - A town is refused if its turns leave no way from some wire to another. A place that can't be reached or left, or a lack of room, is reported ahead of that, and a range that's too short after it.
+- The report names each charger that can't be reached from any wire that isn't a siding, by allowed turns, without passing another charger. These lines come in the file's order, after the flat batteries and one blank line, and before the table of `--turns`. They don't change the exit code.
 - `--turns` lists every allowed turn, by place, then From, then Onto, each in the file's order. Taken counts the trace's "goes through" lines, so not a flat car that's let in.
 - Lengths go up to 1000m, speeds to 1000mm/s, ranges to 1000km and times to 100000h, so that no odometer can overflow. A name has no spaces, commas, `#` or control characters.

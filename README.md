@@ -28,9 +28,10 @@ First at  On        Jams   Longest  Most cars  Cause
 00:47:50  movers goes flat on MarketSt
 ```
 
-Two signs call for a change to the town:
+Three signs call for a change to the town:
 - **Cars go flat in a charger's queue.** A car is sent with enough range for the drive, but not for the wait. Add chargers, or set a larger `reserve`.
 - **A bus has many charges, and few or no stops.** It has to turn back to charge before it gets there, so it needs more `range` or a nearer charger. This shows only in the table, and doesn't change the exit code.
+- **A charger "can only be reached through another charger, so it may stand idle".** No car is sent past a charger, so with several in a row on one siding, the cars all queue for the first. Give each its own wire in from a street. These lines follow the flat batteries, and don't change the exit code.
 
 ## Describing a town
 

@@ -61,12 +61,20 @@ pub fn Report.has_trouble(self) -> Bool {
 }
 
 pub fn Report.text(self, run: Simulation) -> Text {
-  [
+  var parts: List<Text> = [
     "{@town.settings.name} ran for {clock_text(run.now)}.\n",
     @car_table(run),
     @jam_table(),
     @flat_list(),
-  ].join("\n")
+  ]
+
+  hidden = run.controller.routes().hidden_chargers().map(charger => {
+    name = @town.places[charger].name
+    "{name} can only be reached through another charger, so it may stand idle.\n"
+  })
+
+  if not hidden.is_empty() { parts.push(hidden.join("")) }
+  parts.join("\n")
 }
 
 fn Report.jam_table(self) -> Text {

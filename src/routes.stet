@@ -285,6 +285,19 @@ pub fn Routes.trip(self, column: Size, from: WireId) -> Length? {
   @tables.trip(Int(@switches.after[from]), column)
 }
 
+// The chargers that every way from a wire that isn't a siding has to pass another to reach.
+pub fn Routes.hidden_chargers(self) -> List<PlaceId> {
+  @chargers.filter(charger => {
+    for wire: WireId, street in @town.wires {
+      if @is_siding[wire] { continue }
+      way = @tables.exit_toward(@switches, charger, Int(@switches.after[wire]))
+      if street.to == charger or way is not none { return false }
+    }
+
+    true
+  })
+}
+
 inline fn Tables.exit_toward(self, switches: Switches, goal: PlaceId, from: Size) -> WireId? {
   claim result == @exit_at(switches, goal, from)
 
