@@ -1,7 +1,7 @@
 # Notes
 
 ## Open questions about the spec
-- Should a car be allowed to start with too little `charge` to reach any charger? Any share from 1% is meant to be allowed, but such a car can't be sent while its estimate covers the trip, as rule 3 demands. So for now its town is refused. Running it until it's flat would take an exception to rule 3.
+None.
 
 ## Rules that must always hold
 1. Cars never pass through one another, on a wire or in a junction.
@@ -27,7 +27,7 @@
 - A car that starts too low to keep its reserve is sent to charge at once, in the file's order. One that only starts below `top-up` waits for an idle charger like any other.
 - The program lays the sensors itself, up to four on a wire.
 - A junction, stop or charger holds one car at a time. Of the cars that have room to go, the first to have come goes first.
-- A car is admitted only if there's room beyond for the town's longest car, since that's where the sensor that frees the junction is.
+- A car is admitted only if there's room beyond for the town's longest car, since that's where the sensor that frees the junction is. A sensor has to show that room, which can take more free wire, as README.md says.
 - Exits, ways, trips and distances count only allowed turns, so they depend on a car's wire, and not just on the place ahead.
 - From a wire that ends where it began, a turn onto itself, or onto another such wire, is a U-turn.
 - A siding is a wire whose allowed turns leave no way to avoid a charger. If that's true of every wire, the town has no sidings.
@@ -39,7 +39,7 @@
 - A bus whose range is too short for its stop may never reach it. It isn't refused, and doesn't change the exit code.
 - A car is sent to the charger with the fewest cars booked, if the detour takes less than half of the range that it would have left at the nearest. So a detour may use up to half of the reserve, and a car whose wear is less than its reserve can still go flat on one.
 - A car is never offered a charger that it could only reach by passing another. So one whose wire ends at a charger is sent only to that one, however many are booked there, and gets a top-up only when that one is idle.
-- The trip to a charger is the drive, and doesn't include the queue. A sound battery that goes flat in a queue shows that the town needs more chargers or a larger `reserve`.
+- The trip to a charger is the drive, and doesn't include the queue. A sound battery that goes flat in a queue shows that the town needs more chargers or a larger `reserve`, or if it was sent at once, more `charge`.
 - An idle charger goes to the car with the lowest estimate, as a share of its range, if that's below `top-up`. The shares are compared exactly, and the first car listed wins a tie. If that car has no idle charger in reach, the others wait.
 - A bus is left out of that choice until it has finished a call since it last charged, so no other car waits for it. A call is finished when its wait is over, and a top-up can come in that very second, or cut a later call short. A bus that has to charge is sent whether or not it has called.
 - A charge lasts the charger's `time`, multiplied by the share of `range` that the estimate lacks, and never more than `time`. It ends on the first whole second at which that has gone by.

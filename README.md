@@ -29,7 +29,7 @@ First at  On        Jams   Longest  Most cars  Cause
 ```
 
 Three signs call for a change to the town:
-- **Cars go flat in a charger's queue.** A car is sent with enough range for the drive, but not for the wait. Add chargers, or set a larger `reserve`.
+- **Cars go flat in a charger's queue.** A car is sent with enough range for the drive, but not for the wait. Add chargers, or set a larger `reserve`. No `reserve` saves a car that starts low and goes flat in a queue, since it's already sent at once. That one needs more `charge`, or more chargers.
 - **A bus has many charges, and few or no stops.** It has to turn back to charge before it gets there, so it needs more `range` or a nearer charger. This shows only in the table, and doesn't change the exit code.
 - **A charger "can only be reached through another charger, so it may stand idle".** No car is sent past a charger, so with several in a row on one siding, the cars all queue for the first. Give each its own wire in from a street. These lines follow the flat batteries, and don't change the exit code.
 
@@ -48,6 +48,18 @@ A town file has one line for each thing, in any order, and `#` starts a comment.
 | `town NAME [standby 5mm/s] [reserve 10%] [top-up 70%] [jam 1min] [u-turns yes]` | The line is optional. A standing car loses range at `standby`. A car is sent to charge while it could still reach the nearest charger with its `reserve`, or sooner if it's below `top-up` and a charger is idle. A bus gets no such top-up until it has finished a call since it last charged. A queue, or a detour to a quieter charger, can eat into the reserve. One that stands for `jam` is jammed. |
 
 There has to be a way from every place to every other, and by allowed turns from every wire to every other. Each wire has to be at least 20mm longer than the longest car. NOTES.md has the finer rules.
+
+### Sidings
+
+A siding is a wire whose allowed turns leave no way to avoid a charger. Roaming cars avoid sidings if they can. So a charger on the only way round a ring makes those streets sidings, and if the town also has a cul-de-sac, its cars go up and down that until they're sent to charge. Only a town in which every wire would be a siding has none.
+
+A car that has been sent to charge isn't jammed while it queues on a siding for one that's charging. Any other, such as a bus on its route, is jammed there as on a street.
+
+### Room beyond a junction
+
+A car waits at a junction, stop or charger until a sensor shows room on its exit, and that can take more free wire than the longest car. The nose of the exit's last car has to reach a sensor at which the wire behind its tail is at least 20mm longer than the town's longest car.
+
+One such sensor is twice the longest car's length, plus 20mm, from the wire's start. So with a 140mm bus in the town it's at 300mm, and shows room once 245mm is free behind a 55mm car, or 160mm behind the bus. A short wire's sensors are closer together, and may show it sooner. If none of them can, the wire has room only when its last car is out of the place at its end. Streets that fill up to less than this can end in gridlock, though a car would seem to fit.
 
 ### Starting part-charged
 
