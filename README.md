@@ -96,9 +96,11 @@ The proofs are of the fast code that a run uses, however long the run is. They s
 - **Cars never pass through one another.** At the end of every tick, no two cars are over the same point of a wire or in the same junction, and none is past a live coil or the tail light that it follows. This relies on the check of each admission, below, which stops the run if the controller makes a mistake. (`cars_never_overlap` in src/world.stet, `no_car_is_past_its_light` in src/motion.stet)
 - **The controller admits a car only when, by its sensors, the junction is empty and the exit has room.** After an admission, it counts both as taken until a sensor shows that they're clear. No sensor's pulse is dated before its car gets there. It's only tested that the controller knows which cars are on a wire and which one tripped a sensor, and that it doesn't act on a pulse early. So it isn't proved that there really is room. That's checked on every admission. (`Controller.admit`, `Tracker.hear`, `Trip.pulse_at`)
 - **No car takes a turn that's ruled out** by `onto` or `u-turns`, whether it's roaming, on a bus route or sent to charge. That a roaming car uses every allowed exit is only tested. (`Controller.admit`, `Town.allows_turn`, `Switches`)
-- **Each car is sent to charge while its estimated range still covers the trip by allowed turns.** The trip is the drive, without any queue. In a town with a charger, a car that hasn't been sent could take any allowed exit ahead and still reach one with its reserve. A car that's sent is booked at a charger within its estimate, and is given the exit for that charger at each junction. That it stops there is only tested. (`no_car_is_overdue` and `is_sent_in_time` in src/charging.stet, `Controller.admit`)
+- **Each car is sent to charge while its estimated range still covers the trip by allowed turns.** The trip is the drive, without any queue. In a town with a charger, a car that hasn't been sent could take any exit that it may be given, and still reach one with its reserve. That's every allowed exit for a roaming car, and for a bus the one toward the stop that it heads for. That this is the right stop of its route, and that a bus is sent no sooner than it should be, are only tested. A car that's sent is booked at a charger within its estimate, and is given the exit for that charger at each junction. (`no_car_is_overdue` and `is_sent_in_time` in src/charging.stet, `Controller.admit`)
+- **A car that's sent is never shown a way through another charger.** If its wire ends at a charger, it's booked at that one. This relies on the check of the ways before the run, below. That it stops at its own charger, and that a top-up is only given at an idle one, are only tested. (`each_exit_shortens_the_trip` in src/routes.stet, `is_sent_in_time`)
+- **The time worked out for a charge is the charger's `time`, by the share of `range` that the estimate lacks,** rounded up to a tick, and never more than `time`. That the charge ends on the first whole second at which that has gone by is only tested. (`Charging.time_to_fill`)
 - **A car's estimate starts at its `charge` share of `range`, and is the whole range after every charge.** It pays for every wire and every second. Measuring the way from where the car starts to its first coil is only tested. (`Charging.open_next_account`, `Charging.finish`)
-- **A car only makes a detour for a charger with fewer cars booked,** among those that it's offered. By its estimate, it arrives with more than half of what it would have had at the nearest, which can be less than its reserve. Listing the chargers, counting their bookings, and that the quietest is chosen are only tested. A charger that the car could only reach by passing another isn't offered, even if it's idle (see REVIEWS.md). (`choose_charger`)
+- **A car only makes a detour for a charger with fewer cars booked,** among those that it's offered. By its estimate, it arrives with more than half of what it would have had at the nearest, which can be less than its reserve. Listing the chargers, counting their bookings, and that the quietest is chosen are only tested. (`choose_charger`)
 - **A bus gets no top-up until it has finished a call** since it last charged, or since the run began. That a call counts as finished just when its wait is over, and that top-ups then resume, are only tested. (`Charging`, `Charging.try_top_up`)
 - **A top-up goes to the car with the lowest share of its range,** among those that are due one. Listing those cars, working out their shares, and ties are only tested. (`lowest_share`)
 - **Skipping ticks doesn't change how a car moves when no other is in its way.** It ends up at the place and the speed that a tick at a time would give. (`Motor.catch_up`)
@@ -107,7 +109,7 @@ The rules on charging are proved of the controller's estimate. The real battery 
 
 **Checked as it runs,** and the run stops if not:
 - On every admission, against where the cars really are: the junction is empty, the car is out of the junction before, and there's room for its full length beyond.
-- Once, before the run: each place's exits are the wires that leave it, and a roaming car's exits are among those allowed. The way to each charger is as long as the trip that's allowed for, and the range that a car has to keep allows for every exit that it may take. Each car's starting estimate covers the drive to a charger, if there is one. That each way to a charger is the shortest that passes no other charger is only tested.
+- Once, before the run: each place's exits are the wires that leave it, and a roaming car's exits are among those allowed. The way to each charger passes no other, and is as long as the trip that's allowed for, and the range that a car has to keep allows for every exit that it may take. Each car's starting estimate covers the drive to a charger, if there is one. That each is the shortest such way is only tested.
 
 **Only tested:** the rest.
 - Half of the generated towns are given random turns, of which they keep those that leave them accepted. Their exits, sidings, shortest ways, least ranges, refusals and lists of turns are compared with plain searches.
@@ -115,7 +117,9 @@ The rules on charging are proved of the controller's estimate. The real battery 
 - Generated towns have to give the same events, odometers and batteries as the plain version. Some reach the limits of a town file, and run for two hours. One fixed town runs for more than a day, and one has its traffic in the last hour of the longest run.
 - Crowded towns, and towns of any size, are compared in every tick with a separate model, for crashes, admissions and their lines in the trace, the controller's tracking, batteries and trips to the chargers.
 - Crowded towns also check the buses' calls, which cars count as jammed, and every row of the report.
-- Generated towns check that a bus is only topped up once it has waited out a call, and that a lone bus with range enough calls between every two charges.
+- Towns with several chargers, alone or in a row, check that no sent car goes through one before it has charged, which cars are excused for queueing, and which chargers the report names.
+- Generated towns check that a bus with the range for its own exit is only sent for a top-up, once it has waited out a call. A lone bus with range enough has to call between every two charges, and to have the same day if a long street is added off its route.
+- Charges of any time and range have to end on the right second, with a full battery.
 - Those, and towns packed to a standstill, check that a jam's cause is really in the way of its cars for as long as it lasts, and that a car in gridlock or behind a flat one stays put until some car is sent to charge.
 - The rest of the town file is tested by examples.
 - Scripts run a week of the example town, and the longest run at the greatest speed. They compare the whole traces of a day of 256 cars and two weeks of 30 with the plain version's, by their checksums. Another runs a day of 256 cars on two-way streets, and checks its trace for U-turns and against `--turns`. A last one runs 256 cars that start part-charged, and checks that `charge 100%` changes nothing.
