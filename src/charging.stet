@@ -6,7 +6,7 @@
 import ./events { Event }
 import ./gauge { Gauge, Offer, Outlook, Share }
 import ./reviews { Reviews }
-import ./routes { Routes, outlooks_are_right }
+import ./routes { Routes }
 import ./town { CarId, PlaceId, Town, WireId }
 import ./units { Length, Seconds, Ticks }
 
@@ -139,8 +139,6 @@ pub proof fn no_car_is_overdue(charging: Charging, car: CarId) {
   }
 
   claim (charging.heading_of(car) is not none) == routes.town.cars[car].is_bus()
-
-  outlooks_are_right(routes, account.wire)
 }
 
 // Whether an event books a car in at a charger that its estimate covers the trip to. If its wire
@@ -341,7 +339,7 @@ pub fn Charging.drive(
   edit account = @accounts[car]
 
   // The gauge needs the last outlook to have allowed for this exit.
-  proof if not account.gauge.is_sent { outlooks_are_right(@desk.routes, account.wire) }
+  proof if not account.gauge.is_sent { routes.outlooks_are_right(@desk.routes, account.wire) }
   account.catch_up(car, @desk)
   account.enter(car, exit, next_stop, @desk.routes.town)
   is_called = account.gauge.drive(distance, @desk.routes.outlook_toward(exit, account.stop))
@@ -548,12 +546,16 @@ fn Desk.best_offer(edit self, wire: WireId, reading: Gauge) -> Offer {
     }
 
     trip = @routes.trip(column, wire) else continue
+
+    // From a wire that ends at a charger, there's no trip to any other.
     proof routes.each_exit_shortens_the_trip(@routes, column, wire, trip)
     @offers.push(Offer { charger, trip, cars_booked: @cars_booked[charger] })
   }
 
   // There's always a charger in range, so this panic can't happen.
-  prove any offer in @offers { offer.trip < reading.range } by { outlooks_are_right(@routes, wire) }
+  prove any offer in @offers { offer.trip < reading.range } by {
+    routes.outlooks_are_right(@routes, wire)
+  }
 
   gauge.choose_charger(@offers, reading.range) else panic("a car was sent to charge too late")
 }
