@@ -261,3 +261,116 @@ test "a bus that's to call at the end of its wire allows for the way to the stop
     """
   check_run(text, "--for 180s --trace", expected)
 }
+
+test "a bus goes round again for a stop that's named twice running" with scenarios {
+  text = """
+    junction Gate
+    stop School wait 5s
+    stop Lake wait 5s
+    wire Up from Gate to School length 1m
+    wire Short from School to Gate length 1m
+    wire Long from School to Lake length 2m
+    wire Home from Lake to Gate length 1m
+    bus shuttle on Home stops School,School,Lake
+    """
+  expected = """
+    00:00:00  shuttle goes through Gate onto Up
+    00:00:10  shuttle calls at School
+    00:00:16  shuttle goes through School onto Short
+    00:00:23  shuttle goes through Gate onto Up
+    00:00:34  shuttle calls at School
+    00:00:40  shuttle goes through School onto Long
+    00:00:58  shuttle calls at Lake
+    00:01:03  shuttle goes through Lake onto Home
+    00:01:10  shuttle goes through Gate onto Up
+    00:01:21  shuttle calls at School
+    00:01:27  shuttle goes through School onto Short
+    00:01:34  shuttle goes through Gate onto Up
+
+    The town ran for 00:01:40.
+
+    Car      Driven  Stops  Charges  Lowest battery
+    shuttle   8.8 m      4        0            100%
+
+    No jams.
+
+    No flat batteries.
+
+    """
+  check_run(text, "--for 100s --trace", expected)
+}
+
+test "a call that's cut short counts, so the bus goes on to its next stop" with scenarios {
+  text = """
+    town Oak standby 100mm/s top-up 0%
+    junction Gate
+    stop School wait 10min
+    stop Lake wait 5s
+    charger Bay time 20s
+    wire In from Gate to Bay length 50cm
+    wire Out from Bay to Gate length 50cm
+    wire Up from Gate to School length 1m
+    wire Down from School to Gate length 1m
+    wire Away from Gate to Lake length 1m
+    wire Home from Lake to Gate length 1m
+    bus shuttle on Out stops School,Lake range 20m
+    """
+  expected = """
+    00:00:00  shuttle goes through Gate onto Up
+    00:00:10  shuttle calls at School
+    00:02:32  shuttle is sent to Bay, 1.6 m away, with 3.6 m of range
+    00:02:32  shuttle goes through School onto Down
+    00:02:39  shuttle goes through Gate onto In
+    00:02:46  shuttle starts charging at Bay
+    00:03:06  shuttle finishes charging at Bay
+    00:03:06  shuttle goes through Bay onto Out
+    00:03:09  shuttle goes through Gate onto Away
+    00:03:20  shuttle calls at Lake
+    00:03:26  shuttle goes through Lake onto Home
+
+    Oak ran for 00:03:30.
+
+    Car      Driven  Stops  Charges  Lowest battery
+    shuttle   4.7 m      2        1             16%
+
+    No jams.
+
+    No flat batteries.
+
+    """
+  check_run(text, "--for 210s --trace", expected)
+}
+
+test "a bus goes the long way rather than through a charger" with scenarios {
+  text = """
+    town Ash top-up 0%
+    junction Gate
+    stop Shop wait 5s
+    charger Bay
+    wire Main from Shop to Gate length 1m
+    wire Round from Gate to Shop length 9m
+    wire In from Gate to Bay length 50cm
+    wire Out from Bay to Shop length 50cm
+    bus shuttle on Main stops Shop
+    """
+  expected = """
+    Ash ran for 00:10:00.
+
+    Car      Driven  Stops  Charges  Lowest battery
+    shuttle  67.0 m      6        0             97%
+
+    No jams.
+
+    No flat batteries.
+
+    5 turns:
+    At    From   Onto   Taken
+    Gate  Main   Round      7
+    Gate  Main   In         0
+    Shop  Round  Main       6
+    Shop  Out    Main       0
+    Bay   In     Out        0
+
+    """
+  check_run(text, "--for 600s --turns", expected)
+}

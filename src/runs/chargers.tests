@@ -206,3 +206,52 @@ test "a slow charger takes its whole time over a small battery" with scenarios {
     """
   check_run(text, "--for 28535s --trace", expected)
 }
+
+test "a car makes a detour to a quieter charger, if it has the range" with scenarios {
+  text = """
+    junction Gate
+    charger Near time 10s
+    charger Far time 10s
+    wire Loop from Gate to Gate length 3m
+    wire InNear from Gate to Near length 1m
+    wire OutNear from Near to Gate length 1m
+    wire InFar from Gate to Far length 4m
+    wire OutFar from Far to Gate length 1m
+    car a on Loop range 100m charge 8%
+    car b on Loop range 100m charge 7%
+    car c on Loop range 100m charge 8%
+    """
+  expected = """
+    00:00:00  a is sent to Near, 1.0 m away, with 8.0 m of range
+    00:00:00  b is sent to Near, 1.0 m away, with 6.9 m of range
+    00:00:00  c is sent to Far, 4.0 m away, with 7.8 m of range
+    00:00:00  a goes through Gate onto InNear
+    00:00:01  b goes through Gate onto InNear
+    00:00:03  c goes through Gate onto InFar
+    00:00:08  a starts charging at Near
+    00:00:18  a finishes charging at Near
+    00:00:18  a goes through Near onto OutNear
+    00:00:20  b starts charging at Near
+    00:00:24  a goes through Gate onto Loop
+    00:00:30  b finishes charging at Near
+    00:00:30  b goes through Near onto OutNear
+    00:00:31  c starts charging at Far
+    00:00:36  b goes through Gate onto Loop
+    00:00:42  c finishes charging at Far
+    00:00:42  c goes through Far onto OutFar
+    00:00:45  a goes through Gate onto Loop
+
+    The town ran for 00:00:45.
+
+    Car  Driven  Stops  Charges  Lowest battery
+    a     5.0 m      -        1              7%
+    b     3.3 m      -        1              6%
+    c     4.6 m      -        1              4%
+
+    No jams.
+
+    No flat batteries.
+
+    """
+  check_run(text, "--for 45s --trace", expected)
+}

@@ -170,3 +170,70 @@ test "in a charger's queue, only the cars that were sent are excused" with scena
     """
   check_run(text, "--for 75s --trace", expected, exit_code: 1)
 }
+
+test "cars that wait only for each other are in gridlock" with scenarios {
+  text = """
+    junction Gate
+    junction Pond
+    wire East from Gate to Pond length 200mm
+    wire West from Pond to Gate length 200mm
+    car a on West
+    car b on West
+    car c on East
+    car d on East
+    """
+  expected = """
+    00:01:00  a jam on West: gridlock on a loop through East
+
+    The town ran for 00:02:00.
+
+    Car  Driven  Stops  Charges  Lowest battery
+    a     0.0 m      -        0            100%
+    b     0.0 m      -        0            100%
+    c     0.0 m      -        0            100%
+    d     0.0 m      -        0            100%
+
+    1 jam:
+    First at  On    Jams   Longest  Most cars  Cause
+    00:00:00  West     1  00:02:00          4  gridlock on a loop through East (still there at the end)
+
+    No flat batteries.
+
+    """
+  check_run(text, "--for 120s --trace", expected, exit_code: 1)
+}
+
+test "cars that wait for a slow one to cross are in slow traffic" with scenarios {
+  text = """
+    junction Cross size 1m
+    wire Left from Cross to Cross length 1m onto Right
+    wire Right from Cross to Cross length 1m onto Left
+    car snail on Left speed 10mm/s
+    car red on Right
+    car blue on Right
+    """
+  expected = """
+    00:00:00  red goes through Cross onto Left
+    00:00:07  snail goes through Cross onto Right
+    00:01:03  a jam on Right: slow traffic at Cross
+    00:01:53  blue goes through Cross onto Left
+    00:02:00  red goes through Cross onto Right
+    00:02:01  the jam on Right clears, having held 2 cars since 00:00:03
+    00:02:09  blue goes through Cross onto Right
+
+    The town ran for 00:02:10.
+
+    Car    Driven  Stops  Charges  Lowest battery
+    snail   1.2 m      -        0            100%
+    red     3.1 m      -        0            100%
+    blue    2.1 m      -        0            100%
+
+    1 jam:
+    First at  On     Jams   Longest  Most cars  Cause
+    00:00:03  Right     1  00:01:58          2  slow traffic at Cross
+
+    No flat batteries.
+
+    """
+  check_run(text, "--for 130s --trace", expected, exit_code: 1)
+}

@@ -45,3 +45,10 @@ test "a charge that can't get its car to a charger is refused" with scenarios {
     "town:8: red needs 'charge' to be at least 6% to reach a charger, 2.6 m away",
   )
 }
+
+test "a charge with a space before its sign is refused as a bad share" with scenarios {
+  check_refusal(
+    "junction Gate\nwire Loop from Gate to Gate length 3m\ncar red on Loop charge 40 %",
+    "town:3: car red: 'charge' needs a share from 1% to 100%, not '40'",
+  )
+}
