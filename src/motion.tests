@@ -128,7 +128,7 @@ data Starter { speed: PerSecond, gap: Gap, charge: Gap?, behind: u8 }
 type Starters = List<Starter> where 1 <= it.size <= 6
 type Spacing = Int where 1000 <= it <= 500_000
 
-test "nor with sensors and flat batteries, and each moves as in the plain version" (
+test "cars with sensors and flat batteries pass no light or coil, and match the plain version" (
   starters: Starters,
   spacing: Spacing,
 ) {

@@ -35,7 +35,7 @@ test "catching up is the same as taking each step" (
   }
 }
 
-test "so is coasting" (top: PerSecond, room: Room) {
+test "coasting is the same as taking each step" (top: PerSecond, room: Room) {
   var plain = Motor.new(top * millimetre_per_second, charge: far, standby: 0)
   plain.aim_at(room / 10)
   var coasting = plain.coasting()

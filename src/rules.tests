@@ -52,7 +52,9 @@ test "cars move as the model does, never crash, and are tracked and admitted rig
   check_movement(towns.generate(seed), seed)
 }
 
-test "so they do in a town of any size" (seed: u32) {
+test "in a town of any size, cars move, are tracked and are admitted as the model says" (
+  seed: u32,
+) {
   set_time_limit(120s)
   check_movement(towns.generate_vast(seed), seed)
 }
@@ -170,7 +172,7 @@ test "cars are sent to charge in time, and drive just the trip that was allowed 
   check_charging(towns.generate(seed), seed)
 }
 
-test "so they are in a town of any size" (seed: u32) {
+test "in a town of any size, cars are sent in time and drive just their trips" (seed: u32) {
   set_time_limit(120s)
   check_charging(towns.generate_vast(seed), seed)
 }

@@ -30,32 +30,45 @@ fn compare(town: Town, seed: Int, end: Ticks, stride: Ticks) {
   }
 }
 
-test "a generated town has the same events as in the plain version" (seed: u32) {
+test "a crowded town runs as in the plain version" (seed: u32) {
   set_time_limit(120s)
   compare(towns.generate(seed), Int(seed), 10 * minute, stride: 1 + Int(seed % 997))
 }
 
-test "so has one that's packed to a standstill" (seed: u32) {
+test "a town that's packed to a standstill runs as in the plain version" (seed: u32) {
   set_time_limit(120s)
   compare(towns.generate_packed(seed), Int(seed), 5 * minute, stride: 1 + Int(seed % 997))
 }
 
-test "so has one whose cars queue for several chargers" (seed: u32) {
+test "a town whose cars queue for several chargers runs as in the plain version" (seed: u32) {
   set_time_limit(120s)
   compare(towns.generate_with_depots(seed), Int(seed), 10 * minute, stride: 1 + Int(seed % 997))
 }
 
-test "so has a roomier one, through a sweep of the fleet" (seed: u32) {
+test "a roomy town runs as in the plain version, through a sweep of the fleet" (seed: u32) {
   set_time_limit(120s)
   compare(towns.generate_roomy(seed), Int(seed), 15 * minute, stride: 1 + Int(seed % 2999))
 }
 
-test "so has a town of any size that a file allows, for hours" (seed: u32) {
+test "a town of any size that a file allows runs as in the plain version, for hours" (seed: u32) {
   set_time_limit(120s)
   compare(towns.generate_vast(seed), Int(seed), 2 * hour, stride: 1 + Int(seed % 39_989))
 }
 
-test "so has one that runs for more than a day" {
+const example: [u8] = embed "../examples/maple-grove.town"
+
+test "the example town runs as in the plain version, with batteries that last minutes" (seed: u8) {
+  set_time_limit(120s)
+  text = (example.utf8() else panic("it's text"))
+    .replace("time 25min", "time 2min")
+    .replace("car red ", "car red range 40m ")
+    .replace("car blue ", "car blue range 50m ")
+    .replace("car taxi ", "car taxi range 30m ")
+    .replace("bus shuttle ", "bus shuttle range 60m ")
+  compare(town_file.parse(text), Int(seed), 20 * minute, stride: minute)
+}
+
+test "a town of long streets runs as in the plain version, for more than a day" {
   set_time_limit(120s)
   text = """
     town T standby 1mm/s
@@ -114,17 +127,4 @@ test "the end of the longest run is like the start of a plain one" {
     expect run.world.odometer(id) == slow.world.odometer(id)
     expect run.world.charge(id) == slow.world.charge(id)
   }
-}
-
-const example: [u8] = embed "../examples/maple-grove.town"
-
-test "so has the example town, with batteries that last minutes" (seed: u8) {
-  set_time_limit(120s)
-  text = (example.utf8() else panic("it's text"))
-    .replace("time 25min", "time 2min")
-    .replace("car red ", "car red range 40m ")
-    .replace("car blue ", "car blue range 50m ")
-    .replace("car taxi ", "car taxi range 30m ")
-    .replace("bus shuttle ", "bus shuttle range 60m ")
-  compare(town_file.parse(text), Int(seed), 20 * minute, stride: minute)
 }

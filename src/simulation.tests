@@ -144,7 +144,7 @@ test "a car that starts with less than its reserve is sent at once" {
   ]
 }
 
-test "so is a bus, which doesn't begin the call that it starts at" {
+test "a bus that starts low is sent at once, and doesn't begin the call that it starts at" {
   text = """
     stop Library
     charger Depot

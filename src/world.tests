@@ -101,7 +101,7 @@ fn admit_red_twice(lets_red_through: Bool) {
   world.admit(Admission { wire: left, exit: main_street }, edit heard)
 }
 
-test "so does one of a car that's still in the junction before" {
+test "an admission of a car that's still in the junction before stops the run" {
   sim.allow_panics(1)
   expect tasks.isolated(() => admit_red_twice(true)) succeeds
   expect tasks.isolated(() => admit_red_twice(false)) fails tasks.StopReport { .. }
