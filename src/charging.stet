@@ -1,10 +1,12 @@
-// The part of the controller that keeps a gauge for each car, and books cars in at chargers.
+// The part of the controller that keeps a gauge for each car, and books cars in at chargers. It
+// keeps each bus's itinerary too, since a bus's gauge only allows for the way that it's going.
 //
 // A gauge pays for every wire and every second, but is only brought up to date when it may be
 // running low. Until then the wires come out of an allowance, and an alarm stands in for the
 // seconds.
 import ./events { Event }
 import ./gauge { Gauge, Offer, Outlook, Share }
+import ./itinerary { Itinerary }
 import ./reviews { Reviews }
 import ./routes { Routes }
 import ./town { CarId, PlaceId, Town, WireId }
@@ -13,7 +15,7 @@ import ./units { Length, Seconds, Ticks }
 data Account {
   wire: WireId,              // the last one that the car was admitted to
   booking: PlaceId? = none,  // its charger, from when it's sent until it has charged
-  stop: PlaceId?,            // that a bus heads for from the end of that wire, unless it's booked
+  itinerary: Itinerary?,     // if it's a bus
   unpaid_distance: Length = 0,
   allowance: Length = 0,
   gauge: Gauge,
@@ -27,6 +29,8 @@ data Account {
   // falls below the level on its way to a far stop would be called back every time.
   owes_call: Bool,
 }
+
+fn Account.onward_stop(self) -> PlaceId? { @itinerary?.onward_stop }
 
 // What the gauge would say in a second, had it paid for each wire and second as they came.
 spec fn Account.estimate(self, second: Seconds) -> Length {
@@ -65,8 +69,8 @@ spec fn Desk.knows_the_worst(self) -> Bool {
   every outlook in @routes.outlooks.items { outlook.worst <= @worst_trip }
 }
 
-// A car is booked in just when its gauge has called, and the gauge is the one that the town asks
-// for.
+// A car is booked in just when its gauge says that it's sent, and the gauge is the one that the
+// town asks for.
 spec fn Account.is_sound(self, car: Int, routes: Routes) -> Bool {
   town = routes.town
   0 <= car < town.cars.size
@@ -74,7 +78,7 @@ spec fn Account.is_sound(self, car: Int, routes: Routes) -> Bool {
     and @gauge.is_sent == (@booking is not none or routes.chargers.is_empty())
     and (if @booking is some(charger) { routes.chargers.has(charger) })
     and (if @owes_call { town.cars[car].is_bus() })
-    and (@stop is not none) == town.cars[car].is_bus()
+    and (@itinerary is not none) == town.cars[car].is_bus()
     and @gauge.full == town.cars[car].range
     and @gauge.standby == town.settings.standby * units.second
     and @gauge.margin == town.cars[car].range * town.settings.reserve_percent / 100 + @gauge.standby
@@ -87,7 +91,7 @@ spec fn Account.is_watched(self, car: Int, desk: Desk) -> Bool {
 
   spare = @estimate(@alarm - 1) - @gauge.margin
   @gauge.is_sent
-    or (spare > desk.routes.worst_from(@wire, @stop)
+    or (spare > desk.routes.worst_from(@wire, @onward_stop())
       and (@allowance <= @unpaid_distance
         or spare - (@allowance - @unpaid_distance) >= desk.worst_trip)
       and desk.reviews.is_pending(CarId(car), @alarm))
@@ -231,12 +235,12 @@ fn Charging.open_next_account(edit self) -> Event? {
   range = car.start_estimate() - town.way_to_first_coil(car)
   standby = town.settings.standby_per_second()
   reserve = town.settings.reserve(car)
-  stop = town.stop_beyond(car, wire, next_stop: 0)
-  outlook = @desk.routes.outlook_toward(wire, stop)
+  itinerary = Itinerary.at_start(town, car)
+  outlook = @desk.routes.outlook_toward(wire, itinerary?.onward_stop)
   gauge = Gauge.new(car.range, range, reserve, standby, outlook, has_charger)
   level = top_up_level(town, car.range)
-  var account = Account { wire, stop, gauge, top_up_level: level, owes_call: car.is_bus() }
-  event = account.settle(id, is_called: has_charger and gauge.is_sent, edit @desk)
+  var account = Account { wire, itinerary, gauge, top_up_level: level, owes_call: car.is_bus() }
+  event = account.settle(id, is_newly_sent: has_charger and gauge.is_sent, edit @desk)
   @accounts.push(account)
   event
 }
@@ -247,15 +251,23 @@ pub spec fn Charging.booked_charger(self, car: CarId) -> PlaceId? {
   (try @accounts.items.get(Int(car))).booking
 }
 
-// The place that a car is shown the way to at the end of its wire. Its gauge relies on that.
+// Whether a car has yet to charge or to finish a call at the place where its wire ends. A bus that
+// has been sent to charge makes no call.
+pub fn Charging.is_due_service(self, car: CarId, ahead: PlaceId) -> Bool {
+  account = @accounts[car]
+  if account.booking is some(charger) { return charger == ahead }
+  account.itinerary is some(itinerary) and itinerary.is_call_ahead
+}
+
+// The place that a car is shown the way to when it leaves its wire. Its gauge relies on that.
 pub fn Charging.heading(self, car: CarId) -> PlaceId? {
   claim result == @heading_of(car)
 
-  @accounts[car].booking else @accounts[car].stop
+  @accounts[car].booking else @accounts[car].onward_stop()
 }
 
 pub spec fn Charging.heading_of(self, car: CarId) -> PlaceId? {
-  @booked_charger(car) else (try @accounts.items.get(Int(car))).stop
+  @booked_charger(car) else (try @accounts.items.get(Int(car))).itinerary?.onward_stop
 }
 
 pub fn Charging.estimate(self, car: CarId, second: Seconds) -> Length {
@@ -284,13 +296,12 @@ pub fn Charging.book_review(edit self, car: CarId, second: Seconds) {
 }
 
 // Takes the way to the coil of a wire out of a car's allowance, and returns false if it has to
-// `drive` it instead. A bus's `next_stop` is the position among its stops of the next to call at.
+// `drive` it instead.
 pub inline fn Charging.drive_on_allowance(
   edit self,
   car: CarId,
   distance: Length,
   to: WireId,
-  next_stop: Size,
 ) -> Bool {
   require distance >= 0
   proved require Int(to) < @desk.routes.town.wires.size
@@ -299,13 +310,15 @@ pub inline fn Charging.drive_on_allowance(
   edit account = @accounts[car]
   if account.unpaid_distance + distance >= account.allowance { return false }
   account.unpaid_distance += distance
-  account.enter(car, to, next_stop, @desk.routes.town)
+  account.enter(car, to, @desk.routes.town)
   true
 }
 
-inline fn Account.enter(edit self, car: CarId, wire: WireId, next_stop: Size, town: Town) {
+inline fn Account.enter(edit self, car: CarId, wire: WireId, town: Town) {
   @wire = wire
-  if @stop is not none { @stop = town.stop_beyond(town.cars[car], wire, next_stop) }
+  if edit @itinerary is some(itinerary) {
+    itinerary.move_toward(town.wires[wire].to, town.cars[car].stops)
+  }
 }
 
 pub spec fn Charging.has_driven(
@@ -323,13 +336,7 @@ pub spec fn Charging.has_driven(
 
 // Pays for the way along an exit, from this far before its coil. Like `stand`, it returns an event
 // if the car has to be sent now.
-pub fn Charging.drive(
-  edit self,
-  car: CarId,
-  exit: WireId,
-  distance: Length,
-  next_stop: Size,
-) -> Event? {
+pub fn Charging.drive(edit self, car: CarId, exit: WireId, distance: Length) -> Event? {
   spec town = old @desk.routes.town
   proved require @has(car) and @desk.routes.may_take(@accounts[car].wire, @heading_of(car), exit)
   proved require distance <= town.exact_leg(exit)
@@ -341,9 +348,10 @@ pub fn Charging.drive(
   // The gauge needs the last outlook to have allowed for this exit.
   proof if not account.gauge.is_sent { routes.outlooks_are_right(@desk.routes, account.wire) }
   account.catch_up(car, @desk)
-  account.enter(car, exit, next_stop, @desk.routes.town)
-  is_called = account.gauge.drive(distance, @desk.routes.outlook_toward(exit, account.stop))
-  account.settle(car, is_called, edit @desk)
+  account.enter(car, exit, @desk.routes.town)
+  is_newly_sent =
+    account.gauge.drive(distance, @desk.routes.outlook_toward(exit, account.onward_stop()))
+  account.settle(car, is_newly_sent, edit @desk)
 }
 
 // The next car whose turn it is in the review that's due. Pass it to `stand` when its turn is over.
@@ -394,7 +402,7 @@ spec fn Account.is_paid_up(self, car: CarId, desk: Desk) -> Bool {
   @unpaid_distance == 0
     and @paid_for == desk.reviews.exact_last_turn(car)
     and Int(@wire) < desk.routes.town.wires.size
-    and desk.routes.is_outlook_toward(@gauge.outlook, @wire, @stop)
+    and desk.routes.is_outlook_toward(@gauge.outlook, @wire, @onward_stop())
     and (@alarm <= @paid_for or @gauge.is_sent or desk.reviews.is_pending(car, @alarm))
 }
 
@@ -406,34 +414,34 @@ fn Account.catch_up(edit self, car: CarId, desk: Desk) {
   claim @is_sound(Int(car), desk.routes) and @is_watched(Int(car), desk) and @is_paid_up(car, desk)
   claim @gauge.range == (old self).estimate(turn)
     and @wire == old @wire
-    and @stop == old @stop
+    and @itinerary == old @itinerary
     and @booking == old @booking
 
   second = desk.reviews.last_turn(car)
-  outlook = desk.routes.outlook_toward(@wire, @stop)
+  outlook = desk.routes.outlook_toward(@wire, @onward_stop())
   @gauge.pay(@unpaid_distance + (second - @paid_for) * @gauge.standby, outlook)
   @paid_for = second
   @unpaid_distance = 0
   @allowance = 0
 }
 
-// Books the car in if its gauge has just called, and gives it a new allowance.
-fn Account.settle(edit self, car: CarId, is_called: Bool, edit desk: Desk) -> Event? {
+// Books the car in if it has just been sent, and gives it a new allowance.
+fn Account.settle(edit self, car: CarId, is_newly_sent: Bool, edit desk: Desk) -> Event? {
   proved require @is_paid_up(car, desk) and desk.knows_the_worst()
-  proved require if is_called {
+  proved require if is_newly_sent {
     @gauge.is_sent and @gauge.outlook.trip < @gauge.range and not desk.routes.chargers.is_empty()
   }
 
-  proved require is_called
+  proved require is_newly_sent
     or @gauge.is_sent == (@booking is not none or desk.routes.chargers.is_empty())
   claim desk.stands_as(old desk) and @is_watched(Int(car), desk)
   claim @gauge == old @gauge
     and @wire == old @wire
-    and @stop == old @stop
+    and @itinerary == old @itinerary
     and @unpaid_distance == 0
     and @paid_for == old @paid_for
-  claim (result is not none) == is_called
-  claim if is_called { not desk.due_top_up.has(car) }
+  claim (result is not none) == is_newly_sent
+  claim if is_newly_sent { not desk.due_top_up.has(car) }
   claim every other in desk.due_top_up {
     (other == car and @may_top_up()) or old desk.due_top_up.has(other)
   }
@@ -445,7 +453,7 @@ fn Account.settle(edit self, car: CarId, is_called: Bool, edit desk: Desk) -> Ev
   }
 
   var event: Event? = none
-  if is_called {
+  if is_newly_sent {
     offer = desk.best_offer(@wire, @gauge)
     @booking = offer.charger
     if desk.cars_booked[offer.charger] == 0 { desk.idle_chargers -= 1 }
@@ -508,11 +516,16 @@ pub fn Charging.next_to_top_up(self) -> CarId? {
   }))
 }
 
-// Lets a bus be topped up again. `stand` lists it if it's due, at the end of its turn.
+// Moves a bus on to its next stop, and lets it be topped up again. `stand` lists it if it's due, at
+// the end of its turn. A call is only cut short for a bus that has been sent, and that owes another
+// once it charges.
 pub fn Charging.finish_call(edit self, bus: CarId) {
   claim @stands_as(old self)
 
-  @accounts[bus].owes_call = false
+  edit account = @accounts[bus]
+  account.owes_call = false
+  edit itinerary = account.itinerary else panic("only a bus calls")
+  itinerary.finish_call(@desk.routes.town.cars[bus].stops)
 }
 
 // Sends a car early, if there's an idle charger in its reach.
@@ -526,7 +539,7 @@ pub fn Charging.try_top_up(edit self, car: CarId) -> Event? {
   account.catch_up(car, @desk)
   if @desk.best_offer(account.wire, account.gauge).cars_booked > 0 { return none }
   account.gauge.send_early()
-  account.settle(car, is_called: true, edit @desk)
+  account.settle(car, is_newly_sent: true, edit @desk)
 }
 
 fn Desk.best_offer(edit self, wire: WireId, reading: Gauge) -> Offer {
@@ -599,5 +612,5 @@ pub fn Charging.finish(edit self, car: CarId) {
   account.alarm = account.paid_for
   account.top_up_level = top_up_level(@desk.routes.town, account.gauge.full)
   account.owes_call = @desk.routes.town.cars[car].is_bus()
-  _ = account.settle(car, is_called: false, edit @desk)
+  _ = account.settle(car, is_newly_sent: false, edit @desk)
 }

@@ -10,13 +10,10 @@ import ./town { CarId, PlaceId, Town, WireId }
 import ./tracker { Request, Track, Tracker }
 import ./units { Ticks }
 
-// What the controller wants of one car.
-data Duty {
-  stop: PlaceId?,             // its next one. A car that roams has none
-  next_stop: Size = 0,        // among the car's stops
-  has_called: Bool = false,   // at the end of this wire, so it needn't again
+// A car's calls and charges, as the controller times them.
+data Service {
   held_until: Ticks? = none,  // while it's being served at the end of this wire
-  released_at: Ticks = 0,     // from its last service
+  released_at: Ticks = 0,     // from the last one
 }
 
 pub type Controller {
@@ -24,7 +21,7 @@ pub type Controller {
   dial: Dial,
   tracker: Tracker,
   pub readonly charging: Charging,
-  duties: SideTable<CarId, Duty>,
+  services: SideTable<CarId, Service>,
   rng: random.Rng,
 
   // What it has done since it last handed over.
@@ -46,7 +43,7 @@ pub fn Controller.new(town: Town, seed: Int) -> Controller {
     dial: Dial.new(town.cars.size),
     charging: Charging.new(town, edit events),
     tracker: Tracker.new(town),
-    duties: SideTable.filled_by(town.cars, car => Duty { stop: car.stops.first() }),
+    services: SideTable.filled(town.cars, Service {}),
     rng: random.new(seed),
     events,
   }
@@ -63,9 +60,6 @@ fn Controller.now(self) -> Ticks { @charging.reviews().now }
 // When the next service ends, or a gauge's alarm goes off.
 pub fn Controller.next_review(self) -> Ticks { @charging.reviews().next() }
 
-// A car's charger, or else its next stop.
-fn Controller.goal(self, car: CarId) -> PlaceId? { @charging.booking(car) else @duties[car].stop }
-
 // The exits that a car will choose from, once it has been served at the end of its wire if need be.
 inline fn Controller.fork(self, car: CarId, wire: WireId) -> Fork {
   @routes().fork(wire, @charging.heading(car))
@@ -80,7 +74,10 @@ pub inline fn Controller.act(edit self, now: Ticks) -> CarId? {
 
   @charging.move_on_to(now)
   place = @tracker.take_next()
-  if @tracker.lone_car(place) is some(car) and @goal(car) != place { return car }
+  if @tracker.lone_car(place) is some(car) and not @charging.is_due_service(car, place) {
+    return car
+  }
+
   @choose_car(place)
 }
 
@@ -108,7 +105,7 @@ fn Controller.review(edit self) {
   proved require @charging.reviews().is_under_way()
 
   while @charging.start_turn() is some(car) {
-    if @duties[car].held_until is some(time) and time <= @now() { @finish_service(car) }
+    if @services[car].held_until is some(time) and time <= @now() { @finish_service(car) }
     if @charging.stand(car) is some(event) { @recall(car, event) }
   }
 
@@ -131,18 +128,17 @@ fn Controller.place_ahead(self, car: CarId) -> PlaceId { @tracker.tracks[car].pl
 
 // Whether a car has to be served at the place ahead before it goes on.
 fn Controller.must_stop(self, car: CarId) -> Bool {
-  duty = @duties[car]
-  duty.held_until is not none or (@goal(car) == @place_ahead(car) and not duty.has_called)
+  @charging.is_due_service(car, @place_ahead(car))
 }
 
 // The stop or the charger that's holding a car.
 pub fn Controller.serving(self, car: CarId) -> PlaceId? {
-  if @duties[car].held_until is none { none } else { @place_ahead(car) }
+  if @services[car].held_until is none { none } else { @place_ahead(car) }
 }
 
 // The last time, up to `now`, at which a stop or a charger was holding a car.
 pub fn Controller.last_served(self, car: CarId, now: Ticks) -> Ticks {
-  if @duties[car].held_until is none { @duties[car].released_at } else { now }
+  if @services[car].held_until is none { @services[car].released_at } else { now }
 }
 
 // The car that has been admitted to the place ahead of this one, and isn't yet known to be out.
@@ -175,7 +171,7 @@ pub fn Controller.is_charging(self, car: CarId) -> Bool {
 fn Controller.start_service(edit self, car: CarId) {
   place = @place_ahead(car)
   match @town.places[place].kind {
-    :junction => panic("a junction is never a goal")
+    :junction => panic("no car is served at a junction")
     :stop(wait) => {
       @hold(car, wait)
       @events.push(:called(car, place))
@@ -189,28 +185,21 @@ fn Controller.start_service(edit self, car: CarId) {
 }
 
 fn Controller.hold(edit self, car: CarId, time: Ticks) {
-  @duties[car].held_until = @now() + time
+  @services[car].held_until = @now() + time
   @charging.book_review(car, (@now() + time).ceil_div(units.second))
 }
 
 fn Controller.finish_service(edit self, car: CarId) {
   place = @place_ahead(car)
-  stops = @town.cars[car].stops
   if @town.is_charger(place) {
     @charging.finish(car)
     @orders.push(:power_off(place))
     @events.push(:finished_charging(car, place))
   } else {
-    // A call is only cut short for a bus that has been sent, and that owes another once it charges.
     @charging.finish_call(car)
-    @duties[car].has_called = true
-    @duties[car].next_stop = (@duties[car].next_stop + 1) % stops.size
   }
 
-  @duties[car].released_at = @now()
-  edit duty = @duties[car]
-  duty.held_until = none
-  duty.stop = stops.get(duty.next_stop)
+  @services[car] = Service { released_at: @now() }
   @operate(place)
 }
 
@@ -234,7 +223,7 @@ fn Controller.choose_car(edit self, place: PlaceId) -> CarId? {
       request = @tracker.request(wire) else continue
       car = request.car
       if @must_stop(car) {
-        if request.is_at_coil and @duties[car].held_until is none { @start_service(car) }
+        if request.is_at_coil and @services[car].held_until is none { @start_service(car) }
         continue
       }
 
@@ -285,10 +274,9 @@ pub inline fn Controller.admit(edit self, car: CarId) -> Admission? {
   }
 
   @tracker.admit(car, exit)
-  @duties[car].has_called = false
-  (leg, next_stop) = (@tracker.leg(exit), @duties[car].next_stop)
-  if not @charging.drive_on_allowance(car, leg, exit, next_stop) {
-    if @charging.drive(car, exit, leg, next_stop) is some(event) { @events.push(event) }
+  leg = @tracker.leg(exit)
+  if not @charging.drive_on_allowance(car, leg, exit) {
+    if @charging.drive(car, exit, leg) is some(event) { @events.push(event) }
   }
 
   Admission { wire, exit }

@@ -162,17 +162,6 @@ pub fn Town.way_to_first_coil(self, car: Car) -> Length {
   @wires[car.start_wire].length - car.start_nose
 }
 
-// The stop that a bus heads for when it leaves a wire, given which of its stops was next when it
-// was admitted there. If it's to call at the wire's end, that's the stop after. Any other car has
-// none.
-pub fn Town.stop_beyond(self, car: Car, wire: WireId, next_stop: Size) -> PlaceId? {
-  claim (result is not none) == car.is_bus()
-
-  if not car.is_bus() { return none }
-  next = car.stops[next_stop]
-  if next == @wires[wire].to { car.stops[(next_stop + 1) % car.stops.size] } else { next }
-}
-
 pub fn Town.is_charger(self, place: PlaceId) -> Bool { @places[place].kind is :charger(_) }
 
 pub spec fn Town.has_charger_at(self, place: PlaceId) -> Bool {
