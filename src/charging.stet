@@ -63,7 +63,7 @@ pub type Charging { desk: Desk, accounts: SideTable<CarId, Account> = SideTable.
     }
   }
 
-spec fn Account.may_top_up(self) -> Bool { not @gauge.is_sent and not @owes_call }
+spec fn Account.may_top_up(self) -> Bool { @gauge.may_be_sent() and not @owes_call }
 
 spec fn Desk.knows_the_worst(self) -> Bool {
   every outlook in @routes.outlooks.items { outlook.worst <= @worst_trip }
@@ -75,7 +75,8 @@ spec fn Account.is_sound(self, car: Int, routes: Routes) -> Bool {
   town = routes.town
   0 <= car < town.cars.size
     and Int(@wire) < town.wires.size
-    and @gauge.is_sent == (@booking is not none or routes.chargers.is_empty())
+    and @gauge.is_sent == (@booking is not none)
+    and @gauge.has_charger == (routes.chargers.size > 0)
     and (if @booking is some(charger) { routes.chargers.has(charger) })
     and (if @owes_call { town.cars[car].is_bus() })
     and (@itinerary is not none) == town.cars[car].is_bus()
@@ -84,13 +85,13 @@ spec fn Account.is_sound(self, car: Int, routes: Routes) -> Bool {
     and @gauge.margin == town.cars[car].range * town.settings.reserve_percent / 100 + @gauge.standby
 }
 
-// A car that hasn't been sent can't run low before its alarm, here or after any wires within its
+// A car that has yet to be sent can't run low before its alarm, here or after any wires within its
 // allowance, and the alarm is sure to go off.
 spec fn Account.is_watched(self, car: Int, desk: Desk) -> Bool {
   require 0 <= car < 1 << 32, Int(@wire) < desk.routes.town.wires.size
 
   spare = @estimate(@alarm - 1) - @gauge.margin
-  @gauge.is_sent
+  not @gauge.may_be_sent()
     or (spare > desk.routes.worst_from(@wire, @onward_stop())
       and (@allowance <= @unpaid_distance
         or spare - (@allowance - @unpaid_distance) >= desk.worst_trip)
@@ -240,7 +241,7 @@ fn Charging.open_next_account(edit self) -> Event? {
   gauge = Gauge.new(car.range, range, reserve, standby, outlook, has_charger)
   level = top_up_level(town, car.range)
   var account = Account { wire, itinerary, gauge, top_up_level: level, owes_call: car.is_bus() }
-  event = account.settle(id, is_newly_sent: has_charger and gauge.is_sent, edit @desk)
+  event = account.settle(id, is_newly_sent: gauge.is_sent, edit @desk)
   @accounts.push(account)
   event
 }
@@ -346,7 +347,7 @@ pub fn Charging.drive(edit self, car: CarId, exit: WireId, distance: Length) -> 
   edit account = @accounts[car]
 
   // The gauge needs the last outlook to have allowed for this exit.
-  proof if not account.gauge.is_sent { routes.outlooks_are_right(@desk.routes, account.wire) }
+  proof if account.gauge.may_be_sent() { routes.outlooks_are_right(@desk.routes, account.wire) }
   account.catch_up(car, @desk)
   account.enter(car, exit, @desk.routes.town)
   is_newly_sent =
@@ -403,7 +404,7 @@ spec fn Account.is_paid_up(self, car: CarId, desk: Desk) -> Bool {
     and @paid_for == desk.reviews.exact_last_turn(car)
     and Int(@wire) < desk.routes.town.wires.size
     and desk.routes.is_outlook_toward(@gauge.outlook, @wire, @onward_stop())
-    and (@alarm <= @paid_for or @gauge.is_sent or desk.reviews.is_pending(car, @alarm))
+    and (@alarm <= @paid_for or not @gauge.may_be_sent() or desk.reviews.is_pending(car, @alarm))
 }
 
 // Pays for all that was skipped. The proof that `pay` is allowed is the proof that nothing that was
@@ -432,8 +433,7 @@ fn Account.settle(edit self, car: CarId, is_newly_sent: Bool, edit desk: Desk) -
     @gauge.is_sent and @gauge.outlook.trip < @gauge.range and not desk.routes.chargers.is_empty()
   }
 
-  proved require is_newly_sent
-    or @gauge.is_sent == (@booking is not none or desk.routes.chargers.is_empty())
+  proved require is_newly_sent or @gauge.is_sent == (@booking is not none)
   claim desk.stands_as(old desk) and @is_watched(Int(car), desk)
   claim @gauge == old @gauge
     and @wire == old @wire
@@ -462,14 +462,14 @@ fn Account.settle(edit self, car: CarId, is_newly_sent: Bool, edit desk: Desk) -
     event = :sent(car, offer.charger, offer.trip, @gauge.range)
   }
 
-  if @gauge.is_sent { @allowance = Int.max_value() } else { @renew(car, edit desk) }
+  if @gauge.may_be_sent() { @renew(car, edit desk) } else { @allowance = Int.max_value() }
   if desk.has_top_up_to_offer() { desk.reviews.hold_soon() }
   event
 }
 
 // Gives a car a new allowance, and a new alarm if its last has gone off or would now be too late.
 fn Account.renew(edit self, car: CarId, edit desk: Desk) {
-  proved require @is_paid_up(car, desk) and desk.knows_the_worst() and not @gauge.is_sent
+  proved require @is_paid_up(car, desk) and desk.knows_the_worst() and @gauge.may_be_sent()
   claim desk.stands_as(old desk) and @is_watched(Int(car), desk)
   claim every other in desk.due_top_up {
     (other == car and not @owes_call) or old desk.due_top_up.has(other)
@@ -535,7 +535,7 @@ pub fn Charging.try_top_up(edit self, car: CarId) -> Event? {
   claim if result is some(event) { @is_sent_in_time(car, event) }
 
   edit account = @accounts[car]
-  if account.gauge.is_sent { panic("a car that has been sent is off the list") }
+  if not account.gauge.may_be_sent() { panic("only a car that may be sent is on the list") }
   account.catch_up(car, @desk)
   if @desk.best_offer(account.wire, account.gauge).cars_booked > 0 { return none }
   account.gauge.send_early()

@@ -14,22 +14,26 @@ pub type Gauge {
   pub readonly full: Length,
   pub readonly range: Length,  // what will be left at the coil ahead
   pub readonly outlook: Outlook,
+  pub readonly has_charger: Bool,  // whether its town has one
   pub readonly is_sent: Bool = false,
   pub readonly standby: Length,  // for one second
   pub readonly margin: Length,
 }
   claim 0 <= @standby <= @margin
+  claim if @is_sent { @has_charger }
 
-  // A car that hasn't been sent to charge can take any exit that it may, and still reach a charger.
-  claim @is_sent or @range > @outlook.worst + @margin
+  // A car that has yet to be sent can take any exit that it may, and still reach a charger.
+  claim if @may_be_sent() { @range > @outlook.worst + @margin }
+
+// A car is only sent once for each charge, and a town with no charger has nowhere to send it.
+pub fn Gauge.may_be_sent(self) -> Bool { @has_charger and not @is_sent }
 
 // The least range with which a car can be left to itself, through the next second.
 pub fn range_needed(outlook: Outlook, reserve: Length, standby: Length) -> Length {
   outlook.worst + reserve + 2 * standby + 1
 }
 
-// A gauge that has `range` left at its car's first coil, and starts as sent if that's low. A town
-// with no charger has nowhere to send a car, so there every gauge starts as if it had been sent.
+// A gauge that has `range` left at its car's first coil, and starts as sent if that's low.
 pub fn Gauge.new(
   full: Length,
   range: Length,
@@ -42,12 +46,13 @@ pub fn Gauge.new(
   require not has_charger or full >= range_needed(outlook, reserve, standby)
   require not has_charger or range > outlook.trip
   claim result.full == full and result.range == range and result.outlook == outlook
-  claim result.is_sent == (not has_charger or range <= outlook.worst + result.margin)
+  claim result.has_charger == has_charger
+  claim result.is_sent == (has_charger and range <= outlook.worst + result.margin)
   claim result.standby == standby and result.margin == reserve + standby
 
   margin = reserve + standby
-  is_sent = not has_charger or range <= outlook.worst + margin
-  Gauge { full, range, outlook, is_sent, standby, margin }
+  is_sent = has_charger and range <= outlook.worst + margin
+  Gauge { full, range, outlook, has_charger, is_sent, standby, margin }
 }
 
 // The range at which the car has to be sent, if the worst exit ahead means this long a trip.
@@ -55,8 +60,9 @@ pub fn Gauge.sending_level(self, worst: Length) -> Length { worst + @margin }
 
 // Pays for wires and seconds that have gone by, in none of which the car had to be sent.
 pub fn Gauge.pay(edit self, amount: Length, outlook: Outlook) {
-  require @is_sent or @range - amount > @sending_level(outlook.worst)
-  proved require @is_sent or @range - amount > outlook.worst + @margin
+  // Callers have to prove this, and the `require` also checks it on each call, as in `drive`.
+  require not @may_be_sent() or @range - amount > outlook.worst + @margin
+  proved require not @may_be_sent() or @range - amount > outlook.worst + @margin
   claim @range == old @range - amount and @outlook == outlook and @is_sent == old @is_sent
 
   @range -= amount
@@ -69,30 +75,32 @@ pub fn Gauge.stand(edit self) -> Bool {
   claim result == (@is_sent and not old @is_sent)
   claim if result { @outlook.trip < @range <= @outlook.worst + @margin }
 
+  is_newly_sent = @may_be_sent() and @range - @standby <= @outlook.worst + @margin
   @range -= @standby
-  was_sent = @is_sent
-  if @range <= @outlook.worst + @margin { @is_sent = true }
-  @is_sent and not was_sent
+  if is_newly_sent { @is_sent = true }
+  is_newly_sent
 }
 
 // Pays for the way to the next coil. Returns true if the car has to be sent to charge now.
 pub fn Gauge.drive(edit self, distance: Length, outlook: Outlook) -> Bool {
-  require @is_sent or distance + outlook.trip <= @outlook.worst
-  proved require @is_sent or distance + outlook.trip <= @outlook.worst
+  // The real controller has to prove this, but a `proved require` never runs. So it's a `require`
+  // too, which holds the plain version in the tests to it.
+  require not @may_be_sent() or distance + outlook.trip <= @outlook.worst
+  proved require not @may_be_sent() or distance + outlook.trip <= @outlook.worst
   claim @range == old @range - distance and @outlook == outlook
   claim result == (@is_sent and not old @is_sent)
   claim if result { outlook.trip + @margin < @range <= outlook.worst + @margin }
 
+  is_newly_sent = @may_be_sent() and @range - distance <= outlook.worst + @margin
   @range -= distance
   @outlook = outlook
-  was_sent = @is_sent
-  if @range <= @outlook.worst + @margin { @is_sent = true }
-  @is_sent and not was_sent
+  if is_newly_sent { @is_sent = true }
+  is_newly_sent
 }
 
 // Sends a car to charge before it has to go.
 pub fn Gauge.send_early(edit self) {
-  require not @is_sent
+  require @may_be_sent()
   claim @is_sent and @outlook.trip < @range
 
   @is_sent = true

@@ -22,6 +22,12 @@ test "a car that's low at its first coil starts as sent" {
   expect gauge.is_sent == (range <= 70)
 }
 
+test "in a town with no charger, a car is never sent" {
+  var gauge = Gauge.new(100, 11, reserve: 20, standby: 10, outlook: near, has_charger: false)
+  expect not gauge.is_sent
+  expect not gauge.stand() and not gauge.drive(90, near) and not gauge.is_sent
+}
+
 // Takes the trip to each charger and its number of cars, and returns the position of the chosen
 // one.
 fn choice(chargers: [(Int, Int)], range: Int) -> Int? {

@@ -52,15 +52,10 @@ pub fn Charging.booking(self, car: CarId) -> PlaceId? { @bookings[car] }
 
 pub fn Charging.estimate(self, car: CarId) -> Length { @gauges[car].range }
 
-// These three return true if the car has to be sent now. A town with no charger has nowhere to send
-// it.
-pub fn Charging.starts_low(self, car: CarId) -> Bool {
-  @gauges[car].is_sent and not @chargers.is_empty()
-}
+// These three return true if the car has to be sent now.
+pub fn Charging.starts_low(self, car: CarId) -> Bool { @gauges[car].is_sent }
 
-pub fn Charging.stand(edit self, car: CarId) -> Bool {
-  @gauges[car].stand() and not @chargers.is_empty()
-}
+pub fn Charging.stand(edit self, car: CarId) -> Bool { @gauges[car].stand() }
 
 pub fn Charging.drive(
   edit self,
@@ -71,7 +66,7 @@ pub fn Charging.drive(
   routes: Routes,
 ) -> Bool {
   ahead = outlook(@town, routes, @town.cars[car], to, next_stop)
-  not @chargers.is_empty() and @gauges[car].drive(distance, ahead)
+  @gauges[car].drive(distance, ahead)
 }
 
 // Books a charger for a car whose next coil is that of `wire`.
