@@ -17,7 +17,7 @@ import ./units { Length, Ticks, never_again }
 pub const far: Length = 1 << 40
 
 // The reading of a car's next sensor while it has none to reach.
-pub const no_sensor: Length = Int.max_value()
+pub const nothing_to_trip: Length = Int.max_value()
 
 // A glide covers no more than this many ticks' worth of top speed. Gaining that speed can cost 63
 // more, and the glide should end within the agenda's horizon.
@@ -27,8 +27,10 @@ const longest_glide: Ticks = agenda.horizon - 66
 const sweep_interval: Ticks = 1 << 14
 
 pub data Driver {
-  coil: Length,                // the reading at which the next live stop coil holds the car
-  sensor: Length = no_sensor,  // the reading at which it trips the next sensor that isn't reported
+  coil: Length,  // the reading at which the next live stop coil holds the car
+
+  // The reading at which it trips the next sensor that isn't reported.
+  sensor: Length = nothing_to_trip,
 
   // The car may drive until its odometer is `lead` past that of the car whose tail light it last
   // saw. If that one has gone on, the coil is nearer, so there's no need to forget it.
@@ -425,7 +427,7 @@ pub inline fn Fleet.schedule(edit self, car: CarId, is_clear: Bool, sensor: Leng
   @drivers[car].sensor = sensor
   Plan { motor, reach, .. } = @drivers[car].plan
   spec ahead = @drivers[@drivers[car].leader].plan
-  if sensor == no_sensor and is_clear {
+  if sensor == nothing_to_trip and is_clear {
     proof glide_stays_behind(@drivers[car], @drivers[car].coil, never_again, ahead, @now)
     @leave_until(car, never_again)
   } else if reach > motor.odometer {

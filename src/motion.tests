@@ -24,7 +24,7 @@ fn Road.plan(edit self, car: CarId) {
   is_clear = @fleet.look_ahead(car, @fleet.least_light(car))
   driver = @fleet.drivers[car]
   next = @sensor_spacing.map(spacing => (driver.plan.reach + 1).round_up(spacing))
-  sensor = if next is some(reading) and reading <= driver.coil { reading } else { no_sensor }
+  sensor = if next is some(reading) and reading <= driver.coil { reading } else { nothing_to_trip }
   @fleet.schedule(car, is_clear, sensor)
   @plans += 1
 }
@@ -139,7 +139,7 @@ test "cars with sensors and flat batteries pass no light or coil, and match the 
     (leader, lead) = if index == 0 { (first, far) } else { (CarId(Int(behind) % index), gap) }
     coil = if index == 0 { 300 * millimetre } else { metre }
     road.fleet.add(Motor.new(top_speed, battery, standby: 900), coil, leader, lead)
-    model.add(top_speed, coil, no_sensor, battery, standby: 900)
+    model.add(top_speed, coil, nothing_to_trip, battery, standby: 900)
     model.follow(CarId(index), leader, lead)
   }
 

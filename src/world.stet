@@ -488,7 +488,7 @@ inline fn World.trip_usual_sensors(edit self, car: CarId, edit listener: any Lis
 
   // No glide goes right up to a coil.
   coil = lane.sensors[coil_sensor]
-  if coil == signals.no_sensor { motion.no_sensor } else { origin + coil }
+  if coil == signals.no_sensor { motion.nothing_to_trip } else { origin + coil }
 }
 
 // Reports the sensors that a car trips within its reach, and returns the reading of the next one.
@@ -503,7 +503,7 @@ fn World.trip_sensors(edit self, car: CarId, edit listener: any Listener) -> Len
     sensors = @lanes[previous.wire].sensors[..coil_sensor]
     next =
       trip.along(previous, sensors, edit progress.previous, edit progress.last_pulse, edit listener)
-    if next != motion.no_sensor { return next }
+    if next != motion.nothing_to_trip { return next }
     progress.previous = coil_sensor
   }
 
@@ -554,5 +554,5 @@ inline fn Trip.along(
     listener.hear(:pulse(Pulse { wire: stretch.wire, sensor, at }))
   }
 
-  motion.no_sensor
+  motion.nothing_to_trip
 }

@@ -19,7 +19,7 @@ data Progress {
 }
 
 // The reading of a car's next sensor while it has none to reach.
-const no_sensor: Length = Int.max_value()
+const nothing_to_trip: Length = Int.max_value()
 
 pub type World {
   town: read Town,
@@ -207,5 +207,8 @@ fn World.aim_at_next_sensor(edit self, car: CarId) {
   }
 
   position = @sensors[progress.wire].get(progress.next_sensor)
-  @fleet.set_sensor(car, if position is some(ahead) { progress.origin + ahead } else { no_sensor })
+  @fleet.set_sensor(
+    car,
+    if position is some(ahead) { progress.origin + ahead } else { nothing_to_trip },
+  )
 }
