@@ -5,29 +5,35 @@ part proofs/agenda
 import ./town { CarId }
 import ./units { Ticks, never_again }
 
-// A point within a tick. Each car has 32 of them in every tick, after those of the cars before it.
+// A point within a tick. Each car has its own in every tick, after those of the cars before it.
 pub type Instant = Int
 
 const instant_bits = 5
+const instants_per_car = 1 << instant_bits
 
-// An agenda has a bit for each car in each of this many ticks, and reuses them as time goes by. It
-// searches them in groups of 64 words, and a group that's being searched can't be reused yet.
+// An agenda has a one-bit mark for each car in each of this many ticks, and reuses them as time
+// goes by. It searches them in groups of 64 words, and a group that's being searched can't be
+// reused yet.
 const span: Ticks = 512
 const group_bits = 12
+const marks_per_group = 1 << group_bits
+const instants_per_group = marks_per_group * instants_per_car
+
+// How many bits of an instant are for its car's id.
 const least_car_bits = 5
+const most_car_bits = 32
 
 // How far ahead of the present a car can be due.
 pub const horizon: Ticks = span - (1 << (group_bits - least_car_bits)) - 1
 
-// A car's id has 32 bits at most.
-type TickBits = Int where least_car_bits + instant_bits <= it <= 32 + instant_bits
-type PerTick = Instant where 0 < it <= 1 << (32 + instant_bits)
+type TickBits = Int where least_car_bits + instant_bits <= it <= most_car_bits + instant_bits
+type PerTick = Instant where 0 < it <= 1 << (most_car_bits + instant_bits)
 
 // Converts between ticks and instants, which depends on the number of cars.
 pub type Dial { tick_bits: TickBits, per_tick: PerTick }
   claim @per_tick == 1 << @tick_bits
 
-pub spec fn Dial.has_room_for(self, cars: Int) -> Bool { cars * (1 << instant_bits) <= @per_tick }
+pub spec fn Dial.has_room_for(self, cars: Int) -> Bool { cars * instants_per_car <= @per_tick }
 
 pub fn Dial.new(cars: Size) -> Dial {
   tick_bits = max(u64(max(cars - 1, 0)).bit_width(), least_car_bits) + instant_bits
@@ -37,7 +43,7 @@ pub fn Dial.new(cars: Size) -> Dial {
 pub fn Dial.has_instants_for(self, car: CarId) -> Bool {
   claim result == @has_room_for(Int(car) + 1)
 
-  (Int(car) + 1) * (1 << instant_bits) <= @per_tick
+  (Int(car) + 1) * instants_per_car <= @per_tick
 }
 
 // A car's first instant in a tick.
@@ -48,7 +54,7 @@ pub fn Dial.instant(self, tick: Ticks, car: CarId) -> Instant {
 }
 
 pub spec fn Dial.exact_instant(self, tick: Ticks, car: Int) -> Instant {
-  tick * @per_tick + car * (1 << instant_bits)
+  tick * @per_tick + car * instants_per_car
 }
 
 pub fn Dial.last_instant(self, tick: Ticks) -> Instant { (tick + 1) * @per_tick - 1 }
@@ -68,12 +74,12 @@ pub type Agenda {
   // The first instant of the car that's due next.
   pub readonly first: Instant = never_again,
 } where groups.size > 0 and words.size == 64 * groups.size
-  claim is_mask(@groups.size - 1) and @groups.size <= 1 << 32
-  claim @first == never_again or (@first >= 0 and @first % 32 == 0)
+  claim is_mask(@groups.size - 1) and @groups.size <= 1 << most_car_bits
+  claim @first == never_again or (@first >= 0 and @first % instants_per_car == 0)
   claim are_grouped(@words, @groups)
 
 pub spec fn Agenda.suits(self, dial: Dial) -> Bool {
-  @groups.size * (1 << (instant_bits + group_bits)) == span * dial.per_tick
+  @groups.size * instants_per_group == span * dial.per_tick
 }
 
 // Whether a car is sure to be given out by a tick.
@@ -83,7 +89,7 @@ pub spec fn Agenda.holds(self, dial: Dial, tick: Ticks, car: Int) -> Bool {
 }
 
 spec fn Agenda.has(self, instant: Instant) -> Bool {
-  0 <= @first <= instant and is_marked(@words, instant / 32)
+  0 <= @first <= instant and is_marked(@words, instant / instants_per_car)
 }
 
 pub fn Agenda.new(dial: Dial) -> Agenda {
@@ -137,19 +143,24 @@ pub inline fn Agenda.remove_first(edit self) {
   }
 
   prove are_grouped(@words, @groups)
-  prove every later in bit + 1..bit + 4096 * @groups.size {
+  prove every later in bit + 1..bit + marks_per_group * @groups.size {
     if is_marked(old @words, later) { is_marked(@words, later) }
   }
 
   last_group = group + @groups.size - 1
   while words_in_use == 0 {
-    invariant bit / 4096 <= group <= last_group and words_in_use == @groups[group % @groups.size]
-    invariant every passed in bit / 4096..group { @groups[passed % @groups.size] == 0 }
+    invariant bit / marks_per_group <= group <= last_group
+      and words_in_use == @groups[group % @groups.size]
+    invariant every passed in bit / marks_per_group..group { @groups[passed % @groups.size] == 0 }
 
     if group == last_group {
-      prove every later in bit + 1..bit + 4096 * @groups.size { not is_marked(@words, later) } by {
+      prove every later in bit + 1..bit + marks_per_group * @groups.size {
+        not is_marked(@words, later)
+      } by {
         is_in_its_group(@words, @groups, later)
-        if later / 4096 > last_group { comes_round(later / 4096, @groups.size) }
+        if later / marks_per_group > last_group {
+          comes_round(later / marks_per_group, @groups.size)
+        }
       }
 
       @first = never_again
@@ -170,12 +181,13 @@ pub inline fn Agenda.remove_first(edit self) {
     is_clear_below_lowest(@words[next_word % @words.size], later % 64)
   }
 
-  @first = next_bit * (1 << instant_bits)
+  @first = next_bit * instants_per_car
 }
 
 pub spec fn Agenda.lost_only_first(self, earlier: Agenda) -> Bool {
   @groups.size == earlier.groups.size and every other: Instant {
-    is_in_span = earlier.first + 32 <= other < earlier.first + @groups.size * (1 << 17)
+    is_in_span =
+      earlier.first + instants_per_car <= other < earlier.first + @groups.size * instants_per_group
     if is_in_span and earlier.has(other) { @has(other) }
   }
 }

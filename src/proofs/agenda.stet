@@ -55,8 +55,8 @@ proof fn is_clear_below_lowest(word: u64, at: Int) {
 
 proof fn is_in_its_group(words: [u64], groups: [u64], bit: Int) {
   require are_grouped(words, groups), is_marked(words, bit)
-  claim has_bit(groups[bit / 4096 % groups.size], bit / 64 % 64)
-    and groups[bit / 4096 % groups.size] != 0
+  claim has_bit(groups[bit / marks_per_group % groups.size], bit / 64 % 64)
+    and groups[bit / marks_per_group % groups.size] != 0
 }
 
 // What a fleet needs, in ticks and cars.
@@ -77,5 +77,5 @@ pub proof fn removing_keeps(before: Agenda, after: Agenda, dial: Dial, tick: Tic
   claim after.holds(dial, tick, car)
 
   instant = dial.exact_instant(tick, car)
-  prove before.first + 32 <= instant < before.first + span * dial.per_tick
+  prove before.first + instants_per_car <= instant < before.first + span * dial.per_tick
 }
