@@ -5,6 +5,7 @@ import ./agenda { Dial, Instant }
 import ./charging { Charging }
 import ./events { Event }
 import ./routes { Fork, Routes }
+import ./sidings
 import ./signals { Admission, Listener, Order, Signal }
 import ./town { CarId, PlaceId, Town, WireId }
 import ./tracker { Request, Track, Tracker }
@@ -158,7 +159,7 @@ pub fn Controller.list_awaited(self, car: CarId, edit awaited: List<CarId>) {
   if fork.count == 1 { return awaited.push(@tracker.last_car(fork.exits[0])) }
   exits = @routes().exits(wire)
   for exit in exits {
-    if routes.suits_roaming(exits, exit, @routes().is_siding) {
+    if sidings.suits_roaming(exits, exit, @routes().is_siding) {
       awaited.push(@tracker.last_car(exit))
     }
   }
@@ -283,7 +284,7 @@ pub inline fn Controller.admit(edit self, car: CarId) -> Admission? {
 }
 
 fn Controller.can_roam_to(self, exits: [WireId], exit: WireId) -> Bool {
-  @tracker.has_room(exit) and routes.suits_roaming(exits, exit, @routes().is_siding)
+  @tracker.has_room(exit) and sidings.suits_roaming(exits, exit, @routes().is_siding)
 }
 
 inline fn Controller.has_open_exit(self, wire: WireId, fork: Fork) -> Bool {

@@ -1,11 +1,12 @@
 import sim
 import tasks
 import ./plain/routes as plain
+import ./searches { Signpost }
 import ./town_file
 import ./towns
 
 fn Routes.signpost(self, from: WireId, goal: PlaceId) -> Signpost? {
-  signposts_to(@switches, measure_legs(@town), goal)[@switches.after[from]]
+  searches.signposts_to(@switches, searches.measure_legs(@town), goal)[@switches.after[from]]
 }
 
 test "signposts point along the shortest way, counting the junctions" {

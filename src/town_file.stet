@@ -1,7 +1,7 @@
 // Builds a town from its file, and refuses one that couldn't be run.
 import graph
 import ./gauge { Outlook }
-import ./routes
+import ./searches
 import ./statements { Problem, Statement }
 import ./switches { SwitchId, Switches }
 import ./town { Car, Place, PlaceId, PlaceKind, Town, Wire, WireId, following_gap }
@@ -59,7 +59,7 @@ pub fn parse(text: Str) -> Town {
   switches = Switches.new(builder.town)
   check_turns(builder.town, switches)
   if not builder.town.chargers().is_empty() {
-    outlooks = routes.find_outlooks(switches)
+    outlooks = searches.find_outlooks(switches)
     check_ranges(builder.town, outlooks)
     builder.check_charges(switches, outlooks)
   }

@@ -1,7 +1,8 @@
 // The routes from each wire's coil, worked out a turn at a time. Only the signposts are the real
-// routes', as either of two equal ways would do, and src/routes.tests holds them to `best_ways`.
+// searches', as either of two equal ways would do, and src/routes.tests holds them to `best_ways`.
 import ../gauge { Outlook }
-import ../routes as real_routes { Signpost }
+import ../searches { Signpost }
+import ../switches { Switches }
 import ../town { PlaceId, Town, WireId }
 import ../units { Length }
 
@@ -15,15 +16,14 @@ pub data Routes {
 }
 
 pub fn Routes.new(town: Town) -> Routes {
-  real = real_routes.Routes.new(town)
+  switches = Switches.new(town)
   wires = List.filled_by(town.wires.size, index => WireId(index))
   exits = find_exits(town)
   Routes {
     signposts: List.filled_by(town.places.size, goal => {
       if town.places[goal].kind is :junction { return List<Signpost?>() }
-      by_switch =
-        real_routes.signposts_to(real.switches, real_routes.measure_legs(town), PlaceId(goal))
-      wires.map(wire => by_switch[real.switches.after[wire]])
+      by_switch = searches.signposts_to(switches, searches.measure_legs(town), PlaceId(goal))
+      wires.map(wire => by_switch[switches.after[wire]])
     }),
     outlooks: find_outlooks(town, exits),
     is_siding: find_sidings(town, exits),
