@@ -23,17 +23,49 @@ data Tables {
   trips: List<u32>,
 }
 
-// `column` is for a goal that's a charger.
-fn Tables.add_goal(edit self, switches: Switches, legs: Legs, goal: PlaceId, column: Size) {
-  @row_starts.push(@exits.size)
-  for from, entry in searches.signposts_to(switches, legs, goal).items {
-    if switches.town.is_charger(goal) {
-      trip = if switches.all[from].place == goal { 0 } else { entry?.distance }
-      if trip is some(length) and length <= units.Measure.range.high {
-        @trips[from * @columns + column] = u32(length / millimetre)
-      }
-    }
+fn Tables.new(
+  switches: Switches,
+  is_siding: SideTable<WireId, Bool>,
+  chargers: [PlaceId],
+) -> Tables {
+  town = switches.town
+  var tables = Tables {
+    roaming_forks: find_roaming_forks(switches, is_siding),
+    columns: chargers.size,
+    trips: List.filled(switches.all.size * chargers.size, out_of_range),
+  }
 
+  tables.exits.reserve(switches.all.size * town.places.count(place => place.kind is not :junction))
+  legs = searches.measure_legs(town)
+  var column = 0
+  for goal: PlaceId, _ in town.places {
+    signposts = searches.signposts_to(switches, legs, goal)
+    tables.add_exits(switches, signposts)
+    if town.is_charger(goal) {
+      tables.set_trips(switches, goal, column, signposts)
+      column += 1
+    }
+  }
+
+  tables
+}
+
+fn find_roaming_forks(
+  switches: Switches,
+  is_siding: SideTable<WireId, Bool>,
+) -> SideTable<WireId, Fork> {
+  forks = SideTable<SwitchId, Fork>.filled_by(switches.all, switch => {
+    exits = switch.exits.filter(exit => sidings.suits_roaming(switch.exits, exit, is_siding))
+    Fork { exits: [exits[0], exits[min(exits.size - 1, 1)]], count: u32(exits.size) }
+  })
+
+  SideTable.filled_by(switches.after.items, switch => forks[switch])
+}
+
+// Adds the next place's row.
+fn Tables.add_exits(edit self, switches: Switches, signposts: Signposts) {
+  @row_starts.push(@exits.size)
+  for from, entry in signposts.items {
     exit = entry?.exit else {
       @exits.push(no_way)
       continue
@@ -42,6 +74,21 @@ fn Tables.add_goal(edit self, switches: Switches, legs: Legs, goal: PlaceId, col
     position = switches.all[from].exits.partition_point(other => other < exit)
     if position >= far_exit { @far_positions[@exits.size] = position }
     @exits.push(u8(min(position, far_exit)))
+  }
+}
+
+fn Tables.set_trips(
+  edit self,
+  switches: Switches,
+  charger: PlaceId,
+  column: Size,
+  signposts: Signposts,
+) {
+  for from, entry in signposts.items {
+    trip = if switches.all[from].place == charger { 0 } else { entry?.distance }
+    if trip is some(length) and length <= units.Measure.range.high {
+      @trips[from * @columns + column] = u32(length / millimetre)
+    }
   }
 }
 

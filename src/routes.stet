@@ -3,7 +3,7 @@
 part route_tables, route_checks, proofs/routes
 
 import ./gauge { Outlook }
-import ./searches { Legs }
+import ./searches { Signposts }
 import ./sidings
 import ./switches { SwitchId, Switches }
 import ./town { PlaceId, Town, WireId }
@@ -94,21 +94,8 @@ pub fn Routes.new(town: Town) -> Routes {
 
   switches = Switches.new(town)
   is_siding = sidings.find(switches)
-  forks = SideTable<SwitchId, Fork>.filled_by(switches.all, switch => {
-    exits = switch.exits.filter(exit => sidings.suits_roaming(switch.exits, exit, is_siding))
-    Fork { exits: [exits[0], exits[min(exits.size - 1, 1)]], count: u32(exits.size) }
-  })
-
-  roaming_forks = SideTable<WireId, Fork>.filled_by(switches.after.items, switch => forks[switch])
   chargers = town.chargers()
-  trips = List.filled(switches.all.size * chargers.size, out_of_range)
-  var tables = Tables { roaming_forks, columns: chargers.size, trips }
-  tables.exits.reserve(switches.all.size * town.places.count(place => place.kind is not :junction))
-  legs = searches.measure_legs(town)
-  for goal: PlaceId, _ in town.places {
-    tables.add_goal(switches, legs, goal, chargers.partition_point(charger => charger < goal))
-  }
-
+  tables = Tables.new(switches, is_siding, chargers)
   outlooks = searches.find_outlooks(switches)
   if outlooks.items.size != switches.all.size { panic("each switch has an outlook") }
   check_forks(switches, tables)

@@ -9,11 +9,8 @@ import ./units { Length, millimetre }
 // goal the distance is 0, and the exit is the shortest way round to it again.
 pub data Signpost { exit: WireId, distance: Length }
 
-// Added to the cost of driving over a charger. It's about 2,000 km.
-const charger_toll: u32 = 1 << 31
-
 // What the searches need to know of a wire. They read it once for each goal, so it's kept small.
-pub data Leg { millimetres: u32, is_to_charger: Bool }
+pub data Leg { millimetres: u32, is_from_charger: Bool, is_to_charger: Bool }
 
 pub type Legs = SideTable<WireId, Leg>
 
@@ -22,6 +19,7 @@ pub fn measure_legs(town: Town) -> Legs {
   for id: WireId, wire in town.wires {
     legs.push(Leg {
       millimetres: u32(town.leg(id) / millimetre),
+      is_from_charger: town.is_charger(wire.from),
       is_to_charger: town.is_charger(wire.to),
     })
   }
@@ -29,34 +27,37 @@ pub fn measure_legs(town: Town) -> Legs {
   legs
 }
 
-// A car that passes a charger has to wait for any that's charging there. So a bus only does it if
-// there's no other way, and a car that's going to charge never does. A junction is never a goal, so
-// its table is empty.
-pub fn signposts_to(
-  switches: Switches,
-  legs: Legs,
-  goal: PlaceId,
-) -> SideTable<SwitchId, Signpost?> {
-  town = switches.town
-  if town.places[goal].kind is :junction { return SideTable.new() }
-  var signposts = search_back_from(switches, legs, goal, wire => {
-    if not legs[wire].is_to_charger or town.wires[wire].to == goal {
-      legs[wire].millimetres
-    } else if town.is_charger(goal) {
-      none
-    } else {
-      legs[wire].millimetres + charger_toll
-    }
-  })
+// A switch has no signpost if it has no way to the goal.
+pub type Signposts = SideTable<SwitchId, Signpost?>
 
-  // A way also passes the place that it starts at.
-  if town.is_charger(goal) {
-    for start in switches.at(place => place != goal and town.is_charger(place)) {
-      signposts[start] = none
-    }
+// A junction is never a goal, so its table is empty.
+pub fn signposts_to(switches: Switches, legs: Legs, goal: PlaceId) -> Signposts {
+  match switches.town.places[goal].kind {
+    :junction => SideTable.new()
+    :stop(_) => signposts_to_stop(switches, legs, goal)
+    :charger(_) => signposts_to_charger(switches, legs, goal)
   }
+}
 
-  signposts
+// Added to a bus's cost of driving over a charger. It's about 2,000 km.
+const charger_toll: u32 = 1 << 31
+
+// A bus that passes a charger has to wait for any car that's charging there, so it passes as few as
+// it can.
+fn signposts_to_stop(switches: Switches, legs: Legs, stop: PlaceId) -> Signposts {
+  search_back_from(switches, legs, stop, wire => {
+    leg = legs[wire]
+    if leg.is_to_charger { leg.millimetres + charger_toll } else { leg.millimetres }
+  })
+}
+
+// A car that has been sent to one charger never goes through another, so it takes no wire out of
+// one.
+fn signposts_to_charger(switches: Switches, legs: Legs, charger: PlaceId) -> Signposts {
+  search_back_from(switches, legs, charger, wire => {
+    leaves_another = legs[wire].is_from_charger and switches.town.wires[wire].from != charger
+    if leaves_another { none } else { legs[wire].millimetres }
+  })
 }
 
 // A wire that has no cost is never taken.
@@ -65,7 +66,7 @@ fn search_back_from(
   legs: Legs,
   goal: PlaceId,
   cost: fn(WireId) -> u32?,
-) -> SideTable<SwitchId, Signpost?> {
+) -> Signposts {
   var signposts = SideTable<SwitchId, Signpost?>.filled(switches.all, none)
   var distances = SideTable<SwitchId, Length>.filled(switches.all, 0)
   var search = graph.Search.new(switches.all.size)
