@@ -3,8 +3,9 @@ import unicode
 import ./causes { Cause }
 import ./events { Event }
 import ./jams { Jam }
+import ./routes { Routes }
 import ./simulation { Simulation }
-import ./town { CarId, Town }
+import ./town { CarId, PlaceId, Town, WireId }
 import ./units { Ticks, clock_text, metres_text }
 
 data CarTotals { calls: Int = 0, charges: Int = 0 }
@@ -68,12 +69,7 @@ pub fn Report.text(self, run: Simulation) -> Text {
     @flat_list(),
   ]
 
-  hidden = run.controller.routes().hidden_chargers().map(charger => {
-    name = @town.places[charger].name
-    "{name} can only be reached through another charger, so it may stand idle.\n"
-  })
-
-  if not hidden.is_empty() { parts.push(hidden.join("")) }
+  if @charger_warnings(run.controller.routes()) is some(warnings) { parts.push(warnings) }
   parts.join("\n")
 }
 
@@ -101,6 +97,24 @@ fn Report.jam_table(self) -> Text {
 fn Report.flat_list(self) -> Text {
   if @flat_lines.is_empty() { return "No flat batteries.\n" }
   "{@flat_lines.size.with_noun("flat battery", "flat batteries")}:\n{@flat_lines.join("\n")}\n"
+}
+
+fn Report.charger_warnings(self, routes: Routes) -> Text? {
+  lines = routes.chargers.filter(charger => is_behind_another(charger, routes)).map(charger => {
+    name = @town.places[charger].name
+    "{name} can only be reached through another charger, so it may stand idle.\n"
+  })
+
+  if lines.is_empty() { none } else { lines.join("") }
+}
+
+// Whether every way to a charger, from a wire that isn't a siding, passes another.
+fn is_behind_another(charger: PlaceId, routes: Routes) -> Bool {
+  for wire: WireId, _ in routes.town.wires {
+    if not routes.is_siding[wire] and routes.can_reach(charger, wire) { return false }
+  }
+
+  true
 }
 
 fn Report.car_table(self, run: Simulation) -> Text {

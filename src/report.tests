@@ -1,6 +1,5 @@
 import ./plain/routes as plain_routes
 import ./plain/simulation as plain
-import ./town { WireId }
 import ./town_file
 import ./towns
 import ./units { metre, minute, second }

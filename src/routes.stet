@@ -152,15 +152,8 @@ pub fn Routes.trip(self, column: Size, from: WireId) -> Length? {
   @tables.trip(Int(@switches.after[from]), column)
 }
 
-// The chargers that every way from a wire that isn't a siding has to pass another to reach.
-pub fn Routes.hidden_chargers(self) -> List<PlaceId> {
-  @chargers.filter(charger => {
-    for wire: WireId, street in @town.wires {
-      if @is_siding[wire] { continue }
-      way = @tables.exit_toward(@switches, charger, Int(@switches.after[wire]))
-      if street.to == charger or way is not none { return false }
-    }
-
-    true
-  })
+// Whether a car on a wire can get to a charger without passing another.
+pub fn Routes.can_reach(self, charger: PlaceId, from: WireId) -> Bool {
+  @town.wires[from].to == charger
+    or @tables.exit_toward(@switches, charger, Int(@switches.after[from])) is not none
 }
