@@ -21,19 +21,27 @@ pub type Statement {
   pub readonly keyword: Keyword,
   pub readonly name: Str,
   unread: Map<Str, Str>,
+  odd_word: Str? = none,  // that's left over from the pairs
 }
 
 // A line that's known to be a statement. A whole file's statements would take more memory than the
 // run does, so each is read again when it's needed.
 pub type Line { number: Int, pub readonly keyword: Keyword, code: Str }
 
-pub fn split(text: Str) -> List<Line> {
+// A line with a word left over is refused. The fault may be in an earlier pair, so `check_pairs` is
+// asked first, and can fail with a better message.
+pub fn split(text: Str, check_pairs: fn(edit Statement) fails Problem) -> List<Line> {
   var lines = List<Line>()
   for index, line in text.trim_prefix("\u{feff}").lines() {
     (code, _) = line.cut('#')
     if code.is_blank() { continue }
-    keyword = read_line(index + 1, code).keyword
-    lines.push(Line { number: index + 1, keyword, code })
+    var statement = read_line(index + 1, code)
+    if statement.odd_word is some(word) {
+      check_pairs(edit statement)
+      fail statement.problem("'{word}' has no value")
+    }
+
+    lines.push(Line { number: index + 1, keyword: statement.keyword, code })
   }
 
   lines
@@ -56,9 +64,8 @@ fn read_line(line: Int, code: Str) -> Statement {
 
   for pair in words[2..].chunks(2) {
     [key, value] = pair else {
-      // A word is left over from `charge 40 %`, but it's the share that's at fault.
-      if keyword is :car | :bus { _ = statement.amount("charge", :charge, 100) }
-      fail statement.problem("'{pair[0]}' has no value")
+      statement.odd_word = pair[0]
+      break
     }
 
     if statement.unread.has(key) { fail statement.problem("'{key}' is given twice") }

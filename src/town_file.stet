@@ -31,7 +31,7 @@ type Builder {
 }
 
 pub fn parse(text: Str) -> Town {
-  var builder = Builder {}, lines = statements.split(text)
+  var builder = Builder {}, lines = statements.split(text, check_split_share)
 
   // Places come before wires, and wires before cars, so a file can have them in any order.
   lines.sort_by(line => line.keyword.stage)
@@ -179,7 +179,7 @@ fn Builder.add_car(edit self, edit statement: Statement) {
   top_speed = statement.amount("speed", :speed, usual_speed)
   range = statement.amount("range", :range, default_range)
   capacity = range - range * statement.amount("wear", :share, 0) / 100
-  charge_percent = statement.amount("charge", :charge, 100)
+  charge_percent = read_charge(edit statement)
   stops: List<PlaceId> = if is_bus { @find_stops(edit statement) } else { [] }
   wire_name = statement.word("on")
   start_wire = @find_wire(wire_name, statement)
@@ -201,6 +201,13 @@ fn Builder.add_car(edit self, edit statement: Statement) {
     start_wire,
     start_nose,
   })
+}
+
+fn read_charge(edit statement: Statement) -> Int { statement.amount("charge", :charge, 100) }
+
+// A word is left over from `charge 40 %`, but it's the share that's at fault.
+fn check_split_share(edit statement: Statement) {
+  if statement.keyword is :car | :bus { _ = read_charge(edit statement) }
 }
 
 // Cars can't turn round or back up, so there has to be a way from every place to every other.

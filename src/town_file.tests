@@ -94,6 +94,12 @@ test problem_with {
   "junction C charge 40%"               => "6: junction C: 'charge' doesn't belong here"
 }
 
+test "a charge that leaves a word over is reported ahead of what the other lines describe" {
+  expect problem_with("junction A\ncar a on West charge 40 %\nroad X")
+    == "7: car a: 'charge' needs a share from 1% to 100%, not '40'"
+  expect problem_with("junction C charge 40 %") == "6: junction C: '%' has no value"
+}
+
 // From West's coil, the charger is 1.08m away. A second car on West is 75mm further back.
 test "a car has to start with more than the drive to a charger, whatever its reserve and wear" {
   expect problem_with(depot + "car a on West range 109m charge 1% wear 99%") == "nothing"
