@@ -1,19 +1,5 @@
-import ./simulation { Simulation }
-import ./town_file
+import ./traces { jam_trace }
 import ./units { minute }
-
-// The seconds at which jams were found and cleared.
-fn jam_trace(text: Str, end: Ticks) -> List<Text> {
-  town = town_file.parse(text)
-  var run = Simulation.new(town, 0), lines = List<Text>()
-  run.run_until(end, (now, event) => {
-    if event is :jam_found(_, _) | :jam_cleared(_) {
-      lines.push("{now / second} {event.describe(town)}")
-    }
-  })
-
-  lines
-}
 
 fn behind_bus(wait: Str) -> Text {
   """

@@ -1,6 +1,7 @@
 // Checks the rules of NOTES.md in every tick of generated towns, against the plain model.
 import ./agenda { Dial }
 import ./events { Event }
+import ./listening
 import ./model { Model }
 import ./plain/routes { Routes }
 import ./plain/signals as plain_signals
@@ -31,7 +32,7 @@ data Eavesdropper {
 
 Eavesdropper is Listener {
   fn hear(edit self, signal: Signal) {
-    for pulse in towns.pulses_in(signal) { @note(pulse) }
+    for pulse in listening.pulses_in(signal) { @note(pulse) }
     @tracker.hear(signal)
   }
 }
@@ -92,7 +93,7 @@ fn check_movement(town: Town, seed: u32) {
     }
 
     // The first tick also has pulses for the sensors that the cars start beyond.
-    towns.run_tick(edit twin, run.now, edit listener)
+    listening.run_tick(edit twin, run.now, edit listener)
     heard = listener.end_tick(run.now)
     if run.now > 1 { expect heard.sorted() == tripped.sorted() }
 

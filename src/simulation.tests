@@ -2,6 +2,7 @@ import random
 import ./town { CarId, WireId }
 import ./town_file
 import ./towns
+import ./traces { trace }
 import ./units { metre, minute, second }
 
 // The wires that cars were admitted from and to, in order.
@@ -73,13 +74,6 @@ test "a roaming car takes each allowed exit about as often as another" {
   for name in names {
     expect (taken.count(turn => turn.1 == name) * names.size - taken.size).abs() < taken.size / 20
   }
-}
-
-fn trace(text: Str, end: Ticks) -> List<Text> {
-  town = town_file.parse(text)
-  var simulation = Simulation.new(town, 0), lines = List<Text>()
-  simulation.run_until(end, (now, event) => lines.push("{now / second} {event.describe(town)}"))
-  lines
 }
 
 test "a bus takes the shortest way to its next stop, and passes the others" {

@@ -3,10 +3,8 @@
 // cars part-charged.
 import random
 import ./plain/routes { Routes }
-import ./signals { Listener, Pulse, Signal }
 import ./town { Car, Town, WireId }
 import ./town_file
-import ./world { World }
 
 fn pick(edit rng: random.Rng, choices: [Int]) -> Int { choices[rng.below(choices.size)] }
 
@@ -307,20 +305,4 @@ pub fn with_option(text: Str, start: Str, option: Str) -> Text {
 fn is_accepted(text: Str) -> Bool {
   _ = town_file.parse(text) catch _ { return false }
   true
-}
-
-// Runs the next tick of a world that has no controller, in a run too short to need a sweep.
-pub fn run_tick(edit world: World, now: Int, edit listener: any Listener) {
-  world.move_on_to(now)
-  while world.next_wake() == now { _ = world.wake_next(edit listener) }
-}
-
-pub fn pulses_in(signal: Signal) -> List<Pulse> {
-  match signal {
-    :pulse(pulse) => [pulse]
-    :entry(entry) => [
-      Pulse { wire: entry.wire, sensor: 0, at: entry.out_at },
-      Pulse { wire: entry.wire, sensor: 1, at: entry.room_at },
-    ]
-  }
 }

@@ -1,8 +1,8 @@
 import sim
 import tasks
+import ./listening
 import ./signals { Signal }
 import ./town_file
-import ./towns
 import ./units { millimetre, second }
 
 const fork = """
@@ -24,7 +24,7 @@ const blue = CarId(1)
 data Recording { pulses: List<Pulse> = [] }
 
 Recording is Listener {
-  fn hear(edit self, signal: Signal) { @pulses.append(towns.pulses_in(signal)) }
+  fn hear(edit self, signal: Signal) { @pulses.append(listening.pulses_in(signal)) }
 }
 
 // Makes any admission, and returns the pulses of the next ten seconds, as wire and sensor numbers.
@@ -32,7 +32,7 @@ fn World.settle(edit self, admission: Admission? = none) -> List<(Int, Int)> {
   var heard = Recording {}
   if admission is some(order) { @admit(order, edit heard) }
 
-  for _ in 0..10 * second { towns.run_tick(edit self, @fleet.now + 1, edit heard) }
+  for _ in 0..10 * second { listening.run_tick(edit self, @fleet.now + 1, edit heard) }
 
   heard.pulses.map(pulse => (Int(pulse.wire), Int(pulse.sensor)))
 }

@@ -19,14 +19,6 @@ END { if (cars != 256) exit 1 }
 ' morning.town morning
 
 # This takes just one more charge than the same run from full, in test/large.sh.
-cat > longest.town <<TOWN
-town Longest standby 1mm/s reserve 0% top-up 0%
-junction A size 1000m
-charger B time 1s
-wire There from A to B length 1000m
-wire Back from B to A length 1000m
-wire Round from A to A length 1000m
-car fast on There speed 1000mm/s range 1000km charge 1%
-TOWN
+sed '/^car /s/$/ charge 1%/' "$(dirname "$0")/longest.town" > longest.town
 timeout 60 "$PROGRAM" longest.town --for 100000h > report
 grep -Eq '^fast .* 361 +1%$' report

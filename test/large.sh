@@ -35,14 +35,5 @@ grep -q 'No flat batteries' report
 
 # The longest run at the greatest speed. The figures are those of the first version of the program,
 # which moved the car in each of the 7 billion ticks.
-cat > longest.town <<TOWN
-town Longest standby 1mm/s reserve 0% top-up 0%
-junction A size 1000m
-charger B time 1s
-wire There from A to B length 1000m
-wire Back from B to A length 1000m
-wire Round from A to A length 1000m
-car fast on There speed 1000mm/s range 1000km
-TOWN
-timeout 60 "$PROGRAM" longest.town --for 100000h > report
+timeout 60 "$PROGRAM" "$(dirname "$0")/longest.town" --for 100000h > report
 grep -qx 'fast  359,713,745.3 m      -      360              1%' report
