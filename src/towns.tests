@@ -1,4 +1,4 @@
-// Small, crowded towns for tests, with loops, parallel wires, and wires that only just hold a car.
+// Random towns for tests, of five kinds: crowded, roomy, packed, with depots, and of any size.
 // Those with odd seeds rule out some turns, if they can, and half of each kind start some of their
 // cars part-charged.
 import random
@@ -8,8 +8,64 @@ import ./town_file
 
 fn pick(edit rng: random.Rng, choices: [Int]) -> Int { choices[rng.below(choices.size)] }
 
+// Every town has a ring through all its places, so that there's a way from each to every other.
+fn next_on_ring(place: Int, place_count: Int) -> Int { (place + 1) % place_count }
+
+// The places that a street joins. The first streets make the ring, and the rest go anywhere.
+fn street_ends(edit rng: random.Rng, street: Int, place_count: Int) -> (Int, Int) {
+  if street < place_count { return (street, next_on_ring(street, place_count)) }
+  (rng.below(place_count), rng.below(place_count))
+}
+
+type Kind = charger | stop | junction
+
+fn any_kind(edit rng: random.Rng) -> Kind {
+  match rng.below(4) {
+    0 => :charger
+    1 => :stop
+    else => :junction
+  }
+}
+
+// The lines for places of any kind and their wires, and the numbers in their names.
+data Sketch {
+  text: Text = "",
+  kinds: List<Kind> = [],
+  stops: List<Int> = [],
+  wires: List<Int> = [],
+}
+
+// The amount is a junction's size in millimetres, or another place's time in seconds.
+fn Sketch.add_place(edit self, kind: Kind, amount: Int) {
+  place = @kinds.size
+  @kinds.push(kind)
+  if kind is :stop { @stops.push(place) }
+  @text.add(match kind {
+    :charger => "charger p{place} time {amount}s\n"
+    :stop => "stop p{place} wait {amount}s\n"
+    :junction => "junction p{place} size {amount}mm\n"
+  })
+}
+
+// A charger's one wire in is the ring's, so any other that would end there is left out.
+fn Sketch.add_wires(
+  edit self,
+  edit rng: random.Rng,
+  count: Int,
+  millimetres: fn(edit random.Rng) -> Int,
+) {
+  for wire in 0..count {
+    (from, to) = street_ends(edit rng, wire, @kinds.size)
+    if wire >= @kinds.size and @kinds[to] is :charger { continue }
+    @wires.push(wire)
+    @text.add("wire w{wire} from p{from} to p{to} length {millimetres(edit rng)}mm\n")
+  }
+}
+
+// A small, crowded town, with loops, parallel wires, and wires that only just hold a car.
 pub fn generate(seed: u32) -> Town { build(describe(seed), seed) }
 
+// The file of such a town, with every turn allowed and every battery full.
 pub fn describe(seed: u32) -> Text {
   var rng = random.new(seed), text = ""
   place_count = 1 + rng.below(5)
@@ -19,31 +75,22 @@ pub fn describe(seed: u32) -> Text {
   text.add("town t standby {pick(edit rng, [0, 5, 100])}mm/s reserve {pick(edit rng, [0, 10])}%")
   text.add(" top-up {pick(edit rng, [0, 70, 99])}% jam {pick(edit rng, [1, 4, 20])}s\n")
 
-  var stops = List<Int>(), chargers = List<Int>()
-  for place in 0..place_count {
-    kind = rng.below(4)
-    if kind == 0 {
-      chargers.push(place)
-      text.add("charger p{place} time {pick(edit rng, [1, 7, 30])}s\n")
-    } else if kind == 1 {
-      stops.push(place)
-      text.add("stop p{place} wait {pick(edit rng, [1, 5])}s\n")
-    } else {
-      text.add("junction p{place} size {pick(edit rng, [20, 80])}mm\n")
-    }
+  var sketch = Sketch {}
+  for _ in 0..place_count {
+    kind = any_kind(edit rng)
+    sketch.add_place(kind, match kind {
+      :charger => pick(edit rng, [1, 7, 30])
+      :stop => pick(edit rng, [1, 5])
+      :junction => pick(edit rng, [20, 80])
+    })
   }
 
-  // The first wires make a ring through every place.
-  var wires = List<Int>()
-  for wire in 0..wire_count {
-    from = if wire < place_count { wire } else { rng.below(place_count) }
-    to = if wire < place_count { (wire + 1) % place_count } else { rng.below(place_count) }
-    if wire >= place_count and chargers.has(to) { continue }
-    wires.push(wire)
-    length = longest + pick(edit rng, [20, 21, longest + 20, 150, 400, 900])
-    text.add("wire w{wire} from p{from} to p{to} length {length}mm\n")
-  }
+  sketch.add_wires(edit rng, wire_count, (edit dice) => {
+    longest + pick(edit dice, [20, 21, longest + 20, 150, 400, 900])
+  })
 
+  Sketch { stops, wires, .. } = sketch
+  text.add(sketch.text)
   for car in 0..1 + rng.below(9) {
     length = if car == 0 { longest } else { pick(edit rng, [1, longest / 2, longest]) }
     speed = pick(edit rng, [15, 90, 150, 151, 1000])
@@ -75,10 +122,10 @@ pub fn generate_roomy(seed: u32) -> Town {
     text.add(if place < 2 { "stop p{place} wait 20s\n" } else { "junction p{place}\n" })
   }
 
-  // Every other street is part of a ring through all the places.
+  // Every other street is part of the ring, so each place has two exits.
   for wire in 0..2 * place_count {
     from = wire / 2
-    to = if wire % 2 == 0 { (from + 1) % place_count } else { rng.below(place_count) }
+    to = if wire % 2 == 0 { next_on_ring(from, place_count) } else { rng.below(place_count) }
     length = 700 + rng.below(pick(edit rng, [900, 900, 900, 5000]))
     text.add("wire w{wire} from p{from} to p{to} length {length}mm\n")
   }
@@ -112,8 +159,7 @@ pub fn generate_packed(seed: u32) -> Town {
   for place in 0..place_count { text.add("junction p{place}\n") }
 
   for wire in 0..place_count + rng.below(4) {
-    from = if wire < place_count { wire } else { rng.below(place_count) }
-    to = if wire < place_count { (wire + 1) % place_count } else { rng.below(place_count) }
+    (from, to) = street_ends(edit rng, wire, place_count)
     text.add("wire w{wire} from p{from} to p{to} length 75mm\n")
     battery = "range {rng.between(4, 24)}m wear {pick(edit rng, [0, 0, 50, 90])}%"
     if wire == 0 or rng.below(8) > 0 { text.add("car c{wire} on w{wire} {battery}\n") }
@@ -133,10 +179,10 @@ pub fn generate_with_depots(seed: u32) -> Town {
     text.add(if place < 2 { "stop p{place} wait 5s\n" } else { "junction p{place}\n" })
   }
 
-  // The first rows of chargers make a ring through every place. A row may be just a street.
+  // Each street has a row of chargers on it, which may be empty.
   for row in 0..place_count + 2 + rng.below(3) {
-    var from = "p{if row < place_count { row } else { rng.below(place_count) }}"
-    to = "p{if row < place_count { (row + 1) % place_count } else { rng.below(place_count) }}"
+    (start, end) = street_ends(edit rng, row, place_count)
+    var from = "p{start}"
     for bay in 0..pick(edit rng, if row < place_count { [0, 0, 0, 1] } else { [0, 1, 1, 2] }) {
       name = "bay{row}_{bay}"
       text.add("charger {name} time {pick(edit rng, [10, 90])}s\n")
@@ -144,7 +190,7 @@ pub fn generate_with_depots(seed: u32) -> Town {
       from = name
     }
 
-    wires.push((from, to))
+    wires.push((from, "p{end}"))
   }
 
   for wire, (from, to) in wires {
@@ -179,31 +225,20 @@ pub fn generate_vast(seed: u32) -> Town {
   text.add("town t standby {any_size(edit rng, 0, 1000)}mm/s reserve {any_size(edit rng, 0, 90)}%")
   text.add(" top-up {pick(edit rng, [0, 70, 99])}% jam {any_size(edit rng, 1, most_seconds)}s\n")
 
-  var stops = List<Int>(), chargers = List<Int>()
-  for place in 0..place_count {
+  var sketch = Sketch {}
+  for _ in 0..place_count {
     time = any_size(edit rng, 1, pick(edit rng, [999, most_seconds]))
-    kind = rng.below(4)
-    if kind == 0 {
-      chargers.push(place)
-      text.add("charger p{place} time {time}s\n")
-    } else if kind == 1 {
-      stops.push(place)
-      text.add("stop p{place} wait {time}s\n")
-    } else {
-      text.add("junction p{place} size {any_size(edit rng, 20, most_mm)}mm\n")
-    }
+    kind = any_kind(edit rng)
+    sketch.add_place(kind, if kind is :junction { any_size(edit rng, 20, most_mm) } else { time })
   }
 
-  var wires = List<Int>()
-  for wire in 0..place_count + rng.below(5) {
-    from = if wire < place_count { wire } else { rng.below(place_count) }
-    to = if wire < place_count { (wire + 1) % place_count } else { rng.below(place_count) }
-    if wire >= place_count and chargers.has(to) { continue }
-    wires.push(wire)
-    length = any_size(edit rng, longest * pick(edit rng, [1, 3]) + 20, most_mm)
-    text.add("wire w{wire} from p{from} to p{to} length {min(length, most_mm)}mm\n")
-  }
+  wire_count = place_count + rng.below(5)
+  sketch.add_wires(edit rng, wire_count, (edit dice) => {
+    min(any_size(edit dice, longest * pick(edit dice, [1, 3]) + 20, most_mm), most_mm)
+  })
 
+  Sketch { stops, wires, .. } = sketch
+  text.add(sketch.text)
   for car in 0..1 + rng.below(6) {
     length = if car == 0 { longest } else { any_size(edit rng, 1, longest) }
     speed = if rng.below(2) == 0 { any_size(edit rng, 1, 1000) } else { rng.between(500, 1000) }
