@@ -13,7 +13,9 @@ import ./town { CarId, PlaceId, Town, WireId }
 import ./units { Length, Seconds, Ticks }
 
 data Account {
-  wire: WireId,              // the last one that the car was admitted to
+  // The last one that the car was admitted to. The tracker has it too, but the claims here need it.
+  wire: WireId,
+
   booking: PlaceId? = none,  // its charger, from when it's sent until it has charged
   itinerary: Itinerary?,     // if it's a bus
   unpaid_distance: Length = 0,
@@ -267,10 +269,12 @@ pub fn Charging.heading(self, car: CarId) -> PlaceId? {
   @accounts[car].booking else @accounts[car].onward_stop()
 }
 
+// The same, for claims. It and `booked_charger` have to hold of any id, so they don't index.
 pub spec fn Charging.heading_of(self, car: CarId) -> PlaceId? {
   @booked_charger(car) else (try @accounts.items.get(Int(car))).itinerary?.onward_stop
 }
 
+// This repeats `Account.estimate`, which is only for claims, so that one checks the other.
 pub fn Charging.estimate(self, car: CarId, second: Seconds) -> Length {
   claim result == @accounts[car].estimate(second)
 

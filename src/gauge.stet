@@ -75,7 +75,7 @@ pub fn Gauge.stand(edit self) -> Bool {
   claim result == (@is_sent and not old @is_sent)
   claim if result { @outlook.trip < @range <= @outlook.worst + @margin }
 
-  is_newly_sent = @may_be_sent() and @range - @standby <= @outlook.worst + @margin
+  is_newly_sent = @may_be_sent() and @range - @standby <= @sending_level(@outlook.worst)
   @range -= @standby
   if is_newly_sent { @is_sent = true }
   is_newly_sent
@@ -91,7 +91,7 @@ pub fn Gauge.drive(edit self, distance: Length, outlook: Outlook) -> Bool {
   claim result == (@is_sent and not old @is_sent)
   claim if result { outlook.trip + @margin < @range <= outlook.worst + @margin }
 
-  is_newly_sent = @may_be_sent() and @range - distance <= outlook.worst + @margin
+  is_newly_sent = @may_be_sent() and @range - distance <= @sending_level(outlook.worst)
   @range -= distance
   @outlook = outlook
   if is_newly_sent { @is_sent = true }

@@ -83,6 +83,7 @@ pub fn Town.leg(self, wire: WireId) -> Length {
   @places[@wires[wire].from].size + @wires[wire].length
 }
 
+// The same, for claims, which have to hold of any id.
 pub spec fn Town.exact_leg(self, wire: WireId) -> Length {
   found = @wires.get(Int(wire)) else return 0
   (@places.get(Int(found.from))?.size else 0) + found.length

@@ -447,7 +447,7 @@ pub inline fn Tracker.admit(edit self, car: CarId, exit: WireId) {
   @enter(car, exit)
 }
 
-// How far it is from the coil before a wire to the coil at its end.
+// A quicker `Town.leg`, from the copy that's kept with the rest of what an admission reads.
 pub fn Tracker.leg(self, wire: WireId) -> Length {
   claim result == @town.exact_leg(wire)
 

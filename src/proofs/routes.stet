@@ -1,4 +1,5 @@
-// What's checked of the routes.
+// What's checked of the routes. These repeat the lookups and the checks on purpose, so that a slip
+// in one of those fails a proof.
 part of routes
 
 spec fn Tables.trip_at(self, from: Int, column: Int) -> Length? {
