@@ -1,37 +1,93 @@
 # Model Town Traffic
 
-Runs a day of a model town's battery cars, and reports the jams and flat batteries, so that a layout can be tried before its wires are buried. The cars follow the wires and see only the tail light ahead. A controller tracks them from a few magnetic sensors on each wire, operates the junctions, and sends them to charge.
+This program runs a day of a model town's battery cars, and reports the jams and flat batteries, so that you can try a layout before you bury its wires. The cars follow the wires and see only the tail light ahead. A controller tracks them from a few magnetic sensors on each wire, operates the junctions, and sends them to charge.
+
+## Running a town
+
+Save this as `elmwood.town`. It's a ring of three streets, with a bus stop on one and a charger beside another. The van's battery is badly worn.
+
+```town
+town Elmwood
+junction Gate
+junction Pond
+stop School wait 90s
+charger Bay
+wire Main from Gate to School length 2m
+wire Elm from School to Pond length 1m
+wire Back from Pond to Gate length 3m
+wire In from Pond to Bay length 50cm
+wire Out from Bay to Gate length 50cm
+bus shuttle on Back stops School
+car red on Main
+car van on Elm wear 80%
+```
+
+Build the program, and run a day:
 
 ```sh
 stet build
-tmp/main examples/maple-grove.town                     # a whole day
-tmp/main examples/maple-grove.town --for 2min --trace  # each event as it happens
-tmp/main examples/maple-grove.town --seed 7            # the cars take other turnings
-tmp/main examples/maple-grove.town --turns             # also list the turns to bury
+tmp/main elmwood.town
 ```
 
-A day takes about 0.01 s with those 8 cars, 0.3 s with 256 and 2 s with 1,024. (`examples/grid.sh 16 32 64 256` prints such a town.) The exit code is 0 for a day without trouble, 1 for a jam or a flat battery, 2 for bad input, and 3 if the report couldn't be written, or 141 if a pipe's reader has gone. To see some trouble, wear out the van's battery:
+```report
+Elmwood ran for 24:00:00.
 
-```sh
-sed 's/wear 10%/wear 80%/' examples/maple-grove.town > tmp/worn.town
-tmp/main tmp/worn.town
-```
+Car       Driven  Stops  Charges  Lowest battery
+shuttle  375.6 m     61        0             61%
+red      373.6 m      -        0             61%
+van      372.7 m      -        0              0%
 
-After a table of each car's day, the report ends:
-
-```
-1 jam:
-First at  On        Jams   Longest  Most cars  Cause
-00:48:18  MapleAve     1  23:11:42          7  behind movers, which is flat (still there at the end)
+61 jams:
+First at  On    Jams   Longest  Most cars  Cause
+00:00:35  Main    60  00:01:30          2  behind a bus calling at School
+02:22:55  Back     1  21:37:05          2  behind van, which is flat (still there at the end)
 
 1 flat battery:
-00:47:50  movers goes flat on MarketSt
+02:22:52  van goes flat on Back
 ```
+
+The bus holds up the cars behind it while it calls, so its stop needs a shorter `wait`. Then the van goes flat, and blocks the ring for the rest of the day.
+
+### Reading the report
+
+Times are hours, minutes and seconds, and the run starts at 00:00:00. The first table has a row for each car.
+
+| Column | What it means |
+|---|---|
+| Driven | How far the car went. |
+| Stops | How many calls a bus began. Any other car has a dash. |
+| Charges | How many charges it finished. |
+| Lowest battery | The least that its battery held, as a share of a full one after wear. Only a flat one shows 0%. |
+
+A car is jammed once it has stood still for a minute, or for the time that the town sets. The second table has a row for each cause of a jam.
+
+| Column | What it means |
+|---|---|
+| First at, On | When the earliest jam with this cause began, and on which wire. |
+| Jams | How many jams had this cause. |
+| Longest | How long the longest of them lasted. |
+| Most cars | The most cars that one of them held. |
+| Cause | A flat car, a bus calling, a car charging, gridlock or slow traffic. |
+
+Last comes a line for each battery that went flat, with the time and the wire.
 
 Three signs call for a change to the town:
 - **Cars go flat in a charger's queue.** A car is sent with enough range for the drive, but not for the wait. Add chargers, or set a larger `reserve`. No `reserve` saves a car that starts low and goes flat in a queue, since it's already sent at once. That one needs more `charge`, or more chargers.
 - **A bus has many charges, and few or no stops.** It has to turn back to charge before it gets there, so it needs more `range` or a nearer charger. This shows only in the table, and doesn't change the exit code.
 - **A charger "can only be reached through another charger, so it may stand idle".** No car is sent past a charger, so with several in a row on one siding, the cars all queue for the first. Give each its own wire in from a street. These lines follow the flat batteries, and don't change the exit code.
+
+### Options and exit codes
+
+| Option | What it does |
+|---|---|
+| `--for 2min` | Runs for that long, instead of 24 hours. |
+| `--seed 7` | Sends the cars by other turnings. The same seed always gives the same day. |
+| `--trace` | Prints each event as it happens, before the report. |
+| `--turns` | Lists the turns that you would have to bury, after the report. |
+
+The exit code is 0 for a day without trouble, 1 for a jam or a flat battery, and 2 for bad input. It's 3 if the report couldn't be written, or 141 if a pipe's reader has gone.
+
+examples/maple-grove.town is a larger town that has no trouble. A day takes about 0.01 s with its 8 cars, 0.3 s with 256 and 2 s with 1,024. To print a town of 256 cars, run `sh examples/grid.sh 16 32 64 256`.
 
 ## Describing a town
 
@@ -53,7 +109,7 @@ There has to be a way from every place to every other, and by allowed turns from
 
 A siding is a wire whose allowed turns leave no way to avoid a charger. Roaming cars avoid sidings if they can. So a charger on the only way round a ring makes those streets sidings, and if the town also has a cul-de-sac, its cars go up and down that until they're sent to charge. Only a town in which every wire would be a siding has none.
 
-A car that has been sent to charge isn't jammed while it queues on a siding for one that's charging. Any other, such as a bus on its route, is jammed there as on a street.
+A car that has been sent to charge, and has yet to finish, isn't jammed while it queues on a siding for one that's charging. Any other, such as a bus on its route, is jammed there as on a street.
 
 ### Room beyond a junction
 
@@ -84,42 +140,52 @@ Mid   EM    MW        2
 East  ME    EM        3
 ```
 
-## How it's fast
+## What's proved, and what's only tested
 
-Nothing is done for a car while nothing can happen to it. Its motion is worked out ahead (src/motion.stet and src/plan.stet), the sensors' pulses are reported with their times once they're certain (src/world.stet), and a junction is operated only when one of them can matter (src/tracker.stet). src/plain/ has the version that moves every car in every tick. It's the one to read for the rules, and the tests hold the fast one to it.
+The proofs are of the code that a run uses, however long the run is, and they start from the town as it was read. They don't say that cars get anywhere, that no battery goes flat, or that a run never stops at one of its checks.
 
-## How sure it is
+### Proved
 
-The proofs are of the fast code that a run uses, however long the run is. They start from the town as it was read, so reading the file is only tested. They don't say that cars get anywhere, that no battery goes flat, or that a run never stops at one of the checks below. The longer arguments are in src/proofs/.
+The first three are the rules of SPEC.md.
 
-**Proved:**
-- **Cars never pass through one another.** At the end of every tick, no two cars are over the same point of a wire or in the same junction, and none is past a live coil or the tail light that it follows. This relies on the check of each admission, below, which stops the run if the controller makes a mistake. (`cars_never_overlap` in src/world.stet, `no_car_is_past_its_light` in src/motion.stet)
-- **The controller admits a car only when, by its sensors, the junction is empty and the exit has room.** After an admission, it counts both as taken until a sensor shows that they're clear. No sensor's pulse is dated before its car gets there. It's only tested that the controller knows which cars are on a wire and which one tripped a sensor, and that it doesn't act on a pulse early. So it isn't proved that there really is room. That's checked on every admission. (`Controller.admit`, `Tracker.hear`, `Trip.pulse_at`)
-- **No car takes a turn that's ruled out** by `onto` or `u-turns`, whether it's roaming, on a bus route or sent to charge. That a roaming car uses every allowed exit is only tested. (`Controller.admit`, `Town.allows_turn`, `Switches`)
-- **Each car is sent to charge while its estimated range still covers the trip by allowed turns.** The trip is the drive, without any queue. In a town with a charger, a car that hasn't been sent could take any exit that it may be given, and still reach one with its reserve. That's every allowed exit for a roaming car, and for a bus the one toward the stop that it heads for. That this is the right stop of its route, and that a bus is sent no sooner than it should be, are only tested. A car that's sent is booked at a charger within its estimate, and is given the exit for that charger at each junction. (`no_car_is_overdue` and `is_sent_in_time` in src/charging.stet, `Controller.admit`)
-- **A car that's sent is never shown a way through another charger.** If its wire ends at a charger, it's booked at that one. This relies on the check of the ways before the run, below. That it stops at its own charger, and that a top-up is only given at an idle one, are only tested. (`each_exit_shortens_the_trip` in src/routes.stet, `is_sent_in_time`)
-- **The time worked out for a charge is the charger's `time`, by the share of `range` that the estimate lacks,** rounded up to a tick, and never more than `time`. That the charge ends on the first whole second at which that has gone by is only tested. (`Charging.time_to_fill`)
-- **A car's estimate starts at its `charge` share of `range`, and is the whole range after every charge.** It pays for every wire and every second. Measuring the way from where the car starts to its first coil is only tested. (`Charging.open_next_account`, `Charging.finish`)
-- **A car only makes a detour for a charger with fewer cars booked,** among those that it's offered. By its estimate, it arrives with more than half of what it would have had at the nearest, which can be less than its reserve. Listing the chargers, counting their bookings, and that the quietest is chosen are only tested. (`choose_charger`)
-- **A bus gets no top-up until it has finished a call** since it last charged, or since the run began. That a call counts as finished just when its wait is over, and that top-ups then resume, are only tested. (`Charging`, `Charging.try_top_up`)
-- **A top-up goes to the car with the lowest share of its range,** among those that are due one. Listing those cars, working out their shares, and ties are only tested. (`lowest_share`)
-- **Skipping ticks doesn't change how a car moves when no other is in its way.** It ends up at the place and the speed that a tick at a time would give. (`Motor.catch_up`)
+1. **A car is admitted to a junction only when the sensors show that it's empty, and that there's room beyond.** That there really is room is checked on every admission. (`Controller.admit`)
+2. **Cars never pass through one another,** on a wire or in a junction: no two overlap at the end of any tick. This rests on that check. (`cars_never_overlap`)
+3. **Each car is sent to charge while its estimated range still covers the trip,** if the town has a charger. The trip is the drive by allowed turns, without any queue. This rests on the check of the routes. (`no_car_is_overdue`, `is_sent_in_time`)
 
-The rules on charging are proved of the controller's estimate. The real battery is only tested: what it starts with, how it drains, that a charge fills it, and that a sound one has at least what the estimate says.
+The rest are smaller. Those on charging are about the controller's estimate, and not the real battery.
 
-**Checked as it runs,** and the run stops if not:
-- On every admission, against where the cars really are: the junction is empty, the car is out of the junction before, and there's room for its full length beyond.
-- Once, before the run: each place's exits are the wires that leave it, and a roaming car's exits are among those allowed. The way to each charger passes no other, and is as long as the trip that's allowed for, and the range that a car has to keep allows for every exit that it may take. Each car's starting estimate covers the drive to a charger, if there is one. That each is the shortest such way is only tested.
+- No car takes a turn that's ruled out. (`Controller.admit`)
+- A car that's sent is shown the way to its charger, and by the check of the routes, that passes no other. (`each_exit_shortens_the_trip`)
+- A car only makes a detour for a charger with fewer cars booked, among those that it's offered. It keeps more than half of the range that it would have had at the nearest. (`choose_charger`)
+- A bus gets no top-up until a call has been counted since it last charged, or since the run began. Of the cars that are listed for one, the one with the lowest share is chosen. (`Charging`, `lowest_share`)
+- An estimate starts at the car's `charge`, pays for every wire and second, and is the whole range after a charge. (`Charging.open_next_account`, `Charging.finish`)
+- The time worked out for a charge is the charger's `time`, by the share of `range` that the estimate lacks. It's rounded up to a tick, and is never more than `time`. (`Charging.time_to_fill`)
+- Skipping ticks doesn't change how a car moves when no other is in its way. (`Motor.catch_up`)
 
-**Only tested:** the rest.
-- Half of the generated towns are given random turns, of which they keep those that leave them accepted. Their exits, sidings, shortest ways, least ranges, refusals and lists of turns are compared with plain searches.
-- Half of them also start cars part-charged, some with the least that's accepted. A `charge` has to be refused just when a plain search says that it's too little.
-- Generated towns have to give the same events, odometers and batteries as the plain version. Some reach the limits of a town file, and run for two hours. One fixed town runs for more than a day, and one has its traffic in the last hour of the longest run.
-- Crowded towns, and towns of any size, are compared in every tick with a separate model, for crashes, admissions and their lines in the trace, the controller's tracking, batteries and trips to the chargers.
-- Crowded towns also check the buses' calls, which cars count as jammed, and every row of the report.
-- Towns with several chargers, alone or in a row, check that no sent car goes through one before it has charged, which cars are excused for queueing, and which chargers the report names.
-- Generated towns check that a bus with the range for its own exit is only sent for a top-up, once it has waited out a call. A lone bus with range enough has to call between every two charges, and to have the same day if a long street is added off its route.
-- Charges of any time and range have to end on the right second, with a full battery.
-- Those, and towns packed to a standstill, check that a jam's cause is really in the way of its cars for as long as it lasts, and that a car in gridlock or behind a flat one stays put until some car is sent to charge.
-- The rest of the town file is tested by examples.
-- Scripts run a week of the example town, and the longest run at the greatest speed. They compare the whole traces of a day of 256 cars and two weeks of 30 with the plain version's, by their checksums. Another runs a day of 256 cars on two-way streets, and checks its trace for U-turns and against `--turns`. A last one runs 256 cars that start part-charged, and checks that `charge 100%` changes nothing.
+### Checked as it runs
+
+The run stops if either of these checks fails.
+
+- Each admission is checked against where the cars really are. The junction has to be empty, with room for the car's full length beyond it.
+- The routes are checked before the run. The way to each charger has to pass no other, and to be as long as the trip that's allowed for. The range that a car keeps has to allow for every exit that it may take.
+
+### Only tested
+
+Everything else is only tested, and that includes:
+
+- Reading the town file, finding the jams and their causes, and writing the trace and the report.
+- That the controller knows which car tripped a sensor, and doesn't act on a pulse early.
+- That the ways are the shortest, that a bus heads for the right stop, and that a sent car stops at its own charger.
+- Which chargers a car is offered, how their bookings are counted, and that the quietest is chosen.
+- Which cars are listed for a top-up and with what shares, and when a call or a charge ends.
+- The real batteries, the way to a car's first coil, and that a sound battery holds at least what the estimate says.
+
+Most of the tests generate towns, and compare their runs with a slow, plain version or with a separate model. Scripts also run days of 256 cars, and the longest run that's allowed.
+
+## Changing the program
+
+Nothing is done for a car while nothing can happen to it. Its motion is worked out ahead (src/motion.stet and src/plan.stet), the sensors' pulses are reported with their times once they're certain (src/world.stet), and a junction is operated only when one of them can matter (src/tracker.stet).
+
+src/plain/ has the version that moves every car in every tick, and it's the one to read for the rules. It, src/model.tests and the spec functions repeat the real code on purpose, so that a slip in one shows up against the other. The longer proofs are in src/proofs/, and whole runs of the command are in src/runs/.
+
+To check a change, run `stet prove --thorough` and then `stet test --thorough --scripts`.
